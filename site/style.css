@@ -9,6 +9,7 @@
 
 .who { display: flex; align-items: center; gap: 0.625rem; min-width: 0; color: inherit; text-decoration: none; font-weight: 500 }
 .who small { display: block; color: var(--muted-foreground); font-weight: 400 }
+.avatar.large { width: 3.25rem; height: 3.25rem; font-size: 1.125rem }
 
 /* Signing in */
 .doorway { padding-block-start: 12vh }

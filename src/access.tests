@@ -27,7 +27,7 @@ test "only a director can tell what someone's email address is" with scenarios {
   })
 }
 
-const only_for_directors = "/_calls/people/*"
+const only_for_directors = "/_calls/people/* /_calls/hours/* except /_calls/hours/of"
 
 // This is called for each of two team members, on one server.
 fn set_up_users(name: Str) -> Customer {
@@ -37,7 +37,10 @@ fn set_up_users(name: Str) -> Customer {
   Customer {
     people: [member],
     staff: [copy director, copy lead],  // They may see everyone's workload.
-    staff_only: ["/_calls/people/*"],
+    staff_only: [
+      "/_calls/people/*", "/_calls/hours/rename", "/_calls/hours/set_weekly",
+      "/_calls/hours/add_time_off", "/_calls/hours/cancel_time_off",
+    ],
     refused: [(signed_out, "/_calls/account/me"), (lead, only_for_directors)],
     leavers: [(leaver, director.new_call(Server.people.set_disabled(leaver_id, true)))],
   }

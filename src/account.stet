@@ -4,7 +4,7 @@ import server/backend { Password, Session, User }
 import ../share/joining { anyone_may_join }
 import ./access
 import ./account_mail
-import ./person { Name, Person }
+import ./person { Name, Person, Profile }
 import ./roles
 import ./roles { Role }
 import ./state { database, State }
@@ -12,7 +12,11 @@ import ./state { database, State }
 pub data Me { id: Text, name: Text, role: Role }
 
 export query me(user: User, db: State) -> Me {
-  Me { id: user.id, name: access.person(db, user, user.id).name, role: roles.with_rank(user.role) }
+  Me {
+    id: user.id,
+    name: access.person(db, user, user.id).profile.name,
+    role: roles.with_rank(user.role),
+  }
 }
 
 // The page calls this twice: the first call mails a code, and the second brings it. Without that, a
@@ -31,7 +35,7 @@ export mutation join(
   if not anyone_may_join { fail calls.forbidden("You need an invitation to join.") }
   account_mail.check_can_send()
   backend.sign_up_with_code(edit session, email, password, code, database, (draft, user) => {
-    draft.state.people.insert(user.id, Person { name })
+    draft.state.people.insert(user.id, Person { profile: Profile { name } })
   })
 }
 

@@ -1,5 +1,6 @@
 // Scenes run the real main on a simulated network, disk and clock.
 import server/scenarios
+import ../share/weeks { Length, Span, Week }
 import ./account { joined }  // so that stet eval has it
 
 // Starts the server and runs a scene. Put any settings that the server needs here, as in "LIMIT=5".
@@ -14,3 +15,8 @@ pub fn play(scene: fn()) {
 
   scenarios.run(main, settings: settings, scene)
 }
+
+// A scene starts on Monday, March 1, 2027, which is `week(0)`.
+pub fn week(offset: Int) -> Week { 2982 + offset }
+
+pub fn span(offset: Int, weeks: Length) -> Span { Span { first: week(offset), weeks } }

@@ -4,11 +4,12 @@
 // Nothing here sets a password or an address, since whoever can do that can sign in as anyone.
 // People choose their own passwords, by a link that's mailed to them.
 import calls
-import server/backend { After, Staff, Tx }
+import server/backend { After, Now, Staff, Tx }
 import server/members
 import server/password_reset
+import ../share/weeks { week_at }
 import ./account_mail
-import ./person { Job, Name, Person, WeeklyHours }
+import ./person { Contract, Job, Name, Person, Profile, WeeklyHours }
 import ./roles
 import ./roles { Role }
 import ./state { database, State }
@@ -22,7 +23,7 @@ pub fn add_first_director() {
     database,
     Role.director.rank(),
     (draft, director) => {
-      draft.state.people.insert(director.id, Person { name: "Director" })
+      draft.state.people.insert(director.id, Person { profile: Profile { name: "Director" } })
     },
   )
 }
@@ -30,7 +31,7 @@ pub fn add_first_director() {
 pub data Account { email: Text, role: Role, is_invited: Bool, is_disabled: Bool, may_change: Bool }
 pub data Colleague { key id: Text, name: Text, job: Text, weekly_hours: Int, account: Account? }
 
-export query list(director: Staff) -> List<Colleague> {
+export query list(director: Staff, now: Now) -> List<Colleague> {
   accounts = Map.of(database.members().list().items, member => {
     account = Account {
       email: member.name,
@@ -45,9 +46,9 @@ export query list(director: Staff) -> List<Colleague> {
 
   database.state().people.all().to_list().map(((id, person)) => Colleague {
     id,
-    name: person.name,
-    job: person.job,
-    weekly_hours: person.weekly_hours,
+    name: person.profile.name,
+    job: person.profile.job,
+    weekly_hours: person.contract.hours_in(week_at(now)),
     account: accounts.get(id),
   })
 }
@@ -55,7 +56,10 @@ export query list(director: Staff) -> List<Colleague> {
 pub data Newcomer { name: Name, job: Job, weekly_hours: WeeklyHours }
 
 fn Newcomer.as_person(self) -> Person {
-  Person { name: @name, job: @job, weekly_hours: @weekly_hours }
+  Person {
+    profile: Profile { name: @name, job: @job },
+    contract: Contract { starting_hours: @weekly_hours },
+  }
 }
 
 // Adds someone who is staffed like anyone else, but doesn't sign in.

@@ -1,4 +1,5 @@
 // Someone whose hours can be reserved, as they're saved.
+import ../share/weeks { Span, Week }
 
 // A form shows the message that follows each `where`.
 pub type Name = Text
@@ -7,4 +8,64 @@ pub type Name = Text
 pub type Job = Text where it.char_count() <= 60, "Keep the job to 60 characters."
 pub type WeeklyHours = Int where 0 <= it <= 168, "Enter a whole number of hours, from 0 to 168."
 
-pub data Person { name: Name, job: Job = "", weekly_hours: WeeklyHours = 0 }
+pub data Profile { name: Name, job: Job = "" }
+
+// Each change has a date, so that going part-time doesn't conflict with work that's already done.
+// `changes` is in the order of those dates.
+pub data Contract { starting_hours: WeeklyHours = 0, changes: List<HoursChange> = [] }
+pub data HoursChange { from: Week, hours: WeeklyHours }
+
+// A holiday, or some short weeks. `hours` is the most that the person works in each.
+pub data TimeOff { span: Span, hours: WeeklyHours }
+
+pub data Person { profile: Profile, contract: Contract = Contract {}, time_off: List<TimeOff> = [] }
+
+pub fn Contract.hours_in(self, week: Int) -> WeeklyHours {
+  @changes.last_where(change => change.from <= week)?.hours else @starting_hours
+}
+
+// This replaces any changes that were planned for that week or later.
+pub fn Contract.change(edit self, from: Week, hours: WeeklyHours) {
+  @changes.retain(change => change.from < from)
+  if @hours_in(from) != hours { @changes.push(HoursChange { from, hours }) }
+}
+
+// The person's weekly hours, which signed work has to fit in.
+pub fn Person.hours_in(self, week: Int) -> WeeklyHours {
+  claim result <= @contract.hours_in(week)
+  claim every off in @time_off {
+    if off.span.covers(week) { result <= off.hours }
+  }
+
+  var hours = @contract.hours_in(week)
+  for off in @time_off {
+    if off.span.covers(week) { hours = min(hours, off.hours) }
+  }
+
+  hours
+}
+
+test "a change holds from its week on, and replaces later ones" {
+  var contract = Contract { starting_hours: 40 }
+  contract.change(10, 32)
+  contract.change(20, 8)
+  expect [9, 10, 19, 20].map(week => contract.hours_in(week)) == [40, 32, 32, 8]
+  contract.change(15, 24)
+  expect [14, 15, 20].map(week => contract.hours_in(week)) == [32, 24, 24]
+  contract.change(10, 40)
+  expect contract.changes.is_empty()
+}
+
+test "time off only ever lowers someone's hours" {
+  person = Person {
+    profile: Profile { name: "Mia" },
+    contract: Contract { starting_hours: 32 },
+    time_off: [
+      TimeOff { span: Span { first: 2, weeks: 1 }, hours: 0 },
+      TimeOff { span: Span { first: 1, weeks: 3 }, hours: 16 },
+      TimeOff { span: Span { first: 4, weeks: 1 }, hours: 40 },
+    ],
+  }
+
+  expect [0, 1, 2, 3, 4].map(week => person.hours_in(week)) == [32, 16, 0, 16, 32]
+}

@@ -3,7 +3,7 @@
 import server/members
 import server/saved_state
 import server/store
-import ./person { Person }
+import ./person { Contract, Person }
 import ./roles
 import ./roles { Role }
 
@@ -36,7 +36,7 @@ pub State is saved_state.Stored {
     is_director = roles.is_director(tx.role)
 
     is_just_joining = people.all_changes(before.people, (id, old_person, new_person) => {
-      id == tx.user_id and old_person is none and new_person?.weekly_hours == 0
+      id == tx.user_id and old_person is none and new_person?.contract == Contract {}
     })
 
     kept_hours = tx.keeps_rule("only a director sets weekly hours", is_director or is_just_joining)

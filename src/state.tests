@@ -1,10 +1,16 @@
 // These tests break each rule on purpose. The mutations never do, so nothing else would notice if a
 // rule were weakened or removed.
 
+import ./person { Profile, WeeklyHours }
+
+fn mia(hours: WeeklyHours) -> Person {
+  Person { profile: Profile { name: "Mia" }, contract: Contract { starting_hours: hours } }
+}
+
 // Mia works 40 hours a week.
 fn agency() -> State {
   var state = State {}
-  state.people.insert("mia", Person { name: "Mia", weekly_hours: 40 })
+  state.people.insert("mia", mia(40))
   state
 }
 
@@ -18,8 +24,7 @@ fn refusal(user_id: Str, role: Role, make_edit: fn(edit State)) -> Text {
 }
 
 test "only a director sets weekly hours" {
-  part_timer = Person { name: "Mia", weekly_hours: 20 }
-  expect refusal("dee", :director, db => db.people.put("mia", part_timer)) == ""
-  expect refusal(each("mia", "new"), :lead, db => db.people.put(each("mia", "new"), part_timer))
+  expect refusal("dee", :director, db => db.people.put("mia", mia(20))) == ""
+  expect refusal(each("mia", "new"), :lead, db => db.people.put(each("mia", "new"), mia(20)))
     == "only a director sets weekly hours"
 }

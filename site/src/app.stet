@@ -3,6 +3,7 @@ import calls { CallError }
 import site
 import ./layout { Doorway }
 import ./account_screen
+import ./person_screen
 import ./reset_screens
 import ./sign_in { SignInForm }
 import ./team_screen

@@ -45,7 +45,7 @@ pub view Shell(children: view()) in Layout {
           </a>
         }
       </nav>
-      <AccountMenu name={@me.name}/>
+      <AccountMenu id={@me.id} name={@me.name}/>
     </header>
     <main class="flow">children()</main>
     <dialog.ConfirmDialog/>
@@ -56,18 +56,27 @@ pub view Shell(children: view()) in Layout {
 
 fn is_in(section: Str) -> Bool { router.segments().first() == section }
 
-view AccountMenu(name: Str) {
+view AccountMenu(id: Str, name: Str) {
   <menus.Menu class="ghost end" aria-label="Account">
     view label() {
       <Avatar name={name}/>
       <span class="wide-only">{name}</span>
     }
+    <menus.MenuLink href="/people/{id}">"Your hours"</menus.MenuLink>
     <menus.MenuLink href="/account">"Change password"</menus.MenuLink>
     <menus.MenuItem on.click={Server.sign_out("/")}>"Sign out"</menus.MenuItem>
   </menus.Menu>
 }
 
 pub view Logo() { <Icon name={icons.pencil_line}/> }
+
+// A link to someone's own screen.
+pub view Who(id: Str, name: Str, job: Str) {
+  <a class="who" href="/people/{id}" aria-label={name}>
+    <Avatar name={name}/>
+    <span>{name}<small>{job}</small></span>
+  </a>
+}
 
 // An input and its label. If what's typed is refused, Stet puts the reason after the label, inside
 // the div.

@@ -1,5 +1,4 @@
 // The director's list of people and their accounts.
-import avatar { Avatar }
 import fields
 import icons { Icon }
 import extra/data_table { DataTable }
@@ -8,7 +7,7 @@ import widgets/menus
 import widgets/toasts
 import ../../src/people { Account, Colleague, Newcomer }
 import ../../src/roles { Role }
-import ./layout { Field, FormButtons, Shell }
+import ./layout { Field, FormButtons, Shell, Who }
 
 data TeamRow { name: Text, job: Text, weekly_hours: Int, email: Text, role: Text, id: Text }
 
@@ -50,9 +49,7 @@ view TeamScreen() at "/team" in Shell {
     view cell(row, field) {
       colleague = @team.first_where(it => it.id == row.id) else return
       match field {
-        "name" => <span class="who">
-          <Avatar name={row.name}/><span>{row.name}<small>{row.job}</small></span>
-        </span>
+        "name" => <Who id={row.id} name={row.name} job={row.job}/>
         "role" => <RoleCell title={row.role} account={colleague.account}/>
         "actions" => <ManageMenu colleague={colleague}/>
         else => "{@table.cell_text(row, field)}"

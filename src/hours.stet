@@ -1,0 +1,76 @@
+// One person's name, weekly hours and time off, which only a director changes.
+import calls { Edit, Seen }
+import server/backend { Now, Staff, User }
+import ../share/weeks { Span, Week, week_at }
+import ./access
+import ./calendar
+import ./person { Contract, HoursChange, Person, Profile, TimeOff, WeeklyHours }
+import ./roles
+import ./state { State }
+
+// `usual_hours` are this week's, apart from any time off. The lists leave out what's over.
+pub data PersonHours {
+  id: Text,
+  profile: Profile,
+  contract: Contract,
+  usual_hours: Int,
+  coming_changes: List<HoursChange>,
+  time_off: List<TimeOff>,
+  this_week: Week,
+  may_change: Bool,
+}
+
+export query of(user: User, db: State, now: Now, id: Text) -> PersonHours {
+  (Person { profile, contract, time_off }, this_week) = (access.person(db, user, id), week_at(now))
+  PersonHours {
+    id,
+    profile,
+    contract,
+    usual_hours: contract.hours_in(this_week),
+    coming_changes: contract.changes.filter(change => change.from > this_week),
+    time_off: time_off.filter(off => off.span.last() >= this_week).sorted_by(off => off.span.first),
+    this_week,
+    may_change: roles.is_director(user.role),
+  }
+}
+
+export mutation rename(
+  director: Staff,
+  edit db: State,
+  id: Text,
+  change: Edit<Profile>,
+) -> Profile {
+  var person = access.person(db, User.of_staff(director), id)
+  person.profile = change.over(person.profile)
+  db.people.put(id, person)
+  person.profile
+}
+
+export mutation set_weekly(
+  director: Staff,
+  edit db: State,
+  now: Now,
+  id: Text,
+  seen: Seen<Contract>,
+  from: Week,
+  hours: WeeklyHours,
+) {
+  var person = access.person(db, User.of_staff(director), id)
+  seen.check_unchanged(person.contract)
+  calendar.check_can_start(from, week_at(now))
+  person.contract.change(from, hours)
+  db.people.put(id, person)
+}
+
+export mutation add_time_off(director: Staff, edit db: State, now: Now, id: Text, off: TimeOff) {
+  var person = access.person(db, User.of_staff(director), id)
+  calendar.check_can_start(off.span.first, week_at(now))
+  if not person.time_off.has(off) { person.time_off.push(off) }
+  db.people.put(id, person)
+}
+
+export mutation cancel_time_off(director: Staff, edit db: State, id: Text, off: TimeOff) {
+  var person = access.person(db, User.of_staff(director), id)
+  person.time_off.retain(other => other != off)
+  db.people.put(id, person)
+}
