@@ -21,3 +21,6 @@
 .sign-in-again > .row { order: -1 }
 .sign-in-again::backdrop { background: var(--background) }
 fieldset[name=code] { display: contents }
+
+/* A proposal */
+.notes { white-space: pre-wrap; max-width: 48rem; overflow-wrap: anywhere }

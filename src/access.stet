@@ -2,7 +2,9 @@
 // test the user themselves. An export that's only for directors takes `Staff`.
 import calls
 import server/backend { User }
+import server/private_rows
 import ./person { Person }
+import ./proposal { Brief, Proposal }
 import ./roles
 import ./state { State }
 
@@ -15,4 +17,44 @@ pub fn person(db: State, user: User, id: Str) -> Person {
   }
 
   db.people.get(id) else fail calls.not_found("That person is no longer on the team.")
+}
+
+pub fn check_planner(user: User) {
+  if not roles.is_planner(user.role) {
+    fail calls.forbidden("Only account leads and directors work with proposals.")
+  }
+}
+
+// Every proposal with its id, oldest first.
+pub fn proposals(db: State, user: User) -> List<(Text, Proposal)> {
+  check_planner(user)
+  db.proposals.all().to_list()
+}
+
+pub fn proposal(db: State, user: User, id: Str) -> Proposal {
+  check_planner(user)
+  db.proposals.get(id) else fail calls.not_found("That proposal has been deleted.")
+}
+
+pub fn may_edit(user: User, saved: Proposal) -> Bool {
+  roles.is_director(user.role) or (roles.is_planner(user.role) and saved.lead_id == user.id)
+}
+
+pub fn proposal_to_edit(db: State, user: User, id: Str) -> Proposal {
+  saved = proposal(db, user, id)
+  if not may_edit(user, saved) {
+    fail calls.forbidden(
+      "That's {db.name_of(saved.lead_id)}'s proposal. You can only edit your own."
+    )
+  }
+
+  saved
+}
+
+pub fn brief(db: State, user: User, id: Str) -> Brief {
+  claim if succeeds { roles.is_planner(user.role) }
+
+  check_planner(user)
+  stored = db.briefs.get(id) else fail calls.not_found("That proposal has been deleted.")
+  stored.read(private_rows.read_as(state.agency)) else panic("the agency owns every brief")
 }

@@ -4,6 +4,7 @@ import server/two_worlds
 import ./account { joined, signed_in }
 import ./main { play }
 import ./people { full_timer, invited }
+import ./proposals { pitch }
 
 // This fails if a team member can see or change what's another's, or if anyone can use what's above
 // their role. It finds each export by itself.
@@ -27,18 +28,24 @@ test "only a director can tell what someone's email address is" with scenarios {
   })
 }
 
-const only_for_directors = "/_calls/people/* /_calls/hours/* except /_calls/hours/of"
+// What a lead may use comes after `except`, so that a route that's added later is refused too.
+const only_for_directors = """
+  /_calls/people/* /_calls/hours/* /_calls/proposals/leads /_calls/proposals/hand_over
+  except /_calls/hours/of
+  """
 
 // This is called for each of two team members, on one server.
 fn set_up_users(name: Str) -> Customer {
   (member, signed_out, director) = (joined(name), joined("old-{name}"), signed_in("admin"))
   expect signed_out.post("/_calls/sign_out", "").status() == 204
   ((lead, _), (leaver, leaver_id)) = (invited("lead-{name}", :lead), invited("left-{name}", :lead))
+  _ = pitch(lead, "{name} site")
+  _ = pitch(leaver, "{name} app")
   Customer {
     people: [member],
     staff: [copy director, copy lead],  // They may see everyone's workload.
     staff_only: [
-      "/_calls/people/*", "/_calls/hours/rename", "/_calls/hours/set_weekly",
+      "/_calls/people/*", "/_calls/proposals/*", "/_calls/hours/rename", "/_calls/hours/set_weekly",
       "/_calls/hours/add_time_off", "/_calls/hours/cancel_time_off",
     ],
     refused: [(signed_out, "/_calls/account/me"), (lead, only_for_directors)],

@@ -96,6 +96,10 @@ Invitation is backend.Change {
 
 // Removes a freelancer, or someone who hasn't accepted their invitation, which ends their link.
 export mutation remove(director: Staff, edit db: State, edit tx: Tx, id: Text) {
+  if db.proposals.all().values().any(proposal => proposal.lead_id == id) {
+    fail calls.invalid("They lead a proposal, so hand that over first.")
+  }
+
   if tx.members.get(id) is some(member) {
     if not member.invited {
       fail calls.invalid("They've joined, so disable their account instead.")

@@ -1,18 +1,31 @@
 // What the server saves. Rows are held in memory, and each change is synced to a log on disk before
 // the reply is sent. Changes take effect one at a time.
 import server/members
+import server/private_rows { Private }
 import server/saved_state
 import server/store
 import ./person { Contract, Person }
+import ./proposal { Brief, Proposal }
 import ./roles
 import ./roles { Role }
 
 pub type State {
   // Someone who has an account is saved under its id. A freelancer has none.
   pub people: store.Table<Text, Person> = store.Table(),
+  pub proposals: store.Table<Text, Proposal> = store.Table(),
+  pub briefs: store.Table<Text, Private<Brief>> = store.Table(),  // by the proposal's id
 }
 
 pub State is store.Tables
+
+// The planners share the briefs, so they all have this one owner.
+pub const agency = "agency"
+
+pub fn State.put_brief(edit self, id: Str, take brief: Brief) {
+  @briefs.put(id, Private(agency, brief))
+}
+
+pub fn State.name_of(self, person_id: Str) -> Text { @people.get(person_id)?.profile.name else "" }
 
 pub const database = saved_state.Database<State>.new()
 
@@ -32,7 +45,7 @@ pub State is saved_state.Stored {
 
   // Who may change what. This runs after every change, and if a rule is broken, nothing is saved.
   fn rules(before: State, after: State, edit tx: saved_state.Tx) {
-    State { people } = after
+    State { people, proposals, briefs } = after
     is_director = roles.is_director(tx.role)
 
     is_just_joining = people.all_changes(before.people, (id, old_person, new_person) => {
@@ -41,5 +54,29 @@ pub State is saved_state.Stored {
 
     kept_hours = tx.keeps_rule("only a director sets weekly hours", is_director or is_just_joining)
     proved require kept_hours
+
+    only_own_rows = proposals.all_changes(
+      before.proposals,
+      (id, _, _) => is_own(before, after, id, tx.user_id),
+    ) and briefs.all_changes(before.briefs, (id, _, _) => is_own(before, after, id, tx.user_id))
+
+    kept_owners = tx.keeps_rule("leads edit only their own proposals", is_director or only_own_rows)
+    proved require kept_owners
+
+    is_untouched = proposals.all_changes(before.proposals, (_, _, _) => false)
+      and briefs.all_changes(before.briefs, (_, _, _) => false)
+
+    kept_planners =
+      tx.keeps_rule("team members edit no proposals", roles.is_planner(tx.role) or is_untouched)
+    proved require kept_planners
+  }
+}
+
+// Whether the proposal is this lead's on both sides of a change, wherever it exists.
+fn is_own(before: State, after: State, id: Str, lead_id: Str) -> Bool {
+  match (before.proposals.get(id), after.proposals.get(id)) {
+    (some(was), some(now)) => was.lead_id == lead_id and now.lead_id == lead_id
+    (some(only), none) | (none, some(only)) => only.lead_id == lead_id
+    (none, none) => false
   }
 }

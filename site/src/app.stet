@@ -4,6 +4,8 @@ import site
 import ./layout { Doorway }
 import ./account_screen
 import ./person_screen
+import ./proposal_screen
+import ./proposals_screen
 import ./reset_screens
 import ./sign_in { SignInForm }
 import ./team_screen

@@ -38,6 +38,12 @@ pub view Shell(children: view()) in Layout {
           <Icon name={icons.chart_column}/>
           "Workload"
         </a>
+        if @me.role is not :member {
+          <a href="/proposals" aria-current={if is_in("proposals") { "page" }}>
+            <Icon name={icons.files}/>
+            "Proposals"
+          </a>
+        }
         if @me.role is :director {
           <a href="/team" aria-current={if is_in("team") { "page" }}>
             <Icon name={icons.users}/>

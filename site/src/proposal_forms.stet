@@ -1,0 +1,86 @@
+// The dialogs that enter a proposal, edit it and hand it over.
+import editing { Draft }
+import router
+import widgets/dialog
+import ../../src/proposals { Description, Details }
+import ./layout { Field, FormButtons }
+
+pub view NewProposalDialog(on.close) {
+  var draft = Draft<Description>.blank()
+
+  <dialog.Dialog aria-label="New proposal" on.close={on.close()}>
+    <h2>"New proposal"</h2>
+    <form
+      edits={edit @draft}
+      key={1}
+      on.submit={
+        id = await Server.proposals.add(form)
+        router.push("/proposals/{id}")
+      }
+    >
+      <BriefFields brief={edit @draft}/>
+      <FormButtons label="Create" on.close={on.close()}/>
+    </form>
+  </dialog.Dialog>
+}
+
+pub view BriefDialog(proposal: Details, on.close) {
+  var draft = Draft.of(proposal.brief)
+
+  <dialog.Dialog aria-label="Edit proposal" on.close={on.close()}>
+    <h2>"Edit proposal"</h2>
+    <form
+      edits={edit @draft}
+      key={proposal.id}
+      on.submit={
+        await Server.proposals.describe(proposal.id, form)
+        on.close()
+      }
+    >
+      <BriefFields brief={edit @draft}/>
+      <FormButtons label="Save" on.close={on.close()}/>
+    </form>
+  </dialog.Dialog>
+}
+
+view BriefFields(edit brief: Draft<Description>) {
+  <Field label="Title" value={edit @brief.title} required autocomplete="off"/>
+  <Field label="Client" value={edit @brief.client} required autocomplete="off"/>
+  <div>
+    <label>
+      "Notes"
+      <textarea
+        value={edit @brief.notes}
+        placeholder="Only leads and directors see these."
+      ></textarea>
+    </label>
+  </div>
+}
+
+pub view HandOverDialog(proposal: Details, on.close) {
+  live leads = Server.proposals.leads()
+  var draft = Draft.of(proposal.lead_id)
+
+  <dialog.Dialog aria-label="Hand over" on.close={on.close()}>
+    <h2>"Hand over {proposal.brief.title}"</h2>
+    <form
+      edits={edit @draft}
+      key={proposal.id}
+      on.submit={
+        await Server.proposals.hand_over(proposal.id, form)
+        on.close()
+      }
+    >
+      <label>
+        "New lead"
+        <select value={edit @draft}>
+          <option value={proposal.lead_id}>{proposal.lead}</option>
+          for lead in @leads else [] if lead.id != proposal.lead_id {
+            <option value={lead.id}>{lead.name}</option>
+          }
+        </select>
+      </label>
+      <FormButtons label="Hand over" on.close={on.close()}/>
+    </form>
+  </dialog.Dialog>
+}

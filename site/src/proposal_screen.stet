@@ -1,0 +1,55 @@
+// One proposal's screen.
+import calls
+import icons { Icon }
+import router
+import widgets/dialog
+import widgets/menus
+import ../../src/proposals { Details }
+import ./layout { Shell }
+import ./proposal_forms { BriefDialog, HandOverDialog }
+
+view ProposalScreen(id: Text) at "/proposals/{id}" in Shell {
+  live proposal = await Server.proposals.one(id)
+
+  <title>{@proposal.brief.title}</title>
+  <header>
+    <hgroup>
+      <h1>{@proposal.brief.title}</h1>
+      <p>"For {@proposal.brief.client} · Led by {@proposal.lead}"</p>
+    </hgroup>
+    if @proposal.may_edit { <ProposalMenu proposal={@proposal}/> }
+  </header>
+  if not @proposal.brief.notes.is_blank() { <p class="notes">{@proposal.brief.notes}</p> }
+}
+
+type OpenDialog = brief | hand_over
+
+view ProposalMenu(proposal: Details) {
+  live decision = calls.deciding_on(proposal)
+  var open: OpenDialog? = none
+
+  fn delete() {
+    if await dialog.confirm(
+      "Delete {proposal.brief.title}?",
+      accept: "Delete",
+      is_destructive: true,
+    ) {
+      await Server.proposals.delete(@decision.seen)
+      router.replace("/proposals")
+    }
+  }
+
+  <menus.Menu class="icon" aria-label="More">
+    view label() { <Icon name={icons.ellipsis}/> }
+    <menus.MenuItem on.click={@open = :brief}>"Edit title and notes"</menus.MenuItem>
+    if proposal.may_hand_over {
+      <menus.MenuItem on.click={@open = :hand_over}>"Hand over to another lead"</menus.MenuItem>
+    }
+    <menus.MenuItem on.click={await delete()}>"Delete proposal"</menus.MenuItem>
+  </menus.Menu>
+  match @open {
+    some(:brief) => <BriefDialog proposal={proposal} on.close={@open = none}/>
+    some(:hand_over) => <HandOverDialog proposal={proposal} on.close={@open = none}/>
+    none => {}
+  }
+}

@@ -1,0 +1,65 @@
+// The list of every proposal, for leads and directors.
+import fields
+import icons { Icon }
+import extra/data_table { DataTable, Query }
+import ../../src/proposals { Summary }
+import ./layout { Shell }
+import ./proposal_forms { NewProposalDialog }
+
+data ProposalRow { id: Text, title: Text, client: Text, lead: Text }
+
+ProposalRow is fields.Fields
+
+fn ProposalRow.new(summary: Summary) -> ProposalRow {
+  Summary { id, title, client, lead, .. } = summary
+  ProposalRow { id, title, client, lead }
+}
+
+// The search, the filters and the order are in the address, so Back returns to the same rows.
+view ProposalsScreen(
+  edit search: Text = "",
+  edit filter: Text = "",
+  edit sort: Text = "",
+  edit page: Int = 1,
+  edit page_size: Int = 25,
+) at "/proposals" in Shell {
+  live all = await Server.proposals.list()
+  live query = Query {
+    search: @search,
+    filter: @filter,
+    sort: @sort,
+    page: @page,
+    page_size: @page_size,
+  }
+
+  live columns = [
+    data_table.column("title", "Proposal"),
+    data_table.column("client", "Client", filter: true),
+    data_table.column("lead", "Lead", filter: true),
+  ]
+  live table = data_table.table(
+    @all.map(it => ProposalRow(it)),
+    row => row.id,
+    @columns,
+    @query,
+    on.query: (@search, @filter, @sort, @page, @page_size) = value.parts(),
+  )
+  var is_adding = false
+
+  <title>"Proposals"</title>
+  <header>
+    <hgroup><h1>"Proposals"</h1><p>"What's been pitched, and how it turned out."</p></hgroup>
+    <button class="primary" on.click={@is_adding = true}>
+      <Icon name={icons.plus}/>"New proposal"
+    </button>
+  </header>
+  <DataTable table={@table} label="Proposals" empty="Nothing has been pitched yet.">
+    view cell(row, field) {
+      match field {
+        "title" => <a class="row-link" href="/proposals/{row.id}">{row.title}</a>
+        else => "{@table.cell_text(row, field)}"
+      }
+    }
+  </DataTable>
+  if @is_adding { <NewProposalDialog on.close={@is_adding = false}/> }
+}

@@ -1,0 +1,104 @@
+// Entering, listing and editing proposals.
+import calls { Edit, Seen }
+import server/backend { Staff, Tx, User }
+import ./access
+import ./proposal { Brief, Client, Notes, Proposal, Title }
+import ./roles
+import ./state { database, State }
+
+pub data Summary { key id: Text, title: Text, client: Text, lead: Text, is_mine: Bool }
+
+export query list(user: User, db: State) -> List<Summary> {
+  access.proposals(db, user).map(((id, saved)) => summary(db, user, id, saved))
+}
+
+fn summary(db: State, user: User, id: Str, saved: Proposal) -> Summary {
+  Brief { title, client, .. } = access.brief(db, user, id)
+  Summary { id, title, client, lead: db.name_of(saved.lead_id), is_mine: saved.lead_id == user.id }
+}
+
+// The page's copy of a brief.
+pub data Description { title: Title, client: Client, notes: Notes = "" }
+
+fn Description.new(brief: Brief) -> Description {
+  Description { title: brief.title, client: brief.client, notes: brief.notes }
+}
+
+fn Description.as_brief(self) -> Brief { Brief { title: @title, client: @client, notes: @notes } }
+
+pub data Details {
+  id: Text,
+  brief: Description,
+  lead_id: Text,
+  lead: Text,
+  may_edit: Bool,
+  may_hand_over: Bool,
+}
+
+export query one(user: User, db: State, id: Text) -> Details {
+  saved = access.proposal(db, user, id)
+  Details {
+    id,
+    brief: Description(access.brief(db, user, id)),
+    lead_id: saved.lead_id,
+    lead: db.name_of(saved.lead_id),
+    may_edit: access.may_edit(user, saved),
+    may_hand_over: roles.is_director(user.role),
+  }
+}
+
+export mutation add(user: User, edit db: State, edit tx: Tx, brief: Description) -> Text {
+  access.check_planner(user)
+  id = tx.new_id()
+  db.proposals.insert(id, Proposal { lead_id: user.id })
+  db.put_brief(id, brief.as_brief())
+  id
+}
+
+export mutation describe(
+  user: User,
+  edit db: State,
+  id: Text,
+  change: Edit<Description>,
+) -> Description {
+  _ = access.proposal_to_edit(db, user, id)
+  brief = change.over(Description(access.brief(db, user, id)))
+  db.put_brief(id, brief.as_brief())
+  brief
+}
+
+export mutation delete(user: User, edit db: State, seen: Seen<Details>) {
+  id = seen.value.id
+  _ = access.proposal_to_edit(db, user, id)
+  seen.check_unchanged(one(user, db, id))
+  db.proposals.remove(id)
+  db.briefs.remove(id)
+}
+
+pub data Lead { key id: Text, name: Text }
+
+// Those to whom a proposal can be handed over.
+export query leads(_: Staff) -> List<Lead> {
+  database.members()
+    .list().items
+    .filter(member => roles.is_planner(member.role) and not member.disabled)
+    .map(member => Lead { id: member.id, name: database.state().name_of(member.id) })
+    .sorted_by(lead => lead.name)
+}
+
+export mutation hand_over(
+  director: Staff,
+  edit db: State,
+  edit tx: Tx,
+  id: Text,
+  change: Edit<Text>,
+) -> Text {
+  saved = access.proposal(db, User.of_staff(director), id)
+  lead_id = change.over(saved.lead_id)
+  is_lead = tx.members.get(lead_id) is some(member)
+    and roles.is_planner(member.role)
+    and not member.disabled
+  if not is_lead { fail calls.invalid("Choose an account lead or a director.") }
+  db.proposals.put(id, Proposal { ..saved, lead_id })
+  lead_id
+}

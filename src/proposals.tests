@@ -1,0 +1,111 @@
+import test_tabs { css }
+import server/scenarios { TestClient, anonymous, kill, start, wait }
+import ./account { signed_in }
+import ./main { play }
+import ./people { invited }
+import ./proposal { Title }
+
+pub fn pitch(lead: TestClient, title: Title) -> Text {
+  lead.send(Server.proposals.add(Description { title, client: "Acme" }))
+}
+
+pub fn details(planner: TestClient, id: Str) -> Details { planner.send(Server.proposals.one(id)) }
+
+fn retitle(planner: TestClient, id: Str, title: Title) {
+  brief = details(planner, id).brief
+  _ = planner.send(Server.proposals.describe(id, Edit.of(brief, Description { ..brief, title })))
+}
+
+test "a lead enters a proposal, edits it and deletes it" with scenarios, test_tabs {
+  play(() => {
+    tab = invited("ann", :lead).0.open_tab("/proposals")
+    expect tab.is_visible("Nothing has been pitched yet.")
+    tab.click("New proposal")
+    tab.type("Title", "Site")
+    tab.type("Client", " ")
+    tab.click("Create")
+    expect tab.is_visible("Enter a client of up to 100 characters.")
+    tab.type("Client", "Acme")
+    tab.click("Create")
+    expect tab.is_visible("For Acme · Led by ann")
+
+    tab.click("More")
+    tab.click("Edit title and notes")
+    tab.type("Notes", "They decide on Friday.")
+    tab.click("Save")
+    expect tab.texts(css(".notes")) == ["They decide on Friday."]
+
+    tab.click("More")
+    tab.click("Delete proposal")
+    tab.click("Delete")
+    expect tab.is_visible("Nothing has been pitched yet.")
+  })
+}
+
+test "a lead reads another's proposal, and edits it only once it's handed over"
+    with scenarios, test_tabs {
+  play(() => {
+    ((ann, ann_id), (bo, bo_id)) = (invited("ann", :lead), invited("bo", :lead))
+    site = pitch(ann, "Site")
+    expect not bo.open_tab("/proposals/{site}").is_visible("More")
+    refusal = "That's ann's proposal. You can only edit your own."
+    expect retitle(bo, site, "Mine") fails e and e.message == refusal
+    expect bo.send(Server.proposals.delete(Seen.of(details(bo, site)))) fails e
+      and e.message == refusal
+    expect bo.send(Server.proposals.hand_over(site, Edit.of(ann_id, bo_id))) fails e
+      and e.kind is :forbidden
+
+    office = signed_in("admin").open_tab("/proposals/{site}")
+    office.click("More")
+    office.click("Hand over to another lead")
+    office.type("New lead", "bo")
+    office.click(css("dialog button.primary"))
+    retitle(bo, site, "Mine")
+    expect retitle(ann, site, "No, mine") fails e and e.kind is :forbidden
+  })
+}
+
+test "team members and visitors have nothing to do with proposals" with scenarios {
+  play(() => {
+    ((ann, ann_id), (mia, mia_id), director) =
+      (invited("ann", :lead), invited("mia"), signed_in("admin"))
+    site = pitch(ann, "Site")
+    expect pitch(mia, "Mine") fails e and e.kind is :forbidden
+    expect details(mia, site) fails e and e.kind is :forbidden
+    expect details(anonymous(), site) fails e and e.kind is :signed_out
+    expect director.send(Server.proposals.hand_over(site, Edit.of(ann_id, mia_id))) fails e
+      and e.message == "Choose an account lead or a director."
+
+    seen = Seen.of(details(ann, site))
+    director.send(Server.people.set_role(ann_id, :member))
+    expect signed_in("ann").send(Server.proposals.delete(seen)) fails e and e.kind is :forbidden
+  })
+}
+
+test "a proposal isn't deleted from a screen that's behind" with scenarios {
+  play(() => {
+    (ann, _) = invited("ann", :lead)
+    site = pitch(ann, "Site")
+    stale = Seen.of(details(ann, site))
+    retitle(signed_in("admin"), site, "Big site")
+    expect ann.send(Server.proposals.delete(stale)) fails e and e.code == "changed_elsewhere"
+  })
+}
+
+test "a proposal is entered once, even if the reply is lost and the server restarts"
+    with scenarios, test_tabs {
+  play(() => {
+    (ann, _) = invited("ann", :lead)
+    tab = ann.open_tab("/proposals")
+    tab.click("New proposal")
+    tab.type("Title", "Site")
+    tab.type("Client", "Acme")
+    tab.set_network(:lost_reply(1))
+    tab.click("Create")
+    kill()
+    start([])
+    wait(45s)
+    expect ann.send(Server.proposals.list()).map(it => it.title) == ["Site"]
+    expect tab.is_visible("For Acme · Led by ann")
+  })
+}
