@@ -24,3 +24,7 @@ fieldset[name=code] { display: contents }
 
 /* A proposal */
 .notes { white-space: pre-wrap; max-width: 48rem; overflow-wrap: anywhere }
+dialog.roomy { width: 40rem; max-width: calc(100vw - 2rem) }
+.timeline { display: grid; gap: 0.25rem; min-width: 12rem; text-align: start }
+.track { display: flex; height: 0.375rem; border-radius: 1rem; background: var(--secondary) }
+.track > span { min-width: 0.375rem; border-radius: inherit; background: var(--chart-1) }

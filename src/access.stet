@@ -19,9 +19,15 @@ pub fn person(db: State, user: User, id: Str) -> Person {
   db.people.get(id) else fail calls.not_found("That person is no longer on the team.")
 }
 
+// Everyone with their id.
+pub fn people(db: State, user: User) -> List<(Text, Person)> {
+  check_planner(user)
+  db.people.all().to_list()
+}
+
 pub fn check_planner(user: User) {
   if not roles.is_planner(user.role) {
-    fail calls.forbidden("Only account leads and directors work with proposals.")
+    fail calls.forbidden("Only account leads and directors can see or change the agency's plan.")
   }
 }
 

@@ -2,9 +2,10 @@ import server/access_test { Customer }
 import server/scenarios { anonymous }
 import server/two_worlds
 import ./account { joined, signed_in }
-import ./main { play }
+import ./main { play, span }
 import ./people { full_timer, invited }
 import ./proposals { pitch }
+import ./reservations { reserve }
 
 // This fails if a team member can see or change what's another's, or if anyone can use what's above
 // their role. It finds each export by itself.
@@ -39,14 +40,14 @@ fn set_up_users(name: Str) -> Customer {
   (member, signed_out, director) = (joined(name), joined("old-{name}"), signed_in("admin"))
   expect signed_out.post("/_calls/sign_out", "").status() == 204
   ((lead, _), (leaver, leaver_id)) = (invited("lead-{name}", :lead), invited("left-{name}", :lead))
-  _ = pitch(lead, "{name} site")
+  reserve(lead, pitch(lead, "{name} site"), member.send(Server.account.me()).id, span(1, 2), 30)
   _ = pitch(leaver, "{name} app")
   Customer {
     people: [member],
     staff: [copy director, copy lead],  // They may see everyone's workload.
     staff_only: [
-      "/_calls/people/*", "/_calls/proposals/*", "/_calls/hours/rename", "/_calls/hours/set_weekly",
-      "/_calls/hours/add_time_off", "/_calls/hours/cancel_time_off",
+      "/_calls/people/*", "/_calls/proposals/*", "/_calls/reservations/*", "/_calls/hours/rename",
+      "/_calls/hours/set_weekly", "/_calls/hours/add_time_off", "/_calls/hours/cancel_time_off",
     ],
     refused: [(signed_out, "/_calls/account/me"), (lead, only_for_directors)],
     leavers: [(leaver, director.new_call(Server.people.set_disabled(leaver_id, true)))],

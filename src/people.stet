@@ -96,7 +96,12 @@ Invitation is backend.Change {
 
 // Removes a freelancer, or someone who hasn't accepted their invitation, which ends their link.
 export mutation remove(director: Staff, edit db: State, edit tx: Tx, id: Text) {
-  if db.proposals.all().values().any(proposal => proposal.lead_id == id) {
+  proposals = db.proposals.all().values()
+  if proposals.any(proposal => proposal.reserves(id)) {
+    fail calls.invalid("A proposal has reserved their time. Set their hours to 0 instead.")
+  }
+
+  if proposals.any(proposal => proposal.lead_id == id) {
     fail calls.invalid("They lead a proposal, so hand that over first.")
   }
 

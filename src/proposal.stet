@@ -1,4 +1,5 @@
 // A proposal, as it's saved. A signed one is also called a project.
+import ../share/weeks { Span, Week }
 
 pub type Title = Text
   where not it.is_blank() and it.char_count() <= 100, "Enter a title of up to 100 characters."
@@ -11,4 +12,24 @@ pub type Notes = Text where it.char_count() <= 4_000, "Keep the notes to 4,000 c
 // What's being pitched, and to whom. It's saved apart from the rest, in a private table.
 pub data Brief { title: Title, client: Client, notes: Notes = "" }
 
-pub data Proposal { lead_id: Text }
+pub type Hours = Int where 1 <= it <= 168, "Enter a whole number of hours, from 1 to 168."
+
+// So many hours of one person, in each week of a span.
+pub data Reservation { person_id: Text, span: Span, hours: Hours }
+
+// Signing compares each reservation with the others, while every other change waits.
+pub const max_reservations = 200
+
+pub data Proposal { lead_id: Text, reservations: Map<Text, Reservation> = Map() }
+
+pub fn Proposal.first_week(self) -> Week? { @reservations.map((_, it) => it.span.first).min() }
+
+pub fn Proposal.last_week(self) -> Int? { @reservations.map((_, it) => it.span.last()).max() }
+
+pub fn Proposal.total_hours(self) -> Int {
+  @reservations.values().sum(it => it.hours * it.span.weeks)
+}
+
+pub fn Proposal.reserves(self, person_id: Str) -> Bool {
+  @reservations.any((_, it) => it.person_id == person_id)
+}

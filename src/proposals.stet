@@ -3,10 +3,18 @@ import calls { Edit, Seen }
 import server/backend { Staff, Tx, User }
 import ./access
 import ./proposal { Brief, Client, Notes, Proposal, Title }
+import ./reservations { Line, lines_of }
 import ./roles
 import ./state { database, State }
 
-pub data Summary { key id: Text, title: Text, client: Text, lead: Text, is_mine: Bool }
+pub data Summary {
+  key id: Text,
+  title: Text,
+  client: Text,
+  lead: Text,
+  weeks: (Int, Int)?,
+  total_hours: Int,
+}
 
 export query list(user: User, db: State) -> List<Summary> {
   access.proposals(db, user).map(((id, saved)) => summary(db, user, id, saved))
@@ -14,8 +22,18 @@ export query list(user: User, db: State) -> List<Summary> {
 
 fn summary(db: State, user: User, id: Str, saved: Proposal) -> Summary {
   Brief { title, client, .. } = access.brief(db, user, id)
-  Summary { id, title, client, lead: db.name_of(saved.lead_id), is_mine: saved.lead_id == user.id }
+  Summary {
+    id,
+    title,
+    client,
+    lead: db.name_of(saved.lead_id),
+    weeks: weeks_of(saved),
+    total_hours: saved.total_hours(),
+  }
 }
+
+// The first and last weeks in which it reserves any hours.
+fn weeks_of(saved: Proposal) -> (Int, Int)? { (Int(try saved.first_week()), try saved.last_week()) }
 
 // The page's copy of a brief.
 pub data Description { title: Title, client: Client, notes: Notes = "" }
@@ -31,6 +49,7 @@ pub data Details {
   brief: Description,
   lead_id: Text,
   lead: Text,
+  lines: List<Line>,
   may_edit: Bool,
   may_hand_over: Bool,
 }
@@ -42,6 +61,7 @@ export query one(user: User, db: State, id: Text) -> Details {
     brief: Description(access.brief(db, user, id)),
     lead_id: saved.lead_id,
     lead: db.name_of(saved.lead_id),
+    lines: lines_of(saved),
     may_edit: access.may_edit(user, saved),
     may_hand_over: roles.is_director(user.role),
   }

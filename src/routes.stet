@@ -6,6 +6,7 @@ import ./account_mail
 import ./hours
 import ./people
 import ./proposals
+import ./reservations
 import ./reset
 import ./state { database }
 
@@ -22,6 +23,7 @@ pub fn add(edit router: backend.Router) {
   hours.add_routes(edit router)
   people.add_routes(edit router)
   proposals.add_routes(edit router)
+  reservations.add_routes(edit router)
   reset.add_routes(edit router)
   backend.add_sign_out(edit router, database)
   router.background(() => account_mail.send_codes(database))

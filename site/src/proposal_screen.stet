@@ -7,9 +7,12 @@ import widgets/menus
 import ../../src/proposals { Details }
 import ./layout { Shell }
 import ./proposal_forms { BriefDialog, HandOverDialog }
+import ./staffing_section { StaffingSection }
+import ../../src/reservations
 
 view ProposalScreen(id: Text) at "/proposals/{id}" in Shell {
   live proposal = await Server.proposals.one(id)
+  live staffing = await Server.reservations.of(id)
 
   <title>{@proposal.brief.title}</title>
   <header>
@@ -20,6 +23,7 @@ view ProposalScreen(id: Text) at "/proposals/{id}" in Shell {
     if @proposal.may_edit { <ProposalMenu proposal={@proposal}/> }
   </header>
   if not @proposal.brief.notes.is_blank() { <p class="notes">{@proposal.brief.notes}</p> }
+  <StaffingSection staffing={@staffing}/>
 }
 
 type OpenDialog = brief | hand_over

@@ -5,14 +5,24 @@ import extra/data_table { DataTable, Query }
 import ../../src/proposals { Summary }
 import ./layout { Shell }
 import ./proposal_forms { NewProposalDialog }
+import ./week_parts { date_range }
 
-data ProposalRow { id: Text, title: Text, client: Text, lead: Text }
+data ProposalRow {
+  id: Text,
+  title: Text,
+  client: Text,
+  lead: Text,
+  first: Int?,
+  dates: Text,
+  total_hours: Int,
+}
 
 ProposalRow is fields.Fields
 
 fn ProposalRow.new(summary: Summary) -> ProposalRow {
-  Summary { id, title, client, lead, .. } = summary
-  ProposalRow { id, title, client, lead }
+  Summary { id, title, client, lead, weeks, total_hours } = summary
+  dates = if weeks is some((first, last)) { date_range(first, last) } else { "" }
+  ProposalRow { id, title, client, lead, first: weeks?.0, dates, total_hours }
 }
 
 // The search, the filters and the order are in the address, so Back returns to the same rows.
@@ -36,6 +46,8 @@ view ProposalsScreen(
     data_table.column("title", "Proposal"),
     data_table.column("client", "Client", filter: true),
     data_table.column("lead", "Lead", filter: true),
+    data_table.column("first", "Dates", cell_class: "weeks-cell", searchable: false),
+    data_table.column("total_hours", "Hours"),
   ]
   live table = data_table.table(
     @all.map(it => ProposalRow(it)),
@@ -57,6 +69,7 @@ view ProposalsScreen(
     view cell(row, field) {
       match field {
         "title" => <a class="row-link" href="/proposals/{row.id}">{row.title}</a>
+        "first" => "{row.dates}"
         else => "{@table.cell_text(row, field)}"
       }
     }

@@ -1,0 +1,112 @@
+// The dialogs that reserve someone's hours, and move a proposal's dates.
+import calls
+import editing { Draft }
+import widgets/dialog
+import ../../share/weeks { Span }
+import ../../src/proposal { Reservation }
+import ../../src/reservations { Line, Staffing }
+import ./layout { Field, FormButtons }
+import ./week_parts { WeekOptions, span_dates }
+
+// A proposal's people often work side by side, so a new reservation starts with the last one's
+// weeks.
+fn suggestion(staffing: Staffing) -> Reservation {
+  latest = staffing.lines.last()?.reservation.span
+    else Span { first: staffing.this_week + 1, weeks: 4 }
+  Reservation {
+    person_id: "",
+    span: Span { ..latest, first: max(latest.first, staffing.this_week) },
+    hours: 16,
+  }
+}
+
+// Changes `line`, or adds one if that's none.
+pub view ReservationDialog(staffing: Staffing, line: Line?, on.close) {
+  var draft = Draft.of(line?.reservation else suggestion(staffing))
+  live title = if line is none { "Reserve hours" } else { "Change hours" }
+
+  <dialog.Dialog aria-label="Reservation" class="roomy" on.close={on.close()}>
+    <h2>{@title}</h2>
+    <form
+      edits={edit @draft}
+      key={line?.id else staffing.proposal_id}
+      on.submit={
+        if line is some(saved) {
+          await Server.reservations.change(staffing.proposal_id, saved.id, form)
+        } else {
+          await Server.reservations.add(staffing.proposal_id, form)
+        }
+
+        on.close()
+      }
+    >
+      <ReservationFields
+        draft={edit @draft}
+        staffing={staffing}
+        saved_week={line?.reservation.span.first}
+      />
+      if @draft.value() is some(wanted) {
+        <p class="muted">
+          "{span_dates(wanted.span)} · {wanted.hours * wanted.span.weeks} h in all"
+        </p>
+      }
+      <FormButtons label={if line is none { "Reserve" } else { "Save" }} on.close={on.close()}/>
+    </form>
+  </dialog.Dialog>
+}
+
+view ReservationFields(edit draft: Draft<Reservation>, staffing: Staffing, saved_week: Int?) {
+  <div class="pair">
+    <div>
+      <label>
+        "Who"
+        <select value={edit @draft.person_id} required>
+          <option value="">"Choose someone"</option>
+          for candidate in staffing.candidates {
+            profile = candidate.profile
+            <option value={candidate.id}>
+              if profile.job.is_blank() { {profile.name} } else { "{profile.name}, {profile.job}" }
+            </option>
+          }
+        </select>
+      </label>
+    </div>
+    <Field label="Hours each week" type="number" value={edit @draft.hours} required/>
+  </div>
+  <div class="pair">
+    <div>
+      <label>
+        "From the week of"
+        <select value={edit @draft.span.first}>
+          <WeekOptions this_week={staffing.this_week} saved={saved_week}/>
+        </select>
+      </label>
+    </div>
+    <Field label="Number of weeks" type="number" value={edit @draft.span.weeks} required/>
+  </div>
+}
+
+pub view MoveDialog(staffing: Staffing, on.close) {
+  live decision = calls.deciding_on(staffing.lines)
+  live next_week =
+    max(staffing.this_week, (staffing.lines.first()?.reservation.span.first else 0) + 1)
+
+  <dialog.Dialog aria-label="Move the dates" on.close={on.close()}>
+    <h2>"Move the dates"</h2>
+    <form
+      on.submit={
+        await Server.reservations.move_start(staffing.proposal_id, @decision.seen, form)
+        on.close()
+      }
+    >
+      <label>
+        "Start in the week of"
+        <select name="start" value={@next_week}>
+          <WeekOptions this_week={staffing.this_week}/>
+        </select>
+      </label>
+      <p class="muted">"Every reservation moves by the same number of weeks."</p>
+      <FormButtons label="Move" on.close={on.close()}/>
+    </form>
+  </dialog.Dialog>
+}

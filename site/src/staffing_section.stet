@@ -1,0 +1,126 @@
+// The hours that are reserved for a proposal.
+import calls
+import fields
+import icons { Icon }
+import extra/data_table
+import widgets/dialog
+import ../../src/reservations { Line, Staffing }
+import ./layout { Who }
+import ./reservation_forms { MoveDialog, ReservationDialog }
+import ./week_parts { span_dates }
+
+data StaffingRow { id: Text, name: Text, job: Text, first: Int, hours: Int, total: Int }
+
+StaffingRow is fields.Fields
+
+fn StaffingRow.new(staffing: Staffing, line: Line) -> StaffingRow {
+  Line { id, reservation } = line
+  profile = staffing.candidates.first_where(it => it.id == reservation.person_id)?.profile
+  StaffingRow {
+    id,
+    name: profile?.name else "",
+    job: profile?.job else "",
+    first: reservation.span.first,
+    hours: reservation.hours,
+    total: reservation.hours * reservation.span.weeks,
+  }
+}
+
+type OpenDialog = adding | changing(Text) | moving
+
+pub view StaffingSection(staffing: Staffing) {
+  live rows = staffing.lines.map(line => StaffingRow(staffing, line))
+  live columns = [
+    data_table.column("name", "Person"),
+    data_table.column("first", "Weeks", cell_class: "weeks-cell"),
+    data_table.column("hours", "Hours a week"),
+    data_table.column("total", "In all"),
+    data_table.actions_column("Change", width: 104),
+  ]
+  var query = data_table.Query { page_size: data_table.max_server_page_size }
+  live table = data_table.table(@rows, row => row.id, @columns, @query, on.query: @query = value)
+  var open: OpenDialog? = none
+
+  <section id="staffing">
+    <header>
+      <hgroup>
+        <h2>"Reserved hours"</h2>
+        <p>"{@rows.sum(row => row.total).with_commas()} h in all"</p>
+      </hgroup>
+      if staffing.may_change {
+        if not @rows.is_empty() {
+          <button class="ghost" on.click={@open = :moving}>"Move dates"</button>
+        }
+        <button on.click={@open = :adding}><Icon name={icons.plus}/>"Reserve hours"</button>
+      }
+    </header>
+    <data_table.Table
+      table={@table}
+      label="Reserved hours"
+      empty="Nobody's hours are reserved yet."
+    >
+      view cell(row, field) {
+        line = staffing.lines.first_where(it => it.id == row.id) else return
+        match field {
+          "name" => <Who id={line.reservation.person_id} name={row.name} job={row.job}/>
+          "first" => <Timeline line={line} all={staffing.lines}/>
+          "actions" => if staffing.may_change {
+            <LineButtons
+              proposal_id={staffing.proposal_id}
+              line={line}
+              name={row.name}
+              on.edit={@open = :changing(row.id)}
+            />
+          }
+          else => "{@table.cell_text(row, field)}"
+        }
+      }
+    </data_table.Table>
+    match @open {
+      some(:adding) => <ReservationDialog staffing={staffing} line={none} on.close={@open = none}/>
+      some(:changing(id)) => if staffing.lines.first_where(it => it.id == id) is some(line) {
+        <ReservationDialog staffing={staffing} line={line} on.close={@open = none}/>
+      }
+      some(:moving) => <MoveDialog staffing={staffing} on.close={@open = none}/>
+      none => {}
+    }
+  </section>
+}
+
+// A reservation's dates, and a bar that shows where they fall among the whole proposal's.
+view Timeline(line: Line, all: [Line]) {
+  span = line.reservation.span
+  start = all.map(it => it.reservation.span.first).min() else span.first
+  length = (all.map(it => it.reservation.span.last()).max() else span.last()) - start + 1
+
+  <span class="timeline">
+    {span_dates(span)}
+    <span class="track">
+      <span
+        style.margin-inline-start="{(span.first - start) * 100 / length}%"
+        style.width="{span.weeks * 100 / length}%"
+      ></span>
+    </span>
+  </span>
+}
+
+view LineButtons(proposal_id: Text, line: Line, name: Str, on.edit) {
+  live decision = calls.deciding_on(line)
+  live whose = "{name}'s hours, {span_dates(line.reservation.span)}"
+
+  <button class="ghost icon" aria-label="Change {@whose}" data-tip="Change" on.click={on.edit()}>
+    <Icon name={icons.pencil}/>
+  </button>
+  <button
+    class="ghost icon"
+    aria-label="Release {@whose}"
+    data-tip="Release"
+    on.click={
+      if await dialog.confirm("Release {@whose}?", accept: "Release", is_destructive: true) {
+        await Server.reservations.release(proposal_id, @decision.seen)
+      }
+    }
+  >
+    <Icon name={icons.trash}/>
+  </button>
+}

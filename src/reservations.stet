@@ -1,0 +1,123 @@
+// Reserving people's hours for a proposal.
+import calls { Edit, Seen }
+import server/backend { Now, Tx, User }
+import ../share/weeks { Week, week_at }
+import ./access
+import ./calendar
+import ./person { Profile }
+import ./proposal { Proposal, Reservation, max_reservations }
+import ./state { State }
+
+pub data Line { key id: Text, reservation: Reservation }
+pub data Candidate { key id: Text, profile: Profile }
+
+// `lines` are in the order that they start, and `candidates` are all who could be reserved.
+pub data Staffing {
+  proposal_id: Text,
+  lines: List<Line>,
+  candidates: List<Candidate>,
+  this_week: Week,
+  may_change: Bool,
+}
+
+export query of(user: User, db: State, now: Now, proposal_id: Text) -> Staffing {
+  saved = access.proposal(db, user, proposal_id)
+  candidates =
+    access.people(db, user).map(((id, person)) => Candidate { id, profile: person.profile })
+  Staffing {
+    proposal_id,
+    lines: lines_of(saved),
+    candidates: candidates.sorted_by(candidate => candidate.profile.name),
+    this_week: week_at(now),
+    may_change: access.may_edit(user, saved),
+  }
+}
+
+pub fn lines_of(saved: Proposal) -> List<Line> {
+  lines = saved.reservations.map((id, reservation) => Line { id, reservation })
+  lines.sorted_by(line => line.reservation.span.first)
+}
+
+export mutation add(
+  user: User,
+  edit db: State,
+  edit tx: Tx,
+  now: Now,
+  proposal_id: Text,
+  wanted: Reservation,
+) {
+  var saved = access.proposal_to_edit(db, user, proposal_id)
+  if saved.reservations.size >= max_reservations {
+    fail calls.invalid(
+      "A proposal can have up to {max_reservations} reservations. Split it into phases."
+    )
+  }
+
+  _ = access.person(db, user, wanted.person_id)
+  calendar.check_can_start(wanted.span.first, week_at(now))
+  saved.reservations[tx.new_id()] = wanted
+  db.proposals.put(proposal_id, saved)
+}
+
+export mutation change(
+  user: User,
+  edit db: State,
+  now: Now,
+  proposal_id: Text,
+  id: Text,
+  typed: Edit<Reservation>,
+) -> Reservation {
+  var saved = access.proposal_to_edit(db, user, proposal_id)
+  current = find(saved, id)
+  wanted = typed.over(current)
+  _ = access.person(db, user, wanted.person_id)
+
+  // One that has begun can still be shortened or extended.
+  if wanted.span.first != current.span.first {
+    calendar.check_can_start(wanted.span.first, week_at(now))
+  }
+
+  saved.reservations[id] = wanted
+  db.proposals.put(proposal_id, saved)
+  wanted
+}
+
+export mutation release(user: User, edit db: State, proposal_id: Text, seen: Seen<Line>) {
+  var saved = access.proposal_to_edit(db, user, proposal_id)
+  id = seen.value.id
+  seen.check_unchanged(Line { id, reservation: find(saved, id) })
+  saved.reservations.retain((other_id, _) => other_id != id)
+  db.proposals.put(proposal_id, saved)
+}
+
+fn find(saved: Proposal, id: Str) -> Reservation {
+  saved.reservations.get(id) else fail calls.not_found("Those hours have already been released.")
+}
+
+// Moves every reservation by the same number of weeks, as when a client is slow to decide.
+export mutation move_start(
+  user: User,
+  edit db: State,
+  now: Now,
+  proposal_id: Text,
+  seen: Seen<List<Line>>,
+  start: Week,
+) {
+  var saved = access.proposal_to_edit(db, user, proposal_id)
+  seen.check_unchanged(lines_of(saved))
+  saved.reservations = starting_in(saved, start, week_at(now))
+  db.proposals.put(proposal_id, saved)
+}
+
+// The proposal's reservations, moved together so that the earliest begins in `start`.
+pub fn starting_in(saved: Proposal, start: Int, this_week: Week) -> Map<Text, Reservation> {
+  var moved = copy saved.reservations
+  old_start = saved.first_week() else return moved
+  for _, edit reservation in moved {
+    first = reservation.span.first - old_start + start
+    calendar.check_can_start(first, this_week)
+    reservation.span.first = first
+  }
+
+  moved
+}

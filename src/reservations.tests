@@ -1,0 +1,132 @@
+import test_tabs { css }
+import server/scenarios { TestClient, wait }
+import ../share/weeks { Span }
+import ./account { signed_in }
+import ./main { play, span, week }
+import ./people { full_timer, invited }
+import ./person { Name }
+import ./proposal { Hours }
+import ./proposals { details, pitch }
+
+// Adds someone who works 40 hours a week, and returns their id.
+pub fn hire(director: TestClient, name: Name) -> Text {
+  director.send(Server.people.add_freelancer(full_timer(name)))
+}
+
+pub fn reserve(planner: TestClient, proposal_id: Str, person_id: Str, weeks: Span, hours: Hours) {
+  planner.send(Server.reservations.add(proposal_id, Reservation { person_id, span: weeks, hours }))
+}
+
+pub fn lines(planner: TestClient, proposal_id: Str) -> List<Line> {
+  planner.send(Server.reservations.of(proposal_id)).lines
+}
+
+// Edits the proposal's earliest reservation.
+pub fn revise(planner: TestClient, proposal_id: Str, change: fn(edit Reservation)) {
+  line = copy lines(planner, proposal_id)[0]
+  var wanted = copy line.reservation
+  change(edit wanted)
+  _ = planner.send(
+    Server.reservations.change(proposal_id, line.id, Edit.of(line.reservation, wanted))
+  )
+}
+
+test "a lead reserves hours, changes them, moves them and releases them" with scenarios, test_tabs {
+  play(() => {
+    ((ann, _), director) = (invited("ann", :lead), signed_in("admin"))
+    (site, _, raj) = (pitch(ann, "Site"), hire(director, "Mia"), hire(director, "Raj"))
+    reserve(ann, site, raj, span(3, 2), 10)
+    tab = ann.open_tab("/proposals/{site}")
+    tab.click("Reserve hours")
+    tab.type("Who", "Mia, Designer")
+    tab.type("Hours each week", "0")
+    tab.type("From the week of", "Mar 8, 2027")
+    tab.type("Number of weeks", "3")
+    tab.click("Reserve")
+    expect tab.is_visible("Enter a whole number of hours, from 1 to 168.")
+    tab.type("Hours each week", "20")
+    tab.click("Reserve")
+    expect tab.texts(css(".timeline")) == ["Mar 8 – Mar 26, 2027", "Mar 22 – Apr 2, 2027"]
+    expect tab.texts(css("#staffing td:nth-child(4)")) == ["60", "20"]
+      and tab.is_visible("80 h in all")
+
+    tab.click("Change Mia's hours, Mar 8 – Mar 26, 2027")
+    tab.type("Hours each week", "30")
+    tab.click("Save")
+    tab.click("Move dates")
+    tab.type("Start in the week of", "Mar 22, 2027")
+    tab.click("Move")
+    expect tab.texts(css(".timeline")) == ["Mar 22 – Apr 9, 2027", "Apr 5 – Apr 16, 2027"]
+
+    tab.click("Release Raj's hours, Apr 5 – Apr 16, 2027")
+    tab.click("Release")
+    expect tab.is_visible("90 h in all")
+  })
+}
+
+test "a lead can't touch the hours of another's proposal" with scenarios, test_tabs {
+  play(() => {
+    ((ann, ann_id), (bo, _)) = (invited("ann", :lead), invited("bo", :lead))
+    site = pitch(ann, "Site")
+    reserve(ann, site, ann_id, span(0, 1), 8)
+    expect bo.open_tab("/proposals/{site}")
+        .count(css("#staffing header button, #staffing td button"))
+      == 0
+    seen = lines(bo, site)
+    expect reserve(bo, site, ann_id, span(0, 1), 8) fails e and e.kind is :forbidden
+    expect revise(bo, site, it => { it.hours = 1 }) fails e and e.kind is :forbidden
+    expect bo.send(Server.reservations.release(site, Seen.of(seen[0]))) fails e
+      and e.kind is :forbidden
+    expect bo.send(Server.reservations.move_start(site, Seen.of(seen), week(2))) fails e
+      and e.kind is :forbidden
+  })
+}
+
+test "nothing is put in a week that has passed, but what has begun can be extended" with scenarios {
+  play(() => {
+    director = signed_in("admin")
+    (site, mia) = (pitch(director, "Site"), hire(director, "Mia"))
+    reserve(director, site, mia, span(0, 2), 8)
+    wait(168h)
+    later = signed_in("admin")
+    expect reserve(later, site, mia, span(0, 2), 8) fails e and e.message.contains("has passed")
+    expect revise(later, site, it => { it.span.first = week(-1) }) fails e
+      and e.message.contains("has passed")
+    moving = Server.reservations.move_start(site, Seen.of(lines(later, site)), week(0))
+    expect later.send(moving) fails e and e.message.contains("has passed")
+    revise(later, site, it => { it.span.weeks = 5 })
+  })
+}
+
+test "a screen that's behind can't undo a change to the hours" with scenarios {
+  play(() => {
+    director = signed_in("admin")
+    (site, mia) = (pitch(director, "Site"), hire(director, "Mia"))
+    reserve(director, site, mia, span(0, 2), 8)
+    (stale, whole) = (lines(director, site), Seen.of(details(director, site)))
+    revise(director, site, it => { it.hours = 12 })
+    (id, was) = (stale[0].id, stale[0].reservation)
+    expect director.send(Server.reservations.change(site, id, Edit.of(was, Reservation {
+      ..was,
+      hours: 4,
+    }))) fails e and e.code == "changed_elsewhere"
+
+    expect director.send(Server.reservations.release(site, Seen.of(stale[0]))) fails e
+      and e.code == "changed_elsewhere"
+    expect director.send(Server.reservations.move_start(site, Seen.of(stale), week(1))) fails e
+      and e.code == "changed_elsewhere"
+    expect director.send(Server.proposals.delete(whole)) fails e and e.code == "changed_elsewhere"
+  })
+}
+
+test "hours are only reserved for someone on the team, who then stays on it" with scenarios {
+  play(() => {
+    director = signed_in("admin")
+    (site, mia) = (pitch(director, "Site"), hire(director, "Mia"))
+    expect reserve(director, site, "nobody", span(0, 1), 8) fails e
+      and e.message == "That person is no longer on the team."
+    reserve(director, site, mia, span(0, 1), 8)
+    expect director.send(Server.people.remove(mia)) fails e
+      and e.message.contains("Set their hours to 0")
+  })
+}
