@@ -28,3 +28,10 @@ dialog.roomy { width: 40rem; max-width: calc(100vw - 2rem) }
 .timeline { display: grid; gap: 0.25rem; min-width: 12rem; text-align: start }
 .track { display: flex; height: 0.375rem; border-radius: 1rem; background: var(--secondary) }
 .track > span { min-width: 0.375rem; border-radius: inherit; background: var(--chart-1) }
+.badge.open { background: var(--selected); color: var(--primary-text) }
+.decision { display: flex; flex-wrap: wrap; align-items: center; justify-content: space-between; gap: 1rem }
+.decision > .stack { --gap: 0.5rem; flex: 1 1 22rem }
+.decision .badge { margin-inline-end: 0.25rem }
+.obstacles { display: grid; gap: 0.25rem; margin: 0; padding: 0; list-style: none }
+.obstacles li { display: flex; gap: 0.5rem }
+.obstacles svg { flex: none; margin-block-start: 0.15em; color: var(--destructive) }

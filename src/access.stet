@@ -57,6 +57,22 @@ pub fn proposal_to_edit(db: State, user: User, id: Str) -> Proposal {
   saved
 }
 
+// Returns why someone who may edit this proposal can't change its hours, or none if they can.
+pub fn staffing_refusal(user: User, saved: Proposal) -> Str? {
+  match saved.status {
+    :open => none
+    :signed if roles.is_director(user.role) => none
+    :signed => "It's been signed, so only a director can change its hours."
+    :lost => "It was lost, so its hours can't be changed."
+  }
+}
+
+pub fn proposal_to_staff(db: State, user: User, id: Str) -> Proposal {
+  saved = proposal_to_edit(db, user, id)
+  if staffing_refusal(user, saved) is some(reason) { fail calls.forbidden(reason) }
+  saved
+}
+
 pub fn brief(db: State, user: User, id: Str) -> Brief {
   claim if succeeds { roles.is_planner(user.role) }
 

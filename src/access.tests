@@ -2,6 +2,7 @@ import server/access_test { Customer }
 import server/scenarios { anonymous }
 import server/two_worlds
 import ./account { joined, signed_in }
+import ./decisions { lose_deal }
 import ./main { play, span }
 import ./people { full_timer, invited }
 import ./proposals { pitch }
@@ -32,7 +33,7 @@ test "only a director can tell what someone's email address is" with scenarios {
 // What a lead may use comes after `except`, so that a route that's added later is refused too.
 const only_for_directors = """
   /_calls/people/* /_calls/hours/* /_calls/proposals/leads /_calls/proposals/hand_over
-  except /_calls/hours/of
+  /_calls/decisions/* except /_calls/hours/of /_calls/decisions/outlook
   """
 
 // This is called for each of two team members, on one server.
@@ -41,13 +42,15 @@ fn set_up_users(name: Str) -> Customer {
   expect signed_out.post("/_calls/sign_out", "").status() == 204
   ((lead, _), (leaver, leaver_id)) = (invited("lead-{name}", :lead), invited("left-{name}", :lead))
   reserve(lead, pitch(lead, "{name} site"), member.send(Server.account.me()).id, span(1, 2), 30)
+  lose_deal(director, pitch(lead, "{name} logo"))
   _ = pitch(leaver, "{name} app")
   Customer {
     people: [member],
     staff: [copy director, copy lead],  // They may see everyone's workload.
     staff_only: [
-      "/_calls/people/*", "/_calls/proposals/*", "/_calls/reservations/*", "/_calls/hours/rename",
-      "/_calls/hours/set_weekly", "/_calls/hours/add_time_off", "/_calls/hours/cancel_time_off",
+      "/_calls/people/*", "/_calls/decisions/*", "/_calls/proposals/*", "/_calls/reservations/*",
+      "/_calls/hours/rename", "/_calls/hours/set_weekly", "/_calls/hours/add_time_off",
+      "/_calls/hours/cancel_time_off",
     ],
     refused: [(signed_out, "/_calls/account/me"), (lead, only_for_directors)],
     leavers: [(leaver, director.new_call(Server.people.set_disabled(leaver_id, true)))],

@@ -4,6 +4,7 @@ import server/backend { Now, Staff, User }
 import ../share/weeks { Span, Week, week_at }
 import ./access
 import ./calendar
+import ./capacity
 import ./person { Contract, HoursChange, Person, Profile, TimeOff, WeeklyHours }
 import ./roles
 import ./state { State }
@@ -60,6 +61,7 @@ export mutation set_weekly(
   calendar.check_can_start(from, week_at(now))
   person.contract.change(from, hours)
   db.people.put(id, person)
+  capacity.check(db)
 }
 
 export mutation add_time_off(director: Staff, edit db: State, now: Now, id: Text, off: TimeOff) {
@@ -67,6 +69,7 @@ export mutation add_time_off(director: Staff, edit db: State, now: Now, id: Text
   calendar.check_can_start(off.span.first, week_at(now))
   if not person.time_off.has(off) { person.time_off.push(off) }
   db.people.put(id, person)
+  capacity.check(db)
 }
 
 export mutation cancel_time_off(director: Staff, edit db: State, id: Text, off: TimeOff) {

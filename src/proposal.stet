@@ -17,10 +17,23 @@ pub type Hours = Int where 1 <= it <= 168, "Enter a whole number of hours, from 
 // So many hours of one person, in each week of a span.
 pub data Reservation { person_id: Text, span: Span, hours: Hours }
 
-// Signing compares each reservation with the others, while every other change waits.
+pub fn Reservation.hours_in(self, week: Int) -> Int {
+  if @span.covers(week) { @hours } else { 0 }
+}
+
+// Every change adds up the signed reservations, so one proposal mustn't bring in too many.
 pub const max_reservations = 200
 
-pub data Proposal { lead_id: Text, reservations: Map<Text, Reservation> = Map() }
+// What a director has recorded, and who did so when.
+pub type Status = open | signed | lost
+pub data Decision { director_id: Text, at: Moment }
+
+pub data Proposal {
+  lead_id: Text,
+  status: Status = :open,
+  decision: Decision? = none,
+  reservations: Map<Text, Reservation> = Map(),
+}
 
 pub fn Proposal.first_week(self) -> Week? { @reservations.map((_, it) => it.span.first).min() }
 

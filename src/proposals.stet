@@ -2,7 +2,7 @@
 import calls { Edit, Seen }
 import server/backend { Staff, Tx, User }
 import ./access
-import ./proposal { Brief, Client, Notes, Proposal, Title }
+import ./proposal { Brief, Client, Notes, Proposal, Status, Title }
 import ./reservations { Line, lines_of }
 import ./roles
 import ./state { database, State }
@@ -12,6 +12,7 @@ pub data Summary {
   title: Text,
   client: Text,
   lead: Text,
+  status: Status,
   weeks: (Int, Int)?,
   total_hours: Int,
 }
@@ -27,6 +28,7 @@ fn summary(db: State, user: User, id: Str, saved: Proposal) -> Summary {
     title,
     client,
     lead: db.name_of(saved.lead_id),
+    status: saved.status,
     weeks: weeks_of(saved),
     total_hours: saved.total_hours(),
   }
@@ -51,6 +53,7 @@ pub data Details {
   lead: Text,
   lines: List<Line>,
   may_edit: Bool,
+  may_delete: Bool,
   may_hand_over: Bool,
 }
 
@@ -63,6 +66,7 @@ export query one(user: User, db: State, id: Text) -> Details {
     lead: db.name_of(saved.lead_id),
     lines: lines_of(saved),
     may_edit: access.may_edit(user, saved),
+    may_delete: access.may_edit(user, saved) and saved.status is :open,
     may_hand_over: roles.is_director(user.role),
   }
 }
@@ -89,7 +93,11 @@ export mutation describe(
 
 export mutation delete(user: User, edit db: State, seen: Seen<Details>) {
   id = seen.value.id
-  _ = access.proposal_to_edit(db, user, id)
+  saved = access.proposal_to_edit(db, user, id)
+  if saved.status is not :open {
+    fail calls.invalid("A decided deal is kept on record. Reopen it first.")
+  }
+
   seen.check_unchanged(one(user, db, id))
   db.proposals.remove(id)
   db.briefs.remove(id)

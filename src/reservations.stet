@@ -4,6 +4,7 @@ import server/backend { Now, Tx, User }
 import ../share/weeks { Week, week_at }
 import ./access
 import ./calendar
+import ./capacity
 import ./person { Profile }
 import ./proposal { Proposal, Reservation, max_reservations }
 import ./state { State }
@@ -29,7 +30,7 @@ export query of(user: User, db: State, now: Now, proposal_id: Text) -> Staffing 
     lines: lines_of(saved),
     candidates: candidates.sorted_by(candidate => candidate.profile.name),
     this_week: week_at(now),
-    may_change: access.may_edit(user, saved),
+    may_change: access.may_edit(user, saved) and access.staffing_refusal(user, saved) is none,
   }
 }
 
@@ -46,7 +47,7 @@ export mutation add(
   proposal_id: Text,
   wanted: Reservation,
 ) {
-  var saved = access.proposal_to_edit(db, user, proposal_id)
+  var saved = access.proposal_to_staff(db, user, proposal_id)
   if saved.reservations.size >= max_reservations {
     fail calls.invalid(
       "A proposal can have up to {max_reservations} reservations. Split it into phases."
@@ -56,7 +57,7 @@ export mutation add(
   _ = access.person(db, user, wanted.person_id)
   calendar.check_can_start(wanted.span.first, week_at(now))
   saved.reservations[tx.new_id()] = wanted
-  db.proposals.put(proposal_id, saved)
+  save(edit db, proposal_id, saved)
 }
 
 export mutation change(
@@ -67,7 +68,7 @@ export mutation change(
   id: Text,
   typed: Edit<Reservation>,
 ) -> Reservation {
-  var saved = access.proposal_to_edit(db, user, proposal_id)
+  var saved = access.proposal_to_staff(db, user, proposal_id)
   current = find(saved, id)
   wanted = typed.over(current)
   _ = access.person(db, user, wanted.person_id)
@@ -78,16 +79,22 @@ export mutation change(
   }
 
   saved.reservations[id] = wanted
-  db.proposals.put(proposal_id, saved)
+  save(edit db, proposal_id, saved)
   wanted
 }
 
 export mutation release(user: User, edit db: State, proposal_id: Text, seen: Seen<Line>) {
-  var saved = access.proposal_to_edit(db, user, proposal_id)
+  var saved = access.proposal_to_staff(db, user, proposal_id)
   id = seen.value.id
   seen.check_unchanged(Line { id, reservation: find(saved, id) })
   saved.reservations.retain((other_id, _) => other_id != id)
-  db.proposals.put(proposal_id, saved)
+  save(edit db, proposal_id, saved)
+}
+
+// An open proposal may ask for more than anyone has, but a signed one has to fit.
+fn save(edit db: State, id: Str, changed: Proposal) {
+  db.proposals.put(id, changed)
+  if changed.status is :signed { capacity.check(db) }
 }
 
 fn find(saved: Proposal, id: Str) -> Reservation {
@@ -103,10 +110,10 @@ export mutation move_start(
   seen: Seen<List<Line>>,
   start: Week,
 ) {
-  var saved = access.proposal_to_edit(db, user, proposal_id)
+  var saved = access.proposal_to_staff(db, user, proposal_id)
   seen.check_unchanged(lines_of(saved))
   saved.reservations = starting_in(saved, start, week_at(now))
-  db.proposals.put(proposal_id, saved)
+  save(edit db, proposal_id, saved)
 }
 
 // The proposal's reservations, moved together so that the earliest begins in `start`.

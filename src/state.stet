@@ -4,6 +4,7 @@ import server/members
 import server/private_rows { Private }
 import server/saved_state
 import server/store
+import ./capacity
 import ./person { Contract, Person }
 import ./proposal { Brief, Proposal }
 import ./roles
@@ -69,6 +70,34 @@ pub State is saved_state.Stored {
     kept_planners =
       tx.keeps_rule("team members edit no proposals", roles.is_planner(tx.role) or is_untouched)
     proved require kept_planners
+
+    only_open_rows = proposals.all_changes(
+      before.proposals,
+      (_, was, now) => is_undecided(was) and is_undecided(now),
+    )
+    kept_decisions = tx.keeps_rule(
+      "only a director decides a deal, or changes one that's decided",
+      is_director or only_open_rows,
+    )
+    proved require kept_decisions
+  }
+
+  // What's true of all the rows. This runs after every change too, and when a new build starts.
+  fn invariants(before: State, after: State, edit checks: saved_state.Checks) {
+    checks.guard_rule(
+      "signed work fits in everyone's weekly hours",
+      capacity.signed_work_fits(after),
+    )
+
+    people_exist = after.proposals.all_changes(before.proposals, (_, _, now) => {
+      proposal = now else return true
+      proposal.reservations.all((_, it) => after.people.has(it.person_id))
+    })
+      and after.people.all_changes(before.people, (id, _, now) => {
+        now is not none or after.proposals.all().values().all(proposal => not proposal.reserves(id))
+      })
+
+    checks.guard_rule("hours are only reserved for someone on the team", people_exist)
   }
 }
 
@@ -80,3 +109,5 @@ fn is_own(before: State, after: State, id: Str, lead_id: Str) -> Bool {
     (none, none) => false
   }
 }
+
+fn is_undecided(row: Proposal?) -> Bool { row is none or row?.status == :open }

@@ -1,17 +1,32 @@
 // These tests break each rule on purpose. The mutations never do, so nothing else would notice if a
 // rule were weakened or removed.
 
+import ../share/weeks { Span }
 import ./person { Profile, WeeklyHours }
+import ./proposal { Hours, Reservation, Status }
 
 fn mia(hours: WeeklyHours) -> Person {
   Person { profile: Profile { name: "Mia" }, contract: Contract { starting_hours: hours } }
 }
 
-// Mia works 40 hours a week, and Ann leads the proposal "site".
+// One of Ann's proposals, which takes so many of Mia's hours in weeks 10 and 11.
+fn taking(hours: Hours, status: Status) -> Proposal {
+  var proposal = Proposal { lead_id: "ann", status }
+  proposal.reservations["1"] = Reservation {
+    person_id: "mia",
+    span: Span { first: 10, weeks: 2 },
+    hours,
+  }
+
+  proposal
+}
+
+// Mia works 40 hours a week. Ann leads "site", which is open, and "app", which is signed for 15.
 fn example() -> State {
   var state = State {}
   state.people.insert("mia", mia(40))
   state.proposals.insert("site", Proposal { lead_id: "ann" })
+  state.proposals.insert("app", taking(15, :signed))
   state.put_brief("site", Brief { title: "Site", client: "Acme" })
   state
 }
@@ -41,4 +56,32 @@ test "leads edit only their own proposals" {
   expect refusal("ann", :lead, db => db.proposals.put("site", Proposal { lead_id: "bo" })) == rule
   expect refusal("ann", :member, db => db.put_brief("site", renamed))
     == "team members edit no proposals"
+}
+
+test "only a director decides a deal, or changes one that's decided" {
+  rule = "only a director decides a deal, or changes one that's decided"
+  expect refusal("dee", :director, db => db.proposals.put("site", taking(5, :signed))) == ""
+  expect refusal(
+    "ann",
+    :lead,
+    db => db.proposals.put(each("site", "new", "app"), taking(5, each(:signed, :lost))),
+  ) == rule
+  expect refusal("ann", :lead, db => db.proposals.put("app", taking(15, :open))) == rule
+  expect refusal("ann", :lead, db => db.proposals.remove("app")) == rule
+}
+
+test "signed work fits in everyone's weekly hours" {
+  rule = "signed work fits in everyone's weekly hours"
+  expect refusal("dee", :director, db => db.proposals.put("site", taking(25, :signed))) == ""
+  expect refusal("dee", :director, db => db.proposals.put("site", taking(99, :open))) == ""
+  expect refusal("dee", :director, db => db.proposals.put("site", taking(26, :signed))) == rule
+  expect refusal("dee", :director, db => db.people.put("mia", mia(14))) == rule
+}
+
+test "hours are only reserved for someone on the team" {
+  rule = "hours are only reserved for someone on the team"
+  var for_nobody = taking(5, :open)
+  for _, edit reservation in for_nobody.reservations { reservation.person_id = "nobody" }
+  expect refusal("dee", :director, db => db.proposals.put("site", for_nobody)) == rule
+  expect refusal("dee", :director, db => db.people.remove("mia")) == rule
 }

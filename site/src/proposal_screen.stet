@@ -4,7 +4,9 @@ import icons { Icon }
 import router
 import widgets/dialog
 import widgets/menus
+import ../../src/decisions
 import ../../src/proposals { Details }
+import ./decision_panel { DecisionPanel }
 import ./layout { Shell }
 import ./proposal_forms { BriefDialog, HandOverDialog }
 import ./staffing_section { StaffingSection }
@@ -12,6 +14,7 @@ import ../../src/reservations
 
 view ProposalScreen(id: Text) at "/proposals/{id}" in Shell {
   live proposal = await Server.proposals.one(id)
+  live outlook = await Server.decisions.outlook(id)
   live staffing = await Server.reservations.of(id)
 
   <title>{@proposal.brief.title}</title>
@@ -23,6 +26,7 @@ view ProposalScreen(id: Text) at "/proposals/{id}" in Shell {
     if @proposal.may_edit { <ProposalMenu proposal={@proposal}/> }
   </header>
   if not @proposal.brief.notes.is_blank() { <p class="notes">{@proposal.brief.notes}</p> }
+  <DecisionPanel outlook={@outlook}/>
   <StaffingSection staffing={@staffing}/>
 }
 
@@ -49,7 +53,9 @@ view ProposalMenu(proposal: Details) {
     if proposal.may_hand_over {
       <menus.MenuItem on.click={@open = :hand_over}>"Hand over to another lead"</menus.MenuItem>
     }
-    <menus.MenuItem on.click={await delete()}>"Delete proposal"</menus.MenuItem>
+    if proposal.may_delete {
+      <menus.MenuItem on.click={await delete()}>"Delete proposal"</menus.MenuItem>
+    }
   </menus.Menu>
   match @open {
     some(:brief) => <BriefDialog proposal={proposal} on.close={@open = none}/>

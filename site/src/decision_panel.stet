@@ -1,0 +1,104 @@
+// Where a deal stands, what's in the way of signing it, and a director's buttons for deciding.
+import calls
+import icons { Icon }
+import locale
+import widgets/dialog
+import ../../src/decisions { Obstacle, Outlook }
+import ../../src/proposal { Status }
+import ./week_parts { full_date }
+
+pub view StatusBadge(status: Status) {
+  match status {
+    :open => <span class="badge open">"Open"</span>
+    :signed => <span class="badge success">"Signed"</span>
+    :lost => <span class="badge">"Lost"</span>
+  }
+}
+
+pub view DecisionPanel(outlook: Outlook) {
+  <div id="decision" class="card decision">
+    <div class="stack">
+      <p><StatusBadge status={outlook.deal.status}/>" " {verdict(outlook)}</p>
+      if not outlook.obstacles.is_empty() { <Obstacles obstacles={outlook.obstacles}/> }
+    </div>
+    if outlook.may_decide { <DecisionButtons outlook={outlook}/> }
+  </div>
+}
+
+fn verdict(outlook: Outlook) -> Text {
+  if outlook.decided is some(decided) {
+    return "Recorded by {decided.by} on {locale.moment_date(decided.at)}."
+  }
+
+  if outlook.obstacles.is_empty() {
+    "It fits beside the signed work, so it could be signed today."
+  } else {
+    "It can't be signed until it fits beside the signed work."
+  }
+}
+
+// Each person's first overloaded week, with a count of the rest.
+view Obstacles(obstacles: [Obstacle]) {
+  <ul class="obstacles">
+    for i, it in obstacles key (it.person_id, it.week) {
+      if i > 0 and obstacles[i - 1].person_id == it.person_id { continue }
+      more = obstacles.count(other => other.person_id == it.person_id) - 1
+      <li>
+        <Icon name={icons.triangle_alert}/>
+        <span>
+          <a href="/people/{it.person_id}">{it.name}</a>
+          " would have {it.needed} h of {it.available} in the week of {full_date(it.week)}"
+          if more > 0 {
+            ", and be over in {more.with_noun("more week", "more weeks")}."
+          } else {
+            "."
+          }
+        </span>
+      </li>
+    }
+  </ul>
+}
+
+view DecisionButtons(outlook: Outlook) {
+  live deal = outlook.deal
+  live decision = calls.deciding_on(@deal)
+
+  fn sign() {
+    if await dialog.confirm("Sign {@deal.title}?", "Its hours become certain.", accept: "Sign") {
+      await Server.decisions.sign(@decision.seen)
+    }
+  }
+
+  fn lose() {
+    if await dialog.confirm(
+      "Was {@deal.title} lost?",
+      "Its hours are freed.",
+      accept: "It was lost",
+      is_destructive: true,
+    ) {
+      await Server.decisions.lose(@decision.seen)
+    }
+  }
+
+  fn reopen() {
+    if await dialog.confirm(
+      "Reopen {@deal.title}?",
+      "It goes back to being a proposal.",
+      accept: "Reopen it",
+    ) {
+      await Server.decisions.reopen(@decision.seen)
+    }
+  }
+
+  <div class="row">
+    if @deal.status is :open {
+      <button on.click={await lose()}>"Record as lost"</button>
+      <button class="primary" disabled={not outlook.obstacles.is_empty()} on.click={await sign()}>
+        <Icon name={icons.signature}/>
+        "Record as signed"
+      </button>
+    } else {
+      <button on.click={await reopen()}>"Reopen"</button>
+    }
+  </div>
+}

@@ -1,0 +1,126 @@
+import test_tabs { css }
+import server/scenarios { TestClient, wait }
+import ./account { signed_in }
+import ./hours { set_hours }
+import ./main { play, span, week }
+import ./people { invited }
+import ./person { TimeOff }
+import ./proposals { details, pitch }
+import ./reservations { hire, reserve, revise }
+
+pub fn deal_of(planner: TestClient, id: Str) -> Deal {
+  planner.send(Server.decisions.outlook(id)).deal
+}
+
+pub fn sign_deal(director: TestClient, id: Str) {
+  director.send(Server.decisions.sign(Seen.of(deal_of(director, id))))
+}
+
+pub fn lose_deal(director: TestClient, id: Str) {
+  director.send(Server.decisions.lose(Seen.of(deal_of(director, id))))
+}
+
+pub fn reopen_deal(director: TestClient, id: Str) {
+  director.send(Server.decisions.reopen(Seen.of(deal_of(director, id))))
+}
+
+test "a director signs a deal, reopens it and records it as lost" with scenarios, test_tabs {
+  play(() => {
+    site = pitch(invited("ann", :lead).0, "Site")
+    office = signed_in("admin").open_tab("/proposals/{site}")
+    office.click("Record as signed")
+    office.click("Sign")
+    expect office.texts(css("#decision p")) == ["Signed Recorded by Director on Mar 1, 2027."]
+    office.click("Reopen")
+    office.click("Reopen it")
+    office.click("Record as lost")
+    office.click("It was lost")
+    office.click("Proposals")
+    expect office.texts(css("tbody .badge")) == ["Lost"]
+  })
+}
+
+test "a deal that would overload someone can't be signed, until it just fits"
+    with scenarios, test_tabs {
+  play(() => {
+    director = signed_in("admin")
+    (site, app, mia) = (pitch(director, "Site"), pitch(director, "App"), hire(director, "Mia"))
+    reserve(director, site, mia, span(0, 4), 25)
+    reserve(director, app, mia, span(1, 5), 16)
+    sign_deal(director, site)
+    office = director.open_tab("/proposals/{app}")
+    expect office.is_disabled("Record as signed")
+    expect office.texts(css(".obstacles li"))
+      == ["Mia would have 41 h of 40 in the week of Mar 8, 2027, and be over in 2 more weeks."]
+    expect sign_deal(director, app) fails e
+      and e.message
+        == "Mia would have 41 h of signed work in the week of Mar 8, 2027, but only 40 h to do it in."
+    expect deal_of(director, app).status is :open
+
+    revise(director, app, it => { it.hours = 15 })
+    sign_deal(director, app)
+  })
+}
+
+test "a proposal's own reservations add up, and signed work can't be made not to fit"
+    with scenarios {
+  play(() => {
+    director = signed_in("admin")
+    (site, mia, raj) = (pitch(director, "Site"), hire(director, "Mia"), hire(director, "Raj"))
+    reserve(director, site, mia, span(1, 2), 30)
+    reserve(director, site, mia, span(2, 1), 11)
+    expect sign_deal(director, site) fails e and e.message.contains("41 h of signed work")
+    revise(director, site, it => { it.hours = 29 })
+    sign_deal(director, site)
+
+    set_hours(director, raj, week(0), 20)
+    away = TimeOff { span: span(1, 1), hours: 28 }
+    expect set_hours(director, mia, week(2), 39) fails e and e.message.contains("only 39 h")
+    expect director.send(Server.hours.add_time_off(mia, away)) fails e
+      and e.message.contains("only 28 h")
+    expect reserve(director, site, mia, span(2, 1), 1) fails e and e.message.contains("41 h")
+    expect revise(director, site, it => { it.person_id = raj }) fails e
+      and e.message.contains("Raj would have 29 h")
+
+    // Work that's finished by then doesn't keep her from going part-time, and can't be moved there.
+    set_hours(director, mia, week(3), 10)
+    moving = Server.reservations.move_start(site, Seen.of(deal_of(director, site).lines), week(2))
+    expect director.send(moving) fails e and e.message.contains("only 10 h")
+  })
+}
+
+test "a deal isn't signed if its hours have changed since the director saw them"
+    with scenarios, test_tabs {
+  play(() => {
+    ((ann, ann_id), director) = (invited("ann", :lead), signed_in("admin"))
+    site = pitch(ann, "Site")
+    reserve(ann, site, ann_id, span(1, 2), 8)
+    office = director.open_tab("/proposals/{site}")
+    office.click("Record as signed")
+    revise(ann, site, it => { it.hours = 40 })
+    wait(15s)
+    office.click("Sign")
+    expect office.has_text(css("body"), "changed since") and deal_of(director, site).status is :open
+  })
+}
+
+test "a lead doesn't decide their own deal, or restaff it once it's decided"
+    with scenarios, test_tabs {
+  play(() => {
+    ((ann, ann_id), director) = (invited("ann", :lead), signed_in("admin"))
+    (site, app) = (pitch(ann, "Site"), pitch(ann, "App"))
+    expect ann.open_tab("/proposals/{site}").count(css("#decision button")) == 0
+    expect sign_deal(ann, site) fails e and e.kind is :forbidden
+    expect lose_deal(ann, site) fails e and e.kind is :forbidden
+    sign_deal(director, site)
+    lose_deal(director, app)
+    expect reopen_deal(ann, site) fails e and e.kind is :forbidden
+    expect not ann.open_tab("/proposals/{site}").is_visible("Reserve hours")
+    expect reserve(ann, site, ann_id, span(0, 1), 8) fails e
+      and e.message == "It's been signed, so only a director can change its hours."
+    expect reserve(ann, app, ann_id, span(0, 1), 8) fails e and e.message.contains("was lost")
+    expect sign_deal(director, app) fails e and e.message == "It's already lost."
+    expect director.send(Server.proposals.delete(Seen.of(details(director, site)))) fails e
+      and e.message.contains("Reopen it first")
+  })
+}
