@@ -4,6 +4,7 @@ import calls
 import server/backend { User }
 import server/private_rows
 import ./person { Person }
+import ./pipeline { Pipeline }
 import ./proposal { Brief, Proposal }
 import ./roles
 import ./state { State }
@@ -31,10 +32,9 @@ pub fn check_planner(user: User) {
   }
 }
 
-// Every proposal with its id, oldest first.
-pub fn proposals(db: State, user: User) -> List<(Text, Proposal)> {
+pub fn pipeline(db: State, user: User) -> Pipeline {
   check_planner(user)
-  db.proposals.all().to_list()
+  Pipeline(db.proposals.all().to_list())
 }
 
 pub fn proposal(db: State, user: User, id: Str) -> Proposal {
@@ -58,8 +58,10 @@ pub fn proposal_to_edit(db: State, user: User, id: Str) -> Proposal {
 }
 
 // Returns why someone who may edit this proposal can't change its hours, or none if they can.
-pub fn staffing_refusal(user: User, saved: Proposal) -> Str? {
+pub fn staffing_refusal(db: State, user: User, id: Str, saved: Proposal) -> Str? {
   match saved.status {
+    :open if Pipeline(db.proposals.all().to_list()).standing(id) == :dropped =>
+      "It was dropped, so its hours can't be changed."
     :open => none
     :signed if roles.is_director(user.role) => none
     :signed => "It's been signed, so only a director can change its hours."
@@ -69,7 +71,7 @@ pub fn staffing_refusal(user: User, saved: Proposal) -> Str? {
 
 pub fn proposal_to_staff(db: State, user: User, id: Str) -> Proposal {
   saved = proposal_to_edit(db, user, id)
-  if staffing_refusal(user, saved) is some(reason) { fail calls.forbidden(reason) }
+  if staffing_refusal(db, user, id, saved) is some(reason) { fail calls.forbidden(reason) }
   saved
 }
 

@@ -3,6 +3,7 @@ import server/scenarios { anonymous }
 import server/two_worlds
 import ./account { joined, signed_in }
 import ./decisions { lose_deal }
+import ./links { pitch_linked, relink }
 import ./main { play, span }
 import ./people { full_timer, invited }
 import ./proposals { pitch }
@@ -43,14 +44,16 @@ fn set_up_users(name: Str) -> Customer {
   ((lead, _), (leaver, leaver_id)) = (invited("lead-{name}", :lead), invited("left-{name}", :lead))
   reserve(lead, pitch(lead, "{name} site"), member.send(Server.account.me()).id, span(1, 2), 30)
   lose_deal(director, pitch(lead, "{name} logo"))
-  _ = pitch(leaver, "{name} app")
+  app = pitch(leaver, "{name} app")
+  relink(lead, pitch_linked(lead, "{name} lite", :later_phase, app), :alternative, app)
+  relink(lead, pitch_linked(lead, "{name} care", :alternative, app), :later_phase, app)
   Customer {
     people: [member],
     staff: [copy director, copy lead],  // They may see everyone's workload.
     staff_only: [
-      "/_calls/people/*", "/_calls/decisions/*", "/_calls/proposals/*", "/_calls/reservations/*",
-      "/_calls/hours/rename", "/_calls/hours/set_weekly", "/_calls/hours/add_time_off",
-      "/_calls/hours/cancel_time_off",
+      "/_calls/people/*", "/_calls/decisions/*", "/_calls/links/*", "/_calls/proposals/*",
+      "/_calls/reservations/*", "/_calls/hours/rename", "/_calls/hours/set_weekly",
+      "/_calls/hours/add_time_off", "/_calls/hours/cancel_time_off",
     ],
     refused: [(signed_out, "/_calls/account/me"), (lead, only_for_directors)],
     leavers: [(leaver, director.new_call(Server.people.set_disabled(leaver_id, true)))],

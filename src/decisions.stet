@@ -3,39 +3,69 @@ import calls { Seen }
 import server/backend { Now, Staff, User }
 import ./access
 import ./capacity
-import ./proposal { Decision, Proposal, Status }
+import ./pipeline { Standing }
+import ./proposal { Decision, Proposal }
 import ./reservations { Line, lines_of }
 import ./roles
 import ./state { State }
 
 // All that a decision rests on. If any of it changes before the decision arrives, that's refused.
-pub data Deal { id: Text, title: Text, client: Text, status: Status, lines: List<Line> }
+pub data Deal {
+  id: Text,
+  title: Text,
+  client: Text,
+  standing: Standing,
+  lines: List<Line>,
+  dropped_if_signed: List<Text>,
+  dropped_if_lost: List<Text>,
+}
 
 // An overload that signing would cause.
 pub data Obstacle { person_id: Text, name: Text, week: Int, needed: Int, available: Int }
 
 pub data Decided { by: Text, at: Moment }
-pub data Outlook { deal: Deal, decided: Decided?, obstacles: List<Obstacle>, may_decide: Bool }
+
+// `waits_for` is the title of the phase before it, if that isn't signed.
+pub data Outlook {
+  deal: Deal,
+  decided: Decided?,
+  waits_for: Text?,
+  obstacles: List<Obstacle>,
+  may_decide: Bool,
+}
 
 export query outlook(user: User, db: State, id: Text) -> Outlook {
   saved = access.proposal(db, user, id)
+  deal = deal_at(db, user, id, saved)
   Outlook {
-    deal: deal(db, user, id, saved),
+    deal,
+    waits_for: unsigned_earlier_phase(db, user, saved),
     decided: saved.decision.map(it => Decided { by: db.name_of(it.director_id), at: it.at }),
-    obstacles: if saved.status is :open { obstacles(db, saved) } else { [] },
+    obstacles: if deal.standing is :open { obstacles(db, saved) } else { [] },
     may_decide: roles.is_director(user.role),
   }
 }
 
-fn deal(db: State, user: User, id: Str, saved: Proposal) -> Deal {
-  brief = access.brief(db, user, id)
+fn deal_at(db: State, user: User, id: Str, saved: Proposal) -> Deal {
+  (brief, pipeline) = (access.brief(db, user, id), access.pipeline(db, user))
   Deal {
     id,
     title: brief.title,
     client: brief.client,
-    status: saved.status,
+    standing: pipeline.standing(id) else panic("the links are sound"),
     lines: lines_of(saved),
+    dropped_if_signed: titles(db, user, pipeline.dropped_by(id, :signed)),
+    dropped_if_lost: titles(db, user, pipeline.dropped_by(id, :lost)),
   }
+}
+
+fn titles(db: State, user: User, ids: [Text]) -> List<Text> {
+  ids.map(id => Text(access.brief(db, user, id).title))
+}
+
+fn unsigned_earlier_phase(db: State, user: User, saved: Proposal) -> Text? {
+  earlier_id = try saved.follows
+  if db.is_signed(earlier_id) { none } else { access.brief(db, user, earlier_id).title }
 }
 
 fn obstacles(db: State, saved: Proposal) -> List<Obstacle> {
@@ -49,6 +79,14 @@ fn obstacles(db: State, saved: Proposal) -> List<Obstacle> {
 export mutation sign(director: Staff, edit db: State, now: Now, seen: Seen<Deal>) {
   (id, saved) = as_seen(db, director, seen)
   check_is_open(saved)
+  if db.proposals.count_by(it => it.signed_in_choice, saved.choice) > 0 {
+    fail calls.invalid("One of its alternatives has been signed.")
+  }
+
+  if unsigned_earlier_phase(db, User.of_staff(director), saved) is some(title) {
+    fail calls.invalid("It can't be signed before {title}, which it follows.")
+  }
+
   db.proposals.put(id, Proposal {
     ..saved,
     status: :signed,
@@ -72,13 +110,17 @@ export mutation lose(director: Staff, edit db: State, now: Now, seen: Seen<Deal>
 export mutation reopen(director: Staff, edit db: State, seen: Seen<Deal>) {
   (id, saved) = as_seen(db, director, seen)
   if saved.status is :open { fail calls.invalid("It hasn't been signed or lost.") }
+  if db.proposals.count_by(it => it.signed_following, id) > 0 {
+    fail calls.invalid("A later phase has been signed. Reopen that first.")
+  }
+
   db.proposals.put(id, Proposal { ..saved, status: :open, decision: none })
 }
 
 fn as_seen(db: State, director: Staff, seen: Seen<Deal>) -> (Text, Proposal) {
   (user, id) = (User.of_staff(director), seen.value.id)
   saved = access.proposal(db, user, id)
-  seen.check_unchanged(deal(db, user, id, saved))
+  seen.check_unchanged(deal_at(db, user, id, saved))
   (id, saved)
 }
 

@@ -55,7 +55,7 @@ test "a deal that would overload someone can't be signed, until it just fits"
     expect sign_deal(director, app) fails e
       and e.message
         == "Mia would have 41 h of signed work in the week of Mar 8, 2027, but only 40 h to do it in."
-    expect deal_of(director, app).status is :open
+    expect deal_of(director, app).standing is :open
 
     revise(director, app, it => { it.hours = 15 })
     sign_deal(director, app)
@@ -100,7 +100,8 @@ test "a deal isn't signed if its hours have changed since the director saw them"
     revise(ann, site, it => { it.hours = 40 })
     wait(15s)
     office.click("Sign")
-    expect office.has_text(css("body"), "changed since") and deal_of(director, site).status is :open
+    expect office.has_text(css("body"), "changed since")
+      and deal_of(director, site).standing is :open
   })
 }
 

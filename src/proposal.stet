@@ -30,6 +30,10 @@ pub data Decision { director_id: Text, at: Moment }
 
 pub data Proposal {
   lead_id: Text,
+
+  // Proposals that share this id are alternatives, of which at most one is signed.
+  choice: Text,
+  follows: Text? = none,  // the id of the phase before it, which its alternatives follow too
   status: Status = :open,
   decision: Decision? = none,
   reservations: Map<Text, Reservation> = Map(),

@@ -2,7 +2,9 @@
 import calls { Edit, Seen }
 import server/backend { Staff, Tx, User }
 import ./access
-import ./proposal { Brief, Client, Notes, Proposal, Status, Title }
+import ./links { Link }
+import ./pipeline { Entry, Standing }
+import ./proposal { Brief, Client, Notes, Proposal, Title }
 import ./reservations { Line, lines_of }
 import ./roles
 import ./state { database, State }
@@ -12,23 +14,24 @@ pub data Summary {
   title: Text,
   client: Text,
   lead: Text,
-  status: Status,
+  standing: Standing,
   weeks: (Int, Int)?,
   total_hours: Int,
 }
 
 export query list(user: User, db: State) -> List<Summary> {
-  access.proposals(db, user).map(((id, saved)) => summary(db, user, id, saved))
+  access.pipeline(db, user).entries.map((id, entry) => summary(db, user, id, entry))
 }
 
-fn summary(db: State, user: User, id: Str, saved: Proposal) -> Summary {
+fn summary(db: State, user: User, id: Str, entry: Entry) -> Summary {
+  saved = entry.proposal
   Brief { title, client, .. } = access.brief(db, user, id)
   Summary {
     id,
     title,
     client,
     lead: db.name_of(saved.lead_id),
-    status: saved.status,
+    standing: entry.standing,
     weeks: weeks_of(saved),
     total_hours: saved.total_hours(),
   }
@@ -71,10 +74,16 @@ export query one(user: User, db: State, id: Text) -> Details {
   }
 }
 
-export mutation add(user: User, edit db: State, edit tx: Tx, brief: Description) -> Text {
-  access.check_planner(user)
+export mutation add(
+  user: User,
+  edit db: State,
+  edit tx: Tx,
+  brief: Description,
+  link: Link = Link {},
+) -> Text {
+  (choice, follows) = links.place_for(access.pipeline(db, user), link, tx.new_id())
   id = tx.new_id()
-  db.proposals.insert(id, Proposal { lead_id: user.id })
+  db.proposals.insert(id, Proposal { lead_id: user.id, choice, follows })
   db.put_brief(id, brief.as_brief())
   id
 }
@@ -96,6 +105,10 @@ export mutation delete(user: User, edit db: State, seen: Seen<Details>) {
   saved = access.proposal_to_edit(db, user, id)
   if saved.status is not :open {
     fail calls.invalid("A decided deal is kept on record. Reopen it first.")
+  }
+
+  if db.proposals.count_by(it => it.following, id) > 0 {
+    fail calls.invalid("A later phase follows it. Delete or unlink that first.")
   }
 
   seen.check_unchanged(one(user, db, id))

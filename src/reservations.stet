@@ -30,7 +30,8 @@ export query of(user: User, db: State, now: Now, proposal_id: Text) -> Staffing 
     lines: lines_of(saved),
     candidates: candidates.sorted_by(candidate => candidate.profile.name),
     this_week: week_at(now),
-    may_change: access.may_edit(user, saved) and access.staffing_refusal(user, saved) is none,
+    may_change: access.may_edit(user, saved)
+      and access.staffing_refusal(db, user, proposal_id, saved) is none,
   }
 }
 

@@ -6,6 +6,7 @@ import server/saved_state
 import server/store
 import ./capacity
 import ./person { Contract, Person }
+import ./pipeline
 import ./proposal { Brief, Proposal }
 import ./roles
 import ./roles { Role }
@@ -13,11 +14,30 @@ import ./roles { Role }
 pub type State {
   // Someone who has an account is saved under its id. A freelancer has none.
   pub people: store.Table<Text, Person> = store.Table(),
-  pub proposals: store.Table<Text, Proposal> = store.Table(),
+  pub proposals: store.Table<Text, Proposal, store.InMemory, ProposalIndexes> = store.Table(),
   pub briefs: store.Table<Text, Private<Brief>> = store.Table(),  // by the proposal's id
 }
 
 pub State is store.Tables
+
+pub data ProposalIndexes {
+  choice: store.Index<Text>,
+  signed_in_choice: store.Index<Text>,
+  following: store.Index<Text>,
+  signed_following: store.Index<Text>,
+}
+
+pub ProposalIndexes is store.Indexes<Text, Proposal> {
+  fn add_keys(edit self, _id: Text, proposal: Proposal) {
+    @choice.add(proposal.choice)
+    if proposal.status is :signed { @signed_in_choice.add(proposal.choice) }
+    earlier_id = proposal.follows else return
+    @following.add(earlier_id)
+    if proposal.status is :signed { @signed_following.add(earlier_id) }
+  }
+}
+
+pub fn State.is_signed(self, id: Str) -> Bool { @proposals.get(id)?.status == :signed }
 
 // The planners share the briefs, so they all have this one owner.
 pub const agency = "agency"
@@ -89,12 +109,47 @@ pub State is saved_state.Stored {
       capacity.signed_work_fits(after),
     )
 
-    people_exist = after.proposals.all_changes(before.proposals, (_, _, now) => {
+    proposals = after.proposals
+    is_sole_winner = proposals.all_new_values(
+      before.proposals,
+      proposal => (proposal.status, proposal.choice),
+      ((status, choice)) => status is not :signed
+        or proposals.count_by(it => it.signed_in_choice, choice) <= 1,
+    )
+    kept_alternatives = checks.keeps_rule("two alternatives are never both signed", is_sole_winner)
+    proved require kept_alternatives
+
+    // This can be broken by signing a later phase, or by taking back the one that it follows.
+    is_in_order = proposals.all_new_values(
+      before.proposals,
+      proposal => (proposal.status, proposal.follows),
+      ((status, follows)) => if status is :signed and follows is some(id) {
+        after.is_signed(id)
+      } else {
+        true
+      },
+    )
+      and proposals.all_changes(before.proposals, (id, was, now) => {
+        was?.status != :signed
+          or now?.status == :signed
+          or proposals.count_by(it => it.signed_following, id) == 0
+      })
+
+    kept_order =
+      checks.keeps_rule("a later phase is only signed if the one before it is", is_in_order)
+    proved require kept_order
+
+    checks.guard_rule(
+      "the links between proposals are sound",
+      pipeline.links_are_sound(proposals.all().to_list()),
+    )
+
+    people_exist = proposals.all_changes(before.proposals, (_, _, now) => {
       proposal = now else return true
       proposal.reservations.all((_, it) => after.people.has(it.person_id))
     })
       and after.people.all_changes(before.people, (id, _, now) => {
-        now is not none or after.proposals.all().values().all(proposal => not proposal.reserves(id))
+        now is not none or proposals.all().values().all(proposal => not proposal.reserves(id))
       })
 
     checks.guard_rule("hours are only reserved for someone on the team", people_exist)

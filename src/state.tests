@@ -10,8 +10,8 @@ fn mia(hours: WeeklyHours) -> Person {
 }
 
 // One of Ann's proposals, which takes so many of Mia's hours in weeks 10 and 11.
-fn taking(hours: Hours, status: Status) -> Proposal {
-  var proposal = Proposal { lead_id: "ann", status }
+fn taking(hours: Hours, status: Status, choice: Str = "2", follows: Text? = none) -> Proposal {
+  var proposal = Proposal { lead_id: "ann", status, choice, follows }
   proposal.reservations["1"] = Reservation {
     person_id: "mia",
     span: Span { first: 10, weeks: 2 },
@@ -25,15 +25,18 @@ fn taking(hours: Hours, status: Status) -> Proposal {
 fn example() -> State {
   var state = State {}
   state.people.insert("mia", mia(40))
-  state.proposals.insert("site", Proposal { lead_id: "ann" })
-  state.proposals.insert("app", taking(15, :signed))
+  state.proposals.insert("site", Proposal { lead_id: "ann", choice: "2" })
+  state.proposals.insert("app", taking(15, :signed, choice: "1"))
   state.put_brief("site", Brief { title: "Site", client: "Acme" })
   state
 }
 
 // Returns the name of the rule that refuses this edit of `example()`, or "" if it's allowed.
 fn refusal(user_id: Str, role: Role, make_edit: fn(edit State)) -> Text {
-  before = example()
+  refusal_in(example(), user_id, role, make_edit)
+}
+
+fn refusal_in(before: State, user_id: Str, role: Role, make_edit: fn(edit State)) -> Text {
   var after = copy before, tx = saved_state.fake_tx(user_id, Moment.epoch(), role.rank())
   make_edit(edit after)
   saved_state.run_rules(before, after, edit tx)
@@ -52,8 +55,16 @@ test "leads edit only their own proposals" {
   expect refusal("dee", :director, db => db.put_brief("site", renamed)) == ""
   expect refusal("bo", :lead, db => db.put_brief("site", renamed)) == rule
   expect refusal("bo", :lead, db => db.proposals.remove("site")) == rule
-  expect refusal("bo", :lead, db => db.proposals.put("site", Proposal { lead_id: "bo" })) == rule
-  expect refusal("ann", :lead, db => db.proposals.put("site", Proposal { lead_id: "bo" })) == rule
+  expect refusal("bo", :lead, db => db.proposals.put("site", Proposal {
+    lead_id: "bo",
+    choice: "2",
+  })) == rule
+
+  expect refusal("ann", :lead, db => db.proposals.put("site", Proposal {
+    lead_id: "bo",
+    choice: "2",
+  })) == rule
+
   expect refusal("ann", :member, db => db.put_brief("site", renamed))
     == "team members edit no proposals"
 }
@@ -84,4 +95,38 @@ test "hours are only reserved for someone on the team" {
   for _, edit reservation in for_nobody.reservations { reservation.person_id = "nobody" }
   expect refusal("dee", :director, db => db.proposals.put("site", for_nobody)) == rule
   expect refusal("dee", :director, db => db.people.remove("mia")) == rule
+}
+
+test "two alternatives are never both signed" {
+  expect refusal("dee", :director, db => db.proposals.put("site", taking(5, :open, choice: "1")))
+    == ""
+  expect refusal("dee", :director, db => db.proposals.put("site", taking(5, :signed, choice: "1")))
+    == "two alternatives are never both signed"
+}
+
+test "a later phase is only signed if the one before it is" {
+  rule = "a later phase is only signed if the one before it is"
+  after_app = taking(5, :signed, choice: "3", follows: "app")
+  expect refusal("dee", :director, db => db.proposals.put("new", after_app)) == ""
+  expect refusal("dee", :director, db => db.proposals.put("new", Proposal {
+    ..after_app,
+    follows: "site",
+  })) == rule
+
+  var before = example()
+  before.proposals.put("new", after_app)
+  expect refusal_in(
+    before,
+    "dee",
+    :director,
+    db => db.proposals.put("app", taking(15, :open, choice: "1")),
+  ) == rule
+}
+
+test "the links between proposals are sound" {
+  expect refusal(
+    "ann",
+    :lead,
+    db => db.proposals.put("site", taking(5, :open, follows: each("site", "gone"))),
+  ) == "the links between proposals are sound"
 }

@@ -4,21 +4,22 @@ import icons { Icon }
 import locale
 import widgets/dialog
 import ../../src/decisions { Obstacle, Outlook }
-import ../../src/proposal { Status }
+import ../../src/pipeline { Standing }
 import ./week_parts { full_date }
 
-pub view StatusBadge(status: Status) {
-  match status {
+pub view StandingBadge(standing: Standing) {
+  match standing {
     :open => <span class="badge open">"Open"</span>
     :signed => <span class="badge success">"Signed"</span>
     :lost => <span class="badge">"Lost"</span>
+    :dropped => <span class="badge">"Dropped"</span>
   }
 }
 
 pub view DecisionPanel(outlook: Outlook) {
   <div id="decision" class="card decision">
     <div class="stack">
-      <p><StatusBadge status={outlook.deal.status}/>" " {verdict(outlook)}</p>
+      <p><StandingBadge standing={outlook.deal.standing}/>" " {verdict(outlook)}</p>
       if not outlook.obstacles.is_empty() { <Obstacles obstacles={outlook.obstacles}/> }
     </div>
     if outlook.may_decide { <DecisionButtons outlook={outlook}/> }
@@ -30,7 +31,14 @@ fn verdict(outlook: Outlook) -> Text {
     return "Recorded by {decided.by} on {locale.moment_date(decided.at)}."
   }
 
-  if outlook.obstacles.is_empty() {
+  if outlook.deal.standing is :dropped {
+    match outlook.waits_for {
+      some(title) => "It follows {title}, which isn't going ahead."
+      none => "One of its alternatives was signed."
+    }
+  } else if outlook.waits_for is some(title) {
+    "It can't be signed before {title}, which it follows."
+  } else if outlook.obstacles.is_empty() {
     "It fits beside the signed work, so it could be signed today."
   } else {
     "It can't be signed until it fits beside the signed work."
@@ -59,12 +67,17 @@ view Obstacles(obstacles: [Obstacle]) {
   </ul>
 }
 
+fn dropping(titles: [Text]) -> Text {
+  if titles.is_empty() { "" } else { " This drops {locale.list(titles)}." }
+}
+
 view DecisionButtons(outlook: Outlook) {
   live deal = outlook.deal
   live decision = calls.deciding_on(@deal)
 
   fn sign() {
-    if await dialog.confirm("Sign {@deal.title}?", "Its hours become certain.", accept: "Sign") {
+    detail = "Its hours become certain.{dropping(@deal.dropped_if_signed)}"
+    if await dialog.confirm("Sign {@deal.title}?", detail, accept: "Sign") {
       await Server.decisions.sign(@decision.seen)
     }
   }
@@ -72,7 +85,7 @@ view DecisionButtons(outlook: Outlook) {
   fn lose() {
     if await dialog.confirm(
       "Was {@deal.title} lost?",
-      "Its hours are freed.",
+      "Its hours are freed.{dropping(@deal.dropped_if_lost)}",
       accept: "It was lost",
       is_destructive: true,
     ) {
@@ -83,7 +96,7 @@ view DecisionButtons(outlook: Outlook) {
   fn reopen() {
     if await dialog.confirm(
       "Reopen {@deal.title}?",
-      "It goes back to being a proposal.",
+      "It goes back to being a proposal, and so does anything that it dropped.",
       accept: "Reopen it",
     ) {
       await Server.decisions.reopen(@decision.seen)
@@ -91,13 +104,17 @@ view DecisionButtons(outlook: Outlook) {
   }
 
   <div class="row">
-    if @deal.status is :open {
+    if @deal.standing is :open {
       <button on.click={await lose()}>"Record as lost"</button>
-      <button class="primary" disabled={not outlook.obstacles.is_empty()} on.click={await sign()}>
+      <button
+        class="primary"
+        disabled={outlook.waits_for is not none or not outlook.obstacles.is_empty()}
+        on.click={await sign()}
+      >
         <Icon name={icons.signature}/>
         "Record as signed"
       </button>
-    } else {
+    } else if @deal.standing is not :dropped {
       <button on.click={await reopen()}>"Reopen"</button>
     }
   </div>

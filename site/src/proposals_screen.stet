@@ -2,9 +2,9 @@
 import fields
 import icons { Icon }
 import extra/data_table { DataTable, Query }
-import ../../src/proposal { Status }
+import ../../src/pipeline { Standing }
 import ../../src/proposals { Summary }
-import ./decision_panel { StatusBadge }
+import ./decision_panel { StandingBadge }
 import ./layout { Shell }
 import ./proposal_forms { NewProposalDialog }
 import ./week_parts { date_range }
@@ -14,7 +14,7 @@ data ProposalRow {
   title: Text,
   client: Text,
   lead: Text,
-  status: Status,
+  standing: Standing,
   first: Int?,
   dates: Text,
   total_hours: Int,
@@ -23,9 +23,9 @@ data ProposalRow {
 ProposalRow is fields.Fields
 
 fn ProposalRow.new(summary: Summary) -> ProposalRow {
-  Summary { id, title, client, lead, status, weeks, total_hours } = summary
+  Summary { id, title, client, lead, standing, weeks, total_hours } = summary
   dates = if weeks is some((first, last)) { date_range(first, last) } else { "" }
-  ProposalRow { id, title, client, lead, status, first: weeks?.0, dates, total_hours }
+  ProposalRow { id, title, client, lead, standing, first: weeks?.0, dates, total_hours }
 }
 
 // The search, the filters and the order are in the address, so Back returns to the same rows.
@@ -48,7 +48,7 @@ view ProposalsScreen(
   live columns = [
     data_table.column("title", "Proposal"),
     data_table.column("client", "Client", filter: true),
-    data_table.column("status", "Status", filter: true),
+    data_table.column("standing", "Status", filter: true),
     data_table.column("lead", "Lead", filter: true),
     data_table.column("first", "Dates", cell_class: "weeks-cell", searchable: false),
     data_table.column("total_hours", "Hours"),
@@ -73,7 +73,7 @@ view ProposalsScreen(
     view cell(row, field) {
       match field {
         "title" => <a class="row-link" href="/proposals/{row.id}">{row.title}</a>
-        "status" => <StatusBadge status={row.status}/>
+        "standing" => <StandingBadge standing={row.standing}/>
         "first" => "{row.dates}"
         else => "{@table.cell_text(row, field)}"
       }

@@ -34,6 +34,7 @@ pub view ReservationDialog(staffing: Staffing, line: Line?, on.close) {
         if line is some(saved) {
           await Server.reservations.change(staffing.proposal_id, saved.id, form)
         } else {
+          // allow(unchecked-edit): this adds a reservation, and replaces none.
           await Server.reservations.add(staffing.proposal_id, form)
         }
 

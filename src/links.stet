@@ -1,0 +1,113 @@
+// Marking a proposal as an alternative to another, or as a later phase.
+import calls { Edit }
+import server/backend { Tx, User }
+import ./access
+import ./pipeline { Pipeline, Standing }
+import ./proposal { Proposal }
+import ./state { State }
+
+pub type LinkKind = alone | alternative | later_phase
+pub data Link { kind: LinkKind = :alone, other_id: Text = "" }
+
+// A proposal, as it's shown beside others.
+pub data Relative {
+  key id: Text,
+  title: Text,
+  client: Text,
+  standing: Standing,
+  choice: Text,
+  follows: Text?,
+  total_hours: Int,
+}
+
+// `family` includes the proposal itself.
+pub data Links { id: Text, link: Link, family: List<Relative>, may_change: Bool }
+
+export query of(user: User, db: State, id: Text) -> Links {
+  (saved, pipeline) = (access.proposal(db, user, id), access.pipeline(db, user))
+  family = pipeline.entries.get(id)?.family
+  Links {
+    id,
+    link: link_of(db, id, saved),
+    family: relatives(db, user, pipeline, entry => entry.family == family),
+    may_change: access.may_edit(user, saved) and pipeline.standing(id) == :open,
+  }
+}
+
+// The proposals that another could be linked to.
+export query candidates(user: User, db: State) -> List<Relative> {
+  alive = relatives(db, user, access.pipeline(db, user), entry => entry.standing is :open | :signed)
+  alive.sorted_by(it => (it.client[..], it.title[..]))
+}
+
+fn relatives(
+  db: State,
+  user: User,
+  all: Pipeline,
+  is_wanted: fn(pipeline.Entry) -> Bool,
+) -> List<Relative> {
+  var found = List<Relative>()
+  for id, entry in all.entries {
+    if not is_wanted(entry) { continue }
+    brief = access.brief(db, user, id)
+    found.push(Relative {
+      id,
+      title: brief.title,
+      client: brief.client,
+      standing: entry.standing,
+      choice: entry.proposal.choice,
+      follows: entry.proposal.follows,
+      total_hours: entry.proposal.total_hours(),
+    })
+  }
+
+  found
+}
+
+pub fn link_of(db: State, id: Str, saved: Proposal) -> Link {
+  alternatives = db.proposals.all_with_key(it => it.choice, saved.choice).keys()
+  if alternatives.first_where(other => other != id) is some(other_id) {
+    return Link { kind: :alternative, other_id }
+  }
+
+  if saved.follows is some(other_id) { Link { kind: :later_phase, other_id } } else { Link {} }
+}
+
+// The proposal's later phases go with it, and any alternatives that it had stay behind.
+export mutation change(
+  user: User,
+  edit db: State,
+  edit tx: Tx,
+  id: Text,
+  typed: Edit<Link>,
+) -> Link {
+  saved = access.proposal_to_edit(db, user, id)
+  pipeline = access.pipeline(db, user)
+  if saved.status is not :open or pipeline.standing(id) == :dropped {
+    fail calls.invalid("It's no longer open, so its links can't be changed.")
+  }
+
+  current = link_of(db, id, saved)
+  link = typed.over(current)
+  if link == current { return link }
+  (choice, follows) = place_for(pipeline, link, tx.new_id())
+  if follows is some(earlier_id) and pipeline.chain(earlier_id).has(id) {
+    fail calls.invalid("That would make it a later phase of itself.")
+  }
+
+  changed = Proposal { ..saved, choice, follows }
+  db.proposals.put(id, changed)
+  link_of(db, id, changed)
+}
+
+// Returns the choice that a proposal with this link is part of, and the phase that it follows.
+pub fn place_for(pipeline: Pipeline, link: Link, new_choice: Text) -> (Text, Text?) {
+  if link.kind is :alone { return (new_choice, none) }
+  other = pipeline.entries.get(link.other_id)
+    else fail calls.invalid("That proposal has been deleted. Choose another.")
+  match (link.kind, other.standing) {
+    (:alternative, :open) => (other.proposal.choice, other.proposal.follows)
+    (:later_phase, :open | :signed) => (new_choice, some(link.other_id))
+    else => fail calls.invalid("That proposal has been {other.standing.name}. Choose another.")
+  }
+}

@@ -1,0 +1,114 @@
+import calls { Seen }
+import server/scenarios { TestClient }
+import ./account { signed_in }
+import ./decisions { deal_of, lose_deal, reopen_deal, sign_deal }
+import ./main { play, span }
+import ./people { invited }
+import ./proposal { Title }
+import ./proposals { Description, details, pitch }
+import ./reservations { reserve }
+
+pub fn pitch_linked(lead: TestClient, title: Title, kind: LinkKind, other_id: Str) -> Text {
+  lead.send(Server.proposals.add(Description { title, client: "Acme" }, Link { kind, other_id }))
+}
+
+pub fn relink(planner: TestClient, id: Str, kind: LinkKind, other_id: Str) {
+  current = planner.send(Server.links.of(id)).link
+  _ = planner.send(Server.links.change(id, Edit.of(current, Link { kind, other_id })))
+}
+
+// Each proposal's title and standing, oldest first.
+pub fn standings(planner: TestClient) -> List<Text> {
+  all = planner.send(Server.proposals.list()).sorted_by(it => it.id)
+  all.map(it => "{it.title} {it.standing.name}")
+}
+
+test "signing drops alternatives and their phases, and reopening brings them back" with scenarios {
+  play(() => {
+    ((ann, ann_id), (bo, _), director) =
+      (invited("ann", :lead), invited("bo", :lead), signed_in("admin"))
+    big = pitch(ann, "Big")
+    (small, build) =
+      (pitch_linked(bo, "Small", :alternative, big), pitch_linked(ann, "Build", :later_phase, big))
+    _ = pitch_linked(ann, "Tiny", :alternative, small)
+    expect deal_of(director, small).dropped_if_signed == ["Big", "Tiny", "Build"]
+    sign_deal(director, small)
+    expect standings(ann) == ["Big dropped", "Small signed", "Build dropped", "Tiny dropped"]
+    expect sign_deal(director, big) fails e
+      and e.message == "One of its alternatives has been signed."
+    expect reserve(ann, build, ann_id, span(0, 1), 8) fails e and e.message.contains("was dropped")
+    expect relink(ann, big, :alone, "") fails e and e.message.contains("no longer open")
+    expect pitch_linked(ann, "Late", :alternative, small) fails e
+      and e.message.contains("has been signed")
+    expect pitch_linked(ann, "Late", :later_phase, big) fails e
+      and e.message.contains("has been dropped")
+
+    reopen_deal(director, small)
+    lose_deal(director, big)
+    expect standings(ann) == ["Big lost", "Small open", "Build dropped", "Tiny open"]
+  })
+}
+
+test "phases are signed in order, and reopened in reverse" with scenarios {
+  play(() => {
+    director = signed_in("admin")
+    first = pitch(director, "First")
+    second = pitch_linked(director, "Second", :later_phase, first)
+    instead = pitch_linked(director, "Instead", :alternative, second)
+    for later in [copy second, copy instead] {
+      expect sign_deal(director, later) fails e
+        and e.message == "It can't be signed before First, which it follows."
+    }
+
+    sign_deal(director, first)
+    sign_deal(director, second)
+    expect reopen_deal(director, first) fails e and e.message.contains("Reopen that first")
+    expect relink(director, second, :alone, "") fails e and e.message.contains("no longer open")
+    reopen_deal(director, second)
+    reopen_deal(director, first)
+  })
+}
+
+test "a proposal never comes to follow itself, or one that's gone" with scenarios {
+  play(() => {
+    ((ann, _), (bo, _)) = (invited("ann", :lead), invited("bo", :lead))
+    first = pitch(ann, "First")
+    second = pitch_linked(bo, "Second", :later_phase, first)
+    third = pitch_linked(bo, "Third", :later_phase, second)
+    for (kind, other) in [
+      (LinkKind.later_phase, copy first),
+      (LinkKind.later_phase, copy third),
+      (LinkKind.alternative, copy second),
+    ] {
+      expect relink(ann, first, kind, other) fails e and e.message.contains("later phase of itself")
+    }
+
+    expect relink(ann, first, :alternative, "gone") fails e
+      and e.message.contains("has been deleted")
+    expect relink(ann, second, :alone, "") fails e and e.kind is :forbidden
+    expect ann.send(Server.proposals.delete(Seen.of(details(ann, first)))) fails e
+      and e.message.contains("A later phase follows it")
+  })
+}
+
+test "a proposal that leaves its alternatives leaves them as alternatives" with scenarios {
+  play(() => {
+    director = signed_in("admin")
+    a = pitch(director, "A")
+    (b, _) =
+      (pitch_linked(director, "B", :alternative, a), pitch_linked(director, "C", :alternative, a))
+    relink(director, a, :alone, "")
+    sign_deal(director, b)
+    expect standings(director) == ["A open", "B signed", "C dropped"]
+  })
+}
+
+test "a signature doesn't drop an alternative that the director hasn't seen" with scenarios {
+  play(() => {
+    director = signed_in("admin")
+    site = pitch(director, "Site")
+    stale = Seen.of(deal_of(director, site))
+    _ = pitch_linked(director, "Rival", :alternative, site)
+    expect director.send(Server.decisions.sign(stale)) fails e and e.code == "changed_elsewhere"
+  })
+}
