@@ -35,3 +35,18 @@ dialog.roomy { width: 40rem; max-width: calc(100vw - 2rem) }
 .obstacles { display: grid; gap: 0.25rem; margin: 0; padding: 0; list-style: none }
 .obstacles li { display: flex; gap: 0.5rem }
 .obstacles svg { flex: none; margin-block-start: 0.15em; color: var(--destructive) }
+.titled { display: grid; font-weight: 500 }
+.titled small { color: var(--muted-foreground); font-weight: 400 }
+
+/* Alternatives and phases */
+.family { overflow-x: auto; padding: 2px }
+.phases, .choice { display: grid; gap: 0.5rem; justify-items: start }
+.choice.several { padding: 0.5rem; border: 1px dashed var(--input); border-radius: calc(var(--radius) + 0.375rem) }
+.choice > small { padding-inline: 0.25rem; color: var(--muted-foreground) }
+.branch { display: flex; align-items: center; gap: 0.5rem }
+.then { display: grid; justify-items: center; flex: none; color: var(--muted-foreground); font-size: 0.75rem }
+.relative { display: grid; flex: none; gap: 0.375rem; width: 13rem; padding: 0.625rem 0.75rem; border: 1px solid var(--border); border-radius: var(--radius); background: var(--card); color: inherit; text-decoration: none; overflow-wrap: anywhere }
+.relative:hover { background: var(--muted) }
+.relative[aria-current] { border-color: var(--ring); box-shadow: 0 0 0 1px var(--ring) }
+.relative > span { display: flex; justify-content: space-between; color: var(--muted-foreground) }
+.relative:is(.lost, .dropped) b { color: var(--muted-foreground); text-decoration: line-through }

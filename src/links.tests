@@ -1,15 +1,19 @@
 import calls { Seen }
-import server/scenarios { TestClient }
+import test_tabs { css }
+import server/scenarios { TestClient, wait }
 import ./account { signed_in }
 import ./decisions { deal_of, lose_deal, reopen_deal, sign_deal }
 import ./main { play, span }
 import ./people { invited }
 import ./proposal { Title }
-import ./proposals { Description, details, pitch }
-import ./reservations { reserve }
+import ./proposals { Description, NewProposal, details, pitch }
+import ./reservations { hire, reserve }
 
 pub fn pitch_linked(lead: TestClient, title: Title, kind: LinkKind, other_id: Str) -> Text {
-  lead.send(Server.proposals.add(Description { title, client: "Acme" }, Link { kind, other_id }))
+  lead.send(Server.proposals.add(NewProposal {
+    brief: Description { title, client: "Acme" },
+    link: Link { kind, other_id },
+  }))
 }
 
 pub fn relink(planner: TestClient, id: Str, kind: LinkKind, other_id: Str) {
@@ -110,5 +114,66 @@ test "a signature doesn't drop an alternative that the director hasn't seen" wit
     stale = Seen.of(deal_of(director, site))
     _ = pitch_linked(director, "Rival", :alternative, site)
     expect director.send(Server.decisions.sign(stale)) fails e and e.code == "changed_elsewhere"
+  })
+}
+
+// ## Through the page
+
+test "a lead adds an alternative and a phase, each with a copy of the hours"
+    with scenarios, test_tabs {
+  play(() => {
+    ((ann, _), director) = (invited("ann", :lead), signed_in("admin"))
+    big = pitch(ann, "Big")
+    reserve(ann, big, hire(director, "Mia"), span(1, 2), 10)
+    tab = ann.open_tab("/proposals/{big}")
+    tab.click("Add an alternative")
+    tab.type("Title", "Small")
+    tab.click("Create")
+    expect tab.texts(css(".timeline")) == ["Mar 8 – Mar 19, 2027"]
+    tab.click("Add a later phase")
+    tab.type("Title", "Build")
+    tab.click("Create")
+    expect tab.texts(css(".timeline")) == ["Mar 22 – Apr 2, 2027"]
+    expect tab.texts(css(".several > .branch > .relative b")) == ["Big", "Small"]
+    expect tab.texts(css(".branch:last-child .phases .relative b")) == ["Build"]
+    expect tab.texts(css("#decision p"))
+      == ["Open It can't be signed before Small, which it follows."]
+    expect director.open_tab(tab.address()).is_disabled("Record as signed")
+
+    office = director.open_tab("/proposals/{big}")
+    office.click("Record as signed")
+    expect office.is_visible("Its hours become certain. This drops Small and Build.")
+    office.click("Sign")
+    expect office.texts(css(".relative .badge")) == ["Signed", "Dropped", "Dropped"]
+  })
+}
+
+test "a lead links one proposal to another, and the list says so" with scenarios, test_tabs {
+  play(() => {
+    (ann, _) = invited("ann", :lead)
+    (_, app) = (pitch(ann, "Site"), pitch(ann, "App"))
+    tab = ann.open_tab("/proposals/{app}")
+    tab.click("Change link")
+    tab.type("This proposal", "Is a later phase of")
+    tab.type("Which one", "Acme: Site")
+    tab.click("Save")
+    tab.click("Proposals")
+    expect tab.texts(css("tbody small")) == ["Follows Site"]
+  })
+}
+
+test "a lost proposal is pitched again, with its hours moved out of the past"
+    with scenarios, test_tabs {
+  play(() => {
+    director = signed_in("admin")
+    site = pitch(director, "Site")
+    reserve(director, site, hire(director, "Mia"), span(0, 2), 10)
+    lose_deal(director, site)
+    wait(168h)
+    tab = signed_in("admin").open_tab("/proposals/{site}")
+    tab.click("Pitch it again")
+    tab.click("Create")
+    expect tab.texts(css(".timeline")) == ["Mar 8 – Mar 19, 2027"]
+    expect standings(signed_in("admin")) == ["Site lost", "Site open"]
   })
 }

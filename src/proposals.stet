@@ -1,6 +1,7 @@
 // Entering, listing and editing proposals.
 import calls { Edit, Seen }
-import server/backend { Staff, Tx, User }
+import server/backend { Now, Staff, Tx, User }
+import ../share/weeks { week_at }
 import ./access
 import ./links { Link }
 import ./pipeline { Entry, Standing }
@@ -15,6 +16,7 @@ pub data Summary {
   client: Text,
   lead: Text,
   standing: Standing,
+  link: Text,  // such as "Alternative to Full rebrand", or ""
   weeks: (Int, Int)?,
   total_hours: Int,
 }
@@ -32,8 +34,17 @@ fn summary(db: State, user: User, id: Str, entry: Entry) -> Summary {
     client,
     lead: db.name_of(saved.lead_id),
     standing: entry.standing,
+    link: link_in_words(db, user, links.link_of(db, id, saved)),
     weeks: weeks_of(saved),
     total_hours: saved.total_hours(),
+  }
+}
+
+fn link_in_words(db: State, user: User, link: Link) -> Text {
+  match link.kind {
+    :alone => ""
+    :alternative => "Alternative to {access.brief(db, user, link.other_id).title}"
+    :later_phase => "Follows {access.brief(db, user, link.other_id).title}"
   }
 }
 
@@ -74,17 +85,27 @@ export query one(user: User, db: State, id: Text) -> Details {
   }
 }
 
-export mutation add(
-  user: User,
-  edit db: State,
-  edit tx: Tx,
-  brief: Description,
-  link: Link = Link {},
-) -> Text {
-  (choice, follows) = links.place_for(access.pipeline(db, user), link, tx.new_id())
+// `copies` is the id of a proposal whose hours the new one starts with.
+pub data NewProposal { brief: Description, link: Link = Link {}, copies: Text? = none }
+
+export mutation add(user: User, edit db: State, edit tx: Tx, now: Now, new: NewProposal) -> Text {
+  (choice, follows) = links.place_for(access.pipeline(db, user), new.link, tx.new_id())
+  var proposal = Proposal { lead_id: user.id, choice, follows }
+  if new.copies is some(source_id) {
+    source = access.proposal(db, user, source_id)
+    start = if follows == source_id {
+      source.last_week().map(last => last + 1)
+    } else {
+      source.first_week().map(first => Int(first))
+    }
+
+    proposal.reservations =
+      reservations.starting_in(source, max(start else 0, week_at(now)), week_at(now))
+  }
+
   id = tx.new_id()
-  db.proposals.insert(id, Proposal { lead_id: user.id, choice, follows })
-  db.put_brief(id, brief.as_brief())
+  db.proposals.insert(id, proposal)
+  db.put_brief(id, new.brief.as_brief())
   id
 }
 

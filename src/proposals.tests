@@ -6,7 +6,7 @@ import ./people { invited }
 import ./proposal { Title }
 
 pub fn pitch(lead: TestClient, title: Title) -> Text {
-  lead.send(Server.proposals.add(Description { title, client: "Acme" }))
+  lead.send(Server.proposals.add(NewProposal { brief: Description { title, client: "Acme" } }))
 }
 
 pub fn details(planner: TestClient, id: Str) -> Details { planner.send(Server.proposals.one(id)) }

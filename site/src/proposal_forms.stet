@@ -2,23 +2,37 @@
 import editing { Draft }
 import router
 import widgets/dialog
-import ../../src/proposals { Description, Details }
+import ../../src/links { Link, LinkKind }
+import ../../src/proposals { Description, Details, NewProposal }
 import ./layout { Field, FormButtons }
+import ./link_forms { LinkFields }
 
-pub view NewProposalDialog(on.close) {
-  var draft = Draft<Description>.blank()
+// A new proposal can begin from `source`, to which it's then linked by `kind`.
+pub view NewProposalDialog(source: Details? = none, kind: LinkKind = :alone, on.close) {
+  var draft = Draft<NewProposal>.blank().preset((edit new) => if source is some(it) {
+    if kind is :alone { new.brief.set(it.brief) } else { new.brief.client.set(it.brief.client) }
+    new.link.set(Link { kind, other_id: it.id })
+    new.copies.set(it.id)
+  })
 
-  <dialog.Dialog aria-label="New proposal" on.close={on.close()}>
+  <dialog.Dialog aria-label="New proposal" class="roomy" on.close={on.close()}>
     <h2>"New proposal"</h2>
     <form
       edits={edit @draft}
-      key={1}
+      key={(source?.id, kind)}
       on.submit={
         id = await Server.proposals.add(form)
         router.push("/proposals/{id}")
       }
     >
-      <BriefFields brief={edit @draft}/>
+      <BriefFields brief={edit @draft.brief}/>
+      <LinkFields link={edit @draft.link}/>
+      if source is some(it) and not it.lines.is_empty() {
+        <label>
+          <input type="checkbox" checked={edit @draft.copies}/>
+          "Start with a copy of the hours of {it.brief.title}"
+        </label>
+      }
       <FormButtons label="Create" on.close={on.close()}/>
     </form>
   </dialog.Dialog>

@@ -5,15 +5,19 @@ import router
 import widgets/dialog
 import widgets/menus
 import ../../src/decisions
+import ../../src/links { LinkKind }
+import ../../src/pipeline { Standing }
 import ../../src/proposals { Details }
 import ./decision_panel { DecisionPanel }
 import ./layout { Shell }
-import ./proposal_forms { BriefDialog, HandOverDialog }
+import ./links_section { LinksSection }
+import ./proposal_forms { BriefDialog, HandOverDialog, NewProposalDialog }
 import ./staffing_section { StaffingSection }
 import ../../src/reservations
 
 view ProposalScreen(id: Text) at "/proposals/{id}" in Shell {
   live proposal = await Server.proposals.one(id)
+  live family = await Server.links.of(id)
   live outlook = await Server.decisions.outlook(id)
   live staffing = await Server.reservations.of(id)
 
@@ -28,6 +32,26 @@ view ProposalScreen(id: Text) at "/proposals/{id}" in Shell {
   if not @proposal.brief.notes.is_blank() { <p class="notes">{@proposal.brief.notes}</p> }
   <DecisionPanel outlook={@outlook}/>
   <StaffingSection staffing={@staffing}/>
+  <LinksSection links={@family}>
+    <FollowUpButtons proposal={@proposal} standing={@outlook.deal.standing}/>
+  </LinksSection>
+}
+
+// Any lead may start a proposal of their own from this one.
+view FollowUpButtons(proposal: Details, standing: Standing) {
+  var adding: LinkKind? = none
+
+  if standing is :open {
+    <button on.click={@adding = :alternative}>"Add an alternative"</button>
+  }
+  if standing is :open | :signed {
+    <button on.click={@adding = :later_phase}>"Add a later phase"</button>
+  } else {
+    <button on.click={@adding = :alone}>"Pitch it again"</button>
+  }
+  if @adding is some(kind) {
+    <NewProposalDialog source={proposal} kind={kind} on.close={@adding = none}/>
+  }
 }
 
 type OpenDialog = brief | hand_over

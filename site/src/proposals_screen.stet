@@ -15,6 +15,7 @@ data ProposalRow {
   client: Text,
   lead: Text,
   standing: Standing,
+  link: Text,
   first: Int?,
   dates: Text,
   total_hours: Int,
@@ -23,9 +24,9 @@ data ProposalRow {
 ProposalRow is fields.Fields
 
 fn ProposalRow.new(summary: Summary) -> ProposalRow {
-  Summary { id, title, client, lead, standing, weeks, total_hours } = summary
+  Summary { id, title, client, lead, standing, link, weeks, total_hours } = summary
   dates = if weeks is some((first, last)) { date_range(first, last) } else { "" }
-  ProposalRow { id, title, client, lead, standing, first: weeks?.0, dates, total_hours }
+  ProposalRow { id, title, client, lead, standing, link, first: weeks?.0, dates, total_hours }
 }
 
 // The search, the filters and the order are in the address, so Back returns to the same rows.
@@ -46,7 +47,7 @@ view ProposalsScreen(
   }
 
   live columns = [
-    data_table.column("title", "Proposal"),
+    data_table.column("title", "Proposal", also_shows: ["link"]),
     data_table.column("client", "Client", filter: true),
     data_table.column("standing", "Status", filter: true),
     data_table.column("lead", "Lead", filter: true),
@@ -72,7 +73,10 @@ view ProposalsScreen(
   <DataTable table={@table} label="Proposals" empty="Nothing has been pitched yet.">
     view cell(row, field) {
       match field {
-        "title" => <a class="row-link" href="/proposals/{row.id}">{row.title}</a>
+        "title" => <span class="titled">
+          <a class="row-link" href="/proposals/{row.id}">{row.title}</a>
+          if not row.link.is_empty() { <small>{row.link}</small> }
+        </span>
         "standing" => <StandingBadge standing={row.standing}/>
         "first" => "{row.dates}"
         else => "{@table.cell_text(row, field)}"
