@@ -5,6 +5,9 @@ import time
 // How far ahead anything may start, and how long it may last.
 pub const horizon = 104
 
+// A chart shows a quarter of a year.
+pub const chart_weeks = 13
+
 pub type Week = Int where 0 <= it <= 9_999, "Choose a week."
 pub type Length = Int where 1 <= it <= horizon, "Enter a number of weeks, from 1 to 104."
 

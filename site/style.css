@@ -3,13 +3,44 @@
 /* Signed work is in ink, and work that may never happen is in pencil. */
 @palette { color: #2f4b9e; gray: warm }
 
-.shell > main.flow { max-width: 84rem }
 .short-form { max-width: 26rem }
 .pair { display: grid; grid-template-columns: repeat(auto-fit, minmax(10rem, 1fr)); gap: 1rem }
 
 .who { display: flex; align-items: center; gap: 0.625rem; min-width: 0; color: inherit; text-decoration: none; font-weight: 500 }
 .who small { display: block; color: var(--muted-foreground); font-weight: 400 }
 .avatar.large { width: 3.25rem; height: 3.25rem; font-size: 1.125rem }
+
+/* Charts */
+:root {
+  --ink: light-dark(#2f4b9e, #8ea8f5);
+  --pencil: light-dark(#8797c8, #6577ad);
+  --alarm: light-dark(#cf3b32, #f2877e);
+}
+.chart-tools { justify-content: space-between }
+.stats + .chart-tools { margin-block-start: 2rem }
+.legend { display: flex; flex-wrap: wrap; gap: 0.25rem 1rem; margin: 0; padding: 0; list-style: none; color: var(--muted-foreground); font-size: 0.8125rem }
+.legend li { display: flex; align-items: center; gap: 0.375rem }
+.swatch { width: 0.875rem; height: 0.875rem; border-radius: 2px }
+.chart :is(th, td).week { min-width: 3.5rem; padding-inline: 2px; text-align: center; white-space: nowrap }
+.chart th.week > * { justify-content: center }
+.chart td.week > button { display: block; width: 100%; padding: 0.25rem; border-radius: var(--radius) }
+.chart td.week > button:hover { background: var(--selected) }
+.load { display: grid; gap: 0.25rem; font-size: 0.75rem; font-variant-numeric: tabular-nums; text-align: center; color: var(--muted-foreground) }
+.load b { color: var(--foreground); font-weight: 600 }
+.load.over .worst { color: var(--destructive); font-weight: 700 }
+.bar { position: relative; display: block; height: var(--bar-height, 3.5rem) }
+.bar > span { position: absolute; inset-inline: 0 }
+:is(.bar > span, .swatch) {
+  print-color-adjust: exact;
+  &.available { background: var(--secondary); box-shadow: 0 -1px var(--input) }
+  &.certain { background: var(--ink) }
+  &.overbooked { background: var(--alarm) }
+  &.possible { --hatch: var(--pencil) }
+  &.excess { --hatch: var(--alarm) }
+  &.possible, &.excess { background: repeating-linear-gradient(135deg, var(--hatch) 0 1.5px, transparent 1.5px 4.25px), color-mix(in oklab, var(--hatch) 22%, var(--background)) }
+}
+.shares h3 { color: var(--muted-foreground); font-size: 0.8125rem; font-weight: 600 }
+.shares.left_out b { color: var(--muted-foreground); text-decoration: line-through }
 
 /* Signing in */
 .doorway { padding-block-start: 12vh }

@@ -20,10 +20,9 @@ pub fn person(db: State, user: User, id: Str) -> Person {
   db.people.get(id) else fail calls.not_found("That person is no longer on the team.")
 }
 
-// Everyone with their id.
+// Everyone whom the user may see, with their id.
 pub fn people(db: State, user: User) -> List<(Text, Person)> {
-  check_planner(user)
-  db.people.all().to_list()
+  if roles.is_planner(user.role) { db.people.all().to_list() } else { db.people.get_all([user.id]) }
 }
 
 pub fn check_planner(user: User) {
@@ -34,7 +33,7 @@ pub fn check_planner(user: User) {
 
 pub fn pipeline(db: State, user: User) -> Pipeline {
   check_planner(user)
-  Pipeline(db.proposals.all().to_list())
+  db.pipeline()
 }
 
 pub fn proposal(db: State, user: User, id: Str) -> Proposal {
@@ -60,7 +59,7 @@ pub fn proposal_to_edit(db: State, user: User, id: Str) -> Proposal {
 // Returns why someone who may edit this proposal can't change its hours, or none if they can.
 pub fn staffing_refusal(db: State, user: User, id: Str, saved: Proposal) -> Str? {
   match saved.status {
-    :open if Pipeline(db.proposals.all().to_list()).standing(id) == :dropped =>
+    :open if db.pipeline().standing(id) == :dropped =>
       "It was dropped, so its hours can't be changed."
     :open => none
     :signed if roles.is_director(user.role) => none
@@ -81,4 +80,18 @@ pub fn brief(db: State, user: User, id: Str) -> Brief {
   check_planner(user)
   stored = db.briefs.get(id) else fail calls.not_found("That proposal has been deleted.")
   stored.read(private_rows.read_as(state.agency)) else panic("the agency owns every brief")
+}
+
+// This much of a brief is also for the people whose hours it reserves.
+pub fn title_and_client(db: State, user: User, id: Str) -> (Text, Text) {
+  claim if succeeds { roles.is_planner(user.role) or is_reserved(db, user, id) }
+
+  if not is_reserved(db, user, id) { check_planner(user) }
+  stored = db.briefs.get(id) else fail calls.not_found("That proposal has been deleted.")
+  found = stored.read(private_rows.read_as(state.agency)) else panic("the agency owns every brief")
+  (found.title, found.client)
+}
+
+fn is_reserved(db: State, user: User, id: Str) -> Bool {
+  db.proposals.get(id) is some(saved) and saved.reserves(user.id)
 }

@@ -19,7 +19,7 @@ import ./state { database }
 
 // Only access.stet can find out what's being pitched. This doesn't cover a copy that it has given
 // out.
-claim never uses private_rows.read_as except [access.brief]
+claim never uses private_rows.read_as except [access.brief, access.title_and_client]
 
 fn main() {
   system.private_file_modes()  // so that this machine's other users can't read what it saves

@@ -11,7 +11,7 @@ pub fn full_timer(name: Name) -> Newcomer { Newcomer { name, job: "Designer", we
 // Returns someone whom the director has invited to work 40 hours a week, and their id.
 pub fn invited(name: Str, role: Role = :member) -> (TestClient, Text) {
   (director, since) = (signed_in("admin"), checkpoint())
-  director.send(Server.people.invite(full_timer(name), "{name}@example.com", role))
+  director.send(Server.people.invite(full_timer(name), "{name.lower_ascii()}@example.com", role))
   anonymous().send(Server.reset.set_password(mailed_code(name, since), "a-password"))
   client = signed_in(name)
   (copy client, client.send(Server.account.me()).id)

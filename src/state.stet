@@ -7,6 +7,7 @@ import server/store
 import ./capacity
 import ./person { Contract, Person }
 import ./pipeline
+import ./pipeline { Pipeline }
 import ./proposal { Brief, Proposal }
 import ./roles
 import ./roles { Role }
@@ -36,6 +37,8 @@ pub ProposalIndexes is store.Indexes<Text, Proposal> {
     if proposal.status is :signed { @signed_following.add(earlier_id) }
   }
 }
+
+pub fn State.pipeline(self) -> Pipeline { Pipeline(@proposals.all().to_list()) }
 
 pub fn State.is_signed(self, id: Str) -> Bool { @proposals.get(id)?.status == :signed }
 

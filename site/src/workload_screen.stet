@@ -1,7 +1,54 @@
-// The first screen.
+// The first screen charts everyone's certain and worst possible load.
+import ../../share/weeks { Week }
+import ../../src/workload { PersonLoad }
 import ./layout { Shell }
+import ./load_bar { excess }
+import ./team_chart { TeamChart }
+import ./week_dialog { WeekDialog }
+import ./week_parts { WeekPager, short_date, span_dates }
 
-view WorkloadScreen() at "/" in Shell {
+view WorkloadScreen(edit from: Week? = none) at "/" in Shell {
+  live team = await Server.workload.team(@from)
+  var picked: (Text, Int)? = none
+
   <title>"Workload"</title>
-  <h1>"Workload"</h1>
+  <header>
+    <hgroup><h1>"Workload"</h1><p>{span_dates(@team.span)}</p></hgroup>
+    <WeekPager from={edit @from} this_week={@team.this_week}/>
+  </header>
+  <Summary people={@team.people}/>
+  <TeamChart people={@team.people} span={@team.span} has_search on.pick={@picked = value}/>
+  if @picked is some((person_id, week)) {
+    <WeekDialog person_id={person_id} week={week} on.close={@picked = none}/>
+  }
+}
+
+// There's no total of the worst cases, since two people's may be in different alternatives.
+view Summary(people: [PersonLoad]) {
+  weeks = people.flat_map(person => person.weeks)
+  (available, certain) = (weeks.sum(it => it.available), weeks.sum(it => it.certain))
+  at_risk = people.count(person => person.weeks.any(week => excess(week) > 0))
+  first_over = weeks.filter(week => excess(week) > 0).map(it => it.week).min()
+
+  <dl class="stats">
+    <div>
+      <dt>"Certain"</dt>
+      <dd>"{certain.with_commas()} h"</dd>
+      <dd>"{certain * 100 / max(available, 1)}% of {available.with_commas()} h"</dd>
+    </div>
+    <div>
+      <dt>"Free whatever happens"</dt>
+      <dd>"{weeks.sum(it => max(0, it.available - it.worst)).with_commas()} h"</dd>
+      <dd>"Left over even at worst"</dd>
+    </div>
+    <div>
+      <dt>"Could be overloaded"</dt>
+      <dd>{at_risk.with_noun("person", "people")}</dd>
+      if first_over is some(week) {
+        <dd class="danger">"First in the week of {short_date(week)}"</dd>
+      } else {
+        <dd class="success">"Everything fits"</dd>
+      }
+    </div>
+  </dl>
 }

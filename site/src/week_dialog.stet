@@ -1,0 +1,60 @@
+// Explains one person's week: what's signed, what the worst case adds, and what it leaves out.
+import widgets/dialog
+import ../../src/forecast { Weight }
+import ../../src/workload { Breakdown, WeekLoad }
+import ./week_parts { full_date }
+
+pub view WeekDialog(person_id: Text, week: Int, on.close) {
+  live found = Server.workload.of(person_id, week)
+
+  <dialog.Dialog aria-label="One week" on.close={on.close()}>
+    if @found is some(breakdown) and breakdown.load.weeks.first() is some(load) {
+      <hgroup><h2>{breakdown.load.name}</h2><p>"Week of {full_date(week)}"</p></hgroup>
+      <p class="alert" class.danger={load.worst > load.available}>{verdict(load)}</p>
+      for weight in Weight.all {
+        <Shares breakdown={breakdown} week={week} weight={weight}/>
+      }
+    }
+    <footer><button on.click={on.close()} autofocus>"Close"</button></footer>
+  </dialog.Dialog>
+}
+
+fn verdict(load: WeekLoad) -> Text {
+  spare = load.available - load.worst
+  ending = if spare < 0 {
+    "That's {-spare} h over their {load.available}."
+  } else {
+    "That leaves {spare} h of their {load.available}."
+  }
+
+  "{load.certain} h certain, and {load.worst} h at worst. {ending}"
+}
+
+table heading(weight: Weight) -> Str {
+  :certain       => "Signed"
+  :in_worst_case => "Added in the worst case"
+  :left_out      => "Not added, since it can't be signed along with those"
+}
+
+view Shares(breakdown: Breakdown, week: Int, weight: Weight) {
+  live shown = breakdown.engagements.filter_map(engagement => {
+    share = try engagement.shares.first_where(it => it.week == week and it.weight == weight)
+    (engagement, share.hours)
+  })
+
+  if @shown.is_empty() { return }
+  <div class="shares {weight.name}">
+    <h3>{heading(weight)}</h3>
+    <ul class="list">
+      for (engagement, hours) in @shown key engagement.id {
+        <li>
+          <div>
+            <a href="/proposals/{engagement.id}">{engagement.title}</a>
+            <small>{engagement.client}</small>
+          </div>
+          <b>"{hours} h"</b>
+        </li>
+      }
+    </ul>
+  </div>
+}

@@ -1,0 +1,119 @@
+import test_tabs { BrowserTab, css }
+import server/scenarios { TestClient, becomes_true }
+import ./account { signed_in }
+import ./decisions { lose_deal, sign_deal }
+import ./links { pitch_linked }
+import ./main { play, span }
+import ./people { invited }
+import ./person { TimeOff }
+import ./proposals { pitch }
+import ./reservations { hire, reserve }
+import ./hours
+
+pub data Agency {
+  director: TestClient,
+  mia: TestClient,
+  mia_id: Text,
+  big: Text,
+  small: Text,
+  build: Text,
+}
+
+// Mia and Raj work 40 hours a week, but Raj is away in the fourth. These are their reserved hours:
+//
+//                                 Mia              Raj
+//     Report, signed              10 10 10  .       .  .  .  .
+//     Big                          . 35 20  .       .  5  .  .
+//     Small, instead of Big        .  8  8  8       . 30  .  6
+//     Build, after Small           .  . 15  .       .  .  .  .
+//     Gone, lost                   9  9  9  9       .  .  .  .
+pub fn busy_agency() -> Agency {
+  (director, (mia, mia_id)) = (signed_in("admin"), invited("Mia"))
+  raj = hire(director, "Raj")
+  director.send(Server.hours.add_time_off(raj, TimeOff { span: span(3, 1), hours: 0 }))
+  (report, big, gone) = (pitch(director, "Report"), pitch(director, "Big"), pitch(director, "Gone"))
+  small = pitch_linked(director, "Small", :alternative, big)
+  build = pitch_linked(director, "Build", :later_phase, small)
+  reserve(director, report, mia_id, span(0, 3), 10)
+  reserve(director, big, mia_id, span(1, 2), 20)
+  reserve(director, big, mia_id, span(1, 1), 15)
+  reserve(director, big, raj, span(1, 1), 5)
+  reserve(director, small, mia_id, span(1, 3), 8)
+  reserve(director, small, raj, span(1, 1), 30)
+  reserve(director, small, raj, span(3, 1), 6)
+  reserve(director, build, mia_id, span(2, 1), 15)
+  reserve(director, gone, mia_id, span(0, 4), 9)
+  sign_deal(director, report)
+  lose_deal(director, gone)
+  Agency { director, mia, mia_id, big, small, build }
+}
+
+// The figures under the first four bars of a chart's row.
+pub fn figures(tab: BrowserTab, row: Int) -> Text {
+  shown = tab.texts(css(".chart tbody tr:nth-child({row}) .figures"))
+  shown[..min(shown.size, 4)].join(" | ")
+}
+
+test "the chart shows each person's certain and worst hours, and follows a signature"
+    with scenarios, test_tabs {
+  play(() => {
+    agency = busy_agency()
+    tab = agency.director.open_tab("/")
+    expect tab.texts(css(".chart .who small")) == ["Designer", "Designer"]
+    expect figures(tab, 1) == "10 | 10–45 | 10–33 | 0–8"
+    expect figures(tab, 2) == "· | 0–30 | · | 0–6"
+    expect tab.texts(css(".chart td:last-child")) == ["1", "1"]
+    expect tab.texts(css(".stats dd")) == [
+      "30 h",
+      "3% of 1,000 h",
+      "879 h",
+      "Left over even at worst",
+      "2 people",
+      "First in the week of Mar 8",
+    ]
+
+    lose_deal(agency.director, agency.big)
+    expect becomes_true(15s, () => figures(tab, 1) == "10 | 10–18 | 10–33 | 0–8")
+  })
+}
+
+test "a bar's layers are drawn to scale" with scenarios, test_tabs {
+  play(() => {
+    tab = busy_agency().director.open_tab("/")
+
+    // The chart's top is Mia's 45 hours, of which 10 are certain and 5 are over her 40.
+    layers = ["available", "certain", "possible", "excess"].map(name => {
+      tab.attribute(css(".chart tr:first-child td:nth-child(3) .bar > .{name}"), "style") else ""
+    })
+
+    expect layers == [
+      "bottom: 0%; height: 88%;",
+      "bottom: 0%; height: 22%;",
+      "bottom: 22%; height: 66%;",
+      "bottom: 88%; height: 12%;",
+    ]
+  })
+}
+
+test "a bar opens to say what its worst case is made of" with scenarios, test_tabs {
+  play(() => {
+    tab = busy_agency().director.open_tab("/")
+    tab.click("Mia. Week of Mar 15: 10 h certain, 33 h at worst, 40 h available")
+    expect tab.is_visible("10 h certain, and 33 h at worst. That leaves 7 h of their 40.")
+    expect tab.texts(css(".shares.certain :is(a, b)")) == ["Report", "10 h"]
+    expect tab.texts(css(".shares.in_worst_case :is(a, b)")) == ["Small", "8 h", "Build", "15 h"]
+    expect tab.texts(css(".shares.left_out :is(a, b)")) == ["Big", "20 h"]
+  })
+}
+
+test "the chart moves through time, and starts out empty" with scenarios, test_tabs {
+  play(() => {
+    tab = signed_in("admin").open_tab("/")
+    expect tab.is_visible("Nobody has any hours in these weeks.")
+    _ = busy_agency()
+    tab.click("Four weeks earlier")
+    expect tab.is_visible("Feb 1 – Apr 30, 2027") and figures(tab, 1) == "· | · | · | ·"
+    tab.click("This week")
+    expect tab.texts(css(".chart th"))[1..3] == ["Mar 1", "Mar 8"]
+  })
+}
