@@ -39,6 +39,11 @@
   &.excess { --hatch: var(--alarm) }
   &.possible, &.excess { background: repeating-linear-gradient(135deg, var(--hatch) 0 1.5px, transparent 1.5px 4.25px), color-mix(in oklab, var(--hatch) 22%, var(--background)) }
 }
+.chart.tall { --bar-height: 9rem }
+.share { display: block; margin-inline: 0.125rem; padding-block: 0.25rem; border: 1px solid transparent; border-radius: 4px; color: var(--muted-foreground); font-size: 0.8125rem; print-color-adjust: exact }
+.share.certain { background: var(--ink); color: var(--background); font-weight: 600 }
+.share.in_worst_case { border: 1px dashed var(--pencil); background: var(--selected); color: var(--foreground) }
+.chart.tall .bar { margin-inline: 0.125rem }
 .shares h3 { color: var(--muted-foreground); font-size: 0.8125rem; font-weight: 600 }
 .shares.left_out b { color: var(--muted-foreground); text-decoration: line-through }
 
@@ -67,6 +72,8 @@ dialog.roomy { width: 40rem; max-width: calc(100vw - 2rem) }
 .obstacles li { display: flex; gap: 0.5rem }
 .obstacles svg { flex: none; margin-block-start: 0.15em; color: var(--destructive) }
 .titled { display: grid; font-weight: 500 }
+.titled a { color: inherit; text-decoration: none }
+.titled a:hover { text-decoration: underline }
 .titled small { color: var(--muted-foreground); font-weight: 400 }
 
 /* Alternatives and phases */

@@ -1,3 +1,4 @@
+import calls { Edit }
 import server/access_test { Customer }
 import server/scenarios { anonymous }
 import server/two_worlds
@@ -6,7 +7,8 @@ import ./decisions { lose_deal }
 import ./links { pitch_linked, relink }
 import ./main { play, span }
 import ./people { full_timer, invited }
-import ./proposals { pitch }
+import ./proposal { Reservation }
+import ./proposals { Description, pitch }
 import ./reservations { reserve }
 
 // This fails if a team member can see or change what's another's, or if anyone can use what's above
@@ -27,6 +29,58 @@ test "only a director can tell what someone's email address is" with scenarios {
       outsiders: [bo, anonymous()],
       () => director.post_call(Server.people.invite(full_timer("Ann"), "ann@example.com", :member)),
       () => director.post_call(Server.people.invite(full_timer("Ann"), "amy@example.com", :member)),
+    )
+  })
+}
+
+test "a team member can't tell what a colleague is reserved for" with scenarios {
+  set_time_limit(5m)
+  two_worlds.run(play, worlds => {
+    ((ann, ann_id), (mia, mia_id)) = (invited("ann", :lead), invited("mia"))
+    site = pitch(ann, "Site")
+    reserve(ann, site, mia_id, span(1, 2), 8)
+    _ = worlds.secretly_either(
+      owner: ann,
+      outsiders: [mia, anonymous()],
+      () => ann.post_call(Server.reservations.add(site, Reservation {
+        person_id: ann_id,
+        span: span(1, 2),
+        hours: 8,
+      })),
+      () => ann.post_call(Server.reservations.add(site, Reservation {
+        person_id: ann_id,
+        span: span(2, 3),
+        hours: 50,
+      })),
+    )
+  })
+}
+
+test "a team member can't read a proposal's notes, or the title of one that they're not on"
+    with scenarios {
+  set_time_limit(5m)
+  is_reserved = each(true, false)
+  two_worlds.run(play, worlds => {
+    ((ann, _), (mia, mia_id)) = (invited("ann", :lead), invited("mia"))
+    site = pitch(ann, "Site")
+    reserve(
+      ann,
+      if is_reserved { site } else { pitch_linked(ann, "App", :later_phase, site) },
+      mia_id,
+      span(1, 2),
+      8,
+    )
+    plain = Description { title: "Site", client: "Acme" }
+    secret = Description {
+      ..plain,
+      title: if is_reserved { "Site" } else { "Merger" },
+      notes: "Bid high.",
+    }
+
+    _ = worlds.secretly(
+      owner: ann,
+      outsiders: [mia],
+      () => ann.post_call(Server.proposals.describe(site, Edit.of(plain, secret))),
     )
   })
 }

@@ -117,3 +117,23 @@ test "the chart moves through time, and starts out empty" with scenarios, test_t
     expect tab.texts(css(".chart th"))[1..3] == ["Mar 1", "Mar 8"]
   })
 }
+
+test "a team member lands on their own workload, and sees what it's made of"
+    with scenarios, test_tabs {
+  play(() => {
+    agency = busy_agency()
+    tab = agency.mia.open_tab("/")
+    expect tab.address() == "/people/{agency.mia_id}"
+      and tab.texts(css("header nav a")) == ["Workload"]
+    expect figures(tab, 1) == "10 | 10–45 | 10–33 | 0–8"
+    expect tab.texts(css(".chart .titled > span")) == ["Report", "Big", "Small", "Build"]
+    expect tab.texts(css(".share.certain")) == ["10", "10", "10"]
+    expect tab.texts(css(".share.in_worst_case")) == ["35", "8", "8", "15"]
+    expect tab.texts(css("del.share")) == ["20", "8"]
+    expect tab.count(css(".chart a")) == 0
+    expect agency.mia.send(Server.workload.team(none)).people.map(it => it.name) == ["Mia"]
+
+    tab.visit("/proposals/{agency.big}")
+    expect tab.is_visible("Only account leads and directors can see or change the agency's plan.")
+  })
+}

@@ -34,7 +34,7 @@ pub view Shell(children: view()) in Layout {
     <header>
       <a class="brand" href="/"><Logo/>"Pencil"</a>
       <nav>
-        <a href="/" aria-current={if router.segments().is_empty() { "page" }}>
+        <a href="/" aria-current={if router.segments().is_empty() or is_in("people") { "page" }}>
           <Icon name={icons.chart_column}/>
           "Workload"
         </a>

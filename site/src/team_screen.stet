@@ -82,6 +82,7 @@ view ManageMenu(colleague: Colleague) {
   if colleague.account?.may_change == false { return }
   <menus.Menu class="ghost icon" aria-label="Manage {colleague.name}">
     view label() { <Icon name={icons.ellipsis}/> }
+    <menus.MenuLink href="/people/{colleague.id}">"Set hours and time off"</menus.MenuLink>
     if colleague.account is some(account) {
       for role in Role.all if role != account.role {
         <menus.MenuItem on.click={await Server.people.set_role(colleague.id, role)}>

@@ -1,5 +1,7 @@
 // The first screen charts everyone's certain and worst possible load.
+import router
 import ../../share/weeks { Week }
+import ../../src/account
 import ../../src/workload { PersonLoad }
 import ./layout { Shell }
 import ./load_bar { excess }
@@ -9,7 +11,15 @@ import ./week_parts { WeekPager, short_date, span_dates }
 
 view WorkloadScreen(edit from: Week? = none) at "/" in Shell {
   live team = await Server.workload.team(@from)
+  live me = await Server.account.me()
   var picked: (Text, Int)? = none
+
+  // A team member sees only themselves, and their own screen has more to say.
+  task go_to_own_screen {
+    run while @me.role is :member
+
+    router.replace("/people/{@me.id}")
+  }
 
   <title>"Workload"</title>
   <header>
