@@ -44,6 +44,12 @@
 .share.certain { background: var(--ink); color: var(--background); font-weight: 600 }
 .share.in_worst_case { border: 1px dashed var(--pencil); background: var(--selected); color: var(--foreground) }
 .chart.tall .bar { margin-inline: 0.125rem }
+.what-if { display: flex; flex-wrap: wrap; gap: 0.5rem 1rem; margin-block: 1.75rem; padding: 0.75rem 1rem }
+.what-if.supposing { border-color: var(--warning-mark); background: var(--warning-soft) }
+.what-if > p { flex-basis: 100%; font-size: 0.8125rem }
+.pick { display: flex; flex: 1 1 20rem; align-items: center; gap: 0.75rem; min-width: 0 }
+.pick > label { flex: none }
+.pick > .multi-select { flex: 1; min-width: 0 }
 .shares h3 { color: var(--muted-foreground); font-size: 0.8125rem; font-weight: 600 }
 .shares.left_out b { color: var(--muted-foreground); text-decoration: line-through }
 

@@ -10,6 +10,8 @@ import ./people { full_timer, invited }
 import ./proposal { Reservation }
 import ./proposals { Description, pitch }
 import ./reservations { reserve }
+import ./what_if { WhatIf }
+import ./workload
 
 // This fails if a team member can see or change what's another's, or if anyone can use what's above
 // their role. It finds each export by itself.
@@ -101,13 +103,16 @@ fn set_up_users(name: Str) -> Customer {
   app = pitch(leaver, "{name} app")
   relink(lead, pitch_linked(lead, "{name} lite", :later_phase, app), :alternative, app)
   relink(lead, pitch_linked(lead, "{name} care", :alternative, app), :later_phase, app)
+  supposed = WhatIf { signed: [copy app], lost: [copy app] }
+  _ = lead.send(Server.workload.team(none, supposed))
+  _ = lead.send(Server.workload.of(leaver_id, none, supposed))
   Customer {
     people: [member],
     staff: [copy director, copy lead],  // They may see everyone's workload.
     staff_only: [
-      "/_calls/people/*", "/_calls/decisions/*", "/_calls/links/*", "/_calls/proposals/*",
-      "/_calls/reservations/*", "/_calls/hours/rename", "/_calls/hours/set_weekly",
-      "/_calls/hours/add_time_off", "/_calls/hours/cancel_time_off",
+      "/_calls/people/*", "/_calls/decisions/*", "/_calls/links/*", "/_calls/what_if/*",
+      "/_calls/proposals/*", "/_calls/reservations/*", "/_calls/hours/rename",
+      "/_calls/hours/set_weekly", "/_calls/hours/add_time_off", "/_calls/hours/cancel_time_off",
     ],
     refused: [(signed_out, "/_calls/account/me"), (lead, only_for_directors)],
     leavers: [(leaver, director.new_call(Server.people.set_disabled(leaver_id, true)))],

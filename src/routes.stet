@@ -11,6 +11,7 @@ import ./proposals
 import ./reservations
 import ./reset
 import ./state { database }
+import ./what_if
 import ./workload
 
 // To keep one user from filling the server, add `calls_per_tenant` (`stet doc OVERLOAD`).
@@ -30,6 +31,7 @@ pub fn add(edit router: backend.Router) {
   proposals.add_routes(edit router)
   reservations.add_routes(edit router)
   reset.add_routes(edit router)
+  what_if.add_routes(edit router)
   workload.add_routes(edit router)
   backend.add_sign_out(edit router, database)
   router.background(() => account_mail.send_codes(database))

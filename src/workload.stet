@@ -6,6 +6,7 @@ import ./forecast { Forecast, Part, Weight, certain_hours, worst_hours }
 import ./person { Person }
 import ./roles
 import ./state { State }
+import ./what_if { WhatIf }
 
 // `worst` includes what's certain.
 pub data WeekLoad { key week: Int, available: Int, certain: Int, worst: Int }
@@ -13,15 +14,29 @@ pub data PersonLoad { key id: Text, name: Text, job: Text, weeks: List<WeekLoad>
 pub data Workload { this_week: Week, span: Span, people: List<PersonLoad> }
 
 // Everyone whom the user may see, apart from those who have neither hours nor work in these weeks.
-export query team(user: User, db: State, now: Now, from: Week?) -> Workload {
+export query team(
+  user: User,
+  db: State,
+  now: Now,
+  from: Week?,
+  what_if: WhatIf = WhatIf {},
+) -> Workload {
   span = Span { first: from else week_at(now), weeks: chart_weeks }
-  forecast = Forecast(db.pipeline())
+  forecast = forecast_for(db, user, what_if)
   people = access.people(db, user)
     .map(((id, person)) => load_of(id, person, span, forecast.weeks_of(id, span)))
   Workload {
     this_week: week_at(now),
     span,
     people: people.filter(it => it.weeks.any(week => week.available > 0 or week.worst > 0)),
+  }
+}
+
+fn forecast_for(db: State, user: User, what_if: WhatIf) -> Forecast {
+  if what_if == WhatIf {} {
+    Forecast(db.pipeline())
+  } else {
+    Forecast(what_if.applied_to(access.pipeline(db, user)))
   }
 }
 
@@ -49,10 +64,17 @@ pub data Breakdown {
   may_open: Bool,
 }
 
-export query of(user: User, db: State, now: Now, id: Text, from: Week?) -> Breakdown {
+export query of(
+  user: User,
+  db: State,
+  now: Now,
+  id: Text,
+  from: Week?,
+  what_if: WhatIf = WhatIf {},
+) -> Breakdown {
   (person, span) =
     (access.person(db, user, id), Span { first: from else week_at(now), weeks: chart_weeks })
-  parts = Forecast(db.pipeline()).weeks_of(id, span)
+  parts = forecast_for(db, user, what_if).weeks_of(id, span)
   Breakdown {
     this_week: week_at(now),
     span,

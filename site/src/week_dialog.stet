@@ -1,15 +1,21 @@
 // Explains one person's week: what's signed, what the worst case adds, and what it leaves out.
 import widgets/dialog
 import ../../src/forecast { Weight }
+import ../../src/what_if { WhatIf }
 import ../../src/workload { Breakdown, WeekLoad }
 import ./week_parts { full_date }
 
-pub view WeekDialog(person_id: Text, week: Int, on.close) {
-  live found = Server.workload.of(person_id, week)
+pub view WeekDialog(person_id: Text, week: Int, what_if: WhatIf, on.close) {
+  live found = Server.workload.of(person_id, week, what_if)
 
   <dialog.Dialog aria-label="One week" on.close={on.close()}>
     if @found is some(breakdown) and breakdown.load.weeks.first() is some(load) {
-      <hgroup><h2>{breakdown.load.name}</h2><p>"Week of {full_date(week)}"</p></hgroup>
+      <hgroup>
+        <h2>{breakdown.load.name}</h2>
+        <p>
+          "Week of {full_date(week)}" if what_if != WhatIf {} { ", as supposed" }
+        </p>
+      </hgroup>
       <p class="alert" class.danger={load.worst > load.available}>{verdict(load)}</p>
       for weight in Weight.all {
         <Shares breakdown={breakdown} week={week} weight={weight}/>

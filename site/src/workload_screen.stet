@@ -8,9 +8,14 @@ import ./load_bar { excess }
 import ./team_chart { TeamChart }
 import ./week_dialog { WeekDialog }
 import ./week_parts { WeekPager, short_date, span_dates }
+import ./what_if_panel { WhatIfPanel, read_what_if }
 
-view WorkloadScreen(edit from: Week? = none) at "/" in Shell {
-  live team = await Server.workload.team(@from)
+view WorkloadScreen(
+  edit from: Week? = none,
+  edit signed: Text = "",
+  edit lost: Text = "",
+) at "/" in Shell {
+  live team = await Server.workload.team(@from, read_what_if(@signed, @lost))
   live me = await Server.account.me()
   var picked: (Text, Int)? = none
 
@@ -27,9 +32,15 @@ view WorkloadScreen(edit from: Week? = none) at "/" in Shell {
     <WeekPager from={edit @from} this_week={@team.this_week}/>
   </header>
   <Summary people={@team.people}/>
+  if @me.role is not :member { <WhatIfPanel signed={edit @signed} lost={edit @lost}/> }
   <TeamChart people={@team.people} span={@team.span} has_search on.pick={@picked = value}/>
   if @picked is some((person_id, week)) {
-    <WeekDialog person_id={person_id} week={week} on.close={@picked = none}/>
+    <WeekDialog
+      person_id={person_id}
+      week={week}
+      what_if={read_what_if(@signed, @lost)}
+      on.close={@picked = none}
+    />
   }
 }
 
