@@ -50,6 +50,9 @@
 .pick { display: flex; flex: 1 1 20rem; align-items: center; gap: 0.75rem; min-width: 0 }
 .pick > label { flex: none }
 .pick > .multi-select { flex: 1; min-width: 0 }
+.draft-impact { display: grid; gap: 0.75rem; min-width: 0 }
+.strip { display: grid; grid-auto-flow: column; grid-auto-columns: minmax(3.25rem, 4.5rem); gap: 0.5rem; overflow-x: auto; text-align: center }
+.strip small { display: block; margin-block-end: 0.25rem; color: var(--muted-foreground) }
 .shares h3 { color: var(--muted-foreground); font-size: 0.8125rem; font-weight: 600 }
 .shares.left_out b { color: var(--muted-foreground); text-decoration: line-through }
 

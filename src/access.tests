@@ -111,7 +111,7 @@ fn set_up_users(name: Str) -> Customer {
     staff: [copy director, copy lead],  // They may see everyone's workload.
     staff_only: [
       "/_calls/people/*", "/_calls/decisions/*", "/_calls/links/*", "/_calls/what_if/*",
-      "/_calls/proposals/*", "/_calls/reservations/*", "/_calls/hours/rename",
+      "/_calls/impact/*", "/_calls/proposals/*", "/_calls/reservations/*", "/_calls/hours/rename",
       "/_calls/hours/set_weekly", "/_calls/hours/add_time_off", "/_calls/hours/cancel_time_off",
     ],
     refused: [(signed_out, "/_calls/account/me"), (lead, only_for_directors)],

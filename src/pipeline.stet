@@ -68,6 +68,12 @@ pub fn Pipeline.supposing(self, ids: [Text], status: Status) -> Pipeline {
   }))
 }
 
+pub fn Pipeline.replacing(self, id: Str, proposal: Proposal) -> Pipeline {
+  Pipeline(
+    @entries.map((other, entry) => (other, if other == id { proposal } else { entry.proposal }))
+  )
+}
+
 // The open proposals that would be dropped if this one were decided so.
 pub fn Pipeline.dropped_by(self, id: Str, status: Status) -> List<Text> {
   after = @supposing([Text(id)], status)

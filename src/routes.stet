@@ -5,6 +5,7 @@ import ./account
 import ./account_mail
 import ./decisions
 import ./hours
+import ./impact
 import ./links
 import ./people
 import ./proposals
@@ -26,6 +27,7 @@ pub fn add(edit router: backend.Router) {
   account.add_routes(edit router)
   decisions.add_routes(edit router)
   hours.add_routes(edit router)
+  impact.add_routes(edit router)
   links.add_routes(edit router)
   people.add_routes(edit router)
   proposals.add_routes(edit router)

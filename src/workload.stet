@@ -40,7 +40,7 @@ fn forecast_for(db: State, user: User, what_if: WhatIf) -> Forecast {
   }
 }
 
-fn load_of(id: Str, person: Person, span: Span, parts: [List<Part>]) -> PersonLoad {
+pub fn load_of(id: Str, person: Person, span: Span, parts: [List<Part>]) -> PersonLoad {
   weeks = List.filled_by(parts.size, offset => WeekLoad {
     week: span.first + offset,
     available: person.hours_in(span.first + offset),

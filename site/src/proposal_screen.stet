@@ -5,10 +5,12 @@ import router
 import widgets/dialog
 import widgets/menus
 import ../../src/decisions
+import ../../src/impact
 import ../../src/links { LinkKind }
 import ../../src/pipeline { Standing }
 import ../../src/proposals { Details }
 import ./decision_panel { DecisionPanel }
+import ./impact_views { ImpactSection }
 import ./layout { Shell }
 import ./links_section { LinksSection }
 import ./proposal_forms { BriefDialog, HandOverDialog, NewProposalDialog }
@@ -17,6 +19,7 @@ import ../../src/reservations
 
 view ProposalScreen(id: Text) at "/proposals/{id}" in Shell {
   live proposal = await Server.proposals.one(id)
+  live effect = await Server.impact.of(id)
   live family = await Server.links.of(id)
   live outlook = await Server.decisions.outlook(id)
   live staffing = await Server.reservations.of(id)
@@ -32,6 +35,9 @@ view ProposalScreen(id: Text) at "/proposals/{id}" in Shell {
   if not @proposal.brief.notes.is_blank() { <p class="notes">{@proposal.brief.notes}</p> }
   <DecisionPanel outlook={@outlook}/>
   <StaffingSection staffing={@staffing}/>
+  if @effect is some(shown) {
+    <ImpactSection id={id} impact={shown} is_signed={@outlook.deal.standing is :signed}/>
+  }
   <LinksSection links={@family}>
     <FollowUpButtons proposal={@proposal} standing={@outlook.deal.standing}/>
   </LinksSection>

@@ -5,6 +5,7 @@ import widgets/dialog
 import ../../share/weeks { Span }
 import ../../src/proposal { Reservation }
 import ../../src/reservations { Line, Staffing }
+import ./impact_views { DraftImpact }
 import ./layout { Field, FormButtons }
 import ./week_parts { WeekOptions, span_dates }
 
@@ -50,6 +51,9 @@ pub view ReservationDialog(staffing: Staffing, line: Line?, on.close) {
         <p class="muted">
           "{span_dates(wanted.span)} · {wanted.hours * wanted.span.weeks} h in all"
         </p>
+        if not wanted.person_id.is_empty() {
+          <DraftImpact proposal_id={staffing.proposal_id} line_id={line?.id} wanted={wanted}/>
+        }
       }
       <FormButtons label={if line is none { "Reserve" } else { "Save" }} on.close={on.close()}/>
     </form>

@@ -1,0 +1,68 @@
+// Shows what signing a proposal would do to its people, on its screen and as hours are typed.
+import calls
+import ../../src/impact { Impact }
+import ../../src/proposal { Reservation }
+import ../../src/what_if { WhatIf }
+import ../../src/workload { PersonLoad }
+import ./load_bar { LoadBar, excess, in_words, scale_of }
+import ./team_chart { TeamChart }
+import ./week_dialog { WeekDialog }
+import ./week_parts { short_date }
+
+pub view ImpactSection(id: Text, impact: Impact, is_signed: Bool) {
+  var picked: (Text, Int)? = none
+
+  <section id="impact">
+    <h2>
+      if is_signed { "Its people's workload" } else { "Its people's workload, if it's signed" }
+    </h2>
+    <TeamChart people={impact.people} span={impact.span} on.pick={@picked = value}/>
+    if @picked is some((person_id, week)) {
+      <WeekDialog
+        person_id={person_id}
+        week={week}
+        what_if={if is_signed { WhatIf {} } else { WhatIf { signed: [id] } }}
+        on.close={@picked = none}
+      />
+    }
+  </section>
+}
+
+pub view DraftImpact(proposal_id: Text, line_id: Text?, wanted: Reservation) {
+  live fresh = Server.impact.of_draft(proposal_id, line_id, wanted)
+  live latest = calls.keep_previous(@fresh)
+
+  person = @latest.value else return
+  (scale, (tone, message)) = (scale_of([copy person]), verdict(person))
+
+  <div class="draft-impact" aria-busy={@latest.is_stale}>
+    <p class="alert {tone}" role="status">{message}</p>
+    <div class="strip" tabindex="0" role="group" aria-label="Their weeks, once it's signed">
+      for load in person.weeks {
+        <span role="img" aria-label={in_words(load)}>
+          <small>{short_date(load.week)}</small>
+          <LoadBar load={load} scale={scale}/>
+        </span>
+      }
+    </div>
+  </div>
+}
+
+// A class for the alert, and its words.
+fn verdict(person: PersonLoad) -> (Literal, Text) {
+  surely = person.weeks.count(week => week.certain > week.available)
+  possibly = person.weeks.count(week => excess(week) > 0)
+  if surely > 0 {
+    (
+      "danger",
+      "Signed, this would put {person.name} over their hours in {surely.with_noun("week", "weeks")}.",
+    )
+  } else if possibly > 0 {
+    (
+      "warning",
+      "This fits, but with other proposals {person.name} could be over in {possibly.with_noun("week", "weeks")}.",
+    )
+  } else {
+    ("success", "{person.name} has room for this, whatever else is signed.")
+  }
+}

@@ -1,0 +1,47 @@
+// What signing a proposal would do to the people that it reserves.
+import server/backend { User }
+import ../share/weeks { Span, chart_weeks, horizon }
+import ./access
+import ./forecast { Forecast }
+import ./pipeline { Pipeline }
+import ./proposal { Reservation }
+import ./state { State }
+import ./what_if { WhatIf }
+import ./workload { PersonLoad, load_of }
+
+pub data Impact { span: Span, people: List<PersonLoad> }
+
+// This is none if it reserves nobody, or can no longer be signed.
+export query of(user: User, db: State, id: Text) -> Impact? {
+  (saved, real) = (access.proposal(db, user, id), access.pipeline(db, user))
+  if real.standing(id) is some(:lost | :dropped) { return none }
+  (first, last) = (try saved.first_week(), try saved.last_week())
+  span = Span { first, weeks: (last - first + 1).clamp(chart_weeks, horizon) }
+  forecast = once_signed(real, id)
+  reserved = access.people(db, user).filter(((person_id, _)) => saved.reserves(person_id))
+  Impact {
+    span,
+    people: reserved.map(
+      ((person_id, person)) => load_of(person_id, person, span, forecast.weeks_of(person_id, span))
+    ),
+  }
+}
+
+// The same for a reservation that's still being typed, which may replace the one called `line_id`.
+export query of_draft(
+  user: User,
+  db: State,
+  id: Text,
+  line_id: Text?,
+  wanted: Reservation,
+) -> PersonLoad {
+  var drafted = access.proposal(db, user, id)
+  drafted.reservations[line_id else "draft"] = wanted
+  forecast = once_signed(access.pipeline(db, user).replacing(id, drafted), id)
+  person = access.person(db, user, wanted.person_id)
+  load_of(wanted.person_id, person, wanted.span, forecast.weeks_of(wanted.person_id, wanted.span))
+}
+
+fn once_signed(pipeline: Pipeline, id: Text) -> Forecast {
+  Forecast(WhatIf { signed: [id] }.applied_to(pipeline))
+}
