@@ -21,13 +21,14 @@
 .legend { display: flex; flex-wrap: wrap; gap: 0.25rem 1rem; margin: 0; padding: 0; list-style: none; color: var(--muted-foreground); font-size: 0.8125rem }
 .legend li { display: flex; align-items: center; gap: 0.375rem }
 .swatch { width: 0.875rem; height: 0.875rem; border-radius: 2px }
-.chart :is(th, td).week { min-width: 3.5rem; padding-inline: 2px; text-align: center; white-space: nowrap }
-.chart th.week > * { justify-content: center }
+.chart td.week, .chart th:not(:first-child, [aria-sort], :has(button)) { width: 4rem; min-width: 4rem; padding-inline: 2px; text-align: center; white-space: nowrap }
+.chart :is(th, td):first-child { max-width: 16rem; white-space: normal }
+@media screen { .chart { max-height: calc(100dvh - var(--look-bars) - 1rem) } }
 .chart td.week > button { display: block; width: 100%; padding: 0.25rem; border-radius: var(--radius) }
 .chart td.week > button:hover { background: var(--selected) }
 .load { display: grid; gap: 0.25rem; font-size: 0.75rem; font-variant-numeric: tabular-nums; text-align: center; color: var(--muted-foreground) }
 .load b { color: var(--foreground); font-weight: 600 }
-.load.over .worst { color: var(--destructive); font-weight: 700 }
+.load.over .figures > :last-child { color: var(--destructive); font-weight: 700 }
 .bar { position: relative; display: block; height: var(--bar-height, 3.5rem) }
 .bar > span { position: absolute; inset-inline: 0 }
 :is(.bar > span, .swatch) {
@@ -53,13 +54,17 @@
 .draft-impact { display: grid; gap: 0.75rem; min-width: 0 }
 .strip { display: grid; grid-auto-flow: column; grid-auto-columns: minmax(3.25rem, 4.5rem); gap: 0.5rem; overflow-x: auto; text-align: center }
 .strip small { display: block; margin-block-end: 0.25rem; color: var(--muted-foreground) }
+@media (width < 40rem) {
+  .chart .avatar { display: none }
+  .pick > label { width: 6.5rem }
+}
 .shares h3 { color: var(--muted-foreground); font-size: 0.8125rem; font-weight: 600 }
 .shares.left_out b { color: var(--muted-foreground); text-decoration: line-through }
 
 /* Signing in */
 .doorway { padding-block-start: 12vh }
 .sign-in { width: 100%; max-width: 24rem; margin-inline: auto }
-.sign-in .brand { display: flex; align-items: center; gap: 0.5rem }
+.sign-in .brand { display: flex; align-items: center; gap: 0.5rem; color: var(--primary-text) }
 .signed-out { visibility: hidden }
 .sign-in-again { width: 26rem; border: 0; background: none; box-shadow: none }
 .sign-in-again[open] { display: grid; gap: 1rem }
@@ -68,11 +73,13 @@
 fieldset[name=code] { display: contents }
 
 /* A proposal */
+.decision .late { color: var(--warning) }
 .notes { white-space: pre-wrap; max-width: 48rem; overflow-wrap: anywhere }
 dialog.roomy { width: 40rem; max-width: calc(100vw - 2rem) }
 .timeline { display: grid; gap: 0.25rem; min-width: 12rem; text-align: start }
+.line-buttons { display: flex; justify-content: end; width: max-content; margin-inline-start: auto }
 .track { display: flex; height: 0.375rem; border-radius: 1rem; background: var(--secondary) }
-.track > span { min-width: 0.375rem; border-radius: inherit; background: var(--chart-1) }
+.track > span { flex: 1; min-width: 0.375rem; border-radius: inherit; background: var(--chart-1) }
 .badge.open { background: var(--selected); color: var(--primary-text) }
 .decision { display: flex; flex-wrap: wrap; align-items: center; justify-content: space-between; gap: 1rem }
 .decision > .stack { --gap: 0.5rem; flex: 1 1 22rem }

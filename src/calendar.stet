@@ -8,7 +8,9 @@ pub fn check_can_start(week: Int, this_week: Int) {
     fail calls.invalid("That week has passed. Choose this week or a later one.")
   }
 
-  if week > this_week + horizon { fail calls.invalid("Choose a week in the next two years.") }
+  if week > this_week + horizon {
+    fail calls.invalid("Everything has to start in the next two years.")
+  }
 }
 
 pub fn describe(week: Int) -> Text {

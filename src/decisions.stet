@@ -1,6 +1,7 @@
 // Recording a deal as signed or lost, which only a director does.
 import calls { Seen }
 import server/backend { Now, Staff, User }
+import ../share/weeks { week_at }
 import ./access
 import ./capacity
 import ./pipeline { Standing }
@@ -31,10 +32,11 @@ pub data Outlook {
   decided: Decided?,
   waits_for: Text?,
   obstacles: List<Obstacle>,
+  is_late: Bool,
   may_decide: Bool,
 }
 
-export query outlook(user: User, db: State, id: Text) -> Outlook {
+export query outlook(user: User, db: State, now: Now, id: Text) -> Outlook {
   saved = access.proposal(db, user, id)
   deal = deal_at(db, user, id, saved)
   Outlook {
@@ -42,6 +44,7 @@ export query outlook(user: User, db: State, id: Text) -> Outlook {
     waits_for: unsigned_earlier_phase(db, user, saved),
     decided: saved.decision.map(it => Decided { by: db.name_of(it.director_id), at: it.at }),
     obstacles: if deal.standing is :open { obstacles(db, saved) } else { [] },
+    is_late: deal.standing is :open and saved.first_week() is some(first) and first < week_at(now),
     may_decide: roles.is_director(user.role),
   }
 }

@@ -50,8 +50,9 @@ test "a deal that would overload someone can't be signed, until it just fits"
     sign_deal(director, site)
     office = director.open_tab("/proposals/{app}")
     expect office.is_disabled("Record as signed")
-    expect office.texts(css(".obstacles li"))
-      == ["Mia would have 41 h of 40 in the week of Mar 8, 2027, and be over in 2 more weeks."]
+    expect office.texts(css(".obstacles li")) == [
+      "Mia would have 41 h in the week of Mar 8, 2027, with 40 h available. They'd be over in 2 other weeks too.",
+    ]
     expect sign_deal(director, app) fails e
       and e.message
         == "Mia would have 41 h of signed work in the week of Mar 8, 2027, but only 40 h to do it in."
@@ -123,5 +124,17 @@ test "a lead doesn't decide their own deal, or restaff it once it's decided"
     expect sign_deal(director, app) fails e and e.message == "It's already lost."
     expect director.send(Server.proposals.delete(Seen.of(details(director, site)))) fails e
       and e.message.contains("Reopen it first")
+  })
+}
+
+test "a deal whose start has passed says so, and can still be signed" with scenarios, test_tabs {
+  play(() => {
+    director = signed_in("admin")
+    site = pitch(director, "Site")
+    reserve(director, site, hire(director, "Mia"), span(0, 2), 8)
+    expect director.open_tab("/proposals/{site}").count(css(".late")) == 0
+    wait(168h)
+    expect signed_in("admin").open_tab("/proposals/{site}").count(css(".late")) == 1
+    sign_deal(signed_in("admin"), site)
   })
 }

@@ -28,9 +28,9 @@ test "a reservation says whether it fits as it's typed" with scenarios, test_tab
     expect tab.is_visible("Mia has room for this, whatever else is signed.")
     expect tab.texts(css(".strip .figures")) == ["17–40", "7–15"]
     tab.type("Hours each week", "30")
-    expect tab.is_visible("This fits, but with other proposals Mia could be over in 1 week.")
+    expect tab.is_visible("This fits, but with other proposals Mia could be over for 1 week.")
     tab.type("Hours each week", "41")
-    expect tab.is_visible("Signed, this would put Mia over their hours in 2 weeks.")
+    expect tab.is_visible("Signed, this would put Mia over their hours for 2 weeks.")
   })
 }
 

@@ -64,9 +64,12 @@ fn relatives(
   found
 }
 
-pub fn link_of(db: State, id: Str, saved: Proposal) -> Link {
-  alternatives = db.proposals.all_with_key(it => it.choice, saved.choice).keys()
-  if alternatives.first_where(other => other != id) is some(other_id) {
+pub fn alternatives_of(db: State, id: Str, saved: Proposal) -> List<Text> {
+  db.proposals.all_with_key(it => it.choice, saved.choice).keys().filter(other => other != id)
+}
+
+fn link_of(db: State, id: Str, saved: Proposal) -> Link {
+  if alternatives_of(db, id, saved).first() is some(other_id) {
     return Link { kind: :alternative, other_id }
   }
 

@@ -177,3 +177,26 @@ test "a lost proposal is pitched again, with its hours moved out of the past"
     expect standings(signed_in("admin")) == ["Site lost", "Site open"]
   })
 }
+
+test "the list has open proposals first, with their links, dates and hours"
+    with scenarios, test_tabs {
+  play(() => {
+    director = signed_in("admin")
+    (site, mia) = (pitch(director, "Site"), hire(director, "Mia"))
+    reserve(director, site, mia, span(3, 1), 5)
+    reserve(director, site, mia, span(1, 2), 10)
+    _ = pitch_linked(
+      director,
+      "Lite",
+      :alternative,
+      pitch_linked(director, "Care", :later_phase, site),
+    )
+    sign_deal(director, pitch(director, "Logo"))
+    tab = director.open_tab("/proposals")
+    expect tab.texts(css(".row-link")) == ["Lite", "Care", "Site", "Logo"]
+    expect tab.texts(css("tbody small"))
+      == ["Follows Site · Alternative to Care", "Follows Site · Alternative to Lite"]
+    expect tab.texts(css("tbody tr:nth-child(3) td"))
+      == ["Site", "Acme", "Open", "Director", "Mar 8 – Mar 26, 2027", "25"]
+  })
+}

@@ -21,8 +21,10 @@ pub data Summary {
   total_hours: Int,
 }
 
+// Open proposals come first, and within each standing the newest do.
 export query list(user: User, db: State) -> List<Summary> {
-  access.pipeline(db, user).entries.map((id, entry) => summary(db, user, id, entry))
+  all = access.pipeline(db, user).entries.map((id, entry) => summary(db, user, id, entry))
+  all.sorted_by(it => it.id).reversed().sorted_by(it => Int(it.standing))
 }
 
 fn summary(db: State, user: User, id: Str, entry: Entry) -> Summary {
@@ -34,18 +36,25 @@ fn summary(db: State, user: User, id: Str, entry: Entry) -> Summary {
     client,
     lead: db.name_of(saved.lead_id),
     standing: entry.standing,
-    link: link_in_words(db, user, links.link_of(db, id, saved)),
+    link: link_in_words(db, user, id, saved),
     weeks: weeks_of(saved),
     total_hours: saved.total_hours(),
   }
 }
 
-fn link_in_words(db: State, user: User, link: Link) -> Text {
-  match link.kind {
-    :alone => ""
-    :alternative => "Alternative to {access.brief(db, user, link.other_id).title}"
-    :later_phase => "Follows {access.brief(db, user, link.other_id).title}"
+fn link_in_words(db: State, user: User, id: Str, saved: Proposal) -> Text {
+  var words = List<Text>()
+  if saved.follows is some(earlier_id) {
+    words.push("Follows {access.brief(db, user, earlier_id).title}")
   }
+
+  match links.alternatives_of(db, id, saved) {
+    [] => {}
+    [only] => words.push("Alternative to {access.brief(db, user, only).title}")
+    several => words.push("Has {several.size} alternatives")
+  }
+
+  words.join(" · ")
 }
 
 // The first and last weeks in which it reserves any hours.

@@ -20,6 +20,11 @@ pub view DecisionPanel(outlook: Outlook) {
   <div id="decision" class="card decision">
     <div class="stack">
       <p><StandingBadge standing={outlook.deal.standing}/>" " {verdict(outlook)}</p>
+      if outlook.is_late {
+        <small class="late">
+          "It was to start in a week that has passed, so its dates may need moving."
+        </small>
+      }
       if not outlook.obstacles.is_empty() { <Obstacles obstacles={outlook.obstacles}/> }
     </div>
     if outlook.may_decide { <DecisionButtons outlook={outlook}/> }
@@ -38,6 +43,8 @@ fn verdict(outlook: Outlook) -> Text {
     }
   } else if outlook.waits_for is some(title) {
     "It can't be signed before {title}, which it follows."
+  } else if outlook.deal.lines.is_empty() {
+    "No hours are reserved for it yet."
   } else if outlook.obstacles.is_empty() {
     "It fits beside the signed work, so it could be signed today."
   } else {
@@ -55,11 +62,9 @@ view Obstacles(obstacles: [Obstacle]) {
         <Icon name={icons.triangle_alert}/>
         <span>
           <a href="/people/{it.person_id}">{it.name}</a>
-          " would have {it.needed} h of {it.available} in the week of {full_date(it.week)}"
+          " would have {it.needed} h in the week of {full_date(it.week)}, with {it.available} h available."
           if more > 0 {
-            ", and be over in {more.with_noun("more week", "more weeks")}."
-          } else {
-            "."
+            " They'd be over in {more.with_noun("other week", "other weeks")} too."
           }
         </span>
       </li>

@@ -55,12 +55,12 @@ fn verdict(person: PersonLoad) -> (Literal, Text) {
   if surely > 0 {
     (
       "danger",
-      "Signed, this would put {person.name} over their hours in {surely.with_noun("week", "weeks")}.",
+      "Signed, this would put {person.name} over their hours for {surely.with_noun("week", "weeks")}.",
     )
   } else if possibly > 0 {
     (
       "warning",
-      "This fits, but with other proposals {person.name} could be over in {possibly.with_noun("week", "weeks")}.",
+      "This fits, but with other proposals {person.name} could be over for {possibly.with_noun("week", "weeks")}.",
     )
   } else {
     ("success", "{person.name} has room for this, whatever else is signed.")

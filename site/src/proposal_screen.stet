@@ -56,7 +56,7 @@ view FollowUpButtons(proposal: Details, standing: Standing) {
     <button on.click={@adding = :alone}>"Pitch it again"</button>
   }
   if @adding is some(kind) {
-    <NewProposalDialog source={proposal} kind={kind} on.close={@adding = none}/>
+    <NewProposalDialog source={copy proposal} kind={kind} on.close={@adding = none}/>
   }
 }
 

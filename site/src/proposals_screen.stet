@@ -1,7 +1,9 @@
 // The list of every proposal, for leads and directors.
 import fields
 import icons { Icon }
+import time
 import extra/data_table { DataTable, Query }
+import ../../share/weeks { monday_of }
 import ../../src/pipeline { Standing }
 import ../../src/proposals { Summary }
 import ./decision_panel { StandingBadge }
@@ -16,7 +18,7 @@ data ProposalRow {
   lead: Text,
   standing: Standing,
   link: Text,
-  first: Int?,
+  first: time.Date?,
   dates: Text,
   total_hours: Int,
 }
@@ -26,7 +28,17 @@ ProposalRow is fields.Fields
 fn ProposalRow.new(summary: Summary) -> ProposalRow {
   Summary { id, title, client, lead, standing, link, weeks, total_hours } = summary
   dates = if weeks is some((first, last)) { date_range(first, last) } else { "" }
-  ProposalRow { id, title, client, lead, standing, link, first: weeks?.0, dates, total_hours }
+  ProposalRow {
+    id,
+    title,
+    client,
+    lead,
+    standing,
+    link,
+    first: weeks.map(((first, _)) => monday_of(first)),
+    dates,
+    total_hours,
+  }
 }
 
 // The search, the filters and the order are in the address, so Back returns to the same rows.
@@ -51,7 +63,7 @@ view ProposalsScreen(
     data_table.column("client", "Client", filter: true),
     data_table.column("standing", "Status", filter: true),
     data_table.column("lead", "Lead", filter: true),
-    data_table.column("first", "Dates", cell_class: "weeks-cell", searchable: false),
+    data_table.column("first", "Dates", searchable: false),
     data_table.column("total_hours", "Hours"),
   ]
   live table = data_table.table(

@@ -2,14 +2,16 @@
 import calls
 import fields
 import icons { Icon }
+import time
 import extra/data_table
 import widgets/dialog
+import ../../share/weeks { monday_of }
 import ../../src/reservations { Line, Staffing }
 import ./layout { Who }
 import ./reservation_forms { MoveDialog, ReservationDialog }
 import ./week_parts { span_dates }
 
-data StaffingRow { id: Text, name: Text, job: Text, first: Int, hours: Int, total: Int }
+data StaffingRow { id: Text, name: Text, job: Text, first: time.Date, hours: Int, total: Int }
 
 StaffingRow is fields.Fields
 
@@ -20,7 +22,7 @@ fn StaffingRow.new(staffing: Staffing, line: Line) -> StaffingRow {
     id,
     name: profile?.name else "",
     job: profile?.job else "",
-    first: reservation.span.first,
+    first: monday_of(reservation.span.first),
     hours: reservation.hours,
     total: reservation.hours * reservation.span.weeks,
   }
@@ -32,7 +34,7 @@ pub view StaffingSection(staffing: Staffing) {
   live rows = staffing.lines.map(line => StaffingRow(staffing, line))
   live columns = [
     data_table.column("name", "Person"),
-    data_table.column("first", "Weeks", cell_class: "weeks-cell"),
+    data_table.column("first", "Weeks"),
     data_table.column("hours", "Hours a week"),
     data_table.column("total", "In all"),
     data_table.actions_column("Change", width: 104),
@@ -98,7 +100,7 @@ view Timeline(line: Line, all: [Line]) {
     <span class="track">
       <span
         style.margin-inline-start="{(span.first - start) * 100 / length}%"
-        style.width="{span.weeks * 100 / length}%"
+        style.margin-inline-end="{(start + length - 1 - span.last()) * 100 / length}%"
       ></span>
     </span>
   </span>
@@ -108,19 +110,21 @@ view LineButtons(proposal_id: Text, line: Line, name: Str, on.edit) {
   live decision = calls.deciding_on(line)
   live whose = "{name}'s hours, {span_dates(line.reservation.span)}"
 
-  <button class="ghost icon" aria-label="Change {@whose}" data-tip="Change" on.click={on.edit()}>
-    <Icon name={icons.pencil}/>
-  </button>
-  <button
-    class="ghost icon"
-    aria-label="Release {@whose}"
-    data-tip="Release"
-    on.click={
-      if await dialog.confirm("Release {@whose}?", accept: "Release", is_destructive: true) {
-        await Server.reservations.release(proposal_id, @decision.seen)
+  <span class="line-buttons">
+    <button class="ghost icon" aria-label="Change {@whose}" data-tip="Change" on.click={on.edit()}>
+      <Icon name={icons.pencil}/>
+    </button>
+    <button
+      class="ghost icon"
+      aria-label="Release {@whose}"
+      data-tip="Release"
+      on.click={
+        if await dialog.confirm("Release {@whose}?", accept: "Release", is_destructive: true) {
+          await Server.reservations.release(proposal_id, @decision.seen)
+        }
       }
-    }
-  >
-    <Icon name={icons.trash}/>
-  </button>
+    >
+      <Icon name={icons.trash}/>
+    </button>
+  </span>
 }

@@ -31,7 +31,17 @@ view WorkloadScreen(
     <hgroup><h1>"Workload"</h1><p>{span_dates(@team.span)}</p></hgroup>
     <WeekPager from={edit @from} this_week={@team.this_week}/>
   </header>
-  <Summary people={@team.people}/>
+  if @team.people.is_empty() and @me.role is :director {
+    <p class="alert">
+      <span>
+        "To begin, "
+        <a href="/team">"add your team"</a>
+        " with their weekly hours. Leads can then reserve those hours for their proposals."
+      </span>
+    </p>
+  } else {
+    <Summary people={@team.people}/>
+  }
   if @me.role is not :member { <WhatIfPanel signed={edit @signed} lost={edit @lost}/> }
   <TeamChart people={@team.people} span={@team.span} has_search on.pick={@picked = value}/>
   if @picked is some((person_id, week)) {
