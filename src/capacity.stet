@@ -3,48 +3,115 @@
 import calls
 import ./calendar
 import ./person { Person }
-import ./proposal { Reservation }
+import ./proposal { Proposal, Reservation }
 import ./state { State }
 
 // A week in which someone would have more signed work than hours.
 pub data Overload { person_id: Text, week: Int, needed: Int, available: Int }
 
-pub fn signed_work(db: State) -> List<Reservation> {
-  signed = db.proposals.all().values().filter(proposal => proposal.status is :signed)
-  signed.flat_map(proposal => proposal.reservations.values())
-}
-
-// Every week in which `work` is too much for someone, by person and then by week.
-pub fn overloads(db: State, work: [Reservation]) -> List<Overload> {
-  var found = List<Overload>()
-  for (id, person) in db.people.all().to_list() {
-    found.append(overloads_of(id, person, work.filter(it => it.person_id == id)))
+pub fn signed_work_fits(db: State) -> Bool {
+  claim result == every (id, person) in db.people.entries() {
+    every week: Int { signed_hours(db, id, week) <= person.hours_in(week) }
   }
 
-  found
+  overloads(db, signed_work(db)).is_empty()
 }
-
-fn overloads_of(person_id: Str, person: Person, own_work: [Reservation]) -> List<Overload> {
-  var found = List<Overload>()
-  first = own_work.map(it => Int(it.span.first)).min() else return found
-  last = own_work.map(it => it.span.last()).max() else return found
-  for week in first..last + 1 {
-    (needed, available) = (own_work.sum(it => it.hours_in(week)), person.hours_in(week))
-    if needed > available { found.push(Overload { person_id, week, needed, available }) }
-  }
-
-  found
-}
-
-pub fn signed_work_fits(db: State) -> Bool { overloads(db, signed_work(db)).is_empty() }
 
 // Call this last in a mutation that may add signed work or take hours away. If it fails, the whole
 // change is undone.
 pub fn check(db: State) {
+  claim succeeds == signed_work_fits(db)
+
   Overload { person_id, week, needed, available } =
     overloads(db, signed_work(db)).first() else return
   (name, when) = (db.name_of(person_id), calendar.describe(week))
   fail calls.invalid(
     "{name} would have {needed} h of signed work in {when}, but only {available} h to do it in."
   )
+}
+
+pub fn signed_work(db: State) -> List<Reservation> {
+  claim every id: Text {
+    every week: Int { hours_of(result, id, week) == signed_hours(db, id, week) }
+  }
+
+  var work = List<Reservation>()
+  rows = db.proposals.all().to_list()
+  for at, (_, proposal) in rows {
+    invariant every id: Text {
+      every week: Int {
+        hours_of(work, id, week) == rows[..at].sum(((_, it)) => hours_if_signed(it, id, week))
+      }
+    }
+
+    if proposal.status is :signed { work.append(proposal.reservations.values()) }
+  }
+
+  work
+}
+
+// Every week in which `work` is too much for someone, by person and then by week.
+pub fn overloads(db: State, work: [Reservation]) -> List<Overload> {
+  claim result.is_empty() == every (id, person) in db.people.entries() { fits(work, id, person) }
+
+  var found = List<Overload>()
+  people = db.people.all().to_list()
+  for at, (id, person) in people {
+    invariant found.is_empty() == every done in 0..at { fits(work, people[done].0, people[done].1) }
+
+    found.append(overloads_of(id, person, work))
+  }
+
+  found
+}
+
+fn overloads_of(person_id: Str, person: Person, work: [Reservation]) -> List<Overload> {
+  claim result.is_empty() == fits(work, person_id, person)
+
+  own = work.filter(it => it.person_id == person_id)
+  prove every week: Int {
+    own.sum(it => it.hours_in(week)) == hours_of(work, person_id, week)
+  }
+
+  first = own.map(it => Int(it.span.first)).min() else 0
+  last = own.map(it => it.span.last()).max() else 0
+  prove every week: Int {
+    if week < first or week > last { own.sum(it => it.hours_in(week)) == 0 }
+  }
+
+  var found = List<Overload>()
+  for week in first..last + 1 {
+    invariant found.is_empty()
+      == every done in first..week { hours_of(work, person_id, done) <= person.hours_in(done) }
+
+    (needed, available) = (own.sum(it => it.hours_in(week)), person.hours_in(week))
+    if needed > available { found.push(Overload { person_id, week, needed, available }) }
+  }
+
+  found
+}
+
+// ## What the claims mean
+
+spec fn signed_hours(db: State, person_id: Str, week: Int) -> Int {
+  db.proposals.entries().sum(((_, proposal)) => hours_if_signed(proposal, person_id, week))
+}
+
+spec fn hours_if_signed(proposal: Proposal, person_id: Str, week: Int) -> Int {
+  if proposal.status is :signed {
+    hours_of(proposal.reservations.values(), person_id, week)
+  } else {
+    0
+  }
+}
+
+spec fn hours_of(work: [Reservation], person_id: Str, week: Int) -> Int {
+  work.sum(it => {
+    is_that_week = it.span.first <= week < it.span.first + it.span.weeks
+    if it.person_id == person_id and is_that_week { Int(it.hours) } else { 0 }
+  })
+}
+
+spec fn fits(work: [Reservation], person_id: Str, person: Person) -> Bool {
+  every week: Int { hours_of(work, person_id, week) <= person.hours_in(week) }
 }

@@ -37,6 +37,9 @@ pub fn Person.hours_in(self, week: Int) -> WeeklyHours {
     if off.span.covers(week) { result <= off.hours }
   }
 
+  claim result == @contract.hours_in(week)
+    or any off in @time_off { off.span.covers(week) and result == off.hours }
+
   var hours = @contract.hours_in(week)
   for off in @time_off {
     if off.span.covers(week) { hours = min(hours, off.hours) }
