@@ -1,0 +1,92 @@
+#!/usr/bin/env python3
+"""Runs the built server with years of a large agency's deals, and a proposal of the largest size.
+
+It prints how long the main calls take, and fails if one is refused or gives the wrong hours.
+"""
+import http.cookiejar, json, os, subprocess, time, urllib.error, urllib.request
+
+PEOPLE, DEALS, MAX_RESERVATIONS = 80, 900, 200
+URL = os.environ["URL"]
+browser = urllib.request.build_opener(
+    urllib.request.ProxyHandler({}), urllib.request.HTTPCookieProcessor(http.cookiejar.CookieJar())
+)
+slowest = {}
+
+
+def call(path, **arguments):
+    headers = {"content-type": "application/json", "origin": URL}
+    request = urllib.request.Request(f"{URL}/_calls/{path}", json.dumps(arguments).encode(), headers)
+    began = time.monotonic()
+    result = json.load(browser.open(request, timeout=60))
+    slowest[path] = max(slowest.get(path, 0), time.monotonic() - began)
+    return result
+
+
+def sign_in():
+    for _ in range(300):
+        try:
+            return call("account/sign_in", email="dee@example.com", password="a-password")
+        except urllib.error.URLError:
+            time.sleep(0.1)
+    raise SystemExit("the server didn't start")
+
+
+def pitch(kind="alone", other_id="", copies=None):
+    link = {"kind": kind, "other_id": other_id}
+    return call("proposals/add", new={"brief": {"title": "Deal", "client": "Acme"}, "link": link, "copies": copies})
+
+
+def reserve(deal, person, first, weeks, hours):
+    wanted = {"person_id": person, "span": {"first": first, "weeks": weeks}, "hours": hours}
+    call("reservations/add", proposal_id=deal, wanted=wanted)
+
+
+def sign(deal):
+    call("decisions/sign", seen=call("decisions/outlook", id=deal)["deal"])
+
+
+def run():
+    sign_in()
+    now = call("workload/team")["this_week"] + 1  # so that the week may turn while this runs
+    newcomer = {"name": "Mia", "job": "Designer", "weekly_hours": 40}
+    people = [call("people/add_freelancer", newcomer=newcomer) for _ in range(PEOPLE)]
+
+    # A third of the deals are signed, a third dropped and a third open.
+    families = []
+    for n in range(DEALS // 3):
+        deal = pitch()
+        for k in range(5):
+            reserve(deal, people[(n * 5 + k) % PEOPLE], now + n % 90, 12, 2)
+        pitch("alternative", deal, copies=deal)
+        pitch("later_phase", deal, copies=deal)
+        families.append(deal)
+    for deal in families:
+        sign(deal)
+
+    before = call("workload/team", **{"from": now})["people"]
+    largest = pitch()
+    for n in range(MAX_RESERVATIONS):
+        reserve(largest, people[n % PEOPLE], now, 104, 1)
+    try:
+        reserve(largest, people[0], now, 1, 1)
+        raise SystemExit("a proposal took too many reservations")
+    except urllib.error.HTTPError as refusal:
+        assert "up to 200 reservations" in refusal.read().decode()
+    call("impact/of", id=largest)
+    call("proposals/list")
+    sign(largest)
+
+    after = call("workload/team", **{"from": now})["people"]
+    certain = lambda team: sum(person["weeks"][0]["certain"] for person in team)
+    assert certain(after) - certain(before) == MAX_RESERVATIONS
+
+
+settings = {**os.environ, "ADMIN_EMAIL": "dee@example.com", "ADMIN_PASSWORD": "a-password"}
+server = subprocess.Popen([os.environ["PROGRAM"]], env=settings, stderr=subprocess.DEVNULL)
+try:
+    run()
+finally:
+    server.terminate()
+    server.wait()
+for path, seconds in slowest.items():
+    print(f"{path}: at most {seconds * 1000:.0f} ms")
