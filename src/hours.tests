@@ -3,6 +3,7 @@ import server/scenarios { TestClient, wait }
 import ./account { signed_in }
 import ./main { play, span, week }
 import ./people { invited }
+import ./workload
 
 pub fn set_hours(director: TestClient, id: Str, from: Week, hours: WeeklyHours) {
   seen = Seen.of(director.send(Server.hours.of(id)).contract)
@@ -25,6 +26,8 @@ test "a director sets someone's hours and time off, which they can only read"
     wait(15s)
     expect own.texts(css("#weekly-hours li > *")) == ["Now", "40 h", "From Mar 15, 2027", "32 h"]
     expect own.texts(css("#time-off li > *")) == ["Apr 5 – Apr 16, 2027", "Away"]
+    available = mia.send(Server.workload.of(id, none)).load.weeks.map(it => it.available)
+    expect available[..8] == [40, 40, 32, 32, 32, 0, 0, 32]
     expect own.count(css("#weekly-hours button, #time-off button")) == 0
 
     office.click("Cancel time off Apr 5 – Apr 16, 2027")

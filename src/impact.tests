@@ -11,6 +11,8 @@ test "a proposal's screen charts its people as if it were signed" with scenarios
     expect tab.texts(css(".chart th"))[1] == "Mar 8"
     expect figures(tab, 1) == "18 | 18–33 | 8 | ·" and figures(tab, 2) == "30 | · | 6 | ·"
 
+    expect tab.texts(css(".relative > span > :last-child")) == ["60 h", "60 h", "15 h"]
+
     tab.visit("/proposals/{agency.build}")
     expect tab.count(css(".chart tbody tr")) == 1 and figures(tab, 1) == "33 | 8 | · | ·"
   })

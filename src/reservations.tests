@@ -50,6 +50,11 @@ test "a lead reserves hours, changes them, moves them and releases them" with sc
     expect tab.texts(css("#staffing td:nth-child(4)")) == ["60", "20"]
       and tab.is_visible("80 h in all")
 
+    bars = [1, 2].map(
+      row => tab.attribute(css("#staffing tr:nth-child({row}) .track > span"), "style") else ""
+    )
+    expect bars == ["margin-inline: 0% 25%;", "margin-inline: 50% 0%;"]
+
     tab.click("Change Mia's hours, Mar 8 – Mar 26, 2027")
     tab.type("Hours each week", "30")
     tab.click("Save")

@@ -92,16 +92,15 @@ pub view StaffingSection(staffing: Staffing) {
 // A reservation's dates, and a bar that shows where they fall among the whole proposal's.
 view Timeline(line: Line, all: [Line]) {
   span = line.reservation.span
-  start = all.map(it => it.reservation.span.first).min() else span.first
-  length = (all.map(it => it.reservation.span.last()).max() else span.last()) - start + 1
+  first = all.map(it => it.reservation.span.first).min() else span.first
+  last = all.map(it => it.reservation.span.last()).max() else span.last()
+  percent_before = (span.first - first) * 100 / (last - first + 1)
+  percent_after = (last - span.last()) * 100 / (last - first + 1)
 
   <span class="timeline">
     {span_dates(span)}
     <span class="track">
-      <span
-        style.margin-inline-start="{(span.first - start) * 100 / length}%"
-        style.margin-inline-end="{(start + length - 1 - span.last()) * 100 / length}%"
-      ></span>
+      <span style.margin-inline="{percent_before}% {percent_after}%"></span>
     </span>
   </span>
 }
