@@ -57,6 +57,7 @@ pub fn overloads(db: State, work: [Reservation]) -> List<Overload> {
   var found = List<Overload>()
   people = db.people.all().to_list()
   for at, (id, person) in people {
+    // Nothing has been found just if the work fits everyone so far.
     invariant found.is_empty() == every done in 0..at { fits(work, people[done].0, people[done].1) }
 
     found.append(overloads_of(id, person, work))

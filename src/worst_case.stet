@@ -52,13 +52,16 @@ fn heaviest_options(choices: [Choice]) -> List<Size> {
   spec var total = 0
   for at in reverse 0..choices.size {
     invariant heaviest.size == choices.size and has_same_shape(choices, gains)
-    invariant every later in at..choices.size { heaviest[later] < choices[later].hours.size }
+
+    // The choices from `at` on have been folded into `total` and into the options that they follow.
+    // That never understates an outcome's load.
     invariant every outcome: List<Size?> {
       if is_possible(choices, outcome) {
         load(choices, outcome, choices.size) <= total + load(gains, outcome, at)
       }
     }
 
+    // It's exact for an outcome that takes the heaviest option wherever it can.
     invariant every greedy: List<Size?> {
       if takes_from(choices, greedy, heaviest, at) {
         load(choices, greedy, choices.size) == total + load(gains, greedy, at)
