@@ -9,11 +9,15 @@ import ./proposal { Brief, Proposal }
 import ./roles
 import ./state { State }
 
+pub fn is_planner(user: User) -> Bool { roles.is_planner(user.role) }
+
+pub fn is_director(user: User) -> Bool { roles.is_director(user.role) }
+
 // A team member is told the same whether or not someone else exists.
 pub fn person(db: State, user: User, id: Str) -> Person {
   claim if succeeds { id == user.id or roles.is_planner(user.role) }
 
-  if id != user.id and not roles.is_planner(user.role) {
+  if id != user.id and not is_planner(user) {
     fail calls.forbidden("You can only see your own workload.")
   }
 
@@ -22,11 +26,11 @@ pub fn person(db: State, user: User, id: Str) -> Person {
 
 // Everyone whom the user may see, with their id.
 pub fn people(db: State, user: User) -> List<(Text, Person)> {
-  if roles.is_planner(user.role) { db.people.all().to_list() } else { db.people.get_all([user.id]) }
+  if is_planner(user) { db.people.all().to_list() } else { db.people.get_all([user.id]) }
 }
 
 pub fn check_planner(user: User) {
-  if not roles.is_planner(user.role) {
+  if not is_planner(user) {
     fail calls.forbidden("Only account leads and directors can see or change the agency's plan.")
   }
 }
@@ -42,7 +46,7 @@ pub fn proposal(db: State, user: User, id: Str) -> Proposal {
 }
 
 pub fn may_edit(user: User, saved: Proposal) -> Bool {
-  roles.is_director(user.role) or (roles.is_planner(user.role) and saved.lead_id == user.id)
+  is_director(user) or (is_planner(user) and saved.lead_id == user.id)
 }
 
 pub fn proposal_to_edit(db: State, user: User, id: Str) -> Proposal {
@@ -62,7 +66,7 @@ pub fn staffing_refusal(db: State, user: User, id: Str, saved: Proposal) -> Str?
     :open if db.pipeline().standing(id) == :dropped =>
       "It was dropped, so its hours can't be changed."
     :open => none
-    :signed if roles.is_director(user.role) => none
+    :signed if is_director(user) => none
     :signed => "It's been signed, so only a director can change its hours."
     :lost => "It was lost, so its hours can't be changed."
   }

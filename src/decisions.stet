@@ -7,7 +7,6 @@ import ./capacity
 import ./pipeline { Standing }
 import ./proposal { Decision, Proposal }
 import ./reservations { Line, lines_of }
-import ./roles
 import ./state { State }
 
 // All that a decision rests on. If any of it changes before the decision arrives, that's refused.
@@ -45,7 +44,7 @@ export query outlook(user: User, db: State, now: Now, id: Text) -> Outlook {
     decided: saved.decision.map(it => Decided { by: db.name_of(it.director_id), at: it.at }),
     obstacles: if deal.standing is :open { obstacles(db, saved) } else { [] },
     is_late: deal.standing is :open and saved.first_week() is some(first) and first < week_at(now),
-    may_decide: roles.is_director(user.role),
+    may_decide: access.is_director(user),
   }
 }
 

@@ -6,7 +6,6 @@ import ./access
 import ./calendar
 import ./capacity
 import ./person { Contract, HoursChange, Person, Profile, TimeOff, WeeklyHours }
-import ./roles
 import ./state { State }
 
 // `usual_hours` are this week's, apart from any time off. The lists leave out what's over.
@@ -31,7 +30,7 @@ export query of(user: User, db: State, now: Now, id: Text) -> PersonHours {
     coming_changes: contract.changes.filter(change => change.from > this_week),
     time_off: time_off.filter(off => off.span.last() >= this_week).sorted_by(off => off.span.first),
     this_week,
-    may_change: roles.is_director(user.role),
+    may_change: access.is_director(user),
   }
 }
 

@@ -90,7 +90,7 @@ export query one(user: User, db: State, id: Text) -> Details {
     lines: lines_of(saved),
     may_edit: access.may_edit(user, saved),
     may_delete: access.may_edit(user, saved) and saved.status is :open,
-    may_hand_over: roles.is_director(user.role),
+    may_hand_over: access.is_director(user),
   }
 }
 

@@ -50,11 +50,6 @@ test "a lead reserves hours, changes them, moves them and releases them" with sc
     expect tab.texts(css("#staffing td:nth-child(4)")) == ["60", "20"]
       and tab.is_visible("80 h in all")
 
-    bars = [1, 2].map(
-      row => tab.attribute(css("#staffing tr:nth-child({row}) .track > span"), "style") else ""
-    )
-    expect bars == ["margin-inline: 0% 25%;", "margin-inline: 50% 0%;"]
-
     tab.click("Change Mia's hours, Mar 8 – Mar 26, 2027")
     tab.type("Hours each week", "30")
     tab.click("Save")
@@ -66,6 +61,19 @@ test "a lead reserves hours, changes them, moves them and releases them" with sc
     tab.click("Release Raj's hours, Apr 5 – Apr 16, 2027")
     tab.click("Release")
     expect tab.is_visible("90 h in all")
+  })
+}
+
+test "each reservation's bar is placed among the proposal's weeks" with scenarios, test_tabs {
+  play(() => {
+    director = signed_in("admin")
+    (site, mia) = (pitch(director, "Site"), hire(director, "Mia"))
+    reserve(director, site, mia, span(3, 2), 10)
+    reserve(director, site, mia, span(1, 3), 10)
+    tab = director.open_tab("/proposals/{site}")
+    bars = [1, 2].map(row => css("#staffing tr:nth-child({row}) .track > span"))
+    expect tab.attribute(bars[0], "style") == "margin-inline: 0% 25%;"
+    expect tab.attribute(bars[1], "style") == "margin-inline: 50% 0%;"
   })
 }
 

@@ -112,50 +112,24 @@ pub State is saved_state.Stored {
       capacity.signed_work_fits(after),
     )
 
-    proposals = after.proposals
-    is_sole_winner = proposals.all_new_values(
-      before.proposals,
-      proposal => (proposal.status, proposal.choice),
-      ((status, choice)) => status is not :signed
-        or proposals.count_by(it => it.signed_in_choice, choice) <= 1,
-    )
-    kept_alternatives = checks.keeps_rule("two alternatives are never both signed", is_sole_winner)
+    kept_alternatives =
+      checks.keeps_rule("two alternatives are never both signed", has_sole_winners(before, after))
     proved require kept_alternatives
 
-    // This can be broken by signing a later phase, or by taking back the one that it follows.
-    is_in_order = proposals.all_new_values(
-      before.proposals,
-      proposal => (proposal.status, proposal.follows),
-      ((status, follows)) => if status is :signed and follows is some(id) {
-        after.is_signed(id)
-      } else {
-        true
-      },
+    kept_order = checks.keeps_rule(
+      "a later phase is only signed if the one before it is",
+      is_signed_in_order(before, after),
     )
-      and proposals.all_changes(before.proposals, (id, was, now) => {
-        was?.status != :signed
-          or now?.status == :signed
-          or proposals.count_by(it => it.signed_following, id) == 0
-      })
-
-    kept_order =
-      checks.keeps_rule("a later phase is only signed if the one before it is", is_in_order)
     proved require kept_order
 
     checks.guard_rule(
       "the links between proposals are sound",
-      pipeline.links_are_sound(proposals.all().to_list()),
+      pipeline.links_are_sound(after.proposals.all().to_list()),
     )
-
-    people_exist = proposals.all_changes(before.proposals, (_, _, now) => {
-      proposal = now else return true
-      proposal.reservations.all((_, it) => after.people.has(it.person_id))
-    })
-      and after.people.all_changes(before.people, (id, _, now) => {
-        now is not none or proposals.all().values().all(proposal => not proposal.reserves(id))
-      })
-
-    checks.guard_rule("hours are only reserved for someone on the team", people_exist)
+    checks.guard_rule(
+      "hours are only reserved for someone on the team",
+      reserves_real_people(before, after),
+    )
   }
 }
 
@@ -169,3 +143,42 @@ fn is_own(before: State, after: State, id: Str, lead_id: Str) -> Bool {
 }
 
 fn is_undecided(row: Proposal?) -> Bool { row is none or row?.status == :open }
+
+fn has_sole_winners(before: State, after: State) -> Bool {
+  after.proposals.all_new_values(
+    before.proposals,
+    proposal => (proposal.status, proposal.choice),
+    ((status, choice)) => status is not :signed
+      or after.proposals.count_by(it => it.signed_in_choice, choice) <= 1,
+  )
+}
+
+// This can be broken by signing a later phase, or by taking back the one that it follows.
+fn is_signed_in_order(before: State, after: State) -> Bool {
+  follows_signed = after.proposals.all_new_values(
+    before.proposals,
+    proposal => if proposal.status is :signed { copy proposal.follows } else { none },
+    follows => after.is_signed(follows else return true),
+  )
+
+  strands_nothing = after.proposals.all_changes(before.proposals, (id, was, now) => {
+    is_taken_back = was?.status == :signed and now?.status != :signed
+    not is_taken_back or after.proposals.count_by(it => it.signed_following, id) == 0
+  })
+
+  follows_signed and strands_nothing
+}
+
+// This can be broken by saving a proposal, or by removing a person.
+fn reserves_real_people(before: State, after: State) -> Bool {
+  names_team = after.proposals.all_changes(before.proposals, (_, _, now) => {
+    proposal = now else return true
+    proposal.reservations.all((_, it) => after.people.has(it.person_id))
+  })
+
+  keeps_reserved = after.people.all_changes(before.people, (id, _, now) => {
+    now is not none or after.proposals.all().values().all(proposal => not proposal.reserves(id))
+  })
+
+  names_team and keeps_reserved
+}

@@ -4,7 +4,6 @@ import ../share/weeks { Span, Week, chart_weeks, week_at }
 import ./access
 import ./forecast { Forecast, Part, Weight, certain_hours, worst_hours }
 import ./person { Person }
-import ./roles
 import ./state { State }
 import ./what_if { WhatIf }
 
@@ -80,7 +79,7 @@ export query of(
     span,
     load: load_of(id, person, span, parts),
     engagements: engagements(db, user, span, parts),
-    may_open: roles.is_planner(user.role),
+    may_open: access.is_planner(user),
   }
 }
 
