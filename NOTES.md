@@ -25,3 +25,20 @@ Each has the answer that the app follows today.
 | A team member | Their own hours and workload, with the title and client of what they're reserved for | Changes their password |
 | An account lead | Everyone's hours and workload, and every proposal | Also enters proposals, and edits, links, staffs and deletes their own |
 | A director | Also email addresses | Also edits any proposal, records deals, sets weekly hours, invites people and gives roles |
+
+## Other rules
+- A week runs from Monday, and turns at midnight UTC. Hours are whole numbers.
+- Each person's week has its own worst case, so two bars may assume different alternatives.
+- An open proposal may ask for more hours than anyone has. It just can't be signed.
+- Losing or dropping a proposal drops its later phases. Losing one leaves its alternatives open.
+- A director can reopen a signed or lost deal, which brings back what it dropped. Signed later phases are reopened first.
+- The hours and links of a lost or dropped proposal are fixed, but any lead can pitch a copy of it. Its lead can still edit its title and notes, as they can a signed one's.
+- A proposal can be an alternative to an open one, or a later phase of an open or signed one. A new link replaces the old, and its later phases go with it.
+- A later phase has to be signed later, but its weeks may overlap the phase before it, or come first.
+- A proposal can be deleted unless it's signed or lost, or has a later phase.
+- A reservation, time off or a change of weekly hours starts this week or in the next 104. A reservation or time off lasts up to 104 weeks, and a proposal has up to 200 reservations.
+- A reservation that has begun can still be edited, which changes its past weeks too. A deal whose start has passed can still be signed, if it fits in those weeks as well.
+- A change of weekly hours replaces any later one. Time off caps the hours of its weeks. Neither is accepted if signed work would no longer fit.
+- The first director starts with 0 weekly hours. The team's chart leaves out anyone who has neither hours nor work in its weeks, so when someone leaves, disable their account and set their hours to 0.
+- Only a freelancer or someone who hasn't accepted their invitation can be removed, and only if no proposal names them.
+- A director can hand a proposal over to another lead.
