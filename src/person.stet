@@ -11,7 +11,6 @@ pub type WeeklyHours = Int where 0 <= it <= 168, "Enter a whole number of hours,
 pub data Profile { name: Name, job: Job = "" }
 
 // Each change has a date, so that going part-time doesn't conflict with work that's already done.
-// `changes` is in the order of those dates.
 pub data Contract { starting_hours: WeeklyHours = 0, changes: List<HoursChange> = [] }
 pub data HoursChange { from: Week, hours: WeeklyHours }
 
@@ -20,12 +19,33 @@ pub data TimeOff { span: Span, hours: WeeklyHours }
 
 pub data Person { profile: Profile, contract: Contract = Contract {}, time_off: List<TimeOff> = [] }
 
+// Whether the changes go by date, with no two in one week. Every saved contract's do (state.stet).
+pub fn Contract.is_in_order(self) -> Bool {
+  claim result == every later in 0..@changes.size {
+    every earlier in 0..later { @changes[earlier].from < @changes[later].from }
+  }
+
+  every at in 1..@changes.size { @changes[at - 1].from < @changes[at].from }
+}
+
 pub fn Contract.hours_in(self, week: Int) -> WeeklyHours {
+  // The starting hours hold until the first change, and then those of the latest that has begun.
+  claim if every change in @changes { week < change.from } { result == @starting_hours }
+  claim every change in @changes {
+    is_replaced = any other in @changes { change.from < other.from <= week }
+    if @is_in_order() and change.from <= week and not is_replaced { result == change.hours }
+  }
+
   @changes.last_where(change => change.from <= week)?.hours else @starting_hours
 }
 
 // This replaces any changes that were planned for that week or later.
 pub fn Contract.change(edit self, from: Week, hours: WeeklyHours) {
+  claim if (old self).is_in_order() { @is_in_order() }
+  claim every week: Int {
+    @hours_in(week) == (if week < from { (old self).hours_in(week) } else { hours })
+  }
+
   @changes.retain(change => change.from < from)
   if @hours_in(from) != hours { @changes.push(HoursChange { from, hours }) }
 }

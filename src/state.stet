@@ -112,6 +112,10 @@ pub State is saved_state.Stored {
       capacity.signed_work_fits(after),
     )
 
+    kept_dates =
+      checks.keeps_rule("changes of weekly hours are in order", keeps_dates_in_order(before, after))
+    proved require kept_dates
+
     kept_alternatives =
       checks.keeps_rule("two alternatives are never both signed", has_sole_winners(before, after))
     proved require kept_alternatives
@@ -143,6 +147,13 @@ fn is_own(before: State, after: State, id: Str, lead_id: Str) -> Bool {
 }
 
 fn is_undecided(row: Proposal?) -> Bool { row is none or row?.status == :open }
+
+// No change puts a contract out of order. A start counts each as new, so it refuses one that is.
+fn keeps_dates_in_order(before: State, after: State) -> Bool {
+  after.people.all_changes(before.people, (_, was, now) => {
+    now?.contract.is_in_order() != false or was?.contract.is_in_order() == false
+  })
+}
 
 fn has_sole_winners(before: State, after: State) -> Bool {
   after.proposals.all_new_values(

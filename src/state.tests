@@ -2,7 +2,7 @@
 // rule were weakened or removed.
 
 import ../share/weeks { Span }
-import ./person { Profile, WeeklyHours }
+import ./person { HoursChange, Profile, WeeklyHours }
 import ./proposal { Hours, Reservation, Status }
 
 fn mia(hours: WeeklyHours) -> Person {
@@ -87,6 +87,20 @@ test "signed work fits in everyone's weekly hours" {
   expect refusal("dee", :director, db => db.proposals.put("site", taking(99, :open))) == ""
   expect refusal("dee", :director, db => db.proposals.put("site", taking(26, :signed))) == rule
   expect refusal("dee", :director, db => db.people.put("mia", mia(14))) == rule
+}
+
+test "changes of weekly hours are in order" {
+  expect refusal("dee", :director, db => db.people.put("mia", changing_in([3, 5, 8]))) == ""
+  expect refusal(
+    "dee",
+    :director,
+    db => db.people.put(each("mia", "new"), changing_in([3, 5, each(2, 4, 5)])),
+  ) == "changes of weekly hours are in order"
+}
+
+fn changing_in(weeks: [Int]) -> Person {
+  changes = weeks.map(from => HoursChange { from, hours: 30 })
+  Person { ..mia(40), contract: Contract { starting_hours: 40, changes } }
 }
 
 test "hours are only reserved for someone on the team" {
