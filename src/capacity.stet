@@ -10,9 +10,7 @@ import ./state { State }
 pub data Overload { person_id: Text, week: Int, needed: Int, available: Int }
 
 pub fn signed_work_fits(db: State) -> Bool {
-  claim result == every (id, person) in db.people.entries() {
-    every week: Int { signed_hours(db, id, week) <= person.hours_in(week) }
-  }
+  claim result == overbooks_nobody(db)
 
   overloads(db, signed_work(db)).is_empty()
 }
@@ -20,7 +18,7 @@ pub fn signed_work_fits(db: State) -> Bool {
 // Call this last in a mutation that may add signed work or take hours away. If it fails, the whole
 // change is undone.
 pub fn check(db: State) {
-  claim succeeds == signed_work_fits(db)
+  claim succeeds == overbooks_nobody(db)
 
   Overload { person_id, week, needed, available } =
     overloads(db, signed_work(db)).first() else return
@@ -93,6 +91,14 @@ fn overloads_of(person_id: Str, person: Person, work: [Reservation]) -> List<Ove
 }
 
 // ## What the claims mean
+
+pub spec fn overbooks_nobody(db: State) -> Bool {
+  every id: Text {
+    every week: Int {
+      if db.people.row(id) is some(person) { signed_hours(db, id, week) <= person.hours_in(week) }
+    }
+  }
+}
 
 spec fn signed_hours(db: State, person_id: Str, week: Int) -> Int {
   db.proposals.entries().sum(((_, proposal)) => hours_if_signed(proposal, person_id, week))

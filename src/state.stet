@@ -103,6 +103,12 @@ pub State is saved_state.Stored {
       is_director or only_open_rows,
     )
     proved require kept_decisions
+
+    // No mutation has to be stopped by the guards on hours below, since each refuses first.
+    if not tx.skips_proof {
+      proved require if before.is_staffed_soundly() { after.reserves_only_the_team() }
+      proved require if before.is_staffed_soundly() { capacity.overbooks_nobody(after) }
+    }
   }
 
   // What's true of all the rows. This runs after every change too, and when a new build starts.
@@ -134,6 +140,10 @@ pub State is saved_state.Stored {
       "hours are only reserved for someone on the team",
       reserves_real_people(before, after),
     )
+
+    proved require if before.is_staffed_soundly() and checks.have_passed() {
+      after.is_staffed_soundly()
+    }
   }
 }
 
@@ -193,3 +203,19 @@ fn reserves_real_people(before: State, after: State) -> Bool {
 
   names_team and keeps_reserved
 }
+
+// ## What the claims mean
+
+spec fn State.is_staffed_soundly(self) -> Bool {
+  capacity.overbooks_nobody(self) and @reserves_only_the_team()
+}
+
+spec fn State.reserves_only_the_team(self) -> Bool {
+  every id: Text {
+    if @proposals.row(id) is some(proposal) {
+      every _, it in proposal.reservations { @people.row(it.person_id) is not none }
+    }
+  }
+}
+
+pub proof fn a_new_agency_is_sound() { claim State {}.is_staffed_soundly() }
