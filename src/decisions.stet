@@ -110,10 +110,18 @@ export mutation lose(director: Staff, edit db: State, now: Now, seen: Seen<Deal>
 
 // Takes a decision back, because it was a mistake or the client has changed their mind.
 export mutation reopen(director: Staff, edit db: State, seen: Seen<Deal>) {
+  claim if succeeds and (old db).has_sound_deals() { db.has_sound_deals() }
+
   (id, saved) = as_seen(db, director, seen)
   if saved.status is :open { fail calls.invalid("It hasn't been signed or lost.") }
   if db.proposals.count_by(it => it.signed_following, id) > 0 {
     fail calls.invalid("A later phase has been signed. Reopen that first.")
+  }
+
+  prove every later_id: Text {
+    if db.proposals.row(later_id) is some(later) and later.follows == id {
+      later.status is not :signed
+    }
   }
 
   db.proposals.put(id, Proposal { ..saved, status: :open, decision: none })

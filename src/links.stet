@@ -84,6 +84,8 @@ export mutation change(
   id: Text,
   typed: Edit<Link>,
 ) -> Link {
+  claim if succeeds and (old db).is_linked_soundly() { db.is_linked_soundly() }
+
   saved = access.proposal_to_edit(db, user, id)
   pipeline = access.pipeline(db, user)
   if saved.status is not :open or pipeline.standing(id) == :dropped {
@@ -93,24 +95,38 @@ export mutation change(
   current = link_of(db, id, saved)
   link = typed.over(current)
   if link == current { return link }
-  (choice, follows) = place_for(pipeline, link, tx.new_id())
-  if follows is some(earlier_id) and pipeline.chain(earlier_id).has(id) {
+  (choice, follows) = place_for(pipeline, link, new_choice(db, edit tx))
+  above = if follows is some(earlier_id) { pipeline.chain(earlier_id) } else { [] }
+  if above.has(id) {
     fail calls.invalid("That would make it a later phase of itself.")
   }
 
   changed = Proposal { ..saved, choice, follows }
   db.proposals.put(id, changed)
+  prove if (old db).is_linked_soundly() { db.has_no_circle() } by {
+    state.new_link_makes_no_circle(old db, db, id, above)
+  }
+
   link_of(db, id, changed)
 }
 
+// A choice that no proposal is part of yet. A proof doesn't know that of a new id, so this looks.
+pub fn new_choice(db: State, edit tx: Tx) -> Text {
+  claim every id: Text { db.proposals.row(id)?.choice != result }
+
+  choice = tx.new_id()
+  if db.proposals.count_by(it => it.choice, choice) > 0 { panic("an id is only given out once") }
+  choice
+}
+
 // Returns the choice that a proposal with this link is part of, and the phase that it follows.
-pub fn place_for(pipeline: Pipeline, link: Link, new_choice: Text) -> (Text, Text?) {
-  if link.kind is :alone { return (new_choice, none) }
+pub fn place_for(pipeline: Pipeline, link: Link, unused: Text) -> (Text, Text?) {
+  if link.kind is :alone { return (unused, none) }
   other = pipeline.entries.get(link.other_id)
     else fail calls.invalid("That proposal has been deleted. Choose another.")
   match (link.kind, other.standing) {
     (:alternative, :open) => (other.proposal.choice, other.proposal.follows)
-    (:later_phase, :open | :signed) => (new_choice, some(link.other_id))
+    (:later_phase, :open | :signed) => (unused, some(link.other_id))
     else => fail calls.invalid("That proposal has been {other.standing.name}. Choose another.")
   }
 }

@@ -98,7 +98,10 @@ export query one(user: User, db: State, id: Text) -> Details {
 pub data NewProposal { brief: Description, link: Link = Link {}, copies: Text? = none }
 
 export mutation add(user: User, edit db: State, edit tx: Tx, now: Now, new: NewProposal) -> Text {
-  (choice, follows) = links.place_for(access.pipeline(db, user), new.link, tx.new_id())
+  claim if succeeds and (old db).is_linked_soundly() { db.is_linked_soundly() }
+
+  (choice, follows) =
+    links.place_for(access.pipeline(db, user), new.link, links.new_choice(db, edit tx))
   var proposal = Proposal { lead_id: user.id, choice, follows }
   if new.copies is some(source_id) {
     source = access.proposal(db, user, source_id)
@@ -115,6 +118,10 @@ export mutation add(user: User, edit db: State, edit tx: Tx, now: Now, new: NewP
   id = tx.new_id()
   db.proposals.insert(id, proposal)
   db.put_brief(id, new.brief.as_brief())
+  prove if (old db).is_linked_soundly() { db.has_no_circle() } by {
+    state.last_phase_makes_no_circle(old db, db, id)
+  }
+
   id
 }
 
@@ -131,6 +138,8 @@ export mutation describe(
 }
 
 export mutation delete(user: User, edit db: State, seen: Seen<Details>) {
+  claim if succeeds and (old db).is_linked_soundly() { db.is_linked_soundly() }
+
   id = seen.value.id
   saved = access.proposal_to_edit(db, user, id)
   if saved.status is not :open {
@@ -144,6 +153,9 @@ export mutation delete(user: User, edit db: State, seen: Seen<Details>) {
   seen.check_unchanged(one(user, db, id))
   db.proposals.remove(id)
   db.briefs.remove(id)
+  prove if (old db).is_linked_soundly() { db.has_no_circle() } by {
+    state.last_phase_makes_no_circle(old db, db, id)
+  }
 }
 
 pub data Lead { key id: Text, name: Text }

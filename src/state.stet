@@ -5,12 +5,15 @@ import server/private_rows { Private }
 import server/saved_state
 import server/store
 import ./capacity
+import ./outcomes
 import ./person { Contract, Person }
 import ./pipeline
 import ./pipeline { Pipeline }
 import ./proposal { Brief, Proposal }
 import ./roles
 import ./roles { Role }
+
+part sound_state
 
 pub type State {
   // Someone who has an account is saved under its id. A freelancer has none.
@@ -38,7 +41,19 @@ pub ProposalIndexes is store.Indexes<Text, Proposal> {
   }
 }
 
-pub fn State.pipeline(self) -> Pipeline { Pipeline(@proposals.all().to_list()) }
+pub fn State.pipeline(self) -> Pipeline {
+  claim identical(result.rows, @proposals.entries())
+  claim if @is_linked_soundly() {
+    every id: Text {
+      identical(result.entries.get(id)?.proposal, @proposals.row(id))
+    }
+  }
+
+  claim if @has_sound_deals() { outcomes.are_sound(result.rows) }
+
+  proof links_read_the_same(self)
+  Pipeline(@proposals.all().to_list())
+}
 
 pub fn State.is_signed(self, id: Str) -> Bool { @proposals.get(id)?.status == :signed }
 
@@ -104,10 +119,11 @@ pub State is saved_state.Stored {
     )
     proved require kept_decisions
 
-    // No mutation has to be stopped by the guards on hours below, since each refuses first.
+    // No mutation has to be stopped by the guards below, since each refuses first.
     if not tx.skips_proof {
       proved require if before.is_staffed_soundly() { after.reserves_only_the_team() }
       proved require if before.is_staffed_soundly() { capacity.overbooks_nobody(after) }
+      proved require if before.is_linked_soundly() { after.is_linked_soundly() }
     }
   }
 
@@ -126,24 +142,30 @@ pub State is saved_state.Stored {
       checks.keeps_rule("two alternatives are never both signed", has_sole_winners(before, after))
     proved require kept_alternatives
 
+    // A proof can't follow that count over the rows that a start finds, so those are walked too.
+    checks.guard_rule(
+      "no two saved alternatives are signed",
+      before.proposals.size() > 0 or signs_each_choice_once(after),
+    )
+
     kept_order = checks.keeps_rule(
       "a later phase is only signed if the one before it is",
       is_signed_in_order(before, after),
     )
     proved require kept_order
 
-    checks.guard_rule(
-      "the links between proposals are sound",
-      pipeline.links_are_sound(after.proposals.all().to_list()),
-    )
+    checks.guard_rule("the links between proposals are sound", has_sound_links(after))
     checks.guard_rule(
       "hours are only reserved for someone on the team",
       reserves_real_people(before, after),
     )
 
+    // So the saved rows are always sound, even those that a start finds.
     proved require if before.is_staffed_soundly() and checks.have_passed() {
       after.is_staffed_soundly()
     }
+
+    proved require if before.has_sound_deals() and checks.have_passed() { after.has_sound_deals() }
   }
 }
 
@@ -165,6 +187,13 @@ fn keeps_dates_in_order(before: State, after: State) -> Bool {
   })
 }
 
+fn has_sound_links(db: State) -> Bool {
+  claim result == db.is_linked_soundly()
+
+  proof links_read_the_same(db)
+  pipeline.links_are_sound(db.proposals.all().to_list())
+}
+
 fn has_sole_winners(before: State, after: State) -> Bool {
   after.proposals.all_new_values(
     before.proposals,
@@ -172,6 +201,14 @@ fn has_sole_winners(before: State, after: State) -> Bool {
     ((status, choice)) => status is not :signed
       or after.proposals.count_by(it => it.signed_in_choice, choice) <= 1,
   )
+}
+
+fn signs_each_choice_once(db: State) -> Bool {
+  claim if result { db.signs_no_two_alternatives() }
+
+  signed = db.proposals.all().to_list().filter(((_, proposal)) => proposal.status is :signed)
+  winners = Map.of(signed, ((id, proposal)) => (proposal.choice, id))
+  signed.all(((id, proposal)) => winners.get(proposal.choice) == id)
 }
 
 // This can be broken by signing a later phase, or by taking back the one that it follows.
@@ -203,19 +240,3 @@ fn reserves_real_people(before: State, after: State) -> Bool {
 
   names_team and keeps_reserved
 }
-
-// ## What the claims mean
-
-spec fn State.is_staffed_soundly(self) -> Bool {
-  capacity.overbooks_nobody(self) and @reserves_only_the_team()
-}
-
-spec fn State.reserves_only_the_team(self) -> Bool {
-  every id: Text {
-    if @proposals.row(id) is some(proposal) {
-      every _, it in proposal.reservations { @people.row(it.person_id) is not none }
-    }
-  }
-}
-
-pub proof fn a_new_agency_is_sound() { claim State {}.is_staffed_soundly() }
