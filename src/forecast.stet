@@ -1,9 +1,13 @@
 // Works out a person's certain and worst possible hours, week by week. Each week has a worst case
 // of its own, since the alternative that's heavier in one week may be lighter in the next.
 import ../share/weeks { Span }
+import ./outcomes { are_sound, could_happen, ends_signed, has_distinct_ids }
+import ./pipeline
 import ./pipeline { Pipeline }
-import ./proposal { Reservation }
-import ./worst_case { Choice, Pitch, worst_outcome }
+import ./proposal { Proposal, Reservation }
+import ./worst_case { Choice, Pitch, is_possible, load, worst_outcome }
+
+part forecast_proof
 
 // An open proposal is left out if the worst case has one that rules it out.
 pub type Weight = certain | in_worst_case | left_out
@@ -25,9 +29,18 @@ data OpenChoice { follows: Pitch?, ids: List<Text> }
 // A reservation of a proposal that's signed or open.
 data Hold { proposal_id: Text, is_signed: Bool, reservation: Reservation }
 
-pub type Forecast { choices: List<OpenChoice>, holds: List<Hold> }
+// `plan` is what it was made from, and `pitches` says where in `choices` each open proposal is.
+pub type Forecast {
+  choices: List<OpenChoice>,
+  holds: List<Hold>,
+  pub readonly plan: ProofOnly<Pipeline>,
+  pitches: ProofOnly<Map<Text, Pitch>>,
+}
+  claim if are_sound(@plan.rows) { has_each_open_proposal(@choices, @pitches, @plan) }
 
 pub fn Forecast.new(pipeline: Pipeline) -> Forecast {
+  claim identical(result.plan, pipeline)
+
   var holds = List<Hold>()
   for proposal_id, entry in pipeline.entries {
     if entry.standing is :lost | :dropped { continue }
@@ -36,12 +49,43 @@ pub fn Forecast.new(pipeline: Pipeline) -> Forecast {
     }
   }
 
-  Forecast { choices: open_choices(pipeline), holds }
+  (choices, pitches) = open_choices(pipeline)
+  Forecast { choices, holds, plan: proof_only(pipeline), pitches }
 }
 
-fn open_choices(pipeline: Pipeline) -> List<OpenChoice> {
+fn open_choices(pipeline: Pipeline) -> (List<OpenChoice>, ProofOnly<Map<Text, Pitch>>) {
+  claim if are_sound(pipeline.rows) { has_each_open_proposal(result.0, result.1, pipeline) }
+
   var choices = List<OpenChoice>(), positions = Map<Text, Size>(), pitches = Map<Text, Pitch>()
   for id, entry in pipeline.entries {
+    invariant every other: Text {
+      pitches.has(other) == (pipeline.standing(other) == :open and not _rest.has(other))
+    }
+
+    invariant every other, found in pipeline.entries {
+      if are_sound(pipeline.rows)
+          and not _rest.has(other)
+          and found.proposal.follows is some(earlier_id) {
+        not _rest.has(earlier_id)
+      }
+    }
+
+    invariant every _, position in positions { position < choices.size }
+    invariant every one, position in positions {
+      every other, also in positions {
+        if position == also { one == other }
+      }
+    }
+
+    invariant every other, pitch in pitches {
+      pipeline.entries.get(other) is some(found)
+        and positions.get(found.proposal.choice) == pitch.choice
+    }
+
+    invariant every choice in choices { not choice.ids.is_empty() }
+    invariant are_placed(choices, pitches)
+    invariant if are_sound(pipeline.rows) { follow_rightly(choices, pitches, pipeline) }
+
     if entry.standing is not :open { continue }
     at = copy positions.get_or_insert(entry.proposal.choice, choices.size)
     if at == choices.size {
@@ -55,11 +99,28 @@ fn open_choices(pipeline: Pipeline) -> List<OpenChoice> {
       choices.push(OpenChoice { follows, ids: [] })
     }
 
+    // An alternative that came first follows the same phase, and none that's placed follows this.
+    prove if are_sound(pipeline.rows) and choices[at].ids.first() is some(first_id) {
+      pipeline.entries.get(first_id) is some(first)
+        and first.proposal.choice == entry.proposal.choice
+        and first.proposal.follows == entry.proposal.follows
+    }
+
+    prove if are_sound(pipeline.rows) {
+      entry.proposal.follows != id
+        and every other, _ in pitches { pipeline.entries.get(other)?.proposal.follows != id }
+    }
+
+    prove if are_sound(pipeline.rows) {
+      choices[at].follows
+        == (if entry.proposal.follows is some(earlier_id) { pitches.get(earlier_id) } else { none })
+    }
+
     pitches[id] = Pitch { choice: at, option: choices[at].ids.size }
     choices[at].ids.push(id)
   }
 
-  choices
+  (choices, proof_only(pitches))
 }
 
 // Returns the parts of each of these weeks.
@@ -89,14 +150,50 @@ fn Forecast.parts(self, own: [Hold], week: Int) -> List<Part> {
 
 // The ids of the open proposals that are signed in the worst case, given each one's hours.
 fn Forecast.worst_case(self, hours: Map<Text, Int>) -> Set<Text> {
+  claim if are_sound(@plan.rows) { could_happen(@plan.rows, result) }
+  claim every won: Set<Text> {
+    if are_sound(@plan.rows) and could_happen(@plan.rows, won) {
+      open_hours(@plan, hours, won) <= open_hours(@plan, hours, result)
+    }
+  }
+
   choices = @choices.map(choice => Choice {
     follows: choice.follows,
     hours: choice.ids.map(id => hours.get(id) else 0),
   })
 
+  outcome = worst_outcome(choices)
   var ids = Set<Text>()
-  for at, picked in worst_outcome(choices) {
+  for at, picked in outcome {
+    invariant every id in ids {
+      if are_sound(@plan.rows) { @pitches.has(id) }
+    }
+
+    invariant every id, pitch in @pitches {
+      if are_sound(@plan.rows) {
+        ids.has(id) == (pitch.choice < at and outcome[pitch.choice] == some(pitch.option))
+      }
+    }
+
     if picked is some(option) { ids.add(@choices[at].ids[option]) }
+  }
+
+  prove if are_sound(@plan.rows) {
+    could_happen(@plan.rows, ids)
+      and load(choices, outcome, choices.size) == open_hours(@plan, hours, ids)
+  } by {
+    possible_outcome_could_happen(self, choices, hours, outcome, ids)
+    load_is_open_hours(self, choices, hours, outcome, ids, choices.size)
+  }
+
+  prove every won: Set<Text> {
+    if are_sound(@plan.rows) and could_happen(@plan.rows, won) {
+      open_hours(@plan, hours, won) <= load(choices, outcome, choices.size)
+    }
+  } by {
+    spec rival = outcome_of(self, won)
+    what_could_happen_is_possible(self, choices, hours, rival, won)
+    load_is_open_hours(self, choices, hours, rival, won, choices.size)
   }
 
   ids

@@ -96,7 +96,7 @@ fn rows_from(sketches: [Sketch]) -> List<(Text, Proposal)> {
 
     rows.push(("{at}", proposal))
     if sketch.fate == 6 { rows[at].1.status = :lost }
-    if sketch.fate == 7 and could_happen(rows, signed_ids(rows) + [Text("{at}")]) {
+    if sketch.fate == 7 and is_allowed(rows, signed_ids(rows) + [Text("{at}")]) {
       rows[at].1.status = :signed
     }
   }
@@ -109,7 +109,7 @@ fn signed_ids(rows: [(Text, Proposal)]) -> List<Text> {
 }
 
 // Whether exactly these proposals could end up signed.
-fn could_happen(rows: [(Text, Proposal)], ids: [Text]) -> Bool {
+fn is_allowed(rows: [(Text, Proposal)], ids: [Text]) -> Bool {
   chosen = rows.filter(((id, _)) => ids.has(id)).map(((_, it)) => it)
   signed_ids(rows).all(id => ids.has(id))
     and chosen.all(it => it.status is not :lost)
@@ -132,7 +132,7 @@ fn hours_of(rows: [(Text, Proposal)], ids: [Text], person_id: Str, week: Int) ->
 fn every_outcome(rows: [(Text, Proposal)]) -> List<List<Text>> {
   var subsets: List<List<Text>> = [[]]
   for (id, _) in rows { subsets += subsets.map(subset => subset + [copy id]) }
-  subsets.filter(ids => could_happen(rows, ids))
+  subsets.filter(ids => is_allowed(rows, ids))
 }
 
 test "the worst case is the heaviest of all that could happen" (

@@ -127,7 +127,7 @@ fn follows_earlier(choices: [Choice], at: Size) -> Bool {
 // ## What the claims mean
 
 // Only options that exist are signed, and a later phase only if the one that it follows is.
-spec fn is_possible(choices: [Choice], outcome: [Size?]) -> Bool {
+pub spec fn is_possible(choices: [Choice], outcome: [Size?]) -> Bool {
   outcome.size == choices.size and every at in 0..choices.size {
     if outcome[at] is some(option) {
       option < choices[at].hours.size
@@ -139,7 +139,7 @@ spec fn is_possible(choices: [Choice], outcome: [Size?]) -> Bool {
 }
 
 // The hours of what's signed in the first `count` choices.
-spec fn load(choices: [Choice], outcome: [Size?], count: Int) -> Int {
+pub spec fn load(choices: [Choice], outcome: [Size?], count: Int) -> Int {
   if count <= 0 { return 0 }
   load(choices, outcome, count - 1) + hours_taken(choices, outcome, count - 1)
 }
