@@ -2,8 +2,9 @@
 // saved reservations afresh, inside the change that it judges.
 import calls
 import ./calendar
+import ./outcomes { hours_if_signed, hours_of, signed_hours }
 import ./person { Person }
-import ./proposal { Proposal, Reservation }
+import ./proposal { Reservation }
 import ./state { State }
 
 // A week in which someone would have more signed work than hours.
@@ -30,7 +31,9 @@ pub fn check(db: State) {
 
 pub fn signed_work(db: State) -> List<Reservation> {
   claim every id: Text {
-    every week: Int { hours_of(result, id, week) == signed_hours(db, id, week) }
+    every week: Int {
+      hours_of(result, id, week) == signed_hours(db.proposals.entries(), id, week)
+    }
   }
 
   var work = List<Reservation>()
@@ -95,28 +98,11 @@ fn overloads_of(person_id: Str, person: Person, work: [Reservation]) -> List<Ove
 pub spec fn overbooks_nobody(db: State) -> Bool {
   every id: Text {
     every week: Int {
-      if db.people.row(id) is some(person) { signed_hours(db, id, week) <= person.hours_in(week) }
+      if db.people.row(id) is some(person) {
+        signed_hours(db.proposals.entries(), id, week) <= person.hours_in(week)
+      }
     }
   }
-}
-
-spec fn signed_hours(db: State, person_id: Str, week: Int) -> Int {
-  db.proposals.entries().sum(((_, proposal)) => hours_if_signed(proposal, person_id, week))
-}
-
-spec fn hours_if_signed(proposal: Proposal, person_id: Str, week: Int) -> Int {
-  if proposal.status is :signed {
-    hours_of(proposal.reservations.values(), person_id, week)
-  } else {
-    0
-  }
-}
-
-spec fn hours_of(work: [Reservation], person_id: Str, week: Int) -> Int {
-  work.sum(it => {
-    is_that_week = it.span.first <= week < it.span.first + it.span.weeks
-    if it.person_id == person_id and is_that_week { Int(it.hours) } else { 0 }
-  })
 }
 
 spec fn fits(work: [Reservation], person_id: Str, person: Person) -> Bool {

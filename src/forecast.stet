@@ -1,7 +1,10 @@
 // Works out a person's certain and worst possible hours, week by week. Each week has a worst case
 // of its own, since the alternative that's heavier in one week may be lighter in the next.
 import ../share/weeks { Span }
-import ./outcomes { are_sound, could_happen, ends_signed, has_distinct_ids }
+import ./outcomes {
+  are_sound, could_happen, ends_signed, has_distinct_ids, hours_of, hours_once_won, is_worst_case,
+  signed_hours,
+}
 import ./pipeline
 import ./pipeline { Pipeline }
 import ./proposal { Proposal, Reservation }
@@ -16,10 +19,14 @@ pub type Weight = certain | in_worst_case | left_out
 pub data Part { proposal_id: Text, hours: Int, weight: Weight }
 
 pub fn certain_hours(parts: [Part]) -> Int {
+  claim result == total(parts, :certain)
+
   parts.filter(part => part.weight is :certain).sum(part => part.hours)
 }
 
 pub fn worst_hours(parts: [Part]) -> Int {
+  claim result == total(parts, :certain) + total(parts, :in_worst_case)
+
   parts.filter(part => part.weight is not :left_out).sum(part => part.hours)
 }
 
@@ -36,6 +43,7 @@ pub type Forecast {
   pub readonly plan: ProofOnly<Pipeline>,
   pitches: ProofOnly<Map<Text, Pitch>>,
 }
+  claim has_each_reservation(@holds, @plan)
   claim if are_sound(@plan.rows) { has_each_open_proposal(@choices, @pitches, @plan) }
 
 pub fn Forecast.new(pipeline: Pipeline) -> Forecast {
@@ -43,10 +51,34 @@ pub fn Forecast.new(pipeline: Pipeline) -> Forecast {
 
   var holds = List<Hold>()
   for proposal_id, entry in pipeline.entries {
-    if entry.standing is :lost | :dropped { continue }
-    for _, reservation in entry.proposal.reservations {
-      holds.push(Hold { proposal_id, is_signed: entry.standing is :signed, reservation })
+    invariant every hold in holds { stands_as_held(hold, pipeline) }
+    invariant every id: Text {
+      every person_id: Text {
+        every week: Int {
+          held(holds, id, person_id, week)
+            == (if _rest.has(id) { 0 } else { hours_at_stake(pipeline, id, person_id, week) })
+        }
+      }
     }
+
+    if entry.standing is :lost | :dropped { continue }
+    is_signed = entry.standing is :signed
+    added = entry.proposal.reservations.values()
+      .map(reservation => Hold { proposal_id, is_signed, reservation })
+    prove every id: Text {
+      every person_id: Text {
+        every week: Int {
+          held(added, id, person_id, week)
+            == (if id == proposal_id {
+              hours_of(entry.proposal.reservations.values(), person_id, week)
+            } else {
+              0
+            })
+        }
+      }
+    }
+
+    holds.append(added)
   }
 
   (choices, pitches) = open_choices(pipeline)
@@ -125,27 +157,57 @@ fn open_choices(pipeline: Pipeline) -> (List<OpenChoice>, ProofOnly<Map<Text, Pi
 
 // Returns the parts of each of these weeks.
 pub fn Forecast.weeks_of(self, person_id: Str, span: Span) -> List<List<Part>> {
+  claim result.size == span.weeks
+  claim every offset, parts in result {
+    if are_sound(@plan.rows) {
+      add_up_rightly(parts, @plan.rows, person_id, span.first + offset)
+    }
+  }
+
   own = @holds.filter(hold => hold.reservation.person_id == person_id)
-  List.filled_by(span.weeks, offset => @parts(own, span.first + offset))
+  whose: ProofOnly<Text> = proof_only(person_id)
+  List.filled_by(span.weeks, offset => @parts(whose, own, span.first + offset))
 }
 
-fn Forecast.parts(self, own: [Hold], week: Int) -> List<Part> {
+fn Forecast.parts(self, person_id: ProofOnly<Text>, own: [Hold], week: Int) -> List<Part> {
+  proved require identical(own, @holds.filter(hold => hold.reservation.person_id == person_id))
+  claim if are_sound(@plan.rows) { add_up_rightly(result, @plan.rows, person_id, week) }
+
   var signed = Map<Text, Int>(), open = Map<Text, Int>()
-  for hold in own {
+  for at, hold in own {
+    invariant every id, _ in signed { @plan.entries.get(id)?.standing == :signed }
+    invariant every id, _ in open { @plan.entries.get(id)?.standing == :open }
+    invariant every id: Text {
+      (signed.get(id) else 0) + (open.get(id) else 0) == held(own[..at], id, person_id, week)
+    }
+
     if not hold.reservation.span.covers(week) { continue }
     edit hours = if hold.is_signed { signed } else { open }
     hours.get_or_insert(hold.proposal_id, 0) += hold.reservation.hours
   }
 
   counted = if open.is_empty() { Set<Text>() } else { @worst_case(open) }
-  signed.map((proposal_id, hours) => Part { proposal_id, hours, weight: :certain })
-    + open.map((proposal_id, hours) => {
-      Part {
-        proposal_id,
-        hours,
-        weight: if counted.has(proposal_id) { :in_worst_case } else { :left_out },
-      }
-    })
+  certain = signed.map((proposal_id, hours) => Part { proposal_id, hours, weight: :certain })
+  possible = open.map((proposal_id, hours) => Part {
+    proposal_id,
+    hours,
+    weight: if counted.has(proposal_id) { :in_worst_case } else { :left_out },
+  })
+
+  prove every id: Text {
+    held(own, id, person_id, week) == held(@holds, id, person_id, week)
+  }
+
+  prove total(certain + possible, :certain) == signed.entry_list().sum(it => it.value)
+  prove total(certain + possible, :in_worst_case)
+    == open.entry_list().sum(it => if counted.has(it.key) { it.value } else { 0 })
+  prove if are_sound(@plan.rows) {
+    add_up_rightly(certain + possible, @plan.rows, person_id, week)
+  } by {
+    hours_add_up(@plan, signed, open, counted, person_id, week)
+  }
+
+  certain + possible
 }
 
 // The ids of the open proposals that are signed in the worst case, given each one's hours.
@@ -197,4 +259,22 @@ fn Forecast.worst_case(self, hours: Map<Text, Int>) -> Set<Text> {
   }
 
   ids
+}
+
+// ## What the claims mean
+
+// The certain parts are the person's signed work that week, and with those that are in the worst
+// case they're the most that could happen.
+pub spec fn add_up_rightly(
+  parts: [Part],
+  rows: [(Text, Proposal)],
+  person_id: Str,
+  week: Int,
+) -> Bool {
+  total(parts, :certain) == signed_hours(rows, person_id, week)
+    and is_worst_case(rows, person_id, week, total(parts, :certain) + total(parts, :in_worst_case))
+}
+
+pub spec fn total(parts: [Part], weight: Weight) -> Int {
+  parts.sum(part => if part.weight == weight { part.hours } else { 0 })
 }

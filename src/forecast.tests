@@ -117,7 +117,7 @@ fn is_allowed(rows: [(Text, Proposal)], ids: [Text]) -> Bool {
     and chosen.all(it => if it.follows is some(id) { ids.has(id) } else { true })
 }
 
-fn hours_of(rows: [(Text, Proposal)], ids: [Text], person_id: Str, week: Int) -> Int {
+fn hours_with(rows: [(Text, Proposal)], ids: [Text], person_id: Str, week: Int) -> Int {
   var total = 0
   for (id, proposal) in rows {
     for _, it in proposal.reservations {
@@ -143,8 +143,9 @@ test "the worst case is the heaviest of all that could happen" (
   outcomes = every_outcome(rows)
   for person in Person.all {
     for week, parts in Forecast(Pipeline(rows)).weeks_of(person.name, Span { first: 0, weeks: 4 }) {
-      expect certain_hours(parts) == hours_of(rows, signed_ids(rows), person.name, week)
-      expect worst_hours(parts) == outcomes.map(ids => hours_of(rows, ids, person.name, week)).max()
+      expect certain_hours(parts) == hours_with(rows, signed_ids(rows), person.name, week)
+      expect worst_hours(parts)
+        == outcomes.map(ids => hours_with(rows, ids, person.name, week)).max()
 
       // What the page lists as the worst case could all be signed together.
       counted = parts.filter(part => part.weight is not :left_out)

@@ -160,3 +160,126 @@ spec fn hours_before(
     0
   }
 }
+
+// ## The holds stand for the reservations
+
+spec fn has_each_reservation(holds: [Hold], plan: Pipeline) -> Bool {
+  (every hold in holds { stands_as_held(hold, plan) }) and every id: Text {
+    every person_id: Text {
+      every week: Int {
+        held(holds, id, person_id, week) == hours_at_stake(plan, id, person_id, week)
+      }
+    }
+  }
+}
+
+spec fn stands_as_held(hold: Hold, plan: Pipeline) -> Bool {
+  plan.entries.get(hold.proposal_id) is some(entry)
+    and (if hold.is_signed { entry.standing is :signed } else { entry.standing is :open })
+}
+
+spec fn held(holds: [Hold], id: Text, person_id: Text, week: Int) -> Int {
+  holds.sum(hold => {
+    it = hold.reservation
+    is_that_week = it.span.first <= week < it.span.first + it.span.weeks
+    if hold.proposal_id == id and it.person_id == person_id and is_that_week {
+      Int(it.hours)
+    } else {
+      0
+    }
+  })
+}
+
+// What a proposal reserves of someone's week, unless it's lost or dropped.
+spec fn hours_at_stake(plan: Pipeline, id: Text, person_id: Text, week: Int) -> Int {
+  if plan.entries.get(id) is some(entry) and entry.standing is :open | :signed {
+    hours_of(entry.proposal.reservations.values(), person_id, week)
+  } else {
+    0
+  }
+}
+
+// If each proposal's hours are right, and `counted` is the heaviest outcome, so are the totals.
+proof fn hours_add_up(
+  plan: Pipeline,
+  signed: Map<Text, Int>,
+  open: Map<Text, Int>,
+  counted: Set<Text>,
+  person_id: Text,
+  week: Int,
+) {
+  require are_sound(plan.rows) and could_happen(plan.rows, counted)
+  require every id, _ in signed { plan.entries.get(id)?.standing == :signed }
+  require every id, _ in open { plan.entries.get(id)?.standing == :open }
+  require every id: Text {
+    (signed.get(id) else 0) + (open.get(id) else 0) == hours_at_stake(plan, id, person_id, week)
+  }
+
+  require every won: Set<Text> {
+    if could_happen(plan.rows, won) {
+      open_hours(plan, open, won) <= open_hours(plan, open, counted)
+    }
+  }
+
+  claim signed.entry_list().sum(it => it.value) == signed_hours(plan.rows, person_id, week)
+  claim is_worst_case(
+    plan.rows,
+    person_id,
+    week,
+    signed.entry_list().sum(it => it.value)
+      + open.entry_list().sum(it => if counted.has(it.key) { it.value } else { 0 }),
+  )
+
+  rows = plan.rows
+  prove every (id, proposal) in rows {
+    plan.entries.get(id) is some(entry) and identical(entry.proposal, proposal)
+  }
+
+  sum_by_rows(rows, signed.keys(), id => signed.get(id) else 0)
+  prove signed.entry_list().sum(it => it.value) == signed.keys().sum(id => signed.get(id) else 0)
+  prove every (id, proposal) in rows {
+    (signed.get(id) else 0) == outcomes.hours_if_signed(proposal, person_id, week)
+  }
+
+  prove signed.entry_list().sum(it => it.value) == signed_hours(rows, person_id, week)
+  sum_by_rows(rows, open.keys(), id => if counted.has(id) { open.get(id) else 0 } else { 0 })
+  prove open.entry_list().sum(it => if counted.has(it.key) { it.value } else { 0 })
+    == open.keys().sum(id => if counted.has(id) { open.get(id) else 0 } else { 0 })
+  prove open.entry_list().sum(it => if counted.has(it.key) { it.value } else { 0 })
+    == open_hours(plan, open, counted)
+  prove every won: Set<Text> {
+    if could_happen(rows, won) {
+      hours_once_won(rows, won, person_id, week)
+        == signed_hours(rows, person_id, week) + open_hours(plan, open, won)
+    }
+  } by {
+    prove every (id, proposal) in rows {
+      if ends_signed(id, proposal, won) {
+        plan.entries.get(id) is some(entry) and entry.standing is :open | :signed
+      }
+    } by {
+      pipeline.drops_nothing_that_could_be_signed(plan, won, id)
+    }
+  }
+}
+
+// Adding up some ids is the same as adding up the rows that have them.
+proof fn sum_by_rows(rows: [(Text, Proposal)], ids: [Text], amount: fn(Text) -> Int) {
+  require has_distinct_ids(rows) and ids.all_distinct(id => id)
+  require every id in ids {
+    any (other_id, _) in rows { other_id == id }
+  }
+
+  claim ids.sum(amount) == rows.sum(((id, _)) => if ids.has(id) { amount(id) } else { 0 })
+
+  if ids.last() is some(last) and rows.find_where(((id, _)) => id == last) is some(at) {
+    rest = ids[..ids.size - 1]
+    sum_by_rows(rows, rest, amount)
+    sum_differs_at(
+      rows,
+      at,
+      ((id, _)) => if ids.has(id) { amount(id) } else { 0 },
+      ((id, _)) => if rest.has(id) { amount(id) } else { 0 },
+    )
+  }
+}

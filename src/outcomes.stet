@@ -3,7 +3,7 @@
 //
 // `rows` are the proposals with their ids. `won` is a way that the open ones could turn out: it has
 // the ids of those that are signed in the end.
-import ./proposal { Proposal }
+import ./proposal { Proposal, Reservation }
 
 // What's saved is always like this (state.stet).
 pub spec fn are_sound(rows: [(Text, Proposal)]) -> Bool {
@@ -88,4 +88,51 @@ pub spec fn could_happen(rows: [(Text, Proposal)], won: Set<Text>) -> Bool {
 
 pub spec fn has_signed_in(rows: [(Text, Proposal)], choice: Text) -> Bool {
   any (_, proposal) in rows { proposal.choice == choice and proposal.status is :signed }
+}
+
+// ## Hours
+
+// Some way that the open proposals could turn out gives the person these hours, and none gives
+// more.
+pub spec fn is_worst_case(rows: [(Text, Proposal)], person_id: Str, week: Int, hours: Int) -> Bool {
+  (any won: Set<Text> {
+    could_happen(rows, won) and hours_once_won(rows, won, person_id, week) == hours
+  })
+    and every won: Set<Text> {
+      if could_happen(rows, won) { hours_once_won(rows, won, person_id, week) <= hours }
+    }
+}
+
+pub spec fn hours_once_won(
+  rows: [(Text, Proposal)],
+  won: Set<Text>,
+  person_id: Str,
+  week: Int,
+) -> Int {
+  rows.sum(((id, proposal)) => {
+    if ends_signed(id, proposal, won) {
+      hours_of(proposal.reservations.values(), person_id, week)
+    } else {
+      0
+    }
+  })
+}
+
+pub spec fn signed_hours(rows: [(Text, Proposal)], person_id: Str, week: Int) -> Int {
+  rows.sum(((_, proposal)) => hours_if_signed(proposal, person_id, week))
+}
+
+pub spec fn hours_if_signed(proposal: Proposal, person_id: Str, week: Int) -> Int {
+  if proposal.status is :signed {
+    hours_of(proposal.reservations.values(), person_id, week)
+  } else {
+    0
+  }
+}
+
+pub spec fn hours_of(work: [Reservation], person_id: Str, week: Int) -> Int {
+  work.sum(it => {
+    is_that_week = it.span.first <= week < it.span.first + it.span.weeks
+    if it.person_id == person_id and is_that_week { Int(it.hours) } else { 0 }
+  })
 }

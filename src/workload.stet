@@ -3,7 +3,9 @@ import server/backend { Now, User }
 import ../share/weeks { Span, Week, chart_weeks, week_at }
 import ./access
 import ./forecast { Forecast, Part, Weight, certain_hours, worst_hours }
+import ./outcomes { is_worst_case, signed_hours }
 import ./person { Person }
+import ./roles
 import ./state { State }
 import ./what_if { WhatIf }
 
@@ -20,6 +22,26 @@ export query team(
   from: Week?,
   what_if: WhatIf = WhatIf {},
 ) -> Workload {
+  claim if succeeds and db.has_sound_deals() and what_if == WhatIf {} {
+    every load in result.people { is_true_to(db, load, result.span) }
+  }
+
+  // A planner's chart leaves out nobody who could have any work in its weeks.
+  claim if succeeds
+      and db.has_sound_deals()
+      and what_if == WhatIf {}
+      and roles.is_planner(user.role) {
+    every (id, _) in db.people.entries() {
+      (any load in result.people { load.id == id }) or every offset in 0..result.span.weeks {
+        is_at_most(db, id, result.span.first + offset, 0)
+      }
+    }
+  }
+
+  claim if succeeds and not roles.is_planner(user.role) {
+    every load in result.people { load.id == user.id }
+  }
+
   span = Span { first: from else week_at(now), weeks: chart_weeks }
   forecast = forecast_for(db, user, what_if)
   people = access.people(db, user)
@@ -32,6 +54,10 @@ export query team(
 }
 
 fn forecast_for(db: State, user: User, what_if: WhatIf) -> Forecast {
+  claim if succeeds and db.has_sound_deals() and what_if == WhatIf {} {
+    identical(result.plan.rows, db.proposals.entries()) and outcomes.are_sound(result.plan.rows)
+  }
+
   if what_if == WhatIf {} {
     Forecast(db.pipeline())
   } else {
@@ -71,6 +97,10 @@ export query of(
   from: Week?,
   what_if: WhatIf = WhatIf {},
 ) -> Breakdown {
+  claim if succeeds and db.has_sound_deals() and what_if == WhatIf {} {
+    result.load.id == id and is_true_to(db, result.load, result.span)
+  }
+
   (person, span) =
     (access.person(db, user, id), Span { first: from else week_at(now), weeks: chart_weeks })
   parts = forecast_for(db, user, what_if).weeks_of(id, span)
@@ -98,4 +128,27 @@ fn engagements(db: State, user: User, span: Span, parts: [List<Part>]) -> List<E
   })
 
   found.sorted_by(it => not db.is_signed(it.id))
+}
+
+// ## What the claims mean
+
+// There's a bar for each of these weeks, and its figures follow from what's saved.
+spec fn is_true_to(db: State, load: PersonLoad, span: Span) -> Bool {
+  rows = db.proposals.entries()
+  db.people.row(load.id) is some(person)
+    and load.weeks.size == span.weeks
+    and every offset, bar in load.weeks {
+      bar.week == span.first + offset
+        and bar.available == person.hours_in(bar.week)
+        and bar.certain == signed_hours(rows, load.id, bar.week)
+        and is_worst_case(rows, load.id, bar.week, bar.worst)
+    }
+}
+
+spec fn is_at_most(db: State, person_id: Text, week: Int, hours: Int) -> Bool {
+  every won: Set<Text> {
+    if outcomes.could_happen(db.proposals.entries(), won) {
+      outcomes.hours_once_won(db.proposals.entries(), won, person_id, week) <= hours
+    }
+  }
 }
