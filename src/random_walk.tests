@@ -1,78 +1,118 @@
-// Makes generated changes to a small agency, in which they often collide.
-import calls { Seen }
-import server/scenarios { TestClient }
-import ./account { signed_in }
-import ./decisions { lose_deal, reopen_deal, sign_deal }
-import ./hours { set_hours }
-import ./links { LinkKind, pitch_linked, relink }
-import ./main { play, span, week }
-import ./proposals { details }
-import ./reservations { hire, lines, reserve, revise }
-import ./workload
+// Five people make generated changes to a small agency, in which they often collide. The server has
+// to accept just those that the model does, and then show what the model does.
+import server/scenarios
+import ./links { LinkKind }
+import ./main { play }
+import ./model { Actor, Block, Change, Model, Worker }
+import ./twin { Twin, picture_of }
+import ./decisions
 
 type Few = Int where 0 <= it <= 3
 
-type Step =
-  | pitch(LinkKind, Few)
+// It starts between last week and two weeks ahead, and its hours are in tens.
+data Sketch { who: Worker, start: Few, is_long: Bool, tens: Few }
+
+// A deal's number stands for one of the four newest, which may have been deleted.
+pub type Step =
+  | pitch(LinkKind, Few, Bool)
   | relink(Few, LinkKind, Few)
-  | reserve(Few, Few)
-  | extend(Few)
+  | describe(Few)
+  | delete(Few)
+  | hand_over(Few, Actor)
+  | reserve(Few, Sketch)
+  | revise(Few, Few, Sketch)
+  | extend(Few, Few)
+  | release(Few, Few)
   | move(Few, Few)
   | sign(Few)
+  | sign_any(Few)
   | lose(Few)
   | reopen(Few)
-  | delete(Few)
-  | set_hours(Few, Few)
+  | set_hours(Sketch)
+  | add_time_off(Sketch)
+  | cancel_time_off(Few)
+  | change_role(is_ann: Bool)
+  | pass_a_week
 
-// A step's number stands for one of the four newest proposals, which may have been deleted.
-fn take_step(director: TestClient, mia: Str, edit ids: List<Text>, step: Step) {
-  recent = ids[ids.size - 4..].list()
-  match step {
-    :pitch(kind, other) => ids.push(pitch_linked(director, "More", kind, recent[other]))
-    :relink(n, kind, other) => relink(director, recent[n], kind, recent[other])
-    :reserve(n, first) => reserve(director, recent[n], mia, span(first, 2), 15)
-    :extend(n) => if not lines(director, recent[n]).is_empty() {
-      revise(director, recent[n], it => { it.span.weeks = 4 })
+// Returns none if the step isn't a change, or there's nothing for it to change.
+pub fn Step.as_change(self, model: Model) -> Change? {
+  newest = model.deals.size - 4
+  match self {
+    :pitch(kind, other, is_copy) => :pitch(kind, newest + other, is_copy)
+    :relink(n, kind, other) => :relink(newest + n, kind, newest + other)
+    :describe(n) => :describe(newest + n)
+    :delete(n) => :delete(newest + n)
+    :hand_over(n, to) => :hand_over(newest + n, to)
+    :reserve(n, sketch) => :reserve(newest + n, sketch.as_work(model))
+    :revise(n, line, sketch) =>
+      :revise(newest + n, try one_of(model.deals[newest + n].blocks, line), sketch.as_work(model))
+    :extend(n, line) => {
+      was = try one_of(model.deals[newest + n].blocks, line)
+      :revise(newest + n, was, Block { ..was, weeks: was.weeks + 2 })
     }
-    :move(n, first) => director.send(
-      Server.reservations.move_start(recent[n], Seen.of(lines(director, recent[n])), week(first))
-    )
-    :sign(n) => sign_as_offered(director, recent[n])
-    :lose(n) => lose_deal(director, recent[n])
-    :reopen(n) => reopen_deal(director, recent[n])
-    :delete(n) => director.send(Server.proposals.delete(Seen.of(details(director, recent[n]))))
-    :set_hours(first, amount) => set_hours(director, mia, week(first), amount * 15)
+    :release(n, line) => :release(newest + n, try one_of(model.deals[newest + n].blocks, line))
+    :move(n, start) => :move(newest + n, model.this_week + start - 1)
+    :sign(n) => :decide(newest + n, :signed)
+    :sign_any(n) =>
+      :decide(try one_of(model.ids().filter(deal => model.standing(deal) == :open), n), :signed)
+    :lose(n) => :decide(newest + n, :lost)
+    :reopen(n) => :decide(newest + n, :open)
+    :set_hours(sketch) => :set_hours(sketch.who, sketch.as_block(model).first, sketch.tens * 20)
+    :add_time_off(sketch) => :add_time_off(sketch.as_block(model))
+    :cancel_time_off(n) => :cancel_time_off(try one_of(model.time_off, n))
+    :change_role(is_ann) => {
+      who: Actor = if is_ann { :ann } else { :bo }
+      :set_is_lead(who, not model.is_planner(who))
+    }
+    :pass_a_week => none
   }
 }
 
-// The server takes a signature just when the page would offer the button.
-fn sign_as_offered(director: TestClient, id: Str) {
-  outlook = director.send(Server.decisions.outlook(id))
-  is_offered =
-    outlook.deal.standing is :open and outlook.waits_for is none and outlook.obstacles.is_empty()
-  expect is_offered != (sign_deal(director, id) fails _)
+fn one_of<T: Copy>(items: [T], n: Int) -> T? {
+  if items.is_empty() { none } else { items[n % items.size] }
 }
 
-test "every change is made or refused in words, and signed work always fits" (steps: [Step; 24])
+fn Sketch.as_block(self, model: Model) -> Block {
+  Block {
+    who: @who,
+    first: model.this_week + @start - 1,
+    weeks: if @is_long { 3 } else { 1 },
+    hours: @tens * 10,
+  }
+}
+
+// Time off may leave no hours, but a reservation takes some.
+fn Sketch.as_work(self, model: Model) -> Block {
+  Block { ..@as_block(model), hours: @tens * 10 + 10 }
+}
+
+// Most people may not make most changes, so a director tries any that's refused.
+fn take_step(edit twin: Twin, actor: Actor, step: Step) {
+  if step is :pass_a_week { twin.pass_a_week() }
+  change = step.as_change(twin.model) else return
+  if change is :decide(deal, :signed) { check_offer(twin, deal) }
+  _ = twin.attempt(actor, change) or twin.attempt(:dee, change)
+}
+
+// The page offers the button just when a signature would be taken.
+fn check_offer(twin: Twin, deal: Int) {
+  if twin.model.deals[deal].is_deleted { return }
+  outlook = twin.client(:admin).send(Server.decisions.outlook(twin.deal_ids[deal]))
+  is_offered =
+    outlook.deal.standing is :open and outlook.waits_for is none and outlook.obstacles.is_empty()
+  expect is_offered == (twin.model.after(:admin, :decide(deal, :signed)) is not none)
+}
+
+test "the server makes and refuses the same changes as a plain model" (steps: [(Actor, Step); 32])
     with scenarios {
   set_time_limit(5m)
   play(() => {
-    director = signed_in("admin")
-    mia = hire(director, "Mia")
-    var ids = List<Text>()
-    for kind in [LinkKind.alone, LinkKind.alone, LinkKind.alternative, LinkKind.later_phase] {
-      id = pitch_linked(director, "First", kind, ids.last() else "")
-      reserve(director, id, mia, span(0, 2), 15)
-      ids.push(id)
-    }
-
-    for step in steps {
-      take_step(director, mia, edit ids, step) catch refusal {
-        expect refusal.kind is :invalid | :forbidden | :not_found
-      }
-
-      weeks = director.send(Server.workload.of(mia, none)).load.weeks
-      expect weeks.all(it => it.certain <= min(it.available, it.worst))
+    var twin = Twin()
+    for (actor, step) in steps {
+      take_step(edit twin, actor, step)
+      picture = twin.picture()
+      expect picture == picture_of(twin.model)
+      expect picture.charts.all(bars => bars.all(it => it.certain <= min(it.available, it.worst)))
     }
   })
 }

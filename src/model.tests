@@ -1,0 +1,266 @@
+// A slow, plain model of a small agency, written from SPEC.md and NOTES.md. It calls none of the
+// server's code. Its weeks count from the scene's first, and a deal is known by its position.
+import ./links { LinkKind }
+import ./pipeline { Standing }
+import ./proposal { Status }
+
+// Two directors, two leads and a team member.
+pub type Actor = admin | dee | ann | bo | mia
+pub type Worker = mia | raj
+
+// So many hours of each of some weeks: reserved for a deal, or else all that's left by time off.
+pub data Block { who: Worker, first: Int, weeks: Int, hours: Int }
+
+pub type Change =
+  | pitch(kind: LinkKind, other: Int, is_copy: Bool)
+  | relink(deal: Int, kind: LinkKind, other: Int)
+  | describe(deal: Int)
+  | delete(deal: Int)
+  | hand_over(deal: Int, to: Actor)
+  | reserve(deal: Int, wanted: Block)
+  | revise(deal: Int, was: Block, wanted: Block)
+  | release(deal: Int, was: Block)
+  | move(deal: Int, start: Int)
+  | decide(deal: Int, status: Status)
+  | set_hours(who: Worker, from: Int, hours: Int)
+  | add_time_off(Block)
+  | cancel_time_off(Block)
+  | set_is_lead(who: Actor, is_lead: Bool)
+
+pub data Deal {
+  lead: Actor,
+  choice: Int,
+  follows: Int? = none,
+  status: Status = :open,
+  blocks: List<Block> = [],
+  is_deleted: Bool = false,
+}
+
+pub data Model {
+  this_week: Int = 0,
+  leads: List<Actor> = [:ann, :bo],
+  deals: List<Deal> = [],
+  choices_made: Int = 0,
+  hours_set: List<(Worker, Int, Int)> = [],  // who, from which week and how many, as entered
+  time_off: List<Block> = [],
+}
+
+// The model once the change is made, or none if it has to be refused.
+pub fn Model.after(self, actor: Actor, change: Change) -> Model? {
+  var next = copy self
+  if not @may(actor, change) or not next.make(actor, change) { return none }
+  if next.is_allowed(next.signed()) and next.fits() { next } else { none }
+}
+
+// ## Who may do what
+
+fn Actor.is_director(self) -> Bool { self is :admin | :dee }
+
+pub fn Model.is_planner(self, actor: Actor) -> Bool { actor.is_director() or @leads.has(actor) }
+
+fn Model.may(self, actor: Actor, change: Change) -> Bool {
+  match change {
+    :pitch(_, _, _) => @is_planner(actor)
+    :describe(deal) => @may_edit(actor, deal)
+    :delete(deal) => @may_edit(actor, deal) and @deals[deal].status is :open
+    :relink(deal, _, _) => @may_edit(actor, deal) and @standing(deal) == :open
+    :reserve(deal, _) | :revise(deal, _, _) | :release(deal, _) | :move(deal, _) => @may_edit(
+      actor, deal,
+    ) and (@standing(deal) == :open or (@standing(deal) == :signed and actor.is_director()))
+    :hand_over(deal, _) | :decide(deal, _) => actor.is_director() and not @deals[deal].is_deleted
+    else => actor.is_director()
+  }
+}
+
+fn Model.may_edit(self, actor: Actor, deal: Int) -> Bool {
+  is_own = @is_planner(actor) and @deals[deal].lead == actor
+  not @deals[deal].is_deleted and (is_own or actor.is_director())
+}
+
+// ## What a change does
+
+// Returns false if the change makes no sense.
+fn Model.make(edit self, actor: Actor, change: Change) -> Bool {
+  match change {
+    :pitch(kind, other, is_copy) => {
+      @deals.push(Deal { lead: actor, choice: -1 })
+      deal = @deals.size - 1
+      return @link(deal, kind, other) and (not is_copy or @copy_hours(deal, other))
+    }
+    :relink(deal, kind, other) => {
+      // The form names a deal's oldest alternative, even a lost one, and may be saved as it is.
+      is_as_shown = kind is :alternative and @alternatives(deal).first() == other
+      return is_as_shown or @link(deal, kind, other)
+    }
+    :describe(_) => {}
+    :delete(deal) => {
+      if @ids().any(other => @deals[other].follows == deal) { return false }
+      @deals[deal].is_deleted = true
+    }
+    :hand_over(deal, to) => {
+      @deals[deal].lead = to
+      return @is_planner(to)
+    }
+    :reserve(deal, wanted) => {
+      @deals[deal].blocks.push(wanted)
+      return @can_start(wanted.first)
+    }
+    :revise(deal, was, wanted) => {
+      at = @deals[deal].blocks.find(was) else return false
+      @deals[deal].blocks[at] = wanted
+      return wanted.first == was.first or @can_start(wanted.first)
+    }
+    :release(deal, was) => {
+      at = @deals[deal].blocks.find(was) else return false
+      _ = @deals[deal].blocks.remove(at)
+    }
+    :move(deal, start) => return @move(deal, start)
+    :decide(deal, status) => {
+      // An open deal is signed or lost, and one that's either is reopened.
+      if (@deals[deal].status is :open) == (status is :open) { return false }
+      @deals[deal].status = status
+    }
+    :set_hours(who, from, hours) => {
+      @hours_set.push((who, from, hours))
+      return @can_start(from)
+    }
+    :add_time_off(off) => {
+      @time_off.push(off)
+      return @can_start(off.first)
+    }
+    :cancel_time_off(off) => @time_off.retain(other => other != off)
+    :set_is_lead(who, is_lead) => {
+      @leads.retain(other => other != who)
+      if is_lead { @leads.push(who) }
+    }
+  }
+
+  true
+}
+
+fn Model.link(edit self, deal: Int, kind: LinkKind, other: Int) -> Bool {
+  @choices_made += 1
+  (choice, follows): (Int, Int?) = match kind {
+    :alone => (@choices_made, none)
+    :alternative if @standing(other) == :open => (@deals[other].choice, @deals[other].follows)
+    :later_phase if @standing(other) is some(:open | :signed) => (@choices_made, some(other))
+    else => return false
+  }
+
+  var earlier = follows
+  while earlier is some(phase) {
+    if phase == deal { return false }
+    earlier = @deals[phase].follows
+  }
+
+  @deals[deal].choice = choice
+  @deals[deal].follows = follows
+  true
+}
+
+// A later phase's copy begins once its source ends. No copy begins in the past.
+fn Model.copy_hours(edit self, deal: Int, source: Int) -> Bool {
+  blocks = copy @deals[source].blocks
+  start = if @deals[deal].follows == source {
+    blocks.map(it => it.first + it.weeks).max()
+  } else {
+    blocks.map(it => it.first).min()
+  }
+
+  @deals[deal].blocks = blocks
+  not @deals[source].is_deleted and @move(deal, max(start else 0, @this_week))
+}
+
+fn Model.move(edit self, deal: Int, start: Int) -> Bool {
+  was = @deals[deal].blocks.map(it => it.first).min() else return true
+  for edit block in @deals[deal].blocks { block.first += start - was }
+  @deals[deal].blocks.all(it => @can_start(it.first))
+}
+
+fn Model.can_start(self, week: Int) -> Bool { @this_week <= week <= @this_week + 104 }
+
+// ## What could happen
+
+pub fn Model.ids(self) -> List<Int> {
+  List.filled_by(@deals.size, deal => Int(deal)).filter(deal => not @deals[deal].is_deleted)
+}
+
+fn Model.alternatives(self, deal: Int) -> List<Int> {
+  @ids().filter(other => other != deal and @deals[other].choice == @deals[deal].choice)
+}
+
+fn Model.signed(self) -> List<Int> { @ids().filter(deal => @deals[deal].status is :signed) }
+
+// Whether just these could be signed.
+fn Model.is_allowed(self, signed: [Int]) -> Bool {
+  signed.all(deal => {
+    signed.count(other => @deals[other].choice == @deals[deal].choice) == 1
+      and (if @deals[deal].follows is some(earlier) { signed.has(earlier) } else { true })
+  })
+}
+
+// Each way that the open deals could turn out, as all the deals that are then signed.
+pub fn Model.outcomes(self) -> List<List<Int>> {
+  var all: List<List<Int>> = [@signed()]
+  for deal in @ids() {
+    if @deals[deal].status is :open { all += all.map(signed => signed + [deal]) }
+  }
+
+  all.filter(signed => @is_allowed(signed))
+}
+
+// A deal is dropped if it could no longer be signed.
+pub fn Model.standing(self, deal: Int) -> Standing? {
+  if @deals[deal].is_deleted { return none }
+  match @deals[deal].status {
+    :signed => :signed
+    :lost => :lost
+    :open => if @outcomes().any(signed => signed.has(deal)) { :open } else { :dropped }
+  }
+}
+
+// ## Hours
+
+fn Block.takes(self, who: Worker, week: Int) -> Bool {
+  @who == who and @first <= week < @first + @weeks
+}
+
+fn Model.hours(self, signed: [Int], who: Worker, week: Int) -> Int {
+  signed.sum(deal => @deals[deal].blocks.sum(it => if it.takes(who, week) { it.hours } else { 0 }))
+}
+
+fn Model.available(self, who: Worker, week: Int) -> Int {
+  var hours = 40
+  for (whose, from, amount) in @hours_set {
+    if whose == who and from <= week { hours = amount }
+  }
+
+  for off in @time_off {
+    if off.takes(who, week) { hours = min(hours, off.hours) }
+  }
+
+  hours
+}
+
+fn Model.fits(self) -> Bool {
+  signed = @signed()
+  for block in signed.flat_map(deal => @deals[deal].blocks) {
+    for week in block.first..block.first + block.weeks {
+      if @hours(signed, block.who, week) > @available(block.who, week) { return false }
+    }
+  }
+
+  true
+}
+
+pub data Bar { week: Int, available: Int, certain: Int, worst: Int }
+
+// Someone's chart, if one of these outcomes is sure to come about.
+pub fn Model.bars(self, outcomes: [List<Int>], who: Worker, first: Int, weeks: Int) -> List<Bar> {
+  List.filled_by(weeks, offset => {
+    week = first + offset
+    loads = outcomes.map(signed => @hours(signed, who, week))
+    (least, most) = (loads.min() else never, loads.max() else never)
+    Bar { week, available: @available(who, week), certain: least, worst: most }
+  })
+}

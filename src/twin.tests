@@ -1,0 +1,212 @@
+// The real server's side of model.tests: it makes a model's changes, and compares what each shows.
+import calls { Edit, Seen }
+import server/scenarios { Call, Reply, TestClient, day, move_clock }
+import ./account { signed_in }
+import ./decisions { deal_of }
+import ./hours
+import ./links { Link, LinkKind }
+import ./main { span, week }
+import ./model { Actor, Bar, Block, Change, Model, Worker }
+import ./people { invited }
+import ./person { TimeOff }
+import ./proposal { Reservation }
+import ./proposals { Description, NewProposal, details }
+import ./reservations { Line, hire, lines }
+import ./workload { PersonLoad }
+
+// `clients` and `user_ids` are by Actor, `worker_ids` by Worker and `deal_ids` by position.
+pub data Twin {
+  model: Model = Model {},
+  clients: List<TestClient>,
+  user_ids: List<Text>,
+  worker_ids: List<Text>,
+  deal_ids: List<Text> = [],
+}
+
+// Mia and Raj have 40 hours a week. Each deal starts in the second week, and lasts for two:
+//
+//                                  Lead   Mia  Raj
+//     0, signed                    Ann     20    .
+//     1                            Ann     20   10
+//     2, instead of 1              Bo      10   30
+//     3, after 2                   Bo      20    .
+pub fn Twin.new() -> Twin {
+  admin = signed_in("admin")
+  people = [
+    (copy admin, admin.send(Server.account.me()).id),
+    invited("dee", :director),
+    invited("ann", :lead),
+    invited("bo", :lead),
+    invited("mia"),
+  ]
+
+  var twin = Twin {
+    clients: people.map(it => it.0),
+    user_ids: people.map(it => it.1),
+    worker_ids: [people[4].1, hire(admin, "raj")],
+  }
+
+  opening: List<(Actor, Change)> = [
+    (:ann, :pitch(:alone, 0, false)),
+    (:ann, :reserve(0, two_weeks(:mia, 20))),
+    (:admin, :decide(0, :signed)),
+    (:ann, :pitch(:alone, 0, true)),
+    (:ann, :reserve(1, two_weeks(:raj, 10))),
+    (:bo, :pitch(:alternative, 1, false)),
+    (:bo, :reserve(2, two_weeks(:mia, 10))),
+    (:bo, :reserve(2, two_weeks(:raj, 30))),
+    (:bo, :pitch(:later_phase, 2, false)),
+    (:bo, :reserve(3, two_weeks(:mia, 20))),
+  ]
+
+  for (actor, change) in opening { expect twin.attempt(actor, change) }
+  twin
+}
+
+pub fn two_weeks(who: Worker, hours: Int) -> Block { Block { who, first: 1, weeks: 2, hours } }
+
+pub fn Twin.client(self, actor: Actor) -> TestClient { @clients[Int(actor)] }
+
+// Expects the server to make the change just if the model does, and returns whether they did.
+pub fn Twin.attempt(edit self, actor: Actor, change: Change) -> Bool {
+  next = @model.after(actor, change)
+  request = @request(actor, change) catch error {
+    // The screen that it would be made from is gone.
+    expect error.kind is :not_found and next is none
+    return false
+  }
+
+  reply = request.send()
+  expect is_accepted(reply) == (next is not none)
+  @model = next else return false
+  if change is :pitch(_, _, _) { @deal_ids.push(reply.body.replace("\"", "")) }
+  true
+}
+
+// A change that isn't accepted has to be refused with a reason, and not by a broken rule.
+pub fn is_accepted(reply: Reply) -> Bool {
+  expect reply.status() is 200 | 204 | 400 | 403 | 404 | 409
+  reply.status() < 300
+}
+
+pub fn Twin.pass_a_week(edit self) {
+  move_clock(day * 7)
+  @model.this_week += 1
+
+  // A session lasts for 30 days.
+  if @model.this_week % 4 == 0 { @clients = Actor.all.map(actor => signed_in(actor.name)) }
+}
+
+// The call that makes a change. A director reads what it rests on, so that even someone who may
+// not make it sends one that's otherwise right.
+pub fn Twin.request(self, actor: Actor, change: Change) -> Call {
+  (client, reader, ids) = (@client(actor), @client(:admin), @deal_ids)
+  match change {
+    :pitch(kind, other, is_copy) => client.new_call(Server.proposals.add(NewProposal {
+      brief: Description { title: "Deal", client: "Acme" },
+      link: @link(kind, other),
+      copies: if is_copy { some(ids[other]) } else { none },
+    }))
+    :relink(deal, kind, other) => {
+      shown = reader.send(Server.links.of(ids[deal])).link
+      client.new_call(Server.links.change(ids[deal], Edit.of(shown, @link(kind, other))))
+    }
+    :describe(deal) => {
+      shown = details(reader, ids[deal]).brief
+      typed = Description { ..shown, notes: "{shown.notes}!" }
+      client.new_call(Server.proposals.describe(ids[deal], Edit.of(shown, typed)))
+    }
+    :delete(deal) => {
+      shown = details(if @model.is_planner(actor) { client } else { reader }, ids[deal])
+      client.new_call(Server.proposals.delete(Seen.of(shown)))
+    }
+    :hand_over(deal, to) => {
+      typed = Edit.of(details(reader, ids[deal]).lead_id, @user_ids[Int(to)])
+      client.new_call(Server.proposals.hand_over(ids[deal], typed))
+    }
+    :reserve(deal, wanted) =>
+      client.new_call(Server.reservations.add(ids[deal], @reservation(wanted)))
+    :revise(deal, was, wanted) => {
+      typed = Edit.of(@reservation(was), @reservation(wanted))
+      client.new_call(Server.reservations.change(ids[deal], @line(deal, was).id, typed))
+    }
+    :release(deal, was) =>
+      client.new_call(Server.reservations.release(ids[deal], Seen.of(@line(deal, was))))
+    :move(deal, start) => {
+      shown = Seen.of(lines(reader, ids[deal]))
+      client.new_call(Server.reservations.move_start(ids[deal], shown, week(start)))
+    }
+    :decide(deal, status) => {
+      shown = Seen.of(deal_of(reader, ids[deal]))
+      client.new_call(match status {
+        :signed => Server.decisions.sign(shown)
+        :lost => Server.decisions.lose(shown)
+        :open => Server.decisions.reopen(shown)
+      })
+    }
+    :set_hours(who, from, amount) => {
+      id = @worker_ids[Int(who)]
+      shown = Seen.of(reader.send(Server.hours.of(id)).contract)
+      client.new_call(Server.hours.set_weekly(id, shown, week(from), amount))
+    }
+    :add_time_off(off) =>
+      client.new_call(Server.hours.add_time_off(@worker_ids[Int(off.who)], time_off(off)))
+    :cancel_time_off(off) =>
+      client.new_call(Server.hours.cancel_time_off(@worker_ids[Int(off.who)], time_off(off)))
+    :set_is_lead(who, is_lead) => client.new_call(
+      Server.people.set_role(@user_ids[Int(who)], if is_lead { :lead } else { :member })
+    )
+  }
+}
+
+fn Twin.link(self, kind: LinkKind, other: Int) -> Link {
+  if kind is :alone { Link {} } else { Link { kind, other_id: @deal_ids[other] } }
+}
+
+pub fn Twin.reservation(self, block: Block) -> Reservation {
+  person_id = @worker_ids[Int(block.who)]
+  Reservation { person_id, span: span(block.first, block.weeks), hours: block.hours }
+}
+
+pub fn Twin.line(self, deal: Int, block: Block) -> Line {
+  found = lines(@client(:admin), @deal_ids[deal])
+  found.first_where(it => it.reservation == @reservation(block))
+    else panic("the model has a line that the server hasn't")
+}
+
+fn time_off(off: Block) -> TimeOff {
+  TimeOff { span: span(off.first, off.weeks), hours: off.hours }
+}
+
+// Each deal's lead, standing and hours, and each worker's chart from last week on.
+pub data Picture { deals: List<Text>, charts: List<List<Bar>> }
+
+pub fn picture_of(model: Model) -> Picture {
+  outcomes = model.outcomes()
+  Picture {
+    deals: model.ids().map(deal => {
+      (lead, blocks) = (model.deals[deal].lead, model.deals[deal].blocks)
+      name = if lead is :admin { "Director" } else { lead.name }
+      "{name} {model.standing(deal)?.name else ""} {blocks.sum(it => it.weeks * it.hours)}"
+    }),
+    charts: Worker.all.map(who => model.bars(outcomes, who, model.this_week - 1, 13)),
+  }
+}
+
+pub fn Twin.picture(self) -> Picture {
+  (reader, from) = (@client(:admin), week(@model.this_week - 1))
+  listed = reader.send(Server.proposals.list()).sorted_by(it => it.id)
+  Picture {
+    deals: listed.map(it => "{it.lead} {it.standing.name} {it.total_hours}"),
+    charts: @worker_ids.map(id => bars_of(reader.send(Server.workload.of(id, from)).load)),
+  }
+}
+
+pub fn bars_of(load: PersonLoad) -> List<Bar> {
+  load.weeks.map(it => Bar {
+    week: it.week - week(0),
+    available: it.available,
+    certain: it.certain,
+    worst: it.worst,
+  })
+}
