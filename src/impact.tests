@@ -1,6 +1,9 @@
 import test_tabs { css }
 import server/scenarios
-import ./main { play }
+import ./main { play, week }
+import ./model { Block, Worker }
+import ./random_walk { Few, Sketch, Step, one_of, take_step }
+import ./twin { Twin, bars_of }
 import ./proposals { pitch }
 import ./workload { busy_agency, figures }
 
@@ -44,4 +47,59 @@ test "hours that are being changed aren't counted twice" with scenarios, test_ta
     tab.type("Hours each week", "2")
     expect tab.texts(css(".strip .figures")) == ["20"]
   })
+}
+
+// ## Against a model that tries every outcome
+
+// `replaces` picks the line that's being edited, if the hours aren't new.
+data Draft { deal: Few, replaces: Few?, wanted: Sketch }
+
+test "a preview shows just the outcomes in which the proposal is signed" (
+  rounds: [(Step, Draft); 12],
+) with scenarios {
+  set_time_limit(5m)
+  play(() => {
+    var twin = Twin()
+    for (step, draft) in rounds {
+      take_step(edit twin, :admin, step)
+      for deal in twin.model.ids() { check_preview(twin, deal) }
+      deal = twin.deal_ids.size - 4 + draft.deal
+      was = if draft.replaces is some(n) { one_of(twin.model.deals[deal].blocks, n) } else { none }
+      check_draft(twin, deal, was, draft.wanted.as_work(twin.model))
+    }
+  })
+}
+
+fn check_preview(twin: Twin, deal: Int) {
+  (model, blocks) = (twin.model, twin.model.deals[deal].blocks)
+  shown = twin.client(:admin).send(Server.impact.of(twin.deal_ids[deal]))
+  expect (shown is none) == (blocks.is_empty() or model.standing(deal) is some(:lost | :dropped))
+
+  Impact { span, people } = shown else return
+  first = span.first - week(0)
+  expect blocks.map(it => it.first).min() == first
+    and blocks.all(it => it.first + it.weeks <= first + span.weeks)
+
+  outcomes = model.outcomes_if([deal], [])
+  reserved = Worker.all.filter(who => blocks.any(it => it.who == who))
+  expect people.size == reserved.size
+  for who in reserved {
+    load = people.first_where(it => it.id == twin.worker_ids[Int(who)])
+    expect load.map(it => bars_of(it)) == model.bars(outcomes, who, first, span.weeks)
+  }
+}
+
+fn check_draft(twin: Twin, deal: Int, was: Block?, wanted: Block) {
+  // Only the hours of a deal that's open or signed can be typed.
+  if twin.model.standing(deal) is not some(:open | :signed) { return }
+  var drafted = copy twin.model
+  if was is some(block) and drafted.deals[deal].blocks.find(block) is some(at) {
+    _ = drafted.deals[deal].blocks.remove(at)
+  }
+
+  drafted.deals[deal].blocks.push(wanted)
+  line_id = was.map(block => twin.line(deal, block).id)
+  asking = Server.impact.of_draft(twin.deal_ids[deal], line_id, twin.reservation(wanted))
+  expect bars_of(twin.client(:admin).send(asking))
+    == drafted.bars(drafted.outcomes_if([deal], []), wanted.who, wanted.first, wanted.weeks)
 }

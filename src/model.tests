@@ -209,6 +209,18 @@ pub fn Model.outcomes(self) -> List<List<Int>> {
   all.filter(signed => @is_allowed(signed))
 }
 
+// The outcomes in which the open deals in `lost` are lost, and those in `signed` are signed. One
+// that no longer could be by its turn is passed over.
+pub fn Model.outcomes_if(self, signed: [Int], lost: [Int]) -> List<List<Int>> {
+  given_up = lost.filter(deal => @standing(deal) == :open)
+  var left = @outcomes().filter(outcome => not given_up.any(deal => outcome.has(deal)))
+  for deal in signed {
+    if left.any(outcome => outcome.has(deal)) { left.retain(outcome => outcome.has(deal)) }
+  }
+
+  left
+}
+
 // A deal is dropped if it could no longer be signed.
 pub fn Model.standing(self, deal: Int) -> Standing? {
   if @deals[deal].is_deleted { return none }

@@ -7,10 +7,10 @@ import ./model { Actor, Block, Change, Model, Worker }
 import ./twin { Twin, picture_of }
 import ./decisions
 
-type Few = Int where 0 <= it <= 3
+pub type Few = Int where 0 <= it <= 3
 
 // It starts between last week and two weeks ahead, and its hours are in tens.
-data Sketch { who: Worker, start: Few, is_long: Bool, tens: Few }
+pub data Sketch { who: Worker, start: Few, is_long: Bool, tens: Few }
 
 // A deal's number stands for one of the four newest, which may have been deleted.
 pub type Step =
@@ -68,7 +68,7 @@ pub fn Step.as_change(self, model: Model) -> Change? {
   }
 }
 
-fn one_of<T: Copy>(items: [T], n: Int) -> T? {
+pub fn one_of<T: Copy>(items: [T], n: Int) -> T? {
   if items.is_empty() { none } else { items[n % items.size] }
 }
 
@@ -82,12 +82,12 @@ fn Sketch.as_block(self, model: Model) -> Block {
 }
 
 // Time off may leave no hours, but a reservation takes some.
-fn Sketch.as_work(self, model: Model) -> Block {
+pub fn Sketch.as_work(self, model: Model) -> Block {
   Block { ..@as_block(model), hours: @tens * 10 + 10 }
 }
 
 // Most people may not make most changes, so a director tries any that's refused.
-fn take_step(edit twin: Twin, actor: Actor, step: Step) {
+pub fn take_step(edit twin: Twin, actor: Actor, step: Step) {
   if step is :pass_a_week { twin.pass_a_week() }
   change = step.as_change(twin.model) else return
   if change is :decide(deal, :signed) { check_offer(twin, deal) }

@@ -1,7 +1,10 @@
 import test_tabs { css, role }
 import server/scenarios
 import ./links { standings }
-import ./main { play }
+import ./main { play, week }
+import ./model { Actor, Worker }
+import ./random_walk { Few, Step, take_step }
+import ./twin { Twin, bars_of }
 import ./workload { busy_agency, figures }
 
 test "supposing a signature drops its alternatives from the chart, and records nothing"
@@ -45,4 +48,54 @@ test "a team member can't probe the plan by supposing" with scenarios {
     expect agency.mia.send(Server.workload.of(agency.mia_id, none, probe)) fails e
       and e.kind is :forbidden
   })
+}
+
+// ## Against a model that tries every outcome
+
+type Supposed = List<Few> where it.size <= 3
+
+test "a supposition's charts show just the outcomes in which it comes true" (
+  rounds: [(Step, Supposed, Supposed); 12],
+) with scenarios {
+  set_time_limit(5m)
+  play(() => {
+    var twin = Twin()
+    for (step, signed, lost) in rounds {
+      take_step(edit twin, :admin, step)
+      newest = twin.deal_ids.size - 4
+      check_supposing(twin, signed.map(n => newest + n), lost.map(n => newest + n))
+    }
+  })
+}
+
+test "so do those of each way to suppose two signatures and a loss" with scenarios {
+  play(() => {
+    twin = Twin()
+    for first in 0..4 {
+      for second in 0..4 {
+        check_supposing(twin, [first, second], [])
+        for lost in 0..4 { check_supposing(twin, [first, second], [lost]) }
+      }
+    }
+  })
+}
+
+fn check_supposing(twin: Twin, signed: [Int], lost: [Int]) {
+  (model, reader, ids) = (twin.model, twin.client(:admin), twin.deal_ids)
+  what_if = WhatIf { signed: signed.map(deal => ids[deal]), lost: lost.map(deal => ids[deal]) }
+  outcomes = model.outcomes_if(signed, lost)
+  team = reader.send(Server.workload.team(none, what_if)).people
+  for who in Worker.all {
+    (id, bars) = (twin.worker_ids[Int(who)], model.bars(outcomes, who, model.this_week, 13))
+    expect bars_of(reader.send(Server.workload.of(id, none, what_if)).load) == bars
+
+    is_idle = bars.all(it => it.available == 0 and it.worst == 0)
+    expect team.first_where(it => it.id == id).map(load => bars_of(load))
+      == (if is_idle { none } else { some(bars) })
+  }
+
+  // What's left to suppose is whatever could still go either way.
+  undecided = model.ids().filter(deal => 0 < outcomes.count(it => it.has(deal)) < outcomes.size)
+  offered = reader.send(Server.what_if.picks(what_if)).open
+  expect offered.map(it => it.id).sorted() == undecided.map(deal => ids[deal])
 }
