@@ -34,10 +34,14 @@ pub type Step =
   | change_role(is_ann: Bool)
   | pass_a_week
 
+// The model lists every outcome, so each deal may double its work.
+const max_deals = 8
+
 // Returns none if the step isn't a change, or there's nothing for it to change.
 pub fn Step.as_change(self, model: Model) -> Change? {
   newest = model.deals.size - 4
   match self {
+    :pitch(_, _, _) if model.ids().size >= max_deals => none
     :pitch(kind, other, is_copy) => :pitch(kind, newest + other, is_copy)
     :relink(n, kind, other) => :relink(newest + n, kind, newest + other)
     :describe(n) => :describe(newest + n)
