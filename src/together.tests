@@ -1,8 +1,9 @@
-// What happens when changes arrive together. Each race is run in many orders.
+// What happens when changes arrive together. A race takes `Lags`, so that it's run with many
+// generated timings, and in another order of tasks for each.
 import calls { Edit, Seen }
 import tasks
 import test_tabs { css }
-import server/scenarios { Reply, TestClient, power_loss, start, wait }
+import server/scenarios { Call, Reply, TestClient, power_loss, start, wait }
 import ./account { signed_in }
 import ./decisions { deal_of, sign_deal }
 import ./hours
@@ -12,26 +13,39 @@ import ./people { invited }
 import ./proposal { Reservation }
 import ./proposals { pitch }
 import ./reservations { hire, reserve, revise }
+import ./model { Actor, Block, Change, Model }
+import ./random_walk { Step, take_step }
+import ./twin { Picture, Twin, is_accepted, picture_of }
 import ./workload { busy_agency, figures }
 
 fn signing(director: TestClient, id: Str) -> calls.ExportCall<()> {
   Server.decisions.sign(Seen.of(deal_of(director, id)))
 }
 
+// How many milliseconds late each racer is.
+type Lag = Int where 0 <= it <= 3
+type Lags = [Lag; 4]
+
+fn send_together(lags: Lags, requests: [Call]) -> List<Reply> {
+  simulate(only: [], () => tasks.map_index(requests.size, i => {
+    wait(1ms * lags[i])
+    requests[i].send()
+  }))
+}
+
 // Sends the calls at once, and returns how many were accepted. The others have to be refused with a
 // reason, and not by a broken rule.
-fn accepted<T: Owned + Copy>(racers: [(TestClient, calls.ExportCall<T>)]) -> Int {
-  replies = tasks.map_index(racers.size, i => racers[i].0.post_call(racers[i].1))
-  expect replies.all(reply => reply.status() < 500)
-  replies.count(reply => reply.status() < 300)
+fn accepted<T: Owned + Copy>(lags: Lags, racers: [(TestClient, calls.ExportCall<T>)]) -> Int {
+  send_together(lags, racers.map(((client, call)) => client.new_call(call))).count(is_accepted)
 }
 
 fn certain_in_first_week(director: TestClient, person_id: Str) -> Int {
   director.send(Server.workload.of(person_id, none)).load.weeks[0].certain
 }
 
-test "of four deals that are signed at once, just the two that fit go through" with scenarios {
-  play(() => simulate(only: [], () => {
+test "of four deals that are signed at once, just the two that fit go through" (lags: Lags)
+    with scenarios {
+  play(() => {
     directors = [signed_in("admin"), invited("dee", :director).0]
     mia = hire(directors[0], "Mia")
     racers = List.filled_by(4, n => {
@@ -40,13 +54,14 @@ test "of four deals that are signed at once, just the two that fit go through" w
       (directors[n % 2], signing(directors[0], id))
     })
 
-    expect accepted(racers) == 2 and certain_in_first_week(directors[0], mia) == 30
-  }))
+    expect accepted(lags, racers) == 2 and certain_in_first_week(directors[0], mia) == 30
+  })
 }
 
-test "a signature, a cut in hours and more signed work can't all use the same spare hours"
-    with scenarios {
-  play(() => simulate(only: [], () => {
+test "a signature, a cut in hours and more signed work can't all use the same spare hours" (
+  lags: Lags,
+) with scenarios {
+  play(() => {
     (first, (second, _)) = (signed_in("admin"), invited("dee", :director))
     (mia, running, new) = (hire(first, "Mia"), pitch(first, "Running"), pitch(first, "New"))
     reserve(first, running, mia, span(0, 2), 20)
@@ -54,46 +69,46 @@ test "a signature, a cut in hours and more signed work can't all use the same sp
     sign_deal(first, running)
     contract = Seen.of(first.send(Server.hours.of(mia)).contract)
     more = Reservation { person_id: mia, span: span(0, 1), hours: 15 }
-    expect accepted([
+    expect accepted(lags, [
       (copy first, signing(first, new)),
       (copy second, Server.hours.set_weekly(mia, contract, week(0), 25)),
       (copy second, Server.reservations.add(running, more)),
     ]) == 1
-  }))
+  })
 }
 
-test "of two alternatives that are signed at once, one is dropped" with scenarios {
-  play(() => simulate(only: [], () => {
+test "of two alternatives that are signed at once, one is dropped" (lags: Lags) with scenarios {
+  play(() => {
     (first, (second, _)) = (signed_in("admin"), invited("dee", :director))
     a = pitch(first, "A")
     b = pitch_linked(first, "B", :alternative, a)
-    expect accepted([(copy first, signing(first, a)), (copy second, signing(second, b))]) == 1
+    expect accepted(lags, [(copy first, signing(first, a)), (copy second, signing(second, b))]) == 1
     expect standings(first) == ["A signed", "B dropped"]
       or standings(first) == ["A dropped", "B signed"]
-  }))
+  })
 }
 
-test "a phase isn't signed while the one before it is being reopened" with scenarios {
-  play(() => simulate(only: [], () => {
+test "a phase isn't signed while the one before it is being reopened" (lags: Lags) with scenarios {
+  play(() => {
     (first, (second, _)) = (signed_in("admin"), invited("dee", :director))
     a = pitch(first, "A")
     b = pitch_linked(first, "B", :later_phase, a)
     sign_deal(first, a)
     reopening = Server.decisions.reopen(Seen.of(deal_of(first, a)))
-    expect accepted([(copy first, reopening), (copy second, signing(second, b))]) == 1
+    expect accepted(lags, [(copy first, reopening), (copy second, signing(second, b))]) == 1
     expect standings(first) == ["A signed", "B signed"] or standings(first) == ["A open", "B open"]
-  }))
+  })
 }
 
-test "two leads can't make their proposals follow each other" with scenarios {
-  play(() => simulate(only: [], () => {
+test "two leads can't make their proposals follow each other" (lags: Lags) with scenarios {
+  play(() => {
     ((ann, _), (bo, _)) = (invited("ann", :lead), invited("bo", :lead))
     (a, b) = (pitch(ann, "A"), pitch(bo, "B"))
-    expect accepted([
+    expect accepted(lags, [
       (ann, Server.links.change(a, Edit.of(Link {}, Link { kind: :later_phase, other_id: b }))),
       (bo, Server.links.change(b, Edit.of(Link {}, Link { kind: :later_phase, other_id: a }))),
     ]) == 1
-  }))
+  })
 }
 
 test "hours are reserved once, whatever the network does" with scenarios, test_tabs {
@@ -119,5 +134,116 @@ test "a signature, and what it dropped, outlast a power cut" with scenarios, tes
     start([])
     expect figures(agency.director.open_tab("/"), 1) == "10 | 40 | 25 | ·"
     expect standings(agency.director)[3..] == ["Small dropped", "Build dropped"]
+  })
+}
+
+// ## Against a model that takes them one at a time
+
+// `is_stale` says that it was refused because what its sender saw had changed.
+data Run { actor: Actor, change: Change, was_accepted: Bool, is_stale: Bool }
+
+// Sends the changes at once, and returns which were accepted. Some order of them has to give the
+// model those answers, and leave it showing what the server does.
+fn race(twin: Twin, lags: Lags, racers: [(Actor, Change)]) -> List<Bool> {
+  replies = send_together(lags, racers.map(((actor, change)) => twin.request(actor, change)))
+  runs = List.filled_by(racers.size, i => Run {
+    actor: racers[i].0,
+    change: racers[i].1,
+    was_accepted: is_accepted(replies[i]),
+    is_stale: replies[i].contains("changed_elsewhere"),
+  })
+
+  expect has_an_order(twin.model, runs, twin.picture(), has_changed: false)
+  runs.map(run => run.was_accepted)
+}
+
+fn has_an_order(model: Model, runs: [Run], shown: Picture, has_changed: Bool) -> Bool {
+  if runs.is_empty() { return picture_of(model) == shown }
+  for at, run in runs {
+    (next, rest) = (model.after(run.actor, run.change), runs[..at] + runs[at + 1..])
+    could_be_next = if run.was_accepted {
+      next is some(changed) and has_an_order(changed, rest, shown, has_changed: true)
+    } else {
+      (if run.is_stale { has_changed } else { next is none })
+        and has_an_order(model, rest, shown, has_changed)
+    }
+
+    if could_be_next { return true }
+  }
+
+  false
+}
+
+test "a signature and time off can't both take the same week" (lags: Lags) with scenarios {
+  play(() => {
+    short_week = Block { who: :mia, first: 2, weeks: 1, hours: 30 }
+    made = race(Twin(), lags, [(:admin, :decide(1, :signed)), (:dee, :add_time_off(short_week))])
+    expect made == [true, false] or made == [false, true]
+  })
+}
+
+test "signed work isn't moved into weeks that are being taken away" (lags: Lags) with scenarios {
+  play(() => {
+    made = race(Twin(), lags, [
+      (:admin, :move(0, 4)),
+      (:dee, :add_time_off(Block { who: :mia, first: 4, weeks: 1, hours: 0 })),
+      (:dee, :set_hours(:mia, 5, 10)),
+    ])
+
+    expect made == [true, false, false] or made == [false, true, true]
+  })
+}
+
+test "a deal isn't signed for dates that its lead is moving" (lags: Lags) with scenarios {
+  play(() => {
+    made = race(Twin(), lags, [(:ann, :move(1, 2)), (:dee, :decide(1, :signed))])
+    expect made == [true, false] or made == [false, true]
+  })
+}
+
+test "a proposal is handed over to one lead, or else deleted by its old one" (lags: Lags)
+    with scenarios {
+  play(() => {
+    made = race(Twin(), lags, [
+      (:admin, :hand_over(1, :bo)), (:dee, :hand_over(1, :dee)), (:ann, :delete(1)),
+    ])
+    expect made.count(it => it) == 1
+  })
+}
+
+test "a lead's edit comes before they lose the proposal or their role, or else is refused" (
+  lags: Lags,
+) with scenarios {
+  play(() => {
+    more = Block { who: :raj, first: 3, weeks: 1, hours: 10 }
+    made = race(Twin(), lags, [
+      (:ann, :reserve(1, more)),
+      (:bo, :reserve(2, more)),
+      (:admin, :hand_over(1, :dee)),
+      (:dee, :set_is_lead(:bo, false)),
+    ])
+
+    expect made[2..] == [true, true]
+  })
+}
+
+test "any changes that arrive together have the effect of some order of them" (
+  before: [Step; 4],
+  together: [(Actor, Step); 4],
+  lags: Lags,
+) with scenarios {
+  set_time_limit(5m)
+  play(() => {
+    var twin = Twin()
+    for step in before { take_step(edit twin, :admin, step) }
+
+    // Each racer could have been made alone, by whoever was drawn or else by a director.
+    racers = together.filter_map(((actor, step)) => {
+      change = try step.as_change(twin.model)
+      sender = try [actor, Actor.dee].first_where(it => twin.model.after(it, change) is not none)
+      (sender, change)
+    })
+
+    _ = race(twin, lags, racers)
   })
 }
