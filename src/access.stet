@@ -86,12 +86,12 @@ pub fn brief(db: State, user: User, id: Str) -> Brief {
   stored.read(private_rows.read_as(state.agency)) else panic("the agency owns every brief")
 }
 
-// This much of a brief is also for the people whose hours it reserves.
-pub fn title_and_client(db: State, user: User, id: Str) -> (Text, Text) {
-  claim if succeeds { roles.is_planner(user.role) or is_reserved(db, user, id) }
+// This much of a brief is also for the people whose hours it reserves. Anyone else gets none.
+pub fn title_and_client(db: State, user: User, id: Str) -> (Text, Text)? {
+  claim if result is not none { roles.is_planner(user.role) or is_reserved(db, user, id) }
 
-  if not is_reserved(db, user, id) { check_planner(user) }
-  stored = db.briefs.get(id) else fail calls.not_found("That proposal has been deleted.")
+  if not is_planner(user) and not is_reserved(db, user, id) { return none }
+  stored = try db.briefs.get(id)
   found = stored.read(private_rows.read_as(state.agency)) else panic("the agency owns every brief")
   (found.title, found.client)
 }

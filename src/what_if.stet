@@ -2,6 +2,7 @@
 import server/backend { User }
 import ./access
 import ./pipeline { Pipeline, Standing }
+import ./proposal { Brief }
 import ./state { State }
 
 pub data WhatIf { signed: List<Text> = [], lost: List<Text> = [] }
@@ -41,7 +42,7 @@ fn picks_with(
   standing: Standing,
 ) -> List<Pick> {
   ids.filter(id => supposed.standing(id) == standing).map(id => {
-    (title, client) = access.title_and_client(db, user, id)
+    Brief { title, client, .. } = access.brief(db, user, id)
     Pick { id, label: "{client}: {title}" }
   })
 }

@@ -5,7 +5,7 @@ import ./main { play, week }
 import ./model { Actor, Worker }
 import ./random_walk { Few, Step, take_step }
 import ./twin { Twin, bars_of }
-import ./workload { busy_agency, figures }
+import ./workload { Breakdown, busy_agency, figures }
 
 test "supposing a signature drops its alternatives from the chart, and records nothing"
     with scenarios, test_tabs {
@@ -87,7 +87,9 @@ fn check_supposing(twin: Twin, signed: [Int], lost: [Int]) {
   team = reader.send(Server.workload.team(none, what_if)).people
   for who in Worker.all {
     (id, bars) = (twin.worker_ids[Int(who)], model.bars(outcomes, who, model.this_week, 13))
-    expect bars_of(reader.send(Server.workload.of(id, none, what_if)).load) == bars
+    breakdown = reader.send(Server.workload.of(id, none, what_if))
+    expect bars_of(breakdown.load) == bars
+    check_shares(breakdown, outcomes.map(outcome => outcome.map(deal => ids[deal])))
 
     is_idle = bars.all(it => it.available == 0 and it.worst == 0)
     expect team.first_where(it => it.id == id).map(load => bars_of(load))
@@ -98,4 +100,19 @@ fn check_supposing(twin: Twin, signed: [Int], lost: [Int]) {
   undecided = model.ids().filter(deal => 0 < outcomes.count(it => it.has(deal)) < outcomes.size)
   offered = reader.send(Server.what_if.picks(what_if)).open
   expect offered.map(it => it.id).sorted() == undecided.map(deal => ids[deal])
+}
+
+// What a bar is said to be made of adds up to it, and could all be signed together.
+fn check_shares(breakdown: Breakdown, outcomes: [List<Text>]) {
+  for bar in breakdown.load.weeks {
+    counted = breakdown.engagements.flat_map(engagement => {
+      engagement.shares
+        .filter(it => it.week == bar.week and it.weight is not :left_out)
+        .map(share => (engagement.id, share))
+    })
+
+    expect counted.sum(((_, it)) => if it.weight is :certain { it.hours } else { 0 }) == bar.certain
+    expect counted.sum(((_, it)) => it.hours) == bar.worst
+    expect outcomes.any(signed => counted.all(((id, _)) => signed.has(id)))
+  }
 }

@@ -113,8 +113,19 @@ export query of(
   }
 }
 
-// Signed work comes first, and then each goes by the week that it starts.
-fn engagements(db: State, user: User, span: Span, parts: [List<Part>]) -> List<Engagement> {
+// Signed work comes first. The tables are only read in plain maps, which privacy.stet can follow.
+pub fn engagements(db: State, user: User, span: Span, parts: [List<Part>]) -> List<Engagement> {
+  shares = shares_by_proposal(span, parts)
+  ids = shares.keys()
+  named(
+    shares,
+    ids.map(id => access.title_and_client(db, user, id)),
+    ids.map(id => db.is_signed(id)),
+  )
+}
+
+// Each goes by the week that it starts.
+fn shares_by_proposal(span: Span, parts: [List<Part>]) -> Map<Text, List<Share>> {
   var shares = Map<Text, List<Share>>()
   for offset, week_parts in parts {
     for Part { proposal_id, hours, weight } in week_parts {
@@ -122,12 +133,19 @@ fn engagements(db: State, user: User, span: Span, parts: [List<Part>]) -> List<E
     }
   }
 
-  found = shares.map((id, own) => {
-    (title, client) = access.title_and_client(db, user, id)
-    Engagement { id, title, client, shares: own }
-  })
+  shares
+}
 
-  found.sorted_by(it => not db.is_signed(it.id))
+// Both lists go by the position of each proposal in `shares`.
+fn named(
+  shares: Map<Text, List<Share>>,
+  headings: [(Text, Text)?],
+  are_signed: [Bool],
+) -> List<Engagement> {
+  List.filled_by(shares.size, at => at).sorted_by(at => not are_signed[at]).map(at => {
+    (title, client) = headings[at] else panic("whoever may see a load may see what it's made of")
+    Engagement { id: shares.key_at(at), title, client, shares: shares.value_at(at) }
+  })
 }
 
 // ## What the claims mean
