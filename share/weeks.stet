@@ -15,7 +15,11 @@ pub data Span { first: Week, weeks: Length }
 
 pub fn Span.last(self) -> Int { @first + @weeks - 1 }
 
-pub fn Span.covers(self, week: Int) -> Bool { @first <= week <= @last() }
+pub fn Span.covers(self, week: Int) -> Bool {
+  claim result == (0 <= week - @first < @weeks)
+
+  @first <= week <= @last()
+}
 
 // January 1, 1970 was a Thursday, so the first Monday was four days later.
 const first_monday = 4

@@ -4,6 +4,7 @@ import server/backend { Now, Staff, User }
 import ../share/weeks { week_at }
 import ./access
 import ./capacity
+import ./outcomes { signed_hours }
 import ./pipeline { Standing }
 import ./proposal { Decision, Proposal }
 import ./reservations { Line, lines_of }
@@ -111,6 +112,7 @@ export mutation lose(director: Staff, edit db: State, now: Now, seen: Seen<Deal>
 // Takes a decision back, because it was a mistake or the client has changed their mind.
 export mutation reopen(director: Staff, edit db: State, seen: Seen<Deal>) {
   claim if succeeds and (old db).has_sound_deals() { db.has_sound_deals() }
+  claim if succeeds and capacity.overbooks_nobody(old db) { capacity.overbooks_nobody(db) }
 
   (id, saved) = as_seen(db, director, seen)
   if saved.status is :open { fail calls.invalid("It hasn't been signed or lost.") }
@@ -125,6 +127,14 @@ export mutation reopen(director: Staff, edit db: State, seen: Seen<Deal>) {
   }
 
   db.proposals.put(id, Proposal { ..saved, status: :open, decision: none })
+
+  // It needs no capacity check, since nobody gains signed work.
+  prove every person_id: Text {
+    every week: Int {
+      signed_hours(db.proposals.entries(), person_id, week)
+        <= signed_hours((old db).proposals.entries(), person_id, week)
+    }
+  }
 }
 
 fn as_seen(db: State, director: Staff, seen: Seen<Deal>) -> (Text, Proposal) {

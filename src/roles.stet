@@ -15,6 +15,19 @@ pub fn with_rank(rank: Int) -> Role {
 }
 
 // Planners are leads and directors, who see the whole agency's plan.
-pub fn is_planner(rank: Int) -> Bool { rank >= Role.lead.rank() }
+pub fn is_planner(rank: Int) -> Bool {
+  // The rules and the code both call this and the next, so only their claims would notice a slip.
+  claim every role: Role {
+    if rank == role.rank() { result == (role is :lead | :director) }
+  }
 
-pub fn is_director(rank: Int) -> Bool { rank >= Role.director.rank() }
+  rank >= Role.lead.rank()
+}
+
+pub fn is_director(rank: Int) -> Bool {
+  claim every role: Role {
+    if rank == role.rank() { result == (role is :director) }
+  }
+
+  rank >= Role.director.rank()
+}
