@@ -7,6 +7,7 @@ import ./people { invited }
 import ./person { TimeOff }
 import ./proposals { details, pitch }
 import ./reservations { hire, reserve, revise }
+import ./impact
 
 pub fn deal_of(planner: TestClient, id: Str) -> Deal {
   planner.send(Server.decisions.outlook(id)).deal
@@ -87,6 +88,20 @@ test "a proposal's own reservations add up, and signed work can't be made not to
     set_hours(director, mia, week(3), 10)
     moving = Server.reservations.move_start(site, Seen.of(deal_of(director, site).lines), week(2))
     expect director.send(moving) fails e and e.message.contains("only 10 h")
+  })
+}
+
+test "a deal has to fit in all of its weeks, though its preview stops at two years" with scenarios {
+  play(() => {
+    director = signed_in("admin")
+    (site, mia) = (pitch(director, "Site"), hire(director, "Mia"))
+    reserve(director, site, mia, span(0, 1), 10)
+    reserve(director, site, mia, span(104, 104), 30)
+    director.send(Server.hours.add_time_off(mia, TimeOff { span: span(104, 104), hours: 29 }))
+    expect director.send(Server.impact.of(site))?.span == span(0, 104)
+    obstacles = director.send(Server.decisions.outlook(site)).obstacles
+    expect obstacles.size == 104 and obstacles.last()?.week == week(207)
+    expect sign_deal(director, site) fails e and e.message.contains("only 29 h")
   })
 }
 

@@ -70,6 +70,15 @@ test "a preview shows just the outcomes in which the proposal is signed" (
   })
 }
 
+test "a third phase's preview has both of those before it signed" with scenarios {
+  play(() => {
+    twin = Twin.with_third_phases()
+    check_preview(twin, 4)
+    check_preview(twin, 5)
+    check_draft(twin, 5, none, Block { who: :mia, first: 2, weeks: 2, hours: 10 })
+  })
+}
+
 fn check_preview(twin: Twin, deal: Int) {
   (model, blocks) = (twin.model, twin.model.deals[deal].blocks)
   shown = twin.client(:admin).send(Server.impact.of(twin.deal_ids[deal]))

@@ -63,7 +63,24 @@ pub fn Twin.new() -> Twin {
   twin
 }
 
-pub fn two_weeks(who: Worker, hours: Int) -> Block { Block { who, first: 1, weeks: 2, hours } }
+// Generated steps seldom make three open phases in a row, so this adds them:
+//
+//     4, after 3                   Bo      30    .
+//     5, instead of 4              Bo       .   20
+pub fn Twin.with_third_phases() -> Twin {
+  var twin = Twin()
+  more: List<Change> = [
+    :pitch(:later_phase, 3, false),
+    :reserve(4, two_weeks(:mia, 30)),
+    :pitch(:alternative, 4, false),
+    :reserve(5, two_weeks(:raj, 20)),
+  ]
+
+  for change in more { expect twin.attempt(:bo, change) }
+  twin
+}
+
+fn two_weeks(who: Worker, hours: Int) -> Block { Block { who, first: 1, weeks: 2, hours } }
 
 pub fn Twin.client(self, actor: Actor) -> TestClient { @clients[Int(actor)] }
 

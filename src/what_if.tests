@@ -70,11 +70,11 @@ test "a supposition's charts show just the outcomes in which it comes true" (
 
 test "so do those of each way to suppose two signatures and a loss" with scenarios {
   play(() => {
-    twin = Twin()
-    for first in 0..4 {
-      for second in 0..4 {
+    twin = Twin.with_third_phases()
+    for first in 0..6 {
+      for second in 0..6 {
         check_supposing(twin, [first, second], [])
-        for lost in 0..4 { check_supposing(twin, [first, second], [lost]) }
+        for lost in 0..6 { check_supposing(twin, [first, second], [lost]) }
       }
     }
   })
