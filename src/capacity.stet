@@ -105,6 +105,16 @@ pub spec fn overbooks_nobody(db: State) -> Bool {
   }
 }
 
+// A change to the proposals needs no check if this is true of it.
+pub spec fn adds_no_signed_work(before: State, after: State) -> Bool {
+  every id: Text {
+    every week: Int {
+      signed_hours(after.proposals.entries(), id, week)
+        <= signed_hours(before.proposals.entries(), id, week)
+    }
+  }
+}
+
 spec fn fits(work: [Reservation], person_id: Str, person: Person) -> Bool {
   every week: Int { hours_of(work, person_id, week) <= person.hours_in(week) }
 }

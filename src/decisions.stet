@@ -4,7 +4,6 @@ import server/backend { Now, Staff, User }
 import ../share/weeks { week_at }
 import ./access
 import ./capacity
-import ./outcomes { signed_hours }
 import ./pipeline { Standing }
 import ./proposal { Decision, Proposal }
 import ./reservations { Line, lines_of }
@@ -127,14 +126,7 @@ export mutation reopen(director: Staff, edit db: State, seen: Seen<Deal>) {
   }
 
   db.proposals.put(id, Proposal { ..saved, status: :open, decision: none })
-
-  // It needs no capacity check, since nobody gains signed work.
-  prove every person_id: Text {
-    every week: Int {
-      signed_hours(db.proposals.entries(), person_id, week)
-        <= signed_hours((old db).proposals.entries(), person_id, week)
-    }
-  }
+  prove capacity.adds_no_signed_work(old db, db)
 }
 
 fn as_seen(db: State, director: Staff, seen: Seen<Deal>) -> (Text, Proposal) {

@@ -2,6 +2,7 @@
 import calls { Edit }
 import server/backend { Tx, User }
 import ./access
+import ./capacity
 import ./pipeline { Pipeline, Standing }
 import ./proposal { Proposal }
 import ./state { State }
@@ -85,6 +86,7 @@ export mutation change(
   typed: Edit<Link>,
 ) -> Link {
   claim if succeeds and (old db).is_linked_soundly() { db.is_linked_soundly() }
+  claim if succeeds and capacity.overbooks_nobody(old db) { capacity.overbooks_nobody(db) }
 
   saved = access.proposal_to_edit(db, user, id)
   pipeline = access.pipeline(db, user)
@@ -107,6 +109,7 @@ export mutation change(
     state.new_link_makes_no_circle(old db, db, id, above)
   }
 
+  prove capacity.adds_no_signed_work(old db, db)
   link_of(db, id, changed)
 }
 
