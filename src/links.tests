@@ -117,6 +117,19 @@ test "a signature doesn't drop an alternative that the director hasn't seen" wit
   })
 }
 
+test "nor one that has taken the place of another with the same title" with scenarios {
+  play(() => {
+    ((ann, _), (bo, _), director) =
+      (invited("ann", :lead), invited("bo", :lead), signed_in("admin"))
+    site = pitch(director, "Site")
+    (anns, bos) = (pitch_linked(ann, "Rebrand", :alternative, site), pitch(bo, "Rebrand"))
+    stale = Seen.of(deal_of(director, site))
+    relink(ann, anns, :alone, "")
+    relink(bo, bos, :alternative, site)
+    expect director.send(Server.decisions.sign(stale)) fails e and e.code == "changed_elsewhere"
+  })
+}
+
 // ## Through the page
 
 test "a lead adds an alternative and a phase, each with a copy of the hours"
