@@ -8,6 +8,11 @@ import ./person { TimeOff }
 import ./proposals { details, pitch }
 import ./reservations { hire, reserve, revise }
 import ./impact
+import ./links { LinkKind }
+import ./model { Model }
+import ./proposal { Status }
+import ./random_walk { Few, Step, take_step }
+import ./twin { Twin }
 
 pub fn deal_of(planner: TestClient, id: Str) -> Deal {
   planner.send(Server.decisions.outlook(id)).deal
@@ -151,5 +156,56 @@ test "a deal whose start has passed says so, and can still be signed" with scena
     wait(168h)
     expect signed_in("admin").open_tab("/proposals/{site}").count(css(".late")) == 1
     sign_deal(signed_in("admin"), site)
+  })
+}
+
+// ## Against a plain model
+
+// The steps that change what a decision would do.
+type Turn = pitch(LinkKind, Few) | relink(Few, LinkKind, Few) | sign(Few) | lose(Few) | reopen(Few)
+
+fn Turn.as_step(self) -> Step {
+  match self {
+    :pitch(kind, other) => :pitch(kind, other, false)
+    :relink(n, kind, other) => :relink(n, kind, other)
+    :sign(n) => :sign(n)
+    :lose(n) => :lose(n)
+    :reopen(n) => :reopen(n)
+  }
+}
+
+fn dropped_in(model: Model) -> List<Int> {
+  outcomes = model.outcomes()
+  model.ids().filter(it => model.deals[it].status is :open and not outcomes.any(won => won.has(it)))
+}
+
+// A decision that could be made: what the director is shown, and what the model says it would do.
+data Offer { shown: Deal, status: Status, drops: List<Int> }
+
+fn offers(twin: Twin) -> List<Offer> {
+  (model, dropped) = (twin.model, dropped_in(twin.model))
+  model.ids().flat_map(deal => {
+    shown = deal_of(twin.client(:admin), twin.deal_ids[deal])
+    [Status.signed, Status.lost].filter_map(status => {
+      after = try model.after(:admin, :decide(deal, status))
+      Offer { shown, status, drops: dropped_in(after).filter(it => not dropped.has(it)) }
+    })
+  })
+}
+
+// However late a decision arrives, it's accepted if its deal looks as it did. These deals all have
+// one title and one client.
+test "a deal only looks the same while deciding it would do the same" (turns: [Turn; 24])
+    with scenarios {
+  set_time_limit(5m)
+  play(() => {
+    var twin = Twin(), history = List<Offer>()
+    for turn in turns {
+      take_step(edit twin, :admin, turn.as_step())
+      for offer in offers(twin) {
+        alike = history.first_where(it => it.shown == offer.shown and it.status == offer.status)
+        if alike is some(earlier) { expect earlier == offer } else { history.push(offer) }
+      }
+    }
   })
 }
