@@ -9,6 +9,9 @@ import ./proposal { Decision, Proposal }
 import ./reservations { Line, lines_of }
 import ./state { State }
 
+// A proposal that a decision would drop. Several may have one title, and even one client.
+pub data Casualty { id: Text, title: Text, client: Text }
+
 // All that a decision rests on. If any of it changes before the decision arrives, that's refused.
 pub data Deal {
   id: Text,
@@ -16,8 +19,8 @@ pub data Deal {
   client: Text,
   standing: Standing,
   lines: List<Line>,
-  dropped_if_signed: List<Text>,
-  dropped_if_lost: List<Text>,
+  dropped_if_signed: List<Casualty>,
+  dropped_if_lost: List<Casualty>,
 }
 
 // An overload that signing would cause.
@@ -56,13 +59,16 @@ fn deal_at(db: State, user: User, id: Str, saved: Proposal) -> Deal {
     client: brief.client,
     standing: pipeline.standing(id) else panic("the links are sound"),
     lines: lines_of(saved),
-    dropped_if_signed: titles(db, user, pipeline.dropped_by(id, :signed)),
-    dropped_if_lost: titles(db, user, pipeline.dropped_by(id, :lost)),
+    dropped_if_signed: casualties(db, user, pipeline.dropped_by(id, :signed)),
+    dropped_if_lost: casualties(db, user, pipeline.dropped_by(id, :lost)),
   }
 }
 
-fn titles(db: State, user: User, ids: [Text]) -> List<Text> {
-  ids.map(id => Text(access.brief(db, user, id).title))
+fn casualties(db: State, user: User, ids: [Text]) -> List<Casualty> {
+  ids.map(id => {
+    brief = access.brief(db, user, id)
+    Casualty { id, title: brief.title, client: brief.client }
+  })
 }
 
 fn unsigned_earlier_phase(db: State, user: User, saved: Proposal) -> Text? {

@@ -35,7 +35,8 @@ test "signing drops alternatives and their phases, and reopening brings them bac
     (small, build) =
       (pitch_linked(bo, "Small", :alternative, big), pitch_linked(ann, "Build", :later_phase, big))
     _ = pitch_linked(ann, "Tiny", :alternative, small)
-    expect deal_of(director, small).dropped_if_signed == ["Big", "Tiny", "Build"]
+    expect deal_of(director, small).dropped_if_signed.map(it => it.title)
+      == ["Big", "Tiny", "Build"]
     sign_deal(director, small)
     expect standings(ann) == ["Big dropped", "Small signed", "Build dropped", "Tiny dropped"]
     expect sign_deal(director, big) fails e
@@ -158,6 +159,21 @@ test "a lead adds an alternative and a phase, each with a copy of the hours"
     expect office.is_visible("Its hours become certain. This drops Small and Build.")
     office.click("Sign")
     expect office.texts(css(".relative .badge")) == ["Signed", "Dropped", "Dropped"]
+  })
+}
+
+test "a signature names the client of a rival pitch that it drops" with scenarios, test_tabs {
+  play(() => {
+    director = signed_in("admin")
+    site = pitch(director, "Site")
+    _ = director.send(Server.proposals.add(NewProposal {
+      brief: Description { title: "Site", client: "Globex" },
+      link: Link { kind: :alternative, other_id: site },
+    }))
+
+    office = director.open_tab("/proposals/{site}")
+    office.click("Record as signed")
+    expect office.is_visible("Its hours become certain. This drops Site for Globex.")
   })
 }
 

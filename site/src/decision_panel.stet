@@ -3,7 +3,7 @@ import calls
 import icons { Icon }
 import locale
 import widgets/dialog
-import ../../src/decisions { Obstacle, Outlook }
+import ../../src/decisions { Casualty, Obstacle, Outlook }
 import ../../src/pipeline { Standing }
 import ./week_parts { full_date }
 
@@ -72,8 +72,15 @@ view Obstacles(obstacles: [Obstacle]) {
   </ul>
 }
 
-fn dropping(titles: [Text]) -> Text {
-  if titles.is_empty() { "" } else { " This drops {locale.list(titles)}." }
+// A proposal's client is only named if it isn't this deal's.
+fn dropping(casualties: [Casualty], client: Str) -> Text {
+  names = casualties.map(it => if it.client == client {
+    Text(it.title)
+  } else {
+    "{it.title} for {it.client}"
+  })
+
+  if names.is_empty() { "" } else { " This drops {locale.list(names)}." }
 }
 
 view DecisionButtons(outlook: Outlook) {
@@ -81,7 +88,7 @@ view DecisionButtons(outlook: Outlook) {
   live decision = calls.deciding_on(@deal)
 
   fn sign() {
-    detail = "Its hours become certain.{dropping(@deal.dropped_if_signed)}"
+    detail = "Its hours become certain.{dropping(@deal.dropped_if_signed, @deal.client)}"
     if await dialog.confirm("Sign {@deal.title}?", detail, accept: "Sign") {
       await Server.decisions.sign(@decision.seen)
     }
@@ -90,7 +97,7 @@ view DecisionButtons(outlook: Outlook) {
   fn lose() {
     if await dialog.confirm(
       "Was {@deal.title} lost?",
-      "Its hours are freed.{dropping(@deal.dropped_if_lost)}",
+      "Its hours are freed.{dropping(@deal.dropped_if_lost, @deal.client)}",
       accept: "It was lost",
       is_destructive: true,
     ) {
