@@ -126,6 +126,20 @@ test "a deal isn't signed if its hours have changed since the director saw them"
   })
 }
 
+test "a decision that arrives late doesn't undo a newer one" with scenarios {
+  play(() => {
+    (director, (dee, _)) = (signed_in("admin"), invited("dee", :director))
+    site = pitch(director, "Site")
+    late_signature = Server.decisions.sign(Seen.of(deal_of(director, site)))
+    sign_deal(dee, site)
+    late_reopening = Server.decisions.reopen(Seen.of(deal_of(director, site)))
+    reopen_deal(dee, site)
+    expect director.send(late_signature) fails e and e.code == "changed_elsewhere"
+    sign_deal(dee, site)
+    expect director.send(late_reopening) fails e and e.code == "changed_elsewhere"
+  })
+}
+
 test "a lead doesn't decide their own deal, or restaff it once it's decided"
     with scenarios, test_tabs {
   play(() => {
