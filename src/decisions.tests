@@ -194,15 +194,17 @@ fn dropped_in(model: Model) -> List<Int> {
 }
 
 // A decision that could be made: what the director is shown, and what the model says it would do.
-data Offer { shown: Deal, status: Status, drops: List<Int> }
+// `times_decided` counts reopenings too.
+data Offer { shown: Deal, status: Status, times_decided: Int, drops: List<Int> }
 
 fn offers(twin: Twin) -> List<Offer> {
   (model, dropped) = (twin.model, dropped_in(twin.model))
   model.ids().flat_map(deal => {
     shown = deal_of(twin.client(:admin), twin.deal_ids[deal])
-    [Status.signed, Status.lost].filter_map(status => {
+    Status.all.filter_map(status => {
       after = try model.after(:admin, :decide(deal, status))
-      Offer { shown, status, drops: dropped_in(after).filter(it => not dropped.has(it)) }
+      drops = dropped_in(after).filter(it => it != deal and not dropped.has(it))
+      Offer { shown, status, times_decided: model.deals[deal].times_decided, drops }
     })
   })
 }

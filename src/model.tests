@@ -32,6 +32,7 @@ pub data Deal {
   choice: Int,
   follows: Int? = none,
   status: Status = :open,
+  times_decided: Int = 0,
   blocks: List<Block> = [],
   is_deleted: Bool = false,
 }
@@ -119,6 +120,7 @@ fn Model.make(edit self, actor: Actor, change: Change) -> Bool {
       // An open deal is signed or lost, and one that's either is reopened.
       if (@deals[deal].status is :open) == (status is :open) { return false }
       @deals[deal].status = status
+      @deals[deal].times_decided += 1
     }
     :set_hours(who, from, hours) => {
       @hours_set.push((who, from, hours))
