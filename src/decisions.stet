@@ -18,6 +18,7 @@ pub data Deal {
   title: Text,
   client: Text,
   standing: Standing,
+  decided_at_ms: Int?,  // so that a deal that's been reopened doesn't look as it did before
   lines: List<Line>,
   dropped_if_signed: List<Casualty>,
   dropped_if_lost: List<Casualty>,
@@ -44,7 +45,7 @@ export query outlook(user: User, db: State, now: Now, id: Text) -> Outlook {
   Outlook {
     deal,
     waits_for: unsigned_earlier_phase(db, user, saved),
-    decided: saved.decision.map(it => Decided { by: db.name_of(it.director_id), at: it.at }),
+    decided: decided(db, saved),
     obstacles: if deal.standing is :open { obstacles(db, saved) } else { [] },
     is_late: deal.standing is :open and saved.first_week() is some(first) and first < week_at(now),
     may_decide: access.is_director(user),
@@ -58,10 +59,16 @@ fn deal_at(db: State, user: User, id: Str, saved: Proposal) -> Deal {
     title: brief.title,
     client: brief.client,
     standing: pipeline.standing(id) else panic("the links are sound"),
+    decided_at_ms: saved.decision.map(it => it.at.ms()),
     lines: lines_of(saved),
     dropped_if_signed: casualties(db, user, pipeline.dropped_by(id, :signed)),
     dropped_if_lost: casualties(db, user, pipeline.dropped_by(id, :lost)),
   }
+}
+
+fn decided(db: State, saved: Proposal) -> Decided? {
+  if saved.status is :open { return none }
+  saved.decision.map(it => Decided { by: db.name_of(it.director_id), at: it.at })
 }
 
 fn casualties(db: State, user: User, ids: [Text]) -> List<Casualty> {
@@ -115,7 +122,7 @@ export mutation lose(director: Staff, edit db: State, now: Now, seen: Seen<Deal>
 }
 
 // Takes a decision back, because it was a mistake or the client has changed their mind.
-export mutation reopen(director: Staff, edit db: State, seen: Seen<Deal>) {
+export mutation reopen(director: Staff, edit db: State, now: Now, seen: Seen<Deal>) {
   claim if succeeds and (old db).has_sound_deals() { db.has_sound_deals() }
   claim if succeeds and capacity.overbooks_nobody(old db) { capacity.overbooks_nobody(db) }
 
@@ -131,7 +138,12 @@ export mutation reopen(director: Staff, edit db: State, seen: Seen<Deal>) {
     }
   }
 
-  db.proposals.put(id, Proposal { ..saved, status: :open, decision: none })
+  db.proposals.put(id, Proposal {
+    ..saved,
+    status: :open,
+    decision: Decision { director_id: director.id, at: now },
+  })
+
   prove capacity.adds_no_signed_work(old db, db)
 }
 

@@ -39,6 +39,7 @@ test "a director signs a deal, reopens it and records it as lost" with scenarios
     expect office.texts(css("#decision p")) == ["Signed Recorded by Director on Mar 1, 2027."]
     office.click("Reopen")
     office.click("Reopen it")
+    expect office.texts(css("#decision p")) == ["Open No hours are reserved for it yet."]
     office.click("Record as lost")
     office.click("It was lost")
     office.click("Proposals")

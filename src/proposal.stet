@@ -24,7 +24,7 @@ pub fn Reservation.hours_in(self, week: Int) -> Int {
 // Every change adds up the signed reservations, so one proposal mustn't bring in too many.
 pub const max_reservations = 200
 
-// What a director has recorded, and who did so when.
+// What a director has recorded, and who did so when. Reopening a deal is a decision too.
 pub type Status = open | signed | lost
 pub data Decision { director_id: Text, at: Moment }
 
@@ -35,7 +35,7 @@ pub data Proposal {
   choice: Text,
   follows: Text? = none,  // the id of the phase before it, which its alternatives follow too
   status: Status = :open,
-  decision: Decision? = none,
+  decision: Decision? = none,  // the latest
   reservations: Map<Text, Reservation> = Map(),
 }
 
