@@ -177,6 +177,22 @@ test "a signature names the client of a rival pitch that it drops" with scenario
   })
 }
 
+test "a director is told that a lost deal would only be dropped if it were reopened"
+    with scenarios, test_tabs {
+  play(() => {
+    director = signed_in("admin")
+    big = pitch(director, "Big")
+    small = pitch_linked(director, "Small", :alternative, big)
+    lose_deal(director, big)
+    sign_deal(director, small)
+    office = director.open_tab("/proposals/{big}")
+    office.click("Reopen")
+    expect office.is_visible("It can no longer be signed, so it will be dropped instead of lost.")
+    office.click("Reopen it")
+    expect standings(director) == ["Big dropped", "Small signed"]
+  })
+}
+
 test "a lead links one proposal to another, and the list says so" with scenarios, test_tabs {
   play(() => {
     (ann, _) = invited("ann", :lead)
