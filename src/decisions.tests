@@ -204,7 +204,7 @@ fn offers(twin: Twin) -> List<Offer> {
     shown = deal_of(twin.client(:admin), twin.deal_ids[deal])
     Status.all.filter_map(status => {
       after = try model.after(:admin, :decide(deal, status))
-      drops = dropped_in(after).filter(it => it != deal and not dropped.has(it))
+      drops = dropped_in(after).filter(it => not dropped.has(it))
       Offer { shown, status, times_decided: model.deals[deal].times_decided, drops }
     })
   })
