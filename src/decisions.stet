@@ -22,6 +22,7 @@ pub data Deal {
   lines: List<Line>,
   dropped_if_signed: List<Casualty>,
   dropped_if_lost: List<Casualty>,
+  is_dropped_if_reopened: Bool,
 }
 
 // An overload that signing would cause.
@@ -63,6 +64,8 @@ fn deal_at(db: State, user: User, id: Str, saved: Proposal) -> Deal {
     lines: lines_of(saved),
     dropped_if_signed: casualties(db, user, pipeline.dropped_by(id, :signed)),
     dropped_if_lost: casualties(db, user, pipeline.dropped_by(id, :lost)),
+    is_dropped_if_reopened: saved.status is :lost
+      and pipeline.supposing([Text(id)], :open).standing(id) == :dropped,
   }
 }
 

@@ -38,6 +38,7 @@ test "a director signs a deal, reopens it and records it as lost" with scenarios
     office.click("Sign")
     expect office.texts(css("#decision p")) == ["Signed Recorded by Director on Mar 1, 2027."]
     office.click("Reopen")
+    expect office.has_text(css("dialog"), "It goes back to being a proposal")
     office.click("Reopen it")
     expect office.texts(css("#decision p")) == ["Open No hours are reserved for it yet."]
     office.click("Record as lost")
@@ -210,16 +211,29 @@ fn offers(twin: Twin) -> List<Offer> {
   })
 }
 
+fn check_is_as_shown(twin: Twin, offer: Offer) {
+  shown = offer.shown
+  promised: List<Text> = match offer.status {
+    :signed => shown.dropped_if_signed.map(it => it.id)
+    :lost => shown.dropped_if_lost.map(it => it.id)
+    :open => if shown.is_dropped_if_reopened { [shown.id] } else { [] }
+  }
+
+  expect promised.sorted() == offer.drops.map(deal => twin.deal_ids[deal])
+}
+
 // However late a decision arrives, it's accepted if its deal looks as it did. These deals all have
 // one title and one client.
-test "a deal only looks the same while deciding it would do the same" (turns: [Turn; 24])
-    with scenarios {
+test "a deal shows what deciding it drops, and only looks the same while that is so" (
+  turns: [Turn; 24],
+) with scenarios {
   set_time_limit(5m)
   play(() => {
     var twin = Twin(), history = List<Offer>()
     for turn in turns {
       take_step(edit twin, :admin, turn.as_step())
       for offer in offers(twin) {
+        check_is_as_shown(twin, offer)
         alike = history.first_where(it => it.shown == offer.shown and it.status == offer.status)
         if alike is some(earlier) { expect earlier == offer } else { history.push(offer) }
       }

@@ -106,11 +106,13 @@ view DecisionButtons(outlook: Outlook) {
   }
 
   fn reopen() {
-    if await dialog.confirm(
-      "Reopen {@deal.title}?",
-      "It goes back to being a proposal, and so does anything that it dropped.",
-      accept: "Reopen it",
-    ) {
+    detail = if @deal.is_dropped_if_reopened {
+      "It can no longer be signed, so it will be dropped instead of lost."
+    } else {
+      "It goes back to being a proposal, and so does anything that it dropped."
+    }
+
+    if await dialog.confirm("Reopen {@deal.title}?", detail, accept: "Reopen it") {
       await Server.decisions.reopen(@decision.seen)
     }
   }
