@@ -1,10 +1,12 @@
 import test_tabs { css }
 import server/scenarios
-import ./main { play, week }
+import ./account { signed_in }
+import ./main { play, span, week }
 import ./model { Block, Worker }
 import ./random_walk { Few, Sketch, Step, one_of, take_step }
 import ./twin { Twin, bars_of }
 import ./proposals { pitch }
+import ./reservations { hire, reserve }
 import ./workload { busy_agency, figures }
 
 test "a proposal's screen charts its people as if it were signed" with scenarios, test_tabs {
@@ -18,6 +20,20 @@ test "a proposal's screen charts its people as if it were signed" with scenarios
 
     tab.visit("/proposals/{agency.build}")
     expect tab.count(css(".chart tbody tr")) == 1 and figures(tab, 1) == "33 | 8 | · | ·"
+  })
+}
+
+test "a preview counts an overload in a proposal's third year" with scenarios, test_tabs {
+  play(() => {
+    director = signed_in("admin")
+    (retainer, other, mia) =
+      (pitch(director, "Retainer"), pitch(director, "Other"), hire(director, "Mia"))
+    reserve(director, retainer, mia, span(0, 104), 30)
+    reserve(director, retainer, mia, span(104, 4), 30)
+    reserve(director, other, mia, span(104, 3), 20)
+    tab = director.open_tab("/proposals/{retainer}")
+    expect tab.texts(css(".chart td:last-child")) == ["3"]
+    expect tab.count(css(".chart .figures")) == 108
   })
 }
 
