@@ -13,6 +13,13 @@ pub data Impact { span: Span, people: List<PersonLoad> }
 
 // This is none if it reserves nobody, or can no longer be signed.
 export query of(user: User, db: State, id: Text) -> Impact? {
+  // No week that it reserves is left off anyone's row.
+  claim if succeeds and result is some(shown) and db.proposals.row(id) is some(proposal) {
+    every load in shown.people {
+      every _, it in proposal.reservations { charts_all_of(load, it.span) }
+    }
+  }
+
   (saved, real) = (access.proposal(db, user, id), access.pipeline(db, user))
   if real.standing(id) is some(:lost | :dropped) { return none }
   (first, last) = (try saved.first_week(), try saved.last_week())
@@ -44,4 +51,13 @@ export query of_draft(
 
 fn once_signed(pipeline: Pipeline, id: Text) -> Forecast {
   Forecast(WhatIf { signed: [id] }.applied_to(pipeline))
+}
+
+// ## What the claims mean
+
+spec fn charts_all_of(load: PersonLoad, span: Span) -> Bool {
+  load.weeks.first() is some(start)
+    and start.week <= span.first
+    and span.first + span.weeks <= start.week + load.weeks.size
+    and every offset, bar in load.weeks { bar.week == start.week + offset }
 }
