@@ -30,7 +30,6 @@ Each has the answer that the app follows today.
 - A week runs from Monday, and turns at midnight UTC. Hours are whole numbers.
 - Each person's week has its own worst case, so two bars may assume different alternatives.
 - Supposing that a phase is signed supposes the phases before it too. Supposed losses come first, and a supposed signature that's no longer possible is passed over.
-- A proposal's preview charts at most its first 104 weeks, though it has to fit in all of them to be signed.
 - An open proposal may ask for more hours than anyone has. It just can't be signed.
 - Losing or dropping a proposal drops its later phases. Losing one leaves its alternatives open.
 - A director can reopen a signed or lost deal, which brings back what it dropped. Signed later phases are reopened first.

@@ -98,14 +98,14 @@ test "a proposal's own reservations add up, and signed work can't be made not to
   })
 }
 
-test "a deal has to fit in all of its weeks, though its preview stops at two years" with scenarios {
+test "a deal has to fit in all of its weeks, and its preview has them all" with scenarios {
   play(() => {
     director = signed_in("admin")
     (site, mia) = (pitch(director, "Site"), hire(director, "Mia"))
     reserve(director, site, mia, span(0, 1), 10)
     reserve(director, site, mia, span(104, 104), 30)
     director.send(Server.hours.add_time_off(mia, TimeOff { span: span(104, 104), hours: 29 }))
-    expect director.send(Server.impact.of(site))?.span == span(0, 104)
+    expect director.send(Server.impact.of(site))?.people.map(it => it.weeks.size) == [208]
     obstacles = director.send(Server.decisions.outlook(site)).obstacles
     expect obstacles.size == 104 and obstacles.last()?.week == week(207)
     expect sign_deal(director, site) fails e and e.message.contains("only 29 h")

@@ -1,6 +1,6 @@
 // Works out a person's certain and worst possible hours, week by week. Each week has a worst case
 // of its own, since the alternative that's heavier in one week may be lighter in the next.
-import ../share/weeks { Span }
+import ../share/weeks { Week }
 import ./outcomes {
   are_sound, could_happen, ends_signed, has_distinct_ids, hours_of, hours_once_won, is_worst_case,
   signed_hours,
@@ -155,18 +155,16 @@ fn open_choices(pipeline: Pipeline) -> (List<OpenChoice>, ProofOnly<Map<Text, Pi
   (choices, proof_only(pitches))
 }
 
-// Returns the parts of each of these weeks.
-pub fn Forecast.weeks_of(self, person_id: Str, span: Span) -> List<List<Part>> {
-  claim result.size == span.weeks
+// Returns the parts of each of so many weeks.
+pub fn Forecast.weeks_of(self, person_id: Str, first: Week, weeks: Size) -> List<List<Part>> {
+  claim result.size == weeks
   claim every offset, parts in result {
-    if are_sound(@plan.rows) {
-      add_up_rightly(parts, @plan.rows, person_id, span.first + offset)
-    }
+    if are_sound(@plan.rows) { add_up_rightly(parts, @plan.rows, person_id, first + offset) }
   }
 
   own = @holds.filter(hold => hold.reservation.person_id == person_id)
   whose: ProofOnly<Text> = proof_only(person_id)
-  List.filled_by(span.weeks, offset => @parts(whose, own, span.first + offset))
+  List.filled_by(weeks, offset => @parts(whose, own, first + offset))
 }
 
 fn Forecast.parts(self, person_id: ProofOnly<Text>, own: [Hold], week: Int) -> List<Part> {

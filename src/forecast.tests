@@ -1,3 +1,4 @@
+import ../share/weeks { Span }
 import ./proposal { Hours, Proposal, Status }
 
 // A proposal that takes so many of Mia's hours in week 10.
@@ -21,7 +22,7 @@ fn row(
 }
 
 fn parts_of(rows: [(Text, Proposal)], person_id: Str = "mia", week: Int = 10) -> List<Part> {
-  copy Forecast(Pipeline(rows)).weeks_of(person_id, Span { first: week, weeks: 1 })[0]
+  copy Forecast(Pipeline(rows)).weeks_of(person_id, week, 1)[0]
 }
 
 fn certain_and_worst(rows: [(Text, Proposal)]) -> (Int, Int) {
@@ -142,7 +143,7 @@ test "the worst case is the heaviest of all that could happen" (
   rows = if is_reversed { rows_from(sketches).reversed() } else { rows_from(sketches) }
   outcomes = every_outcome(rows)
   for person in Person.all {
-    for week, parts in Forecast(Pipeline(rows)).weeks_of(person.name, Span { first: 0, weeks: 4 }) {
+    for week, parts in Forecast(Pipeline(rows)).weeks_of(person.name, 0, 4) {
       expect certain_hours(parts) == hours_with(rows, signed_ids(rows), person.name, week)
       expect worst_hours(parts)
         == outcomes.map(ids => hours_with(rows, ids, person.name, week)).max()

@@ -1,6 +1,6 @@
 // What signing a proposal would do to the people that it reserves.
 import server/backend { User }
-import ../share/weeks { Span, chart_weeks, horizon }
+import ../share/weeks { Span, Week, chart_weeks }
 import ./access
 import ./forecast { Forecast }
 import ./pipeline { Pipeline }
@@ -9,7 +9,8 @@ import ./state { State }
 import ./what_if { WhatIf }
 import ./workload { PersonLoad, load_of }
 
-pub data Impact { span: Span, people: List<PersonLoad> }
+// A proposal may last longer than a Span can.
+pub data Impact { first: Week, weeks: Int, people: List<PersonLoad> }
 
 // This is none if it reserves nobody, or can no longer be signed.
 export query of(user: User, db: State, id: Text) -> Impact? {
@@ -23,13 +24,19 @@ export query of(user: User, db: State, id: Text) -> Impact? {
   (saved, real) = (access.proposal(db, user, id), access.pipeline(db, user))
   if real.standing(id) is some(:lost | :dropped) { return none }
   (first, last) = (try saved.first_week(), try saved.last_week())
-  span = Span { first, weeks: (last - first + 1).clamp(chart_weeks, horizon) }
+  weeks = max(last - first + 1, chart_weeks)
   forecast = once_signed(real, id)
   reserved = access.people(db, user).filter(((person_id, _)) => saved.reserves(person_id))
   Impact {
-    span,
+    first,
+    weeks,
     people: reserved.map(
-      ((person_id, person)) => load_of(person_id, person, span, forecast.weeks_of(person_id, span))
+      ((person_id, person)) => load_of(
+        person_id,
+        person,
+        first,
+        forecast.weeks_of(person_id, first, weeks),
+      )
     ),
   }
 }
@@ -46,7 +53,8 @@ export query of_draft(
   drafted.reservations[line_id else "draft"] = wanted
   forecast = once_signed(access.pipeline(db, user).replacing(id, drafted), id)
   person = access.person(db, user, wanted.person_id)
-  load_of(wanted.person_id, person, wanted.span, forecast.weeks_of(wanted.person_id, wanted.span))
+  Span { first, weeks } = wanted.span
+  load_of(wanted.person_id, person, first, forecast.weeks_of(wanted.person_id, first, weeks))
 }
 
 fn once_signed(pipeline: Pipeline, id: Text) -> Forecast {

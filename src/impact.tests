@@ -100,17 +100,17 @@ fn check_preview(twin: Twin, deal: Int) {
   shown = twin.client(:admin).send(Server.impact.of(twin.deal_ids[deal]))
   expect (shown is none) == (blocks.is_empty() or model.standing(deal) is some(:lost | :dropped))
 
-  Impact { span, people } = shown else return
-  first = span.first - week(0)
+  Impact { first: first_week, weeks, people } = shown else return
+  first = first_week - week(0)
   expect blocks.map(it => it.first).min() == first
-    and blocks.all(it => it.first + it.weeks <= first + span.weeks)
+    and blocks.all(it => it.first + it.weeks <= first + weeks)
 
   outcomes = model.outcomes_if([deal], [])
   reserved = Worker.all.filter(who => blocks.any(it => it.who == who))
   expect people.size == reserved.size
   for who in reserved {
     load = people.first_where(it => it.id == twin.worker_ids[Int(who)])
-    expect load.map(it => bars_of(it)) == model.bars(outcomes, who, first, span.weeks)
+    expect load.map(it => bars_of(it)) == model.bars(outcomes, who, first, weeks)
   }
 }
 

@@ -95,7 +95,7 @@ pub fn breakdown_hides(
 
   // This is `hides`, with a step: both worlds give the user's own work the same names.
   span = Span { first: from else week_at(now), weeks: chart_weeks }
-  parts = Forecast(db.pipeline()).weeks_of(user.id, span)
+  parts = Forecast(db.pipeline()).weeks_of(user.id, span.first, span.weeks)
   named_before = workload.engagements(first_world, user, span, parts)
   named_after = workload.engagements(db, user, span, parts)
   prove identical(named_before, named_after)

@@ -44,8 +44,9 @@ export query team(
 
   span = Span { first: from else week_at(now), weeks: chart_weeks }
   forecast = forecast_for(db, user, what_if)
-  people = access.people(db, user)
-    .map(((id, person)) => load_of(id, person, span, forecast.weeks_of(id, span)))
+  people = access.people(db, user).map(
+    ((id, person)) => load_of(id, person, span.first, forecast.weeks_of(id, span.first, span.weeks))
+  )
   Workload {
     this_week: week_at(now),
     span,
@@ -65,10 +66,10 @@ fn forecast_for(db: State, user: User, what_if: WhatIf) -> Forecast {
   }
 }
 
-pub fn load_of(id: Str, person: Person, span: Span, parts: [List<Part>]) -> PersonLoad {
+pub fn load_of(id: Str, person: Person, first: Week, parts: [List<Part>]) -> PersonLoad {
   weeks = List.filled_by(parts.size, offset => WeekLoad {
-    week: span.first + offset,
-    available: person.hours_in(span.first + offset),
+    week: first + offset,
+    available: person.hours_in(first + offset),
     certain: certain_hours(parts[offset]),
     worst: worst_hours(parts[offset]),
   })
@@ -103,11 +104,11 @@ export query of(
 
   (person, span) =
     (access.person(db, user, id), Span { first: from else week_at(now), weeks: chart_weeks })
-  parts = forecast_for(db, user, what_if).weeks_of(id, span)
+  parts = forecast_for(db, user, what_if).weeks_of(id, span.first, span.weeks)
   Breakdown {
     this_week: week_at(now),
     span,
-    load: load_of(id, person, span, parts),
+    load: load_of(id, person, span.first, parts),
     engagements: engagements(db, user, span, parts),
     may_open: access.is_planner(user),
   }

@@ -16,7 +16,12 @@ pub view ImpactSection(id: Text, impact: Impact, is_signed: Bool) {
     <h2>
       if is_signed { "Its people's workload" } else { "Its people's workload, if it's signed" }
     </h2>
-    <TeamChart people={impact.people} span={impact.span} on.pick={@picked = value}/>
+    <TeamChart
+      people={impact.people}
+      first={impact.first}
+      weeks={impact.weeks}
+      on.pick={@picked = value}
+    />
     if @picked is some((person_id, week)) {
       <WeekDialog
         person_id={person_id}

@@ -13,8 +13,8 @@ WorkRow is fields.Fields
 pub view PersonChart(breakdown: Breakdown) {
   live rows = [WorkRow { title: "Hours each week" }]
     + breakdown.engagements.map(it => WorkRow { id: it.id, title: it.title })
-  live columns =
-    [data_table.column("title", "Work", sortable: false)] + week_columns(breakdown.span)
+  live columns = [data_table.column("title", "Work", sortable: false)]
+    + week_columns(breakdown.span.first, breakdown.span.weeks)
   live scale = scale_of([copy breakdown.load])
   var query = data_table.Query { page_size: data_table.max_server_page_size }
   live table = data_table.table(@rows, row => row.id, @columns, @query, on.query: @query = value)

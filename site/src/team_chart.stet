@@ -2,16 +2,15 @@
 import fields
 import extra/data_table
 import extra/data_table { Column }
-import ../../share/weeks { Span }
 import ../../src/workload { PersonLoad }
 import ./layout { Who }
 import ./load_bar { Legend, LoadBar, excess, in_words, scale_of }
 import ./week_parts { short_date }
 
 // A week's column has the week's number for its field.
-pub fn week_columns(span: Span) -> List<Column> {
-  List.filled_by(span.weeks, offset => {
-    week = span.first + offset
+pub fn week_columns(first: Int, weeks: Int) -> List<Column> {
+  List.filled_by(weeks, offset => {
+    week = first + offset
     data_table.column("{week}", short_date(week), cell_class: "week", has_data: false)
   })
 }
@@ -28,14 +27,15 @@ fn ChartRow.new(person: PersonLoad) -> ChartRow {
 // `on.pick` is given the person's id and the week of the bar that was pressed.
 pub view TeamChart(
   people: [PersonLoad],
-  span: Span,
+  first: Int,
+  weeks: Int,
   has_search: Bool = false,
   on.pick: (Text, Int),
 ) {
   var query = data_table.Query { page_size: data_table.max_server_page_size }
   live scale = scale_of(people)
   live columns = [data_table.column("name", "Person", also_shows: ["job"])]
-    + week_columns(span)
+    + week_columns(first, weeks)
     + [data_table.column("weeks_over", "Weeks over", searchable: false)]
   live table = data_table.table(
     people.map(person => ChartRow(person)),

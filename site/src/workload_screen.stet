@@ -43,7 +43,13 @@ view WorkloadScreen(
     <Summary people={@team.people}/>
   }
   if @me.role is not :member { <WhatIfPanel signed={edit @signed} lost={edit @lost}/> }
-  <TeamChart people={@team.people} span={@team.span} has_search on.pick={@picked = value}/>
+  <TeamChart
+    people={@team.people}
+    first={@team.span.first}
+    weeks={@team.span.weeks}
+    has_search
+    on.pick={@picked = value}
+  />
   if @picked is some((person_id, week)) {
     <WeekDialog
       person_id={person_id}
