@@ -147,10 +147,14 @@ export mutation reopen(director: Staff, edit db: State, now: Now, seen: Seen<Dea
     decision: Decision { director_id: director.id, at: now },
   })
 
+  prove every ids: List<Text> { db.follow_each_other(ids) == (old db).follow_each_other(ids) }
+
   prove capacity.adds_no_signed_work(old db, db)
 }
 
 fn as_seen(db: State, director: Staff, seen: Seen<Deal>) -> (Text, Proposal) {
+  claim if succeeds { identical(db.proposals.row(result.0), some(result.1)) }
+
   (user, id) = (User.of_staff(director), seen.value.id)
   saved = access.proposal(db, user, id)
   seen.check_unchanged(deal_at(db, user, id, saved))

@@ -38,7 +38,7 @@ pub spec fn State.has_no_circle(self) -> Bool {
 }
 
 // Each of these follows another of them.
-spec fn State.follow_each_other(self, ids: [Text]) -> Bool {
+pub spec fn State.follow_each_other(self, ids: [Text]) -> Bool {
   every id in ids {
     if @proposals.row(id) is some(later) {
       later.follows is some(earlier_id) and ids.has(earlier_id)
