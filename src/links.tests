@@ -193,6 +193,28 @@ test "a director is told that a lost deal would only be dropped if it were reope
   })
 }
 
+// Returns the ids of so many phases, each following the one before.
+fn line_of_phases(lead: TestClient, first_id: Str, count: Int) -> List<Text> {
+  var ids = List<Text>()
+  for n in 1..=count {
+    ids.push(pitch_linked(lead, "Phase {n}", :later_phase, ids.last() else first_id))
+  }
+
+  ids
+}
+
+test "a deal can be signed, however many phases another lead has put after it"
+    with scenarios, test_tabs {
+  play(() => {
+    site = pitch(invited("ann", :lead).0, "Site")
+    _ = line_of_phases(invited("bo", :lead).0, site, 200)
+    office = signed_in("admin").open_tab("/proposals/{site}")
+    office.click("Record as signed")
+    office.click("Sign")
+    expect office.texts(css("#decision .badge")) == ["Signed"]
+  })
+}
+
 test "a lead links one proposal to another, and the list says so" with scenarios, test_tabs {
   play(() => {
     (ann, _) = invited("ann", :lead)
