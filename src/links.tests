@@ -215,6 +215,28 @@ test "a deal can be signed, however many phases another lead has put after it"
   })
 }
 
+type Phases = Int where 0 <= it <= 24
+
+// Chromium can draw 30 levels, but not 60.
+test "a phase is drawn among its neighbors, at a depth that a browser can draw" (
+  before: Phases,
+  after: Phases,
+) with scenarios, test_tabs {
+  set_time_limit(2m)
+  play(() => {
+    director = signed_in("admin")
+    first = pitch(director, "Phase 0")
+    ids = [copy first] + line_of_phases(director, first, before + after + 1)
+    tab = director.open_tab("/proposals/{ids[before]}")
+    (drawn, all) = (tab.texts(css(".relative b")), List.filled_by(ids.size, n => Text("Phase {n}")))
+    start = all.find(drawn[0]) else never
+    expect drawn == all[start..start + drawn.size]
+    expect start <= max(before - 3, 0) and min(before + 4, all.size) <= start + drawn.size
+    expect tab.count(css(".phases")) <= 20
+    expect tab.has_text(css("#links"), "Only the nearest phases are drawn") == (drawn != all)
+  })
+}
+
 test "a lead links one proposal to another, and the list says so" with scenarios, test_tabs {
   play(() => {
     (ann, _) = invited("ann", :lead)
