@@ -5,6 +5,8 @@ import ./decision_panel { StandingBadge }
 import ./link_forms { LinkDialog }
 
 pub view LinksSection(links: Links, children: view()) {
+  live start = start_of(links)
+  live nearby = Links { ..links, family: phases_after(links.family, @start) }
   var is_changing = false
 
   <section id="links">
@@ -18,12 +20,40 @@ pub view LinksSection(links: Links, children: view()) {
     if links.family.size == 1 {
       <p class="muted">"It stands alone, so it's added to whatever else may be signed."</p>
     } else {
-      <div class="family"><Phases links={links} follows={none}/></div>
+      <div class="family"><Phases links={@nearby} follows={@start}/></div>
+    }
+    if @nearby.family.size < links.family.size {
+      <p class="muted">"Only the nearest phases are drawn. Open one at either end to see more."</p>
     }
     if @is_changing {
       <LinkDialog links={links} on.close={@is_changing = false}/>
     }
   </section>
+}
+
+// Each phase is drawn inside the one before it, and a browser runs out of stack at about 60.
+const max_depth_drawn = 16
+
+// The phase after which the drawing starts, or none to start with the first.
+fn start_of(links: Links) -> Text? {
+  var start: Text? = links.id
+  for _ in 0..max_depth_drawn / 2 {
+    id = try start
+    start = copy links.family.first_where(it => it.id == id)?.follows
+  }
+
+  start
+}
+
+fn phases_after(family: [Relative], start: Text?) -> List<Relative> {
+  var drawn = List<Relative>(), earlier = Set.of([copy start])
+  for _ in 0..max_depth_drawn {
+    level = family.filter(it => earlier.has(it.follows))
+    earlier = Set.of(level.map(it => some(it.id)))
+    drawn.append(level)
+  }
+
+  drawn
 }
 
 // The proposals that follow one phase, with each set of alternatives in a box.
