@@ -64,6 +64,21 @@ test "a lead reserves hours, changes them, moves them and releases them" with sc
   })
 }
 
+test "a new reservation keeps its weeks when someone else reserves hours meanwhile"
+    with scenarios, test_tabs {
+  play(() => {
+    ((ann, ann_id), director) = (invited("ann", :lead), signed_in("admin"))
+    (site, _) = (pitch(ann, "Site"), hire(director, "Mia"))
+    tab = ann.open_tab("/proposals/{site}")
+    tab.click("Reserve hours")
+    tab.type("Who", "Mia, Designer")
+    reserve(director, site, ann_id, span(20, 9), 5)
+    wait(15s)
+    tab.click("Reserve")
+    expect tab.texts(css(".timeline")) == ["Mar 8 – Apr 2, 2027", "Jul 19 – Sep 17, 2027"]
+  })
+}
+
 test "each reservation's bar is placed among the proposal's weeks" with scenarios, test_tabs {
   play(() => {
     director = signed_in("admin")
