@@ -79,6 +79,36 @@ test "a new reservation keeps its weeks when someone else reserves hours meanwhi
   })
 }
 
+type Meanwhile = reserve | extend | release | move
+
+test "an open form adds what it showed, whatever happens to the proposal's other hours"
+    with scenarios, test_tabs {
+  play(() => {
+    ((ann, _), director) = (invited("ann", :lead), signed_in("admin"))
+    (site, mia, raj) = (pitch(ann, "Site"), hire(director, "Mia"), hire(director, "Raj"))
+    reserve(ann, site, raj, span(3, 2), 10)
+    tab = ann.open_tab("/proposals/{site}")
+    tab.click("Reserve hours")
+    tab.type("Who", "Mia, Designer")
+    is_typed = each(false, true)
+    if is_typed { tab.type("Number of weeks", "6") }
+
+    seen = lines(director, site)
+    match each(Meanwhile.all) {
+      :reserve => reserve(director, site, raj, span(20, 9), 5)
+      :extend => revise(director, site, it => { it.span.weeks = 9 })
+      :release => director.send(Server.reservations.release(site, Seen.of(seen[0])))
+      :move => director.send(Server.reservations.move_start(site, Seen.of(seen), week(20)))
+    }
+
+    wait(15s)
+    tab.click("Reserve")
+    saved = lines(director, site).map(it => it.reservation).filter(it => it.person_id == mia)
+    expect saved
+      == [Reservation { person_id: mia, span: span(3, if is_typed { 6 } else { 2 }), hours: 16 }]
+  })
+}
+
 test "each reservation's bar is placed among the proposal's weeks" with scenarios, test_tabs {
   play(() => {
     director = signed_in("admin")
