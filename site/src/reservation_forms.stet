@@ -23,7 +23,9 @@ fn suggestion(staffing: Staffing) -> Reservation {
 
 // Changes `line`, or adds one if that's none.
 pub view ReservationDialog(staffing: Staffing, line: Line?, on.close) {
-  var draft = Draft.of(line?.reservation else suggestion(staffing))
+  // A draft follows its value, but the suggestion mustn't move once it has been shown.
+  var suggested = suggestion(staffing)
+  var draft = Draft.of(line?.reservation else @suggested)
   live title = if line is none { "Reserve hours" } else { "Change hours" }
 
   <dialog.Dialog aria-label="Reservation" class="roomy" on.close={on.close()}>
