@@ -1,5 +1,5 @@
 import test_tabs { css, role }
-import server/scenarios
+import server/scenarios { wait }
 import ./links { standings }
 import ./main { play, week }
 import ./model { Actor, Worker }
@@ -26,6 +26,22 @@ test "supposing a signature drops its alternatives from the chart, and records n
     tab.type("and lose", "small")
     tab.click(role(:option, "Acme: Small"))
     expect figures(tab, 1) == "10 | 10–45 | 10–30 | ·"
+  })
+}
+
+test "a second pick doesn't replace one that the server hasn't answered" with scenarios, test_tabs {
+  play(() => {
+    agency = busy_agency()
+    tab = agency.director.open_tab("/")
+    tab.set_network(:offline)
+    for title in ["Big", "Build"] {
+      tab.type("and lose", title)
+      tab.click(role(:option, "Acme: {title}"))
+    }
+
+    tab.set_network(:ok)
+    wait(15s)
+    expect figures(tab, 1) == "10 | 10–18 | 10–18 | 0–8"
   })
 }
 
