@@ -1,8 +1,10 @@
 import test_tabs { css, role }
 import server/scenarios { wait }
+import ./account { signed_in }
 import ./links { standings }
 import ./main { play, week }
 import ./model { Actor, Worker }
+import ./proposals { pitch }
 import ./random_walk { Few, Step, take_step }
 import ./twin { Twin, bars_of }
 import ./workload { Breakdown, busy_agency, figures }
@@ -42,6 +44,55 @@ test "a second pick doesn't replace one that the server hasn't answered" with sc
     tab.set_network(:ok)
     wait(15s)
     expect figures(tab, 1) == "10 | 10–18 | 10–18 | 0–8"
+  })
+}
+
+// A deal is picked in one of the fields. If it has been already, that field's last is taken back.
+data Press { deal: Few, is_signed: Bool, is_answered: Bool }
+
+test "what's supposed is just what was picked, however late the answers come" (presses: [Press; 6])
+    with scenarios, test_tabs {
+  set_time_limit(2m)
+  play(() => {
+    director = signed_in("admin")
+    ids = List.filled_by(4, deal => pitch(director, "Deal {deal}"))
+    tab = director.open_tab("/")
+    var picked = List<Press>(), answered = List<Press>()
+    for press in presses {
+      // What has been taken back is only offered again once the server has answered.
+      is_picked = picked.any(it => it.deal == press.deal)
+      if not is_picked and answered.any(it => it.deal == press.deal) { continue }
+      tab.set_network(:offline)
+      field = if press.is_signed { "What if we sign" } else { "and lose" }
+      if is_picked {
+        tab.press_in(field, "backspace")
+        if picked.find_last_where(it => it.is_signed == press.is_signed) is some(at) {
+          _ = picked.remove(at)
+        }
+      } else {
+        tab.type(field, "Deal {press.deal}")
+        tab.click(role(:option, "Acme: Deal {press.deal}"))
+        picked.push(press)
+      }
+
+      if press.is_answered {
+        tab.set_network(:ok)
+        wait(15s)
+        answered = picked
+      }
+    }
+
+    tab.set_network(:ok)
+    wait(15s)
+    fields = [("signed", true), ("lost", false)].filter_map(((name, is_signed)) => {
+      chosen = picked.filter(it => it.is_signed == is_signed).map(it => ids[it.deal])
+      if chosen.is_empty() { none } else { some(Text("{name}={chosen.join("%2C")}")) }
+    })
+
+    // The address has the fields in whichever order they were first used.
+    address = tab.address()
+    in_address = (address.cut('?').1 else "").split('&').list().filter(it => not it.is_empty())
+    expect in_address.map(it => Text(it)).sorted() == fields.sorted()
   })
 }
 
