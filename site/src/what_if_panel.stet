@@ -25,14 +25,14 @@ pub view WhatIfPanel(edit signed: Text, edit lost: Text) {
     <PickField
       id="if-signed"
       label="What if we sign"
-      chosen={picks.signed}
+      chosen={still_chosen(@signed, picks.signed + picks.open)}
       open={picks.open}
       on.change={@signed = value}
     />
     <PickField
       id="if-lost"
       label="and lose"
-      chosen={picks.lost}
+      chosen={still_chosen(@lost, picks.lost + picks.open)}
       open={picks.open}
       on.change={@lost = value}
     />
@@ -43,6 +43,11 @@ pub view WhatIfPanel(edit signed: Text, edit lost: Text) {
       </p>
     }
   </div>
+}
+
+// The server's answer may be for an earlier choice, so it only says which ids can apply.
+fn still_chosen(ids: Str, known: [Pick]) -> List<Pick> {
+  Set.of(ids_in(ids)).keys().filter_map(id => known.first_where(pick => pick.id == id))
 }
 
 view PickField(id: HtmlName, label: Str, chosen: [Pick], open: [Pick], on.change: Text) {
