@@ -1,6 +1,7 @@
 import test_tabs { css }
-import server/scenarios
+import server/scenarios { wait }
 import ./account { signed_in }
+import ./decisions { lose_deal }
 import ./main { play, span, week }
 import ./model { Block, Worker }
 import ./random_walk { Few, Sketch, Step, one_of, take_step }
@@ -52,6 +53,20 @@ test "a reservation says whether it fits as it's typed" with scenarios, test_tab
     expect tab.is_visible("This fits, but with other proposals Mia could be over for 1 week.")
     tab.type("Hours each week", "41")
     expect tab.is_visible("Signed, this would put Mia over their hours for 2 weeks.")
+  })
+}
+
+test "hours aren't said to fit a proposal that's dropped as they're typed"
+    with scenarios, test_tabs {
+  play(() => {
+    agency = busy_agency()
+    tab = agency.director.open_tab("/proposals/{agency.build}")
+    tab.click("Change Mia's hours, Mar 15 – Mar 19, 2027")
+    tab.type("Hours each week", "100")
+    expect tab.is_visible("Signed, this would put Mia over their hours for 1 week.")
+    lose_deal(agency.director, agency.small)
+    wait(15s)
+    expect tab.texts(css(".draft-impact .alert")) == []
   })
 }
 
