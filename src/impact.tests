@@ -130,8 +130,7 @@ fn check_preview(twin: Twin, deal: Int) {
 }
 
 fn check_draft(twin: Twin, deal: Int, was: Block?, wanted: Block) {
-  // Only the hours of a deal that's open or signed can be typed.
-  if twin.model.standing(deal) is not some(:open | :signed) { return }
+  standing = twin.model.standing(deal) else return
   var drafted = copy twin.model
   if was is some(block) and drafted.deals[deal].blocks.find(block) is some(at) {
     _ = drafted.deals[deal].blocks.remove(at)
@@ -140,6 +139,8 @@ fn check_draft(twin: Twin, deal: Int, was: Block?, wanted: Block) {
   drafted.deals[deal].blocks.push(wanted)
   line_id = was.map(block => twin.line(deal, block).id)
   asking = Server.impact.of_draft(twin.deal_ids[deal], line_id, twin.reservation(wanted))
-  expect bars_of(twin.client(:admin).send(asking))
-    == drafted.bars(drafted.outcomes_if([deal], []), wanted.who, wanted.first, wanted.weeks)
+  shown: PersonLoad? = twin.client(:admin).send(asking)
+  bars = drafted.bars(drafted.outcomes_if([deal], []), wanted.who, wanted.first, wanted.weeks)
+  expect shown.map(it => bars_of(it))
+    == (if standing is :lost | :dropped { none } else { some(bars) })
 }
