@@ -22,10 +22,9 @@ export query of(user: User, db: State, id: Text) -> Impact? {
   }
 
   (saved, real) = (access.proposal(db, user, id), access.pipeline(db, user))
-  if real.standing(id) is some(:lost | :dropped) { return none }
   (first, last) = (try saved.first_week(), try saved.last_week())
   weeks = max(last - first + 1, chart_weeks)
-  forecast = once_signed(real, id)
+  forecast = try once_signed(real, id)
   reserved = access.people(db, user).filter(((person_id, _)) => saved.reserves(person_id))
   Impact {
     first,
@@ -48,16 +47,18 @@ export query of_draft(
   id: Text,
   line_id: Text?,
   wanted: Reservation,
-) -> PersonLoad {
+) -> PersonLoad? {
   var drafted = access.proposal(db, user, id)
   drafted.reservations[line_id else "draft"] = wanted
-  forecast = once_signed(access.pipeline(db, user).replacing(id, drafted), id)
+  forecast = try once_signed(access.pipeline(db, user).replacing(id, drafted), id)
   person = access.person(db, user, wanted.person_id)
   Span { first, weeks } = wanted.span
   load_of(wanted.person_id, person, first, forecast.weeks_of(wanted.person_id, first, weeks))
 }
 
-fn once_signed(pipeline: Pipeline, id: Text) -> Forecast {
+// This is none if it can no longer be signed.
+fn once_signed(pipeline: Pipeline, id: Text) -> Forecast? {
+  if pipeline.standing(id) is some(:lost | :dropped) { return none }
   Forecast(WhatIf { signed: [id] }.applied_to(pipeline))
 }
 

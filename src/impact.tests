@@ -139,7 +139,7 @@ fn check_draft(twin: Twin, deal: Int, was: Block?, wanted: Block) {
   drafted.deals[deal].blocks.push(wanted)
   line_id = was.map(block => twin.line(deal, block).id)
   asking = Server.impact.of_draft(twin.deal_ids[deal], line_id, twin.reservation(wanted))
-  shown: PersonLoad? = twin.client(:admin).send(asking)
+  shown = twin.client(:admin).send(asking)
   bars = drafted.bars(drafted.outcomes_if([deal], []), wanted.who, wanted.first, wanted.weeks)
   expect shown.map(it => bars_of(it))
     == (if standing is :lost | :dropped { none } else { some(bars) })

@@ -37,7 +37,7 @@ pub view DraftImpact(proposal_id: Text, line_id: Text?, wanted: Reservation) {
   live fresh = Server.impact.of_draft(proposal_id, line_id, wanted)
   live latest = calls.keep_previous(@fresh)
 
-  person = @latest.value else return
+  some(some(person)) = @latest.value else return
   (scale, (tone, message)) = (scale_of([copy person]), verdict(person))
 
   <div class="draft-impact" aria-busy={@latest.is_stale}>
