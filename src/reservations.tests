@@ -109,6 +109,18 @@ test "an open form adds what it showed, whatever happens to the proposal's other
   })
 }
 
+test "a proposal that starts as late as it may is offered a week to move to"
+    with scenarios, test_tabs {
+  play(() => {
+    director = signed_in("admin")
+    site = pitch(director, "Site")
+    reserve(director, site, hire(director, "Mia"), span(104, 2), 5)
+    tab = director.open_tab("/proposals/{site}")
+    tab.click("Move dates")
+    expect tab.value("Start in the week of") == "{week(104)}"
+  })
+}
+
 test "each reservation's bar is placed among the proposal's weeks" with scenarios, test_tabs {
   play(() => {
     director = signed_in("admin")

@@ -106,6 +106,16 @@ test "a bar opens to say what its worst case is made of" with scenarios, test_ta
   })
 }
 
+test "a bar opens even in the calendar's last chart" with scenarios, test_tabs {
+  play(() => {
+    director = signed_in("admin")
+    _ = hire(director, "Mia")
+    tab = director.open_tab("/?from=9999")
+    tab.click(css(".chart td:nth-child(3) button"))
+    expect tab.is_visible("0 h certain, and 0 h at worst. That leaves 40 h of their 40.")
+  })
+}
+
 test "the chart moves through time, and starts out empty" with scenarios, test_tabs {
   play(() => {
     tab = signed_in("admin").open_tab("/")
