@@ -1,5 +1,5 @@
 import test_tabs { css }
-import server/scenarios { TestClient, wait }
+import server/scenarios { TestClient, day, move_clock, wait }
 import ../share/weeks { Span }
 import ./account { signed_in }
 import ./main { play, span, week }
@@ -118,6 +118,26 @@ test "a proposal that starts as late as it may is offered a week to move to"
     tab = director.open_tab("/proposals/{site}")
     tab.click("Move dates")
     expect tab.value("Start in the week of") == "{week(104)}"
+  })
+}
+
+type Ahead = Int where 0 <= it <= 104
+
+test "any proposal can be moved to the week that's suggested" (ahead: Ahead, has_waited: Bool)
+    with scenarios, test_tabs {
+  set_time_limit(2m)
+  play(() => {
+    director = signed_in("admin")
+    site = pitch(director, "Site")
+    reserve(director, site, hire(director, "Mia"), span(ahead, 2), 5)
+    this_week = if has_waited { 2 } else { 0 }
+    move_clock(day * 7 * this_week)
+    tab = director.open_tab("/proposals/{site}")
+    tab.click("Move dates")
+    tab.click("Move")
+    expect tab.count(css("dialog")) == 0
+    expect lines(director, site)[0].reservation.span
+      == span((ahead + 1).clamp(this_week, this_week + 104), 2)
   })
 }
 

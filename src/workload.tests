@@ -1,5 +1,6 @@
 import test_tabs { BrowserTab, css }
 import server/scenarios { TestClient, becomes_true }
+import ../share/weeks { monday_of }
 import ./account { signed_in }
 import ./decisions { lose_deal, sign_deal }
 import ./links { pitch_linked }
@@ -113,6 +114,22 @@ test "a bar opens even in the calendar's last chart" with scenarios, test_tabs {
     tab = director.open_tab("/?from=9999")
     tab.click(css(".chart td:nth-child(3) button"))
     expect tab.is_visible("0 h certain, and 0 h at worst. That leaves 40 h of their 40.")
+  })
+}
+
+type Column = Int where 0 <= it < chart_weeks
+
+test "any bar of any chart opens its own week" (from: Week, column: Column)
+    with scenarios, test_tabs {
+  set_time_limit(2m)
+  play(() => {
+    director = signed_in("admin")
+    _ = hire(director, "Mia")
+    tab = director.open_tab("/?from={from}")
+    heading = copy tab.texts(css(".chart th"))[column + 1]
+    tab.click(css(".chart td:nth-child({column + 2}) button"))
+    expect tab.texts(css("dialog hgroup p"))
+      == ["Week of {heading}, {monday_of(from + column).year}"]
   })
 }
 
