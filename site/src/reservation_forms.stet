@@ -2,7 +2,7 @@
 import calls
 import editing { Draft }
 import widgets/dialog
-import ../../share/weeks { Span }
+import ../../share/weeks { Span, horizon }
 import ../../src/proposal { Reservation }
 import ../../src/reservations { Line, Staffing }
 import ./impact_views { DraftImpact }
@@ -95,8 +95,8 @@ view ReservationFields(edit draft: Draft<Reservation>, staffing: Staffing, saved
 
 pub view MoveDialog(staffing: Staffing, on.close) {
   live decision = calls.deciding_on(staffing.lines)
-  live next_week =
-    max(staffing.this_week, (staffing.lines.first()?.reservation.span.first else 0) + 1)
+  live start = staffing.lines.first()?.reservation.span.first else 0
+  live next_week = (@start + 1).clamp(staffing.this_week, staffing.this_week + horizon)
 
   <dialog.Dialog aria-label="Move the dates" on.close={on.close()}>
     <h2>"Move the dates"</h2>

@@ -1,15 +1,18 @@
 // Explains one person's week: what's signed, what the worst case adds, and what it leaves out.
 import widgets/dialog
+import ../../share/weeks { Week, chart_weeks }
 import ../../src/forecast { Weight }
 import ../../src/what_if { WhatIf }
 import ../../src/workload { Breakdown, WeekLoad }
 import ./week_parts { full_date }
 
 pub view WeekDialog(person_id: Text, week: Int, what_if: WhatIf, on.close) {
-  live found = Server.workload.of(person_id, week, what_if)
+  // The very last charts run past the last Week, so one of those is asked for by its end.
+  live from = if Week.of(week) is none { week - chart_weeks + 1 } else { week }
+  live found = Server.workload.of(person_id, @from, what_if)
 
   <dialog.Dialog aria-label="One week" on.close={on.close()}>
-    if @found is some(breakdown) and breakdown.load.weeks.first() is some(load) {
+    if @found is some(breakdown) and breakdown.load.weeks.first_where(it => it.week == week) is some(load) {
       <hgroup>
         <h2>{breakdown.load.name}</h2>
         <p>
