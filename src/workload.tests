@@ -1,5 +1,5 @@
-import test_tabs { BrowserTab, css }
-import server/scenarios { TestClient, becomes_true }
+import test_tabs { BrowserTab, css, role }
+import server/scenarios { TestClient, becomes_true, wait }
 import ../share/weeks { monday_of }
 import ./account { signed_in }
 import ./decisions { lose_deal, sign_deal }
@@ -130,6 +130,20 @@ test "any bar of any chart opens its own week" (from: Week, column: Column)
     tab.click(css(".chart td:nth-child({column + 2}) button"))
     expect tab.texts(css("dialog hgroup p"))
       == ["Week of {heading}, {monday_of(from + column).year}"]
+  })
+}
+
+test "a team member can reach a bar's weekly hours with the keyboard" with scenarios, test_tabs {
+  play(() => {
+    tab = busy_agency().mia.open_tab("/")
+    bar = "Week of Mar 8: 10 h certain, 45 h at worst, 40 h available"
+    expect tab.attribute(css(".chart td:nth-child(3) [data-tip]"), "data-tip") == bar
+    for _ in 0..20 {
+      if not tab.is_focused(role(:img, bar)) { tab.press("tab") }
+    }
+
+    wait(1s)
+    expect tab.is_focused(role(:img, bar)) and tab.texts(css("[role=tooltip]")) == [bar]
   })
 }
 
