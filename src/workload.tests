@@ -147,6 +147,17 @@ test "a team member can reach a bar's weekly hours with the keyboard" with scena
   })
 }
 
+test "whatever has a tooltip can take the focus" with scenarios, test_tabs {
+  play(() => {
+    agency = busy_agency()
+    tab = agency.director.open_tab(
+      each("/", "/team", "/proposals", "/proposals/{agency.big}", "/people/{agency.mia_id}")
+    )
+
+    expect tab.count(css("[data-tip]:not(button, a, [tabindex='0'])")) == 0
+  })
+}
+
 test "the chart moves through time, and starts out empty" with scenarios, test_tabs {
   play(() => {
     tab = signed_in("admin").open_tab("/")
