@@ -29,7 +29,7 @@ pub view PersonChart(breakdown: Breakdown) {
           <ShareChip share={share}/>
         }
       } else if breakdown.load.weeks.first_where(it => it.week == field.to_int()) is some(load) {
-        <span role="img" aria-label={in_words(load)} data-tip={in_words(load)}>
+        <span role="img" tabindex="0" aria-label={in_words(load)} data-tip={in_words(load)}>
           <LoadBar load={load} scale={@scale}/>
         </span>
       } else {
