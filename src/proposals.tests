@@ -1,6 +1,8 @@
 import test_tabs { css }
 import server/scenarios { TestClient, anonymous, kill, start, wait }
 import ./account { signed_in }
+import ./decisions { lose_deal, sign_deal }
+import ./links { pitch_linked }
 import ./main { play }
 import ./people { invited }
 import ./proposal { Title }
@@ -79,6 +81,26 @@ test "team members and visitors have nothing to do with proposals" with scenario
     seen = Seen.of(details(ann, site))
     director.send(Server.people.set_role(ann_id, :member))
     expect signed_in("ann").send(Server.proposals.delete(seen)) fails e and e.kind is :forbidden
+  })
+}
+
+test "a lead has up to 200 open proposals, however many have been decided or dropped"
+    with scenarios {
+  play(() => {
+    ((ann, _), (bo, _), director) =
+      (invited("ann", :lead), invited("bo", :lead), signed_in("admin"))
+    site = pitch(ann, "Site")
+    _ = pitch_linked(ann, "Lite", :alternative, site)
+    others = List.filled_by(198, n => pitch(ann, "Deal {n}"))
+    refusal = "You can have up to 200 open proposals. Delete some, or have a director decide them."
+    expect pitch(ann, "One more") fails e and e.message == refusal
+    _ = pitch(bo, "Another lead's")
+
+    // That's one signed, one dropped and one lost.
+    sign_deal(director, site)
+    lose_deal(director, others[0])
+    for n in 0..3 { _ = pitch(ann, "New {n}") }
+    expect pitch(ann, "One more") fails e and e.message == refusal
   })
 }
 
