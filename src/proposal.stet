@@ -24,6 +24,9 @@ pub fn Reservation.hours_in(self, week: Int) -> Int {
 // Every change adds up the signed reservations, so one proposal mustn't bring in too many.
 pub const max_reservations = 200
 
+// Nor may one lead fill the server. Only a director's decisions make room for more than this.
+pub const max_open_per_lead = 200
+
 // What a director has recorded, and who did so when. Reopening a deal is a decision too.
 pub type Status = open | signed | lost
 pub data Decision { director_id: Text, at: Moment }

@@ -9,7 +9,7 @@ import ./outcomes
 import ./person { Contract, Person }
 import ./pipeline
 import ./pipeline { Pipeline }
-import ./proposal { Brief, Proposal }
+import ./proposal { Brief, Proposal, max_open_per_lead }
 import ./roles
 import ./roles { Role }
 
@@ -53,6 +53,10 @@ pub fn State.pipeline(self) -> Pipeline {
 
   proof links_read_the_same(self)
   Pipeline(@proposals.all().to_list())
+}
+
+pub fn State.count_open(self, lead_id: Str) -> Int {
+  @pipeline().entries.count((_, it) => it.standing is :open and it.proposal.lead_id == lead_id)
 }
 
 pub fn State.is_signed(self, id: Str) -> Bool { @proposals.get(id)?.status == :signed }
@@ -118,6 +122,13 @@ pub State is saved_state.Stored {
       is_director or only_open_rows,
     )
     proved require kept_decisions
+
+    // A handover or a reopening may take a lead past the limit, and they can still edit.
+    adds_none = proposals.all_changes(before.proposals, (_, was, _) => was is not none)
+    tx.guard_rule(
+      "a lead only adds a proposal if they have room for it",
+      is_director or adds_none or after.count_open(tx.user_id) <= max_open_per_lead,
+    )
 
     // No mutation has to be stopped by the guards below, since each refuses first.
     if not tx.skips_proof {

@@ -81,6 +81,26 @@ test "only a director decides a deal, or changes one that's decided" {
   expect refusal("ann", :lead, db => db.proposals.remove("app")) == rule
 }
 
+test "a lead only adds a proposal if they have room for it" {
+  var full = example(), new = Proposal { lead_id: "ann", choice: "new" }
+  for n in 2..200 {
+    full.proposals.insert("{n}", Proposal { lead_id: "ann", choice: "of {n}" })
+  }
+
+  expect refusal_in(full, "ann", :lead, db => db.proposals.put("last", Proposal {
+    ..new,
+    choice: "last",
+  })) == ""
+
+  full.proposals.insert("last", Proposal { ..new, choice: "last" })
+  expect refusal_in(full, "ann", :lead, db => db.proposals.put("new", new))
+    == "a lead only adds a proposal if they have room for it"
+  expect refusal_in(full, "dee", :director, db => db.proposals.put("new", new)) == ""
+
+  full.proposals.insert("new", new)
+  expect refusal_in(full, "ann", :lead, db => db.proposals.put("site", taking(5, :open))) == ""
+}
+
 test "signed work fits in everyone's weekly hours" {
   rule = "signed work fits in everyone's weekly hours"
   expect refusal("dee", :director, db => db.proposals.put("site", taking(25, :signed))) == ""
