@@ -5,7 +5,7 @@ import server/backend { User }
 import server/private_rows
 import ./person { Person }
 import ./pipeline { Pipeline }
-import ./proposal { Brief, Proposal }
+import ./proposal { Brief, Proposal, max_open_per_lead }
 import ./roles
 import ./state { State }
 
@@ -43,6 +43,15 @@ pub fn pipeline(db: State, user: User) -> Pipeline {
 pub fn proposal(db: State, user: User, id: Str) -> Proposal {
   check_planner(user)
   db.proposals.get(id) else fail calls.not_found("That proposal has been deleted.")
+}
+
+// Call this after adding a proposal. If it fails, the whole change is undone.
+pub fn check_room(db: State, user: User) {
+  if not is_director(user) and db.count_open(user.id) > max_open_per_lead {
+    fail calls.invalid(
+      "You can have up to {max_open_per_lead} open proposals. Delete some, or have a director decide them."
+    )
+  }
 }
 
 pub fn may_edit(user: User, saved: Proposal) -> Bool {

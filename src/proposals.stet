@@ -118,6 +118,7 @@ export mutation add(user: User, edit db: State, edit tx: Tx, now: Now, new: NewP
   id = tx.new_id()
   db.proposals.insert(id, proposal)
   db.put_brief(id, new.brief.as_brief())
+  access.check_room(db, user)
   prove if (old db).is_linked_soundly() { db.has_no_circle() } by {
     state.last_phase_makes_no_circle(old db, db, id)
   }

@@ -125,10 +125,11 @@ pub State is saved_state.Stored {
 
     // A handover or a reopening may take a lead past the limit, and they can still edit.
     adds_none = proposals.all_changes(before.proposals, (_, was, _) => was is not none)
-    tx.guard_rule(
+    kept_room = tx.keeps_rule(
       "a lead only adds a proposal if they have room for it",
       is_director or adds_none or after.count_open(tx.user_id) <= max_open_per_lead,
     )
+    proved require kept_room
 
     // No mutation has to be stopped by the guards below, since each refuses first.
     if not tx.skips_proof {

@@ -12,7 +12,8 @@ pub view WeekDialog(person_id: Text, week: Int, what_if: WhatIf, on.close) {
   live found = Server.workload.of(person_id, @from, what_if)
 
   <dialog.Dialog aria-label="One week" on.close={on.close()}>
-    if @found is some(breakdown) and breakdown.load.weeks.first_where(it => it.week == week) is some(load) {
+    if @found is some(breakdown)
+        and breakdown.load.weeks.first_where(it => it.week == week) is some(load) {
       <hgroup>
         <h2>{breakdown.load.name}</h2>
         <p>
