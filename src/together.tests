@@ -111,6 +111,30 @@ test "two leads can't make their proposals follow each other" (lags: Lags) with 
   })
 }
 
+test "two directors can't both take the other's place away" (lags: Lags, disables: [Bool; 2])
+    with scenarios {
+  play(() => {
+    (first, (second, second_id)) = (signed_in("admin"), invited("dee", :director))
+    (directors, targets) = ([copy first, second], [second_id, first.send(Server.account.me()).id])
+    replies = send_together(
+      lags,
+      List.filled_by(
+        2,
+        n => directors[n].new_call(
+          if disables[n] {
+            Server.people.set_disabled(targets[n], true)
+          } else {
+            Server.people.set_role(targets[n], :lead)
+          }
+        ),
+      ),
+    )
+
+    statuses = replies.map(reply => reply.status()).sorted()
+    expect statuses[0] == 200 and statuses[1] is 401 | 403
+  })
+}
+
 test "hours are reserved once, whatever the network does" with scenarios, test_tabs {
   play(() => {
     director = signed_in("admin")
