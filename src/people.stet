@@ -4,10 +4,11 @@
 // Nothing here sets a password or an address, since whoever can do that can sign in as anyone.
 // People choose their own passwords, by a link that's mailed to them.
 import calls
-import server/backend { After, Now, Staff, Tx }
+import server/backend { After, Now, Staff, Tx, User }
 import server/members
 import server/password_reset
 import ../share/weeks { week_at }
+import ./access
 import ./account_mail
 import ./person { Contract, Job, Name, Person, Profile, WeeklyHours }
 import ./roles
@@ -91,6 +92,24 @@ Invitation is backend.Change {
 
     // Someone who is invited again may have been staffed meanwhile, so they keep their hours.
     if not db.people.has(member.id) { db.people.insert(member.id, @newcomer.as_person()) }
+  }
+}
+
+// Mails a new link to someone who is still invited, which ends their earlier one.
+export mutation resend_invitation(_: Staff, id: Text) -> After<Resending, ()> {
+  account_mail.check_can_send()
+  After(Resending { id })
+}
+
+data Resending { id: Text }
+
+Resending is backend.Change {
+  fn save(self, director: Staff, edit db: State, edit tx: Tx) {
+    name = access.person(db, User.of_staff(director), @id).profile.name
+    member = tx.members.get(@id) else fail calls.invalid("{name} is a freelancer, and doesn't sign in.")
+    if not member.invited { fail calls.invalid("{name} has already joined.") }
+    if member.disabled { fail calls.invalid("{name}'s account is disabled. Enable it first.") }
+    password_reset.queue_code(edit tx, @id, database)
   }
 }
 

@@ -79,11 +79,21 @@ view ManageMenu(colleague: Colleague) {
     }
   }
 
+  fn resend_invitation(email: Str) {
+    await Server.people.resend_invitation(colleague.id)
+    toasts.show("A new invitation is on its way to {email}.", kind: :success)
+  }
+
   if colleague.account?.may_change == false { return }
   <menus.Menu class="ghost icon" aria-label="Manage {colleague.name}">
     view label() { <Icon name={icons.ellipsis}/> }
     <menus.MenuLink href="/people/{colleague.id}">"Set hours and time off"</menus.MenuLink>
     if colleague.account is some(account) {
+      if account.is_invited and not account.is_disabled {
+        <menus.MenuItem on.click={await resend_invitation(account.email)}>
+          "Send invitation again"
+        </menus.MenuItem>
+      }
       for role in Role.all if role != account.role {
         <menus.MenuItem on.click={await Server.people.set_role(colleague.id, role)}>
           "Make {role_title(role).lower_ascii()}"
