@@ -30,6 +30,31 @@ fn count_mails(since: Checkpoint) -> Int {
   since.outgoing_calls("MAIL").size
 }
 
+test "adding an address that's already invited is refused, and changes nothing"
+    with scenarios, test_tabs {
+  play(() => {
+    director = signed_in("admin")
+    (_, code) = invite_cy(director)
+    (office, since) = (director.open_tab("/team"), checkpoint())
+    office.click("Add someone")
+    office.type("Their name", "Cy Rae")
+    office.type("Their hours a week", "24")
+    office.type("Their email", "CY@example.com")
+    office.click("Invite")
+
+    team = director.send(Server.people.list())
+    expect team.map(it => "{it.name} {it.weekly_hours} {it.account?.role.name else ""}")
+      == ["Director 0 director", "Cy Ray 40 lead"]
+    expect office.texts(css(".form-error")) == [
+      "Cy Ray has already been invited. For a new link, choose “Send invitation again” in their menu on the Team screen.",
+    ]
+    expect ["Their name", "Their hours a week", "Their email"].map(field => office.value(field))
+      == ["Cy Rae", "24", "CY@example.com"]
+    expect count_mails(since) == 0
+    accept(code)
+  })
+}
+
 test "sending an invitation again replaces the link, and nothing else" with scenarios, test_tabs {
   play(() => {
     director = signed_in("admin")

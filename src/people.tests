@@ -74,18 +74,6 @@ test "a director can disable another, even the first, but not themselves" with s
   })
 }
 
-test "inviting someone again changes their role, and nothing else" with scenarios {
-  play(() => {
-    director = signed_in("admin")
-    director.send(Server.people.invite(full_timer("Ann"), "ann@example.com", :lead))
-    part_timer = Newcomer { name: "Anne", job: "", weekly_hours: 8 }
-    director.send(Server.people.invite(part_timer, "ann@example.com", :member))
-    team = director.send(Server.people.list())
-    expect team.map(it => "{it.name} {it.weekly_hours} {it.account?.role.name else ""}")
-      == ["Director 0 director", "Ann 40 member"]
-  })
-}
-
 test "someone who has joined isn't removed" with scenarios {
   play(() => {
     (_, ann_id) = invited("ann")
