@@ -3,14 +3,16 @@ import test_tabs { css }
 import server/scenarios {
   Checkpoint, TestClient, anonymous, checkpoint, day, move_clock, set_peer, wait,
 }
-import ./account { mailed_code, signed_in }
+import ./account { code_mailed_to, mailed_code, signed_in }
 import ./hours { set_hours }
 import ./main { play, span, week }
-import ./people { full_timer, invited }
-import ./person { TimeOff }
+import ./people { Account, Colleague, Newcomer, full_timer, invited }
+import ./person { TimeOff, WeeklyHours }
 import ./proposals { pitch }
 import ./reservations { hire, lines, reserve }
 import ./reset
+import ./roles { Role }
+import ./twin { is_accepted }
 
 // Invites Cy Ray as an account lead with 40 hours. Returns Cy's id, and the code in the link.
 fn invite_cy(director: TestClient) -> (Text, Text) {
@@ -164,4 +166,81 @@ test "the menu offers it just for someone who is invited and not disabled"
     expect office.is_visible("Set hours and time off")
     expect office.is_visible("Send invitation again") == (name == "Cy Ray" and not is_disabled)
   })
+}
+
+// ## Whatever came before
+
+type Guest = cy | di
+
+type Step =
+  | invite(Role, WeeklyHours, is_in_capitals: Bool)
+  | resend
+  | join
+  | switch_account
+  | remove
+
+test "an invitation adds just what was typed, and changes nobody who is on the team" (
+  steps: [(Guest, Step); 16],
+) with scenarios {
+  set_time_limit(5m)
+  play(() => {
+    (director, start) = (signed_in("admin"), checkpoint())
+    for n, (guest, step) in steps {
+      address: Text = "{guest.name}@example.com"
+      if step is :invite(role, weekly_hours, is_in_capitals) {
+        newcomer = Newcomer { name: "Name {n}", job: "Job {n}", weekly_hours }
+        check_invitation(
+          director,
+          newcomer,
+          if is_in_capitals { address.upper_ascii() } else { address },
+          role,
+        )
+      }
+
+      (id, account) = holder_of(director.send(Server.people.list()), address)
+          .map(it => (it.id, it.account))
+        else continue
+      Account { email, is_invited, is_disabled, .. } = account else never
+      match step {
+        :invite(_, _, _) => {}
+        :resend => check_resending(director, id, is_due: is_invited and not is_disabled)
+        :switch_account => director.send(Server.people.set_disabled(id, not is_disabled))
+
+        // These two only set the scene, and may be refused.
+        :join => accept(code_mailed_to(email, start)) catch _ {}
+        :remove => director.send(Server.people.remove(id)) catch _ {}
+      }
+    }
+  })
+}
+
+fn holder_of(team: [Colleague], address: Str) -> Colleague? {
+  team.first_where(
+    it => it.account is some(account) and account.email.equals_no_case_ascii(address)
+  )
+}
+
+fn check_invitation(director: TestClient, newcomer: Newcomer, address: Str, role: Role) {
+  (before, since) = (director.send(Server.people.list()), checkpoint())
+  reply = director.post_call(Server.people.invite(newcomer, address, role))
+  after = director.send(Server.people.list())
+  expect before.all(it => after.has(it))
+
+  if holder_of(before, address) is some(holder) {
+    expect not is_accepted(reply) and after == before and count_mails(since) == 0
+    if holder.account?.is_invited == true {
+      expect reply.contains(holder.name) and reply.contains("Send invitation again")
+    }
+  } else {
+    expect is_accepted(reply) and after.size == before.size + 1 and count_mails(since) == 1
+    Colleague { name, job, weekly_hours, account, .. } = holder_of(after, address) else never
+    expect Newcomer { name, job, weekly_hours } == newcomer and account?.role == role
+  }
+}
+
+fn check_resending(director: TestClient, id: Str, is_due: Bool) {
+  (before, since) = (director.send(Server.people.list()), checkpoint())
+  expect is_accepted(director.post_call(Server.people.resend_invitation(id))) == is_due
+  expect director.send(Server.people.list()) == before
+  expect count_mails(since) == if is_due { 1 } else { 0 }
 }

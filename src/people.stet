@@ -87,6 +87,8 @@ data Invitation { newcomer: Newcomer, email: Text, role: Role }
 
 Invitation is backend.Change {
   fn save(self, director: Staff, edit db: State, edit tx: Tx) {
+    claim if succeeds { leaves_the_team_alone(old db, db, old tx, tx) }
+
     member = password_reset.invite(edit tx, @email, members.as_staff(director), database)
     members.set_role(edit tx, member.id, @role.rank(), members.as_staff(director), database)
 
@@ -105,11 +107,23 @@ data Resending { id: Text }
 
 Resending is backend.Change {
   fn save(self, director: Staff, edit db: State, edit tx: Tx) {
+    claim if succeeds { leaves_the_team_alone(old db, db, old tx, tx) }
+
     name = access.person(db, User.of_staff(director), @id).profile.name
     member = tx.members.get(@id) else fail calls.invalid("{name} is a freelancer, and doesn't sign in.")
     if not member.invited { fail calls.invalid("{name} has already joined.") }
     if member.disabled { fail calls.invalid("{name}'s account is disabled. Enable it first.") }
     password_reset.queue_code(edit tx, @id, database)
+  }
+}
+
+// Everyone who was on the team has the same details, hours and time off, and was given no role.
+spec fn leaves_the_team_alone(before: State, after: State, tx_before: Tx, tx_after: Tx) -> Bool {
+  given = tx_after.members.new_roles()[tx_before.members.new_roles().size..]
+  every id: Text {
+    if before.people.row(id) is some(person) {
+      identical(after.people.row(id), some(person)) and every role in given { role.id != id }
+    }
   }
 }
 
