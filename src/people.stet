@@ -70,7 +70,7 @@ export mutation add_freelancer(_: Staff, edit db: State, edit tx: Tx, newcomer: 
   id
 }
 
-// Adds someone, and mails them a link. Until they've used it, inviting them again sends a new one.
+// Adds someone, and mails them a link.
 // Checking the mail settings needs a port, which a transaction can't use. So this returns `After`,
 // and Invitation's `save` is the transaction.
 export mutation invite(
@@ -88,12 +88,23 @@ data Invitation { newcomer: Newcomer, email: Text, role: Role }
 Invitation is backend.Change {
   fn save(self, director: Staff, edit db: State, edit tx: Tx) {
     claim if succeeds { leaves_the_team_alone(old db, db, old tx, tx) }
+    claim every id: Text {
+      if succeeds and (old db).people.row(id) is none and db.people.row(id) is some(added) {
+        identical(added, @newcomer.as_person())
+      }
+    }
+
+    // The library refuses an address that has joined, but would invite this one again.
+    if tx.members.by_name(@email) is some(holder) and holder.invited {
+      first = if holder.disabled { "enable their account, and then " } else { "" }
+      fail calls.invalid(
+        "{db.name_of(holder.id)} has already been invited. For a new link, {first}choose “Send invitation again” in their menu on the Team screen."
+      )
+    }
 
     member = password_reset.invite(edit tx, @email, members.as_staff(director), database)
     members.set_role(edit tx, member.id, @role.rank(), members.as_staff(director), database)
-
-    // Someone who is invited again may have been staffed meanwhile, so they keep their hours.
-    if not db.people.has(member.id) { db.people.insert(member.id, @newcomer.as_person()) }
+    db.people.insert(member.id, @newcomer.as_person())
   }
 }
 
@@ -110,9 +121,13 @@ Resending is backend.Change {
     claim if succeeds { leaves_the_team_alone(old db, db, old tx, tx) }
 
     name = access.person(db, User.of_staff(director), @id).profile.name
-    member = tx.members.get(@id) else fail calls.invalid("{name} is a freelancer, and doesn't sign in.")
+    member =
+      tx.members.get(@id) else fail calls.invalid("{name} is a freelancer, and doesn't sign in.")
     if not member.invited { fail calls.invalid("{name} has already joined.") }
-    if member.disabled { fail calls.invalid("{name}'s account is disabled. Enable it first.") }
+    if member.disabled {
+      fail calls.invalid("{name}'s account is disabled. Enable it first.")
+    }
+
     password_reset.queue_code(edit tx, @id, database)
   }
 }

@@ -9,7 +9,7 @@ import ./decisions { deal_of, sign_deal }
 import ./hours
 import ./links { Link, pitch_linked, standings }
 import ./main { play, span, week }
-import ./people { invited }
+import ./people { Newcomer, full_timer, invited }
 import ./proposal { Reservation }
 import ./proposals { pitch }
 import ./reservations { hire, reserve, revise }
@@ -132,6 +132,23 @@ test "two directors can't both take the other's place away" (lags: Lags, disable
 
     statuses = replies.map(reply => reply.status()).sorted()
     expect statuses[0] == 200 and statuses[1] is 401 | 403
+  })
+}
+
+test "of two invitations to one address at once, just one is saved, and all of it" (lags: Lags)
+    with scenarios {
+  play(() => {
+    (first, (second, _)) = (signed_in("admin"), invited("dee", :director))
+    part_timer = Newcomer { name: "Cy Rae", job: "", weekly_hours: 24 }
+    expect accepted(lags, [
+      (copy first, Server.people.invite(full_timer("Cy Ray"), "cy@example.com", :lead)),
+      (second, Server.people.invite(part_timer, "CY@example.com", :member)),
+    ]) == 1
+
+    added = first.send(Server.people.list())
+      .filter(it => it.name.starts_with("Cy"))
+      .map(it => "{it.name} {it.weekly_hours} {it.account?.role.name else ""}")
+    expect added == ["Cy Ray 40 lead"] or added == ["Cy Rae 24 member"]
   })
 }
 
