@@ -87,6 +87,13 @@ pub fn proposal_to_staff(db: State, user: User, id: Str) -> Proposal {
   saved
 }
 
+// Returns why someone who may edit this proposal can't change its title or client, or none if they
+// can.
+pub fn naming_refusal(user: User, saved: Proposal) -> Text? {
+  if saved.status is :open or is_director(user) { return none }
+  "This deal is {saved.status.name}, so only a director can change its title or client."
+}
+
 pub fn brief(db: State, user: User, id: Str) -> Brief {
   claim if succeeds { roles.is_planner(user.role) }
 

@@ -11,10 +11,13 @@ pub type Worker = mia | raj
 // So many hours of each of some weeks: reserved for a deal, or else all that's left by time off.
 pub data Block { who: Worker, first: Int, weeks: Int, hours: Int }
 
+// What an edit changes. It adds a "!" to the end.
+pub type Part = title | client | notes
+
 pub type Change =
   | pitch(kind: LinkKind, other: Int, is_copy: Bool)
   | relink(deal: Int, kind: LinkKind, other: Int)
-  | describe(deal: Int)
+  | describe(deal: Int, part: Part)
   | delete(deal: Int)
   | hand_over(deal: Int, to: Actor)
   | reserve(deal: Int, wanted: Block)
@@ -30,6 +33,8 @@ pub type Change =
 pub data Deal {
   lead: Actor,
   choice: Int,
+  title: Text = "Deal",
+  client: Text = "Acme",
   follows: Int? = none,
   status: Status = :open,
   times_decided: Int = 0,
@@ -62,7 +67,8 @@ pub fn Model.is_planner(self, actor: Actor) -> Bool { actor.is_director() or @le
 fn Model.may(self, actor: Actor, change: Change) -> Bool {
   match change {
     :pitch(_, _, _) => @is_planner(actor)
-    :describe(deal) => @may_edit(actor, deal)
+    :describe(deal, :notes) => @may_edit(actor, deal)
+    :describe(deal, _) => @may_edit(actor, deal) and (actor.is_director() or @standing(deal) is some(:open | :dropped))
     :delete(deal) => @may_edit(actor, deal) and @deals[deal].status is :open
     :relink(deal, _, _) => @may_edit(actor, deal) and @standing(deal) == :open
     :reserve(deal, _) | :revise(deal, _, _) | :release(deal, _) | :move(deal, _) => @may_edit(
@@ -93,7 +99,9 @@ fn Model.make(edit self, actor: Actor, change: Change) -> Bool {
       is_as_shown = kind is :alternative and @alternatives(deal).first() == other
       return is_as_shown or @link(deal, kind, other)
     }
-    :describe(_) => {}
+    :describe(deal, :title) => @deals[deal].title += "!"
+    :describe(deal, :client) => @deals[deal].client += "!"
+    :describe(_, :notes) => {}
     :delete(deal) => {
       if @ids().any(other => @deals[other].follows == deal) { return false }
       @deals[deal].is_deleted = true

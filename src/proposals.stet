@@ -132,8 +132,14 @@ export mutation describe(
   id: Text,
   change: Edit<Description>,
 ) -> Description {
-  _ = access.proposal_to_edit(db, user, id)
-  brief = change.over(Description(access.brief(db, user, id)))
+  saved = access.proposal_to_edit(db, user, id)
+  current = Description(access.brief(db, user, id))
+  brief = change.over(current)
+  is_renamed = brief.title != current.title or brief.client != current.client
+  if is_renamed and access.naming_refusal(user, saved) is some(reason) {
+    fail calls.forbidden("{reason} Nothing was saved.")
+  }
+
   db.put_brief(id, brief.as_brief())
   brief
 }

@@ -1,8 +1,8 @@
 import test_tabs { css }
 import server/scenarios { TestClient, anonymous, kill, start, wait }
 import ./account { signed_in }
-import ./decisions { lose_deal, sign_deal }
-import ./links { pitch_linked }
+import ./decisions { lose_deal, reopen_deal, sign_deal }
+import ./links { pitch_linked, standings }
 import ./main { play }
 import ./people { invited }
 import ./proposal { Title }
@@ -13,10 +13,15 @@ pub fn pitch(lead: TestClient, title: Title) -> Text {
 
 pub fn details(planner: TestClient, id: Str) -> Details { planner.send(Server.proposals.one(id)) }
 
-fn retitle(planner: TestClient, id: Str, title: Title) {
-  brief = details(planner, id).brief
-  _ = planner.send(Server.proposals.describe(id, Edit.of(brief, Description { ..brief, title })))
+fn save_brief(planner: TestClient, id: Str, typed: Description) {
+  _ = planner.send(Server.proposals.describe(id, Edit.of(details(planner, id).brief, typed)))
 }
+
+fn retitle(planner: TestClient, id: Str, title: Title) {
+  save_brief(planner, id, Description { ..details(planner, id).brief, title })
+}
+
+const cola = Description { title: "Cola campaign", client: "Fizz" }
 
 test "a lead enters a proposal, edits it and deletes it" with scenarios, test_tabs {
   play(() => {
@@ -64,6 +69,48 @@ test "a lead reads another's proposal, and edits it only once it's handed over"
     office.click(css("dialog button.primary"))
     retitle(bo, site, "Mine")
     expect retitle(ann, site, "No, mine") fails e and e.kind is :forbidden
+  })
+}
+
+test "a signed or lost deal's title and client are a director's, and its notes still its lead's"
+    with scenarios {
+  play(() => {
+    ((ann, _), director) = (invited("ann", :lead), signed_in("admin"))
+    (id, standing) =
+      (ann.send(Server.proposals.add(NewProposal { brief: cola })), each("signed", "lost"))
+    if standing == "signed" { sign_deal(director, id) } else { lose_deal(director, id) }
+    for typed in [
+      Description { ..cola, client: "Pop" },
+      Description { ..cola, title: "Lemonade" },
+      Description { ..cola, client: "fizz", notes: "Paid." },
+    ] {
+      expect save_brief(ann, id, typed) fails e
+        and e.kind is :forbidden
+        and e.message
+          == "This deal is {standing}, so only a director can change its title or client. Nothing was saved."
+      expect details(ann, id).brief == cola
+    }
+
+    save_brief(ann, id, Description { ..cola, notes: "Paid." })
+    expect details(ann, id).brief == Description { ..cola, notes: "Paid." }
+    save_brief(director, id, Description { ..cola, client: "Pop" })
+    expect details(ann, id).brief == Description { ..cola, client: "Pop" }
+
+    reopen_deal(director, id)
+    retitle(ann, id, "Lemonade")
+    expect details(ann, id).brief == Description { title: "Lemonade", client: "Pop" }
+  })
+}
+
+test "a dropped proposal's title, client and notes are still its lead's" with scenarios {
+  play(() => {
+    (ann, _) = invited("ann", :lead)
+    small = pitch(ann, "Small site")
+    sign_deal(signed_in("admin"), pitch_linked(ann, "Big site", :alternative, small))
+    typed = Description { title: "Tiny site", client: "Pop", notes: "Try again in May." }
+    save_brief(ann, small, typed)
+    expect details(ann, small).brief == typed
+    expect standings(ann) == ["Tiny site dropped", "Big site signed"]
   })
 }
 

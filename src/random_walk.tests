@@ -3,7 +3,7 @@
 import server/scenarios
 import ./links { LinkKind }
 import ./main { play }
-import ./model { Actor, Block, Change, Model, Worker }
+import ./model { Actor, Block, Change, Model, Part, Worker }
 import ./twin { Twin, picture_of }
 import ./decisions
 
@@ -16,7 +16,7 @@ pub data Sketch { who: Worker, start: Few, is_long: Bool, tens: Few }
 pub type Step =
   | pitch(LinkKind, Few, Bool)
   | relink(Few, LinkKind, Few)
-  | describe(Few)
+  | describe(Few, Part)
   | delete(Few)
   | hand_over(Few, Actor)
   | reserve(Few, Sketch)
@@ -44,7 +44,7 @@ pub fn Step.as_change(self, model: Model) -> Change? {
     :pitch(_, _, _) if model.ids().size >= max_deals => none
     :pitch(kind, other, is_copy) => :pitch(kind, newest + other, is_copy)
     :relink(n, kind, other) => :relink(newest + n, kind, newest + other)
-    :describe(n) => :describe(newest + n)
+    :describe(n, part) => :describe(newest + n, part)
     :delete(n) => :delete(newest + n)
     :hand_over(n, to) => :hand_over(newest + n, to)
     :reserve(n, sketch) => :reserve(newest + n, sketch.as_work(model))

@@ -1,6 +1,7 @@
 // What the server saves. Rows are held in memory, and each change is synced to a log on disk before
 // the reply is sent. Changes take effect one at a time.
 import server/members
+import server/private_rows
 import server/private_rows { Private }
 import server/saved_state
 import server/store
@@ -123,6 +124,16 @@ pub State is saved_state.Stored {
     )
     proved require kept_decisions
 
+    only_open_names = briefs.all_changes(before.briefs, (id, was, now) => {
+      is_undecided(before.proposals.get(id)) or have_same_name(was, now)
+    })
+
+    kept_names = tx.keeps_rule(
+      "only a director changes a decided deal's title or client",
+      is_director or only_open_names,
+    )
+    proved require kept_names
+
     // A handover or a reopening may take a lead past the limit, and they can still edit.
     adds_none = proposals.all_changes(before.proposals, (_, was, _) => was is not none)
     kept_room = tx.keeps_rule(
@@ -191,6 +202,15 @@ fn is_own(before: State, after: State, id: Str, lead_id: Str) -> Bool {
 }
 
 fn is_undecided(row: Proposal?) -> Bool { row is none or row?.status == :open }
+
+// Whether both briefs are there, with the same title and client.
+fn have_same_name(was: Private<Brief>?, now: Private<Brief>?) -> Bool {
+  reader = private_rows.read_as(agency)
+  was?.read(reader) is some(one)
+    and now?.read(reader) is some(other)
+    and one.title == other.title
+    and one.client == other.client
+}
 
 // No change puts a contract out of order. A start counts each as new, so it refuses one that is.
 fn keeps_dates_in_order(before: State, after: State) -> Bool {

@@ -81,6 +81,21 @@ test "only a director decides a deal, or changes one that's decided" {
   expect refusal("ann", :lead, db => db.proposals.remove("app")) == rule
 }
 
+test "only a director changes a decided deal's title or client" {
+  rule = "only a director changes a decided deal's title or client"
+  (brief, status) = (Brief { title: "Site", client: "Acme" }, each(Status.signed, Status.lost))
+  renamed = each(Brief { ..brief, title: "Shop" }, Brief { ..brief, client: "Pop" })
+  var decided = example()
+  decided.proposals.put("site", taking(5, status))
+  expect refusal_in(decided, "ann", :lead, db => db.put_brief("site", renamed)) == rule
+  expect refusal_in(decided, "ann", :lead, db => db.briefs.remove("site")) == rule
+  expect refusal_in(decided, "dee", :director, db => db.put_brief("site", renamed)) == ""
+  expect refusal_in(decided, "ann", :lead, db => db.put_brief("site", Brief {
+    ..brief,
+    notes: "Paid.",
+  })) == ""
+}
+
 test "a lead only adds a proposal if they have room for it" {
   var full = example(), new = Proposal { lead_id: "ann", choice: "new" }
   for n in 2..200 {

@@ -10,10 +10,10 @@ import ./hours
 import ./links { Link, pitch_linked, standings }
 import ./main { play, span, week }
 import ./people { Newcomer, full_timer, invited }
-import ./proposal { Reservation }
+import ./proposal { Reservation, Status }
 import ./proposals { pitch }
 import ./reservations { hire, reserve, revise }
-import ./model { Actor, Block, Change, Model }
+import ./model { Actor, Block, Change, Model, Part }
 import ./random_walk { Step, take_step }
 import ./twin { Picture, Twin, is_accepted, picture_of }
 import ./workload { busy_agency, figures }
@@ -238,6 +238,19 @@ test "signed work isn't moved into weeks that are being taken away" (lags: Lags)
 test "a deal isn't signed for dates that its lead is moving" (lags: Lags) with scenarios {
   play(() => {
     made = race(Twin(), lags, [(:ann, :move(1, 2)), (:dee, :decide(1, :signed))])
+    expect made == [true, false] or made == [false, true]
+  })
+}
+
+test "a lead's new title or client comes before a decision, or else is refused" (lags: Lags)
+    with scenarios {
+  play(() => {
+    made = race(Twin(), lags, [
+      (:ann, :describe(1, each(Part.title, Part.client))),
+      (:dee, :decide(1, each(Status.signed, Status.lost))),
+    ])
+
+    // A director who was shown the old name is asked again.
     expect made == [true, false] or made == [false, true]
   })
 }

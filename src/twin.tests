@@ -6,7 +6,7 @@ import ./decisions { deal_of }
 import ./hours
 import ./links { Link, LinkKind }
 import ./main { span, week }
-import ./model { Actor, Bar, Block, Change, Model, Worker }
+import ./model { Actor, Bar, Block, Change, Deal, Model, Worker }
 import ./people { invited }
 import ./person { TimeOff }
 import ./proposal { Reservation }
@@ -128,9 +128,14 @@ pub fn Twin.request(self, actor: Actor, change: Change) -> Call {
       shown = reader.send(Server.links.of(ids[deal])).link
       client.new_call(Server.links.change(ids[deal], Edit.of(shown, @link(kind, other))))
     }
-    :describe(deal) => {
+    :describe(deal, part) => {
       shown = details(reader, ids[deal]).brief
-      typed = Description { ..shown, notes: "{shown.notes}!" }
+      typed = match part {
+        :title => Description { ..shown, title: "{shown.title}!" }
+        :client => Description { ..shown, client: "{shown.client}!" }
+        :notes => Description { ..shown, notes: "{shown.notes}!" }
+      }
+
       client.new_call(Server.proposals.describe(ids[deal], Edit.of(shown, typed)))
     }
     :delete(deal) => {
@@ -195,16 +200,16 @@ fn time_off(off: Block) -> TimeOff {
   TimeOff { span: span(off.first, off.weeks), hours: off.hours }
 }
 
-// Each deal's lead, standing and hours, and each worker's chart from last week on.
+// Each deal's title, client, lead, standing and hours, and each worker's chart from last week on.
 pub data Picture { deals: List<Text>, charts: List<List<Bar>> }
 
 pub fn picture_of(model: Model) -> Picture {
   outcomes = model.outcomes()
   Picture {
     deals: model.ids().map(deal => {
-      (lead, blocks) = (model.deals[deal].lead, model.deals[deal].blocks)
+      Deal { title, client, lead, blocks, .. } = model.deals[deal]
       name = if lead is :admin { "Director" } else { lead.name }
-      "{name} {model.standing(deal)?.name else ""} {blocks.sum(it => it.weeks * it.hours)}"
+      "{title} {client} {name} {model.standing(deal)?.name else ""} {blocks.sum(it => it.weeks * it.hours)}"
     }),
     charts: Worker.all.map(who => model.bars(outcomes, who, model.this_week - 1, 13)),
   }
@@ -214,7 +219,7 @@ pub fn Twin.picture(self) -> Picture {
   (reader, from) = (@client(:admin), week(@model.this_week - 1))
   listed = reader.send(Server.proposals.list()).sorted_by(it => it.id)
   Picture {
-    deals: listed.map(it => "{it.lead} {it.standing.name} {it.total_hours}"),
+    deals: listed.map(it => "{it.title} {it.client} {it.lead} {it.standing.name} {it.total_hours}"),
     charts: @worker_ids.map(id => bars_of(reader.send(Server.workload.of(id, from)).load)),
   }
 }
