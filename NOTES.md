@@ -37,7 +37,7 @@ None.
 - Losing or dropping a proposal drops its later phases. Losing one leaves its alternatives open.
 - A director can reopen a signed or lost deal, which brings back what it dropped. Signed later phases are reopened first. A lost deal that can no longer be signed is dropped once it's reopened.
 - The hours and links of a lost or dropped proposal are fixed, but any lead can pitch a copy of it.
-- A lead can always edit their proposal's notes, and its title and client while it's open or dropped. What counts is how it stands when the change arrives. A refused change saves none of its fields, and the form keeps what was typed.
+- A lead can always edit their proposal's notes, and its title and client while it's open or dropped. What counts is how it stands when the change arrives. A refused change saves none of its fields, and the form keeps what was typed. It then offers to put the title and client back, so that the notes can be saved.
 - A proposal can be an alternative to an open one, or a later phase of an open or signed one. A new link replaces the old, and its later phases go with it.
 - A proposal's screen draws up to 16 phases in a line, starting at most 7 before its own.
 - A later phase has to be signed later, but its weeks may overlap the phase before it, or come first.

@@ -21,7 +21,11 @@ import ./state { database }
 
 // Only access.stet can find out what's being pitched. This doesn't cover a copy that it has given
 // out. The store's rules also look, but only to refuse a change.
-claim never uses private_rows.read_as except [access.brief, access.title_and_client, state.State.rules]
+claim never uses private_rows.read_as except [
+  access.brief,
+  access.title_and_client,
+  state.State.rules,
+]
 
 fn main() {
   system.private_file_modes()  // so that this machine's other users can't read what it saves

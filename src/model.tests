@@ -68,7 +68,8 @@ fn Model.may(self, actor: Actor, change: Change) -> Bool {
   match change {
     :pitch(_, _, _) => @is_planner(actor)
     :describe(deal, :notes) => @may_edit(actor, deal)
-    :describe(deal, _) => @may_edit(actor, deal) and (actor.is_director() or @standing(deal) is some(:open | :dropped))
+    :describe(deal, _) =>
+      @may_edit(actor, deal) and (actor.is_director() or @standing(deal) is some(:open | :dropped))
     :delete(deal) => @may_edit(actor, deal) and @deals[deal].status is :open
     :relink(deal, _, _) => @may_edit(actor, deal) and @standing(deal) == :open
     :reserve(deal, _) | :revise(deal, _, _) | :release(deal, _) | :move(deal, _) => @may_edit(

@@ -76,6 +76,7 @@ pub data Details {
   lead: Text,
   lines: List<Line>,
   may_edit: Bool,
+  naming_refusal: Text?,  // why the title and client are fixed, if they are
   may_delete: Bool,
   may_hand_over: Bool,
 }
@@ -89,6 +90,7 @@ export query one(user: User, db: State, id: Text) -> Details {
     lead: db.name_of(saved.lead_id),
     lines: lines_of(saved),
     may_edit: access.may_edit(user, saved),
+    naming_refusal: access.naming_refusal(user, saved),
     may_delete: access.may_edit(user, saved) and saved.status is :open,
     may_hand_over: access.is_director(user),
   }

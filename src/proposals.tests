@@ -1,5 +1,5 @@
-import test_tabs { css }
-import server/scenarios { TestClient, anonymous, kill, start, wait }
+import test_tabs { BrowserTab, css }
+import server/scenarios { TestClient, anonymous, becomes_true, kill, start, wait }
 import ./account { signed_in }
 import ./decisions { lose_deal, reopen_deal, sign_deal }
 import ./links { pitch_linked, standings }
@@ -99,6 +99,70 @@ test "a signed or lost deal's title and client are a director's, and its notes s
     reopen_deal(director, id)
     retitle(ann, id, "Lemonade")
     expect details(ann, id).brief == Description { title: "Lemonade", client: "Pop" }
+  })
+}
+
+fn open_form(planner: TestClient, id: Str) -> BrowserTab {
+  tab = planner.open_tab("/proposals/{id}")
+  tab.click("More")
+  tab.click("Edit title and notes")
+  tab
+}
+
+const signed_notice = "This deal is signed, so only a director can change its title or client."
+
+test "the form tells a lead why a signed deal's title and client are fixed, and saves its notes"
+    with scenarios, test_tabs {
+  play(() => {
+    ((ann, _), director) = (invited("ann", :lead), signed_in("admin"))
+    id = ann.send(Server.proposals.add(NewProposal { brief: cola }))
+    sign_deal(director, id)
+    tab = open_form(ann, id)
+    expect tab.is_visible(signed_notice) and not tab.is_visible("Put the title and client back")
+    expect ["Title", "Client"].all(field => tab.attribute(field, "readonly") is not none)
+    tab.type("Notes", "Paid.")
+    tab.click("Save")
+
+    office = open_form(director, id)
+    expect not office.is_visible(signed_notice)
+    office.type("Client", "Pop")
+    office.click("Save")
+    expect details(ann, id).brief == Description { ..cola, client: "Pop", notes: "Paid." }
+  })
+}
+
+test "a new client is refused if the deal is signed first, and the typing stays"
+    with scenarios, test_tabs {
+  play(() => {
+    ((ann, _), director) = (invited("ann", :lead), signed_in("admin"))
+    id = ann.send(Server.proposals.add(NewProposal { brief: cola }))
+    tab = open_form(ann, id)
+    tab.type("Client", "Pop")
+    tab.type("Notes", "They've been bought.")
+
+    // Her screen may or may not have heard of the signature by the time that she saves.
+    if each(true, false) {
+      sign_deal(director, id)
+      expect becomes_true(10s, () => tab.is_visible(signed_notice))
+      tab.click("Save")
+    } else {
+      tab.set_network(:late_request(5s))
+      tab.click("Save")
+      sign_deal(director, id)
+      tab.set_network(:ok)
+    }
+
+    wait(10s)
+    expect tab.texts(css(".form-error")) == ["{signed_notice} Nothing was saved."]
+    expect details(ann, id).brief == cola
+    expect tab.value("Client") == "Pop" and tab.value("Notes") == "They've been bought."
+
+    is_reopened = each(true, false)
+    if is_reopened { reopen_deal(director, id) } else { tab.click("Put the title and client back") }
+    tab.click("Save")
+    client: Text = if is_reopened { "Pop" } else { "Fizz" }
+    expect details(ann, id).brief == Description { ..cola, client, notes: "They've been bought." }
+    expect tab.count(css("dialog")) == 0
   })
 }
 

@@ -40,6 +40,14 @@ pub view NewProposalDialog(source: Details? = none, kind: LinkKind = :alone, on.
 
 pub view BriefDialog(proposal: Details, on.close) {
   var draft = Draft.of(proposal.brief)
+  live is_renamed =
+    @draft.title.text() != proposal.brief.title or @draft.client.text() != proposal.brief.client
+
+  // A deal may be decided while its lead is typing. That typing stays until they take it back.
+  fn undo_renaming() {
+    @draft.title.set(proposal.brief.title)
+    @draft.client.set(proposal.brief.client)
+  }
 
   <dialog.Dialog aria-label="Edit proposal" on.close={on.close()}>
     <h2>"Edit proposal"</h2>
@@ -51,15 +59,37 @@ pub view BriefDialog(proposal: Details, on.close) {
         on.close()
       }
     >
-      <BriefFields brief={edit @draft}/>
+      if proposal.naming_refusal is some(reason) {
+        <p class="muted" role="status">{reason}</p>
+        if @is_renamed {
+          <div>
+            <button type="button" on.click={undo_renaming()}>
+              "Put the title and client back"
+            </button>
+          </div>
+        }
+      }
+      <BriefFields brief={edit @draft} is_name_fixed={proposal.naming_refusal is not none}/>
       <FormButtons label="Save" on.close={on.close()}/>
     </form>
   </dialog.Dialog>
 }
 
-view BriefFields(edit brief: Draft<Description>) {
-  <Field label="Title" value={edit @brief.title} required autocomplete="off"/>
-  <Field label="Client" value={edit @brief.client} required autocomplete="off"/>
+view BriefFields(edit brief: Draft<Description>, is_name_fixed: Bool = false) {
+  <Field
+    label="Title"
+    value={edit @brief.title}
+    readonly={is_name_fixed}
+    required
+    autocomplete="off"
+  />
+  <Field
+    label="Client"
+    value={edit @brief.client}
+    readonly={is_name_fixed}
+    required
+    autocomplete="off"
+  />
   <div>
     <label>
       "Notes"
