@@ -41,7 +41,7 @@ None.
 - A proposal can be an alternative to an open one, or a later phase of an open or signed one. A new link replaces the old, and its later phases go with it.
 - A proposal's screen draws up to 16 phases in a line, starting at most 7 before its own.
 - A later phase has to be signed later, but its weeks may overlap the phase before it, or come first.
-- A proposal can be deleted unless it's signed or lost, or has a later phase. That refusal names one such phase and its lead. If the phase isn't the user's to change, it says to ask that lead or a director, or only a director if the phase is lost.
+- A proposal can be deleted unless it's signed or lost, or has a later phase. That refusal names one such phase and its lead. If the phase isn't the user's to change, it says to ask that lead or a director, or only a director if the phase is lost. It doesn't suggest unlinking a phase that follows a dropped proposal, since that can only be deleted.
 - A reservation, time off or a change of weekly hours starts this week or in the next 104. A reservation or time off lasts up to 104 weeks, and a proposal has up to 200 reservations.
 - A copy of a proposal's hours starts when its source does, or for a later phase when its source ends, but never before this week.
 - A decision is refused if the deal's hours, or what it would drop, have changed since it was shown, or if it has been decided or reopened meanwhile.

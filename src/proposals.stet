@@ -155,8 +155,8 @@ export mutation delete(user: User, edit db: State, seen: Seen<Details>) {
     fail calls.invalid("A decided deal is kept on record. Reopen it first.")
   }
 
-  if db.proposals.count_by(it => it.following, id) > 0 {
-    fail calls.invalid("A later phase follows it. Delete or unlink that first.")
+  if db.proposals.all_with_key(it => it.following, id).keys().first() is some(later_id) {
+    fail calls.invalid(blocked_by(db, user, id, later_id))
   }
 
   seen.check_unchanged(one(user, db, id))
@@ -165,6 +165,25 @@ export mutation delete(user: User, edit db: State, seen: Seen<Details>) {
   prove if (old db).is_linked_soundly() { db.has_no_circle() } by {
     state.last_phase_makes_no_circle(old db, db, id)
   }
+}
+
+// Names the later phase that keeps a proposal from being deleted, and who can do what about it.
+fn blocked_by(db: State, user: User, id: Str, later_id: Str) -> Text {
+  later = access.proposal(db, user, later_id)
+  (title, lead) = (access.brief(db, user, later_id).title, db.name_of(later.lead_id))
+
+  // What follows a dropped proposal isn't open, even once it's reopened, so can't be unlinked.
+  can_unlink = access.pipeline(db, user).standing(id) == :open
+  or_unlink = if can_unlink { " or unlink" } else { "" }
+  advice: Text = match later.status {
+    :lost if access.is_director(user) =>
+      "That was lost, so first reopen it, and then delete{or_unlink} it."
+    :lost => "That was lost, so ask a director to reopen it, and then delete{or_unlink} it."
+    _ if access.may_edit(user, later) => "Delete{or_unlink} that first."
+    else => "Ask {lead} or a director to delete{or_unlink} that first."
+  }
+
+  "A later phase follows it: {title}, led by {lead}. {advice}"
 }
 
 pub data Lead { key id: Text, name: Text }

@@ -2,7 +2,7 @@ import test_tabs { BrowserTab, css }
 import server/scenarios { TestClient, anonymous, becomes_true, kill, start, wait }
 import ./account { signed_in }
 import ./decisions { lose_deal, reopen_deal, sign_deal }
-import ./links { pitch_linked, standings }
+import ./links { pitch_linked, relink, standings }
 import ./main { play }
 import ./people { invited }
 import ./proposal { Title }
@@ -212,6 +212,60 @@ test "a lead has up to 200 open proposals, however many have been decided or dro
     lose_deal(director, others[0])
     for n in 0..3 { _ = pitch(ann, "New {n}") }
     expect pitch(ann, "One more") fails e and e.message == refusal
+  })
+}
+
+fn delete_proposal(planner: TestClient, id: Str) {
+  planner.send(Server.proposals.delete(Seen.of(details(planner, id))))
+}
+
+test "a refused deletion names the phase that follows, and whom to ask" with scenarios, test_tabs {
+  play(() => {
+    ((ann, _), (bo, _), director) =
+      (invited("Ann", :lead), invited("Bo", :lead), signed_in("admin"))
+    rebrand = pitch(ann, "Rebrand")
+    rollout = pitch_linked(bo, "Rollout", :later_phase, rebrand)
+    named = "A later phase follows it: Rollout, led by Bo."
+    tab = ann.open_tab("/proposals/{rebrand}")
+    tab.click("More")
+    tab.click("Delete proposal")
+    tab.click("Delete")
+    expect tab.is_visible("{named} Ask Bo or a director to delete or unlink that first.")
+    expect delete_proposal(director, rebrand) fails e
+      and e.message == "{named} Delete or unlink that first."
+
+    lose_deal(director, rollout)
+    expect delete_proposal(ann, rebrand) fails e
+      and e.message
+        == "{named} That was lost, so ask a director to reopen it, and then delete or unlink it."
+    expect delete_proposal(director, rebrand) fails e
+      and e.message == "{named} That was lost, so first reopen it, and then delete or unlink it."
+
+    reopen_deal(director, rollout)
+    relink(bo, rollout, :alone, "")
+    delete_proposal(ann, rebrand)
+  })
+}
+
+test "a lead is only told to do what they can with their own later phase" with scenarios {
+  play(() => {
+    ((ann, _), director) = (invited("Ann", :lead), signed_in("admin"))
+    rebrand = pitch(ann, "Rebrand")
+    rollout = pitch_linked(ann, "Rollout", :later_phase, rebrand)
+    named = "A later phase follows it: Rollout, led by Ann."
+    expect delete_proposal(ann, rebrand) fails e
+      and e.message == "{named} Delete or unlink that first."
+
+    // This drops both, and a dropped proposal's links are fixed.
+    sign_deal(director, pitch_linked(ann, "Refresh", :alternative, rebrand))
+    expect delete_proposal(ann, rebrand) fails e and e.message == "{named} Delete that first."
+    lose_deal(director, rollout)
+    expect delete_proposal(ann, rebrand) fails e
+      and e.message == "{named} That was lost, so ask a director to reopen it, and then delete it."
+
+    reopen_deal(director, rollout)
+    delete_proposal(ann, rollout)
+    delete_proposal(ann, rebrand)
   })
 }
 
