@@ -17,9 +17,19 @@ def call(path, **arguments):
     headers = {"content-type": "application/json", "origin": URL}
     request = urllib.request.Request(f"{URL}/_calls/{path}", json.dumps(arguments).encode(), headers)
     began = time.monotonic()
-    result = json.load(browser.open(request, timeout=60))
-    slowest[path] = max(slowest.get(path, 0), time.monotonic() - began)
-    return result
+    try:
+        return json.load(browser.open(request, timeout=60))
+    finally:
+        slowest[path] = max(slowest.get(path, 0), time.monotonic() - began)
+
+
+def expect_refusal(words, make_call):
+    try:
+        make_call()
+    except urllib.error.HTTPError as refusal:
+        assert words in refusal.read().decode()
+    else:
+        raise SystemExit(f"nothing was refused with: {words}")
 
 
 def sign_in():
@@ -67,11 +77,9 @@ def run():
     largest = pitch()
     for n in range(MAX_RESERVATIONS):
         reserve(largest, people[n % PEOPLE], now, 104, 1)
-    try:
-        reserve(largest, people[0], now, 1, 1)
-        raise SystemExit("a proposal took too many reservations")
-    except urllib.error.HTTPError as refusal:
-        assert "up to 200 reservations" in refusal.read().decode()
+    expect_refusal("up to 200 reservations", lambda: reserve(largest, people[0], now, 1, 1))
+    pitch("later_phase", largest)
+    expect_refusal("Deal, led by Director", lambda: call("proposals/delete", seen=call("proposals/one", id=largest)))
     call("impact/of", id=largest)
     call("proposals/list")
     sign(largest)
@@ -80,8 +88,18 @@ def run():
     certain = lambda team: sum(person["weeks"][0]["certain"] for person in team)
     assert certain(after) - certain(before) == MAX_RESERVATIONS
 
+    longest = {"title": "é" * 100, "client": "é" * 100, "notes": "é" * 4000}
+    change = {"was": call("proposals/one", id=largest)["brief"], "now": longest}
+    assert call("proposals/describe", id=largest, change=change) == longest
 
-settings = {**os.environ, "ADMIN_EMAIL": "dee@example.com", "ADMIN_PASSWORD": "a-password"}
+    invitation = {"newcomer": {**newcomer, "name": "é" * 100}, "email": "cy@example.com", "role": "lead"}
+    call("people/invite", **invitation)
+    expect_refusal("has already been invited", lambda: call("people/invite", **invitation))
+    invitee = next(it for it in call("people/list") if it["name"] == "é" * 100)
+    call("people/resend_invitation", id=invitee["id"])
+
+
+settings = {**os.environ, "ADMIN_EMAIL": "dee@example.com", "ADMIN_PASSWORD": "a-password", "SMTP": "log"}
 server = subprocess.Popen([os.environ["PROGRAM"]], env=settings, stderr=subprocess.DEVNULL)
 try:
     run()
