@@ -13,7 +13,10 @@ None.
 7. Only a director sets weekly hours, or records a deal as signed or lost.
 8. Nobody but a director changes the title or client of a deal that's signed or lost, even when the decision and the edit arrive together.
 9. Sending an invitation never changes the role, hours or details of anyone already on the team.
-10. Each kind of person sees and does only this:
+10. Passing hours on never changes a proposal's total hours in any week, or anyone's load outside the chosen weeks.
+11. Someone shown as "Free" can take those hours and stay within their own in those weeks, however the other proposals turn out once this one is signed.
+12. Time off and its cover are saved together or not at all.
+13. Each kind of person sees and does only this:
 
 | | Sees | Does |
 |-|-|-|
@@ -51,3 +54,16 @@ None.
 - A director can send an invitation again to someone who's invited and not disabled. That mails a new link, and ends the earlier one.
 - Only a freelancer or someone who hasn't accepted their invitation can be removed, and only if no proposal names them.
 - A director can hand a proposal over to another lead.
+
+### Cover
+- Whoever may change a reservation can find cover for a run of its weeks, none past, and some or all of its weekly hours. The form starts with all of those.
+- The warning that someone doesn't fit, on an open proposal, offers that too. It's for their reservation that clashes soonest, this week or later, and starts with the weeks from its first such clash to its last.
+- The list has everyone else, except those who are disabled or, after time off, have 0 hours throughout those weeks.
+- "Spare for certain" is their hours less their certain load in the tightest of those weeks, and "Spare at worst" is the same with their worst case. Both suppose that the proposal is signed, are from before they take the hours, and may be negative.
+- Someone is "Free" if their spare at worst covers the hours, else "At risk" if their spare for certain does, else "No room".
+- Those with the same job come first, and a blank job matches nobody. Then it goes by mark, by most spare at worst and by name. Jobs and names are compared without letter case or the spaces around them.
+- A pass gives the person chosen a new reservation. The first person keeps the rest as up to three: before, during and after. Empty ones aren't kept, and nothing is joined to another reservation.
+- An open proposal's hours may go to someone with no room. A signed one's have to fit.
+- A pass is refused if the reservation has changed since it was shown, the user may no longer change it, or the person wouldn't be listed. It's also refused if the proposal would have over 200 reservations, or a piece would start more than 104 weeks ahead. The form keeps what was chosen.
+- The form for time off lists the person's signed reservations that share weeks with it. Each may be given cover for the shared weeks, at first for all of its hours, and each list counts the other cover in the form. One with nobody chosen is left as it is, and so are open proposals.
+- If any of those passes is refused, or its deal is no longer signed, or signed work still wouldn't fit, nothing is saved. Cancelling time off leaves its cover in place.
