@@ -3,6 +3,7 @@ import server/backend
 import server/http
 import ./account
 import ./account_mail
+import ./cover
 import ./decisions
 import ./hours
 import ./impact
@@ -25,6 +26,7 @@ pub fn config() -> http.Config {
 // A file's add_routes serves its queries and mutations.
 pub fn add(edit router: backend.Router) {
   account.add_routes(edit router)
+  cover.add_routes(edit router)
   decisions.add_routes(edit router)
   hours.add_routes(edit router)
   impact.add_routes(edit router)

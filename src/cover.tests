@@ -1,0 +1,234 @@
+import server/scenarios { TestClient, day, move_clock }
+import ./account { signed_in }
+import ./decisions { lose_deal, sign_deal }
+import ./hours { set_hours }
+import ./links { pitch_linked }
+import ./main { play, span, week }
+import ./people { Newcomer, invited }
+import ./person { Job, Name, Profile, TimeOff }
+import ./proposal { Title }
+import ./proposals { pitch }
+import ./reservations { hire, lines, reserve, revise }
+
+// Mia, Raj, Sue and Tom are designers, though Sue's job is typed "designer", and Wes is a writer.
+// Each has 40 hours. Ann is a lead, and she and the director have none. Only Sue can sign in.
+pub data Studio {
+  director: TestClient,
+  ann: TestClient,
+  mia: Text,
+  raj: Text,
+  sue: Text,
+  tom: Text,
+  wes: Text,
+}
+
+pub fn Studio.new() -> Studio {
+  (director, (ann, ann_id), (_, sue)) = (signed_in("admin"), invited("Ann", :lead), invited("Sue"))
+  set_hours(director, ann_id, week(0), 0)
+  job = calls.Edit.of(
+    Profile { name: "Sue", job: "Designer" },
+    Profile { name: "Sue", job: "designer" },
+  )
+  _ = director.send(Server.hours.rename(sue, job))
+  Studio {
+    director,
+    ann,
+    mia: hire(director, "Mia"),
+    raj: hire(director, "Raj"),
+    sue,
+    tom: hire(director, "Tom"),
+    wes: hire_as(director, "Wes", "Writer"),
+  }
+}
+
+pub fn hire_as(director: TestClient, name: Name, job: Job) -> Text {
+  director.send(Server.people.add_freelancer(Newcomer { name, job, weekly_hours: 40 }))
+}
+
+// Adds a proposal of Ann's that has one reservation, and returns its id.
+pub fn Studio.open(self, title: Title, person_id: Str, weeks: Span, hours: Hours) -> Text {
+  id = pitch(@ann, title)
+  reserve(@ann, id, person_id, weeks, hours)
+  id
+}
+
+pub fn Studio.signed(self, title: Title, person_id: Str, weeks: Span, hours: Hours) -> Text {
+  id = @open(title, person_id, weeks, hours)
+  sign_deal(@director, id)
+  id
+}
+
+pub fn Studio.take_off(self, person_id: Str, weeks: Span, hours: Int) {
+  @director.send(Server.hours.add_time_off(person_id, TimeOff { span: weeks, hours }))
+}
+
+// The proposal's reservations, such as "Mia 24 h 1-6".
+pub fn Studio.staffing(self, proposal_id: Str) -> List<Text> {
+  shown = @director.send(Server.reservations.of(proposal_id))
+  shown.lines.map(line => {
+    Reservation { person_id, span: weeks, hours } = line.reservation
+    name = shown.candidates.first_where(it => it.id == person_id)?.profile.name else never
+    "{name} {hours} h {weeks.first - week(0)}-{weeks.last() - week(0)}"
+  })
+}
+
+// The call that passes hours of the proposal's earliest reservation, as that is now.
+pub fn Studio.passing(
+  self,
+  proposal_id: Str,
+  to: Str,
+  weeks: Span,
+  hours: Hours,
+) -> calls.ExportCall<()> {
+  seen = Seen.of(lines(@director, proposal_id)[0])
+  Server.cover.pass(proposal_id, seen, Reservation { person_id: to, span: weeks, hours })
+}
+
+pub fn Studio.pass(self, proposal_id: Str, to: Str, weeks: Span, hours: Hours) {
+  @director.send(@passing(proposal_id, to, weeks, hours))
+}
+
+test "the first person keeps the rest, and the same pass isn't made twice" with scenarios {
+  play(() => {
+    studio = Studio()
+    report = studio.signed("Report", studio.mia, span(1, 6), 24)
+    passing = studio.passing(report, studio.raj, span(3, 2), 8)
+    studio.director.send(passing)
+    expect studio.director.send(passing) fails e and e.message == has_changed
+    expect studio.staffing(report)
+      == ["Mia 24 h 1-2", "Mia 16 h 3-4", "Raj 8 h 3-4", "Mia 24 h 5-6"]
+    expect studio.director.send(Server.proposals.list())[0].total_hours == 144
+  })
+}
+
+test "passing everything leaves one reservation, which is joined to no other" with scenarios {
+  play(() => {
+    studio = Studio()
+    report = studio.signed("Report", studio.mia, span(1, 6), 24)
+    passing = studio.passing(report, studio.raj, span(1, 6), 24)
+    studio.director.send(passing)
+    expect studio.staffing(report) == ["Raj 24 h 1-6"]
+    expect studio.director.send(passing) fails e and e.message.contains("released or passed on")
+
+    reserve(studio.director, report, studio.mia, span(7, 1), 24)
+    studio.pass(report, studio.mia, span(6, 1), 24)
+    expect studio.staffing(report) == ["Raj 24 h 1-5", "Mia 24 h 6-6", "Mia 24 h 7-7"]
+  })
+}
+
+test "a pass can't take a proposal past 200 reservations" with scenarios {
+  set_time_limit(2m)
+  play(() => {
+    studio = Studio()
+    report = studio.signed("Report", studio.mia, span(1, 6), 24)
+    count = each(197, 198)
+    for n in 1..count {
+      reserve(studio.director, report, studio.wes, span(7 + n % 50, 1), 1)
+    }
+
+    if count == 197 {
+      studio.pass(report, studio.raj, span(3, 2), 8)
+      studio.pass(report, studio.raj, span(1, 2), 24)  // This adds none.
+      expect studio.staffing(report).size == 200
+    } else {
+      expect studio.pass(report, studio.raj, span(3, 2), 8) fails e
+        and e.message == "A proposal can have up to 200 reservations, and this would make 201."
+      expect studio.staffing(report).size == 198
+    }
+  })
+}
+
+test "no piece may start over two years ahead" with scenarios {
+  play(() => {
+    studio = Studio()
+    retainer = studio.open("Retainer", studio.mia, span(100, 10), 24)
+    for weeks in [span(105, 5), span(100, 5)] {
+      expect studio.pass(retainer, studio.raj, weeks, 8) fails e
+        and e.message.contains("next two years")
+    }
+
+    studio.pass(retainer, studio.raj, span(104, 6), 24)
+    studio.pass(retainer, studio.tom, span(100, 4), 24)
+    expect studio.staffing(retainer) == ["Tom 24 h 100-103", "Raj 24 h 104-109"]
+  })
+}
+
+test "only what a reservation still has to come is passed on, and its past is kept" with scenarios {
+  play(() => {
+    studio = Studio()
+    report = studio.signed("Report", studio.mia, span(0, 6), 24)
+    move_clock(day * 14)
+    refused: List<(Text, Span, Hours, Text)> = [
+      (studio.raj, span(1, 5), 24, "That week has passed. Choose this week or a later one."),
+      (studio.raj, span(2, 5), 24, "Choose weeks that the reservation covers."),
+      (studio.raj, span(2, 4), 25, "The reservation only has 24 h a week to pass on."),
+      (studio.mia, span(2, 4), 24, "Mia already has these hours. Choose someone else."),
+      ("nobody", span(2, 4), 24, "That person is no longer on the team."),
+    ]
+
+    for (to, weeks, hours, words) in refused {
+      expect studio.pass(report, to, weeks, hours) fails e and e.message == words
+    }
+
+    studio.pass(report, studio.raj, span(2, 4), 24)
+    expect studio.staffing(report) == ["Mia 24 h 0-1", "Raj 24 h 2-5"]
+  })
+}
+
+test "hours don't go to someone who is disabled, or away throughout" with scenarios {
+  play(() => {
+    studio = Studio()
+    film = studio.open("Film", studio.mia, span(1, 6), 24)
+    studio.director.send(Server.people.set_disabled(studio.sue, true))
+    studio.take_off(studio.tom, span(1, 2), 0)
+    expect studio.pass(film, studio.sue, span(1, 2), 8) fails e
+      and e.message == "Sue has been disabled. Choose someone else."
+    expect studio.pass(film, studio.tom, span(1, 2), 8) fails e
+      and e.message == "Tom has no hours in those weeks. Choose someone else."
+    expect studio.pass(film, studio.tom, span(0, 4), 8) fails e
+      and e.message.contains("Choose weeks")
+    studio.pass(film, studio.tom, span(1, 3), 8)
+  })
+}
+
+test "an open proposal's hours may go to someone with no room, but a signed one's can't"
+    with scenarios {
+  play(() => {
+    studio = Studio()
+    _ = studio.signed("Site", studio.raj, span(2, 1), 17)
+    film = studio.open("Film", studio.mia, span(1, 2), 24)
+    studio.ann.send(studio.passing(film, studio.raj, span(1, 2), 24))
+    report = studio.signed("Report", studio.mia, span(1, 2), 24)
+    expect studio.pass(report, studio.raj, span(1, 2), 24) fails e
+      and e.message
+        == "Raj would have 41 h of signed work in the week of Mar 15, 2027, but only 40 h to do it in."
+    studio.pass(report, studio.raj, span(1, 2), 23)
+  })
+}
+
+// Each has a client who may not change the hours of that proposal, and what they're told.
+pub fn Studio.outsiders(self) -> List<(TestClient, Text, Text)> {
+  (bo, member) = (invited("Bo", :lead).0, signed_in("Sue"))
+  (film, gone) = (@open("Film", @sue, span(1, 2), 8), @open("Gone", @sue, span(1, 2), 8))
+  dropped = pitch_linked(@ann, "Sequel", :later_phase, gone)
+  reserve(@ann, dropped, @sue, span(1, 2), 8)
+  lose_deal(@director, gone)
+  [
+    (bo, copy film, "That's Ann's proposal."),
+    (member, film, "Only account leads and directors"),
+    (@ann, @signed("Report", @sue, span(1, 2), 8), "only a director can change its hours"),
+    (@director, gone, "It was lost"),
+    (@director, dropped, "It was dropped"),
+  ]
+}
+
+test "only someone who may change a reservation passes its hours on" with scenarios {
+  play(() => {
+    studio = Studio()
+    for (client, id, words) in studio.outsiders() {
+      expect client.send(studio.passing(id, studio.raj, span(1, 2), 8)) fails e
+        and e.kind is :forbidden
+        and e.message.contains(words)
+    }
+  })
+}
