@@ -1,15 +1,16 @@
-import calls { Edit }
+import calls { Edit, Seen }
 import server/access_test { Customer }
 import server/scenarios { anonymous }
 import server/two_worlds
 import ./account { joined, signed_in }
+import ./cover
 import ./decisions { lose_deal }
 import ./links { pitch_linked, relink }
 import ./main { play, span }
 import ./people { full_timer, invited }
 import ./proposal { Reservation }
 import ./proposals { Description, pitch }
-import ./reservations { reserve }
+import ./reservations { lines, reserve }
 import ./what_if { WhatIf }
 import ./workload
 
@@ -106,6 +107,15 @@ fn set_up_users(name: Str) -> Customer {
   supposed = WhatIf { signed: [copy app], lost: [copy app] }
   _ = lead.send(Server.workload.team(none, supposed))
   _ = lead.send(Server.workload.of(leaver_id, none, supposed))
+  film = pitch(lead, "{name} film")
+  reserve(lead, film, leaver_id, span(1, 2), 30)
+  passed = Reservation {
+    person_id: member.send(Server.account.me()).id,
+    span: span(2, 1),
+    hours: 5,
+  }
+
+  lead.send(Server.cover.pass(film, Seen.of(lines(lead, film)[0]), passed))
   Customer {
     people: [member],
     staff: [copy director, copy lead],  // They may see everyone's workload.

@@ -24,6 +24,7 @@ pub type Change =
   | revise(deal: Int, was: Block, wanted: Block)
   | release(deal: Int, was: Block)
   | move(deal: Int, start: Int)
+  | pass(deal: Int, was: Block, passed: Block)
   | decide(deal: Int, status: Status)
   | set_hours(who: Worker, from: Int, hours: Int)
   | add_time_off(Block)
@@ -72,9 +73,9 @@ fn Model.may(self, actor: Actor, change: Change) -> Bool {
       @may_edit(actor, deal) and (actor.is_director() or @standing(deal) is some(:open | :dropped))
     :delete(deal) => @may_edit(actor, deal) and @deals[deal].status is :open
     :relink(deal, _, _) => @may_edit(actor, deal) and @standing(deal) == :open
-    :reserve(deal, _) | :revise(deal, _, _) | :release(deal, _) | :move(deal, _) => @may_edit(
-      actor, deal,
-    ) and (@standing(deal) == :open or (@standing(deal) == :signed and actor.is_director()))
+    :reserve(deal, _) | :revise(deal, _, _) | :release(deal, _) | :move(deal, _) =>
+      @may_staff(actor, deal)
+    :pass(deal, _, _) => @may_staff(actor, deal)
     :hand_over(deal, _) | :decide(deal, _) => actor.is_director() and not @deals[deal].is_deleted
     else => actor.is_director()
   }
@@ -83,6 +84,11 @@ fn Model.may(self, actor: Actor, change: Change) -> Bool {
 fn Model.may_edit(self, actor: Actor, deal: Int) -> Bool {
   is_own = @is_planner(actor) and @deals[deal].lead == actor
   not @deals[deal].is_deleted and (is_own or actor.is_director())
+}
+
+pub fn Model.may_staff(self, actor: Actor, deal: Int) -> Bool {
+  @may_edit(actor, deal)
+    and (@standing(deal) == :open or (@standing(deal) == :signed and actor.is_director()))
 }
 
 // ## What a change does
@@ -125,6 +131,7 @@ fn Model.make(edit self, actor: Actor, change: Change) -> Bool {
       _ = @deals[deal].blocks.remove(at)
     }
     :move(deal, start) => return @move(deal, start)
+    :pass(deal, was, passed) => return @pass(deal, was, passed)
     :decide(deal, status) => {
       // An open deal is signed or lost, and one that's either is reopened.
       if (@deals[deal].status is :open) == (status is :open) { return false }
@@ -188,6 +195,35 @@ fn Model.move(edit self, deal: Int, start: Int) -> Bool {
   @deals[deal].blocks.all(it => @can_start(it.first))
 }
 
+// Week by week, the hours come out of `was`. What's left is one block for each run of equal hours.
+fn Model.pass(edit self, deal: Int, was: Block, passed: Block) -> Bool {
+  at = @deals[deal].blocks.find(was) else return false
+  if not @is_part(was, passed) or not @could_cover(was, passed) { return false }
+
+  var pieces = List<Block>()
+  for week in was.weeks_taken() {
+    hours = was.hours - (if passed.takes(passed.who, week) { passed.hours } else { 0 })
+    if pieces.last()?.hours == hours {
+      pieces[pieces.size - 1].weeks += 1
+    } else {
+      pieces.push(Block { who: was.who, first: week, weeks: 1, hours })
+    }
+  }
+
+  _ = @deals[deal].blocks.remove(at)
+  @deals[deal].blocks += pieces.filter(it => it.hours > 0) + [passed]
+  @deals[deal].blocks.all(it => it.first <= @this_week + 104)
+}
+
+pub fn Model.is_part(self, was: Block, passed: Block) -> Bool {
+  passed.hours <= was.hours
+    and passed.weeks_taken().all(week => week >= @this_week and was.takes(was.who, week))
+}
+
+fn Model.could_cover(self, was: Block, passed: Block) -> Bool {
+  passed.who != was.who and passed.weeks_taken().any(week => @available(passed.who, week) > 0)
+}
+
 fn Model.can_start(self, week: Int) -> Bool { @this_week <= week <= @this_week + 104 }
 
 // ## What could happen
@@ -247,6 +283,8 @@ pub fn Model.standing(self, deal: Int) -> Standing? {
 fn Block.takes(self, who: Worker, week: Int) -> Bool {
   @who == who and @first <= week < @first + @weeks
 }
+
+fn Block.weeks_taken(self) -> List<Int> { List.filled_by(@weeks, offset => @first + offset) }
 
 fn Model.hours(self, signed: [Int], who: Worker, week: Int) -> Int {
   signed.sum(deal => @deals[deal].blocks.sum(it => if it.takes(who, week) { it.hours } else { 0 }))

@@ -12,6 +12,9 @@ pub type Few = Int where 0 <= it <= 3
 // It starts between last week and two weeks ahead, and its hours are in tens.
 pub data Sketch { who: Worker, start: Few, is_long: Bool, tens: Few }
 
+// Some of a reservation's weeks and hours, counted round so that it always has them.
+pub data Portion { skips: Few, weeks: Few, fives_kept: Few }
+
 // A deal's number stands for one of the four newest, which may have been deleted.
 pub type Step =
   | pitch(LinkKind, Few, Bool)
@@ -24,6 +27,8 @@ pub type Step =
   | extend(Few, Few)
   | release(Few, Few)
   | move(Few, Few)
+  | pass(Few, Few, Sketch)
+  | pass_part(Few, Few, Portion)
   | sign(Few)
   | sign_any(Few)
   | lose(Few)
@@ -56,6 +61,12 @@ pub fn Step.as_change(self, model: Model) -> Change? {
     }
     :release(n, line) => :release(newest + n, try one_of(model.deals[newest + n].blocks, line))
     :move(n, start) => :move(newest + n, model.this_week + start - 1)
+    :pass(n, line, sketch) =>
+      :pass(newest + n, try one_of(model.deals[newest + n].blocks, line), sketch.as_work(model))
+    :pass_part(n, line, portion) => {
+      was = try one_of(model.deals[newest + n].blocks, line)
+      :pass(newest + n, was, portion.of(was))
+    }
     :sign(n) => :decide(newest + n, :signed)
     :sign_any(n) =>
       :decide(try one_of(model.ids().filter(deal => model.standing(deal) == :open), n), :signed)
@@ -88,6 +99,17 @@ fn Sketch.as_block(self, model: Model) -> Block {
 // Time off may leave no hours, but a reservation takes some.
 pub fn Sketch.as_work(self, model: Model) -> Block {
   Block { ..@as_block(model), hours: @tens * 10 + 10 }
+}
+
+// That much of `was`, for the other worker.
+pub fn Portion.of(self, was: Block) -> Block {
+  skipped = @skips % was.weeks
+  Block {
+    who: if was.who is :mia { :raj } else { :mia },
+    first: was.first + skipped,
+    weeks: 1 + @weeks % (was.weeks - skipped),
+    hours: was.hours - @fives_kept * 5 % was.hours,
+  }
 }
 
 // Most people may not make most changes, so a director tries any that's refused.

@@ -5,6 +5,7 @@ import tasks
 import test_tabs { css }
 import server/scenarios { Call, Reply, TestClient, power_loss, start, wait }
 import ./account { signed_in }
+import ./cover { Studio }
 import ./decisions { deal_of, sign_deal }
 import ./hours
 import ./links { Link, pitch_linked, standings }
@@ -74,6 +75,27 @@ test "a signature, a cut in hours and more signed work can't all use the same sp
       (copy second, Server.hours.set_weekly(mia, contract, week(0), 25)),
       (copy second, Server.reservations.add(running, more)),
     ]) == 1
+  })
+}
+
+test "of two passes to one person at once, just the one that fits is saved" (lags: Lags)
+    with scenarios {
+  play(() => {
+    studio = Studio()
+    (directors, people) =
+      ([copy studio.director, invited("dee", :director).0], [copy studio.mia, copy studio.sue])
+    projects = people.map(id => studio.signed("Project", id, span(1, 1), 24))
+    replies = send_together(lags, List.filled_by(2, n => {
+      directors[n].new_call(studio.passing(projects[n], studio.raj, span(1, 1), 24))
+    }))
+
+    expect replies.count(is_accepted) == 1
+    loser = if is_accepted(replies[0]) { 1 } else { 0 }
+    expect replies[loser].contains(
+      "Raj would have 48 h of signed work in the week of Mar 8, 2027, but only 40 h"
+    )
+    expect studio.staffing(projects[loser]) == ["{["Mia", "Sue"][loser]} 24 h 1-1"]
+    expect studio.staffing(projects[1 - loser]) == ["Raj 24 h 1-1"]
   })
 }
 
@@ -238,6 +260,16 @@ test "signed work isn't moved into weeks that are being taken away" (lags: Lags)
 test "a deal isn't signed for dates that its lead is moving" (lags: Lags) with scenarios {
   play(() => {
     made = race(Twin(), lags, [(:ann, :move(1, 2)), (:dee, :decide(1, :signed))])
+    expect made == [true, false] or made == [false, true]
+  })
+}
+
+test "a lead's pass comes before a signature or another pass, or else is refused" (lags: Lags)
+    with scenarios {
+  play(() => {
+    was = Block { who: :mia, first: 1, weeks: 2, hours: 20 }
+    passing: Change = :pass(1, was, Block { who: :raj, first: 2, weeks: 1, hours: 5 })
+    made = race(Twin(), lags, [(:ann, passing), (:dee, each(passing, Change.decide(1, :signed)))])
     expect made == [true, false] or made == [false, true]
   })
 }

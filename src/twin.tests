@@ -2,6 +2,7 @@
 import calls { Edit, Seen }
 import server/scenarios { Call, Reply, TestClient, day, move_clock }
 import ./account { signed_in }
+import ./cover
 import ./decisions { deal_of }
 import ./hours
 import ./links { Link, LinkKind }
@@ -157,6 +158,10 @@ pub fn Twin.request(self, actor: Actor, change: Change) -> Call {
     :move(deal, start) => {
       shown = Seen.of(lines(reader, ids[deal]))
       client.new_call(Server.reservations.move_start(ids[deal], shown, week(start)))
+    }
+    :pass(deal, was, passed) => {
+      shown = Seen.of(@line(deal, was))
+      client.new_call(Server.cover.pass(ids[deal], shown, @reservation(passed)))
     }
     :decide(deal, status) => {
       shown = Seen.of(deal_of(reader, ids[deal]))
