@@ -11,6 +11,7 @@ import ./people { full_timer, invited }
 import ./proposal { Reservation }
 import ./proposals { Description, pitch }
 import ./reservations { lines, reserve }
+import ./substitutes { Need }
 import ./what_if { WhatIf }
 import ./workload
 
@@ -109,6 +110,8 @@ fn set_up_users(name: Str) -> Customer {
   _ = lead.send(Server.workload.of(leaver_id, none, supposed))
   film = pitch(lead, "{name} film")
   reserve(lead, film, leaver_id, span(1, 2), 30)
+  need = Need { proposal_id: film, line_id: lines(lead, film)[0].id, span: span(2, 1), hours: 5 }
+  _ = lead.send(Server.substitutes.list(need))
   passed = Reservation {
     person_id: member.send(Server.account.me()).id,
     span: span(2, 1),
@@ -123,7 +126,7 @@ fn set_up_users(name: Str) -> Customer {
       "/_calls/people/*", "/_calls/decisions/*", "/_calls/links/*", "/_calls/what_if/*",
       "/_calls/impact/*", "/_calls/proposals/*", "/_calls/reservations/*", "/_calls/hours/rename",
       "/_calls/hours/set_weekly", "/_calls/hours/add_time_off", "/_calls/hours/cancel_time_off",
-      "/_calls/cover/*",
+      "/_calls/cover/*", "/_calls/substitutes/*",
     ],
     refused: [(signed_out, "/_calls/account/me"), (lead, only_for_directors)],
     leavers: [(leaver, director.new_call(Server.people.set_disabled(leaver_id, true)))],

@@ -57,7 +57,7 @@ export query of_draft(
 }
 
 // This is none if it can no longer be signed.
-fn once_signed(pipeline: Pipeline, id: Text) -> Forecast? {
+pub fn once_signed(pipeline: Pipeline, id: Text) -> Forecast? {
   if pipeline.standing(id) is some(:lost | :dropped) { return none }
   Forecast(WhatIf { signed: [id] }.applied_to(pipeline))
 }

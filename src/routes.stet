@@ -13,6 +13,7 @@ import ./proposals
 import ./reservations
 import ./reset
 import ./state { database }
+import ./substitutes
 import ./what_if
 import ./workload
 
@@ -35,6 +36,7 @@ pub fn add(edit router: backend.Router) {
   proposals.add_routes(edit router)
   reservations.add_routes(edit router)
   reset.add_routes(edit router)
+  substitutes.add_routes(edit router)
   what_if.add_routes(edit router)
   workload.add_routes(edit router)
   backend.add_sign_out(edit router, database)
