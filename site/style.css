@@ -104,3 +104,14 @@ dialog.roomy { width: 40rem; max-width: calc(100vw - 2rem) }
 .relative[aria-current] { border-color: var(--ring); box-shadow: 0 0 0 1px var(--ring) }
 .relative > span { display: flex; justify-content: space-between; color: var(--muted-foreground) }
 .relative:is(.lost, .dropped) b { color: var(--muted-foreground); text-decoration: line-through }
+
+/* Cover */
+.substitutes { display: grid; gap: 0.5rem; min-width: 0 }
+.substitutes :is(th, td) { white-space: normal }
+.substitutes td label { display: flex; align-items: center; gap: 0.625rem; cursor: pointer }
+.substitutes tr:has(:checked) { --row-background: var(--selected) }
+@media screen { .substitutes > :has(table) { max-height: 21rem } }
+@media (width < 40rem) {
+  .substitutes :is(th, td) { padding-inline: 0.25rem }
+  .substitutes :is(th, td):last-child { padding-inline: 1rem 0 }
+}

@@ -1,4 +1,5 @@
 // Who could take some of a reservation's hours, and how much room each has.
+import fields
 import unicode
 import server/backend { Now, Request, User }
 import server/members { Members }
@@ -33,6 +34,8 @@ pub data Substitute {
   spare_at_worst: Int,
   mark: Mark,
 }
+
+pub Substitute is fields.Fields
 
 // A query that takes `db` can't see whose account is disabled.
 export query list(user: User, request: Request, now: Now, need: Need) -> List<Substitute> {

@@ -9,6 +9,7 @@ import ../../src/impact
 import ../../src/links { LinkKind }
 import ../../src/pipeline { Standing }
 import ../../src/proposals { Details }
+import ./cover_dialog { CoverDialog, CoverStart }
 import ./decision_panel { DecisionPanel }
 import ./impact_views { ImpactSection }
 import ./layout { Shell }
@@ -23,6 +24,7 @@ view ProposalScreen(id: Text) at "/proposals/{id}" in Shell {
   live family = await Server.links.of(id)
   live outlook = await Server.decisions.outlook(id)
   live staffing = await Server.reservations.of(id)
+  var covering: CoverStart? = none
 
   <title>{@proposal.brief.title}</title>
   <header>
@@ -34,13 +36,16 @@ view ProposalScreen(id: Text) at "/proposals/{id}" in Shell {
   </header>
   if not @proposal.brief.notes.is_blank() { <p class="notes">{@proposal.brief.notes}</p> }
   <DecisionPanel outlook={@outlook}/>
-  <StaffingSection staffing={@staffing}/>
+  <StaffingSection staffing={@staffing} on.cover={@covering = value}/>
   if @effect is some(shown) {
     <ImpactSection id={id} impact={shown} is_signed={@outlook.deal.standing is :signed}/>
   }
   <LinksSection links={@family}>
     <FollowUpButtons proposal={@proposal} standing={@outlook.deal.standing}/>
   </LinksSection>
+  if @covering is some(start) {
+    <CoverDialog staffing={@staffing} start={start} on.close={@covering = none}/>
+  }
 }
 
 // Any lead may start a proposal of their own from this one.

@@ -7,6 +7,7 @@ import extra/data_table
 import widgets/dialog
 import ../../share/weeks { monday_of }
 import ../../src/reservations { Line, Staffing }
+import ./cover_dialog { CoverStart, whole_of }
 import ./layout { Who }
 import ./reservation_forms { MoveDialog, ReservationDialog }
 import ./week_parts { span_dates }
@@ -30,14 +31,14 @@ fn StaffingRow.new(staffing: Staffing, line: Line) -> StaffingRow {
 
 type OpenDialog = adding | changing(Text) | moving
 
-pub view StaffingSection(staffing: Staffing) {
+pub view StaffingSection(staffing: Staffing, on.cover: CoverStart) {
   live rows = staffing.lines.map(line => StaffingRow(staffing, line))
   live columns = [
     data_table.column("name", "Person"),
     data_table.column("first", "Weeks"),
     data_table.column("hours", "Hours a week"),
     data_table.column("total", "In all"),
-    data_table.actions_column("Change", width: 104),
+    data_table.actions_column("Change", width: 200),
   ]
   var query = data_table.Query { page_size: data_table.max_server_page_size }
   live table = data_table.table(@rows, row => row.id, @columns, @query, on.query: @query = value)
@@ -71,6 +72,8 @@ pub view StaffingSection(staffing: Staffing) {
               proposal_id={staffing.proposal_id}
               line={line}
               name={row.name}
+              cover={whole_of(staffing, line)}
+              on.cover={on.cover(value)}
               on.edit={@open = :changing(row.id)}
             />
           }
@@ -105,11 +108,23 @@ view Timeline(line: Line, all: [Line]) {
   </span>
 }
 
-view LineButtons(proposal_id: Text, line: Line, name: Str, on.edit) {
+view LineButtons(
+  proposal_id: Text,
+  line: Line,
+  name: Str,
+  cover: CoverStart?,
+  on.cover: CoverStart,
+  on.edit,
+) {
   live decision = calls.deciding_on(line)
   live whose = "{name}'s hours, {span_dates(line.reservation.span)}"
 
   <span class="line-buttons">
+    if cover is some(start) {
+      <button class="ghost" aria-label="Find cover for {@whose}" on.click={on.cover(start)}>
+        "Find cover"
+      </button>
+    }
     <button class="ghost icon" aria-label="Change {@whose}" data-tip="Change" on.click={on.edit()}>
       <Icon name={icons.pencil}/>
     </button>
