@@ -86,6 +86,7 @@ dialog.roomy { width: 40rem; max-width: calc(100vw - 2rem) }
 .decision .badge { margin-inline-end: 0.25rem }
 .obstacles { display: grid; gap: 0.25rem; margin: 0; padding: 0; list-style: none }
 .obstacles li { display: flex; gap: 0.5rem }
+.obstacles button { flex: none; align-self: start }
 .obstacles svg { flex: none; margin-block-start: 0.15em; color: var(--destructive) }
 .titled { display: grid; font-weight: 500 }
 .titled a { color: inherit; text-decoration: none }

@@ -1,9 +1,12 @@
 // The form that finds cover for one reservation.
 import test_tabs { BrowserTab, css }
 import server/scenarios { day, move_clock, wait }
+import ../share/weeks { Span }
 import ./cover { Studio }
+import ./decisions { sign_deal }
 import ./main { play, span, week }
 import ./people { invited }
+import ./proposal { Hours }
 import ./reservations { reserve, revise }
 import ./substitutes { report_among_colleagues }
 
@@ -83,6 +86,62 @@ test "the form offers only the weeks that haven't passed" with scenarios, test_t
     expect studio.staffing(report) == ["Mia 24 h 0-1", "Raj 24 h 2-5"]
     expect tab.count(css("[aria-label^='Find cover for Mia']")) == 0
     expect tab.count(css("[aria-label^='Find cover for Raj']")) == 1
+  })
+}
+
+test "a warning's form starts with the clashes, and a lead can't pass hours once they're signed"
+    with scenarios, test_tabs {
+  play(() => {
+    studio = Studio()
+    film = studio.open("Film", studio.mia, span(1, 6), 20)
+    for at in [2, 4] { _ = studio.signed("Site", studio.mia, span(at, 1), 30) }
+    others = invited("Bo", :lead).0.open_tab("/proposals/{film}")
+    expect others.count(css(".obstacles li")) == 1 and not others.screen().contains("Find cover")
+
+    tab = studio.ann.open_tab("/proposals/{film}")
+    tab.click("Find cover for Mia")
+    expect choices(tab) == "20 h 2-4"
+    tab.click("Cover: Raj")
+    tab.click("Pass the hours")
+    expect studio.staffing(film) == ["Mia 20 h 1-1", "Raj 20 h 2-4", "Mia 20 h 5-6"]
+
+    tab.click("Find cover for Mia's hours, Apr 5 – Apr 16, 2027")
+    tab.type("Hours each week", "12")
+    tab.click("Cover: Tom")
+    sign_deal(studio.director, film)
+    wait(each(0s, 15s))
+    tab.click("Pass the hours")
+    expect tab.texts(css(".form-error"))
+      == ["It's been signed, so only a director can change its hours."]
+    expect choices(tab) == "12 h 5-6" and tab.is_visible("Tom is chosen.")
+    expect studio.staffing(film).size == 3
+  })
+}
+
+test "a warning offers cover only for a reservation that clashes this week or later"
+    with scenarios, test_tabs {
+  play(() => {
+    studio = Studio()
+    film = studio.open("Film", studio.mia, span(0, 9), 5)
+    work: List<(Text, Span, Hours)> = [
+      (studio.mia, span(0, 1), 50),
+      (studio.mia, span(2, 2), 45),
+      (studio.raj, span(0, 2), 50),
+      (studio.tom, span(0, 1), 50),
+      (studio.tom, span(1, 3), 10),
+      (studio.tom, span(5, 1), 41),
+      (studio.tom, span(7, 2), 42),
+    ]
+
+    for (person_id, weeks, hours) in work { reserve(studio.ann, film, person_id, weeks, hours) }
+    move_clock(day * 21)
+    tab = studio.ann.open_tab("/proposals/{film}")
+    expect tab.count(css(".obstacles li")) == 3 and tab.count(css(".obstacles button")) == 2
+    tab.click("Find cover for Mia")
+    expect choices(tab) == "5 h 3-3"
+    tab.click("Cancel")
+    tab.click("Find cover for Tom")
+    expect choices(tab) == "41 h 5-5"
   })
 }
 

@@ -59,7 +59,7 @@ test "a deal that would overload someone can't be signed, until it just fits"
     office = director.open_tab("/proposals/{app}")
     expect office.is_disabled("Record as signed")
     expect office.texts(css(".obstacles li")) == [
-      "Mia would have 41 h in the week of Mar 8, 2027, with 40 h available. They'd be over in 2 other weeks too.",
+      "Mia would have 41 h in the week of Mar 8, 2027, with 40 h available. They'd be over in 2 other weeks too. Find cover",
     ]
     expect sign_deal(director, app) fails e
       and e.message

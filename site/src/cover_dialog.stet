@@ -20,6 +20,19 @@ pub fn whole_of(staffing: Staffing, line: Line) -> CoverStart? {
   CoverStart { line, first: max(span.first, staffing.this_week), last: span.last() }
 }
 
+// The person's reservation that's soonest in one of the weeks that they're `over`, this week or
+// later, from its first such week to its last.
+pub fn clashes_of(staffing: Staffing, person_id: Str, over: [Int]) -> CoverStart? {
+  if not staffing.may_change { return none }
+  own = staffing.lines.filter(line => line.reservation.person_id == person_id)
+  clashing = own.filter_map(line => {
+    weeks = over.filter(week => week >= staffing.this_week and line.reservation.span.covers(week))
+    CoverStart { line, first: try weeks.min(), last: try weeks.max() }
+  })
+
+  clashing.min_by(it => it.first)
+}
+
 // This stays open whatever becomes of the reservation, so that a refusal loses nothing.
 pub view CoverDialog(staffing: Staffing, start: CoverStart, on.close) {
   live line = staffing.lines.first_where(it => it.id == start.line.id) else start.line
@@ -46,6 +59,7 @@ pub view CoverDialog(staffing: Staffing, start: CoverStart, on.close) {
       <h2>"Find cover for {name}"</h2>
       <p>"{reserved} h a week, {span_dates(span)}"</p>
     </hgroup>
+    // allow(unchecked-edit): the hours only start as the saved ones, and the Seen checks those.
     <form key={start.line.id} on.submit={await save(form)}>
       <div class="pair">
         <label>

@@ -5,6 +5,8 @@ import locale
 import widgets/dialog
 import ../../src/decisions { Casualty, Obstacle, Outlook }
 import ../../src/pipeline { Standing }
+import ../../src/reservations { Staffing }
+import ./cover_dialog { CoverStart, clashes_of }
 import ./week_parts { full_date }
 
 pub view StandingBadge(standing: Standing) {
@@ -16,7 +18,7 @@ pub view StandingBadge(standing: Standing) {
   }
 }
 
-pub view DecisionPanel(outlook: Outlook) {
+pub view DecisionPanel(outlook: Outlook, staffing: Staffing, on.cover: CoverStart) {
   <div id="decision" class="card decision">
     <div class="stack">
       <p><StandingBadge standing={outlook.deal.standing}/>" " {verdict(outlook)}</p>
@@ -25,7 +27,9 @@ pub view DecisionPanel(outlook: Outlook) {
           "It was to start in a week that has passed, so its dates may need moving."
         </small>
       }
-      if not outlook.obstacles.is_empty() { <Obstacles obstacles={outlook.obstacles}/> }
+      if not outlook.obstacles.is_empty() {
+        <Obstacles obstacles={outlook.obstacles} staffing={staffing} on.cover={on.cover(value)}/>
+      }
     </div>
     if outlook.may_decide { <DecisionButtons outlook={outlook}/> }
   </div>
@@ -53,11 +57,12 @@ fn verdict(outlook: Outlook) -> Text {
 }
 
 // Each person's first overloaded week, with a count of the rest.
-view Obstacles(obstacles: [Obstacle]) {
+view Obstacles(obstacles: [Obstacle], staffing: Staffing, on.cover: CoverStart) {
   <ul class="obstacles">
     for i, it in obstacles key (it.person_id, it.week) {
       if i > 0 and obstacles[i - 1].person_id == it.person_id { continue }
-      more = obstacles.count(other => other.person_id == it.person_id) - 1
+      over = obstacles.filter(other => other.person_id == it.person_id).map(other => other.week)
+      more = over.size - 1
       <li>
         <Icon name={icons.triangle_alert}/>
         <span>
@@ -67,6 +72,11 @@ view Obstacles(obstacles: [Obstacle]) {
             " They'd be over in {more.with_noun("other week", "other weeks")} too."
           }
         </span>
+        if clashes_of(staffing, it.person_id, over) is some(start) {
+          <button class="link" aria-label="Find cover for {it.name}" on.click={on.cover(start)}>
+            "Find cover"
+          </button>
+        }
       </li>
     }
   </ul>

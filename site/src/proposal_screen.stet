@@ -35,7 +35,7 @@ view ProposalScreen(id: Text) at "/proposals/{id}" in Shell {
     if @proposal.may_edit { <ProposalMenu proposal={@proposal}/> }
   </header>
   if not @proposal.brief.notes.is_blank() { <p class="notes">{@proposal.brief.notes}</p> }
-  <DecisionPanel outlook={@outlook}/>
+  <DecisionPanel outlook={@outlook} staffing={@staffing} on.cover={@covering = value}/>
   <StaffingSection staffing={@staffing} on.cover={@covering = value}/>
   if @effect is some(shown) {
     <ImpactSection id={id} impact={shown} is_signed={@outlook.deal.standing is :signed}/>
