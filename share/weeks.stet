@@ -21,6 +21,16 @@ pub fn Span.covers(self, week: Int) -> Bool {
   @first <= week <= @last()
 }
 
+// The weeks that are in both, if any are.
+pub fn Span.shared_with(self, other: Span) -> Span? {
+  claim every week: Int {
+    (result is some(shared) and shared.covers(week)) == (@covers(week) and other.covers(week))
+  }
+
+  first = max(@first, other.first)
+  Span { first, weeks: try Length.of(min(@last(), other.last()) - first + 1) }
+}
+
 // January 1, 1970 was a Thursday, so the first Monday was four days later.
 const first_monday = 4
 

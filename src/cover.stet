@@ -1,5 +1,5 @@
 // Passing some of a reservation's hours on to someone else.
-import calls { Seen }
+import calls { CallError, Seen }
 import server/backend { Now, Tx, User }
 import server/members { Members }
 import ../share/weeks { Span, Week, horizon, week_at }
@@ -20,26 +20,81 @@ export mutation pass(
   seen: Seen<Line>,
   passed: Reservation,
 ) {
+  hand_on(user, edit db, edit tx, week_at(now), proposal_id, seen.value, passed)
+  if db.is_signed(proposal_id) { capacity.check(db) }
+}
+
+// Who takes how many of a signed reservation's hours, in the weeks that it shares with time off.
+pub data Cover { proposal_id: Text, seen: Line, person_id: Text, hours: Hours }
+
+// Makes one of the passes for someone's time off. A refusal says which project it's about.
+pub fn arrange(
+  user: User,
+  edit db: State,
+  edit tx: Tx,
+  this_week: Week,
+  absent_id: Str,
+  absence: Span,
+  cover: Cover,
+) {
+  Cover { proposal_id, seen, person_id, hours } = cover
+  title = access.brief(db, user, proposal_id).title
+  {
+    if not db.is_signed(proposal_id) {
+      fail out_of_date("It's no longer signed, so it needs no cover.")
+    }
+
+    source = as_seen(access.proposal(db, user, proposal_id), seen)
+    if source.person_id != absent_id { fail calls.invalid("Those hours are someone else's.") }
+    span = source.span.shared_with(absence)
+      else fail calls.invalid("That reservation has none of the time off's weeks.")
+    hand_on(user, edit db, edit tx, this_week, proposal_id, seen, Reservation {
+      person_id,
+      span,
+      hours,
+    })
+  } catch refusal {
+    fail CallError { ..refusal, message: "{title}: {refusal.message}" }
+  }
+}
+
+// This leaves its caller to check that signed work still fits.
+fn hand_on(
+  user: User,
+  edit db: State,
+  edit tx: Tx,
+  this_week: Week,
+  proposal_id: Str,
+  seen: Line,
+  passed: Reservation,
+) {
   var saved = access.proposal_to_staff(db, user, proposal_id)
-  id = seen.value.id
-  source = find(saved, id)
-  seen.check_unchanged(Line { id, reservation: source }, has_changed)
-  check_is_part(source, passed.span, passed.hours, week_at(now))
+  source = as_seen(saved, seen)
+  check_is_part(source, passed.span, passed.hours, this_week)
   taker = access.person(db, user, passed.person_id)
   if exclusion(tx.members, source, passed.person_id, taker, passed.span) is some(reason) {
     fail calls.invalid("{taker.profile.name} {reason}. Choose someone else.")
   }
 
-  split(edit saved, edit tx, id, passed, week_at(now))
-  reservations.save(edit db, proposal_id, saved)
+  split(edit saved, edit tx, seen.id, passed, this_week)
+  db.proposals.put(proposal_id, saved)
 }
 
 const has_changed = "That reservation has changed since it was shown. Look at it again."
 
+fn as_seen(saved: Proposal, seen: Line) -> Reservation {
+  source = find(saved, seen.id)
+  if source != seen.reservation { fail out_of_date(has_changed) }
+  source
+}
+
 pub fn find(saved: Proposal, id: Str) -> Reservation {
   saved.reservations.get(id)
-    else fail calls.not_found("That reservation has since been released or passed on.")
+    else fail out_of_date("That reservation has since been released or passed on.")
 }
+
+// This has the code of a `Seen`'s refusal, by which a form knows that its screen was behind.
+fn out_of_date(message: Str) -> CallError { calls.invalid(message).with_code("changed_elsewhere") }
 
 // Only weeks and hours that the reservation has can be passed on, and no week that has passed.
 pub fn check_is_part(source: Reservation, span: Span, hours: Hours, this_week: Week) {

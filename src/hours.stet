@@ -1,11 +1,14 @@
 // One person's name, weekly hours and time off, which only a director changes.
 import calls { Edit, Seen }
-import server/backend { Now, Staff, User }
+import server/backend { Now, Staff, Tx, User }
 import ../share/weeks { Span, Week, week_at }
 import ./access
 import ./calendar
 import ./capacity
+import ./cover
+import ./cover { Cover }
 import ./person { Contract, HoursChange, Person, Profile, TimeOff, WeeklyHours }
+import ./reservations { Line, lines_of }
 import ./state { State }
 
 // `usual_hours` are this week's, apart from any time off. The lists leave out what's over.
@@ -63,9 +66,43 @@ export mutation set_weekly(
   capacity.check(db)
 }
 
-export mutation add_time_off(director: Staff, edit db: State, now: Now, id: Text, off: TimeOff) {
-  var person = access.person(db, User.of_staff(director), id)
+// One reservation of a signed project.
+pub data Commitment { proposal_id: Text, title: Text, client: Text, line: Line }
+
+// What time off could need cover for: their signed reservations that aren't over, as they start.
+export query commitments(director: Staff, db: State, now: Now, id: Text) -> List<Commitment> {
+  user = User.of_staff(director)
+  var found = List<Commitment>()
+  for proposal_id, entry in access.pipeline(db, user).entries {
+    if entry.standing is not :signed or not entry.proposal.reserves(id) { continue }
+    brief = access.brief(db, user, proposal_id)
+    for line in lines_of(entry.proposal) {
+      if line.reservation.person_id == id and line.reservation.span.last() >= week_at(now) {
+        found.push(Commitment { proposal_id, title: brief.title, client: brief.client, line })
+      }
+    }
+  }
+
+  found.sorted_by(it => it.line.reservation.span.first)
+}
+
+// This is one change, so a refusal undoes any cover that came before it.
+export mutation add_time_off(
+  director: Staff,
+  edit db: State,
+  edit tx: Tx,
+  now: Now,
+  id: Text,
+  off: TimeOff,
+  covers: List<Cover> = [],
+) {
+  user = User.of_staff(director)
+  var person = access.person(db, user, id)
   calendar.check_can_start(off.span.first, week_at(now))
+  for chosen in covers {
+    cover.arrange(user, edit db, edit tx, week_at(now), id, off.span, chosen)
+  }
+
   if not person.time_off.has(off) { person.time_off.push(off) }
   db.people.put(id, person)
   capacity.check(db)

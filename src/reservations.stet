@@ -93,7 +93,7 @@ export mutation release(user: User, edit db: State, proposal_id: Text, seen: See
 }
 
 // An open proposal may ask for more than anyone has, but a signed one has to fit.
-pub fn save(edit db: State, id: Str, changed: Proposal) {
+fn save(edit db: State, id: Str, changed: Proposal) {
   db.proposals.put(id, changed)
   if changed.status is :signed { capacity.check(db) }
 }
