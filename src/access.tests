@@ -9,7 +9,7 @@ import ./links { pitch_linked, relink }
 import ./main { play, span }
 import ./people { full_timer, invited }
 import ./proposal { Reservation }
-import ./proposals { Description, pitch }
+import ./proposals { Description, NewProposal, pitch }
 import ./reservations { lines, reserve }
 import ./substitutes { Need }
 import ./what_if { WhatIf }
@@ -101,6 +101,10 @@ fn set_up_users(name: Str) -> Customer {
   expect signed_out.post("/_calls/sign_out", "").status() == 204
   ((lead, _), (leaver, leaver_id)) = (invited("lead-{name}", :lead), invited("left-{name}", :lead))
   reserve(lead, pitch(lead, "{name} site"), member.send(Server.account.me()).id, span(1, 2), 30)
+  source = pitch(lead, "{name} source")
+  brief = Description { title: "{name} again", client: "Acme" }
+  _ = lead.send(Server.proposals.add(NewProposal { brief, copies: source }))
+  relink(lead, source, :alone, "")  // Unlike those below, this can be sent again.
   lose_deal(director, pitch(lead, "{name} logo"))
   app = pitch(leaver, "{name} app")
   relink(lead, pitch_linked(lead, "{name} lite", :later_phase, app), :alternative, app)

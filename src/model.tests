@@ -11,6 +11,9 @@ pub type Worker = mia | raj
 // So many hours of each of some weeks: reserved for a deal, or else all that's left by time off.
 pub data Block { who: Worker, first: Int, weeks: Int, hours: Int }
 
+// Someone takes so many hours of `was`, in the weeks that it shares with time off.
+pub data Relief { deal: Int, was: Block, who: Worker, hours: Int }
+
 // What an edit changes. It adds a "!" to the end.
 pub type Part = title | client | notes
 
@@ -28,6 +31,7 @@ pub type Change =
   | decide(deal: Int, status: Status)
   | set_hours(who: Worker, from: Int, hours: Int)
   | add_time_off(Block)
+  | cover_time_off(Block, List<Relief>)
   | cancel_time_off(Block)
   | set_is_lead(who: Actor, is_lead: Bool)
 
@@ -146,6 +150,13 @@ fn Model.make(edit self, actor: Actor, change: Change) -> Bool {
       @time_off.push(off)
       return @can_start(off.first)
     }
+    :cover_time_off(off, reliefs) => {
+      for relief in reliefs {
+        if not @relieve(off, relief) { return false }
+      }
+
+      return @make(actor, :add_time_off(off))
+    }
     :cancel_time_off(off) => @time_off.retain(other => other != off)
     :set_is_lead(who, is_lead) => {
       @leads.retain(other => other != who)
@@ -213,6 +224,13 @@ fn Model.pass(edit self, deal: Int, was: Block, passed: Block) -> Bool {
   _ = @deals[deal].blocks.remove(at)
   @deals[deal].blocks += pieces.filter(it => it.hours > 0) + [passed]
   @deals[deal].blocks.all(it => it.first <= @this_week + 104)
+}
+
+fn Model.relieve(edit self, off: Block, relief: Relief) -> Bool {
+  Relief { deal, was, who, hours } = relief
+  shared = off.weeks_taken().filter(week => was.takes(off.who, week))
+  first = shared.first() else return false
+  @standing(deal) == :signed and @pass(deal, was, Block { who, first, weeks: shared.size, hours })
 }
 
 pub fn Model.is_part(self, was: Block, passed: Block) -> Bool {

@@ -3,7 +3,7 @@
 import server/scenarios
 import ./links { LinkKind }
 import ./main { play }
-import ./model { Actor, Block, Change, Model, Part, Worker }
+import ./model { Actor, Block, Change, Model, Part, Relief, Worker }
 import ./twin { Twin, picture_of }
 import ./decisions
 
@@ -35,6 +35,7 @@ pub type Step =
   | reopen(Few)
   | set_hours(Sketch)
   | add_time_off(Sketch)
+  | cover_time_off(Sketch, fives_kept: Few)
   | cancel_time_off(Few)
   | change_role(is_ann: Bool)
   | pass_a_week
@@ -74,6 +75,10 @@ pub fn Step.as_change(self, model: Model) -> Change? {
     :reopen(n) => :decide(newest + n, :open)
     :set_hours(sketch) => :set_hours(sketch.who, sketch.as_block(model).first, sketch.tens * 20)
     :add_time_off(sketch) => :add_time_off(sketch.as_block(model))
+    :cover_time_off(sketch, fives_kept) => {
+      off = sketch.as_block(model)
+      :cover_time_off(off, reliefs_for(model, off, Portion { skips: 0, weeks: 0, fives_kept }))
+    }
     :cancel_time_off(n) => :cancel_time_off(try one_of(model.time_off, n))
     :change_role(is_ann) => {
       who: Actor = if is_ann { :ann } else { :bo }
@@ -110,6 +115,17 @@ pub fn Portion.of(self, was: Block) -> Block {
     weeks: 1 + @weeks % (was.weeks - skipped),
     hours: was.hours - @fives_kept * 5 % was.hours,
   }
+}
+
+// The other worker takes that share of the hours of each signed block that meets the time off.
+fn reliefs_for(model: Model, off: Block, portion: Portion) -> List<Relief> {
+  model.ids().filter(deal => model.standing(deal) == :signed).flat_map(deal => {
+    meeting = model.deals[deal].blocks.filter(it => {
+      it.who == off.who and it.first < off.first + off.weeks and off.first < it.first + it.weeks
+    })
+
+    meeting.map(was => Relief { deal, was, who: portion.of(was).who, hours: portion.of(was).hours })
+  })
 }
 
 // Most people may not make most changes, so a director tries any that's refused.

@@ -1,15 +1,13 @@
 // Time off that's saved along with its cover.
-import server/scenarios { day, move_clock }
-import ../share/weeks { Span }
+import tasks
+import server/scenarios { day, move_clock, power_loss, start, wait }
 import ./cover { Cover, Studio }
 import ./decisions { reopen_deal, sign_deal }
 import ./hours
-import ./links { pitch_linked }
 import ./main { play, span, week }
 import ./people
 import ./person { TimeOff }
 import ./proposal { Hours }
-import ./proposals { Description, NewProposal }
 import ./reservations { lines, reserve, revise }
 import ./workload
 
@@ -117,6 +115,27 @@ test "nothing is saved if any cover is refused, or signed work still wouldn't fi
 
     expect spring.take_off(covers) fails e and e.message == words
     expect spring.is_untouched() and studio.staffing(logo).size == 1
+  })
+}
+
+test "a power cut leaves time off with all of its cover, or with none" with scenarios {
+  play(() => {
+    spring = Spring()
+    Studio { director, mia, raj, wes, .. } = spring.studio
+    covers: List<Cover> = [spring.cover(spring.report, raj, 24), spring.cover(spring.logo, wes, 12)]
+    delay = 1ms * each(0..=10)
+    _ = tasks.map_index(2, n => {
+      if n == 0 {
+        spring.take_off(covers) catch _ {}
+      } else {
+        wait(delay)
+        power_loss()
+      }
+    })
+
+    start([])
+    is_covered = spring.load(mia) == "24 24 0-10 0 36 24" and spring.load(wes) == "0 0 0 12 0 0"
+    expect (spring.has_time_off() and is_covered) or spring.is_untouched()
   })
 }
 

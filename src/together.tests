@@ -14,7 +14,7 @@ import ./people { Newcomer, full_timer, invited }
 import ./proposal { Reservation, Status }
 import ./proposals { pitch }
 import ./reservations { hire, reserve, revise }
-import ./model { Actor, Block, Change, Model, Part }
+import ./model { Actor, Block, Change, Model, Part, Relief }
 import ./random_walk { Step, take_step }
 import ./twin { Picture, Twin, is_accepted, picture_of }
 import ./workload { busy_agency, figures }
@@ -241,6 +241,26 @@ test "a signature and time off can't both take the same week" (lags: Lags) with 
   play(() => {
     short_week = Block { who: :mia, first: 2, weeks: 1, hours: 30 }
     made = race(Twin(), lags, [(:admin, :decide(1, :signed)), (:dee, :add_time_off(short_week))])
+    expect made == [true, false] or made == [false, true]
+  })
+}
+
+test "time off isn't saved without its cover when something else takes the hours" (lags: Lags)
+    with scenarios {
+  play(() => {
+    was = Block { who: :mia, first: 1, weeks: 2, hours: 20 }
+    away = Block { who: :mia, first: 2, weeks: 1, hours: 0 }
+    rival = each(
+      Change.reserve(0, Block { who: :raj, first: 2, weeks: 1, hours: 30 }),
+      Change.set_hours(:raj, 2, 10),
+      Change.revise(0, was, Block { ..was, hours: 25 }),
+      Change.decide(0, :open),
+    )
+    made = race(Twin(), lags, [
+      (:admin, :cover_time_off(away, [Relief { deal: 0, was, who: :raj, hours: 20 }])),
+      (:dee, rival),
+    ])
+
     expect made == [true, false] or made == [false, true]
   })
 }

@@ -2,12 +2,12 @@
 import calls { Edit, Seen }
 import server/scenarios { Call, Reply, TestClient, day, move_clock }
 import ./account { signed_in }
-import ./cover
+import ./cover { Cover }
 import ./decisions { deal_of }
 import ./hours
 import ./links { Link, LinkKind }
 import ./main { span, week }
-import ./model { Actor, Bar, Block, Change, Deal, Model, Worker }
+import ./model { Actor, Bar, Block, Change, Deal, Model, Relief, Worker }
 import ./people { invited }
 import ./person { TimeOff }
 import ./proposal { Reservation }
@@ -178,6 +178,20 @@ pub fn Twin.request(self, actor: Actor, change: Change) -> Call {
     }
     :add_time_off(off) =>
       client.new_call(Server.hours.add_time_off(@worker_ids[Int(off.who)], time_off(off)))
+    :cover_time_off(off, reliefs) => {
+      covers = List.filled_by(reliefs.size, at => {
+        Relief { deal, was, who, hours: amount } = reliefs[at]
+        alike = reliefs[..at].count(it => it.deal == deal and it.was == was)
+        Cover {
+          proposal_id: ids[deal],
+          seen: @line(deal, was, skipping: alike),
+          person_id: @worker_ids[Int(who)],
+          hours: amount,
+        }
+      })
+
+      client.new_call(Server.hours.add_time_off(@worker_ids[Int(off.who)], time_off(off), covers))
+    }
     :cancel_time_off(off) =>
       client.new_call(Server.hours.cancel_time_off(@worker_ids[Int(off.who)], time_off(off)))
     :set_is_lead(who, is_lead) => client.new_call(
@@ -195,9 +209,10 @@ pub fn Twin.reservation(self, block: Block) -> Reservation {
   Reservation { person_id, span: span(block.first, block.weeks), hours: block.hours }
 }
 
-pub fn Twin.line(self, deal: Int, block: Block) -> Line {
+// A deal may have several lines that are just alike.
+pub fn Twin.line(self, deal: Int, block: Block, skipping: Int = 0) -> Line {
   found = lines(@client(:admin), @deal_ids[deal])
-  found.first_where(it => it.reservation == @reservation(block))
+  found.filter(it => it.reservation == @reservation(block)).get(skipping)
     else panic("the model has a line that the server hasn't")
 }
 
