@@ -116,3 +116,6 @@ dialog.roomy { width: 40rem; max-width: calc(100vw - 2rem) }
   .substitutes :is(th, td) { padding-inline: 0.25rem }
   .substitutes :is(th, td):last-child { padding-inline: 1rem 0 }
 }
+.commitments, .commitment { display: grid; gap: 0.75rem; min-width: 0 }
+.commitment { padding-block-start: 0.75rem; border-block-start: 1px solid var(--border) }
+.commitment > .row { flex-wrap: nowrap }

@@ -1,10 +1,9 @@
 // A person's weekly hours and time off, with a director's forms for changing them.
 import calls
 import widgets/dialog
-import ../../share/weeks { Length, Span, Week }
 import ../../src/hours { PersonHours }
-import ../../src/person { TimeOff, WeeklyHours }
 import ./layout { Field, FormButtons }
+import ./time_off_dialog { TimeOffDialog }
 import ./week_parts { WeekOptions, full_date, span_dates }
 
 pub view WeeklyHoursSection(person: PersonHours) {
@@ -87,32 +86,4 @@ pub view TimeOffSection(person: PersonHours) {
       <TimeOffDialog person={person} on.close={@is_adding = false}/>
     }
   </section>
-}
-
-view TimeOffDialog(person: PersonHours, on.close) {
-  fn add(first: Week, weeks: Length, hours: WeeklyHours) {
-    await Server.hours.add_time_off(person.id, TimeOff { span: Span { first, weeks }, hours })
-    await on.close()
-  }
-
-  <dialog.Dialog aria-label="Time off" on.close={on.close()}>
-    <h2>"Time off for {person.profile.name}"</h2>
-    <form on.submit={await add(form)}>
-      <div class="pair">
-        <label>
-          "From the week of"
-          <select name="first"><WeekOptions this_week={person.this_week}/></select>
-        </label>
-        <Field label="Weeks" name="weeks" type="number" value="1" required/>
-      </div>
-      <Field
-        label="Hours that they still work each week"
-        name="hours"
-        type="number"
-        value="0"
-        required
-      />
-      <FormButtons label="Add" on.close={on.close()}/>
-    </form>
-  </dialog.Dialog>
 }
