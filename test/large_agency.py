@@ -55,6 +55,37 @@ def sign(deal):
     call("decisions/sign", seen=call("decisions/outlook", id=deal)["deal"])
 
 
+def pass_on(deal, line, person, first, weeks):
+    passed = {"person_id": person, "span": {"first": first, "weeks": weeks}, "hours": 1}
+    call("cover/pass", proposal_id=deal, seen=line, passed=passed)
+
+
+def find_cover(largest, people, now):
+    """Lists everyone for two years, and gives someone two years off with cover for all their work."""
+    line = call("reservations/of", proposal_id=largest)["lines"][0]
+    absent, span = line["reservation"]["person_id"], line["reservation"]["span"]
+    others = [person for person in people if person != absent]
+    other_cover = [{"person_id": others[n % len(others)], "span": span, "hours": 1} for n in range(MAX_RESERVATIONS)]
+    need = {"proposal_id": largest, "line_id": line["id"], "span": span, "hours": 1, "other_cover": other_cover}
+    assert len(call("substitutes/list", need=need)) == len(others)
+    expect_refusal("would make 202", lambda: pass_on(largest, line, others[0], now + 1, 1))
+    pass_on(largest, line, others[0], now, 104)
+
+    busiest = pitch()
+    for n in range(MAX_RESERVATIONS):
+        reserve(busiest, absent, now + n % 100, 1, 1)
+    sign(busiest)
+    covers = [
+        {"proposal_id": it["proposal_id"], "seen": it["line"], "person_id": others[n % len(others)], "hours": it["line"]["reservation"]["hours"]}
+        for n, it in enumerate(call("hours/commitments", id=absent))
+    ]
+    assert len(covers) > MAX_RESERVATIONS
+    off = {"span": span, "hours": 0}
+    expect_refusal("but only 0 h", lambda: call("hours/add_time_off", id=absent, off=off, covers=covers[1:]))
+    call("hours/add_time_off", id=absent, off=off, covers=covers)
+    assert call("hours/commitments", id=absent) == []
+
+
 def run():
     sign_in()
     now = call("workload/team")["this_week"] + 1  # so that the week may turn while this runs
@@ -87,6 +118,9 @@ def run():
     after = call("workload/team", **{"from": now})["people"]
     certain = lambda team: sum(person["weeks"][0]["certain"] for person in team)
     assert certain(after) - certain(before) == MAX_RESERVATIONS
+
+    find_cover(largest, people, now)
+    assert certain(call("workload/team", **{"from": now})["people"]) == certain(after) + 2
 
     longest = {"title": "é" * 100, "client": "é" * 100, "notes": "é" * 4000}
     change = {"was": call("proposals/one", id=largest)["brief"], "now": longest}
