@@ -5,6 +5,7 @@ import server/members { Members }
 import ../share/weeks { Span, Week, horizon, week_at }
 import ./access
 import ./capacity
+import ./outcomes { hours_of, hours_once_won }
 import ./person { Person }
 import ./proposal { Hours, Proposal, Reservation, max_reservations }
 import ./reservations { Line }
@@ -20,6 +21,14 @@ export mutation pass(
   seen: Seen<Line>,
   passed: Reservation,
 ) {
+  claim if succeeds {
+    moves(old db, db, proposal_id, seen.value.reservation.person_id, passed)
+  }
+
+  claim if succeeds {
+    only_restaffs(old db, db, passed.span) and passed.span.first >= week_at(now)
+  }
+
   hand_on(user, edit db, edit tx, week_at(now), proposal_id, seen.value, passed)
   if db.is_signed(proposal_id) { capacity.check(db) }
 }
@@ -37,6 +46,17 @@ pub fn arrange(
   absence: Span,
   cover: Cover,
 ) {
+  claim if succeeds {
+    only_restaffs(old db, db, absence) and keeps_unsigned(old db, db)
+  }
+
+  claim if succeeds {
+    is_arranged(db, absent_id, absence, cover) and keeps_others(old db, db, absent_id)
+  }
+
+  claim identical(db.people, (old db).people)
+  claim if succeeds and (old db).reserves_only_the_team() { db.reserves_only_the_team() }
+
   Cover { proposal_id, seen, person_id, hours } = cover
   title = access.brief(db, user, proposal_id).title
   {
@@ -68,6 +88,20 @@ fn hand_on(
   seen: Line,
   passed: Reservation,
 ) {
+  claim if succeeds {
+    moves(old db, db, proposal_id, seen.reservation.person_id, passed)
+  }
+
+  claim if succeeds {
+    only_restaffs(old db, db, passed.span) and passed.span.first >= this_week
+  }
+
+  claim if succeeds {
+    is_reserved(db, proposal_id, passed) and passed.person_id != seen.reservation.person_id
+  }
+
+  claim if succeeds { keeps_others(old db, db, seen.reservation.person_id) }
+
   var saved = access.proposal_to_staff(db, user, proposal_id)
   source = as_seen(saved, seen)
   check_is_part(source, passed.span, passed.hours, this_week)
@@ -131,6 +165,34 @@ pub fn exclusion(
 // The first piece that's left keeps the reservation's id, so that a screen that's behind is told
 // that it has changed, and not that it's gone.
 fn split(edit saved: Proposal, edit tx: Tx, id: Str, passed: Reservation, this_week: Week) {
+  proved require saved.reservations.get(id) is some(source) and is_part(source, passed)
+  claim identical(saved, Proposal { ..old saved, reservations: saved.reservations })
+  claim every week: Int {
+    if succeeds {
+      total_in(saved.reservations.values(), week)
+        == total_in((old saved).reservations.values(), week)
+    }
+  }
+
+  claim every person_id: Text {
+    every week: Int {
+      if succeeds and (old saved).reservations.get(id) is some(source) {
+        hours_of(saved.reservations.values(), person_id, week)
+          == hours_of((old saved).reservations.values(), person_id, week)
+            + gain(source.person_id, passed, person_id, week)
+      }
+    }
+  }
+
+  claim every _, it in saved.reservations {
+    it.person_id == passed.person_id or (old saved).reserves(it.person_id)
+  }
+
+  claim if succeeds { saved.reservations.values().has(passed) }
+  claim every other_id, it in (old saved).reservations {
+    other_id == id or saved.reservations.values().has(it)
+  }
+
   source = find(saved, id)
   kept = what_is_left(source, passed)
   if saved.reservations.size + kept.size > max_reservations {
@@ -147,15 +209,40 @@ fn split(edit saved: Proposal, edit tx: Tx, id: Str, passed: Reservation, this_w
   }
 
   saved.reservations.retain((other_id, _) => other_id != id)
-  for at, piece in kept {
-    saved.reservations[if at == 0 { Text(id) } else { tx.new_id() }] = piece
+  spec others = saved.reservations.values()
+  pieces = kept + [passed]
+  for at, piece in pieces {
+    invariant saved.reservations.values() == others + pieces[..at]
+    invariant identical(saved, Proposal { ..old saved, reservations: saved.reservations })
+
+    piece_id = if at == 0 and not kept.is_empty() { Text(id) } else { tx.new_id() }
+    if saved.reservations.has(piece_id) { panic("an id is only given out once") }
+    saved.reservations[piece_id] = piece
   }
 
-  saved.reservations[tx.new_id()] = passed
+  prove every person_id: Text {
+    every week: Int {
+      hours_of(pieces, person_id, week)
+        == hours_of([source], person_id, week) + gain(source.person_id, passed, person_id, week)
+    }
+  }
+
+  prove every person_id: Text {
+    every week: Int {
+      hours_of(others, person_id, week) + hours_of([source], person_id, week)
+        == hours_of((old saved).reservations.values(), person_id, week)
+    }
+  }
 }
 
 // What the first person keeps before, during and after the weeks that are passed on.
 fn what_is_left(source: Reservation, passed: Reservation) -> List<Reservation> {
+  proved require is_part(source, passed)
+  claim every it in result { it.person_id == source.person_id }
+  claim every week: Int {
+    total_in(result, week) + total_in([passed], week) == total_in([source], week)
+  }
+
   (whole, part) = (source.span, passed.span)
   var kept = List<Reservation>()
   if whole.first < part.first {
@@ -172,4 +259,95 @@ fn what_is_left(source: Reservation, passed: Reservation) -> List<Reservation> {
   }
 
   kept
+}
+
+// ## What the claims mean
+
+// In this proposal, the hours go from the giver to the taker. No other hours or proposals change.
+spec fn moves(before: State, after: State, id: Text, giver_id: Str, passed: Reservation) -> Bool {
+  after.proposals.differs_only_at(before.proposals, id)
+    and before.proposals.row(id) is some(was)
+    and after.proposals.row(id) is some(now)
+    and every person_id: Text {
+      every week: Int {
+        hours_of(now.reservations.values(), person_id, week)
+          == hours_of(was.reservations.values(), person_id, week)
+            + gain(giver_id, passed, person_id, week)
+      }
+    }
+}
+
+spec fn is_part(source: Reservation, passed: Reservation) -> Bool {
+  source.span.covers(passed.span.first)
+    and source.span.covers(passed.span.last())
+    and passed.hours <= source.hours
+}
+
+spec fn gain(giver_id: Str, passed: Reservation, person_id: Str, week: Int) -> Int {
+  hours = total_in([passed], week)
+  (if person_id == passed.person_id { hours } else { 0 })
+    - (if person_id == giver_id { hours } else { 0 })
+}
+
+// Each proposal has the same lead, links and status, and the same total in each week. Outside
+// `span`, everyone has the same load, however the open proposals turn out.
+pub spec fn only_restaffs(before: State, after: State, span: Span) -> Bool {
+  keeps_totals = every id: Text {
+    match (before.proposals.row(id), after.proposals.row(id)) {
+      (some(was), some(now)) => identical(now, Proposal { ..was, reservations: now.reservations })
+        and every week: Int {
+          total_in(now.reservations.values(), week) == total_in(was.reservations.values(), week)
+        }
+      (none, none) => true
+      else => false
+    }
+  }
+
+  keeps_totals and every won: Set<Text> {
+    every person_id: Text {
+      every week: Int {
+        if week < span.first or week >= span.first + span.weeks {
+          hours_once_won(after.proposals.entries(), won, person_id, week)
+            == hours_once_won(before.proposals.entries(), won, person_id, week)
+        }
+      }
+    }
+  }
+}
+
+// Someone else has a reservation for the cover's hours, in just the weeks that are shared.
+pub spec fn is_arranged(db: State, absent_id: Str, absence: Span, cover: Cover) -> Bool {
+  Cover { proposal_id, seen, person_id, hours } = cover
+  person_id != absent_id
+    and seen.reservation.span.shared_with(absence) is some(span)
+    and is_reserved(db, proposal_id, Reservation { person_id, span, hours })
+}
+
+spec fn is_reserved(db: State, id: Text, reservation: Reservation) -> Bool {
+  db.proposals.row(id) is some(proposal) and proposal.reservations.values().has(reservation)
+}
+
+// Everyone but the giver still has each of their reservations.
+spec fn keeps_others(before: State, after: State, giver_id: Str) -> Bool {
+  every id: Text {
+    every it: Reservation {
+      if it.person_id != giver_id and is_reserved(before, id, it) { is_reserved(after, id, it) }
+    }
+  }
+}
+
+pub spec fn keeps_unsigned(before: State, after: State) -> Bool {
+  every id: Text {
+    if before.proposals.row(id)?.status != :signed {
+      identical(after.proposals.row(id), before.proposals.row(id))
+    }
+  }
+}
+
+spec fn total_in(work: [Reservation], week: Int) -> Int {
+  work.sum(it => if it.span.first <= week < it.span.first + it.span.weeks {
+    Int(it.hours)
+  } else {
+    0
+  })
 }

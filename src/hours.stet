@@ -96,10 +96,24 @@ export mutation add_time_off(
   off: TimeOff,
   covers: List<Cover> = [],
 ) {
+  claim if succeeds { db.people.row(id) is some(saved) and saved.time_off.has(off) }
+  claim every chosen in covers {
+    if succeeds { cover.is_arranged(db, id, off.span, chosen) }
+  }
+
+  claim if succeeds {
+    cover.only_restaffs(old db, db, off.span) and cover.keeps_unsigned(old db, db)
+  }
+
   user = User.of_staff(director)
   var person = access.person(db, user, id)
   calendar.check_can_start(off.span.first, week_at(now))
-  for chosen in covers {
+  for at, chosen in covers {
+    invariant every done in covers[..at] { cover.is_arranged(db, id, off.span, done) }
+    invariant cover.only_restaffs(old db, db, off.span) and cover.keeps_unsigned(old db, db)
+    invariant identical(db.people, (old db).people)
+    invariant if (old db).reserves_only_the_team() { db.reserves_only_the_team() }
+
     cover.arrange(user, edit db, edit tx, week_at(now), id, off.span, chosen)
   }
 

@@ -5,7 +5,7 @@ spec fn State.is_staffed_soundly(self) -> Bool {
   capacity.overbooks_nobody(self) and @reserves_only_the_team()
 }
 
-spec fn State.reserves_only_the_team(self) -> Bool {
+pub spec fn State.reserves_only_the_team(self) -> Bool {
   every id: Text {
     if @proposals.row(id) is some(proposal) {
       every _, it in proposal.reservations { @people.row(it.person_id) is not none }
