@@ -264,7 +264,7 @@ proof fn hours_add_up(
 }
 
 // Adding up some ids is the same as adding up the rows that have them.
-proof fn sum_by_rows(rows: [(Text, Proposal)], ids: [Text], amount: fn(Text) -> Int) {
+pub proof fn sum_by_rows(rows: [(Text, Proposal)], ids: [Text], amount: fn(Text) -> Int) {
   require has_distinct_ids(rows) and ids.all_distinct(id => id)
   require every id in ids {
     any (other_id, _) in rows { other_id == id }

@@ -3,11 +3,13 @@ import server/backend { User }
 import ../share/weeks { Span, Week, chart_weeks }
 import ./access
 import ./forecast { Forecast }
-import ./pipeline { Pipeline }
-import ./proposal { Reservation }
+import ./outcomes { are_sound, could_happen, could_sign, ends_signed, hours_of, hours_once_won }
+import ./pipeline { Pipeline, is_chain_from }
+import ./proposal { Proposal, Reservation }
 import ./state { State }
-import ./what_if { WhatIf }
 import ./workload { PersonLoad, load_of }
+
+part impact_proof
 
 // A proposal may last longer than a Span can.
 pub data Impact { first: Week, weeks: Int, people: List<PersonLoad> }
@@ -58,8 +60,27 @@ export query of_draft(
 
 // This is none if it can no longer be signed.
 pub fn once_signed(pipeline: Pipeline, id: Text) -> Forecast? {
+  claim every won: Set<Text> {
+    if result is some(forecast)
+        and are_sound(pipeline.rows)
+        and could_sign(pipeline.rows, won, id) {
+      allows_for(forecast.plan.rows, pipeline.rows, won)
+    }
+  }
+
   if pipeline.standing(id) is some(:lost | :dropped) { return none }
-  Forecast(WhatIf { signed: [id] }.applied_to(pipeline))
+  chain = pipeline.chain(id)
+  supposed = pipeline.supposing(chain, :signed)
+  prove every won: Set<Text> {
+    if are_sound(pipeline.rows) and could_sign(pipeline.rows, won, id) {
+      allows_for(supposed.rows, pipeline.rows, won)
+    }
+  } by {
+    whole_chain_ends_signed(pipeline, id, chain, won, chain.size)
+    supposing_loses_no_outcome(pipeline, supposed.rows, chain, won)
+  }
+
+  Forecast(supposed)
 }
 
 // ## What the claims mean
@@ -69,4 +90,17 @@ spec fn charts_all_of(load: PersonLoad, span: Span) -> Bool {
     and start.week <= span.first
     and span.first + span.weeks <= start.week + load.weeks.size
     and every offset, bar in load.weeks { bar.week == start.week + offset }
+}
+
+// This outcome of the real plan is one of the supposed plan too, with the same hours for everyone.
+pub spec fn allows_for(
+  supposed: [(Text, Proposal)],
+  real: [(Text, Proposal)],
+  won: Set<Text>,
+) -> Bool {
+  are_sound(supposed) and could_happen(supposed, won) and every person_id: Text {
+    every week: Int {
+      hours_once_won(supposed, won, person_id, week) == hours_once_won(real, won, person_id, week)
+    }
+  }
 }

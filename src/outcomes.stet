@@ -86,6 +86,12 @@ pub spec fn could_happen(rows: [(Text, Proposal)], won: Set<Text>) -> Bool {
   }
 }
 
+// It could happen, and this proposal is then signed.
+pub spec fn could_sign(rows: [(Text, Proposal)], won: Set<Text>, id: Text) -> Bool {
+  could_happen(rows, won)
+    and any (other_id, proposal) in rows { other_id == id and ends_signed(id, proposal, won) }
+}
+
 pub spec fn has_signed_in(rows: [(Text, Proposal)], choice: Text) -> Bool {
   any (_, proposal) in rows { proposal.choice == choice and proposal.status is :signed }
 }

@@ -97,6 +97,7 @@ pub fn Pipeline.standing(self, id: Str) -> Standing? { @entries.get(id)?.standin
 // The proposal, and then each phase before it, back to the first.
 pub fn Pipeline.chain(self, id: Str) -> List<Text> {
   claim if @entries.has(id) { result.has(id) }
+  claim is_chain_from(@entries, id, result)
   claim every phase in result {
     @entries.get(phase) is some(entry)
       and (if entry.proposal.follows is some(earlier_id) and @entries.has(earlier_id) {
@@ -107,6 +108,13 @@ pub fn Pipeline.chain(self, id: Str) -> List<Text> {
   var chain = List<Text>(), next: Text? = id
   while next is some(current) and @entries.get(current) is some(entry) {
     invariant chain.has(id) or next == id
+    invariant is_chain_from(@entries, id, chain)
+    invariant if chain.last() is some(last) {
+      @entries.get(last)?.proposal.follows == next
+    } else {
+      next == id
+    }
+
     invariant every phase in chain {
       @entries.get(phase) is some(found)
         and (if found.proposal.follows is some(earlier_id) {
@@ -180,6 +188,13 @@ pub proof fn drops_nothing_that_could_be_signed(pipeline: Pipeline, won: Set<Tex
 pub spec fn are_from(entries: Map<Text, Entry>, rows: [(Text, Proposal)]) -> Bool {
   every id, entry in entries {
     any at in 0..rows.size { rows[at].0 == id and identical(rows[at].1, entry.proposal) }
+  }
+}
+
+// The first is `id`, and each of the others is the phase that the one before it follows.
+pub spec fn is_chain_from(entries: Map<Text, Entry>, id: Str, chain: [Text]) -> Bool {
+  every at, phase in chain {
+    if at == 0 { phase == id } else { entries.get(chain[at - 1])?.proposal.follows == phase }
   }
 }
 

@@ -8,8 +8,9 @@ import ./access
 import ./cover
 import ./forecast { Forecast }
 import ./impact
+import ./outcomes { are_sound, could_happen, could_sign, hours_of, hours_once_won }
 import ./person { Person }
-import ./proposal { Hours, Reservation }
+import ./proposal { Hours, Proposal, Reservation }
 import ./state { database, State }
 import ./workload
 
@@ -50,6 +51,18 @@ fn list_in(
   this_week: Week,
   need: Need,
 ) -> List<Substitute> {
+  // Whoever is free can take the hours, however the other proposals turn out once this is signed.
+  claim every won: Set<Text> {
+    if succeeds
+        and db.has_sound_deals()
+        and could_sign(db.proposals.entries(), won, need.proposal_id) {
+      every it in result {
+        db.people.row(it.id) is some(person)
+          and (if it.mark is :free { has_room(db.proposals.entries(), won, it.id, person, need) })
+      }
+    }
+  }
+
   source = cover.find(access.proposal_to_staff(db, user, need.proposal_id), need.line_id)
   cover.check_is_part(source, need.span, need.hours, this_week)
   forecast = impact.once_signed(access.pipeline(db, user), need.proposal_id)
@@ -61,6 +74,15 @@ fn list_in(
 }
 
 fn Substitute.new(forecast: Forecast, id: Str, person: Person, need: Need) -> Substitute {
+  claim result.id == id
+  claim every won: Set<Text> {
+    if result.mark is :free
+        and are_sound(forecast.plan.rows)
+        and could_happen(forecast.plan.rows, won) {
+      has_room(forecast.plan.rows, won, id, person, need)
+    }
+  }
+
   Span { first, weeks } = need.span
   load = workload.load_of(id, person, first, forecast.weeks_of(id, first, weeks))
   promised = need.other_cover.filter(it => it.person_id == id)
@@ -71,6 +93,20 @@ fn Substitute.new(forecast: Forecast, id: Str, person: Person, need: Need) -> Su
 
   spare_for_certain = spare.map(it => it.0).min() else panic("a span has a week")
   spare_at_worst = spare.map(it => it.1).min() else panic("a span has a week")
+  prove every week: Int {
+    promised.sum(it => it.hours_in(week)) == hours_of(need.other_cover, id, week)
+  }
+
+  prove every week in first..first + weeks {
+    worst = load.weeks[week - first].worst
+    spare_at_worst <= spare[week - first].1
+      and spare[week - first].1
+        == person.hours_in(week) - hours_of(need.other_cover, id, week) - worst
+      and (if are_sound(forecast.plan.rows) {
+        outcomes.is_worst_case(forecast.plan.rows, id, week, worst)
+      })
+  }
+
   mark: Mark = if spare_at_worst >= need.hours {
     :free
   } else if spare_for_certain >= need.hours {
@@ -89,4 +125,20 @@ fn in_order(substitutes: [Substitute], job: Str) -> List<Substitute> {
     has_same_job = not wanted.is_empty() and unicode.name_key(it.job) == wanted
     (not has_same_job, Int(it.mark), -it.spare_at_worst, unicode.name_key(it.name))
   })
+}
+
+// ## What the claims mean
+
+// In this outcome, they could take these hours and their other cover, and stay within their own.
+spec fn has_room(
+  rows: [(Text, Proposal)],
+  won: Set<Text>,
+  id: Str,
+  person: Person,
+  need: Need,
+) -> Bool {
+  every week in need.span.first..need.span.first + need.span.weeks {
+    hours_once_won(rows, won, id, week) + hours_of(need.other_cover, id, week) + need.hours
+      <= person.hours_in(week)
+  }
 }
