@@ -66,4 +66,4 @@ None.
 - An open proposal's hours may go to someone with no room. A signed one's have to fit.
 - A pass is refused if the reservation has changed since it was shown, the user may no longer change it, or the person wouldn't be listed. It's also refused if the proposal would have over 200 reservations, or a piece would start more than 104 weeks ahead. The form keeps what was chosen.
 - The form for time off lists the person's signed reservations that share weeks with it. Each may be given cover for the shared weeks, at first for all of its hours, and each list counts the other cover in the form. One with nobody chosen is left as it is, and so are open proposals.
-- If any of those passes is refused, or its deal is no longer signed, or signed work still wouldn't fit, nothing is saved. Cancelling time off leaves its cover in place.
+- If any of those passes is refused, or its deal is no longer signed, or signed work still wouldn't fit, nothing is saved. After a refusal that a reservation has changed, the same choices stand for it as it's now shown. Cancelling time off leaves its cover in place.

@@ -29,6 +29,10 @@ export mutation pass(
     only_restaffs(old db, db, passed.span) and passed.span.first >= week_at(now)
   }
 
+  claim if succeeds {
+    is_reserved(db, proposal_id, passed) and passed.person_id != seen.value.reservation.person_id
+  }
+
   hand_on(user, edit db, edit tx, week_at(now), proposal_id, seen.value, passed)
   if db.is_signed(proposal_id) { capacity.check(db) }
 }
