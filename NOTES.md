@@ -1,7 +1,7 @@
 # Notes
 
 ## Open questions about the spec
-None.
+- What should "Move its later phases too" do with a later phase that's another lead's? The ticket moves every later phase, but leads edit only their own proposals (rule 6). For now that phase stays, the form says so and names its lead, and the user's own phases still move, even those after it. A director moves them all. The other choice would be to refuse the whole move.
 
 ## Rules that must always hold
 1. Signed work never exceeds a person's weekly hours in any week, even when changes arrive together.
@@ -16,7 +16,9 @@ None.
 10. Passing hours on never changes a proposal's total hours in any week, or anyone's load outside the chosen weeks.
 11. Someone shown as "Free" can take those hours and stay within their own in those weeks, however the other proposals turn out once this one is signed.
 12. Time off and its cover are saved together or not at all.
-13. Each kind of person sees and does only this:
+13. Proposals that move together keep their distances from each other, and each reservation keeps its person, length and hours.
+14. A move shifts the proposal and just the phases that the form named, or else nothing.
+15. Each kind of person sees and does only this:
 
 | | Sees | Does |
 |-|-|-|
@@ -54,6 +56,13 @@ None.
 - A director can send an invitation again to someone who's invited and not disabled. That mails a new link, and ends the earlier one.
 - Only a freelancer or someone who hasn't accepted their invitation can be removed, and only if no proposal names them.
 - A director can hand a proposal over to another lead.
+
+### Moving later phases
+- "Move dates" has a box, "Move its later phases too", if there's a later phase that the user could move. It starts ticked, and those phases then move by as many weeks as the proposal does, earlier or later.
+- That includes phases of phases, and phases that are alternatives to each other. Lost and dropped ones stay. So do those with no reservations and, for a lead, those of another lead, but the phases after either still move.
+- The form names each phase that will move, with the week that it starts now and the week that it would. They go by start and then by title, without letter case.
+- The move is refused if any of a phase's reservations would start before this week or more than 104 weeks ahead, and the refusal names one such phase. Signed work has to fit once everything has moved.
+- Unless the box is unticked, it's also refused if which phases would move, or any of their reservations, has changed since it was shown. That includes a first phase to move turning up while the form has no box. A phase's new title doesn't count. After a refusal, the form keeps the week and the box.
 
 ### Cover
 - Whoever may change a reservation can find cover for a run of its weeks, none past, and some or all of its weekly hours. The form starts with all of those.
