@@ -4,7 +4,7 @@ import calls
 import server/backend { User }
 import server/private_rows
 import ./person { Person }
-import ./pipeline { Pipeline }
+import ./pipeline { Entry, Pipeline }
 import ./proposal { Brief, Proposal, max_open_per_lead }
 import ./roles
 import ./state { State }
@@ -85,6 +85,12 @@ pub fn proposal_to_staff(db: State, user: User, id: Str) -> Proposal {
   saved = proposal_to_edit(db, user, id)
   if staffing_refusal(db, user, id, saved) is some(reason) { fail calls.forbidden(reason) }
   saved
+}
+
+// Whether `proposal_to_staff` would give it to them, without working out its standing again.
+pub fn may_staff(user: User, entry: Entry) -> Bool {
+  may_edit(user, entry.proposal)
+    and (entry.standing is :open or (entry.standing is :signed and is_director(user)))
 }
 
 // Returns why someone who may edit this proposal can't change its title or client, or none if they

@@ -129,6 +129,19 @@ pub fn Pipeline.chain(self, id: Str) -> List<Text> {
   chain
 }
 
+// Its later phases, theirs and so on, however they stand.
+pub fn Pipeline.phases_after(self, id: Str) -> Set<Text> {
+  var later = Set<Text>()
+
+  // One pass is enough, since each entry comes after the phase that it follows.
+  for other, entry in @entries {
+    earlier_id = entry.proposal.follows else continue
+    if earlier_id == id or later.has(earlier_id) { later.add(other) }
+  }
+
+  later
+}
+
 // The pipeline as it would be if these proposals had this status.
 pub fn Pipeline.supposing(self, ids: [Text], status: Status) -> Pipeline {
   Pipeline(@entries.map((id, entry) => {

@@ -7,6 +7,7 @@ import ./cover
 import ./decisions
 import ./hours
 import ./impact
+import ./later_phases
 import ./links
 import ./people
 import ./proposals
@@ -31,6 +32,7 @@ pub fn add(edit router: backend.Router) {
   decisions.add_routes(edit router)
   hours.add_routes(edit router)
   impact.add_routes(edit router)
+  later_phases.add_routes(edit router)
   links.add_routes(edit router)
   people.add_routes(edit router)
   proposals.add_routes(edit router)
