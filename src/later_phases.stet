@@ -1,10 +1,11 @@
 // The later phases that move along with a proposal.
+import calls
 import codec
 import fields
 import sha256
 import unicode
 import server/backend { User }
-import ../share/weeks { Week }
+import ../share/weeks { Week, horizon }
 import ./access
 import ./proposal { Proposal, Reservation }
 import ./state { State }
@@ -28,6 +29,48 @@ export query of(user: User, db: State, proposal_id: Text) -> LaterPhases {
     staying: as_shown(db, user, staying),
     stamps: stamps_of(db, user, moving),
   }
+}
+
+// Moves the phases that were `seen` by so many weeks. This leaves its caller to check that signed
+// work still fits.
+pub fn move(
+  user: User,
+  edit db: State,
+  this_week: Week,
+  proposal_id: Str,
+  seen: [Stamp],
+  weeks: Int,
+) {
+  (moving, _) = sort_out(db, user, proposal_id)
+  if stamps_of(db, user, moving) != seen {
+    fail calls.invalid("Its later phases have changed since they were shown. Look at them again.")
+      .with_code("changed_elsewhere")
+  }
+
+  for id in moving {
+    title = access.brief(db, user, id).title
+    db.proposals.put(id, shifted(access.proposal(db, user, id), title, weeks, this_week))
+  }
+}
+
+fn shifted(saved: Proposal, title: Str, weeks: Int, this_week: Week) -> Proposal {
+  var moved = copy saved
+  for _, edit reservation in moved.reservations {
+    first = reservation.span.first + weeks
+    if first < this_week {
+      fail calls.invalid("{title} would start before this week. Choose a later week.")
+    }
+
+    if first > this_week + horizon {
+      fail calls.invalid(
+        "{title} would have hours that start more than {horizon} weeks ahead. Choose an earlier week."
+      )
+    }
+
+    reservation.span.first = first
+  }
+
+  moved
 }
 
 // The ids of the later phases that the user's move takes along, and of those that are another's.

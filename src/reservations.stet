@@ -5,6 +5,7 @@ import ../share/weeks { Week, week_at }
 import ./access
 import ./calendar
 import ./capacity
+import ./later_phases { Stamp }
 import ./person { Profile }
 import ./proposal { Proposal, Reservation, max_reservations }
 import ./state { State }
@@ -102,7 +103,9 @@ fn find(saved: Proposal, id: Str) -> Reservation {
   saved.reservations.get(id) else fail calls.not_found("Those hours have already been released.")
 }
 
-// Moves every reservation by the same number of weeks, as when a client is slow to decide.
+// Moves every reservation by the same number of weeks, as when a client is slow to decide. Its
+// later phases go with it if `phases` says which were shown. This is one change, so a refusal
+// undoes all of it.
 export mutation move_start(
   user: User,
   edit db: State,
@@ -110,11 +113,20 @@ export mutation move_start(
   proposal_id: Text,
   seen: Seen<List<Line>>,
   start: Week,
+  phases: Seen<List<Stamp>?> = Seen.of(none),
 ) {
   var saved = access.proposal_to_staff(db, user, proposal_id)
   seen.check_unchanged(lines_of(saved))
+  if phases.value is some(shown) {
+    weeks = start - (saved.first_week() else start)
+    later_phases.move(user, edit db, week_at(now), proposal_id, shown, weeks)
+  }
+
   saved.reservations = starting_in(saved, start, week_at(now))
-  save(edit db, proposal_id, saved)
+  db.proposals.put(proposal_id, saved)
+
+  // Phases may pass through each other's weeks, so this waits until all of them have moved.
+  if saved.status is :signed or (phases.value?.size else 0) > 0 { capacity.check(db) }
 }
 
 // The proposal's reservations, moved together so that the earliest begins in `start`.

@@ -102,7 +102,7 @@ pub view MoveDialog(staffing: Staffing, on.close) {
     <h2>"Move the dates"</h2>
     <form
       on.submit={
-        await Server.reservations.move_start(staffing.proposal_id, @decision.seen, form)
+        await Server.reservations.move_start(staffing.proposal_id, @decision.seen, form, phases: calls.Seen.of(none))
         on.close()
       }
     >
