@@ -105,6 +105,8 @@ dialog.roomy { width: 40rem; max-width: calc(100vw - 2rem) }
 .relative[aria-current] { border-color: var(--ring); box-shadow: 0 0 0 1px var(--ring) }
 .relative > span { display: flex; justify-content: space-between; color: var(--muted-foreground) }
 .relative:is(.lost, .dropped) b { color: var(--muted-foreground); text-decoration: line-through }
+.moving-phases td:first-child { white-space: normal; overflow-wrap: anywhere }
+@media screen { .moving-phases { max-height: 18rem } }
 
 /* Cover */
 .substitutes { display: grid; gap: 0.5rem; min-width: 0 }

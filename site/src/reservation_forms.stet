@@ -1,8 +1,7 @@
-// The dialogs that reserve someone's hours, and move a proposal's dates.
-import calls
+// The dialog that reserves someone's hours.
 import editing { Draft }
 import widgets/dialog
-import ../../share/weeks { Span, horizon }
+import ../../share/weeks { Span }
 import ../../src/proposal { Reservation }
 import ../../src/reservations { Line, Staffing }
 import ./impact_views { DraftImpact }
@@ -91,29 +90,4 @@ view ReservationFields(edit draft: Draft<Reservation>, staffing: Staffing, saved
     </div>
     <Field label="Number of weeks" type="number" value={edit @draft.span.weeks} required/>
   </div>
-}
-
-pub view MoveDialog(staffing: Staffing, on.close) {
-  live decision = calls.deciding_on(staffing.lines)
-  live start = staffing.lines.first()?.reservation.span.first else 0
-  live next_week = (@start + 1).clamp(staffing.this_week, staffing.this_week + horizon)
-
-  <dialog.Dialog aria-label="Move the dates" on.close={on.close()}>
-    <h2>"Move the dates"</h2>
-    <form
-      on.submit={
-        await Server.reservations.move_start(staffing.proposal_id, @decision.seen, form, phases: calls.Seen.of(none))
-        on.close()
-      }
-    >
-      <label>
-        "Start in the week of"
-        <select name="start" value={@next_week}>
-          <WeekOptions this_week={staffing.this_week}/>
-        </select>
-      </label>
-      <p class="muted">"Every reservation moves by the same number of weeks."</p>
-      <FormButtons label="Move" on.close={on.close()}/>
-    </form>
-  </dialog.Dialog>
 }

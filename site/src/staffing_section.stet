@@ -9,7 +9,8 @@ import ../../share/weeks { monday_of }
 import ../../src/reservations { Line, Staffing }
 import ./cover_dialog { CoverStart, whole_of }
 import ./layout { Who }
-import ./reservation_forms { MoveDialog, ReservationDialog }
+import ./move_dialog { MoveDialog }
+import ./reservation_forms { ReservationDialog }
 import ./week_parts { span_dates }
 
 data StaffingRow { id: Text, name: Text, job: Text, first: time.Date, hours: Int, total: Int }

@@ -1,0 +1,77 @@
+// The dialog that moves a proposal's dates, and its later phases along with it.
+import calls
+import extra/data_table
+import widgets/dialog
+import ../../share/weeks { Week, horizon }
+import ../../src/later_phases { Phase, Stamp }
+import ../../src/reservations { Staffing }
+import ./layout { FormButtons }
+import ./week_parts { WeekOptions, full_date }
+
+pub view MoveDialog(staffing: Staffing, on.close) {
+  live later = Server.later_phases.of(staffing.proposal_id)
+  var chosen: Week? = none
+  var moves_phases = true
+  live start = staffing.lines.first()?.reservation.span.first else 0
+  live next_week = (@start + 1).clamp(staffing.this_week, staffing.this_week + horizon)
+  live wanted: Week = @chosen else @next_week
+  live decision = calls.deciding_on(staffing.lines)
+  live stamps: List<Stamp>? = if @moves_phases { some(@later?.stamps else []) } else { none }
+  live named = calls.deciding_on(@stamps)
+
+  fn move() {
+    // The suggestion follows the proposal, but a week that's been sent has to outlast a refusal.
+    @chosen = @wanted
+    await Server.reservations.move_start(staffing.proposal_id, @decision.seen, @wanted, @named.seen)
+    await on.close()
+  }
+
+  <dialog.Dialog aria-label="Move the dates" on.close={on.close()}>
+    <h2>"Move the dates"</h2>
+    <form on.submit={await move()}>
+      <label>
+        "Start in the week of"
+        <select value={@wanted} on.change={@chosen = value}>
+          <WeekOptions this_week={staffing.this_week} saved={@chosen}/>
+        </select>
+      </label>
+      <p class="muted">"Every reservation moves by the same number of weeks."</p>
+      if @later.failure is some(refusal) {
+        <p class="alert warning" role="status">{refusal.message}</p>
+      }
+      if @later is some(phases) {
+        if not phases.moving.is_empty() {
+          <label><input type="checkbox" checked={edit @moves_phases}/> "Move its later phases too"</label>
+          if @moves_phases { <MovingPhases phases={phases.moving} weeks={@wanted - @start}/> }
+        }
+        for phase in phases.staying {
+          <p>
+            "{phase.title} stays where it is, since only {phase.lead} or a director can move it."
+          </p>
+        }
+      }
+      <FormButtons label="Move" on.close={on.close()}/>
+    </form>
+  </dialog.Dialog>
+}
+
+view MovingPhases(phases: List<Phase>, weeks: Int) {
+  live columns = [
+    data_table.column("title", "Phase", sortable: false),
+    data_table.column("start", "Starts now", sortable: false),
+    data_table.column("new_start", "Would start", sortable: false, numeric: true, has_data: false),
+  ]
+  var query = data_table.Query { page_size: data_table.max_server_page_size }
+  live table = data_table.table(phases, it => it.id, @columns, @query, on.query: @query = value)
+
+  <data_table.Table table={@table} label="Later phases that move" cards={false} class="moving-phases">
+    view cell(phase, field) {
+      match field {
+        "start" => "{full_date(phase.start)}"
+        "new_start" => "{full_date(phase.start + weeks)}"
+        else => "{phase.title}"
+      }
+    }
+  </data_table.Table>
+  if @table.page_count > 1 { <data_table.Footer table={@table}/> }
+}

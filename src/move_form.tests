@@ -1,0 +1,202 @@
+// The form that moves a proposal's dates. Week 0 is that of Mar 1, 2027.
+import test_tabs { BrowserTab, css }
+import server/scenarios { TestClient, wait }
+import ./later_phases { Meanwhile, Program, moving, unmoved }
+import ./main { play, week }
+import ./people { invited }
+
+const box = "Move its later phases too"
+const week_field = "Start in the week of"
+
+fn open_form(planner: TestClient, id: Str) -> BrowserTab {
+  tab = planner.open_tab("/proposals/{id}")
+  tab.click("Move dates")
+  tab
+}
+
+// Each phase that the form names, such as "Big: Mar 22, 2027 to Apr 5, 2027".
+fn named(tab: BrowserTab) -> List<Text> {
+  tab.texts(css("dialog td")).chunks(3).map(it => "{it[0]}: {it[1]} to {it[2]}")
+}
+
+fn is_open(tab: BrowserTab) -> Bool { tab.count(css("dialog")) > 0 }
+
+test "the form names the phases and follows the week, and saving moves them"
+    with scenarios, test_tabs {
+  play(() => {
+    program = Program()
+    tab = open_form(program.ann, program.study)
+    expect tab.is_checked(box) and named(tab)[0] == "Big: Mar 22, 2027 to Mar 29, 2027"
+    tab.type(week_field, "Mar 1, 2027")
+    expect named(tab) == [
+      "Big: Mar 22, 2027 to Mar 15, 2027",
+      "Small: Mar 22, 2027 to Mar 15, 2027",
+      "Rollout: Apr 26, 2027 to Apr 19, 2027",
+    ]
+
+    tab.type(week_field, "Mar 22, 2027")
+    expect named(tab) == [
+      "Big: Mar 22, 2027 to Apr 5, 2027",
+      "Small: Mar 22, 2027 to Apr 5, 2027",
+      "Rollout: Apr 26, 2027 to May 10, 2027",
+    ]
+
+    expect program.starts() == unmoved
+    tab.click("Move")
+    expect not is_open(tab) and program.starts() == "Study 3, Audit 1, Big 5, Small 5, Rollout 10"
+  })
+}
+
+test "unticked, it moves just the proposal, whatever happens to the phases"
+    with scenarios, test_tabs {
+  play(() => {
+    program = Program()
+    tab = open_form(program.ann, program.study)
+    tab.type(week_field, "Mar 22, 2027")
+    tab.click(box)
+    expect named(tab) == []
+    program.interfere(:hours)
+    wait(each(0s, 15s))
+    tab.click("Move")
+    expect program.starts() == "Study 3, Audit 1, Big 3, Small 3, Rollout 8"
+    expect program.load().1[3..5] == [60, 60]
+    tab.click("Move dates")
+    expect tab.is_checked(box)
+  })
+}
+
+test "there's only a box if there's a later phase to move" with scenarios, test_tabs {
+  play(() => {
+    program = Program()
+    for id in [program.rollout, program.audit] {
+      tab = open_form(program.ann, id)
+      expect is_open(tab) and not tab.is_visible(box)
+    }
+
+    tab = open_form(program.ann, program.big)
+    tab.type(week_field, "Mar 29, 2027")
+    expect named(tab) == ["Rollout: Apr 26, 2027 to May 3, 2027"]
+  })
+}
+
+test "the form says that another lead's phase stays" with scenarios, test_tabs {
+  play(() => {
+    program = Program()
+    _ = program.add_phase(invited("Bo", :lead).0, "Care", program.rollout, 12)
+    for (id, phases) in [(copy program.rollout, 0), (copy program.big, 1)] {
+      tab = open_form(program.ann, id)
+      expect tab.is_visible("Care stays where it is, since only Bo or a director can move it.")
+      expect named(tab).size == phases and tab.is_visible(box) == (phases > 0)
+      tab.click("Move")
+    }
+
+    expect program.starts() == "Study 1, Audit 1, Big 4, Small 3, Rollout 10, Care 12"
+  })
+}
+
+test "a refusal names the phase, and the form keeps its week" with scenarios, test_tabs {
+  play(() => {
+    program = Program()
+    tab = open_form(program.ann, program.study)
+    tab.type(week_field, "Jan 15, 2029")
+    tab.click("Move")
+    expect tab.has_text(css("dialog"), "Rollout would have hours that start more than 104 weeks")
+    expect program.starts() == unmoved
+    expect tab.value(week_field) == "{week(98)}" and tab.is_checked(box)
+    tab.click(box)
+    tab.click("Move")
+    expect program.starts() == "Study 98, Audit 1, Big 3, Small 3, Rollout 8"
+  })
+}
+
+test "a change to the phases stops one press, whether or not the form had it"
+    with scenarios, test_tabs {
+  play(() => {
+    program = Program()
+    tab = open_form(program.ann, program.study)
+    tab.type(week_field, "Mar 22, 2027")
+    (what, moved) = each(
+      (Meanwhile.hours, "Study 3, Audit 1, Big 5, Small 5, Rollout 10"),
+      (Meanwhile.loss, "Study 3, Audit 1, Big 5, Small 3, Rollout 10"),
+      (Meanwhile.new_phase, "Study 3, Audit 1, Big 5, Small 5, Rollout 10, Care 14"),
+    )
+    if each(true, false) {
+      tab.set_network(:late_request(5s))
+      tab.click("Move")
+      program.interfere(what)
+      tab.set_network(:ok)
+      wait(30s)
+      expect tab.has_text(css("dialog"), "Its later phases have changed since they were shown.")
+    } else {
+      program.interfere(what)
+      wait(15s)
+      tab.click("Move")
+    }
+
+    expect program.starts() == if what is :new_phase { "{unmoved}, Care 12" } else { unmoved }
+    expect tab.value(week_field) == "{week(3)}" and tab.is_checked(box)
+    tab.click("Move")
+    expect program.starts() == moved
+  })
+}
+
+test "a phase that turns up while there's no box is neither moved nor left unnoticed"
+    with scenarios, test_tabs {
+  play(() => {
+    program = Program()
+    tab = open_form(program.ann, program.rollout)
+    program.interfere(:new_phase)
+    wait(each(0s, 15s))
+    tab.click("Move")
+    expect program.starts() == "{unmoved}, Care 12"
+    expect named(tab) == ["Care: May 24, 2027 to May 31, 2027"]
+    tab.click("Move")
+    expect program.starts() == "Study 1, Audit 1, Big 3, Small 3, Rollout 9, Care 13"
+  })
+}
+
+test "the suggested week is kept once it's been refused" with scenarios, test_tabs {
+  play(() => {
+    program = Program()
+    tab = open_form(program.ann, program.study)
+    program.director.send(moving(program.director, program.study, 5))
+    wait(15s)
+    expect tab.value(week_field) == "{week(6)}"
+    tab.click("Move")
+    expect program.starts() == "Study 5, Audit 1, Big 7, Small 7, Rollout 12"
+    program.director.send(moving(program.director, program.study, 9))
+    wait(15s)
+    expect tab.value(week_field) == "{week(6)}"
+    tab.click("Move")
+    tab.click("Move")
+    expect program.starts() == "Study 6, Audit 1, Big 8, Small 8, Rollout 13"
+  })
+}
+
+test "a move is made once, whatever the network does" with scenarios, test_tabs {
+  play(() => {
+    program = Program()
+    tab = open_form(program.ann, program.study)
+    tab.type(week_field, "Mar 22, 2027")
+    tab.set_network(each(:lost_request(1), :lost_reply(1), :repeat(5s)))
+    tab.click("Move")
+    wait(45s)
+    expect not is_open(tab) and program.starts() == "Study 3, Audit 1, Big 5, Small 5, Rollout 10"
+  })
+}
+
+test "a press before the phases have been named moves nothing" with scenarios, test_tabs {
+  play(() => {
+    program = Program()
+    tab = program.ann.open_tab("/proposals/{program.study}")
+    tab.set_network(:offline)
+    tab.click("Move dates")
+    expect named(tab) == []
+    tab.click("Move")
+    tab.set_network(:ok)
+    wait(45s)
+    expect program.starts() == unmoved and named(tab).size == 3
+    tab.click("Move")
+    expect program.starts() == "Study 2, Audit 1, Big 4, Small 4, Rollout 9"
+  })
+}
