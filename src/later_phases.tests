@@ -5,11 +5,14 @@ import ./decisions { lose_deal, sign_deal }
 import ./hours
 import ./links { pitch_linked, relink }
 import ./main { play, span, week }
+import ./model { Actor }
 import ./people { invited }
 import ./person { TimeOff }
 import ./proposal { Reservation, Title }
 import ./proposals { Description, details, pitch }
+import ./random_walk { Few, Step, take_step }
 import ./reservations { hire, lines, reserve, revise }
+import ./twin { Twin, picture_of }
 import ./workload
 
 // Mia and Raj have 40 hours each, and these open proposals are Ann's:
@@ -338,5 +341,29 @@ test "a move isn't refused for a new title, or a change to what stays" with scen
     _ = pitch_linked(program.ann, "Unstaffed", :later_phase, program.rollout)
     program.ann.send(late)
     expect program.starts() == "Study 3, Audit 1, Vast 5, Small 5, Rollout 10"
+  })
+}
+
+// ## Against the model
+
+// A walk seldom moves a deal that has phases, so this tries every deal after each step.
+test "whatever has become of a line of phases, each moves as the model's does" (
+  rounds: [(Step, Few); 6],
+) with scenarios {
+  set_time_limit(5m)
+  play(() => {
+    var twin = Twin.with_third_phases()
+    expect twin.attempt(:admin, :hand_over(4, :ann))
+    for (step, start) in rounds {
+      take_step(edit twin, :admin, step)
+      for deal in twin.model.ids() {
+        for actor in [Actor.ann, Actor.bo, Actor.dee] {
+          wanted = twin.model.this_week + (start + deal + Int(actor)) % 5
+          if twin.attempt(actor, :move_with_phases(deal, wanted)) {
+            expect twin.picture() == picture_of(twin.model)
+          }
+        }
+      }
+    }
   })
 }

@@ -27,6 +27,7 @@ pub type Change =
   | revise(deal: Int, was: Block, wanted: Block)
   | release(deal: Int, was: Block)
   | move(deal: Int, start: Int)
+  | move_with_phases(deal: Int, start: Int)
   | pass(deal: Int, was: Block, passed: Block)
   | decide(deal: Int, status: Status)
   | set_hours(who: Worker, from: Int, hours: Int)
@@ -79,7 +80,7 @@ fn Model.may(self, actor: Actor, change: Change) -> Bool {
     :relink(deal, _, _) => @may_edit(actor, deal) and @standing(deal) == :open
     :reserve(deal, _) | :revise(deal, _, _) | :release(deal, _) | :move(deal, _) =>
       @may_staff(actor, deal)
-    :pass(deal, _, _) => @may_staff(actor, deal)
+    :move_with_phases(deal, _) | :pass(deal, _, _) => @may_staff(actor, deal)
     :hand_over(deal, _) | :decide(deal, _) => actor.is_director() and not @deals[deal].is_deleted
     else => actor.is_director()
   }
@@ -135,6 +136,7 @@ fn Model.make(edit self, actor: Actor, change: Change) -> Bool {
       _ = @deals[deal].blocks.remove(at)
     }
     :move(deal, start) => return @move(deal, start)
+    :move_with_phases(deal, start) => return @move_with_phases(actor, deal, start)
     :pass(deal, was, passed) => return @pass(deal, was, passed)
     :decide(deal, status) => {
       // An open deal is signed or lost, and one that's either is reopened.
@@ -204,6 +206,21 @@ fn Model.move(edit self, deal: Int, start: Int) -> Bool {
   was = @deals[deal].blocks.map(it => it.first).min() else return true
   for edit block in @deals[deal].blocks { block.first += start - was }
   @deals[deal].blocks.all(it => @can_start(it.first))
+}
+
+// Each later phase that the actor could have moved by hand goes as far as the deal does.
+fn Model.move_with_phases(edit self, actor: Actor, deal: Int, start: Int) -> Bool {
+  was = @deals[deal].blocks.map(it => it.first).min() else return true
+  for phase in @ids().filter(other => @comes_after(other, deal) and @may_staff(actor, other)) {
+    for edit block in @deals[phase].blocks { block.first += start - was }
+    if not @deals[phase].blocks.all(it => @can_start(it.first)) { return false }
+  }
+
+  @move(deal, start)
+}
+
+fn Model.comes_after(self, phase: Int, deal: Int) -> Bool {
+  @deals[phase].follows is some(earlier) and (earlier == deal or @comes_after(earlier, deal))
 }
 
 // Week by week, the hours come out of `was`. What's left is one block for each run of equal hours.

@@ -27,6 +27,7 @@ pub type Step =
   | extend(Few, Few)
   | release(Few, Few)
   | move(Few, Few)
+  | move_with_phases(Few, Few)
   | pass(Few, Few, Sketch)
   | pass_part(Few, Few, Portion)
   | sign(Few)
@@ -62,6 +63,7 @@ pub fn Step.as_change(self, model: Model) -> Change? {
     }
     :release(n, line) => :release(newest + n, try one_of(model.deals[newest + n].blocks, line))
     :move(n, start) => :move(newest + n, model.this_week + start - 1)
+    :move_with_phases(n, start) => :move_with_phases(newest + n, model.this_week + start - 1)
     :pass(n, line, sketch) =>
       :pass(newest + n, try one_of(model.deals[newest + n].blocks, line), sketch.as_work(model))
     :pass_part(n, line, portion) => {

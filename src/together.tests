@@ -284,6 +284,28 @@ test "a deal isn't signed for dates that its lead is moving" (lags: Lags) with s
   })
 }
 
+test "phases move before a change to any of them, or else nothing moves" (lags: Lags)
+    with scenarios {
+  play(() => {
+    was = Block { who: :mia, first: 1, weeks: 2, hours: 30 }
+    rival = each(
+      Change.revise(4, was, Block { ..was, hours: 25 }),
+      Change.move_with_phases(3, 2),
+      Change.decide(5, :lost),
+    )
+    made = race(Twin.with_third_phases(), lags, [(:bo, :move_with_phases(2, 3)), (:dee, rival)])
+    expect made == [true, false] or made == [false, true]
+  })
+}
+
+test "a lead's move comes before a phase is handed over, or else is refused" (lags: Lags)
+    with scenarios {
+  play(() => {
+    made = race(Twin(), lags, [(:bo, :move_with_phases(2, 3)), (:dee, :hand_over(3, :ann))])
+    expect made[1]
+  })
+}
+
 test "a lead's pass comes before a signature or another pass, or else is refused" (lags: Lags)
     with scenarios {
   play(() => {

@@ -5,6 +5,7 @@ import ./account { signed_in }
 import ./cover { Cover }
 import ./decisions { deal_of }
 import ./hours
+import ./later_phases
 import ./links { Link, LinkKind }
 import ./main { span, week }
 import ./model { Actor, Bar, Block, Change, Deal, Model, Relief, Worker }
@@ -158,6 +159,14 @@ pub fn Twin.request(self, actor: Actor, change: Change) -> Call {
     :move(deal, start) => {
       shown = Seen.of(lines(reader, ids[deal]))
       client.new_call(Server.reservations.move_start(ids[deal], shown, week(start)))
+    }
+    :move_with_phases(deal, start) => {
+      shown = Seen.of(lines(reader, ids[deal]))
+
+      // Which phases are named depends on who is asking.
+      asker = if @model.is_planner(actor) { client } else { reader }
+      named = Seen.of(some(asker.send(Server.later_phases.of(ids[deal])).stamps))
+      client.new_call(Server.reservations.move_start(ids[deal], shown, week(start), named))
     }
     :pass(deal, was, passed) => {
       shown = Seen.of(@line(deal, was))
