@@ -5,12 +5,13 @@ import server/two_worlds
 import ./account { joined, signed_in }
 import ./cover
 import ./decisions { lose_deal }
+import ./later_phases { moving }
 import ./links { pitch_linked, relink }
 import ./main { play, span }
 import ./people { full_timer, invited }
 import ./proposal { Reservation }
 import ./proposals { Description, NewProposal, pitch }
-import ./reservations { lines, reserve }
+import ./reservations { lines, reserve, revise }
 import ./substitutes { Need }
 import ./what_if { WhatIf }
 import ./workload
@@ -112,6 +113,13 @@ fn set_up_users(name: Str) -> Customer {
   supposed = WhatIf { signed: [copy app], lost: [copy app] }
   _ = lead.send(Server.workload.team(none, supposed))
   _ = lead.send(Server.workload.of(leaver_id, none, supposed))
+  pilot = pitch(lead, "{name} pilot")
+  reserve(lead, pilot, leaver_id, span(1, 2), 30)
+  reserve(lead, pitch_linked(lead, "{name} series", :later_phase, pilot), leaver_id, span(3, 2), 30)
+
+  // These two leave it as it is, so they can be sent again.
+  revise(lead, pilot, it => { it.hours = 30 })
+  lead.send(moving(lead, pilot, 1))
   film = pitch(lead, "{name} film")
   reserve(lead, film, leaver_id, span(1, 2), 30)
   need = Need { proposal_id: film, line_id: lines(lead, film)[0].id, span: span(2, 1), hours: 5 }

@@ -5,7 +5,7 @@ It prints how long the main calls take, and fails if one is refused or gives the
 """
 import http.cookiejar, json, os, subprocess, time, urllib.error, urllib.request
 
-PEOPLE, DEALS, MAX_RESERVATIONS = 80, 900, 200
+PEOPLE, DEALS, MAX_RESERVATIONS, MAX_OPEN = 80, 900, 200, 200
 URL = os.environ["URL"]
 browser = urllib.request.build_opener(
     urllib.request.ProxyHandler({}), urllib.request.HTTPCookieProcessor(http.cookiejar.CookieJar())
@@ -86,6 +86,26 @@ def find_cover(largest, people, now):
     assert call("hours/commitments", id=absent) == []
 
 
+def move_phases(people, now):
+    """Moves the longest line of phases that a lead could have, each with the most reservations."""
+    source = pitch()
+    for n in range(MAX_RESERVATIONS):
+        reserve(source, people[n % PEOPLE], now + n % 50, 104, 1)
+    line = [pitch(copies=source)]
+    while len(line) < MAX_OPEN:
+        line.append(pitch("later_phase", line[-1], copies=source))
+    reserved = lambda deal: call("reservations/of", proposal_id=deal)["lines"]
+    stamps = call("later_phases/of", proposal_id=line[0])["stamps"]
+    move = lambda start: call("reservations/move_start", proposal_id=line[0], seen=reserved(line[0]), start=start, phases=stamps)
+
+    expect_refusal("Deal would have hours that start more than 104", lambda: move(now + 60))
+    move(now + 2)
+    expect_refusal("Its later phases have changed", lambda: move(now + 3))
+    starts = [phase["start"] for phase in call("later_phases/of", proposal_id=line[0])["moving"]]
+    assert starts == [now + 2] * (MAX_OPEN - 1)
+    assert reserved(line[-1]) == reserved(line[0]) != reserved(source)
+
+
 def run():
     sign_in()
     now = call("workload/team")["this_week"] + 1  # so that the week may turn while this runs
@@ -131,6 +151,8 @@ def run():
     expect_refusal("has already been invited", lambda: call("people/invite", **invitation))
     invitee = next(it for it in call("people/list") if it["name"] == "é" * 100)
     call("people/resend_invitation", id=invitee["id"])
+
+    move_phases(people, now)
 
 
 settings = {**os.environ, "ADMIN_EMAIL": "dee@example.com", "ADMIN_PASSWORD": "a-password", "SMTP": "log"}
