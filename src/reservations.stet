@@ -113,8 +113,31 @@ export mutation move_start(
   proposal_id: Text,
   seen: Seen<List<Line>>,
   start: Week,
+  // allow(unchecked-edit): this default names no phases, so it decides nothing about them.
   phases: Seen<List<Stamp>?> = Seen.of(none),
 ) {
+  claim if succeeds
+      and db.proposals.row(proposal_id) is some(moved)
+      and not moved.reservations.is_empty() {
+    (every _, it in moved.reservations { it.span.first >= start })
+      and (any _, it in moved.reservations { it.span.first == start })
+  }
+
+  claim if succeeds { later_phases.only_moves_own(old db, db, user) }
+  claim if succeeds and capacity.overbooks_nobody(old db) { capacity.overbooks_nobody(db) }
+
+  spec named = phases.value else []
+  spec old_start = (old db).proposals.row(proposal_id)?.first_week() else start
+  claim every id: Text {
+    if succeeds {
+      if id == proposal_id or named.any(it => it.id == id) {
+        later_phases.has_moved(old db, db, id, start - old_start, week_at(now))
+      } else {
+        identical(db.proposals.row(id), (old db).proposals.row(id))
+      }
+    }
+  }
+
   var saved = access.proposal_to_staff(db, user, proposal_id)
   seen.check_unchanged(lines_of(saved))
   if phases.value is some(shown) {
@@ -126,11 +149,25 @@ export mutation move_start(
   db.proposals.put(proposal_id, saved)
 
   // Phases may pass through each other's weeks, so this waits until all of them have moved.
-  if saved.status is :signed or (phases.value?.size else 0) > 0 { capacity.check(db) }
+  if saved.status is :signed or (phases.value?.size else 0) > 0 {
+    capacity.check(db)
+  } else {
+    prove db.proposals.differs_only_at((old db).proposals, proposal_id)
+    prove capacity.adds_no_signed_work(old db, db)
+  }
 }
 
 // The proposal's reservations, moved together so that the earliest begins in `start`.
 pub fn starting_in(saved: Proposal, start: Int, this_week: Week) -> Map<Text, Reservation> {
+  claim if succeeds {
+    later_phases.are_shifted(
+      saved.reservations,
+      result,
+      start - (saved.first_week() else start),
+      this_week,
+    )
+  }
+
   var moved = copy saved.reservations
   old_start = saved.first_week() else return moved
   for _, edit reservation in moved {

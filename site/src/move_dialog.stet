@@ -41,8 +41,12 @@ pub view MoveDialog(staffing: Staffing, on.close) {
       }
       if @later is some(phases) {
         if not phases.moving.is_empty() {
-          <label><input type="checkbox" checked={edit @moves_phases}/> "Move its later phases too"</label>
-          if @moves_phases { <MovingPhases phases={phases.moving} weeks={@wanted - @start}/> }
+          <label>
+            <input type="checkbox" checked={edit @moves_phases}/> "Move its later phases too"
+          </label>
+          if @moves_phases {
+            <MovingPhases phases={phases.moving} weeks={@wanted - @start}/>
+          }
         }
         for phase in phases.staying {
           <p>
@@ -64,7 +68,12 @@ view MovingPhases(phases: List<Phase>, weeks: Int) {
   var query = data_table.Query { page_size: data_table.max_server_page_size }
   live table = data_table.table(phases, it => it.id, @columns, @query, on.query: @query = value)
 
-  <data_table.Table table={@table} label="Later phases that move" cards={false} class="moving-phases">
+  <data_table.Table
+    table={@table}
+    label="Later phases that move"
+    cards={false}
+    class="moving-phases"
+  >
     view cell(phase, field) {
       match field {
         "start" => "{full_date(phase.start)}"
