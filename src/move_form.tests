@@ -44,6 +44,12 @@ test "the form names the phases and follows the week, and saving moves them"
     expect program.starts() == unmoved
     tab.click("Move")
     expect not is_open(tab) and program.starts() == "Study 3, Audit 1, Big 5, Small 5, Rollout 10"
+
+    // The person's own move isn't taken for a change that they may have missed.
+    tab.click("Move dates")
+    expect named(tab)[0] == "Big: Apr 5, 2027 to Apr 12, 2027"
+    tab.click("Move")
+    expect not is_open(tab) and program.starts() == "Study 4, Audit 1, Big 6, Small 6, Rollout 11"
   })
 }
 
