@@ -27,3 +27,31 @@ These five slips were made together in a scratch copy, and `stet prove` still pa
 - "This week" is a week behind, which lets a pass or a move start in the past.
 - Giving anyone a role makes them a director.
 - A proposal that's marked as an alternative isn't saved as one.
+
+## 2027-01-09, of d0ae9ce
+**One small bug found,** in where a copy of a proposal's hours starts. This review looked where the one above didn't, and didn't check what's called proved. The proposals are again those of the ticket "Move later phases along with their proposal".
+
+### The bug
+**A later phase's copied hours start on top of their source, if it follows some other proposal.**
+- **Input:** Study has Mia for 30 h in weeks 1–2, and Rollout, two phases later, is in weeks 8–9. On Study's screen, Ann presses "Add a later phase", types the title "Review", and changes "Which one" to Rollout. She leaves "Start with a copy of the hours of Study" ticked, and presses "Create".
+- **The right answer:** Review doesn't start before week 3. NOTES.md says that a copy starts "for a later phase when its source ends", and Review is a later phase. If the owner would prefer week 10, after Rollout, that line has to change too.
+- **What it did:** Review has Mia in weeks 1–2, at the same time as Study and before Big and Rollout. Her worst case in those weeks goes from 30 h to 60 h. The new dates are shown, and "Move dates" can correct them. With "Which one" left as Study, it starts in week 3.
+
+### What was tried
+- **Saved data:** a journal that's cut short, has a bit flipped or is missing, a second server on the same folder, a folder reached through a link, and a full or failing disk during a signature. Each worked, or was refused in words.
+- **Accounts:** an invitation's link after the person is disabled, enabled, removed or invited afresh, ADMIN_EMAIL set to someone who's invited, and README.md's start command with its printed link. Also a session that ends under an open form, a demotion with a screen open, and Back after signing out.
+- **Forms:** two people editing one reservation or link, a source that's decided while a proposal is being entered from it, a reload or a lost reply while entering one, odd numbers and names, and time zones at both ends of the day. 32 runs of random presses, of up to 400 steps each, gave no error.
+- **Lists in Chromium:** filtering by 14 odd client names, "What if" by keyboard, and two lists of cover in one form. Sorting, searching and odd page numbers were tried in scenes.
+- **Many deals:** with 150 people and 4,100 proposals, of which 1,600 were signed, the workload drew in 0.8 s. A signature took 0.05 s, and supposing 200 signatures took under 0.5 s.
+
+A release, the Dockerfile, out/backup and a real mail relay weren't tried.
+
+### For the owner to decide
+Nothing rules these out, but they could hurt a user. The worst is first.
+
+1. **Someone who is disabled can be given new signed work, with no warning.** The director disables Bo, and doesn't also set his hours to 0, as NOTES.md says to. "Reserve hours" still offers him, unmarked, and says "Bo has room for this, whatever else is signed." The deal can then be signed. "Find cover" does leave him out. Should "Reserve hours" mark him, or disabling offer to end his hours?
+2. **A mistyped address can't be corrected, and blocks removal once hours are reserved.** Cy is invited at cy@exmaple.com, and Ann reserves him for Audit, which is then lost. No screen changes an address, and "Remove from team" is refused. The director has to invite a second Cy and restaff each reservation by hand, reopening Audit if the first Cy is ever to go.
+3. **Time off is cancelled by one press, past weeks included.** Raj is away in weeks 0–3, and comes back in week 2. "Cancel" asks nothing, and the chart then gives him 40 h in weeks 0–1 too. Those can't be entered again, and there's no way to shorten time off.
+4. **A phase that clashes with the one before it gets no warning until that one is signed.** Big's 30 h of Mia are moved to weeks 1–4, over Study's 30 h, so the two can never both be signed. Big's decision panel says only that it waits for Study. Its chart counts both, but the warning and its "Find cover" come once Study is signed.
+5. **Offline, a reservation keeps its last verdict.** Choose Raj at 16 h, lose the network, and type 160. The form still says in green that "Raj has room for this", undimmed. A minute later the only sign of trouble is the page's general notice that it couldn't be brought up to date.
+6. **"Add a later phase" on a two-year project is refused without saying why.** With a reservation in weeks 1–104, the form says "Everything has to start in the next two years.", though it has no date. Unticking the copy of the hours gets past it.
