@@ -1,6 +1,7 @@
 // The form that moves a proposal's dates. Week 0 is that of Mar 1, 2027.
 import test_tabs { BrowserTab, css }
-import server/scenarios { TestClient, wait }
+import server/scenarios { TestClient, day, move_clock, wait }
+import ./decisions { sign_deal }
 import ./later_phases { Meanwhile, Program, moving, unmoved }
 import ./main { play, week }
 import ./people { invited }
@@ -204,5 +205,43 @@ test "a press before the phases have been named moves nothing" with scenarios, t
     expect program.starts() == unmoved and named(tab).size == 3
     tab.click("Move")
     expect program.starts() == "Study 2, Audit 1, Big 4, Small 4, Rollout 9"
+  })
+}
+
+// ## Signed hours in past weeks
+
+const past_box = "Move those hours too"
+
+// Each proposal that the form warns of, such as "Study: 60 h in past weeks".
+fn warned_of(tab: BrowserTab) -> List<Text> { tab.texts(css(".past-hours li")) }
+
+// The director's form for Study in week 4, when Study is over and Big is under way.
+fn open_form_in_week_4(program: Program) -> BrowserTab {
+  sign_deal(program.director, program.study)
+  sign_deal(program.director, program.big)
+  move_clock(day * 28)
+  open_form(program.director, program.study)
+}
+
+test "signed hours only leave past weeks once the director has ticked them"
+    with scenarios, test_tabs {
+  play(() => {
+    program = Program()
+    tab = open_form_in_week_4(program)
+    tab.type(week_field, "Mar 29, 2027")
+    tab.click("Move")
+    expect program.load().0 == [0, 30, 30, 30, 30, 30, 30, 0, 0, 0, 0, 0, 0]
+    expect program.starts() == unmoved
+    expect tab.texts(css(".form-error"))
+      == ["That would move signed hours out of past weeks. Tick “Move those hours too” to agree."]
+
+    expect warned_of(tab) == ["Study: 60 h in past weeks", "Big: 30 h in past weeks"]
+    expect tab.has_text(css(".past-hours"), "can't be moved back") and not tab.is_checked(past_box)
+    tab.click(box)
+    expect warned_of(tab) == ["Study: 60 h in past weeks"]
+    tab.click(box)
+    tab.click(past_box)
+    tab.click("Move")
+    expect not is_open(tab) and program.starts() == "Study 4, Audit 1, Big 6, Small 3, Rollout 11"
   })
 }
