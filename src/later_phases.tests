@@ -359,7 +359,7 @@ test "whatever has become of a line of phases, each moves as the model's does" (
       for deal in twin.model.ids() {
         for actor in [Actor.ann, Actor.bo, Actor.dee] {
           wanted = twin.model.this_week + (start + deal + Int(actor)) % 5
-          if twin.attempt(actor, :move_with_phases(deal, wanted)) {
+          if twin.attempt(actor, :move_with_phases(deal, wanted, true)) {
             expect twin.picture() == picture_of(twin.model)
           }
         }

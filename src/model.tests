@@ -26,8 +26,8 @@ pub type Change =
   | reserve(deal: Int, wanted: Block)
   | revise(deal: Int, was: Block, wanted: Block)
   | release(deal: Int, was: Block)
-  | move(deal: Int, start: Int)
-  | move_with_phases(deal: Int, start: Int)
+  | move(deal: Int, start: Int, moves_past: Bool)
+  | move_with_phases(deal: Int, start: Int, moves_past: Bool)
   | pass(deal: Int, was: Block, passed: Block)
   | decide(deal: Int, status: Status)
   | set_hours(who: Worker, from: Int, hours: Int)
@@ -61,6 +61,8 @@ pub data Model {
 pub fn Model.after(self, actor: Actor, change: Change) -> Model? {
   var next = copy self
   if not @may(actor, change) or not next.make(actor, change) { return none }
+  is_unticked = change is :move(_, _, false) | :move_with_phases(_, _, false)
+  if is_unticked and @ids().any(deal => next.past_hours(deal) != @past_hours(deal)) { return none }
   if next.is_allowed(next.signed()) and next.fits() { next } else { none }
 }
 
@@ -78,9 +80,9 @@ fn Model.may(self, actor: Actor, change: Change) -> Bool {
       @may_edit(actor, deal) and (actor.is_director() or @standing(deal) is some(:open | :dropped))
     :delete(deal) => @may_edit(actor, deal) and @deals[deal].status is :open
     :relink(deal, _, _) => @may_edit(actor, deal) and @standing(deal) == :open
-    :reserve(deal, _) | :revise(deal, _, _) | :release(deal, _) | :move(deal, _) =>
+    :reserve(deal, _) | :revise(deal, _, _) | :release(deal, _) | :move(deal, _, _) =>
       @may_staff(actor, deal)
-    :move_with_phases(deal, _) | :pass(deal, _, _) => @may_staff(actor, deal)
+    :move_with_phases(deal, _, _) | :pass(deal, _, _) => @may_staff(actor, deal)
     :hand_over(deal, _) | :decide(deal, _) => actor.is_director() and not @deals[deal].is_deleted
     else => actor.is_director()
   }
@@ -135,8 +137,8 @@ fn Model.make(edit self, actor: Actor, change: Change) -> Bool {
       at = @deals[deal].blocks.find(was) else return false
       _ = @deals[deal].blocks.remove(at)
     }
-    :move(deal, start) => return @move(deal, start)
-    :move_with_phases(deal, start) => return @move_with_phases(actor, deal, start)
+    :move(deal, start, _) => return @move(deal, start)
+    :move_with_phases(deal, start, _) => return @move_with_phases(actor, deal, start)
     :pass(deal, was, passed) => return @pass(deal, was, passed)
     :decide(deal, status) => {
       // An open deal is signed or lost, and one that's either is reopened.
@@ -211,12 +213,17 @@ fn Model.move(edit self, deal: Int, start: Int) -> Bool {
 // Each later phase that the actor could have moved by hand goes as far as the deal does.
 fn Model.move_with_phases(edit self, actor: Actor, deal: Int, start: Int) -> Bool {
   was = @deals[deal].blocks.map(it => it.first).min() else return true
-  for phase in @ids().filter(other => @comes_after(other, deal) and @may_staff(actor, other)) {
+  for phase in @phases_to_move(actor, deal) {
     for edit block in @deals[phase].blocks { block.first += start - was }
     if not @deals[phase].blocks.all(it => @can_start(it.first)) { return false }
   }
 
   @move(deal, start)
+}
+
+pub fn Model.phases_to_move(self, actor: Actor, deal: Int) -> List<Int> {
+  if @deals[deal].blocks.is_empty() { return [] }
+  @ids().filter(other => @comes_after(other, deal) and @may_staff(actor, other))
 }
 
 fn Model.comes_after(self, phase: Int, deal: Int) -> Bool {
@@ -323,6 +330,12 @@ fn Block.weeks_taken(self) -> List<Int> { List.filled_by(@weeks, offset => @firs
 
 fn Model.hours(self, signed: [Int], who: Worker, week: Int) -> Int {
   signed.sum(deal => @deals[deal].blocks.sum(it => if it.takes(who, week) { it.hours } else { 0 }))
+}
+
+// A signed deal's hours before this week.
+pub fn Model.past_hours(self, deal: Int) -> Int {
+  if @deals[deal].status is not :signed { return 0 }
+  @deals[deal].blocks.sum(it => it.hours * it.weeks_taken().count(week => week < @this_week))
 }
 
 fn Model.available(self, who: Worker, week: Int) -> Int {

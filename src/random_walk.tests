@@ -26,8 +26,8 @@ pub type Step =
   | revise(Few, Few, Sketch)
   | extend(Few, Few)
   | release(Few, Few)
-  | move(Few, Few)
-  | move_with_phases(Few, Few)
+  | move(Few, Few, moves_past: Bool)
+  | move_with_phases(Few, Few, moves_past: Bool)
   | pass(Few, Few, Sketch)
   | pass_part(Few, Few, Portion)
   | sign(Few)
@@ -62,8 +62,9 @@ pub fn Step.as_change(self, model: Model) -> Change? {
       :revise(newest + n, was, Block { ..was, weeks: was.weeks + 2 })
     }
     :release(n, line) => :release(newest + n, try one_of(model.deals[newest + n].blocks, line))
-    :move(n, start) => :move(newest + n, model.this_week + start - 1)
-    :move_with_phases(n, start) => :move_with_phases(newest + n, model.this_week + start - 1)
+    :move(n, start, moves_past) => :move(newest + n, model.this_week + start - 1, moves_past)
+    :move_with_phases(n, start, moves_past) =>
+      :move_with_phases(newest + n, model.this_week + start - 1, moves_past)
     :pass(n, line, sketch) =>
       :pass(newest + n, try one_of(model.deals[newest + n].blocks, line), sketch.as_work(model))
     :pass_part(n, line, portion) => {

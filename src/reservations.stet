@@ -6,6 +6,7 @@ import ./access
 import ./calendar
 import ./capacity
 import ./later_phases { Stamp }
+import ./past_hours
 import ./person { Profile }
 import ./proposal { Proposal, Reservation, max_reservations }
 import ./state { State }
@@ -104,8 +105,9 @@ fn find(saved: Proposal, id: Str) -> Reservation {
 }
 
 // Moves every reservation by the same number of weeks, as when a client is slow to decide. Its
-// later phases go with it if `phases` says which were shown. This is one change, so a refusal
-// undoes all of it.
+// later phases go with it if `phases` says which were shown. `past` has the signed hours in past
+// weeks that were shown, by proposal, and `moves_past` agrees to move those. This is one change, so
+// a refusal undoes all of it.
 export mutation move_start(
   user: User,
   edit db: State,
@@ -115,7 +117,20 @@ export mutation move_start(
   start: Week,
   // allow(unchecked-edit): this default names no phases, so it decides nothing about them.
   phases: Seen<List<Stamp>?> = Seen.of(none),
+  // allow(unchecked-edit): this default names no hours, so it agrees to none.
+  past: Seen<Map<Text, Int>> = Seen.of(Map()),
+  moves_past: Bool = false,
 ) {
+  // Signed hours only leave past weeks if a director agreed to just those hours.
+  claim every id: Text {
+    is_changed = not identical(db.proposals.row(id), (old db).proposals.row(id))
+    if succeeds and is_changed and past_hours.has_begun(old db, id, week_at(now)) {
+      access.is_director(user)
+        and moves_past
+        and past_hours.is_total(old db, id, week_at(now), past.value.get(id))
+    }
+  }
+
   claim if succeeds
       and db.proposals.row(proposal_id) is some(moved)
       and not moved.reservations.is_empty() {

@@ -156,17 +156,29 @@ pub fn Twin.request(self, actor: Actor, change: Change) -> Call {
     }
     :release(deal, was) =>
       client.new_call(Server.reservations.release(ids[deal], Seen.of(@line(deal, was))))
-    :move(deal, start) => {
-      shown = Seen.of(lines(reader, ids[deal]))
-      client.new_call(Server.reservations.move_start(ids[deal], shown, week(start)))
+    :move(deal, start, moves_past) => {
+      (shown, past) = (Seen.of(lines(reader, ids[deal])), Seen.of(@past_hours([deal])))
+      client.new_call(
+        Server.reservations.move_start(
+          ids[deal],
+          shown,
+          week(start),
+          Seen.of(none),
+          past,
+          moves_past,
+        )
+      )
     }
-    :move_with_phases(deal, start) => {
+    :move_with_phases(deal, start, moves_past) => {
       shown = Seen.of(lines(reader, ids[deal]))
 
       // Which phases are named depends on who is asking.
       asker = if @model.is_planner(actor) { client } else { reader }
       named = Seen.of(some(asker.send(Server.later_phases.of(ids[deal])).stamps))
-      client.new_call(Server.reservations.move_start(ids[deal], shown, week(start), named))
+      past = Seen.of(@past_hours([deal] + @model.phases_to_move(actor, deal)))
+      client.new_call(
+        Server.reservations.move_start(ids[deal], shown, week(start), named, past, moves_past)
+      )
     }
     :pass(deal, was, passed) => {
       shown = Seen.of(@line(deal, was))
@@ -207,6 +219,12 @@ pub fn Twin.request(self, actor: Actor, change: Change) -> Call {
       Server.people.set_role(@user_ids[Int(who)], if is_lead { :lead } else { :member })
     )
   }
+}
+
+// What a form has to show of these deals' signed hours in past weeks.
+pub fn Twin.past_hours(self, deals: [Int]) -> Map<Text, Int> {
+  begun = deals.filter(deal => @model.past_hours(deal) > 0)
+  Map.of(begun, deal => (@deal_ids[deal], @model.past_hours(deal)))
 }
 
 fn Twin.link(self, kind: LinkKind, other: Int) -> Link {
