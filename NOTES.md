@@ -18,7 +18,8 @@
 12. Time off and its cover are saved together or not at all.
 13. Proposals that move together keep their distances from each other, and each reservation keeps its person, length and hours.
 14. A move shifts the proposal and just the phases that the form named, or else nothing.
-15. Each kind of person sees and does only this:
+15. "Move dates" never moves signed hours out of past weeks unless the director agreed to just those hours.
+16. Each kind of person sees and does only this:
 
 | | Sees | Does |
 |-|-|-|
@@ -63,6 +64,8 @@
 - The form names each phase that will move, with the week that it starts now and the week that it would. They go by start and then by title, without letter case.
 - The move is refused if any of a phase's reservations would start before this week or more than 104 weeks ahead, and the refusal names one such phase. Signed work has to fit once everything has moved.
 - Unless the box is unticked, it's also refused if which phases would move, or any of their reservations, has changed since it was shown. That includes a first phase to move turning up while the form has no box. A phase's new title doesn't count. After a refusal, the form keeps the week and the box.
+- The form names each signed proposal that would move with hours before this week, with its total of those hours, and says that they can't be moved back. Only then does it have a box, "Move those hours too", which starts unticked. Open proposals need no tick.
+- The move is refused unless that box is ticked, and also if those hours differ from the ones shown. A refusal keeps the tick. Ticking "Move its later phases too" clears it, if that adds to the hours named.
 
 ### Cover
 - Whoever may change a reservation can find cover for a run of its weeks, none past, and some or all of its weekly hours. The form starts with all of those.

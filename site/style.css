@@ -107,6 +107,7 @@ dialog.roomy { width: 40rem; max-width: calc(100vw - 2rem) }
 .relative:is(.lost, .dropped) b { color: var(--muted-foreground); text-decoration: line-through }
 .moving-phases td:first-child { white-space: normal; overflow-wrap: anywhere }
 @media screen { .moving-phases { max-height: 18rem } }
+.past-hours ul { margin-block: 0.25rem 0; overflow-wrap: anywhere }
 
 /* Cover */
 .substitutes { display: grid; gap: 0.5rem; min-width: 0 }

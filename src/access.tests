@@ -139,7 +139,7 @@ fn set_up_users(name: Str) -> Customer {
       "/_calls/impact/*", "/_calls/proposals/*", "/_calls/reservations/*", "/_calls/hours/rename",
       "/_calls/hours/set_weekly", "/_calls/hours/add_time_off", "/_calls/hours/cancel_time_off",
       "/_calls/hours/commitments", "/_calls/cover/*", "/_calls/substitutes/*",
-      "/_calls/later_phases/*",
+      "/_calls/later_phases/*", "/_calls/past_hours/*",
     ],
     refused: [(signed_out, "/_calls/account/me"), (lead, only_for_directors)],
     leavers: [(leaver, director.new_call(Server.people.set_disabled(leaver_id, true)))],

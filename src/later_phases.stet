@@ -38,6 +38,10 @@ export query of(user: User, db: State, proposal_id: Text) -> LaterPhases {
   }
 }
 
+pub fn moving_with(db: State, user: User, proposal_id: Str) -> List<Phase> {
+  as_shown(db, user, sort_out(db, user, proposal_id).0)
+}
+
 // Moves the phases that were `seen` by so many weeks. This leaves its caller to check that signed
 // work still fits.
 pub fn move(

@@ -1,6 +1,7 @@
 // The form that moves a proposal's dates. Week 0 is that of Mar 1, 2027.
 import test_tabs { BrowserTab, css }
 import server/scenarios { TestClient, day, move_clock, wait }
+import ../share/weeks { monday_of }
 import ./decisions { sign_deal }
 import ./later_phases { Meanwhile, Program, moving, unmoved }
 import ./main { play, week }
@@ -243,5 +244,92 @@ test "signed hours only leave past weeks once the director has ticked them"
     tab.click(past_box)
     tab.click("Move")
     expect not is_open(tab) and program.starts() == "Study 4, Audit 1, Big 6, Small 3, Rollout 11"
+  })
+}
+
+test "a tick for the proposal's own past hours doesn't stand for its phases'"
+    with scenarios, test_tabs {
+  play(() => {
+    program = Program()
+    tab = open_form_in_week_4(program)
+    tab.click(box)
+    tab.click(past_box)
+    tab.click(box)
+    expect not tab.is_checked(past_box)
+
+    // Fewer hours need no new tick.
+    tab.click(past_box)
+    tab.click(box)
+    tab.type(week_field, "Apr 19, 2027")
+    tab.click("Move")
+    expect program.starts() == "Study 7, Audit 1, Big 3, Small 3, Rollout 8"
+  })
+}
+
+// Presses Move in the last second before that week begins, so that it arrives just after.
+fn move_just_before(tab: BrowserTab, offset: Int) {
+  turn = monday_of(week(offset)).start_of_day()
+  move_clock(turn - Clock.now() - 1m)
+  wait(59s)
+  tab.set_network(:late_request(5s))
+  tab.click("Move")
+  tab.set_network(:ok)
+  wait(30s)
+}
+
+const past_has_changed =
+  "The signed hours in past weeks have changed since they were shown. Look at them again."
+
+test "a move is refused if more hours have passed by the time that it arrives"
+    with scenarios, test_tabs {
+  play(() => {
+    program = Program()
+    sign_deal(program.director, program.study)
+    move_clock(day * 7)
+    tab = open_form(program.director, program.study)
+    expect not tab.is_visible(past_box)
+    tab.type(week_field, "Mar 22, 2027")
+    move_just_before(tab, 2)
+    expect tab.texts(css(".form-error")) == [past_has_changed] and program.starts() == unmoved
+    expect warned_of(tab) == ["Study: 30 h in past weeks"] and not tab.is_checked(past_box)
+
+    tab.click(past_box)
+    move_just_before(tab, 3)
+    expect tab.texts(css(".form-error")) == [past_has_changed] and program.starts() == unmoved
+    expect warned_of(tab) == ["Study: 60 h in past weeks"]
+    expect tab.value(week_field) == "{week(3)}" and tab.is_checked(box) and tab.is_checked(past_box)
+    tab.click("Move")
+    expect program.starts() == "Study 3, Audit 1, Big 5, Small 5, Rollout 10"
+  })
+}
+
+test "past hours that change under a ticked box stop one press" with scenarios, test_tabs {
+  play(() => {
+    program = Program()
+    sign_deal(program.director, program.study)
+    sign_deal(program.director, program.big)
+    move_clock(day * 21)
+    tab = open_form(program.director, program.study)
+    tab.type(week_field, "Apr 5, 2027")
+    tab.click(past_box)
+    move_clock(day * 7)
+    wait(15s)
+    expect warned_of(tab) == ["Study: 60 h in past weeks", "Big: 30 h in past weeks"]
+    tab.click("Move")
+    expect program.starts() == unmoved
+    tab.click("Move")
+    expect program.starts() == "Study 5, Audit 1, Big 7, Small 3, Rollout 12"
+  })
+}
+
+test "open proposals leave past weeks with no tick" with scenarios, test_tabs {
+  play(() => {
+    program = Program()
+    move_clock(day * 28)
+    tab = open_form(program.ann, program.study)
+    expect warned_of(tab) == [] and not tab.is_visible(past_box)
+    tab.type(week_field, "Mar 29, 2027")
+    tab.click("Move")
+    expect program.starts() == "Study 4, Audit 1, Big 6, Small 6, Rollout 11"
   })
 }

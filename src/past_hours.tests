@@ -14,6 +14,10 @@ test "signed hours leave past weeks just when the model's do" with scenarios {
     for _ in 0..each(1, 2, 4, 6) { twin.pass_a_week() }
 
     (deal, has_phases) = (each(2, 3), each(true, false))
+    listed = twin.client(:dee).send(Server.past_hours.of(twin.deal_ids[deal]))
+    expect Map.of(listed, it => (it.id, it.hours))
+      == twin.past_hours([deal] + twin.model.phases_to_move(:dee, deal))
+
     for actor in [Actor.bo, Actor.dee] {
       for moves_past in [false, true] {
         change: Change = if has_phases {

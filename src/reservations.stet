@@ -155,6 +155,8 @@ export mutation move_start(
 
   var saved = access.proposal_to_staff(db, user, proposal_id)
   seen.check_unchanged(lines_of(saved))
+  moving = [proposal_id] + (phases.value else []).map(it => it.id)
+  past_hours.check_agreed(db, moving, week_at(now), past.value, moves_past)
   if phases.value is some(shown) {
     weeks = start - (saved.first_week() else start)
     later_phases.move(user, edit db, week_at(now), proposal_id, shown, weeks)

@@ -9,6 +9,7 @@ import ./hours
 import ./impact
 import ./later_phases
 import ./links
+import ./past_hours
 import ./people
 import ./proposals
 import ./reservations
@@ -34,6 +35,7 @@ pub fn add(edit router: backend.Router) {
   impact.add_routes(edit router)
   later_phases.add_routes(edit router)
   links.add_routes(edit router)
+  past_hours.add_routes(edit router)
   people.add_routes(edit router)
   proposals.add_routes(edit router)
   reservations.add_routes(edit router)

@@ -4,25 +4,39 @@ import extra/data_table
 import widgets/dialog
 import ../../share/weeks { Week, horizon }
 import ../../src/later_phases { Phase, Stamp }
+import ../../src/past_hours { PastHours }
 import ../../src/reservations { Staffing }
 import ./layout { FormButtons }
 import ./week_parts { WeekOptions, full_date }
 
 pub view MoveDialog(staffing: Staffing, on.close) {
   live later = Server.later_phases.of(staffing.proposal_id)
+  live begun = Server.past_hours.of(staffing.proposal_id)
   var chosen: Week? = none
   var moves_phases = true
+  var moves_past = false
   live start = staffing.lines.first()?.reservation.span.first else 0
   live next_week = (@start + 1).clamp(staffing.this_week, staffing.this_week + horizon)
   live wanted: Week = @chosen else @next_week
   live decision = calls.deciding_on(staffing.lines)
   live stamps: List<Stamp>? = if @moves_phases { some(@later?.stamps else []) } else { none }
   live named = calls.deciding_on(@stamps)
+  live past = (@begun else []).filter(it => @moves_phases or it.id == staffing.proposal_id)
+  live totals = Map.of(@past, it => (it.id, it.hours))
+  live warned = calls.deciding_on(@totals)
+
+  // A tick that was for the proposal's own past hours doesn't stand for those of its phases.
+  fn choose_phases(are_moved: Bool) {
+    @moves_phases = are_moved
+    if @past.any(it => it.id != staffing.proposal_id) { @moves_past = false }
+  }
 
   fn move() {
     // The suggestion follows the proposal, but a week that's been sent has to outlast a refusal.
     @chosen = @wanted
-    await Server.reservations.move_start(staffing.proposal_id, @decision.seen, @wanted, @named.seen)
+    await Server.reservations.move_start(
+      staffing.proposal_id, @decision.seen, @wanted, @named.seen, @warned.seen, @moves_past,
+    )
     await on.close()
   }
 
@@ -42,7 +56,8 @@ pub view MoveDialog(staffing: Staffing, on.close) {
       if @later is some(phases) {
         if not phases.moving.is_empty() {
           <label>
-            <input type="checkbox" checked={edit @moves_phases}/> "Move its later phases too"
+            <input type="checkbox" checked={@moves_phases} on.change={choose_phases(checked)}/>
+            "Move its later phases too"
           </label>
           if @moves_phases {
             <MovingPhases phases={phases.moving} weeks={@wanted - @start}/>
@@ -54,9 +69,28 @@ pub view MoveDialog(staffing: Staffing, on.close) {
           </p>
         }
       }
+      if not @past.is_empty() {
+        <PastWarning past={@past}/>
+        <label><input type="checkbox" checked={edit @moves_past}/> "Move those hours too"</label>
+      }
       <FormButtons label="Move" on.close={on.close()}/>
     </form>
   </dialog.Dialog>
+}
+
+view PastWarning(past: [PastHours]) {
+  <div class="alert warning past-hours" role="status">
+    <div>
+      <p>
+        "These signed hours may already have been worked. Once moved, they can't be moved back."
+      </p>
+      <ul>
+        for it in past {
+          <li>"{it.title}: {it.hours.with_commas()} h in past weeks"</li>
+        }
+      </ul>
+    </div>
+  </div>
 }
 
 view MovingPhases(phases: List<Phase>, weeks: Int) {
