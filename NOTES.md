@@ -1,7 +1,7 @@
 # Notes
 
 ## Open questions about the spec
-- What should "Move its later phases too" do with a later phase that's another lead's? The ticket moves every later phase, but leads edit only their own proposals (rule 6). For now that phase stays, the form says so and names its lead, and the user's own phases still move, even those after it. A director moves them all. The other choice would be to refuse the whole move.
+None.
 
 ## Rules that must always hold
 1. Signed work never exceeds a person's weekly hours in any week, even when changes arrive together.
@@ -60,7 +60,7 @@
 
 ### Moving later phases
 - "Move dates" has a box, "Move its later phases too", if there's a later phase that the user could move. It starts ticked, and those phases then move by as many weeks as the proposal does, earlier or later.
-- That includes phases of phases, and phases that are alternatives to each other. Lost and dropped ones stay. So do those with no reservations and, for a lead, those of another lead, but the phases after either still move.
+- That includes phases of phases, and phases that are alternatives to each other. Lost and dropped ones stay. So do those with no reservations and, for a lead, those of another lead, but the phases after either still move. The form says that another lead's phase stays, and names its lead.
 - The form names each phase that will move, with the week that it starts now and the week that it would. They go by start and then by title, without letter case.
 - The move is refused if any of a phase's reservations would start before this week or more than 104 weeks ahead, and the refusal names one such phase. Signed work has to fit once everything has moved.
 - Unless the box is unticked, it's also refused if which phases would move, or any of their reservations, has changed since it was shown. That includes a first phase to move turning up while the form has no box. A phase's new title doesn't count. After a refusal, the form keeps the week and the box.
