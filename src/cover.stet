@@ -105,6 +105,7 @@ fn hand_on(
   }
 
   claim if succeeds { keeps_others(old db, db, seen.reservation.person_id) }
+  claim if succeeds { (old tx).members.get(passed.person_id)?.disabled != true }
 
   var saved = access.proposal_to_staff(db, user, proposal_id)
   source = as_seen(saved, seen)

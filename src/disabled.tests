@@ -3,8 +3,10 @@ import test_tabs { BrowserTab, css }
 import server/scenarios
 import ./later_phases { Program }
 import ./main { play, span }
+import ./model { Block, Change }
 import ./people { invited }
 import ./reservations { reserve }
+import ./twin { Twin, picture_of }
 
 fn set_disabled(program: Program, id: Str, is_disabled: Bool) {
   program.director.send(Server.people.set_disabled(id, is_disabled))
@@ -31,5 +33,28 @@ test "someone who is disabled isn't offered, and can't be reserved" with scenari
     expect not is_bo_offered(tab)
     expect reserve(program.ann, program.study, bo, span(5, 1), 10) fails e
       and e.message == "Bo has been disabled. Choose someone else."
+  })
+}
+
+test "each way of staffing treats someone who is disabled as the model does" with scenarios {
+  play(() => {
+    var twin = Twin()
+    if each(true, false) { expect twin.attempt(:admin, :decide(1, :signed)) }
+    expect twin.attempt(:admin, :set_raj_disabled(true))
+    (mias, rajs) = (
+      Block { who: :mia, first: 1, weeks: 2, hours: 20 },
+      Block { who: :raj, first: 1, weeks: 2, hours: 10 },
+    )
+    (change, is_fair): (Change, Bool) = each(
+      (Change.reserve(1, rajs), false),
+      (Change.revise(1, mias, rajs), false),
+      (Change.pass(1, mias, rajs), false),
+      (Change.revise(1, rajs, Block { ..rajs, weeks: 3, hours: 15 }), true),
+      (Change.move(1, 3, false), true),
+      (Change.pitch(:alone, 1, true), true),
+      (Change.release(1, rajs), true),
+    )
+    expect twin.attempt(:admin, change) == is_fair
+    expect twin.picture() == picture_of(twin.model)
   })
 }

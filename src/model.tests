@@ -35,6 +35,7 @@ pub type Change =
   | cover_time_off(Block, List<Relief>)
   | cancel_time_off(Block)
   | set_is_lead(who: Actor, is_lead: Bool)
+  | set_raj_disabled(Bool)
 
 pub data Deal {
   lead: Actor,
@@ -55,6 +56,7 @@ pub data Model {
   choices_made: Int = 0,
   hours_set: List<(Worker, Int, Int)> = [],  // who, from which week and how many, as entered
   time_off: List<Block> = [],
+  is_raj_disabled: Bool = false,  // Mia never is, since she also makes calls.
 }
 
 // The model once the change is made, or none if it has to be refused.
@@ -126,12 +128,13 @@ fn Model.make(edit self, actor: Actor, change: Change) -> Bool {
     }
     :reserve(deal, wanted) => {
       @deals[deal].blocks.push(wanted)
-      return @can_start(wanted.first)
+      return @can_start(wanted.first) and @can_choose(wanted.who)
     }
     :revise(deal, was, wanted) => {
       at = @deals[deal].blocks.find(was) else return false
       @deals[deal].blocks[at] = wanted
-      return wanted.first == was.first or @can_start(wanted.first)
+      return (wanted.first == was.first or @can_start(wanted.first))
+        and (wanted.who == was.who or @can_choose(wanted.who))
     }
     :release(deal, was) => {
       at = @deals[deal].blocks.find(was) else return false
@@ -166,6 +169,7 @@ fn Model.make(edit self, actor: Actor, change: Change) -> Bool {
       @leads.retain(other => other != who)
       if is_lead { @leads.push(who) }
     }
+    :set_raj_disabled(is_disabled) => @is_raj_disabled = is_disabled
   }
 
   true
@@ -263,8 +267,12 @@ pub fn Model.is_part(self, was: Block, passed: Block) -> Bool {
 }
 
 fn Model.could_cover(self, was: Block, passed: Block) -> Bool {
-  passed.who != was.who and passed.weeks_taken().any(week => @available(passed.who, week) > 0)
+  passed.who != was.who
+    and @can_choose(passed.who)
+    and passed.weeks_taken().any(week => @available(passed.who, week) > 0)
 }
+
+pub fn Model.can_choose(self, who: Worker) -> Bool { who is :mia or not @is_raj_disabled }
 
 fn Model.can_start(self, week: Int) -> Bool { @this_week <= week <= @this_week + 104 }
 

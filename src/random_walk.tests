@@ -39,6 +39,7 @@ pub type Step =
   | cover_time_off(Sketch, fives_kept: Few)
   | cancel_time_off(Few)
   | change_role(is_ann: Bool)
+  | disable_or_enable
   | pass_a_week
 
 // The model lists every outcome, so each deal may double its work.
@@ -87,6 +88,7 @@ pub fn Step.as_change(self, model: Model) -> Change? {
       who: Actor = if is_ann { :ann } else { :bo }
       :set_is_lead(who, not model.is_planner(who))
     }
+    :disable_or_enable => :set_raj_disabled(not model.is_raj_disabled)
     :pass_a_week => none
   }
 }

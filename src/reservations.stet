@@ -50,6 +50,8 @@ export mutation add(
   proposal_id: Text,
   wanted: Reservation,
 ) {
+  claim if succeeds { chooses_nobody_disabled(old db, db, old tx) }
+
   var saved = access.proposal_to_staff(db, user, proposal_id)
   if saved.reservations.size >= max_reservations {
     fail calls.invalid(
@@ -66,11 +68,14 @@ export mutation add(
 export mutation change(
   user: User,
   edit db: State,
+  edit tx: Tx,
   now: Now,
   proposal_id: Text,
   id: Text,
   typed: Edit<Reservation>,
 ) -> Reservation {
+  claim if succeeds { chooses_nobody_disabled(old db, db, old tx) }
+
   var saved = access.proposal_to_staff(db, user, proposal_id)
   current = find(saved, id)
   wanted = typed.over(current)
@@ -194,4 +199,19 @@ pub fn starting_in(saved: Proposal, start: Int, this_week: Week) -> Map<Text, Re
   }
 
   moved
+}
+
+// ## What the claims mean
+
+// Each reservation for someone who is disabled was already theirs.
+spec fn chooses_nobody_disabled(before: State, after: State, tx: Tx) -> Bool {
+  every proposal_id: Text {
+    if after.proposals.row(proposal_id) is some(proposal) {
+      every id, it in proposal.reservations {
+        if tx.members.get(it.person_id)?.disabled == true {
+          before.proposals.row(proposal_id)?.reservations.get(id)?.person_id == it.person_id
+        }
+      }
+    }
+  }
 }

@@ -151,7 +151,7 @@ fn check_list(twin: Twin, deal: Int, was: Block, passed: Block) {
   shown = twin.client(:admin).send(asking).first_where(it => it.id == wanted.person_id)
   outcomes = model.outcomes_if([deal], [])
   bars = model.bars(outcomes, passed.who, passed.first, passed.weeks)
-  expect (shown is none) == bars.all(it => it.available == 0)
+  expect (shown is none) == (bars.all(it => it.available == 0) or not model.can_choose(passed.who))
 
   Substitute { spare_for_certain, spare_at_worst, mark, .. } = shown else return
   expect bars.map(it => it.available - it.certain).min() == spare_for_certain

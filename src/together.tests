@@ -317,6 +317,18 @@ test "a lead's pass comes before a signature or another pass, or else is refused
   })
 }
 
+test "someone is chosen for a reservation before they're disabled, or else not at all" (lags: Lags)
+    with scenarios {
+  play(() => {
+    was = Block { who: :mia, first: 1, weeks: 2, hours: 20 }
+    wanted = Block { ..was, who: :raj }
+    choosing =
+      each(Change.reserve(1, wanted), Change.revise(1, was, wanted), Change.pass(1, was, wanted))
+    made = race(Twin(), lags, [(:ann, choosing), (:dee, :set_raj_disabled(true))])
+    expect made[1]
+  })
+}
+
 test "a lead's new title or client comes before a decision, or else is refused" (lags: Lags)
     with scenarios {
   play(() => {

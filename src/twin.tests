@@ -13,7 +13,7 @@ import ./people { invited }
 import ./person { TimeOff }
 import ./proposal { Reservation }
 import ./proposals { Description, NewProposal, details }
-import ./reservations { Line, hire, lines }
+import ./reservations { Line, lines }
 import ./workload { PersonLoad }
 
 // `clients` and `user_ids` are by Actor, `worker_ids` by Worker and `deal_ids` by position.
@@ -45,7 +45,7 @@ pub fn Twin.new() -> Twin {
   var twin = Twin {
     clients: people.map(it => it.0),
     user_ids: people.map(it => it.1),
-    worker_ids: [people[4].1, hire(admin, "raj")],
+    worker_ids: [people[4].1, invited("raj").1],
   }
 
   opening: List<(Actor, Change)> = [
@@ -218,6 +218,8 @@ pub fn Twin.request(self, actor: Actor, change: Change) -> Call {
     :set_is_lead(who, is_lead) => client.new_call(
       Server.people.set_role(@user_ids[Int(who)], if is_lead { :lead } else { :member })
     )
+    :set_raj_disabled(is_disabled) =>
+      client.new_call(Server.people.set_disabled(@worker_ids[Int(Worker.raj)], is_disabled))
   }
 }
 
