@@ -19,7 +19,8 @@ None.
 13. Proposals that move together keep their distances from each other, and each reservation keeps its person, length and hours.
 14. A move shifts the proposal and just the phases that the form named, or else nothing.
 15. "Move dates" never moves signed hours out of past weeks unless the director agreed to just those hours.
-16. Each kind of person sees and does only this:
+16. Nobody who is disabled can be chosen for a reservation, even when the two changes arrive together.
+17. Each kind of person sees and does only this:
 
 | | Sees | Does |
 |-|-|-|
@@ -53,6 +54,8 @@ None.
 - A decision is refused if the deal's hours, or what it would drop, have changed since it was shown, or if it has been decided or reopened meanwhile.
 - A change of weekly hours replaces any later one. Time off caps the hours of its weeks. Neither is accepted if signed work would no longer fit.
 - The first director starts with 0 weekly hours. The team's chart leaves out anyone who has neither hours nor work in its weeks, so when someone leaves, disable their account and set their hours to 0.
+- Someone who is disabled isn't offered for a reservation. Adding one for them, or switching one to them, is refused in words that name them, and the form keeps what was chosen. Their existing reservations can still be changed, moved, copied, passed on or released. The form for one says that they're disabled, in place of its verdict.
+- An open or signed proposal that reserves someone who is disabled, this week or later, names them in a warning on its screen. That doesn't prevent signing.
 - "Add someone" refuses an address that's already invited, in any letter case. It names the person, and says how to send their invitation again.
 - A director can send an invitation again to someone who's invited and not disabled. That mails a new link, and ends the earlier one.
 - Only a freelancer or someone who hasn't accepted their invitation can be removed, and only if no proposal names them.

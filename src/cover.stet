@@ -159,7 +159,7 @@ pub fn exclusion(
   span: Span,
 ) -> Str? {
   if id == source.person_id { return "already has these hours" }
-  if accounts.get(id)?.disabled == true { return "has been disabled" }
+  if reservations.is_disabled(accounts, id) { return "has been disabled" }
   if every week in span.first..=span.last() { person.hours_in(week) == 0 } {
     return "has no hours in those weeks"
   }

@@ -1,6 +1,7 @@
 // Reserving the hours of someone whose account is disabled. Week 0 is that of Mar 1, 2027.
 import test_tabs { BrowserTab, css }
-import server/scenarios
+import server/scenarios { becomes_true, day, move_clock, wait }
+import ./decisions { lose_deal, sign_deal }
 import ./later_phases { Program }
 import ./main { play, span }
 import ./model { Block, Change }
@@ -25,6 +26,10 @@ fn is_bo_offered(tab: BrowserTab) -> Bool {
   tab.texts(css("dialog option")).has("Bo, Designer")
 }
 
+fn warnings(tab: BrowserTab) -> List<Text> { tab.texts(css("#decision .alert")) }
+
+const bo_is_disabled = "Bo is disabled, so may not be there to work these hours."
+
 test "someone who is disabled isn't offered, and can't be reserved" with scenarios, test_tabs {
   play(() => {
     (program, bo) = after_bo_has_left()
@@ -33,6 +38,102 @@ test "someone who is disabled isn't offered, and can't be reserved" with scenari
     expect not is_bo_offered(tab)
     expect reserve(program.ann, program.study, bo, span(5, 1), 10) fails e
       and e.message == "Bo has been disabled. Choose someone else."
+  })
+}
+
+test "their own reservation says that they're disabled, and can be cut, passed on or released"
+    with scenarios, test_tabs {
+  play(() => {
+    (program, _) = after_bo_has_left()
+    tab = program.ann.open_tab("/proposals/{program.study}")
+    tab.click("Change Bo's hours, Mar 8 – Mar 19, 2027")
+    expect tab.texts(css("dialog .alert")) == [bo_is_disabled]
+    tab.type("Who", "Raj, Designer")
+    expect tab.texts(css("dialog .alert")) == ["Raj has room for this, whatever else is signed."]
+    tab.type("Who", "Bo, Designer")
+    tab.type("Hours each week", "5")
+    tab.click("Save")
+    expect tab.is_visible("70 h in all")
+
+    tab.click("Find cover for Bo's hours, Mar 8 – Mar 19, 2027")
+    tab.type("From the week of", "Mar 15, 2027")
+    tab.click("Cover: Raj")
+    tab.click("Pass the hours")
+    tab.click("Release Bo's hours, Mar 8 – Mar 12, 2027")
+    tab.click("Release")
+    expect program.staffing(program.study) == ["Mia 30 h 1-2", "Raj 5 h 2-2"]
+    expect warnings(tab) == []
+  })
+}
+
+test "an open or signed proposal warns of them until their hours are over"
+    with scenarios, test_tabs {
+  play(() => {
+    (program, _) = after_bo_has_left()
+    warning = "Bo is disabled, but still has hours reserved here."
+    tab = program.director.open_tab("/proposals/{program.study}")
+    expect warnings(tab) == [warning]
+    expect warnings(program.ann.open_tab("/proposals/{program.big}")) == []
+    tab.click("Record as signed")
+    tab.click("Sign")
+    expect tab.texts(css("#decision .badge")) == ["Signed"] and warnings(tab) == [warning]
+    move_clock(day * 14)
+    wait(15s)
+    expect warnings(tab) == [warning]
+    move_clock(day * 7)
+    wait(15s)
+    expect warnings(tab) == []
+  })
+}
+
+test "a lost or dropped proposal doesn't warn of them" with scenarios, test_tabs {
+  play(() => {
+    (program, _) = after_bo_has_left()
+    if each(true, false) {
+      lose_deal(program.director, program.study)
+    } else {
+      sign_deal(program.director, program.audit)
+    }
+
+    expect warnings(program.ann.open_tab("/proposals/{program.study}")) == []
+  })
+}
+
+test "once they're enabled again, the warning goes and they're offered" with scenarios, test_tabs {
+  play(() => {
+    (program, bo) = after_bo_has_left()
+    tab = program.ann.open_tab("/proposals/{program.study}")
+    tab.click("Reserve hours")
+    set_disabled(program, bo, false)
+    expect becomes_true(3s, () => warnings(tab) == []) and is_bo_offered(tab)
+  })
+}
+
+test "a choice is refused if they're disabled first, and the form keeps it"
+    with scenarios, test_tabs {
+  play(() => {
+    (program, (_, bo)) = (Program(), invited("Bo"))
+    tab = program.ann.open_tab("/proposals/{program.study}")
+    (opener, button) =
+      each(("Reserve hours", "Reserve"), ("Change Mia's hours, Mar 8 – Mar 19, 2027", "Save"))
+    tab.click(opener)
+    tab.type("Who", "Bo, Designer")
+    tab.type("Hours each week", "12")
+    tab.type("From the week of", "Mar 15, 2027")
+    tab.type("Number of weeks", "3")
+    tab.set_network(:late_request(5s))
+    tab.click(button)
+    set_disabled(program, bo, true)
+    tab.set_network(:ok)
+    wait(30s)
+    expect tab.texts(css(".form-error")) == ["Bo has been disabled. Choose someone else."]
+    expect program.staffing(program.study) == ["Mia 30 h 1-2"]
+    expect tab.value("Who") == bo and tab.is_visible(bo_is_disabled)
+
+    tab.type("Who", "Raj, Designer")
+    expect not is_bo_offered(tab)
+    tab.click(button)
+    expect program.staffing(program.study).last() == "Raj 12 h 2-4"
   })
 }
 

@@ -84,7 +84,7 @@ pub fn Program.starts(self) -> Text {
 pub const unmoved = "Study 1, Audit 1, Big 3, Small 3, Rollout 8"
 
 // The proposal's reservations, such as "Mia 30 h 1-2".
-fn Program.staffing(self, id: Str) -> List<Text> {
+pub fn Program.staffing(self, id: Str) -> List<Text> {
   lines(@director, id).map(line => {
     Reservation { person_id, span: weeks, hours: weekly } = line.reservation
     name = if person_id == @mia { "Mia" } else if person_id == @raj { "Raj" } else { never }

@@ -1,6 +1,7 @@
 // Reserving people's hours for a proposal.
 import calls { Edit, Seen }
-import server/backend { Now, Tx, User }
+import server/backend { Now, Request, Tx, User }
+import server/members { Members }
 import ../share/weeks { Week, week_at }
 import ./access
 import ./calendar
@@ -9,12 +10,12 @@ import ./later_phases { Stamp }
 import ./past_hours
 import ./person { Profile }
 import ./proposal { Proposal, Reservation, max_reservations }
-import ./state { State }
+import ./state { database, State }
 
 pub data Line { key id: Text, reservation: Reservation }
-pub data Candidate { key id: Text, profile: Profile }
+pub data Candidate { key id: Text, profile: Profile, is_disabled: Bool }
 
-// `lines` are in the order that they start, and `candidates` are all who could be reserved.
+// `lines` are in the order that they start, and `candidates` are everyone on the team.
 pub data Staffing {
   proposal_id: Text,
   lines: List<Line>,
@@ -23,15 +24,31 @@ pub data Staffing {
   may_change: Bool,
 }
 
-export query of(user: User, db: State, now: Now, proposal_id: Text) -> Staffing {
+// A query that takes `db` can't see whose account is disabled.
+export query of(user: User, request: Request, now: Now, proposal_id: Text) -> Staffing {
+  accounts = database.members()
+  database.read(request, db => staffing_in(db, accounts, user, week_at(now), proposal_id))
+}
+
+fn staffing_in(
+  db: State,
+  accounts: Members,
+  user: User,
+  this_week: Week,
+  proposal_id: Str,
+) -> Staffing {
   saved = access.proposal(db, user, proposal_id)
-  candidates =
-    access.people(db, user).map(((id, person)) => Candidate { id, profile: person.profile })
+  candidates = access.people(db, user).map(((id, person)) => Candidate {
+    id,
+    profile: person.profile,
+    is_disabled: is_disabled(accounts, id),
+  })
+
   Staffing {
     proposal_id,
     lines: lines_of(saved),
     candidates: candidates.sorted_by(candidate => candidate.profile.name),
-    this_week: week_at(now),
+    this_week,
     may_change: access.may_edit(user, saved)
       and access.staffing_refusal(db, user, proposal_id, saved) is none,
   }
@@ -59,7 +76,7 @@ export mutation add(
     )
   }
 
-  _ = access.person(db, user, wanted.person_id)
+  check_can_choose(db, tx.members, user, wanted.person_id)
   calendar.check_can_start(wanted.span.first, week_at(now))
   saved.reservations[tx.new_id()] = wanted
   save(edit db, proposal_id, saved)
@@ -79,7 +96,9 @@ export mutation change(
   var saved = access.proposal_to_staff(db, user, proposal_id)
   current = find(saved, id)
   wanted = typed.over(current)
-  _ = access.person(db, user, wanted.person_id)
+  if wanted.person_id != current.person_id {
+    check_can_choose(db, tx.members, user, wanted.person_id)
+  }
 
   // One that has begun can still be shortened or extended.
   if wanted.span.first != current.span.first {
@@ -97,6 +116,18 @@ export mutation release(user: User, edit db: State, proposal_id: Text, seen: See
   seen.check_unchanged(Line { id, reservation: find(saved, id) })
   saved.reservations.retain((other_id, _) => other_id != id)
   save(edit db, proposal_id, saved)
+}
+
+// A freelancer has no account, so is never disabled.
+pub fn is_disabled(accounts: Members, person_id: Str) -> Bool {
+  accounts.get(person_id)?.disabled == true
+}
+
+fn check_can_choose(db: State, accounts: Members, user: User, person_id: Str) {
+  name = access.person(db, user, person_id).profile.name
+  if is_disabled(accounts, person_id) {
+    fail calls.invalid("{name} has been disabled. Choose someone else.")
+  }
 }
 
 // An open proposal may ask for more than anyone has, but a signed one has to fit.

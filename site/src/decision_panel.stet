@@ -30,6 +30,7 @@ pub view DecisionPanel(outlook: Outlook, staffing: Staffing, on.cover: CoverStar
       if not outlook.obstacles.is_empty() {
         <Obstacles obstacles={outlook.obstacles} staffing={staffing} on.cover={on.cover(value)}/>
       }
+      if outlook.deal.standing is :open | :signed { <DisabledPeople staffing={staffing}/> }
     </div>
     if outlook.may_decide { <DecisionButtons outlook={outlook}/> }
   </div>
@@ -80,6 +81,19 @@ view Obstacles(obstacles: [Obstacle], staffing: Staffing, on.cover: CoverStart) 
       </li>
     }
   </ul>
+}
+
+// Warns of those who are disabled, but are reserved this week or later.
+view DisabledPeople(staffing: Staffing) {
+  live coming =
+    staffing.lines.map(it => it.reservation).filter(it => it.span.last() >= staffing.this_week)
+
+  for person in staffing.candidates
+      if person.is_disabled and @coming.any(it => it.person_id == person.id) {
+    <p class="alert warning">
+      "{person.profile.name} is disabled, but still has hours reserved here."
+    </p>
+  }
 }
 
 // A proposal's client is only named if it isn't this deal's.

@@ -2,6 +2,7 @@
 import calls
 import ../../src/impact { Impact }
 import ../../src/proposal { Reservation }
+import ../../src/reservations { Candidate }
 import ../../src/what_if { WhatIf }
 import ../../src/workload { PersonLoad }
 import ./load_bar { LoadBar, excess, in_words, scale_of }
@@ -33,12 +34,17 @@ pub view ImpactSection(id: Text, impact: Impact, is_signed: Bool) {
   </section>
 }
 
-pub view DraftImpact(proposal_id: Text, line_id: Text?, wanted: Reservation) {
+pub view DraftImpact(proposal_id: Text, line_id: Text?, wanted: Reservation, chosen: Candidate) {
   live fresh = Server.impact.of_draft(proposal_id, line_id, wanted)
   live latest = calls.keep_previous(@fresh)
 
   some(some(person)) = @latest.value else return
-  (scale, (tone, message)) = (scale_of([copy person]), verdict(person))
+  scale = scale_of([copy person])
+  (tone, message): (Literal, Text) = if chosen.is_disabled {
+    ("warning", "{chosen.profile.name} is disabled, so may not be there to work these hours.")
+  } else {
+    verdict(person)
+  }
 
   <div class="draft-impact" aria-busy={@latest.is_stale}>
     <p class="alert {tone}" role="status">{message}</p>

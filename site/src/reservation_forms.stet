@@ -26,6 +26,7 @@ pub view ReservationDialog(staffing: Staffing, line: Line?, on.close) {
   var suggested = suggestion(staffing)
   var draft = Draft.of(line?.reservation else @suggested)
   live title = if line is none { "Reserve hours" } else { "Change hours" }
+  live chosen = staffing.candidates.first_where(it => it.id == @draft.person_id.text())
 
   <dialog.Dialog aria-label="Reservation" class="roomy" on.close={on.close()}>
     <h2>{@title}</h2>
@@ -43,17 +44,18 @@ pub view ReservationDialog(staffing: Staffing, line: Line?, on.close) {
         on.close()
       }
     >
-      <ReservationFields
-        draft={edit @draft}
-        staffing={staffing}
-        saved_week={line?.reservation.span.first}
-      />
+      <ReservationFields draft={edit @draft} staffing={staffing} saved={line?.reservation}/>
       if @draft.value() is some(wanted) {
         <p class="muted">
           "{span_dates(wanted.span)} · {wanted.hours * wanted.span.weeks} h in all"
         </p>
-        if not wanted.person_id.is_empty() {
-          <DraftImpact proposal_id={staffing.proposal_id} line_id={line?.id} wanted={wanted}/>
+        if @chosen is some(person) {
+          <DraftImpact
+            proposal_id={staffing.proposal_id}
+            line_id={line?.id}
+            wanted={wanted}
+            chosen={person}
+          />
         }
       }
       <FormButtons label={if line is none { "Reserve" } else { "Save" }} on.close={on.close()}/>
@@ -61,14 +63,20 @@ pub view ReservationDialog(staffing: Staffing, line: Line?, on.close) {
   </dialog.Dialog>
 }
 
-view ReservationFields(edit draft: Draft<Reservation>, staffing: Staffing, saved_week: Int?) {
+view ReservationFields(edit draft: Draft<Reservation>, staffing: Staffing, saved: Reservation?) {
+  // Someone who is disabled stays in the list only if the hours are theirs, or they're already
+  // chosen.
+  live offered = staffing.candidates.filter(it => {
+    not it.is_disabled or it.id == saved?.person_id or it.id == @draft.person_id.text()
+  })
+
   <div class="pair">
     <div>
       <label>
         "Who"
         <select value={edit @draft.person_id} required>
           <option value="">"Choose someone"</option>
-          for candidate in staffing.candidates {
+          for candidate in @offered {
             profile = candidate.profile
             <option value={candidate.id}>
               if profile.job.is_blank() { {profile.name} } else { "{profile.name}, {profile.job}" }
@@ -84,7 +92,7 @@ view ReservationFields(edit draft: Draft<Reservation>, staffing: Staffing, saved
       <label>
         "From the week of"
         <select value={edit @draft.span.first}>
-          <WeekOptions this_week={staffing.this_week} saved={saved_week}/>
+          <WeekOptions this_week={staffing.this_week} saved={saved?.span.first}/>
         </select>
       </label>
     </div>
