@@ -43,3 +43,29 @@ test "the form says that Small will stop following Study, and saving does that"
     expect followed_by(program.ann, program.small) == ""
   })
 }
+
+test "whatever is chosen, the form says just what saving then does" with scenarios, test_tabs {
+  set_time_limit(5m)
+  play(() => {
+    program = Program()
+    id = each(copy program.small, copy program.rollout, pitch(program.ann, "Logo"))
+    (before, tab) = (followed_by(program.ann, id), open_form(program.ann, id))
+    (kind, title) = each(
+      (alone, ""),
+      (alternative, "Audit"),
+      (alternative, "Big"),
+      (later_phase, "Study"),
+      (later_phase, "Big"),
+    )
+    choose(tab, kind, title)
+    said = sentences(tab)
+    tab.click("Save")
+    expect tab.count(css("dialog")) == 0
+
+    after = followed_by(program.ann, id)
+    var done = List<Text>()
+    if before != after and before != "" { done.push("It will no longer follow {before}.") }
+    if before != after and after != "" { done.push("It will follow {after}.") }
+    expect said == done
+  })
+}

@@ -1,5 +1,5 @@
 // Marking a proposal as an alternative to another, or as a later phase.
-import calls { Edit }
+import calls { Edit, Seen }
 import server/backend { Tx, User }
 import ./access
 import ./capacity
@@ -9,6 +9,9 @@ import ./state { State }
 
 pub type LinkKind = alone | alternative | later_phase
 pub data Link { kind: LinkKind = :alone, other_id: Text = "" }
+
+// The ids of the phases that a proposal follows before a new link, and after it.
+pub data Following { before: Text?, after: Text? }
 
 // A proposal, as it's shown beside others.
 pub data Relative {
@@ -83,8 +86,16 @@ export mutation change(
   edit db: State,
   edit tx: Tx,
   id: Text,
+  seen: Seen<Following>,
   typed: Edit<Link>,
 ) -> Link {
+  // What it follows only changes as the form said, and nothing else comes to follow another phase.
+  claim if succeeds {
+    (old db).proposals.row(id)?.follows == seen.value.before
+      and db.proposals.row(id)?.follows == seen.value.after
+      and db.proposals.differs_only_at((old db).proposals, id)
+  }
+
   claim if succeeds and (old db).is_linked_soundly() { db.is_linked_soundly() }
   claim if succeeds and capacity.overbooks_nobody(old db) { capacity.overbooks_nobody(db) }
 

@@ -16,9 +16,22 @@ pub fn pitch_linked(lead: TestClient, title: Title, kind: LinkKind, other_id: St
   }))
 }
 
+// The call that gives a proposal this link, from what's shown to this planner now.
+pub fn relinking(planner: TestClient, id: Str, link: Link) -> calls.ExportCall<Link> {
+  shown = planner.send(Server.links.of(id))
+  known = shown.family + planner.send(Server.links.candidates())
+  after: Text? = match link.kind {
+    :alone => none
+    :alternative => known.first_where(it => it.id == link.other_id)?.follows
+    :later_phase => link.other_id
+  }
+
+  seen = Seen.of(Following { before: known.first_where(it => it.id == id)?.follows, after })
+  Server.links.change(id, seen, Edit.of(shown.link, link))
+}
+
 pub fn relink(planner: TestClient, id: Str, kind: LinkKind, other_id: Str) {
-  current = planner.send(Server.links.of(id)).link
-  _ = planner.send(Server.links.change(id, Edit.of(current, Link { kind, other_id })))
+  _ = planner.send(relinking(planner, id, Link { kind, other_id }))
 }
 
 // Each proposal's title and standing, oldest first.

@@ -8,7 +8,7 @@ import ./account { signed_in }
 import ./cover { Studio }
 import ./decisions { deal_of, sign_deal }
 import ./hours
-import ./links { Link, pitch_linked, standings }
+import ./links { Link, pitch_linked, relinking, standings }
 import ./main { play, span, week }
 import ./people { Newcomer, full_timer, invited }
 import ./proposal { Reservation, Status }
@@ -127,8 +127,8 @@ test "two leads can't make their proposals follow each other" (lags: Lags) with 
     ((ann, _), (bo, _)) = (invited("ann", :lead), invited("bo", :lead))
     (a, b) = (pitch(ann, "A"), pitch(bo, "B"))
     expect accepted(lags, [
-      (ann, Server.links.change(a, Edit.of(Link {}, Link { kind: :later_phase, other_id: b }))),
-      (bo, Server.links.change(b, Edit.of(Link {}, Link { kind: :later_phase, other_id: a }))),
+      (copy ann, relinking(ann, a, Link { kind: :later_phase, other_id: b })),
+      (copy bo, relinking(bo, b, Link { kind: :later_phase, other_id: a })),
     ]) == 1
   })
 }

@@ -6,7 +6,7 @@ import ./cover { Cover }
 import ./decisions { deal_of }
 import ./hours
 import ./later_phases
-import ./links { Link, LinkKind }
+import ./links { Link, LinkKind, relinking }
 import ./main { span, week }
 import ./model { Actor, Bar, Block, Change, Deal, Model, Relief, Worker }
 import ./people { invited }
@@ -126,10 +126,7 @@ pub fn Twin.request(self, actor: Actor, change: Change) -> Call {
       link: @link(kind, other),
       copies: if is_copy { some(ids[other]) } else { none },
     }))
-    :relink(deal, kind, other) => {
-      shown = reader.send(Server.links.of(ids[deal])).link
-      client.new_call(Server.links.change(ids[deal], Edit.of(shown, @link(kind, other))))
-    }
+    :relink(deal, kind, other) => client.new_call(relinking(reader, ids[deal], @link(kind, other)))
     :describe(deal, part) => {
       shown = details(reader, ids[deal]).brief
       typed = match part {

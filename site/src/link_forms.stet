@@ -1,7 +1,8 @@
 // Choosing what a proposal is an alternative to, or a later phase of.
+import calls { Seen }
 import editing { Draft }
 import widgets/dialog
-import ../../src/links { Link, LinkKind, Links, Relative }
+import ../../src/links { Following, Link, LinkKind, Links, Relative }
 import ./layout { FormButtons }
 
 table kind_title(kind: LinkKind) -> Str {
@@ -53,7 +54,7 @@ pub view LinkDialog(links: Links, on.close) {
       edits={edit @draft}
       key={links.id}
       on.submit={
-        await Server.links.change(links.id, form)
+        await Server.links.change(links.id, Seen.of(Following { before: none, after: none }), form)
         on.close()
       }
     >
