@@ -20,7 +20,8 @@ None.
 14. A move shifts the proposal and just the phases that the form named, or else nothing.
 15. "Move dates" never moves signed hours out of past weeks unless the director agreed to just those hours.
 16. Nobody who is disabled can be chosen for a reservation, even when the two changes arrive together.
-17. Each kind of person sees and does only this:
+17. "Change link" never changes which phase a proposal follows unless the form said so.
+18. Each kind of person sees and does only this:
 
 | | Sees | Does |
 |-|-|-|
@@ -46,6 +47,7 @@ None.
 - The hours and links of a lost or dropped proposal are fixed, but any lead can pitch a copy of it.
 - A lead can always edit their proposal's notes, and its title and client while it's open or dropped. What counts is how it stands when the change arrives. A refused change saves none of its fields, and the form keeps what was typed. It then offers to put the title and client back, so that the notes can be saved.
 - A proposal can be an alternative to an open one, or a later phase of an open or signed one. A new link replaces the old, and its later phases go with it.
+- If a choice in "Change link" would change which phase the proposal follows, the form says "It will no longer follow Study.", "It will follow Rollout.", or both. Saving is refused if the phase that it follows, or would follow, has changed since it was shown, and the form keeps the choice.
 - A proposal's screen draws up to 16 phases in a line, starting at most 7 before its own.
 - A later phase has to be signed later, but its weeks may overlap the phase before it, or come first.
 - A proposal can be deleted unless it's signed or lost, or has a later phase. That refusal names one such phase and its lead. If the phase isn't the user's to change, it says to ask that lead or a director, or only a director if the phase is lost. It doesn't suggest unlinking a phase that follows a dropped proposal, since that can only be deleted.

@@ -104,6 +104,7 @@ dialog.roomy { width: 40rem; max-width: calc(100vw - 2rem) }
 .relative:hover { background: var(--muted) }
 .relative[aria-current] { border-color: var(--ring); box-shadow: 0 0 0 1px var(--ring) }
 .relative > span { display: flex; justify-content: space-between; color: var(--muted-foreground) }
+.following { overflow-wrap: anywhere }
 .relative:is(.lost, .dropped) b { color: var(--muted-foreground); text-decoration: line-through }
 .moving-phases td:first-child { white-space: normal; overflow-wrap: anywhere }
 @media screen { .moving-phases { max-height: 18rem } }

@@ -108,8 +108,8 @@ fn set_up_users(name: Str) -> Customer {
   relink(lead, source, :alone, "")  // Unlike those below, this can be sent again.
   lose_deal(director, pitch(lead, "{name} logo"))
   app = pitch(leaver, "{name} app")
-  relink(lead, pitch_linked(lead, "{name} lite", :later_phase, app), :alternative, app)
-  relink(lead, pitch_linked(lead, "{name} care", :alternative, app), :later_phase, app)
+  lite = pitch_linked(lead, "{name} lite", :later_phase, app)
+  care = pitch_linked(lead, "{name} care", :alternative, app)
   supposed = WhatIf { signed: [copy app], lost: [copy app] }
   _ = lead.send(Server.workload.team(none, supposed))
   _ = lead.send(Server.workload.of(leaver_id, none, supposed))
@@ -131,6 +131,8 @@ fn set_up_users(name: Str) -> Customer {
   }
 
   lead.send(Server.cover.pass(film, Seen.of(lines(lead, film)[0]), passed))
+  relink(lead, lite, :alternative, app)
+  relink(lead, care, :later_phase, app)
   Customer {
     people: [member],
     staff: [copy director, copy lead],  // They may see everyone's workload.

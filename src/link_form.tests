@@ -1,10 +1,10 @@
 // What "Change link" says of the phase that a proposal follows.
 import test_tabs { BrowserTab, css }
-import server/scenarios { TestClient }
+import server/scenarios { TestClient, wait }
 import ./later_phases { Program }
 import ./main { play }
 import ./proposals { pitch }
-import ./links
+import ./links { Link, relink, relinking }
 
 const alone = "Stands alone"
 const alternative = "Is an alternative to"
@@ -41,6 +41,68 @@ test "the form says that Small will stop following Study, and saving does that"
     expect sentences(tab) == [leaves_study]
     tab.click("Save")
     expect followed_by(program.ann, program.small) == ""
+  })
+}
+
+test "the form names the phase that it will follow, unless it already does"
+    with scenarios, test_tabs {
+  play(() => {
+    program = Program()
+    small = open_form(program.ann, program.small)
+    expect sentences(small) == []
+    choose(small, later_phase, "Study")
+    expect sentences(small) == []
+    choose(small, later_phase, "Rollout")
+    expect sentences(small) == [leaves_study, "It will follow Rollout."]
+    small.click("Save")
+    expect followed_by(program.ann, program.small) == "Rollout"
+
+    logo = open_form(program.ann, pitch(program.ann, "Logo"))
+    logo.type("This proposal", alternative)
+    expect sentences(logo) == []
+    logo.type("Which one", "Acme: Big")
+    expect sentences(logo) == ["It will follow Study."]
+  })
+}
+
+test "a change to what it would follow stops one press, whether or not the form had it"
+    with scenarios, test_tabs {
+  play(() => {
+    program = Program()
+    logo = pitch(program.ann, "Logo")
+    relink(program.ann, logo, :later_phase, program.study)
+    tab = open_form(program.ann, program.small)
+    choose(tab, alternative, "Logo")
+    expect sentences(tab) == []
+    if each(true, false) {
+      tab.set_network(:late_request(5s))
+      tab.click("Save")
+      relink(program.director, logo, :alone, "")
+      tab.set_network(:ok)
+      wait(30s)
+      expect tab.has_text(css("dialog"), "The phase that it follows, or would follow, has changed")
+    } else {
+      relink(program.director, logo, :alone, "")
+      wait(15s)
+      tab.click("Save")
+    }
+
+    expect followed_by(program.ann, program.small) == "Study"
+    expect tab.value("Which one") == logo and sentences(tab) == [leaves_study]
+    tab.click("Save")
+    expect followed_by(program.ann, program.small) == ""
+  })
+}
+
+test "a link is refused if the proposal has come to follow another phase, beside the same alternative"
+    with scenarios {
+  play(() => {
+    Program { ann, director, audit, big, small, .. } = Program()
+    late = relinking(ann, small, each(Link {}, Link { kind: :alternative, other_id: big }))
+    relink(director, big, :later_phase, audit)
+    relink(director, small, :alternative, big)
+    expect ann.send(late) fails e and e.code == "changed_elsewhere"
+    expect followed_by(ann, small) == "Audit"
   })
 }
 

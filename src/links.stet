@@ -107,8 +107,17 @@ export mutation change(
 
   current = link_of(db, id, saved)
   link = typed.over(current)
+  (choice, follows) = if link == current {
+    (saved.choice, saved.follows)
+  } else {
+    place_for(pipeline, link, new_choice(db, edit tx))
+  }
+
+  seen.check_unchanged(
+    Following { before: saved.follows, after: follows },
+    message: "The phase that it follows, or would follow, has changed since it was shown. Look at it again.",
+  )
   if link == current { return link }
-  (choice, follows) = place_for(pipeline, link, new_choice(db, edit tx))
   above = if follows is some(earlier_id) { pipeline.chain(earlier_id) } else { [] }
   if above.has(id) {
     fail calls.invalid("That would make it a later phase of itself.")

@@ -133,6 +133,24 @@ test "two leads can't make their proposals follow each other" (lags: Lags) with 
   })
 }
 
+test "an alternative is chosen before it stops following a phase, or else is refused" (lags: Lags)
+    with scenarios {
+  play(() => {
+    ((ann, _), director) = (invited("ann", :lead), signed_in("admin"))
+    study = pitch(ann, "Study")
+    (small, logo) = (
+      pitch_linked(ann, "Small", :later_phase, study),
+      pitch_linked(ann, "Logo", :later_phase, study),
+    )
+    expect accepted(lags, [
+      (copy ann, relinking(ann, small, Link { kind: :alternative, other_id: logo })),
+      (copy director, relinking(director, logo, Link {})),
+    ]) == 1
+
+    expect ann.send(Server.decisions.outlook(small)).waits_for == "Study"
+  })
+}
+
 test "two directors can't both take the other's place away" (lags: Lags, disables: [Bool; 2])
     with scenarios {
   play(() => {

@@ -1,5 +1,5 @@
 // Choosing what a proposal is an alternative to, or a later phase of.
-import calls { Seen }
+import calls
 import editing { Draft }
 import widgets/dialog
 import ../../src/links { Following, Link, LinkKind, Links, Relative }
@@ -47,6 +47,10 @@ view ProposalOption(other: Relative) {
 
 pub view LinkDialog(links: Links, on.close) {
   var draft = Draft.of(links.link)
+  live candidates = Server.links.candidates()
+  live known = links.family + (@candidates else [])
+  live following = following_of(links.id, @draft.value() else links.link, @known)
+  live decision = calls.deciding_on(@following)
 
   <dialog.Dialog aria-label="Link" class="roomy" on.close={on.close()}>
     <h2>"Change link"</h2>
@@ -54,7 +58,7 @@ pub view LinkDialog(links: Links, on.close) {
       edits={edit @draft}
       key={links.id}
       on.submit={
-        await Server.links.change(links.id, Seen.of(Following { before: none, after: none }), form)
+        await Server.links.change(links.id, @decision.seen, form)
         on.close()
       }
     >
@@ -63,6 +67,18 @@ pub view LinkDialog(links: Links, on.close) {
         own_id={links.id}
         saved={links.family.first_where(it => it.id == links.link.other_id)}
       />
+      if @following.before != @following.after {
+        <div class="alert warning following" role="status">
+          <div>
+            if title_of(@following.before, @known) is some(title) {
+              <p>"It will no longer follow {title}."</p>
+            }
+            if title_of(@following.after, @known) is some(title) {
+              <p>"It will follow {title}."</p>
+            }
+          </div>
+        </div>
+      }
       <p class="muted">
         "Its later phases go with it. If it has alternatives now, it leaves them."
       </p>
@@ -70,3 +86,19 @@ pub view LinkDialog(links: Links, on.close) {
     </form>
   </dialog.Dialog>
 }
+
+// An alternative follows the same phase as the proposal that's chosen. Until one is, nothing
+// changes.
+fn following_of(id: Str, link: Link, known: [Relative]) -> Following {
+  before = known.first_where(it => it.id == id)?.follows
+  after: Text? = match (link.kind, known.first_where(it => it.id == link.other_id)) {
+    (:alone, _) => none
+    (:alternative, some(other)) => other.follows
+    (:later_phase, some(other)) => other.id
+    (_, none) => before
+  }
+
+  Following { before, after }
+}
+
+fn title_of(id: Text?, known: [Relative]) -> Text? { known.first_where(it => it.id == id)?.title }
