@@ -182,7 +182,7 @@ type Turn = pitch(LinkKind, Few) | relink(Few, LinkKind, Few) | sign(Few) | lose
 
 fn Turn.as_step(self) -> Step {
   match self {
-    :pitch(kind, other) => :pitch(kind, other, false)
+    :pitch(kind, other) => :pitch(kind, other, none)
     :relink(n, kind, other) => :relink(n, kind, other)
     :sign(n) => :sign(n)
     :lose(n) => :lose(n)

@@ -152,7 +152,7 @@ test "each way of staffing treats someone who is disabled as the model does" wit
       (Change.pass(1, mias, rajs), false),
       (Change.revise(1, rajs, Block { ..rajs, weeks: 3, hours: 15 }), true),
       (Change.move(1, 3, false), true),
-      (Change.pitch(:alone, 1, true), true),
+      (Change.pitch(:alone, 1, 1), true),
       (Change.release(1, rajs), true),
     )
     expect twin.attempt(:admin, change) == is_fair

@@ -18,7 +18,7 @@ pub data Relief { deal: Int, was: Block, who: Worker, hours: Int }
 pub type Part = title | client | notes
 
 pub type Change =
-  | pitch(kind: LinkKind, other: Int, is_copy: Bool)
+  | pitch(kind: LinkKind, other: Int, copies: Int?)
   | relink(deal: Int, kind: LinkKind, other: Int)
   | describe(deal: Int, part: Part)
   | delete(deal: Int)
@@ -105,10 +105,10 @@ pub fn Model.may_staff(self, actor: Actor, deal: Int) -> Bool {
 // Returns false if the change makes no sense.
 fn Model.make(edit self, actor: Actor, change: Change) -> Bool {
   match change {
-    :pitch(kind, other, is_copy) => {
+    :pitch(kind, other, copies) => {
       @deals.push(Deal { lead: actor, choice: -1 })
       deal = @deals.size - 1
-      return @link(deal, kind, other) and (not is_copy or @copy_hours(deal, other))
+      return @link(deal, kind, other) and @copy_hours(deal, copies else return true)
     }
     :relink(deal, kind, other) => {
       // The form names a deal's oldest alternative, even a lost one, and may be saved as it is.
@@ -195,17 +195,23 @@ fn Model.link(edit self, deal: Int, kind: LinkKind, other: Int) -> Bool {
   true
 }
 
-// A later phase's copy begins once its source ends. No copy begins in the past.
+// A later phase's copy begins once the nearest earlier phase that has hours ends, unless it's a
+// copy of one of its alternatives. Any other begins with its source. No copy begins in the past.
 fn Model.copy_hours(edit self, deal: Int, source: Int) -> Bool {
   blocks = copy @deals[source].blocks
-  start = if @deals[deal].follows == source {
-    blocks.map(it => it.first + it.weeks).max()
-  } else {
-    blocks.map(it => it.first).min()
+  var start = blocks.map(it => it.first).min()
+  if not @alternatives(deal).has(source) and @week_after_earlier_phase(deal) is some(week) {
+    start = week
   }
 
   @deals[deal].blocks = blocks
   not @deals[source].is_deleted and @move(deal, max(start else 0, @this_week))
+}
+
+fn Model.week_after_earlier_phase(self, deal: Int) -> Int? {
+  earlier = try @deals[deal].follows
+  ends = @deals[earlier].blocks.map(it => it.first + it.weeks)
+  if ends.is_empty() { @week_after_earlier_phase(earlier) } else { ends.max() }
 }
 
 fn Model.move(edit self, deal: Int, start: Int) -> Bool {

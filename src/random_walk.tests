@@ -17,7 +17,7 @@ pub data Portion { skips: Few, weeks: Few, fives_kept: Few }
 
 // A deal's number stands for one of the four newest, which may have been deleted.
 pub type Step =
-  | pitch(LinkKind, Few, Bool)
+  | pitch(LinkKind, Few, copies: Few?)
   | relink(Few, LinkKind, Few)
   | describe(Few, Part)
   | delete(Few)
@@ -50,7 +50,7 @@ pub fn Step.as_change(self, model: Model) -> Change? {
   newest = model.deals.size - 4
   match self {
     :pitch(_, _, _) if model.ids().size >= max_deals => none
-    :pitch(kind, other, is_copy) => :pitch(kind, newest + other, is_copy)
+    :pitch(kind, other, copies) => :pitch(kind, newest + other, copies.map(n => newest + n))
     :relink(n, kind, other) => :relink(newest + n, kind, newest + other)
     :describe(n, part) => :describe(newest + n, part)
     :delete(n) => :delete(newest + n)

@@ -49,15 +49,15 @@ pub fn Twin.new() -> Twin {
   }
 
   opening: List<(Actor, Change)> = [
-    (:ann, :pitch(:alone, 0, false)),
+    (:ann, :pitch(:alone, 0, none)),
     (:ann, :reserve(0, two_weeks(:mia, 20))),
     (:admin, :decide(0, :signed)),
-    (:ann, :pitch(:alone, 0, true)),
+    (:ann, :pitch(:alone, 0, 0)),
     (:ann, :reserve(1, two_weeks(:raj, 10))),
-    (:bo, :pitch(:alternative, 1, false)),
+    (:bo, :pitch(:alternative, 1, none)),
     (:bo, :reserve(2, two_weeks(:mia, 10))),
     (:bo, :reserve(2, two_weeks(:raj, 30))),
-    (:bo, :pitch(:later_phase, 2, false)),
+    (:bo, :pitch(:later_phase, 2, none)),
     (:bo, :reserve(3, two_weeks(:mia, 20))),
   ]
 
@@ -72,9 +72,9 @@ pub fn Twin.new() -> Twin {
 pub fn Twin.with_third_phases() -> Twin {
   var twin = Twin()
   more: List<Change> = [
-    :pitch(:later_phase, 3, false),
+    :pitch(:later_phase, 3, none),
     :reserve(4, two_weeks(:mia, 30)),
-    :pitch(:alternative, 4, false),
+    :pitch(:alternative, 4, none),
     :reserve(5, two_weeks(:raj, 20)),
   ]
 
@@ -121,10 +121,10 @@ pub fn Twin.pass_a_week(edit self) {
 pub fn Twin.request(self, actor: Actor, change: Change) -> Call {
   (client, reader, ids) = (@client(actor), @client(:admin), @deal_ids)
   match change {
-    :pitch(kind, other, is_copy) => client.new_call(Server.proposals.add(NewProposal {
+    :pitch(kind, other, copies) => client.new_call(Server.proposals.add(NewProposal {
       brief: Description { title: "Deal", client: "Acme" },
       link: @link(kind, other),
-      copies: if is_copy { some(ids[other]) } else { none },
+      copies: copies.map(source => ids[source]),
     }))
     :relink(deal, kind, other) => client.new_call(relinking(reader, ids[deal], @link(kind, other)))
     :describe(deal, part) => {
