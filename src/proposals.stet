@@ -4,7 +4,7 @@ import server/backend { Now, Staff, Tx, User }
 import ../share/weeks { week_at }
 import ./access
 import ./links { Link }
-import ./pipeline { Entry, Standing }
+import ./pipeline { Entry, Pipeline, Standing }
 import ./proposal { Brief, Client, Notes, Proposal, Title }
 import ./reservations { Line, lines_of }
 import ./roles
@@ -102,19 +102,13 @@ pub data NewProposal { brief: Description, link: Link = Link {}, copies: Text? =
 export mutation add(user: User, edit db: State, edit tx: Tx, now: Now, new: NewProposal) -> Text {
   claim if succeeds and (old db).is_linked_soundly() { db.is_linked_soundly() }
 
-  (choice, follows) =
-    links.place_for(access.pipeline(db, user), new.link, links.new_choice(db, edit tx))
+  pipeline = access.pipeline(db, user)
+  (choice, follows) = links.place_for(pipeline, new.link, links.new_choice(db, edit tx))
   var proposal = Proposal { lead_id: user.id, choice, follows }
   if new.copies is some(source_id) {
     source = access.proposal(db, user, source_id)
-    start = if follows == source_id {
-      source.last_week().map(last => last + 1)
-    } else {
-      source.first_week().map(first => Int(first))
-    }
-
-    proposal.reservations =
-      reservations.starting_in(source, max(start else 0, week_at(now)), week_at(now))
+    start = max(start_of_copy(pipeline, proposal, source) else 0, week_at(now))
+    proposal.reservations = reservations.starting_in(source, start, week_at(now))
   }
 
   id = tx.new_id()
@@ -126,6 +120,18 @@ export mutation add(user: User, edit db: State, edit tx: Tx, now: Now, new: NewP
   }
 
   id
+}
+
+// That's after the nearest earlier phase that has reservations. If there's none, or `source` is an
+// alternative to the new proposal, it's when the source starts.
+fn start_of_copy(pipeline: Pipeline, new: Proposal, source: Proposal) -> Int? {
+  if new.follows is some(earlier_id) and source.choice != new.choice {
+    for id in pipeline.chain(earlier_id) {
+      if pipeline.entries.get(id)?.proposal.last_week() is some(last) { return last + 1 }
+    }
+  }
+
+  Int(try source.first_week())
 }
 
 export mutation describe(

@@ -93,7 +93,11 @@ def move_phases(people, now):
         reserve(source, people[n % PEOPLE], now + n % 50, 104, 1)
     line = [pitch(copies=source)]
     while len(line) < MAX_OPEN:
-        line.append(pitch("later_phase", line[-1], copies=source))
+        line.append(pitch(copies=source))  # Linked afterwards, since a later phase's copy would start too far ahead.
+        typed = {"was": {"kind": "alone", "other_id": ""}, "now": {"kind": "later_phase", "other_id": line[-2]}}
+        call("links/change", id=line[-1], seen={"before": None, "after": line[-2]}, typed=typed)
+    expect_refusal("start in the next two years", lambda: pitch("later_phase", line[-1], copies=source))
+    assert call("past_hours/of", proposal_id=line[0]) == []
     reserved = lambda deal: call("reservations/of", proposal_id=deal)["lines"]
     stamps = call("later_phases/of", proposal_id=line[0])["stamps"]
     move = lambda start: call("reservations/move_start", proposal_id=line[0], seen=reserved(line[0]), start=start, phases=stamps)
