@@ -53,6 +53,7 @@ None.
 - A proposal can be deleted unless it's signed or lost, or has a later phase. That refusal names one such phase and its lead. If the phase isn't the user's to change, it says to ask that lead or a director, or only a director if the phase is lost. It doesn't suggest unlinking a phase that follows a dropped proposal, since that can only be deleted.
 - A reservation, time off or a change of weekly hours starts this week or in the next 104. A reservation or time off lasts up to 104 weeks, and a proposal has up to 200 reservations.
 - For a new proposal that follows a phase, a copy of another's hours starts the week after the last reserved week of the nearest earlier phase that has reservations. It starts when its source does if there's no such phase, or if the source is one of its alternatives. It never starts before this week, and is refused if any of it would start more than 104 weeks ahead.
+- Until the verdict for what's now typed in a reservation's form arrives, the form says in its place that it's checking, or that it couldn't check, and dims any earlier bars. The verdict appears by itself once the network is back. An earlier list of cover is dimmed too, and says "Checking…" in place of its marks.
 - A decision is refused if the deal's hours, or what it would drop, have changed since it was shown, or if it has been decided or reopened meanwhile.
 - A change of weekly hours replaces any later one. Time off caps the hours of its weeks. Neither is accepted if signed work would no longer fit.
 - The first director starts with 0 weekly hours. The team's chart leaves out anyone who has neither hours nor work in its weeks, so when someone leaves, disable their account and set their hours to 0.

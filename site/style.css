@@ -53,6 +53,7 @@
 .pick > .multi-select { flex: 1; min-width: 0 }
 .draft-impact { display: grid; gap: 0.75rem; min-width: 0 }
 .strip { display: grid; grid-auto-flow: column; grid-auto-columns: minmax(3.25rem, 4.5rem); gap: 0.5rem; overflow-x: auto; text-align: center }
+.strip.stale, .substitutes[aria-busy=true] table { opacity: 0.4 }
 .strip small { display: block; margin-block-end: 0.25rem; color: var(--muted-foreground) }
 @media (width < 40rem) {
   .chart .avatar { display: none }

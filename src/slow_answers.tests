@@ -41,6 +41,22 @@ test "an old verdict goes when the network does, and the new one comes with it"
   })
 }
 
+test "a verdict that's late says meanwhile that it's checking" with scenarios, test_tabs {
+  play(() => {
+    tab = open_form()
+    is_first = each(true, false)
+    if not is_first { tab.type("Who", "Raj, Designer") }
+    tab.type("Hours each week", "16")
+
+    // Only one answer is late, and each key asks for one.
+    tab.set_network(:late_reply(5s), only: "/_calls/impact/of_draft")
+    tab.press("0")
+    if is_first { tab.type("Who", "Raj, Designer") }
+    expect verdicts(tab) == [checking]
+    expect becomes_true(6s, () => verdicts(tab) != [checking]) and verdicts(tab) == [is_over]
+  })
+}
+
 // Has the page's calls to this query meet a bad network.
 fn delay(tab: BrowserTab, query: Str, mode: NetworkMode) {
   if mode is :offline { tab.set_network(mode) } else { tab.set_network(mode, only: query) }

@@ -38,24 +38,39 @@ pub view DraftImpact(proposal_id: Text, line_id: Text?, wanted: Reservation, cho
   live fresh = Server.impact.of_draft(proposal_id, line_id, wanted)
   live latest = calls.keep_previous(@fresh)
 
-  some(some(person)) = @latest.value else return
-  scale = scale_of([copy person])
-  (tone, message): (Literal, Text) = if chosen.is_disabled {
-    ("warning", "{chosen.profile.name} is disabled, so may not be there to work these hours.")
-  } else {
-    verdict(person)
+  (tone, message): (Literal, Text) = match @fresh {
+    some(none) => return  // It can no longer be signed.
+    _ if chosen.is_disabled =>
+      ("warning", "{chosen.profile.name} is disabled, so may not be there to work these hours.")
+    some(some(person)) => verdict(person)
+    none if @fresh.failure is none => ("muted", "Checking whether this fits…")
+    none => ("warning", "Couldn't check whether this fits.")
   }
 
-  <div class="draft-impact" aria-busy={@latest.is_stale}>
+  <div class="draft-impact">
     <p class="alert {tone}" role="status">{message}</p>
-    <div class="strip" tabindex="0" role="group" aria-label="Their weeks, once it's signed">
-      for load in person.weeks {
-        <span role="img" aria-label={in_words(load)}>
-          <small>{short_date(load.week)}</small>
-          <LoadBar load={load} scale={scale}/>
-        </span>
-      }
-    </div>
+    if @latest.value is some(some(person)) { <Bars person={person} is_stale={@latest.is_stale}/> }
+  </div>
+}
+
+// Stale bars are for what was typed earlier. They stay, dimmed, so that the form doesn't jump.
+view Bars(person: PersonLoad, is_stale: Bool) {
+  scale = scale_of([copy person])
+
+  <div
+    class="strip"
+    class.stale={is_stale}
+    aria-busy={is_stale}
+    tabindex="0"
+    role="group"
+    aria-label="Their weeks, once it's signed"
+  >
+    for load in person.weeks {
+      <span role="img" aria-label={in_words(load)}>
+        <small>{short_date(load.week)}</small>
+        <LoadBar load={load} scale={scale}/>
+      </span>
+    }
   </div>
 }
 

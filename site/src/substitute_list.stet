@@ -14,7 +14,12 @@ pub view SubstituteList(label: Str, need: Need, edit chosen: Chosen?) {
     if @fresh.failure is some(refusal) {
       <p class="alert warning" role="status">{refusal.message}</p>
     } else if @latest.value is some(listed) {
-      <SubstituteTable label={label} listed={listed} chosen={edit @chosen}/>
+      <SubstituteTable
+        label={label}
+        listed={listed}
+        is_stale={@latest.is_stale}
+        chosen={edit @chosen}
+      />
     }
     if @chosen is some(person) {
       <p class="chosen" role="status">
@@ -29,7 +34,8 @@ pub view SubstituteList(label: Str, need: Need, edit chosen: Chosen?) {
   </div>
 }
 
-view SubstituteTable(label: Str, listed: List<Substitute>, edit chosen: Chosen?) {
+// A stale list is for the hours or weeks that were typed earlier, so its marks may be wrong.
+view SubstituteTable(label: Str, listed: List<Substitute>, is_stale: Bool, edit chosen: Chosen?) {
   live columns = [
     data_table.column("name", "Person", sortable: false),
     data_table.column("spare_for_certain", "Spare for certain", sortable: false),
@@ -57,7 +63,11 @@ view SubstituteTable(label: Str, listed: List<Substitute>, edit chosen: Chosen?)
           />
           <span class="titled">{row.name}<small>{row.job}</small></span>
         </label>
-        "mark" => <MarkBadge mark={row.mark}/>
+        "mark" => if is_stale {
+          <span class="badge">"Checking…"</span>
+        } else {
+          <MarkBadge mark={row.mark}/>
+        }
         else => "{@table.cell_text(row, field)}"
       }
     }
