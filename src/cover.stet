@@ -33,6 +33,8 @@ export mutation pass(
     is_reserved(db, proposal_id, passed) and passed.person_id != seen.value.reservation.person_id
   }
 
+  claim if succeeds { (old tx).members.get(passed.person_id)?.disabled != true }
+
   hand_on(user, edit db, edit tx, week_at(now), proposal_id, seen.value, passed)
   if db.is_signed(proposal_id) { capacity.check(db) }
 }
@@ -58,7 +60,8 @@ pub fn arrange(
     is_arranged(db, absent_id, absence, cover) and keeps_others(old db, db, absent_id)
   }
 
-  claim identical(db.people, (old db).people)
+  claim if succeeds { (old tx).members.get(cover.person_id)?.disabled != true }
+  claim identical(db.people, (old db).people) and identical(tx.members, (old tx).members)
   claim if succeeds and (old db).reserves_only_the_team() { db.reserves_only_the_team() }
 
   Cover { proposal_id, seen, person_id, hours } = cover
@@ -106,6 +109,7 @@ fn hand_on(
 
   claim if succeeds { keeps_others(old db, db, seen.reservation.person_id) }
   claim if succeeds { (old tx).members.get(passed.person_id)?.disabled != true }
+  claim identical(tx.members, (old tx).members)
 
   var saved = access.proposal_to_staff(db, user, proposal_id)
   source = as_seen(saved, seen)
@@ -172,6 +176,7 @@ pub fn exclusion(
 fn split(edit saved: Proposal, edit tx: Tx, id: Str, passed: Reservation, this_week: Week) {
   proved require saved.reservations.get(id) is some(source) and is_part(source, passed)
   claim identical(saved, Proposal { ..old saved, reservations: saved.reservations })
+  claim identical(tx.members, (old tx).members)
   claim every week: Int {
     if succeeds {
       total_in(saved.reservations.values(), week)
@@ -219,6 +224,7 @@ fn split(edit saved: Proposal, edit tx: Tx, id: Str, passed: Reservation, this_w
   for at, piece in pieces {
     invariant saved.reservations.values() == others + pieces[..at]
     invariant identical(saved, Proposal { ..old saved, reservations: saved.reservations })
+    invariant identical(tx.members, (old tx).members)
 
     piece_id = if at == 0 and not kept.is_empty() { Text(id) } else { tx.new_id() }
     if saved.reservations.has(piece_id) { panic("an id is only given out once") }

@@ -101,6 +101,10 @@ export mutation add_time_off(
     if succeeds { cover.is_arranged(db, id, off.span, chosen) }
   }
 
+  claim every chosen in covers {
+    if succeeds { (old tx).members.get(chosen.person_id)?.disabled != true }
+  }
+
   claim if succeeds {
     cover.only_restaffs(old db, db, off.span) and cover.keeps_unsigned(old db, db)
   }
@@ -111,7 +115,8 @@ export mutation add_time_off(
   for at, chosen in covers {
     invariant every done in covers[..at] { cover.is_arranged(db, id, off.span, done) }
     invariant cover.only_restaffs(old db, db, off.span) and cover.keeps_unsigned(old db, db)
-    invariant identical(db.people, (old db).people)
+    invariant every done in covers[..at] { tx.members.get(done.person_id)?.disabled != true }
+    invariant identical(db.people, (old db).people) and identical(tx.members, (old tx).members)
     invariant if (old db).reserves_only_the_team() { db.reserves_only_the_team() }
 
     cover.arrange(user, edit db, edit tx, week_at(now), id, off.span, chosen)
