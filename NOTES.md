@@ -1,7 +1,7 @@
 # Notes
 
 ## Open questions about the spec
-None.
+- Should changing or releasing one signed reservation that has begun also ask first? "Move dates" does, but a director who gives one a new start in "Change hours" still takes its hours out of past weeks with no tick, and can't put them back. For now that stays, since past weeks aren't frozen.
 
 ## Rules that must always hold
 1. Signed work never exceeds a person's weekly hours in any week, even when changes arrive together.
