@@ -6,8 +6,9 @@ import ./later_phases { Program }
 import ./links { Link, LinkKind }
 import ./main { play, span }
 import ./proposals { Description, NewProposal, pitch }
-import ./reservations { lines, reserve }
+import ./reservations { lines, reserve, staffing }
 import ./twin { Twin }
+import ./workload { load }
 
 test "a later phase's copy starts after the phase that it follows, and not on top of its source"
     with scenarios, test_tabs {
@@ -18,14 +19,15 @@ test "a later phase's copy starts after the phase that it follows, and not on to
     tab.type("Title", "Review")
     tab.type("Which one", "Acme: Rollout")
     tab.click("Create")
-    expect program.load().1[1..3] == [30, 30]
-    expect program.staffing(tab.address().replace("/proposals/", "")) == ["Mia 30 h 10-11"]
+    expect load(program.director, program.mia, span(1, 2)) == "0-30 0-30"
+    expect staffing(program.director, tab.address().replace("/proposals/", ""))
+      == ["Mia 30 h 10-11"]
   })
 }
 
 // Ann enters a proposal with a copy of the source's hours. This returns the hours that it gets.
 fn copy_of(program: Program, source: Str, kind: LinkKind, other_id: Str) -> List<Text> {
-  program.staffing(program.ann.send(Server.proposals.add(NewProposal {
+  staffing(program.director, program.ann.send(Server.proposals.add(NewProposal {
     brief: Description { title: "Review", client: "Acme" },
     link: Link { kind, other_id },
     copies: source,

@@ -1,14 +1,14 @@
 import server/scenarios { TestClient, day, move_clock }
 import ./account { signed_in }
 import ./decisions { lose_deal, sign_deal }
-import ./hours { set_hours }
+import ./hours { set_hours, take_off }
 import ./links { pitch_linked }
 import ./main { play, span, week }
-import ./people { Newcomer, invited }
-import ./person { Job, Name, Profile, TimeOff }
+import ./people { disable, hire, invited }
+import ./person { Profile }
 import ./proposal { Title }
 import ./proposals { pitch }
-import ./reservations { hire, lines, reserve, revise }
+import ./reservations { lines, reserve, revise, staffing }
 
 // Mia, Raj, Sue and Tom are designers, though Sue's job is typed "designer", and Wes is a writer.
 // Each has 40 hours. Ann is a lead, and she and the director have none. Only Sue can sign in.
@@ -37,12 +37,8 @@ pub fn Studio.new() -> Studio {
     raj: hire(director, "Raj"),
     sue,
     tom: hire(director, "Tom"),
-    wes: hire_as(director, "Wes", "Writer"),
+    wes: hire(director, "Wes", job: "Writer"),
   }
-}
-
-pub fn hire_as(director: TestClient, name: Name, job: Job) -> Text {
-  director.send(Server.people.add_freelancer(Newcomer { name, job, weekly_hours: 40 }))
 }
 
 // Adds a proposal of Ann's that has one reservation, and returns its id.
@@ -56,20 +52,6 @@ pub fn Studio.signed(self, title: Title, person_id: Str, weeks: Span, hours: Hou
   id = @open(title, person_id, weeks, hours)
   sign_deal(@director, id)
   id
-}
-
-pub fn Studio.take_off(self, person_id: Str, weeks: Span, hours: Int) {
-  @director.send(Server.hours.add_time_off(person_id, TimeOff { span: weeks, hours }))
-}
-
-// The proposal's reservations, such as "Mia 24 h 1-6".
-pub fn Studio.staffing(self, proposal_id: Str) -> List<Text> {
-  shown = @director.send(Server.reservations.of(proposal_id))
-  shown.lines.map(line => {
-    Reservation { person_id, span: weeks, hours } = line.reservation
-    name = shown.candidates.first_where(it => it.id == person_id)?.profile.name else never
-    "{name} {hours} h {weeks.first - week(0)}-{weeks.last() - week(0)}"
-  })
 }
 
 // The call that passes hours of the proposal's earliest reservation, as that is now.
@@ -95,7 +77,7 @@ test "the first person keeps the rest, and the same pass isn't made twice" with 
     passing = studio.passing(report, studio.raj, span(3, 2), 8)
     studio.director.send(passing)
     expect studio.director.send(passing) fails e and e.message == has_changed
-    expect studio.staffing(report)
+    expect staffing(studio.director, report)
       == ["Mia 24 h 1-2", "Mia 16 h 3-4", "Raj 8 h 3-4", "Mia 24 h 5-6"]
     expect studio.director.send(Server.proposals.list())[0].total_hours == 144
   })
@@ -107,12 +89,12 @@ test "passing everything leaves one reservation, which is joined to no other" wi
     report = studio.signed("Report", studio.mia, span(1, 6), 24)
     passing = studio.passing(report, studio.raj, span(1, 6), 24)
     studio.director.send(passing)
-    expect studio.staffing(report) == ["Raj 24 h 1-6"]
+    expect staffing(studio.director, report) == ["Raj 24 h 1-6"]
     expect studio.director.send(passing) fails e and e.message.contains("released or passed on")
 
     reserve(studio.director, report, studio.mia, span(7, 1), 24)
     studio.pass(report, studio.mia, span(6, 1), 24)
-    expect studio.staffing(report) == ["Raj 24 h 1-5", "Mia 24 h 6-6", "Mia 24 h 7-7"]
+    expect staffing(studio.director, report) == ["Raj 24 h 1-5", "Mia 24 h 6-6", "Mia 24 h 7-7"]
   })
 }
 
@@ -129,11 +111,11 @@ test "a pass can't take a proposal past 200 reservations" with scenarios {
     if count == 197 {
       studio.pass(report, studio.raj, span(3, 2), 8)
       studio.pass(report, studio.raj, span(1, 2), 24)  // This adds none.
-      expect studio.staffing(report).size == 200
+      expect staffing(studio.director, report).size == 200
     } else {
       expect studio.pass(report, studio.raj, span(3, 2), 8) fails e
         and e.message == "A proposal can have up to 200 reservations, and this would make 201."
-      expect studio.staffing(report).size == 198
+      expect staffing(studio.director, report).size == 198
     }
   })
 }
@@ -149,7 +131,7 @@ test "no piece may start over two years ahead" with scenarios {
 
     studio.pass(retainer, studio.raj, span(104, 6), 24)
     studio.pass(retainer, studio.tom, span(100, 4), 24)
-    expect studio.staffing(retainer) == ["Tom 24 h 100-103", "Raj 24 h 104-109"]
+    expect staffing(studio.director, retainer) == ["Tom 24 h 100-103", "Raj 24 h 104-109"]
   })
 }
 
@@ -171,7 +153,7 @@ test "only what a reservation still has to come is passed on, and its past is ke
     }
 
     studio.pass(report, studio.raj, span(2, 4), 24)
-    expect studio.staffing(report) == ["Mia 24 h 0-1", "Raj 24 h 2-5"]
+    expect staffing(studio.director, report) == ["Mia 24 h 0-1", "Raj 24 h 2-5"]
   })
 }
 
@@ -179,8 +161,8 @@ test "hours don't go to someone who is disabled, or away throughout" with scenar
   play(() => {
     studio = Studio()
     film = studio.open("Film", studio.mia, span(1, 6), 24)
-    studio.director.send(Server.people.set_disabled(studio.sue, true))
-    studio.take_off(studio.tom, span(1, 2), 0)
+    disable(studio.director, studio.sue)
+    take_off(studio.director, studio.tom, span(1, 2))
     expect studio.pass(film, studio.sue, span(1, 2), 8) fails e
       and e.message == "Sue has been disabled. Choose someone else."
     expect studio.pass(film, studio.tom, span(1, 2), 8) fails e

@@ -4,10 +4,11 @@ import server/scenarios { day, move_clock, wait }
 import ../share/weeks { Span }
 import ./cover { Studio }
 import ./decisions { sign_deal }
+import ./hours { take_off }
 import ./main { play, span, week }
-import ./people { invited }
+import ./people { disable, invited }
 import ./proposal { Hours }
-import ./reservations { reserve, revise }
+import ./reservations { reserve, revise, staffing }
 import ./substitutes { report_among_colleagues }
 
 // Each row of the list that has this label, such as "Raj Designer 30 / 24 Free".
@@ -44,7 +45,7 @@ test "the list follows the form and other people's changes, and saving passes th
     expect tab.is_visible("Choose someone to take the hours.")
     tab.click("Cover: Sue")
     tab.type("Hours each week", "8")
-    studio.director.send(Server.people.set_disabled(studio.sue, true))
+    disable(studio.director, studio.sue)
     _ = studio.open("Epic", studio.raj, span(4, 1), 35)
     wait(15s)
     expect rows(tab)
@@ -56,7 +57,7 @@ test "the list follows the form and other people's changes, and saving passes th
     tab.click("Cover: Raj")
     tab.click("Pass the hours")
     expect tab.count(css("dialog")) == 0 and tab.is_visible("144 h in all")
-    expect studio.staffing(report)
+    expect staffing(studio.director, report)
       == ["Mia 24 h 1-2", "Mia 16 h 3-4", "Raj 8 h 3-4", "Mia 24 h 5-6"]
   })
 }
@@ -64,7 +65,7 @@ test "the list follows the form and other people's changes, and saving passes th
 test "the form offers only the weeks that haven't passed" with scenarios, test_tabs {
   play(() => {
     studio = Studio()
-    studio.take_off(studio.raj, span(1, 1), 0)
+    take_off(studio.director, studio.raj, span(1, 1))
     report = studio.signed("Report", studio.mia, span(0, 6), 24)
     move_clock(day * 14)
     tab = studio.director.open_tab("/proposals/{report}")
@@ -83,7 +84,7 @@ test "the form offers only the weeks that haven't passed" with scenarios, test_t
 
     tab.type("Hours each week", "24")
     tab.click("Pass the hours")
-    expect studio.staffing(report) == ["Mia 24 h 0-1", "Raj 24 h 2-5"]
+    expect staffing(studio.director, report) == ["Mia 24 h 0-1", "Raj 24 h 2-5"]
     expect tab.count(css("[aria-label^='Find cover for Mia']")) == 0
     expect tab.count(css("[aria-label^='Find cover for Raj']")) == 1
   })
@@ -103,7 +104,7 @@ test "a warning's form starts with the clashes, and a lead can't pass hours once
     expect choices(tab) == "20 h 2-4"
     tab.click("Cover: Raj")
     tab.click("Pass the hours")
-    expect studio.staffing(film) == ["Mia 20 h 1-1", "Raj 20 h 2-4", "Mia 20 h 5-6"]
+    expect staffing(studio.director, film) == ["Mia 20 h 1-1", "Raj 20 h 2-4", "Mia 20 h 5-6"]
 
     tab.click("Find cover for Mia's hours, Apr 5 – Apr 16, 2027")
     tab.type("Hours each week", "12")
@@ -114,7 +115,7 @@ test "a warning's form starts with the clashes, and a lead can't pass hours once
     expect tab.texts(css(".form-error"))
       == ["It's been signed, so only a director can change its hours."]
     expect choices(tab) == "12 h 5-6" and tab.is_visible("Tom is chosen.")
-    expect studio.staffing(film).size == 3
+    expect staffing(studio.director, film).size == 3
   })
 }
 
@@ -178,11 +179,12 @@ test "a pass is refused once its reservation has changed or gone, and the choice
     tab.click("Pass the hours")
     expect tab.has_text(css(".form-error"), if is_gone { "passed on" } else { "changed" })
     expect choices(tab) == "20 h 5-6" and tab.is_visible("Raj is chosen.")
-    expect studio.staffing(film) == [if is_gone { "Tom 20 h 1-6" } else { "Mia 30 h 1-6" }]
+    expect staffing(studio.director, film)
+      == [if is_gone { "Tom 20 h 1-6" } else { "Mia 30 h 1-6" }]
 
     if is_gone { return }
     tab.click("Pass the hours")
-    expect studio.staffing(film) == ["Mia 30 h 1-4", "Mia 10 h 5-6", "Raj 20 h 5-6"]
+    expect staffing(studio.director, film) == ["Mia 30 h 1-4", "Mia 10 h 5-6", "Raj 20 h 5-6"]
   })
 }
 
@@ -197,7 +199,7 @@ test "hours are passed on once, whatever the network does" with scenarios, test_
     tab.set_network(each(:lost_request(1), :lost_reply(1), :repeat(5s)))
     tab.click("Pass the hours")
     wait(45s)
-    expect studio.staffing(film) == ["Mia 15 h 1-6", "Raj 5 h 1-6"]
+    expect staffing(studio.director, film) == ["Mia 15 h 1-6", "Raj 5 h 1-6"]
       and tab.count(css("dialog")) == 0
   })
 }

@@ -1,12 +1,11 @@
 import test_tabs { css }
 import server/scenarios { TestClient, wait }
 import ./account { signed_in }
-import ./hours { set_hours }
+import ./hours { set_hours, take_off }
 import ./main { play, span, week }
-import ./people { invited }
-import ./person { TimeOff }
+import ./people { hire, invited }
 import ./proposals { details, pitch }
-import ./reservations { hire, reserve, revise }
+import ./reservations { reserve, revise }
 import ./impact
 import ./links { LinkKind }
 import ./model { Model }
@@ -83,9 +82,8 @@ test "a proposal's own reservations add up, and signed work can't be made not to
     sign_deal(director, site)
 
     set_hours(director, raj, week(0), 20)
-    away = TimeOff { span: span(1, 1), hours: 28 }
     expect set_hours(director, mia, week(2), 39) fails e and e.message.contains("only 39 h")
-    expect director.send(Server.hours.add_time_off(mia, away)) fails e
+    expect take_off(director, mia, span(1, 1), works: 28) fails e
       and e.message.contains("only 28 h")
     expect reserve(director, site, mia, span(2, 1), 1) fails e and e.message.contains("41 h")
     expect revise(director, site, it => { it.person_id = raj }) fails e
@@ -104,7 +102,7 @@ test "a deal has to fit in all of its weeks, and its preview has them all" with 
     (site, mia) = (pitch(director, "Site"), hire(director, "Mia"))
     reserve(director, site, mia, span(0, 1), 10)
     reserve(director, site, mia, span(104, 104), 30)
-    director.send(Server.hours.add_time_off(mia, TimeOff { span: span(104, 104), hours: 29 }))
+    take_off(director, mia, span(104, 104), works: 29)
     expect director.send(Server.impact.of(site))?.people.map(it => it.weeks.size) == [208]
     obstacles = director.send(Server.decisions.outlook(site)).obstacles
     expect obstacles.size == 104 and obstacles.last()?.week == week(207)

@@ -5,19 +5,15 @@ import ./decisions { lose_deal, sign_deal }
 import ./later_phases { Program }
 import ./main { play, span }
 import ./model { Block, Change }
-import ./people { invited }
-import ./reservations { reserve }
+import ./people { disable, enable, invited }
+import ./reservations { reserve, staffing }
 import ./twin { Twin, picture_of }
-
-fn set_disabled(program: Program, id: Str, is_disabled: Bool) {
-  program.director.send(Server.people.set_disabled(id, is_disabled))
-}
 
 // Bo has 10 h of Study in weeks 1-2, and is then disabled. This also returns his id.
 fn after_bo_has_left() -> (Program, Text) {
   (program, (_, bo)) = (Program(), invited("Bo"))
   reserve(program.ann, program.study, bo, span(1, 2), 10)
-  set_disabled(program, bo, true)
+  disable(program.director, bo)
   (program, bo)
 }
 
@@ -61,7 +57,7 @@ test "their own reservation says that they're disabled, and can be cut, passed o
     tab.click("Pass the hours")
     tab.click("Release Bo's hours, Mar 8 – Mar 12, 2027")
     tab.click("Release")
-    expect program.staffing(program.study) == ["Mia 30 h 1-2", "Raj 5 h 2-2"]
+    expect staffing(program.director, program.study) == ["Mia 30 h 1-2", "Raj 5 h 2-2"]
     expect warnings(tab) == []
   })
 }
@@ -104,7 +100,7 @@ test "once they're enabled again, the warning goes and they're offered" with sce
     (program, bo) = after_bo_has_left()
     tab = program.ann.open_tab("/proposals/{program.study}")
     tab.click("Reserve hours")
-    set_disabled(program, bo, false)
+    enable(program.director, bo)
     expect becomes_true(3s, () => warnings(tab) == []) and is_bo_offered(tab)
   })
 }
@@ -123,17 +119,17 @@ test "a choice is refused if they're disabled first, and the form keeps it"
     tab.type("Number of weeks", "3")
     tab.set_network(:late_request(5s))
     tab.click(button)
-    set_disabled(program, bo, true)
+    disable(program.director, bo)
     tab.set_network(:ok)
     wait(30s)
     expect tab.texts(css(".form-error")) == ["Bo has been disabled. Choose someone else."]
-    expect program.staffing(program.study) == ["Mia 30 h 1-2"]
+    expect staffing(program.director, program.study) == ["Mia 30 h 1-2"]
     expect tab.value("Who") == bo and tab.is_visible(bo_is_disabled)
 
     tab.type("Who", "Raj, Designer")
     expect not is_bo_offered(tab)
     tab.click(button)
-    expect program.staffing(program.study).last() == "Raj 12 h 2-4"
+    expect staffing(program.director, program.study).last() == "Raj 12 h 2-4"
   })
 }
 

@@ -10,6 +10,17 @@ pub fn set_hours(director: TestClient, id: Str, from: Week, hours: WeeklyHours) 
   director.send(Server.hours.set_weekly(id, seen, from, hours))
 }
 
+// `works` is the hours that they still work in each of those weeks.
+pub fn take_off(
+  director: TestClient,
+  id: Str,
+  weeks: Span,
+  works: WeeklyHours = 0,
+  covers: List<Cover> = [],
+) {
+  director.send(Server.hours.add_time_off(id, TimeOff { span: weeks, hours: works }, covers))
+}
+
 test "a director sets someone's hours and time off, which they can only read"
     with scenarios, test_tabs {
   play(() => {
@@ -52,10 +63,7 @@ test "hours aren't changed for a week that has passed, or from a screen that's b
     ((_, id), director) = (invited("mia"), signed_in("admin"))
     expect set_hours(director, id, week(-1), 20) fails e and e.message.contains("has passed")
     expect set_hours(director, id, week(105), 20) fails e and e.message.contains("next two years")
-    expect director.send(Server.hours.add_time_off(id, TimeOff {
-      span: span(-1, 2),
-      hours: 0,
-    })) fails e and e.message.contains("has passed")
+    expect take_off(director, id, span(-1, 2)) fails e and e.message.contains("has passed")
 
     stale = Seen.of(director.send(Server.hours.of(id)).contract)
     set_hours(director, id, week(4), 20)

@@ -4,10 +4,11 @@ import ./account { signed_in }
 import ./decisions { lose_deal }
 import ./main { play, span, week }
 import ./model { Block, Worker }
+import ./people { hire }
 import ./random_walk { Few, Sketch, Step, one_of, take_step }
 import ./twin { Twin, bars_of }
 import ./proposals { pitch }
-import ./reservations { hire, reserve }
+import ./reservations { reserve }
 import ./workload { busy_agency, figures }
 
 test "a proposal's screen charts its people as if it were signed" with scenarios, test_tabs {

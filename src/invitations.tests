@@ -4,12 +4,12 @@ import server/scenarios {
   Checkpoint, TestClient, anonymous, checkpoint, day, move_clock, set_peer, wait,
 }
 import ./account { code_mailed_to, mailed_code, signed_in }
-import ./hours { set_hours }
+import ./hours { set_hours, take_off }
 import ./main { play, span, week }
-import ./people { Account, Colleague, Newcomer, full_timer, invited }
-import ./person { TimeOff, WeeklyHours }
+import ./people { Account, Colleague, Newcomer, disable, enable, full_timer, hire, invited }
+import ./person { WeeklyHours }
 import ./proposals { pitch }
-import ./reservations { hire, lines, reserve }
+import ./reservations { lines, reserve }
 import ./reset
 import ./roles { Role }
 import ./twin { is_accepted }
@@ -62,7 +62,7 @@ test "sending an invitation again replaces the link, and nothing else" with scen
     director = signed_in("admin")
     ((cy_id, first_code), site) = (invite_cy(director), pitch(director, "Site"))
     set_hours(director, cy_id, week(0), 24)
-    director.send(Server.hours.add_time_off(cy_id, TimeOff { span: span(4, 1), hours: 0 }))
+    take_off(director, cy_id, span(4, 1))
     reserve(director, site, cy_id, span(1, 2), 10)
     (hours, reserved) = (director.send(Server.hours.of(cy_id)), lines(director, site))
 
@@ -144,7 +144,7 @@ test "only a director sends an invitation again, and only to someone who could a
       and e.message == "ann has already joined."
     expect director.send(Server.people.resend_invitation(zoe_id)) fails e
       and e.message == "Zoe is a freelancer, and doesn't sign in."
-    director.send(Server.people.set_disabled(cy_id, true))
+    disable(director, cy_id)
     expect director.send(Server.people.resend_invitation(cy_id)) fails e
       and e.message == "Cy Ray's account is disabled. Enable it first."
     director.send(Server.people.remove(cy_id))
@@ -160,7 +160,7 @@ test "the menu offers it just for someone who is invited and not disabled"
     director = signed_in("admin")
     ((cy_id, _), _, _) = (invite_cy(director), invited("ann"), hire(director, "Zoe"))
     (name, is_disabled) = each(("Cy Ray", false), ("Cy Ray", true), ("ann", false), ("Zoe", false))
-    director.send(Server.people.set_disabled(cy_id, is_disabled))
+    if is_disabled { disable(director, cy_id) } else { enable(director, cy_id) }
     office = director.open_tab("/team")
     office.click("Manage {name}")
     expect office.is_visible("Set hours and time off")
@@ -204,7 +204,7 @@ test "an invitation adds just what was typed, and changes nobody who is on the t
       match step {
         :invite(_, _, _) => {}
         :resend => check_resending(director, id, is_due: is_invited and not is_disabled)
-        :switch_account => director.send(Server.people.set_disabled(id, not is_disabled))
+        :switch_account => if is_disabled { enable(director, id) } else { disable(director, id) }
 
         // These two only set the scene, and may be refused.
         :join => accept(code_mailed_to(email, start)) catch _ {}

@@ -2,18 +2,17 @@ import calls { Edit, Seen }
 import server/scenarios { TestClient, day, move_clock }
 import ./account { signed_in }
 import ./decisions { lose_deal, sign_deal }
-import ./hours
+import ./hours { take_off }
 import ./links { pitch_linked, relink }
 import ./main { play, span, week }
 import ./model { Actor }
-import ./people { invited }
-import ./person { TimeOff }
+import ./people { hire, invited }
 import ./proposal { Reservation, Title }
 import ./proposals { Description, details, pitch }
 import ./random_walk { Few, Step, take_step }
-import ./reservations { hire, lines, reserve, revise }
+import ./reservations { lines, reserve, revise, staffing }
 import ./twin { Twin, picture_of }
-import ./workload
+import ./workload { load }
 
 // Mia and Raj have 40 hours each, and these open proposals are Ann's:
 //
@@ -83,23 +82,6 @@ pub fn Program.starts(self) -> Text {
 
 pub const unmoved = "Study 1, Audit 1, Big 3, Small 3, Rollout 8"
 
-// The proposal's reservations, such as "Mia 30 h 1-2".
-pub fn Program.staffing(self, id: Str) -> List<Text> {
-  lines(@director, id).map(line => {
-    Reservation { person_id, span: weeks, hours: weekly } = line.reservation
-    name = if person_id == @mia { "Mia" } else if person_id == @raj { "Raj" } else { never }
-    "{name} {weekly} h {weeks.first - week(0)}-{weeks.last() - week(0)}"
-  })
-}
-
-// Mia's certain and worst hours in weeks 0 to 12.
-pub fn Program.load(self) -> (List<Int>, List<Int>) {
-  bars = @director.send(Server.workload.of(@mia, week(0))).load.weeks
-  (bars.map(it => Int(it.certain)), bars.map(it => Int(it.worst)))
-}
-
-const thirty_in_weeks_3_to_8: List<Int> = [0, 0, 0, 30, 30, 30, 30, 30, 30, 0, 0, 0, 0]
-
 // The phases that would move, such as "Big 3", and then those that stay, such as "(Care 12, Bo)".
 fn listed(planner: TestClient, id: Str) -> List<Text> {
   later = planner.send(Server.later_phases.of(id))
@@ -167,7 +149,7 @@ test "later phases move as far as their proposal, and keep their people, lengths
     program = Program()
     Program { ann, study, audit, big, small, rollout, .. } = program
     move_all(ann, study, 3)
-    expect [study, audit, big, small, rollout].map(id => program.staffing(id)) == [
+    expect [study, audit, big, small, rollout].map(id => staffing(program.director, id)) == [
       ["Mia 30 h 3-4"],
       ["Raj 8 h 1-1"],
       ["Mia 30 h 5-8", "Raj 10 h 7-8"],
@@ -175,7 +157,8 @@ test "later phases move as far as their proposal, and keep their people, lengths
       ["Raj 20 h 10-11"],
     ]
 
-    expect program.load().1 == thirty_in_weeks_3_to_8
+    expect load(program.director, program.mia, span(0, 13))
+      == "0 0 0 0-30 0-30 0-30 0-30 0-30 0-30 0 0 0 0"
   })
 }
 
@@ -219,7 +202,7 @@ test "signed phases move together, though one takes the weeks that another leave
     expect move_all(program.ann, program.study, 3) fails e and e.kind is :forbidden
     move_all(program.director, program.study, 3)
     expect program.starts() == "Study 3, Audit 1, Big 5, Small 3, Rollout 10"
-    expect program.load().0 == thirty_in_weeks_3_to_8
+    expect load(program.director, program.mia, span(0, 13)) == "0 0 0 30 30 30 30 30 30 0 0 0 0"
     move_all(program.director, program.study, 1)
     expect program.starts() == unmoved
   })
@@ -230,8 +213,7 @@ test "nothing moves if a signed phase wouldn't fit in its new weeks" with scenar
     program = Program()
     sign_deal(program.director, program.study)
     sign_deal(program.director, program.big)
-    off = TimeOff { span: span(8, 1), hours: 0 }
-    program.director.send(Server.hours.add_time_off(program.mia, off))
+    take_off(program.director, program.mia, span(8, 1))
     expect move_all(program.director, program.study, 3) fails e
       and e.message.starts_with("Mia would have 30 h of signed work in the week of Apr 26, 2027")
     expect program.starts() == unmoved

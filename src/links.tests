@@ -4,10 +4,10 @@ import server/scenarios { TestClient, wait }
 import ./account { signed_in }
 import ./decisions { deal_of, lose_deal, reopen_deal, sign_deal }
 import ./main { play, span }
-import ./people { invited }
+import ./people { hire, invited }
 import ./proposal { Title }
 import ./proposals { Description, NewProposal, details, pitch }
-import ./reservations { hire, reserve }
+import ./reservations { reserve }
 
 pub fn pitch_linked(lead: TestClient, title: Title, kind: LinkKind, other_id: Str) -> Text {
   lead.send(Server.proposals.add(NewProposal {

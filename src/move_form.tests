@@ -4,8 +4,9 @@ import server/scenarios { TestClient, day, move_clock, wait }
 import ../share/weeks { monday_of }
 import ./decisions { sign_deal }
 import ./later_phases { Meanwhile, Program, moving, unmoved }
-import ./main { play, week }
+import ./main { play, span, week }
 import ./people { invited }
+import ./workload { load }
 
 const box = "Move its later phases too"
 const week_field = "Start in the week of"
@@ -67,7 +68,7 @@ test "unticked, it moves just the proposal, whatever happens to the phases"
     wait(each(0s, 15s))
     tab.click("Move")
     expect program.starts() == "Study 3, Audit 1, Big 3, Small 3, Rollout 8"
-    expect program.load().1[3..5] == [60, 60]
+    expect load(program.director, program.mia, span(3, 2)) == "0-60 0-60"
     tab.click("Move dates")
     expect tab.is_checked(box)
   })
@@ -231,7 +232,7 @@ test "signed hours only leave past weeks once the director has ticked them"
     tab = open_form_in_week_4(program)
     tab.type(week_field, "Mar 29, 2027")
     tab.click("Move")
-    expect program.load().0 == [0, 30, 30, 30, 30, 30, 30, 0, 0, 0, 0, 0, 0]
+    expect load(program.director, program.mia, span(0, 13)) == "0 30 30 30 30 30 30 0 0 0 0 0 0"
     expect program.starts() == unmoved
     expect tab.texts(css(".form-error"))
       == ["That would move signed hours out of past weeks. Tick “Move those hours too” to agree."]

@@ -17,6 +17,19 @@ pub fn invited(name: Str, role: Role = :member) -> (TestClient, Text) {
   (copy client, client.send(Server.account.me()).id)
 }
 
+// Adds a freelancer who works 40 hours a week, and returns their id.
+pub fn hire(director: TestClient, name: Name, job: Job = "Designer") -> Text {
+  director.send(Server.people.add_freelancer(Newcomer { ..full_timer(name), job }))
+}
+
+pub fn disable(director: TestClient, id: Str) {
+  director.send(Server.people.set_disabled(id, true))
+}
+
+pub fn enable(director: TestClient, id: Str) {
+  director.send(Server.people.set_disabled(id, false))
+}
+
 test "a director invites a lead, demotes them, and disables them" with scenarios, test_tabs {
   play(() => {
     (office, since) = (signed_in("admin").open_tab("/team"), checkpoint())
@@ -61,16 +74,16 @@ test "a lead can't invite anyone, give a role or disable anyone" with scenarios 
     inviting = Server.people.invite(full_timer("cy"), "cy@example.com", :member)
     expect ann.send(inviting) fails e and e.kind is :forbidden
     expect ann.send(Server.people.set_role(bo_id, :lead)) fails e and e.kind is :forbidden
-    expect ann.send(Server.people.set_disabled(bo_id, true)) fails e and e.kind is :forbidden
+    expect disable(ann, bo_id) fails e and e.kind is :forbidden
   })
 }
 
 test "a director can disable another, even the first, but not themselves" with scenarios {
   play(() => {
     ((ann, ann_id), first) = (invited("ann", :director), signed_in("admin"))
-    ann.send(Server.people.set_disabled(first.send(Server.account.me()).id, true))
+    disable(ann, first.send(Server.account.me()).id)
     expect first.send(Server.people.list()) fails e and e.kind is :signed_out
-    expect ann.send(Server.people.set_disabled(ann_id, true)) fails e and e.kind is :forbidden
+    expect disable(ann, ann_id) fails e and e.kind is :forbidden
   })
 }
 

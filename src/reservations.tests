@@ -3,15 +3,9 @@ import server/scenarios { TestClient, day, move_clock, wait }
 import ../share/weeks { Span }
 import ./account { signed_in }
 import ./main { play, span, week }
-import ./people { full_timer, invited }
-import ./person { Name }
+import ./people { hire, invited }
 import ./proposal { Hours }
 import ./proposals { details, pitch }
-
-// Adds someone who works 40 hours a week, and returns their id.
-pub fn hire(director: TestClient, name: Name) -> Text {
-  director.send(Server.people.add_freelancer(full_timer(name)))
-}
 
 pub fn reserve(planner: TestClient, proposal_id: Str, person_id: Str, weeks: Span, hours: Hours) {
   planner.send(Server.reservations.add(proposal_id, Reservation { person_id, span: weeks, hours }))
@@ -19,6 +13,16 @@ pub fn reserve(planner: TestClient, proposal_id: Str, person_id: Str, weeks: Spa
 
 pub fn lines(planner: TestClient, proposal_id: Str) -> List<Line> {
   planner.send(Server.reservations.of(proposal_id)).lines
+}
+
+// The proposal's reservations, such as "Mia 24 h 1-6".
+pub fn staffing(planner: TestClient, proposal_id: Str) -> List<Text> {
+  shown = planner.send(Server.reservations.of(proposal_id))
+  shown.lines.map(line => {
+    Reservation { person_id, span: weeks, hours } = line.reservation
+    name = shown.candidates.first_where(it => it.id == person_id)?.profile.name else never
+    "{name} {hours} h {weeks.first - week(0)}-{weeks.last() - week(0)}"
+  })
 }
 
 // Edits the proposal's earliest reservation.

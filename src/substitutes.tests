@@ -1,12 +1,13 @@
 import server/scenarios { TestClient, day, move_clock }
-import ./cover { Studio, hire_as }
+import ./cover { Studio }
+import ./hours { take_off }
 import ./links { pitch_linked }
 import ./main { play, span }
 import ./model { Block }
 import ./random_walk { Few, Portion, Step, one_of, take_step }
-import ./reservations { lines, reserve }
+import ./reservations { lines, reserve, staffing }
 import ./twin { Twin }
-import ./people
+import ./people { disable }
 
 // Cover for the proposal's earliest reservation.
 fn need(studio: Studio, proposal_id: Str, weeks: Span, hours: Hours) -> Need {
@@ -38,7 +39,7 @@ pub fn report_among_colleagues(studio: Studio) -> Text {
   )
   _ = studio.open("Poster", studio.sue, span(3, 1), 20)
   _ = studio.signed("Menu", studio.sue, span(4, 1), 16)
-  studio.take_off(studio.tom, span(4, 1), 16)
+  take_off(studio.director, studio.tom, span(4, 1), works: 16)
   studio.signed("Report", studio.mia, span(1, 6), 24)
 }
 
@@ -53,9 +54,9 @@ test "each colleague's spare hours are those of their tightest week" with scenar
     expect listed(studio, report, span(5, 2), 24)
       == ["Sue 40 / 40 free", "Tom 40 / 40 free", "Raj 30 / 30 free", "Wes 40 / 40 free"]
 
-    studio.director.send(Server.people.set_disabled(studio.sue, true))
-    studio.take_off(studio.tom, span(5, 2), 0)
-    studio.take_off(studio.wes, span(5, 1), 0)
+    disable(studio.director, studio.sue)
+    take_off(studio.director, studio.tom, span(5, 2))
+    take_off(studio.director, studio.wes, span(5, 1))
     expect listed(studio, report, span(5, 2), 24) == ["Raj 30 / 30 free", "Wes 0 / 0 no_room"]
   })
 }
@@ -78,7 +79,7 @@ test "the figures suppose that the proposal is signed, with the phase before it"
     expect listed(studio, big, span(1, 1), 20)
       == ["Raj 40 / 40 free", "Sue 40 / 15 at_risk", "Tom 15 / 15 no_room", "Wes 25 / 25 free"]
     studio.ann.send(studio.passing(big, studio.tom, span(1, 1), 20))
-    expect studio.staffing(big) == ["Wes 15 h 1-1", "Tom 20 h 1-1"]
+    expect staffing(studio.director, big) == ["Wes 15 h 1-1", "Tom 20 h 1-1"]
   })
 }
 

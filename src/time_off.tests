@@ -3,13 +3,13 @@ import tasks
 import server/scenarios { day, move_clock, power_loss, start, wait }
 import ./cover { Cover, Studio }
 import ./decisions { reopen_deal, sign_deal }
-import ./hours
+import ./hours { take_off }
 import ./main { play, span, week }
-import ./people
+import ./people { disable }
 import ./person { TimeOff }
 import ./proposal { Hours }
-import ./reservations { lines, reserve, revise }
-import ./workload
+import ./reservations { lines, reserve, revise, staffing }
+import ./workload { load }
 
 // The reserved hours are these:
 //
@@ -19,6 +19,9 @@ import ./workload
 //           Pitch, open                10
 //     Raj   signed               10 10 10 10 10 10
 pub data Spring { studio: Studio, report: Text, logo: Text, pitch: Text }
+
+// The weeks of that table.
+pub const spring_weeks = span(1, 6)
 
 pub fn Spring.new() -> Spring {
   studio = Studio()
@@ -37,17 +40,8 @@ fn Spring.cover(self, proposal_id: Str, person_id: Str, hours: Hours) -> Cover {
 }
 
 // Gives Mia time off in weeks 3 and 4.
-fn Spring.take_off(self, covers: List<Cover>, works: Int = 0) {
-  off = TimeOff { span: span(3, 2), hours: works }
-  @studio.director.send(Server.hours.add_time_off(@studio.mia, off, covers))
-}
-
-// Someone's certain hours in weeks 1 to 6, with the worst case where that's more.
-pub fn Spring.load(self, person_id: Str) -> Text {
-  bars = @studio.director.send(Server.workload.of(person_id, week(1))).load.weeks[..6]
-  bars
-    .map(it => if it.worst > it.certain { "{it.certain}-{it.worst}" } else { "{it.certain}" })
-    .join(" ")
+fn Spring.send_mia_away(self, covers: List<Cover>, works: Int = 0) {
+  take_off(@studio.director, @studio.mia, span(3, 2), works, covers)
 }
 
 pub fn Spring.has_time_off(self) -> Bool {
@@ -55,19 +49,21 @@ pub fn Spring.has_time_off(self) -> Bool {
 }
 
 pub fn Spring.is_untouched(self) -> Bool {
-  not @has_time_off() and @studio.staffing(@report) == ["Mia 24 h 1-6"]
+  not @has_time_off() and staffing(@studio.director, @report) == ["Mia 24 h 1-6"]
 }
 
 test "time off is saved with its cover, which stays once it's cancelled" with scenarios {
   play(() => {
     spring = Spring()
     Studio { director, mia, raj, wes, .. } = spring.studio
-    spring.take_off([spring.cover(spring.report, raj, 24), spring.cover(spring.logo, wes, 12)])
+    spring.send_mia_away([spring.cover(spring.report, raj, 24), spring.cover(spring.logo, wes, 12)])
     loads: List<Text> = ["24 24 0-10 0 36 24", "10 10 34 34 10 10", "0 0 0 12 0 0"]
-    expect spring.has_time_off() and [mia, raj, wes].map(id => spring.load(id)) == loads
+    expect spring.has_time_off()
+      and [mia, raj, wes].map(id => load(director, id, spring_weeks)) == loads
 
     director.send(Server.hours.cancel_time_off(mia, TimeOff { span: span(3, 2), hours: 0 }))
-    expect not spring.has_time_off() and [mia, raj, wes].map(id => spring.load(id)) == loads
+    expect not spring.has_time_off()
+      and [mia, raj, wes].map(id => load(director, id, spring_weeks)) == loads
   })
 }
 
@@ -96,7 +92,7 @@ test "nothing is saved if any cover is refused, or signed work still wouldn't fi
       }
       :disabled => {
         covers[1].person_id = studio.sue
-        studio.director.send(Server.people.set_disabled(studio.sue, true))
+        disable(studio.director, studio.sue)
         "Logo: Sue has been disabled. Choose someone else."
       }
       :changed => {
@@ -113,8 +109,8 @@ test "nothing is saved if any cover is refused, or signed work still wouldn't fi
       }
     }
 
-    expect spring.take_off(covers) fails e and e.message == words
-    expect spring.is_untouched() and studio.staffing(logo).size == 1
+    expect spring.send_mia_away(covers) fails e and e.message == words
+    expect spring.is_untouched() and staffing(studio.director, logo).size == 1
   })
 }
 
@@ -126,7 +122,7 @@ test "a power cut leaves time off with all of its cover, or with none" with scen
     delay = 1ms * each(0..=10)
     _ = tasks.map_index(2, n => {
       if n == 0 {
-        spring.take_off(covers) catch _ {}
+        spring.send_mia_away(covers) catch _ {}
       } else {
         wait(delay)
         power_loss()
@@ -134,7 +130,8 @@ test "a power cut leaves time off with all of its cover, or with none" with scen
     })
 
     start([])
-    is_covered = spring.load(mia) == "24 24 0-10 0 36 24" and spring.load(wes) == "0 0 0 12 0 0"
+    is_covered = load(director, mia, spring_weeks) == "24 24 0-10 0 36 24"
+      and load(director, wes, spring_weeks) == "0 0 0 12 0 0"
     expect (spring.has_time_off() and is_covered) or spring.is_untouched()
   })
 }
@@ -143,11 +140,12 @@ test "someone who still works some hours needs cover only for the rest" with sce
   play(() => {
     spring = Spring()
     raj = spring.studio.raj
-    expect spring.take_off([spring.cover(spring.report, raj, 15)], works: 20) fails e
+    expect spring.send_mia_away([spring.cover(spring.report, raj, 15)], works: 20) fails e
       and e.message.starts_with("Mia would have 21 h of signed work in the week of Mar 29")
     expect spring.is_untouched()
-    spring.take_off([spring.cover(spring.report, raj, 16)], works: 20)
-    expect spring.has_time_off() and spring.load(spring.studio.mia) == "24 24 8-18 20 36 24"
+    spring.send_mia_away([spring.cover(spring.report, raj, 16)], works: 20)
+    expect spring.has_time_off()
+      and load(spring.studio.director, spring.studio.mia, spring_weeks) == "24 24 8-18 20 36 24"
   })
 }
 
@@ -162,7 +160,7 @@ test "cover is only for their own signed hours in those weeks" with scenarios {
     ]
 
     for (id, words) in refused {
-      expect spring.take_off([spring.cover(id, studio.wes, 4)], works: 40) fails e
+      expect spring.send_mia_away([spring.cover(id, studio.wes, 4)], works: 40) fails e
         and e.message.contains(words)
     }
   })
@@ -178,12 +176,12 @@ test "two reservations of one project can each be covered" with scenarios {
       seen: lines(studio.director, report)[1],
     }
 
-    spring.take_off([
+    spring.send_mia_away([
       spring.cover(report, studio.raj, 24),
       second,
       spring.cover(logo, studio.wes, 12),
     ])
-    expect studio.staffing(report)
+    expect staffing(studio.director, report)
       == ["Mia 24 h 1-2", "Mia 6 h 2-2", "Raj 24 h 3-4", "Tom 6 h 3-3", "Mia 24 h 5-6"]
   })
 }

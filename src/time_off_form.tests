@@ -6,8 +6,9 @@ import ./cover_form { rows }
 import ./decisions { reopen_deal, sign_deal }
 import ./main { play, span }
 import ./proposals { Description, NewProposal }
-import ./reservations { revise }
-import ./time_off { Spring }
+import ./reservations { revise, staffing }
+import ./time_off { Spring, spring_weeks }
+import ./workload { load }
 
 const report = "Report, Mar 22 – Apr 2, 2027"
 const logo = "Logo, Mar 29 – Apr 2, 2027"
@@ -30,6 +31,7 @@ test "each list counts the other cover in the form, and it's all saved with the 
     with scenarios, test_tabs {
   play(() => {
     spring = Spring()
+    Studio { director, mia, raj, wes, .. } = spring.studio
     tab = away_form(spring.studio)
     expect tab.texts(css(".commitment > .row > .titled")) == [
       "Report Acme · 24 h a week · Mar 22 – Apr 2, 2027",
@@ -49,15 +51,16 @@ test "each list counts the other cover in the form, and it's all saved with the 
 
     tab.click("Add")
     expect tab.texts(css("#time-off li > div")) == ["Mar 22 – Apr 2, 2027"]
-    expect spring.load(spring.studio.mia) == "24 24 0-10 0 36 24"
-    expect spring.load(spring.studio.raj) == "10 10 34 34 10 10"
-    expect spring.load(spring.studio.wes) == "0 0 0 12 0 0"
+    expect load(director, mia, spring_weeks) == "24 24 0-10 0 36 24"
+    expect load(director, raj, spring_weeks) == "10 10 34 34 10 10"
+    expect load(director, wes, spring_weeks) == "0 0 0 12 0 0"
   })
 }
 
 test "some of the hours can be passed on, and cover can be taken back" with scenarios, test_tabs {
   play(() => {
     spring = Spring()
+    Studio { director, mia, wes, .. } = spring.studio
     tab = away_form(spring.studio)
     tab.type("Hours that they still work each week", "20")
     choose(tab, logo, "Wes")
@@ -75,8 +78,8 @@ test "some of the hours can be passed on, and cover can be taken back" with scen
 
     tab.type("Hours to pass on each week for {report}", "16")
     tab.click("Add")
-    expect spring.load(spring.studio.mia) == "24 24 8-18 20 36 24"
-    expect spring.load(spring.studio.wes) == "0 0 0 0 0 0"
+    expect load(director, mia, spring_weeks) == "24 24 8-18 20 36 24"
+    expect load(director, wes, spring_weeks) == "0 0 0 0 0 0"
   })
 }
 
@@ -84,14 +87,15 @@ test "cover follows the time off's weeks, and isn't sent for work that's now out
     with scenarios, test_tabs {
   play(() => {
     spring = Spring()
+    Studio { director, mia, raj, .. } = spring.studio
     tab = away_form(spring.studio)
     choose(tab, report, "Raj")
     choose(tab, logo, "Wes")
     tab.type("Weeks", "1")
     expect tab.count(css(".commitment")) == 1
     tab.click("Add")
-    expect spring.load(spring.studio.mia) == "24 24 0-10 36 36 24"
-    expect spring.load(spring.studio.raj) == "10 10 34 10 10 10"
+    expect load(director, mia, spring_weeks) == "24 24 0-10 36 36 24"
+    expect load(director, raj, spring_weeks) == "10 10 34 10 10 10"
   })
 }
 
@@ -99,14 +103,15 @@ test "a change to work that's being covered is refused once, and the choices sta
     with scenarios, test_tabs {
   play(() => {
     spring = Spring()
+    Studio { director, raj, wes, .. } = spring.studio
     tab = away_form(spring.studio)
     choose(tab, report, "Raj")
     choose(tab, logo, "Wes")
     is_reopened = each(false, true)
     if is_reopened {
-      reopen_deal(spring.studio.director, spring.logo)
+      reopen_deal(director, spring.logo)
     } else {
-      revise(spring.studio.director, spring.logo, it => { it.span = span(3, 3) })
+      revise(director, spring.logo, it => { it.span = span(3, 3) })
     }
 
     wait(each(0s, 15s))
@@ -114,8 +119,8 @@ test "a change to work that's being covered is refused once, and the choices sta
     expect tab.has_text(css(".form-error"), "Logo: ") and spring.is_untouched()
     expect tab.is_checked("Cover for {report}: Raj")
     tab.click("Add")
-    expect spring.has_time_off() and spring.load(spring.studio.raj) == "10 10 34 34 10 10"
-    expect spring.load(spring.studio.wes)
+    expect spring.has_time_off() and load(director, raj, spring_weeks) == "10 10 34 34 10 10"
+    expect load(director, wes, spring_weeks)
       == (if is_reopened { "0 0 0 0 0 0" } else { "0 0 12 12 0 0" })
   })
 }
@@ -131,7 +136,7 @@ test "a project and its copy each get their own cover" with scenarios, test_tabs
     choose(tab, report, "Raj")
     choose(tab, "Again, Mar 22 – Apr 2, 2027", "Tom")
     tab.click("Add")
-    expect studio.staffing(first) == ["Raj 20 h 3-4"]
-      and studio.staffing(second) == ["Tom 20 h 3-4"]
+    expect staffing(studio.director, first) == ["Raj 20 h 3-4"]
+      and staffing(studio.director, second) == ["Tom 20 h 3-4"]
   })
 }

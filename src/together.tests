@@ -10,14 +10,14 @@ import ./decisions { deal_of, sign_deal }
 import ./hours
 import ./links { Link, pitch_linked, relinking, standings }
 import ./main { play, span, week }
-import ./people { Newcomer, full_timer, invited }
+import ./people { Newcomer, full_timer, hire, invited }
 import ./proposal { Reservation, Status }
 import ./proposals { pitch }
-import ./reservations { hire, reserve, revise }
+import ./reservations { reserve, revise, staffing }
 import ./model { Actor, Block, Change, Model, Part, Relief }
 import ./random_walk { Step, take_step }
 import ./twin { Picture, Twin, is_accepted, picture_of }
-import ./workload { busy_agency, figures }
+import ./workload { busy_agency, figures, load }
 
 fn signing(director: TestClient, id: Str) -> calls.ExportCall<()> {
   Server.decisions.sign(Seen.of(deal_of(director, id)))
@@ -40,10 +40,6 @@ fn accepted<T: Owned + Copy>(lags: Lags, racers: [(TestClient, calls.ExportCall<
   send_together(lags, racers.map(((client, call)) => client.new_call(call))).count(is_accepted)
 }
 
-fn certain_in_first_week(director: TestClient, person_id: Str) -> Int {
-  director.send(Server.workload.of(person_id, none)).load.weeks[0].certain
-}
-
 test "of four deals that are signed at once, just the two that fit go through" (lags: Lags)
     with scenarios {
   play(() => {
@@ -55,7 +51,7 @@ test "of four deals that are signed at once, just the two that fit go through" (
       (directors[n % 2], signing(directors[0], id))
     })
 
-    expect accepted(lags, racers) == 2 and certain_in_first_week(directors[0], mia) == 30
+    expect accepted(lags, racers) == 2 and load(directors[0], mia, span(0, 1)) == "30-60"
   })
 }
 
@@ -94,8 +90,8 @@ test "of two passes to one person at once, just the one that fits is saved" (lag
     expect replies[loser].contains(
       "Raj would have 48 h of signed work in the week of Mar 8, 2027, but only 40 h"
     )
-    expect studio.staffing(projects[loser]) == ["{["Mia", "Sue"][loser]} 24 h 1-1"]
-    expect studio.staffing(projects[1 - loser]) == ["Raj 24 h 1-1"]
+    expect staffing(studio.director, projects[loser]) == ["{["Mia", "Sue"][loser]} 24 h 1-1"]
+    expect staffing(studio.director, projects[1 - loser]) == ["Raj 24 h 1-1"]
   })
 }
 

@@ -5,11 +5,10 @@ import ./account { signed_in }
 import ./decisions { lose_deal, sign_deal }
 import ./links { pitch_linked }
 import ./main { play, span }
-import ./people { invited }
-import ./person { TimeOff }
+import ./people { hire, invited }
 import ./proposals { pitch }
-import ./reservations { hire, reserve }
-import ./hours
+import ./reservations { reserve }
+import ./hours { take_off }
 
 pub data Agency {
   director: TestClient,
@@ -31,7 +30,7 @@ pub data Agency {
 pub fn busy_agency() -> Agency {
   (director, (mia, mia_id)) = (signed_in("admin"), invited("Mia"))
   raj = hire(director, "Raj")
-  director.send(Server.hours.add_time_off(raj, TimeOff { span: span(3, 1), hours: 0 }))
+  take_off(director, raj, span(3, 1))
   (report, big, gone) = (pitch(director, "Report"), pitch(director, "Big"), pitch(director, "Gone"))
   small = pitch_linked(director, "Small", :alternative, big)
   build = pitch_linked(director, "Build", :later_phase, small)
@@ -47,6 +46,15 @@ pub fn busy_agency() -> Agency {
   sign_deal(director, report)
   lose_deal(director, gone)
   Agency { director, mia, mia_id, big, small, build }
+}
+
+// Someone's certain hours in each of these weeks, with the worst case where that differs, such as
+// "24 0-10 0".
+pub fn load(planner: TestClient, person_id: Str, weeks: Span) -> Text {
+  bars = planner.send(Server.workload.of(person_id, weeks.first)).load.weeks[..weeks.weeks]
+  bars
+    .map(it => if it.worst == it.certain { "{it.certain}" } else { "{it.certain}-{it.worst}" })
+    .join(" ")
 }
 
 // The figures under the first four bars of a chart's row.
