@@ -2,13 +2,13 @@
 import test_tabs { BrowserTab, css }
 import server/scenarios { day, move_clock, wait }
 import ../share/weeks { Span }
-import ./cover { Studio }
 import ./decisions { sign_deal }
 import ./hours { take_off }
 import ./main { play, span, week }
 import ./people { disable, invited }
 import ./proposal { Hours }
 import ./reservations { reserve, revise, staffing }
+import ./studio { Studio }
 import ./substitutes { report_among_colleagues }
 
 // Each row of the list that has this label, such as "Raj Designer 30 / 24 Free".

@@ -2,19 +2,19 @@
 import test_tabs { BrowserTab, css }
 import server/scenarios { becomes_true, day, move_clock, wait }
 import ./decisions { lose_deal, sign_deal }
-import ./later_phases { Program }
 import ./main { play, span }
 import ./model { Block, Change }
 import ./people { disable, enable, invited }
 import ./reservations { reserve, staffing }
+import ./roadmap { Roadmap }
 import ./twin { Twin, picture_of }
 
 // Bo has 10 h of Study in weeks 1-2, and is then disabled. This also returns his id.
-fn after_bo_has_left() -> (Program, Text) {
-  (program, (_, bo)) = (Program(), invited("Bo"))
-  reserve(program.ann, program.study, bo, span(1, 2), 10)
-  disable(program.director, bo)
-  (program, bo)
+fn after_bo_has_left() -> (Roadmap, Text) {
+  (roadmap, (_, bo)) = (Roadmap(), invited("Bo"))
+  reserve(roadmap.ann, roadmap.study, bo, span(1, 2), 10)
+  disable(roadmap.director, bo)
+  (roadmap, bo)
 }
 
 fn is_bo_offered(tab: BrowserTab) -> Bool {
@@ -28,11 +28,11 @@ const bo_is_disabled = "Bo is disabled, so may not be there to work these hours.
 
 test "someone who is disabled isn't offered, and can't be reserved" with scenarios, test_tabs {
   play(() => {
-    (program, bo) = after_bo_has_left()
-    tab = program.ann.open_tab("/proposals/{program.study}")
+    (roadmap, bo) = after_bo_has_left()
+    tab = roadmap.ann.open_tab("/proposals/{roadmap.study}")
     tab.click(each("Reserve hours", "Change Mia's hours, Mar 8 – Mar 19, 2027"))
     expect not is_bo_offered(tab)
-    expect reserve(program.ann, program.study, bo, span(5, 1), 10) fails e
+    expect reserve(roadmap.ann, roadmap.study, bo, span(5, 1), 10) fails e
       and e.message == "Bo has been disabled. Choose someone else."
   })
 }
@@ -40,8 +40,8 @@ test "someone who is disabled isn't offered, and can't be reserved" with scenari
 test "their own reservation says that they're disabled, and can be cut, passed on or released"
     with scenarios, test_tabs {
   play(() => {
-    (program, _) = after_bo_has_left()
-    tab = program.ann.open_tab("/proposals/{program.study}")
+    (roadmap, _) = after_bo_has_left()
+    tab = roadmap.ann.open_tab("/proposals/{roadmap.study}")
     tab.click("Change Bo's hours, Mar 8 – Mar 19, 2027")
     expect tab.texts(css("dialog .alert")) == [bo_is_disabled]
     tab.type("Who", "Raj, Designer")
@@ -57,7 +57,7 @@ test "their own reservation says that they're disabled, and can be cut, passed o
     tab.click("Pass the hours")
     tab.click("Release Bo's hours, Mar 8 – Mar 12, 2027")
     tab.click("Release")
-    expect staffing(program.director, program.study) == ["Mia 30 h 1-2", "Raj 5 h 2-2"]
+    expect staffing(roadmap.director, roadmap.study) == ["Mia 30 h 1-2", "Raj 5 h 2-2"]
     expect warnings(tab) == []
   })
 }
@@ -65,11 +65,11 @@ test "their own reservation says that they're disabled, and can be cut, passed o
 test "an open or signed proposal warns of them until their hours are over"
     with scenarios, test_tabs {
   play(() => {
-    (program, _) = after_bo_has_left()
+    (roadmap, _) = after_bo_has_left()
     warning = "Bo is disabled, but still has hours reserved here."
-    tab = program.director.open_tab("/proposals/{program.study}")
+    tab = roadmap.director.open_tab("/proposals/{roadmap.study}")
     expect warnings(tab) == [warning]
-    expect warnings(program.ann.open_tab("/proposals/{program.big}")) == []
+    expect warnings(roadmap.ann.open_tab("/proposals/{roadmap.big}")) == []
     tab.click("Record as signed")
     tab.click("Sign")
     expect tab.texts(css("#decision .badge")) == ["Signed"] and warnings(tab) == [warning]
@@ -84,23 +84,23 @@ test "an open or signed proposal warns of them until their hours are over"
 
 test "a lost or dropped proposal doesn't warn of them" with scenarios, test_tabs {
   play(() => {
-    (program, _) = after_bo_has_left()
+    (roadmap, _) = after_bo_has_left()
     if each(true, false) {
-      lose_deal(program.director, program.study)
+      lose_deal(roadmap.director, roadmap.study)
     } else {
-      sign_deal(program.director, program.audit)
+      sign_deal(roadmap.director, roadmap.audit)
     }
 
-    expect warnings(program.ann.open_tab("/proposals/{program.study}")) == []
+    expect warnings(roadmap.ann.open_tab("/proposals/{roadmap.study}")) == []
   })
 }
 
 test "once they're enabled again, the warning goes and they're offered" with scenarios, test_tabs {
   play(() => {
-    (program, bo) = after_bo_has_left()
-    tab = program.ann.open_tab("/proposals/{program.study}")
+    (roadmap, bo) = after_bo_has_left()
+    tab = roadmap.ann.open_tab("/proposals/{roadmap.study}")
     tab.click("Reserve hours")
-    enable(program.director, bo)
+    enable(roadmap.director, bo)
     expect becomes_true(3s, () => warnings(tab) == []) and is_bo_offered(tab)
   })
 }
@@ -108,8 +108,8 @@ test "once they're enabled again, the warning goes and they're offered" with sce
 test "a choice is refused if they're disabled first, and the form keeps it"
     with scenarios, test_tabs {
   play(() => {
-    (program, (_, bo)) = (Program(), invited("Bo"))
-    tab = program.ann.open_tab("/proposals/{program.study}")
+    (roadmap, (_, bo)) = (Roadmap(), invited("Bo"))
+    tab = roadmap.ann.open_tab("/proposals/{roadmap.study}")
     (opener, button) =
       each(("Reserve hours", "Reserve"), ("Change Mia's hours, Mar 8 – Mar 19, 2027", "Save"))
     tab.click(opener)
@@ -119,17 +119,17 @@ test "a choice is refused if they're disabled first, and the form keeps it"
     tab.type("Number of weeks", "3")
     tab.set_network(:late_request(5s))
     tab.click(button)
-    disable(program.director, bo)
+    disable(roadmap.director, bo)
     tab.set_network(:ok)
     wait(30s)
     expect tab.texts(css(".form-error")) == ["Bo has been disabled. Choose someone else."]
-    expect staffing(program.director, program.study) == ["Mia 30 h 1-2"]
+    expect staffing(roadmap.director, roadmap.study) == ["Mia 30 h 1-2"]
     expect tab.value("Who") == bo and tab.is_visible(bo_is_disabled)
 
     tab.type("Who", "Raj, Designer")
     expect not is_bo_offered(tab)
     tab.click(button)
-    expect staffing(program.director, program.study).last() == "Raj 12 h 2-4"
+    expect staffing(roadmap.director, roadmap.study).last() == "Raj 12 h 2-4"
   })
 }
 

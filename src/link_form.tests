@@ -1,10 +1,10 @@
 // What "Change link" says of the phase that a proposal follows.
 import test_tabs { BrowserTab, css }
 import server/scenarios { TestClient, wait }
-import ./later_phases { Program }
 import ./main { play }
 import ./proposals { pitch }
 import ./links { Link, relink, relinking }
+import ./roadmap { Roadmap }
 
 const alone = "Stands alone"
 const alternative = "Is an alternative to"
@@ -34,30 +34,30 @@ fn followed_by(planner: TestClient, id: Str) -> Text {
 test "the form says that Small will stop following Study, and saving does that"
     with scenarios, test_tabs {
   play(() => {
-    program = Program()
-    _ = pitch(program.ann, "Logo")
-    tab = open_form(program.ann, program.small)
+    roadmap = Roadmap()
+    _ = pitch(roadmap.ann, "Logo")
+    tab = open_form(roadmap.ann, roadmap.small)
     choose(tab, each(alternative, alone), "Logo")
     expect sentences(tab) == [leaves_study]
     tab.click("Save")
-    expect followed_by(program.ann, program.small) == ""
+    expect followed_by(roadmap.ann, roadmap.small) == ""
   })
 }
 
 test "the form names the phase that it will follow, unless it already does"
     with scenarios, test_tabs {
   play(() => {
-    program = Program()
-    small = open_form(program.ann, program.small)
+    roadmap = Roadmap()
+    small = open_form(roadmap.ann, roadmap.small)
     expect sentences(small) == []
     choose(small, later_phase, "Study")
     expect sentences(small) == []
     choose(small, later_phase, "Rollout")
     expect sentences(small) == [leaves_study, "It will follow Rollout."]
     small.click("Save")
-    expect followed_by(program.ann, program.small) == "Rollout"
+    expect followed_by(roadmap.ann, roadmap.small) == "Rollout"
 
-    logo = open_form(program.ann, pitch(program.ann, "Logo"))
+    logo = open_form(roadmap.ann, pitch(roadmap.ann, "Logo"))
     logo.type("This proposal", alternative)
     expect sentences(logo) == []
     logo.type("Which one", "Acme: Big")
@@ -68,36 +68,36 @@ test "the form names the phase that it will follow, unless it already does"
 test "a change to what it would follow stops one press, whether or not the form had it"
     with scenarios, test_tabs {
   play(() => {
-    program = Program()
-    logo = pitch(program.ann, "Logo")
-    relink(program.ann, logo, :later_phase, program.study)
-    tab = open_form(program.ann, program.small)
+    roadmap = Roadmap()
+    logo = pitch(roadmap.ann, "Logo")
+    relink(roadmap.ann, logo, :later_phase, roadmap.study)
+    tab = open_form(roadmap.ann, roadmap.small)
     choose(tab, alternative, "Logo")
     expect sentences(tab) == []
     if each(true, false) {
       tab.set_network(:late_request(5s))
       tab.click("Save")
-      relink(program.director, logo, :alone, "")
+      relink(roadmap.director, logo, :alone, "")
       tab.set_network(:ok)
       wait(30s)
       expect tab.has_text(css("dialog"), "The phase that it follows, or would follow, has changed")
     } else {
-      relink(program.director, logo, :alone, "")
+      relink(roadmap.director, logo, :alone, "")
       wait(15s)
       tab.click("Save")
     }
 
-    expect followed_by(program.ann, program.small) == "Study"
+    expect followed_by(roadmap.ann, roadmap.small) == "Study"
     expect tab.value("Which one") == logo and sentences(tab) == [leaves_study]
     tab.click("Save")
-    expect followed_by(program.ann, program.small) == ""
+    expect followed_by(roadmap.ann, roadmap.small) == ""
   })
 }
 
 test "a link is refused if the proposal has come to follow another phase, beside the same alternative"
     with scenarios {
   play(() => {
-    Program { ann, director, audit, big, small, .. } = Program()
+    Roadmap { ann, director, audit, big, small, .. } = Roadmap()
     late = relinking(ann, small, each(Link {}, Link { kind: :alternative, other_id: big }))
     relink(director, big, :later_phase, audit)
     relink(director, small, :alternative, big)
@@ -109,9 +109,9 @@ test "a link is refused if the proposal has come to follow another phase, beside
 test "whatever is chosen, the form says just what saving then does" with scenarios, test_tabs {
   set_time_limit(5m)
   play(() => {
-    program = Program()
-    id = each(copy program.small, copy program.rollout, pitch(program.ann, "Logo"))
-    (before, tab) = (followed_by(program.ann, id), open_form(program.ann, id))
+    roadmap = Roadmap()
+    id = each(copy roadmap.small, copy roadmap.rollout, pitch(roadmap.ann, "Logo"))
+    (before, tab) = (followed_by(roadmap.ann, id), open_form(roadmap.ann, id))
     (kind, title) = each(
       (alone, ""),
       (alternative, "Audit"),
@@ -124,7 +124,7 @@ test "whatever is chosen, the form says just what saving then does" with scenari
     tab.click("Save")
     expect tab.count(css("dialog")) == 0
 
-    after = followed_by(program.ann, id)
+    after = followed_by(roadmap.ann, id)
     var done = List<Text>()
     if before != after and before != "" { done.push("It will no longer follow {before}.") }
     if before != after and after != "" { done.push("It will follow {after}.") }

@@ -3,9 +3,10 @@ import test_tabs { BrowserTab, css }
 import server/scenarios { TestClient, day, move_clock, wait }
 import ../share/weeks { monday_of }
 import ./decisions { sign_deal }
-import ./later_phases { Meanwhile, Program, moving, unmoved }
+import ./later_phases { moving }
 import ./main { play, span, week }
 import ./people { invited }
+import ./roadmap { Meanwhile, Roadmap, unmoved }
 import ./workload { load }
 
 const box = "Move its later phases too"
@@ -27,8 +28,8 @@ fn is_open(tab: BrowserTab) -> Bool { tab.count(css("dialog")) > 0 }
 test "the form names the phases and follows the week, and saving moves them"
     with scenarios, test_tabs {
   play(() => {
-    program = Program()
-    tab = open_form(program.ann, program.study)
+    roadmap = Roadmap()
+    tab = open_form(roadmap.ann, roadmap.study)
     expect tab.is_checked(box) and named(tab)[0] == "Big: Mar 22, 2027 to Mar 29, 2027"
     tab.type(week_field, "Mar 1, 2027")
     expect named(tab) == [
@@ -44,31 +45,31 @@ test "the form names the phases and follows the week, and saving moves them"
       "Rollout: Apr 26, 2027 to May 10, 2027",
     ]
 
-    expect program.starts() == unmoved
+    expect roadmap.starts() == unmoved
     tab.click("Move")
-    expect not is_open(tab) and program.starts() == "Study 3, Audit 1, Big 5, Small 5, Rollout 10"
+    expect not is_open(tab) and roadmap.starts() == "Study 3, Audit 1, Big 5, Small 5, Rollout 10"
 
     // The person's own move isn't taken for a change that they may have missed.
     tab.click("Move dates")
     expect named(tab)[0] == "Big: Apr 5, 2027 to Apr 12, 2027"
     tab.click("Move")
-    expect not is_open(tab) and program.starts() == "Study 4, Audit 1, Big 6, Small 6, Rollout 11"
+    expect not is_open(tab) and roadmap.starts() == "Study 4, Audit 1, Big 6, Small 6, Rollout 11"
   })
 }
 
 test "unticked, it moves just the proposal, whatever happens to the phases"
     with scenarios, test_tabs {
   play(() => {
-    program = Program()
-    tab = open_form(program.ann, program.study)
+    roadmap = Roadmap()
+    tab = open_form(roadmap.ann, roadmap.study)
     tab.type(week_field, "Mar 22, 2027")
     tab.click(box)
     expect named(tab) == []
-    program.interfere(:hours)
+    roadmap.interfere(:hours)
     wait(each(0s, 15s))
     tab.click("Move")
-    expect program.starts() == "Study 3, Audit 1, Big 3, Small 3, Rollout 8"
-    expect load(program.director, program.mia, span(3, 2)) == "0-60 0-60"
+    expect roadmap.starts() == "Study 3, Audit 1, Big 3, Small 3, Rollout 8"
+    expect load(roadmap.director, roadmap.mia, span(3, 2)) == "0-60 0-60"
     tab.click("Move dates")
     expect tab.is_checked(box)
   })
@@ -76,13 +77,13 @@ test "unticked, it moves just the proposal, whatever happens to the phases"
 
 test "there's only a box if there's a later phase to move" with scenarios, test_tabs {
   play(() => {
-    program = Program()
-    for id in [program.rollout, program.audit] {
-      tab = open_form(program.ann, id)
+    roadmap = Roadmap()
+    for id in [roadmap.rollout, roadmap.audit] {
+      tab = open_form(roadmap.ann, id)
       expect is_open(tab) and not tab.is_visible(box)
     }
 
-    tab = open_form(program.ann, program.big)
+    tab = open_form(roadmap.ann, roadmap.big)
     tab.type(week_field, "Mar 29, 2027")
     expect named(tab) == ["Rollout: Apr 26, 2027 to May 3, 2027"]
   })
@@ -90,39 +91,39 @@ test "there's only a box if there's a later phase to move" with scenarios, test_
 
 test "the form says that another lead's phase stays" with scenarios, test_tabs {
   play(() => {
-    program = Program()
-    _ = program.add_phase(invited("Bo", :lead).0, "Care", program.rollout, 12)
-    for (id, phases) in [(copy program.rollout, 0), (copy program.big, 1)] {
-      tab = open_form(program.ann, id)
+    roadmap = Roadmap()
+    _ = roadmap.add_phase(invited("Bo", :lead).0, "Care", roadmap.rollout, 12)
+    for (id, phases) in [(copy roadmap.rollout, 0), (copy roadmap.big, 1)] {
+      tab = open_form(roadmap.ann, id)
       expect tab.is_visible("Care stays where it is, since only Bo or a director can move it.")
       expect named(tab).size == phases and tab.is_visible(box) == (phases > 0)
       tab.click("Move")
     }
 
-    expect program.starts() == "Study 1, Audit 1, Big 4, Small 3, Rollout 10, Care 12"
+    expect roadmap.starts() == "Study 1, Audit 1, Big 4, Small 3, Rollout 10, Care 12"
   })
 }
 
 test "a refusal names the phase, and the form keeps its week" with scenarios, test_tabs {
   play(() => {
-    program = Program()
-    tab = open_form(program.ann, program.study)
+    roadmap = Roadmap()
+    tab = open_form(roadmap.ann, roadmap.study)
     tab.type(week_field, "Jan 15, 2029")
     tab.click("Move")
     expect tab.has_text(css("dialog"), "Rollout would have hours that start more than 104 weeks")
-    expect program.starts() == unmoved
+    expect roadmap.starts() == unmoved
     expect tab.value(week_field) == "{week(98)}" and tab.is_checked(box)
     tab.click(box)
     tab.click("Move")
-    expect program.starts() == "Study 98, Audit 1, Big 3, Small 3, Rollout 8"
+    expect roadmap.starts() == "Study 98, Audit 1, Big 3, Small 3, Rollout 8"
   })
 }
 
 test "a change to the phases stops one press, whether or not the form had it"
     with scenarios, test_tabs {
   play(() => {
-    program = Program()
-    tab = open_form(program.ann, program.study)
+    roadmap = Roadmap()
+    tab = open_form(roadmap.ann, roadmap.study)
     tab.type(week_field, "Mar 22, 2027")
     (what, moved) = each(
       (Meanwhile.hours, "Study 3, Audit 1, Big 5, Small 5, Rollout 10"),
@@ -132,81 +133,81 @@ test "a change to the phases stops one press, whether or not the form had it"
     if each(true, false) {
       tab.set_network(:late_request(5s))
       tab.click("Move")
-      program.interfere(what)
+      roadmap.interfere(what)
       tab.set_network(:ok)
       wait(30s)
       expect tab.has_text(css("dialog"), "Its later phases have changed since they were shown.")
     } else {
-      program.interfere(what)
+      roadmap.interfere(what)
       wait(15s)
       tab.click("Move")
     }
 
-    expect program.starts() == if what is :new_phase { "{unmoved}, Care 12" } else { unmoved }
+    expect roadmap.starts() == if what is :new_phase { "{unmoved}, Care 12" } else { unmoved }
     expect tab.value(week_field) == "{week(3)}" and tab.is_checked(box)
     tab.click("Move")
-    expect program.starts() == moved
+    expect roadmap.starts() == moved
   })
 }
 
 test "a phase that turns up while there's no box is neither moved nor left unnoticed"
     with scenarios, test_tabs {
   play(() => {
-    program = Program()
-    tab = open_form(program.ann, program.rollout)
-    program.interfere(:new_phase)
+    roadmap = Roadmap()
+    tab = open_form(roadmap.ann, roadmap.rollout)
+    roadmap.interfere(:new_phase)
     wait(each(0s, 15s))
     tab.click("Move")
-    expect program.starts() == "{unmoved}, Care 12"
+    expect roadmap.starts() == "{unmoved}, Care 12"
     expect named(tab) == ["Care: May 24, 2027 to May 31, 2027"]
     tab.click("Move")
-    expect program.starts() == "Study 1, Audit 1, Big 3, Small 3, Rollout 9, Care 13"
+    expect roadmap.starts() == "Study 1, Audit 1, Big 3, Small 3, Rollout 9, Care 13"
   })
 }
 
 test "the suggested week is kept once it's been refused" with scenarios, test_tabs {
   play(() => {
-    program = Program()
-    tab = open_form(program.ann, program.study)
-    program.director.send(moving(program.director, program.study, 5))
+    roadmap = Roadmap()
+    tab = open_form(roadmap.ann, roadmap.study)
+    roadmap.director.send(moving(roadmap.director, roadmap.study, 5))
     wait(15s)
     expect tab.value(week_field) == "{week(6)}"
     tab.click("Move")
-    expect program.starts() == "Study 5, Audit 1, Big 7, Small 7, Rollout 12"
-    program.director.send(moving(program.director, program.study, 9))
+    expect roadmap.starts() == "Study 5, Audit 1, Big 7, Small 7, Rollout 12"
+    roadmap.director.send(moving(roadmap.director, roadmap.study, 9))
     wait(15s)
     expect tab.value(week_field) == "{week(6)}"
     tab.click("Move")
     tab.click("Move")
-    expect program.starts() == "Study 6, Audit 1, Big 8, Small 8, Rollout 13"
+    expect roadmap.starts() == "Study 6, Audit 1, Big 8, Small 8, Rollout 13"
   })
 }
 
 test "a move is made once, whatever the network does" with scenarios, test_tabs {
   play(() => {
-    program = Program()
-    tab = open_form(program.ann, program.study)
+    roadmap = Roadmap()
+    tab = open_form(roadmap.ann, roadmap.study)
     tab.type(week_field, "Mar 22, 2027")
     tab.set_network(each(:lost_request(1), :lost_reply(1), :repeat(5s)))
     tab.click("Move")
     wait(45s)
-    expect not is_open(tab) and program.starts() == "Study 3, Audit 1, Big 5, Small 5, Rollout 10"
+    expect not is_open(tab) and roadmap.starts() == "Study 3, Audit 1, Big 5, Small 5, Rollout 10"
   })
 }
 
 test "a press before the phases have been named moves nothing" with scenarios, test_tabs {
   play(() => {
-    program = Program()
-    tab = program.ann.open_tab("/proposals/{program.study}")
+    roadmap = Roadmap()
+    tab = roadmap.ann.open_tab("/proposals/{roadmap.study}")
     tab.set_network(:offline)
     tab.click("Move dates")
     expect named(tab) == []
     tab.click("Move")
     tab.set_network(:ok)
     wait(45s)
-    expect program.starts() == unmoved and named(tab).size == 3
+    expect roadmap.starts() == unmoved and named(tab).size == 3
     tab.click("Move")
-    expect program.starts() == "Study 2, Audit 1, Big 4, Small 4, Rollout 9"
+    expect roadmap.starts() == "Study 2, Audit 1, Big 4, Small 4, Rollout 9"
   })
 }
 
@@ -218,22 +219,22 @@ const past_box = "Move those hours too"
 fn warned_of(tab: BrowserTab) -> List<Text> { tab.texts(css(".past-hours li")) }
 
 // The director's form for Study in week 4, when Study is over and Big is under way.
-fn open_form_in_week_4(program: Program) -> BrowserTab {
-  sign_deal(program.director, program.study)
-  sign_deal(program.director, program.big)
+fn open_form_in_week_4(roadmap: Roadmap) -> BrowserTab {
+  sign_deal(roadmap.director, roadmap.study)
+  sign_deal(roadmap.director, roadmap.big)
   move_clock(day * 28)
-  open_form(program.director, program.study)
+  open_form(roadmap.director, roadmap.study)
 }
 
 test "signed hours only leave past weeks once the director has ticked them"
     with scenarios, test_tabs {
   play(() => {
-    program = Program()
-    tab = open_form_in_week_4(program)
+    roadmap = Roadmap()
+    tab = open_form_in_week_4(roadmap)
     tab.type(week_field, "Mar 29, 2027")
     tab.click("Move")
-    expect load(program.director, program.mia, span(0, 13)) == "0 30 30 30 30 30 30 0 0 0 0 0 0"
-    expect program.starts() == unmoved
+    expect load(roadmap.director, roadmap.mia, span(0, 13)) == "0 30 30 30 30 30 30 0 0 0 0 0 0"
+    expect roadmap.starts() == unmoved
     expect tab.texts(css(".form-error"))
       == ["That would move signed hours out of past weeks. Tick “Move those hours too” to agree."]
 
@@ -244,15 +245,15 @@ test "signed hours only leave past weeks once the director has ticked them"
     tab.click(box)
     tab.click(past_box)
     tab.click("Move")
-    expect not is_open(tab) and program.starts() == "Study 4, Audit 1, Big 6, Small 3, Rollout 11"
+    expect not is_open(tab) and roadmap.starts() == "Study 4, Audit 1, Big 6, Small 3, Rollout 11"
   })
 }
 
 test "a tick for the proposal's own past hours doesn't stand for its phases'"
     with scenarios, test_tabs {
   play(() => {
-    program = Program()
-    tab = open_form_in_week_4(program)
+    roadmap = Roadmap()
+    tab = open_form_in_week_4(roadmap)
     tab.click(box)
     tab.click(past_box)
     tab.click(box)
@@ -263,7 +264,7 @@ test "a tick for the proposal's own past hours doesn't stand for its phases'"
     tab.click(box)
     tab.type(week_field, "Apr 19, 2027")
     tab.click("Move")
-    expect program.starts() == "Study 7, Audit 1, Big 3, Small 3, Rollout 8"
+    expect roadmap.starts() == "Study 7, Audit 1, Big 3, Small 3, Rollout 8"
   })
 }
 
@@ -284,53 +285,53 @@ const past_has_changed =
 test "a move is refused if more hours have passed by the time that it arrives"
     with scenarios, test_tabs {
   play(() => {
-    program = Program()
-    sign_deal(program.director, program.study)
+    roadmap = Roadmap()
+    sign_deal(roadmap.director, roadmap.study)
     move_clock(day * 7)
-    tab = open_form(program.director, program.study)
+    tab = open_form(roadmap.director, roadmap.study)
     expect not tab.is_visible(past_box)
     tab.type(week_field, "Mar 22, 2027")
     move_just_before(tab, 2)
-    expect tab.texts(css(".form-error")) == [past_has_changed] and program.starts() == unmoved
+    expect tab.texts(css(".form-error")) == [past_has_changed] and roadmap.starts() == unmoved
     expect warned_of(tab) == ["Study: 30 h in past weeks"] and not tab.is_checked(past_box)
 
     tab.click(past_box)
     move_just_before(tab, 3)
-    expect tab.texts(css(".form-error")) == [past_has_changed] and program.starts() == unmoved
+    expect tab.texts(css(".form-error")) == [past_has_changed] and roadmap.starts() == unmoved
     expect warned_of(tab) == ["Study: 60 h in past weeks"]
     expect tab.value(week_field) == "{week(3)}" and tab.is_checked(box) and tab.is_checked(past_box)
     tab.click("Move")
-    expect program.starts() == "Study 3, Audit 1, Big 5, Small 5, Rollout 10"
+    expect roadmap.starts() == "Study 3, Audit 1, Big 5, Small 5, Rollout 10"
   })
 }
 
 test "past hours that change under a ticked box stop one press" with scenarios, test_tabs {
   play(() => {
-    program = Program()
-    sign_deal(program.director, program.study)
-    sign_deal(program.director, program.big)
+    roadmap = Roadmap()
+    sign_deal(roadmap.director, roadmap.study)
+    sign_deal(roadmap.director, roadmap.big)
     move_clock(day * 21)
-    tab = open_form(program.director, program.study)
+    tab = open_form(roadmap.director, roadmap.study)
     tab.type(week_field, "Apr 5, 2027")
     tab.click(past_box)
     move_clock(day * 7)
     wait(15s)
     expect warned_of(tab) == ["Study: 60 h in past weeks", "Big: 30 h in past weeks"]
     tab.click("Move")
-    expect program.starts() == unmoved
+    expect roadmap.starts() == unmoved
     tab.click("Move")
-    expect program.starts() == "Study 5, Audit 1, Big 7, Small 3, Rollout 12"
+    expect roadmap.starts() == "Study 5, Audit 1, Big 7, Small 3, Rollout 12"
   })
 }
 
 test "open proposals leave past weeks with no tick" with scenarios, test_tabs {
   play(() => {
-    program = Program()
+    roadmap = Roadmap()
     move_clock(day * 28)
-    tab = open_form(program.ann, program.study)
+    tab = open_form(roadmap.ann, roadmap.study)
     expect warned_of(tab) == [] and not tab.is_visible(past_box)
     tab.type(week_field, "Mar 29, 2027")
     tab.click("Move")
-    expect program.starts() == "Study 4, Audit 1, Big 6, Small 6, Rollout 11"
+    expect roadmap.starts() == "Study 4, Audit 1, Big 6, Small 6, Rollout 11"
   })
 }

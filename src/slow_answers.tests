@@ -3,9 +3,9 @@ import test_server { NetworkMode }
 import test_tabs { BrowserTab, css }
 import server/scenarios { becomes_true, wait }
 import ./cover_form { rows }
-import ./later_phases { Program }
 import ./main { play, span }
 import ./reservations { reserve }
+import ./roadmap { Roadmap }
 
 const has_room = "Raj has room for this, whatever else is signed."
 const is_over = "Signed, this would put Raj over their hours for 2 weeks."
@@ -16,8 +16,8 @@ fn verdicts(tab: BrowserTab) -> List<Text> { tab.texts(css(".draft-impact .alert
 
 // Study's "Reserve hours", which starts with 16 h in weeks 1-2.
 fn open_form() -> BrowserTab {
-  program = Program()
-  tab = program.ann.open_tab("/proposals/{program.study}")
+  roadmap = Roadmap()
+  tab = roadmap.ann.open_tab("/proposals/{roadmap.study}")
   tab.click("Reserve hours")
   tab
 }
@@ -103,9 +103,9 @@ test "nor does a list of cover mark anyone as free for hours that are no longer 
     with scenarios, test_tabs {
   set_time_limit(5m)
   play(() => {
-    program = Program()
-    reserve(program.ann, program.big, program.raj, span(3, 1), 30)
-    tab = program.ann.open_tab("/proposals/{program.big}")
+    roadmap = Roadmap()
+    reserve(roadmap.ann, roadmap.big, roadmap.raj, span(3, 1), 30)
+    tab = roadmap.ann.open_tab("/proposals/{roadmap.big}")
     tab.click("Find cover for Raj's hours, Mar 22 – Mar 26, 2027")
     tab.type("Hours each week", "10")
     free = "Mia Designer 10 / 10 Free"

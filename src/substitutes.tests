@@ -1,11 +1,11 @@
-import server/scenarios { TestClient, day, move_clock }
-import ./cover { Studio }
+import server/scenarios
 import ./hours { take_off }
 import ./links { pitch_linked }
 import ./main { play, span }
 import ./model { Block }
 import ./random_walk { Few, Portion, Step, one_of, take_step }
 import ./reservations { lines, reserve, staffing }
+import ./studio { Studio }
 import ./twin { Twin }
 import ./people { disable }
 

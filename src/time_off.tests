@@ -1,14 +1,15 @@
 // Time off that's saved along with its cover.
 import tasks
 import server/scenarios { day, move_clock, power_loss, start, wait }
-import ./cover { Cover, Studio }
-import ./decisions { reopen_deal, sign_deal }
+import ./cover { Cover }
+import ./decisions { reopen_deal }
 import ./hours { take_off }
 import ./main { play, span, week }
 import ./people { disable }
 import ./person { TimeOff }
 import ./proposal { Hours }
 import ./reservations { lines, reserve, revise, staffing }
+import ./studio { Studio }
 import ./workload { load }
 
 // The reserved hours are these:

@@ -1,12 +1,12 @@
 // The form in which time off and its cover are chosen.
 import test_tabs { BrowserTab, css }
 import server/scenarios { wait }
-import ./cover { Studio }
 import ./cover_form { rows }
 import ./decisions { reopen_deal, sign_deal }
 import ./main { play, span }
 import ./proposals { Description, NewProposal }
 import ./reservations { revise, staffing }
+import ./studio { Studio }
 import ./time_off { Spring, spring_weeks }
 import ./workload { load }
 

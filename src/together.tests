@@ -1,11 +1,10 @@
 // What happens when changes arrive together. A race takes `Lags`, so that it's run with many
 // generated timings, and in another order of tasks for each.
-import calls { Edit, Seen }
+import calls { Seen }
 import tasks
 import test_tabs { css }
 import server/scenarios { Call, Reply, TestClient, power_loss, start, wait }
 import ./account { signed_in }
-import ./cover { Studio }
 import ./decisions { deal_of, sign_deal }
 import ./hours
 import ./links { Link, pitch_linked, relinking, standings }
@@ -16,6 +15,7 @@ import ./proposals { pitch }
 import ./reservations { reserve, revise, staffing }
 import ./model { Actor, Block, Change, Model, Part, Relief }
 import ./random_walk { Step, take_step }
+import ./studio { Studio }
 import ./twin { Picture, Twin, is_accepted, picture_of }
 import ./workload { busy_agency, figures, load }
 
