@@ -1,9 +1,9 @@
 // Where a new proposal's copy of another's hours starts. Week 0 is that of Mar 1, 2027.
 import test_tabs
-import server/scenarios { day, move_clock }
+import server/scenarios
 import ./account { signed_in }
 import ./links { Link, LinkKind }
-import ./main { play, span }
+import ./main { pass_weeks, play, span }
 import ./proposals { Description, NewProposal, pitch }
 import ./reservations { lines, reserve, staffing }
 import ./roadmap { Roadmap }
@@ -52,7 +52,7 @@ test "a copy starts after the nearest earlier phase that has hours, or else with
 test "a copy never starts before this week" with scenarios {
   play(() => {
     var roadmap = Roadmap()
-    move_clock(day * 7 * 12)
+    pass_weeks(12)
     (roadmap.ann, roadmap.director) = (signed_in("Ann"), signed_in("admin"))
     expect copy_of(roadmap, roadmap.study, :later_phase, roadmap.rollout) == ["Mia 30 h 12-13"]
   })
@@ -75,7 +75,8 @@ test "a copy of any proposal, linked to any other, starts where the model's does
   set_time_limit(5m)
   play(() => {
     var twin = Twin.with_third_phases()
-    expect twin.attempt(:bo, :move(3, 4, false)) and twin.attempt(:bo, :move(4, 7, false))
+    expect twin.attempt(:bo, :move(3, start: 4, moves_past: false))
+      and twin.attempt(:bo, :move(4, start: 7, moves_past: false))
     unstaffed: List<Int> = each([], [4], [3, 4], [2, 3])
     for deal in unstaffed {
       for was in copy twin.model.deals[deal].blocks {

@@ -1,6 +1,6 @@
-import server/scenarios { day, move_clock }
+import server/scenarios
 import ./hours { take_off }
-import ./main { play, span }
+import ./main { pass_weeks, play, span }
 import ./people { disable }
 import ./reservations { reserve, staffing }
 import ./studio { Studio }
@@ -75,7 +75,7 @@ test "only what a reservation still has to come is passed on, and its past is ke
   play(() => {
     studio = Studio()
     report = studio.signed("Report", studio.mia, span(0, 6), 24)
-    move_clock(day * 14)
+    pass_weeks(2)
     refused: List<(Text, Span, Hours, Text)> = [
       (studio.raj, span(1, 5), 24, "That week has passed. Choose this week or a later one."),
       (studio.raj, span(2, 5), 24, "Choose weeks that the reservation covers."),

@@ -1,10 +1,10 @@
 // The form that finds cover for one reservation.
 import test_tabs { BrowserTab, css }
-import server/scenarios { day, move_clock, wait }
+import server/scenarios { wait }
 import ../share/weeks { Span }
 import ./decisions { sign_deal }
 import ./hours { take_off }
-import ./main { play, span, week }
+import ./main { pass_weeks, play, span, week }
 import ./people { disable, invited }
 import ./proposal { Hours }
 import ./reservations { reserve, revise, staffing }
@@ -67,7 +67,7 @@ test "the form offers only the weeks that haven't passed" with scenarios, test_t
     studio = Studio()
     take_off(studio.director, studio.raj, span(1, 1))
     report = studio.signed("Report", studio.mia, span(0, 6), 24)
-    move_clock(day * 14)
+    pass_weeks(2)
     tab = studio.director.open_tab("/proposals/{report}")
     tab.click("Find cover for Mia's hours, Mar 1 – Apr 9, 2027")
     expect choices(tab) == "24 h 2-5" and tab.count(css("dialog option")) == 2 * 4
@@ -135,7 +135,7 @@ test "a warning offers cover only for a reservation that clashes this week or la
     ]
 
     for (person_id, weeks, hours) in work { reserve(studio.ann, film, person_id, weeks, hours) }
-    move_clock(day * 21)
+    pass_weeks(3)
     tab = studio.ann.open_tab("/proposals/{film}")
     expect tab.count(css(".obstacles li")) == 3 and tab.count(css(".obstacles button")) == 2
     tab.click("Find cover for Mia")

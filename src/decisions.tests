@@ -2,7 +2,7 @@ import test_tabs { css }
 import server/scenarios { TestClient, wait }
 import ./account { signed_in }
 import ./hours { set_hours, take_off }
-import ./main { play, span, week }
+import ./main { pass_weeks, play, span, week }
 import ./people { hire, invited }
 import ./proposals { details, pitch }
 import ./reservations { reserve, revise }
@@ -167,7 +167,7 @@ test "a deal whose start has passed says so, and can still be signed" with scena
     site = pitch(director, "Site")
     reserve(director, site, hire(director, "Mia"), span(0, 2), 8)
     expect director.open_tab("/proposals/{site}").count(css(".late")) == 0
-    wait(168h)
+    pass_weeks(1)
     expect signed_in("admin").open_tab("/proposals/{site}").count(css(".late")) == 1
     sign_deal(signed_in("admin"), site)
   })

@@ -1,8 +1,8 @@
 // Reserving the hours of someone whose account is disabled. Week 0 is that of Mar 1, 2027.
 import test_tabs { BrowserTab, css }
-import server/scenarios { becomes_true, day, move_clock, wait }
+import server/scenarios { becomes_true, wait }
 import ./decisions { lose_deal, sign_deal }
-import ./main { play, span }
+import ./main { pass_weeks, play, press_just_before, span }
 import ./model { Block, Change }
 import ./people { disable, enable, invited }
 import ./reservations { reserve, staffing }
@@ -73,10 +73,10 @@ test "an open or signed proposal warns of them until their hours are over"
     tab.click("Record as signed")
     tab.click("Sign")
     expect tab.texts(css("#decision .badge")) == ["Signed"] and warnings(tab) == [warning]
-    move_clock(day * 14)
+    pass_weeks(2)
     wait(15s)
     expect warnings(tab) == [warning]
-    move_clock(day * 7)
+    pass_weeks(1)
     wait(15s)
     expect warnings(tab) == []
   })
@@ -117,11 +117,7 @@ test "a choice is refused if they're disabled first, and the form keeps it"
     tab.type("Hours each week", "12")
     tab.type("From the week of", "Mar 15, 2027")
     tab.type("Number of weeks", "3")
-    tab.set_network(:late_request(5s))
-    tab.click(button)
-    disable(roadmap.director, bo)
-    tab.set_network(:ok)
-    wait(30s)
+    press_just_before(tab, button, () => disable(roadmap.director, bo))
     expect tab.texts(css(".form-error")) == ["Bo has been disabled. Choose someone else."]
     expect staffing(roadmap.director, roadmap.study) == ["Mia 30 h 1-2"]
     expect tab.value("Who") == bo and tab.is_visible(bo_is_disabled)
@@ -147,7 +143,7 @@ test "each way of staffing treats someone who is disabled as the model does" wit
       (Change.revise(1, mias, rajs), false),
       (Change.pass(1, mias, rajs), false),
       (Change.revise(1, rajs, Block { ..rajs, weeks: 3, hours: 15 }), true),
-      (Change.move(1, 3, false), true),
+      (Change.move(1, start: 3, moves_past: false), true),
       (Change.pitch(:alone, 1, 1), true),
       (Change.release(1, rajs), true),
     )

@@ -5,7 +5,7 @@ import server/scenarios {
 }
 import ./account { code_mailed_to, mailed_code, signed_in }
 import ./hours { set_hours, take_off }
-import ./main { play, span, week }
+import ./main { play, press_just_before, span, week }
 import ./people { Account, Colleague, Newcomer, disable, enable, full_timer, hire, invited }
 import ./person { WeeklyHours }
 import ./proposals { pitch }
@@ -123,10 +123,7 @@ test "an invitation isn't sent again if the person joins while the request is on
     (_, code) = invite_cy(director)
     (office, since) = (director.open_tab("/team"), checkpoint())
     office.click("Manage Cy Ray")
-    office.set_network(:late_request(5s))
-    office.click("Send invitation again")
-    accept(code)
-    wait(6s)
+    press_just_before(office, "Send invitation again", () => accept(code))
     expect office.is_visible("Cy Ray has already joined.")
     expect count_mails(since) == 0
     expect signed_in("cy").send(Server.account.me()).role is :lead

@@ -1,9 +1,9 @@
 import calls { Edit, Seen }
-import server/scenarios { TestClient, day, move_clock }
+import server/scenarios { TestClient }
 import ./decisions { lose_deal, sign_deal }
 import ./hours { take_off }
 import ./links { pitch_linked }
-import ./main { play, span, week }
+import ./main { pass_weeks, play, span, week }
 import ./model { Actor }
 import ./people { invited }
 import ./proposals { Description }
@@ -209,7 +209,7 @@ test "a phase that would start before this week is named, and nothing moves" wit
 test "the phases stay if the proposal's own move is refused" with scenarios {
   play(() => {
     roadmap = Roadmap()
-    move_clock(day * 21)
+    pass_weeks(3)
     expect move_all(roadmap.ann, roadmap.study, 2) fails e
       and e.message == "That week has passed. Choose this week or a later one."
     expect roadmap.starts() == unmoved
@@ -256,7 +256,7 @@ test "whatever has become of a line of phases, each moves as the model's does" (
       for deal in twin.model.ids() {
         for actor in [Actor.ann, Actor.bo, Actor.dee] {
           wanted = twin.model.this_week + (start + deal + Int(actor)) % 5
-          if twin.attempt(actor, :move_with_phases(deal, wanted, true)) {
+          if twin.attempt(actor, :move_with_phases(deal, start: wanted, moves_past: true)) {
             expect twin.picture() == picture_of(twin.model)
           }
         }

@@ -1,7 +1,7 @@
 // What "Change link" says of the phase that a proposal follows.
 import test_tabs { BrowserTab, css }
 import server/scenarios { TestClient, wait }
-import ./main { play }
+import ./main { play, press_just_before }
 import ./proposals { pitch }
 import ./links { Link, relink, relinking }
 import ./roadmap { Roadmap }
@@ -75,11 +75,7 @@ test "a change to what it would follow stops one press, whether or not the form 
     choose(tab, alternative, "Logo")
     expect sentences(tab) == []
     if each(true, false) {
-      tab.set_network(:late_request(5s))
-      tab.click("Save")
-      relink(roadmap.director, logo, :alone, "")
-      tab.set_network(:ok)
-      wait(30s)
+      press_just_before(tab, "Save", () => relink(roadmap.director, logo, :alone, ""))
       expect tab.has_text(css("dialog"), "The phase that it follows, or would follow, has changed")
     } else {
       relink(roadmap.director, logo, :alone, "")

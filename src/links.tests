@@ -1,9 +1,9 @@
 import calls { Seen }
 import test_tabs { css }
-import server/scenarios { TestClient, wait }
+import server/scenarios { TestClient }
 import ./account { signed_in }
 import ./decisions { deal_of, lose_deal, reopen_deal, sign_deal }
-import ./main { play, span }
+import ./main { pass_weeks, play, span }
 import ./people { hire, invited }
 import ./proposal { Title }
 import ./proposals { Description, NewProposal, details, pitch }
@@ -271,7 +271,7 @@ test "a lost proposal is pitched again, with its hours moved out of the past"
     site = pitch(director, "Site")
     reserve(director, site, hire(director, "Mia"), span(0, 2), 10)
     lose_deal(director, site)
-    wait(168h)
+    pass_weeks(1)
     tab = signed_in("admin").open_tab("/proposals/{site}")
     tab.click("Pitch it again")
     tab.click("Create")

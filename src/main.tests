@@ -1,5 +1,6 @@
 // Scenes run the real main on a simulated network, disk and clock.
-import server/scenarios
+import test_tabs { BrowserTab }
+import server/scenarios { day, move_clock, wait }
 import ../share/weeks { Length, Span, Week }
 import ./account { joined }  // so that stet eval has it
 
@@ -20,3 +21,17 @@ pub fn play(scene: fn()) {
 pub fn week(offset: Int) -> Week { 2982 + offset }
 
 pub fn span(offset: Int, weeks: Length) -> Span { Span { first: week(offset), weeks } }
+
+// This moves the date on, where `wait` would also simulate each open tab through all of those
+// weeks. A session lasts for 30 days, so sign in again after more than four.
+pub fn pass_weeks(count: Int) { move_clock(day * 7 * count) }
+
+// Presses the button, but has `meanwhile` happen before its call arrives. Then waits for the
+// answer.
+pub fn press_just_before(tab: BrowserTab, button: Str, meanwhile: fn()) {
+  tab.set_network(:late_request(5s))
+  tab.click(button)
+  meanwhile()
+  tab.set_network(:ok)
+  wait(30s)
+}

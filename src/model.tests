@@ -63,7 +63,8 @@ pub data Model {
 pub fn Model.after(self, actor: Actor, change: Change) -> Model? {
   var next = copy self
   if not @may(actor, change) or not next.make(actor, change) { return none }
-  is_unticked = change is :move(_, _, false) | :move_with_phases(_, _, false)
+  is_unticked =
+    change is :move(_, _, moves_past: false) | :move_with_phases(_, _, moves_past: false)
   if is_unticked and @ids().any(deal => next.past_hours(deal) != @past_hours(deal)) { return none }
   if next.is_allowed(next.signed()) and next.fits() { next } else { none }
 }

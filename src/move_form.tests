@@ -1,10 +1,10 @@
 // The form that moves a proposal's dates. Week 0 is that of Mar 1, 2027.
 import test_tabs { BrowserTab, css }
-import server/scenarios { TestClient, day, move_clock, wait }
+import server/scenarios { TestClient, move_clock, wait }
 import ../share/weeks { monday_of }
 import ./decisions { sign_deal }
 import ./later_phases { moving }
-import ./main { play, span, week }
+import ./main { pass_weeks, play, press_just_before, span, week }
 import ./people { invited }
 import ./roadmap { Meanwhile, Roadmap, unmoved }
 import ./workload { load }
@@ -131,11 +131,7 @@ test "a change to the phases stops one press, whether or not the form had it"
       (Meanwhile.new_phase, "Study 3, Audit 1, Big 5, Small 5, Rollout 10, Care 14"),
     )
     if each(true, false) {
-      tab.set_network(:late_request(5s))
-      tab.click("Move")
-      roadmap.interfere(what)
-      tab.set_network(:ok)
-      wait(30s)
+      press_just_before(tab, "Move", () => roadmap.interfere(what))
       expect tab.has_text(css("dialog"), "Its later phases have changed since they were shown.")
     } else {
       roadmap.interfere(what)
@@ -222,7 +218,7 @@ fn warned_of(tab: BrowserTab) -> List<Text> { tab.texts(css(".past-hours li")) }
 fn open_form_in_week_4(roadmap: Roadmap) -> BrowserTab {
   sign_deal(roadmap.director, roadmap.study)
   sign_deal(roadmap.director, roadmap.big)
-  move_clock(day * 28)
+  pass_weeks(4)
   open_form(roadmap.director, roadmap.study)
 }
 
@@ -269,14 +265,11 @@ test "a tick for the proposal's own past hours doesn't stand for its phases'"
 }
 
 // Presses Move in the last second before that week begins, so that it arrives just after.
-fn move_just_before(tab: BrowserTab, offset: Int) {
+fn move_as_week_turns(tab: BrowserTab, offset: Int) {
   turn = monday_of(week(offset)).start_of_day()
   move_clock(turn - Clock.now() - 1m)
   wait(59s)
-  tab.set_network(:late_request(5s))
-  tab.click("Move")
-  tab.set_network(:ok)
-  wait(30s)
+  press_just_before(tab, "Move", () => wait(1s))
 }
 
 const past_has_changed =
@@ -287,16 +280,16 @@ test "a move is refused if more hours have passed by the time that it arrives"
   play(() => {
     roadmap = Roadmap()
     sign_deal(roadmap.director, roadmap.study)
-    move_clock(day * 7)
+    pass_weeks(1)
     tab = open_form(roadmap.director, roadmap.study)
     expect not tab.is_visible(past_box)
     tab.type(week_field, "Mar 22, 2027")
-    move_just_before(tab, 2)
+    move_as_week_turns(tab, 2)
     expect tab.texts(css(".form-error")) == [past_has_changed] and roadmap.starts() == unmoved
     expect warned_of(tab) == ["Study: 30 h in past weeks"] and not tab.is_checked(past_box)
 
     tab.click(past_box)
-    move_just_before(tab, 3)
+    move_as_week_turns(tab, 3)
     expect tab.texts(css(".form-error")) == [past_has_changed] and roadmap.starts() == unmoved
     expect warned_of(tab) == ["Study: 60 h in past weeks"]
     expect tab.value(week_field) == "{week(3)}" and tab.is_checked(box) and tab.is_checked(past_box)
@@ -310,11 +303,11 @@ test "past hours that change under a ticked box stop one press" with scenarios, 
     roadmap = Roadmap()
     sign_deal(roadmap.director, roadmap.study)
     sign_deal(roadmap.director, roadmap.big)
-    move_clock(day * 21)
+    pass_weeks(3)
     tab = open_form(roadmap.director, roadmap.study)
     tab.type(week_field, "Apr 5, 2027")
     tab.click(past_box)
-    move_clock(day * 7)
+    pass_weeks(1)
     wait(15s)
     expect warned_of(tab) == ["Study: 60 h in past weeks", "Big: 30 h in past weeks"]
     tab.click("Move")
@@ -327,7 +320,7 @@ test "past hours that change under a ticked box stop one press" with scenarios, 
 test "open proposals leave past weeks with no tick" with scenarios, test_tabs {
   play(() => {
     roadmap = Roadmap()
-    move_clock(day * 28)
+    pass_weeks(4)
     tab = open_form(roadmap.ann, roadmap.study)
     expect warned_of(tab) == [] and not tab.is_visible(past_box)
     tab.type(week_field, "Mar 29, 2027")

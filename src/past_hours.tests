@@ -9,7 +9,8 @@ test "signed hours leave past weeks just when the model's do" with scenarios {
   set_time_limit(5m)
   play(() => {
     var twin = Twin.with_third_phases()
-    expect twin.attempt(:admin, :move(3, 3, false)) and twin.attempt(:admin, :move(4, 5, false))
+    expect twin.attempt(:admin, :move(3, start: 3, moves_past: false))
+      and twin.attempt(:admin, :move(4, start: 5, moves_past: false))
     for deal in 2..each(3, 5) { expect twin.attempt(:admin, :decide(deal, :signed)) }
     for _ in 0..each(1, 2, 4, 6) { twin.pass_a_week() }
 

@@ -3,7 +3,7 @@ import server/scenarios { TestClient, anonymous, becomes_true, kill, start, wait
 import ./account { signed_in }
 import ./decisions { lose_deal, reopen_deal, sign_deal }
 import ./links { pitch_linked, relink, standings }
-import ./main { play }
+import ./main { play, press_just_before }
 import ./people { invited }
 import ./proposal { Title }
 
@@ -146,10 +146,7 @@ test "a new client is refused if the deal is signed first, and the typing stays"
       expect becomes_true(10s, () => tab.is_visible(signed_notice))
       tab.click("Save")
     } else {
-      tab.set_network(:late_request(5s))
-      tab.click("Save")
-      sign_deal(director, id)
-      tab.set_network(:ok)
+      press_just_before(tab, "Save", () => sign_deal(director, id))
     }
 
     wait(10s)

@@ -1,8 +1,8 @@
 import test_tabs { css }
-import server/scenarios { TestClient, day, move_clock, wait }
+import server/scenarios { TestClient, wait }
 import ../share/weeks { Span }
 import ./account { signed_in }
-import ./main { play, span, week }
+import ./main { pass_weeks, play, span, week }
 import ./people { hire, invited }
 import ./proposal { Hours }
 import ./proposals { details, pitch }
@@ -135,7 +135,7 @@ test "any proposal can be moved to the week that's suggested" (ahead: Ahead, has
     site = pitch(director, "Site")
     reserve(director, site, hire(director, "Mia"), span(ahead, 2), 5)
     this_week = if has_waited { 2 } else { 0 }
-    move_clock(day * 7 * this_week)
+    pass_weeks(this_week)
     tab = director.open_tab("/proposals/{site}")
     tab.click("Move dates")
     tab.click("Move")
@@ -181,7 +181,7 @@ test "nothing is put in a week that has passed, but what has begun can be extend
     director = signed_in("admin")
     (site, mia) = (pitch(director, "Site"), hire(director, "Mia"))
     reserve(director, site, mia, span(0, 2), 8)
-    wait(168h)
+    pass_weeks(1)
     later = signed_in("admin")
     expect reserve(later, site, mia, span(0, 2), 8) fails e and e.message.contains("has passed")
     expect revise(later, site, it => { it.span.first = week(-1) }) fails e

@@ -1,10 +1,10 @@
 // Time off that's saved along with its cover.
 import tasks
-import server/scenarios { day, move_clock, power_loss, start, wait }
+import server/scenarios { power_loss, start, wait }
 import ./cover { Cover }
 import ./decisions { reopen_deal }
 import ./hours { take_off }
-import ./main { play, span, week }
+import ./main { pass_weeks, play, span, week }
 import ./people { disable }
 import ./person { TimeOff }
 import ./proposal { Hours }
@@ -193,7 +193,7 @@ test "someone's commitments are their signed reservations that aren't over" with
     _ = studio.signed("Done", studio.mia, span(0, 2), 5)
     ending = studio.signed("Ending", studio.mia, span(0, 3), 5)
     reserve(studio.director, ending, studio.tom, span(3, 1), 5)
-    move_clock(day * 14)
+    pass_weeks(2)
     expect studio.director.send(Server.hours.commitments(studio.mia)).map(it => it.title)
       == ["Ending", "Report", "Logo"]
   })

@@ -282,7 +282,7 @@ test "time off isn't saved without its cover when something else takes the hours
 test "signed work isn't moved into weeks that are being taken away" (lags: Lags) with scenarios {
   play(() => {
     made = race(Twin(), lags, [
-      (:admin, :move(0, 4, false)),
+      (:admin, :move(0, start: 4, moves_past: false)),
       (:dee, :add_time_off(Block { who: :mia, first: 4, weeks: 1, hours: 0 })),
       (:dee, :set_hours(:mia, 5, 10)),
     ])
@@ -293,7 +293,10 @@ test "signed work isn't moved into weeks that are being taken away" (lags: Lags)
 
 test "a deal isn't signed for dates that its lead is moving" (lags: Lags) with scenarios {
   play(() => {
-    made = race(Twin(), lags, [(:ann, :move(1, 2, false)), (:dee, :decide(1, :signed))])
+    made = race(Twin(), lags, [
+      (:ann, :move(1, start: 2, moves_past: false)),
+      (:dee, :decide(1, :signed)),
+    ])
     expect made == [true, false] or made == [false, true]
   })
 }
@@ -304,11 +307,13 @@ test "phases move before a change to any of them, or else nothing moves" (lags: 
     was = Block { who: :mia, first: 1, weeks: 2, hours: 30 }
     rival = each(
       Change.revise(4, was, Block { ..was, hours: 25 }),
-      Change.move_with_phases(3, 2, false),
+      Change.move_with_phases(3, start: 2, moves_past: false),
       Change.decide(5, :lost),
     )
-    made =
-      race(Twin.with_third_phases(), lags, [(:bo, :move_with_phases(2, 3, false)), (:dee, rival)])
+    made = race(Twin.with_third_phases(), lags, [
+      (:bo, :move_with_phases(2, start: 3, moves_past: false)),
+      (:dee, rival),
+    ])
     expect made == [true, false] or made == [false, true]
   })
 }
@@ -316,7 +321,10 @@ test "phases move before a change to any of them, or else nothing moves" (lags: 
 test "a lead's move comes before a phase is handed over, or else is refused" (lags: Lags)
     with scenarios {
   play(() => {
-    made = race(Twin(), lags, [(:bo, :move_with_phases(2, 3, false)), (:dee, :hand_over(3, :ann))])
+    made = race(Twin(), lags, [
+      (:bo, :move_with_phases(2, start: 3, moves_past: false)),
+      (:dee, :hand_over(3, :ann)),
+    ])
     expect made[1]
   })
 }

@@ -1,13 +1,13 @@
 // The real server's side of model.tests: it makes a model's changes, and compares what each shows.
 import calls { Edit, Seen }
-import server/scenarios { Call, Reply, TestClient, day, move_clock }
+import server/scenarios { Call, Reply, TestClient }
 import ./account { signed_in }
 import ./cover { Cover }
 import ./decisions { deal_of }
 import ./hours
 import ./later_phases
 import ./links { Link, LinkKind, relinking }
-import ./main { span, week }
+import ./main { pass_weeks, span, week }
 import ./model { Actor, Bar, Block, Change, Deal, Model, Relief, Worker }
 import ./people { invited }
 import ./person { TimeOff }
@@ -109,7 +109,7 @@ pub fn is_accepted(reply: Reply) -> Bool {
 }
 
 pub fn Twin.pass_a_week(edit self) {
-  move_clock(day * 7)
+  pass_weeks(1)
   @model.this_week += 1
 
   // A session lasts for 30 days.
