@@ -82,6 +82,19 @@ test "an open or signed proposal warns of them until their hours are over"
   })
 }
 
+test "a copy of a proposal's hours keeps theirs, and warns of them" with scenarios, test_tabs {
+  play(() => {
+    (roadmap, _) = after_bo_has_left()
+    tab = roadmap.ann.open_tab("/proposals/{roadmap.study}")
+    tab.click("Add a later phase")
+    tab.type("Title", "Review")
+    tab.click("Create")
+    expect staffing(roadmap.ann, tab.address().replace("/proposals/", ""))
+      == ["Mia 30 h 3-4", "Bo 10 h 3-4"]
+    expect warnings(tab) == ["Bo is disabled, but still has hours reserved here."]
+  })
+}
+
 test "a lost or dropped proposal doesn't warn of them" with scenarios, test_tabs {
   play(() => {
     (roadmap, _) = after_bo_has_left()

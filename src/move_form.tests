@@ -6,11 +6,15 @@ import ./decisions { sign_deal }
 import ./later_phases { moving }
 import ./main { pass_weeks, play, press_just_before, span, week }
 import ./people { invited }
+import ./reservations { reserve }
 import ./roadmap { Meanwhile, Roadmap, unmoved }
 import ./workload { load }
 
 const box = "Move its later phases too"
 const week_field = "Start in the week of"
+
+const rollout_is_too_late =
+  "Rollout would have hours that start more than 104 weeks ahead. Choose an earlier week."
 
 fn open_form(planner: TestClient, id: Str) -> BrowserTab {
   tab = planner.open_tab("/proposals/{id}")
@@ -119,6 +123,21 @@ test "a refusal names the phase, and the form keeps its week" with scenarios, te
   })
 }
 
+test "a phase that would start too late is refused before the proposal's own hours are"
+    with scenarios, test_tabs {
+  play(() => {
+    roadmap = Roadmap()
+    reserve(roadmap.ann, roadmap.study, roadmap.raj, span(104, 1), 5)
+    tab = open_form(roadmap.ann, roadmap.study)
+    tab.type(week_field, "Mar 15, 2027")
+    tab.click("Move")
+    expect tab.texts(css(".form-error")) == ["Everything has to start in the next two years."]
+    tab.type(week_field, "Jan 15, 2029")
+    tab.click("Move")
+    expect tab.texts(css(".form-error")) == [rollout_is_too_late] and roadmap.starts() == unmoved
+  })
+}
+
 test "a change to the phases stops one press, whether or not the form had it"
     with scenarios, test_tabs {
   play(() => {
@@ -211,6 +230,9 @@ test "a press before the phases have been named moves nothing" with scenarios, t
 
 const past_box = "Move those hours too"
 
+const needs_a_tick =
+  "That would move signed hours out of past weeks. Tick “Move those hours too” to agree."
+
 // Each proposal that the form warns of, such as "Study: 60 h in past weeks".
 fn warned_of(tab: BrowserTab) -> List<Text> { tab.texts(css(".past-hours li")) }
 
@@ -231,8 +253,7 @@ test "signed hours only leave past weeks once the director has ticked them"
     tab.click("Move")
     expect load(roadmap.director, roadmap.mia, span(0, 13)) == "0 30 30 30 30 30 30 0 0 0 0 0 0"
     expect roadmap.starts() == unmoved
-    expect tab.texts(css(".form-error"))
-      == ["That would move signed hours out of past weeks. Tick “Move those hours too” to agree."]
+    expect tab.texts(css(".form-error")) == [needs_a_tick]
 
     expect warned_of(tab) == ["Study: 60 h in past weeks", "Big: 30 h in past weeks"]
     expect tab.has_text(css(".past-hours"), "can't be moved back") and not tab.is_checked(past_box)
@@ -242,6 +263,61 @@ test "signed hours only leave past weeks once the director has ticked them"
     tab.click(past_box)
     tab.click("Move")
     expect not is_open(tab) and roadmap.starts() == "Study 4, Audit 1, Big 6, Small 3, Rollout 11"
+  })
+}
+
+test "the tick is asked for before a phase is refused for starting too late"
+    with scenarios, test_tabs {
+  play(() => {
+    roadmap = Roadmap()
+    tab = open_form_in_week_4(roadmap)
+    tab.type(week_field, "Feb 26, 2029")
+    expect tab.value(week_field) == "{week(104)}"
+    tab.click("Move")
+    expect tab.texts(css(".form-error")) == [needs_a_tick]
+    tab.click(past_box)
+    tab.click("Move")
+    expect tab.texts(css(".form-error")) == [rollout_is_too_late] and roadmap.starts() == unmoved
+  })
+}
+
+test "a phase's past hours need no tick if it stays where it is" with scenarios, test_tabs {
+  play(() => {
+    roadmap = Roadmap()
+    sign_deal(roadmap.director, roadmap.study)
+    sign_deal(roadmap.director, roadmap.big)
+    alone = open_form(roadmap.director, roadmap.study)
+    alone.click(box)
+    alone.type(week_field, "May 10, 2027")
+    alone.click("Move")
+    pass_weeks(4)
+
+    tab = open_form(roadmap.director, roadmap.study)
+    expect warned_of(tab) == ["Big: 30 h in past weeks"]
+    tab.click(box)
+    expect warned_of(tab) == [] and not tab.is_visible(past_box)
+    tab.type(week_field, "May 17, 2027")
+    tab.click("Move")
+    expect not is_open(tab) and roadmap.starts() == "Study 11, Audit 1, Big 3, Small 3, Rollout 8"
+  })
+}
+
+test "past hours are named with the proposal's first, and then by start and title"
+    with scenarios, test_tabs {
+  play(() => {
+    roadmap = Roadmap()
+    Roadmap { director, ann, study, big, .. } = roadmap
+    later = [("Warm-up", 0), ("aftercare", 3)].map(
+      ((title, start)) => roadmap.add_phase(ann, title, big, start)
+    )
+    for id in [study, big] + later { sign_deal(director, id) }
+    pass_weeks(4)
+    expect warned_of(open_form(director, study)) == [
+      "Study: 60 h in past weeks",
+      "Warm-up: 5 h in past weeks",
+      "aftercare: 5 h in past weeks",
+      "Big: 30 h in past weeks",
+    ]
   })
 }
 

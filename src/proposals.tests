@@ -4,14 +4,19 @@ import ./account { signed_in }
 import ./decisions { lose_deal, reopen_deal, sign_deal }
 import ./links { pitch_linked, relink, standings }
 import ./main { play, press_just_before }
-import ./people { invited }
+import ./people { disable, full_timer, invited }
 import ./proposal { Title }
+import ./roadmap { Roadmap }
 
 pub fn pitch(lead: TestClient, title: Title) -> Text {
   lead.send(Server.proposals.add(NewProposal { brief: Description { title, client: "Acme" } }))
 }
 
 pub fn details(planner: TestClient, id: Str) -> Details { planner.send(Server.proposals.one(id)) }
+
+pub fn hand_over_to(director: TestClient, id: Str, lead_id: Text) {
+  _ = director.send(Server.proposals.hand_over(id, Edit.of(details(director, id).lead_id, lead_id)))
+}
 
 fn save_brief(planner: TestClient, id: Str, typed: Description) {
   _ = planner.send(Server.proposals.describe(id, Edit.of(details(planner, id).brief, typed)))
@@ -69,6 +74,34 @@ test "a lead reads another's proposal, and edits it only once it's handed over"
     office.click(css("dialog button.primary"))
     retitle(bo, site, "Mine")
     expect retitle(ann, site, "No, mine") fails e and e.kind is :forbidden
+  })
+}
+
+test "a proposal isn't handed to a lead who has just been disabled" with scenarios, test_tabs {
+  play(() => {
+    (Roadmap { director, study, .. }, (_, bo)) = (Roadmap(), invited("Bo", :lead))
+    office = director.open_tab("/proposals/{study}")
+    office.click("More")
+    office.click("Hand over to another lead")
+    office.type("New lead", "Bo")
+    press_just_before(office, "Hand over", () => disable(director, bo))
+    expect office.texts(css(".form-error")) == ["Choose an account lead or a director."]
+    expect details(director, study).lead == "Ann"
+    expect office.texts(css("dialog option")) == ["Ann", "Director"]
+  })
+}
+
+test "a lead who is only invited can be handed a proposal, and isn't removed while they have it"
+    with scenarios {
+  play(() => {
+    Roadmap { director, ann, audit, .. } = Roadmap()
+    director.send(Server.people.invite(full_timer("Cy"), "cy@example.com", :lead))
+    cy = director.send(Server.proposals.leads()).first_where(it => it.name == "Cy") else never
+    hand_over_to(director, audit, cy.id)
+    expect director.send(Server.people.remove(cy.id)) fails e
+      and e.message == "They lead a proposal, so hand that over first."
+    hand_over_to(director, audit, ann.send(Server.account.me()).id)
+    director.send(Server.people.remove(cy.id))
   })
 }
 

@@ -2,10 +2,13 @@ import test_tabs { css }
 import server/scenarios { TestClient, wait }
 import ../share/weeks { Span }
 import ./account { signed_in }
-import ./main { pass_weeks, play, span, week }
-import ./people { hire, invited }
+import ./decisions { sign_deal }
+import ./main { pass_weeks, play, press_just_before, span, week }
+import ./people { disable, hire, invited }
 import ./proposal { Hours }
 import ./proposals { details, pitch }
+import ./roadmap { Roadmap }
+import ./workload { load }
 
 pub fn reserve(planner: TestClient, proposal_id: Str, person_id: Str, weeks: Span, hours: Hours) {
   planner.send(Server.reservations.add(proposal_id, Reservation { person_id, span: weeks, hours }))
@@ -222,5 +225,51 @@ test "hours are only reserved for someone on the team, who then stays on it" wit
     reserve(director, site, mia, span(0, 1), 8)
     expect director.send(Server.people.remove(mia)) fails e
       and e.message.contains("Set their hours to 0")
+  })
+}
+
+test "one signed reservation leaves past weeks with no tick" with scenarios, test_tabs {
+  play(() => {
+    Roadmap { director, mia, study, .. } = Roadmap()
+    sign_deal(director, study)
+    pass_weeks(2)
+    tab = director.open_tab("/proposals/{study}")
+    tab.click("Change Mia's hours, Mar 8 – Mar 19, 2027")
+    tab.type("From the week of", "Mar 22, 2027")
+    expect tab.count(css("dialog [type=checkbox]")) == 0
+    tab.click("Save")
+    expect load(director, mia, span(1, 4)) == "0 0 30-60 30-60"
+  })
+}
+
+test "a proposal with 200 reservations takes no more for anyone, but they can be changed"
+    with scenarios {
+  set_time_limit(2m)
+  play(() => {
+    (Roadmap { director, ann, mia, raj, audit, .. }, (_, bo)) = (Roadmap(), invited("Bo"))
+    for _ in 1..200 { reserve(ann, audit, raj, span(2, 1), 1) }
+    disable(director, bo)
+    for person_id in [mia, bo] {
+      expect reserve(ann, audit, person_id, span(1, 1), 5) fails e
+        and e.message == "A proposal can have up to 200 reservations. Split it into phases."
+    }
+
+    revise(ann, audit, it => { it.hours = 9 })
+    expect staffing(ann, audit).size == 200 and staffing(ann, audit)[0] == "Raj 9 h 1-1"
+  })
+}
+
+test "hours that have just been released can't be changed, or released again"
+    with scenarios, test_tabs {
+  play(() => {
+    Roadmap { director, ann, study, .. } = Roadmap()
+    releasing = Server.reservations.release(study, Seen.of(lines(ann, study)[0]))
+    refusal = "Those hours have already been released."
+    tab = ann.open_tab("/proposals/{study}")
+    tab.click("Change Mia's hours, Mar 8 – Mar 19, 2027")
+    tab.type("Hours each week", "20")
+    press_just_before(tab, "Save", () => director.send(releasing))
+    expect tab.is_visible(refusal) and staffing(ann, study) == []
+    expect ann.send(releasing) fails e and e.kind is :not_found and e.message == refusal
   })
 }

@@ -1,5 +1,5 @@
 // A line of phases with alternatives, which scenes about dates and links start from.
-import calls { Edit, Seen }
+import calls { Seen }
 import server/scenarios { TestClient }
 import ./account { signed_in }
 import ./decisions { lose_deal }
@@ -7,7 +7,7 @@ import ./links { pitch_linked, relink }
 import ./main { span, week }
 import ./people { hire, invited }
 import ./proposal { Title }
-import ./proposals { details, pitch }
+import ./proposals { hand_over_to, pitch }
 import ./reservations { lines, reserve, revise }
 
 // Mia and Raj have 40 hours each, and these open proposals are Ann's:
@@ -87,9 +87,6 @@ pub fn Roadmap.interfere(self, what: Meanwhile) {
     :loss => lose_deal(@director, @small)
     :new_phase => _ = @add_phase(@ann, "Care", @rollout, 12)
     :new_link => relink(@ann, @rollout, :later_phase, @audit)
-    :handover => {
-      to_director = Edit.of(details(@ann, @big).lead_id, @director.send(Server.account.me()).id)
-      _ = @director.send(Server.proposals.hand_over(@big, to_director))
-    }
+    :handover => hand_over_to(@director, @big, @director.send(Server.account.me()).id)
   }
 }
