@@ -5,9 +5,9 @@ import server/two_worlds
 import ./account { joined, signed_in }
 import ./cover
 import ./decisions { lose_deal }
-import ./later_phases { moving }
 import ./links { pitch_linked, relink }
 import ./main { play, span }
+import ./moves { moving }
 import ./people { full_timer, invited }
 import ./proposal { Reservation }
 import ./proposals { Description, NewProposal, pitch }
@@ -141,7 +141,7 @@ fn set_up_users(name: Str) -> Customer {
       "/_calls/impact/*", "/_calls/proposals/*", "/_calls/reservations/*", "/_calls/hours/rename",
       "/_calls/hours/set_weekly", "/_calls/hours/add_time_off", "/_calls/hours/cancel_time_off",
       "/_calls/hours/commitments", "/_calls/cover/*", "/_calls/substitutes/*",
-      "/_calls/later_phases/*", "/_calls/past_hours/*",
+      "/_calls/moves/*",
     ],
     refused: [(signed_out, "/_calls/account/me"), (lead, only_for_directors)],
     leavers: [(leaver, director.new_call(Server.people.set_disabled(leaver_id, true)))],

@@ -3,11 +3,14 @@ import calls
 import zone
 import ../share/weeks { horizon, monday_of }
 
-pub fn check_can_start(week: Int, this_week: Int) {
+pub fn check_has_not_passed(week: Int, this_week: Int) {
   if week < this_week {
     fail calls.invalid("That week has passed. Choose this week or a later one.")
   }
+}
 
+pub fn check_can_start(week: Int, this_week: Int) {
+  check_has_not_passed(week, this_week)
   if week > this_week + horizon {
     fail calls.invalid("Everything has to start in the next two years.")
   }

@@ -2,13 +2,15 @@
 import calls { CallError, Seen }
 import server/backend { Now, Tx, User }
 import server/members { Members }
+import ../share/staleness { out_of_date }
 import ../share/weeks { Span, Week, horizon, week_at }
 import ./access
+import ./calendar
 import ./capacity
 import ./outcomes { hours_of, hours_once_won }
 import ./person { Person }
 import ./proposal { Hours, Proposal, Reservation, max_reservations }
-import ./reservations { Line }
+import ./reservations { Line, find_to_pass_on }
 import ./state { State }
 
 // `passed` is the new reservation, whose hours come out of the one that was seen.
@@ -126,25 +128,14 @@ fn hand_on(
 const has_changed = "That reservation has changed since it was shown. Look at it again."
 
 fn as_seen(saved: Proposal, seen: Line) -> Reservation {
-  source = find(saved, seen.id)
+  source = find_to_pass_on(saved, seen.id)
   if source != seen.reservation { fail out_of_date(has_changed) }
   source
 }
 
-pub fn find(saved: Proposal, id: Str) -> Reservation {
-  saved.reservations.get(id)
-    else fail out_of_date("That reservation has since been released or passed on.")
-}
-
-// This has the code of a `Seen`'s refusal, by which a form knows that its screen was behind.
-fn out_of_date(message: Str) -> CallError { calls.invalid(message).with_code("changed_elsewhere") }
-
 // Only weeks and hours that the reservation has can be passed on, and no week that has passed.
 pub fn check_is_part(source: Reservation, span: Span, hours: Hours, this_week: Week) {
-  if span.first < this_week {
-    fail calls.invalid("That week has passed. Choose this week or a later one.")
-  }
-
+  calendar.check_has_not_passed(span.first, this_week)
   if span.first < source.span.first or span.last() > source.span.last() {
     fail calls.invalid("Choose weeks that the reservation covers.")
   }
@@ -203,7 +194,7 @@ fn split(edit saved: Proposal, edit tx: Tx, id: Str, passed: Reservation, this_w
     other_id == id or saved.reservations.values().has(it)
   }
 
-  source = find(saved, id)
+  source = find_to_pass_on(saved, id)
   kept = what_is_left(source, passed)
   if saved.reservations.size + kept.size > max_reservations {
     fail calls.invalid(

@@ -3,6 +3,7 @@ import server/scenarios { TestClient, wait }
 import ./account { signed_in }
 import ./hours { set_hours, take_off }
 import ./main { pass_weeks, play, span, week }
+import ./moves { moving_alone }
 import ./people { hire, invited }
 import ./proposals { details, pitch }
 import ./reservations { reserve, revise }
@@ -91,7 +92,7 @@ test "a proposal's own reservations add up, and signed work can't be made not to
 
     // Work that's finished by then doesn't keep her from going part-time, and can't be moved there.
     set_hours(director, mia, week(3), 10)
-    moving = Server.reservations.move_start(site, Seen.of(deal_of(director, site).lines), week(2))
+    moving = moving_alone(site, deal_of(director, site).lines, 2)
     expect director.send(moving) fails e and e.message.contains("only 10 h")
   })
 }

@@ -3,8 +3,8 @@ import test_tabs { BrowserTab, css }
 import server/scenarios { TestClient, move_clock, wait }
 import ../share/weeks { monday_of }
 import ./decisions { sign_deal }
-import ./later_phases { moving }
 import ./main { pass_weeks, play, press_just_before, span, week }
+import ./moves { moving }
 import ./people { invited }
 import ./reservations { reserve }
 import ./roadmap { Meanwhile, Roadmap, unmoved }

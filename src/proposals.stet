@@ -8,6 +8,7 @@ import ./pipeline { Entry, Pipeline, Standing }
 import ./proposal { Brief, Client, Notes, Proposal, Title }
 import ./reservations { Line, lines_of }
 import ./roles
+import ./shift
 import ./state { database, State }
 
 pub data Summary {
@@ -108,7 +109,7 @@ export mutation add(user: User, edit db: State, edit tx: Tx, now: Now, new: NewP
   if new.copies is some(source_id) {
     source = access.proposal(db, user, source_id)
     start = max(start_of_copy(pipeline, proposal, source) else 0, week_at(now))
-    proposal.reservations = reservations.starting_in(source, start, week_at(now))
+    proposal.reservations = shift.starting_in(source, start, week_at(now))
   }
 
   id = tx.new_id()

@@ -2,12 +2,11 @@
 import calls { Edit, Seen }
 import server/backend { Now, Request, Tx, User }
 import server/members { Members }
+import ../share/staleness { out_of_date }
 import ../share/weeks { Week, week_at }
 import ./access
 import ./calendar
 import ./capacity
-import ./later_phases { Stamp }
-import ./past_hours
 import ./person { Profile }
 import ./proposal { Proposal, Reservation, max_reservations }
 import ./state { database, State }
@@ -94,7 +93,7 @@ export mutation change(
   claim if succeeds { chooses_nobody_disabled(old db, db, old tx) }
 
   var saved = access.proposal_to_staff(db, user, proposal_id)
-  current = find(saved, id)
+  current = find_to_edit(saved, id)
   wanted = typed.over(current)
   if wanted.person_id != current.person_id {
     check_can_choose(db, tx.members, user, wanted.person_id)
@@ -113,7 +112,7 @@ export mutation change(
 export mutation release(user: User, edit db: State, proposal_id: Text, seen: Seen<Line>) {
   var saved = access.proposal_to_staff(db, user, proposal_id)
   id = seen.value.id
-  seen.check_unchanged(Line { id, reservation: find(saved, id) })
+  seen.check_unchanged(Line { id, reservation: find_to_edit(saved, id) })
   saved.reservations.retain((other_id, _) => other_id != id)
   save(edit db, proposal_id, saved)
 }
@@ -136,100 +135,15 @@ fn save(edit db: State, id: Str, changed: Proposal) {
   if changed.status is :signed { capacity.check(db) }
 }
 
-fn find(saved: Proposal, id: Str) -> Reservation {
+fn find_to_edit(saved: Proposal, id: Str) -> Reservation {
   saved.reservations.get(id) else fail calls.not_found("Those hours have already been released.")
 }
 
-// Moves every reservation by the same number of weeks, as when a client is slow to decide. Its
-// later phases go with it if `phases` says which were shown. `past` has the signed hours in past
-// weeks that were shown, by proposal, and `moves_past` agrees to move those. This is one change, so
-// a refusal undoes all of it.
-export mutation move_start(
-  user: User,
-  edit db: State,
-  now: Now,
-  proposal_id: Text,
-  seen: Seen<List<Line>>,
-  start: Week,
-  // allow(unchecked-edit): this default names no phases, so it decides nothing about them.
-  phases: Seen<List<Stamp>?> = Seen.of(none),
-  // allow(unchecked-edit): this default names no hours, so it agrees to none.
-  past: Seen<Map<Text, Int>> = Seen.of(Map()),
-  moves_past: Bool = false,
-) {
-  // Signed hours only leave past weeks if a director agreed to just those hours.
-  claim every id: Text {
-    is_changed = not identical(db.proposals.row(id), (old db).proposals.row(id))
-    if succeeds and is_changed and past_hours.has_begun(old db, id, week_at(now)) {
-      access.is_director(user)
-        and moves_past
-        and past_hours.is_total(old db, id, week_at(now), past.value.get(id))
-    }
-  }
-
-  claim if succeeds
-      and db.proposals.row(proposal_id) is some(moved)
-      and not moved.reservations.is_empty() {
-    (every _, it in moved.reservations { it.span.first >= start })
-      and (any _, it in moved.reservations { it.span.first == start })
-  }
-
-  claim if succeeds { later_phases.only_moves_own(old db, db, user) }
-  claim if succeeds and capacity.overbooks_nobody(old db) { capacity.overbooks_nobody(db) }
-
-  spec named = phases.value else []
-  spec old_start = (old db).proposals.row(proposal_id)?.first_week() else start
-  claim every id: Text {
-    if succeeds {
-      if id == proposal_id or named.any(it => it.id == id) {
-        later_phases.has_moved(old db, db, id, start - old_start, week_at(now))
-      } else {
-        identical(db.proposals.row(id), (old db).proposals.row(id))
-      }
-    }
-  }
-
-  var saved = access.proposal_to_staff(db, user, proposal_id)
-  seen.check_unchanged(lines_of(saved))
-  moving = [proposal_id] + (phases.value else []).map(it => it.id)
-  past_hours.check_agreed(db, moving, week_at(now), past.value, moves_past)
-  if phases.value is some(shown) {
-    weeks = start - (saved.first_week() else start)
-    later_phases.move(user, edit db, week_at(now), proposal_id, shown, weeks)
-  }
-
-  saved.reservations = starting_in(saved, start, week_at(now))
-  db.proposals.put(proposal_id, saved)
-
-  // Phases may pass through each other's weeks, so this waits until all of them have moved.
-  if saved.status is :signed or (phases.value?.size else 0) > 0 {
-    capacity.check(db)
-  } else {
-    prove db.proposals.differs_only_at((old db).proposals, proposal_id)
-    prove capacity.adds_no_signed_work(old db, db)
-  }
-}
-
-// The proposal's reservations, moved together so that the earliest begins in `start`.
-pub fn starting_in(saved: Proposal, start: Int, this_week: Week) -> Map<Text, Reservation> {
-  claim if succeeds {
-    later_phases.are_shifted(
-      saved.reservations,
-      result,
-      start - (saved.first_week() else start),
-      this_week,
-    )
-  }
-
-  var moved = copy saved.reservations
-  old_start = saved.first_week() else return moved
-  for _, edit reservation in moved {
-    first = reservation.span.first - old_start + start
-    calendar.check_can_start(first, this_week)
-    reservation.span.first = first
-  }
-
-  moved
+// Unlike an edit, a pass is refused as out of date if its reservation is gone. The form for time
+// off sends several, and that tells it to drop this one's cover and keep the rest.
+pub fn find_to_pass_on(saved: Proposal, id: Str) -> Reservation {
+  saved.reservations.get(id)
+    else fail out_of_date("That reservation has since been released or passed on.")
 }
 
 // ## What the claims mean

@@ -4,6 +4,7 @@ import ../share/weeks { Span }
 import ./account { signed_in }
 import ./decisions { sign_deal }
 import ./main { pass_weeks, play, press_just_before, span, week }
+import ./moves { moving_alone }
 import ./people { disable, hire, invited }
 import ./proposal { Hours }
 import ./proposals { details, pitch }
@@ -105,7 +106,7 @@ test "an open form adds what it showed, whatever happens to the proposal's other
       :reserve => reserve(director, site, raj, span(20, 9), 5)
       :extend => revise(director, site, it => { it.span.weeks = 9 })
       :release => director.send(Server.reservations.release(site, Seen.of(seen[0])))
-      :move => director.send(Server.reservations.move_start(site, Seen.of(seen), week(20)))
+      :move => director.send(moving_alone(site, seen, 20))
     }
 
     wait(15s)
@@ -174,8 +175,7 @@ test "a lead can't touch the hours of another's proposal" with scenarios, test_t
     expect revise(bo, site, it => { it.hours = 1 }) fails e and e.kind is :forbidden
     expect bo.send(Server.reservations.release(site, Seen.of(seen[0]))) fails e
       and e.kind is :forbidden
-    expect bo.send(Server.reservations.move_start(site, Seen.of(seen), week(2))) fails e
-      and e.kind is :forbidden
+    expect bo.send(moving_alone(site, seen, 2)) fails e and e.kind is :forbidden
   })
 }
 
@@ -189,7 +189,7 @@ test "nothing is put in a week that has passed, but what has begun can be extend
     expect reserve(later, site, mia, span(0, 2), 8) fails e and e.message.contains("has passed")
     expect revise(later, site, it => { it.span.first = week(-1) }) fails e
       and e.message.contains("has passed")
-    moving = Server.reservations.move_start(site, Seen.of(lines(later, site)), week(0))
+    moving = moving_alone(site, lines(later, site), 0)
     expect later.send(moving) fails e and e.message.contains("has passed")
     revise(later, site, it => { it.span.weeks = 5 })
   })
@@ -210,8 +210,7 @@ test "a screen that's behind can't undo a change to the hours" with scenarios {
 
     expect director.send(Server.reservations.release(site, Seen.of(stale[0]))) fails e
       and e.code == "changed_elsewhere"
-    expect director.send(Server.reservations.move_start(site, Seen.of(stale), week(1))) fails e
-      and e.code == "changed_elsewhere"
+    expect director.send(moving_alone(site, stale, 1)) fails e and e.code == "changed_elsewhere"
     expect director.send(Server.proposals.delete(whole)) fails e and e.code == "changed_elsewhere"
   })
 }

@@ -7,9 +7,8 @@ import ./cover
 import ./decisions
 import ./hours
 import ./impact
-import ./later_phases
 import ./links
-import ./past_hours
+import ./moves
 import ./people
 import ./proposals
 import ./reservations
@@ -33,9 +32,8 @@ pub fn add(edit router: backend.Router) {
   decisions.add_routes(edit router)
   hours.add_routes(edit router)
   impact.add_routes(edit router)
-  later_phases.add_routes(edit router)
   links.add_routes(edit router)
-  past_hours.add_routes(edit router)
+  moves.add_routes(edit router)
   people.add_routes(edit router)
   proposals.add_routes(edit router)
   reservations.add_routes(edit router)

@@ -11,6 +11,7 @@ import ./impact
 import ./outcomes { are_sound, could_happen, could_sign, hours_of, hours_once_won }
 import ./person { Person }
 import ./proposal { Hours, Proposal, Reservation }
+import ./reservations { find_to_pass_on }
 import ./state { database, State }
 import ./workload
 
@@ -63,7 +64,7 @@ fn list_in(
     }
   }
 
-  source = cover.find(access.proposal_to_staff(db, user, need.proposal_id), need.line_id)
+  source = find_to_pass_on(access.proposal_to_staff(db, user, need.proposal_id), need.line_id)
   cover.check_is_part(source, need.span, need.hours, this_week)
   forecast = impact.once_signed(access.pipeline(db, user), need.proposal_id)
     else panic("only an open or signed proposal can be staffed")

@@ -5,10 +5,10 @@ import ./account { signed_in }
 import ./cover { Cover }
 import ./decisions { deal_of }
 import ./hours
-import ./later_phases
 import ./links { Link, LinkKind, relinking }
 import ./main { pass_weeks, span, week }
 import ./model { Actor, Bar, Block, Change, Deal, Model, Relief, Worker }
+import ./moves { Stamp }
 import ./people { invited }
 import ./person { TimeOff }
 import ./proposal { Reservation }
@@ -153,29 +153,12 @@ pub fn Twin.request(self, actor: Actor, change: Change) -> Call {
     }
     :release(deal, was) =>
       client.new_call(Server.reservations.release(ids[deal], Seen.of(@line(deal, was))))
-    :move(deal, start, moves_past) => {
-      (shown, past) = (Seen.of(lines(reader, ids[deal])), Seen.of(@past_hours([deal])))
-      client.new_call(
-        Server.reservations.move_start(
-          ids[deal],
-          shown,
-          week(start),
-          Seen.of(none),
-          past,
-          moves_past,
-        )
-      )
-    }
+    :move(deal, start, moves_past) => client.new_call(@moving(deal, start, none, [], moves_past))
     :move_with_phases(deal, start, moves_past) => {
-      shown = Seen.of(lines(reader, ids[deal]))
-
       // Which phases are named depends on who is asking.
       asker = if @model.is_planner(actor) { client } else { reader }
-      named = Seen.of(some(asker.send(Server.later_phases.of(ids[deal])).stamps))
-      past = Seen.of(@past_hours([deal] + @model.phases_to_move(actor, deal)))
-      client.new_call(
-        Server.reservations.move_start(ids[deal], shown, week(start), named, past, moves_past)
-      )
+      stamps = asker.send(Server.moves.later_phases(ids[deal])).stamps
+      client.new_call(@moving(deal, start, stamps, @model.phases_to_move(actor, deal), moves_past))
     }
     :pass(deal, was, passed) => {
       shown = Seen.of(@line(deal, was))
@@ -218,6 +201,27 @@ pub fn Twin.request(self, actor: Actor, change: Change) -> Call {
     :set_raj_disabled(is_disabled) =>
       client.new_call(Server.people.set_disabled(@worker_ids[Int(Worker.raj)], is_disabled))
   }
+}
+
+// `stamps` are the server's for the later phases that move too, and `phases` are the model's.
+fn Twin.moving(
+  self,
+  deal: Int,
+  start: Int,
+  stamps: List<Stamp>?,
+  phases: [Int],
+  moves_past: Bool,
+) -> calls.ExportCall<()> {
+  id = @deal_ids[deal]
+  (shown, past) = (lines(@client(:admin), id), @past_hours([deal] + phases))
+  Server.moves.move_dates(
+    id,
+    week(start),
+    Seen.of(shown),
+    Seen.of(stamps),
+    Seen.of(past),
+    moves_past,
+  )
 }
 
 // What a form has to show of these deals' signed hours in past weeks.

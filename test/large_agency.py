@@ -97,15 +97,18 @@ def move_phases(people, now):
         typed = {"was": {"kind": "alone", "other_id": ""}, "now": {"kind": "later_phase", "other_id": line[-2]}}
         call("links/change", id=line[-1], seen={"before": None, "after": line[-2]}, typed=typed)
     expect_refusal("start in the next two years", lambda: pitch("later_phase", line[-1], copies=source))
-    assert call("past_hours/of", proposal_id=line[0]) == []
+    assert call("moves/past_hours", proposal_id=line[0]) == []
     reserved = lambda deal: call("reservations/of", proposal_id=deal)["lines"]
-    stamps = call("later_phases/of", proposal_id=line[0])["stamps"]
-    move = lambda start: call("reservations/move_start", proposal_id=line[0], seen=reserved(line[0]), start=start, phases=stamps)
+    stamps = call("moves/later_phases", proposal_id=line[0])["stamps"]
+    move = lambda start: call(
+        "moves/move_dates", proposal_id=line[0], start=start,
+        seen_lines=reserved(line[0]), seen_phases=stamps, seen_past_hours={}, moves_past=False,
+    )
 
     expect_refusal("Deal would have hours that start more than 104", lambda: move(now + 60))
     move(now + 2)
     expect_refusal("Its later phases have changed", lambda: move(now + 3))
-    starts = [phase["start"] for phase in call("later_phases/of", proposal_id=line[0])["moving"]]
+    starts = [phase["start"] for phase in call("moves/later_phases", proposal_id=line[0])["moving"]]
     assert starts == [now + 2] * (MAX_OPEN - 1)
     assert reserved(line[-1]) == reserved(line[0]) != reserved(source)
 

@@ -3,27 +3,28 @@ import calls
 import extra/data_table
 import widgets/dialog
 import ../../share/weeks { Week, horizon }
-import ../../src/later_phases { Phase, Stamp }
-import ../../src/past_hours { PastHours }
+import ../../src/moves { PastHours, Phase, Stamp }
 import ../../src/reservations { Staffing }
 import ./layout { FormButtons }
 import ./week_parts { WeekOptions, full_date }
 
 pub view MoveDialog(staffing: Staffing, on.close) {
-  live later = Server.later_phases.of(staffing.proposal_id)
-  live begun = Server.past_hours.of(staffing.proposal_id)
+  live later = Server.moves.later_phases(staffing.proposal_id)
+  live begun = Server.moves.past_hours(staffing.proposal_id)
   var chosen: Week? = none
   var moves_phases = true
   var moves_past = false
   live start = staffing.lines.first()?.reservation.span.first else 0
   live next_week = (@start + 1).clamp(staffing.this_week, staffing.this_week + horizon)
   live wanted: Week = @chosen else @next_week
-  live decision = calls.deciding_on(staffing.lines)
   live stamps: List<Stamp>? = if @moves_phases { some(@later?.stamps else []) } else { none }
-  live named = calls.deciding_on(@stamps)
   live past = (@begun else []).filter(it => @moves_phases or it.id == staffing.proposal_id)
-  live totals = Map.of(@past, it => (it.id, it.hours))
-  live warned = calls.deciding_on(@totals)
+  live past_totals = Map.of(@past, it => (it.id, it.hours))
+
+  // The move rests on these three. If someone else changes any of them, one press is stopped.
+  live shown_lines = calls.deciding_on(staffing.lines)
+  live shown_phases = calls.deciding_on(@stamps)
+  live shown_past_hours = calls.deciding_on(@past_totals)
 
   // A tick that was for the proposal's own past hours doesn't stand for those of its phases.
   fn choose_phases(are_moved: Bool) {
@@ -34,8 +35,9 @@ pub view MoveDialog(staffing: Staffing, on.close) {
   fn move() {
     // The suggestion follows the proposal, but a week that's been sent has to outlast a refusal.
     @chosen = @wanted
-    await Server.reservations.move_start(
-      staffing.proposal_id, @decision.seen, @wanted, @named.seen, @warned.seen, @moves_past,
+    await Server.moves.move_dates(
+      staffing.proposal_id, @wanted, @shown_lines.seen, @shown_phases.seen, @shown_past_hours.seen,
+      @moves_past,
     )
     await on.close()
   }

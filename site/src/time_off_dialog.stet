@@ -1,6 +1,7 @@
 // The dialog in which a director enters time off, and chooses cover for the signed work in it.
 import calls
 import widgets/dialog
+import ../../share/staleness { is_out_of_date }
 import ../../share/weeks { Length, Span, Week }
 import ../../src/cover { Cover }
 import ../../src/hours { Commitment, PersonHours }
@@ -36,7 +37,7 @@ pub view TimeOffDialog(person: PersonHours, on.close) {
       off,
       covers(@choices, @listed, off.span),
     ) catch refusal {
-      if refusal.code == "changed_elsewhere" and @commitments is some(current) {
+      if is_out_of_date(refusal) and @commitments is some(current) {
         @choices = as_now_shown(@choices, current)
       }
 

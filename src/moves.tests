@@ -4,7 +4,7 @@ import ./decisions { lose_deal, sign_deal }
 import ./hours { take_off }
 import ./links { pitch_linked }
 import ./main { pass_weeks, play, span, week }
-import ./model { Actor }
+import ./model { Actor, Change }
 import ./people { invited }
 import ./proposals { Description }
 import ./random_walk { Few, Step, take_step }
@@ -13,22 +13,30 @@ import ./roadmap { Meanwhile, Roadmap, unmoved }
 import ./twin { Twin, picture_of }
 import ./workload { load }
 
-// The call that moves a proposal and its later phases, as they're shown to this planner now.
+// The call that moves a proposal and its later phases, as they're shown to this planner now. Like
+// the next, it names no signed hours in past weeks.
 pub fn moving(planner: TestClient, id: Str, start: Int) -> calls.ExportCall<()> {
-  stamps = planner.send(Server.later_phases.of(id)).stamps
-  Server.reservations.move_start(
+  stamps = planner.send(Server.moves.later_phases(id)).stamps
+  Server.moves.move_dates(
     id,
-    Seen.of(lines(planner, id)),
     week(start),
+    Seen.of(lines(planner, id)),
     Seen.of(some(stamps)),
+    Seen.of(Map()),
+    false,
   )
+}
+
+// The call that moves just the proposal, from a screen that showed these lines.
+pub fn moving_alone(id: Str, shown: List<Line>, start: Int) -> calls.ExportCall<()> {
+  Server.moves.move_dates(id, week(start), Seen.of(shown), Seen.of(none), Seen.of(Map()), false)
 }
 
 fn move_all(planner: TestClient, id: Str, start: Int) { planner.send(moving(planner, id, start)) }
 
 // The phases that would move, such as "Big 3", and then those that stay, such as "(Care 12, Bo)".
 fn listed(planner: TestClient, id: Str) -> List<Text> {
-  later = planner.send(Server.later_phases.of(id))
+  later = planner.send(Server.moves.later_phases(id))
   later.moving.map(it => "{it.title} {it.start - week(0)}")
     + later.staying.map(it => "({it.title} {it.start - week(0)}, {it.lead})")
 }
@@ -260,6 +268,37 @@ test "whatever has become of a line of phases, each moves as the model's does" (
             expect twin.picture() == picture_of(twin.model)
           }
         }
+      }
+    }
+  })
+}
+
+// A walk seldom moves signed work that has begun. So this has three phases, in weeks 1-2, 3-4 and
+// 5-6, and tries each kind of move with more of them signed and more of them over.
+test "signed hours leave past weeks just when the model's do" with scenarios {
+  set_time_limit(5m)
+  play(() => {
+    var twin = Twin.with_third_phases()
+    expect twin.attempt(:admin, :move(3, start: 3, moves_past: false))
+      and twin.attempt(:admin, :move(4, start: 5, moves_past: false))
+    for deal in 2..each(3, 5) { expect twin.attempt(:admin, :decide(deal, :signed)) }
+    for _ in 0..each(1, 2, 4, 6) { twin.pass_a_week() }
+
+    (deal, has_phases) = (each(2, 3), each(true, false))
+    listed = twin.client(:dee).send(Server.moves.past_hours(twin.deal_ids[deal]))
+    expect Map.of(listed, it => (it.id, it.hours))
+      == twin.past_hours([deal] + twin.model.phases_to_move(:dee, deal))
+
+    for actor in [Actor.bo, Actor.dee] {
+      for moves_past in [false, true] {
+        change: Change = if has_phases {
+          :move_with_phases(deal, 8, moves_past)
+        } else {
+          :move(deal, 8, moves_past)
+        }
+
+        _ = twin.attempt(actor, change)
+        expect twin.picture() == picture_of(twin.model)
       }
     }
   })
