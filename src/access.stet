@@ -4,7 +4,7 @@ import calls
 import server/backend { User }
 import server/private_rows
 import ./person { Person }
-import ./pipeline { Entry, Pipeline }
+import ./pipeline { Pipeline, Standing }
 import ./proposal { Brief, Proposal, max_open_per_lead }
 import ./roles
 import ./state { State }
@@ -69,28 +69,26 @@ pub fn proposal_to_edit(db: State, user: User, id: Str) -> Proposal {
   saved
 }
 
-// Returns why someone who may edit this proposal can't change its hours, or none if they can.
-pub fn staffing_refusal(db: State, user: User, id: Str, saved: Proposal) -> Str? {
-  match saved.status {
-    :open if db.pipeline().standing(id) == :dropped =>
-      "It was dropped, so its hours can't be changed."
+// Returns why someone who may edit a proposal can't change its hours, or none if they can.
+fn staffing_refusal(user: User, standing: Standing) -> Str? {
+  match standing {
     :open => none
     :signed if is_director(user) => none
     :signed => "It's been signed, so only a director can change its hours."
     :lost => "It was lost, so its hours can't be changed."
+    :dropped => "It was dropped, so its hours can't be changed."
   }
+}
+
+// A standing can be costly to work out, so this only asks for it if the user may edit the proposal.
+pub fn may_staff(user: User, saved: Proposal, standing: fn() -> Standing) -> Bool {
+  may_edit(user, saved) and staffing_refusal(user, standing()) is none
 }
 
 pub fn proposal_to_staff(db: State, user: User, id: Str) -> Proposal {
   saved = proposal_to_edit(db, user, id)
-  if staffing_refusal(db, user, id, saved) is some(reason) { fail calls.forbidden(reason) }
+  if staffing_refusal(user, db.standing(id, saved)) is some(reason) { fail calls.forbidden(reason) }
   saved
-}
-
-// Whether `proposal_to_staff` would give it to them, without working out its standing again.
-pub fn may_staff(user: User, entry: Entry) -> Bool {
-  may_edit(user, entry.proposal)
-    and (entry.standing is :open or (entry.standing is :signed and is_director(user)))
 }
 
 // Returns why someone who may edit this proposal can't change its title or client, or none if they

@@ -194,7 +194,7 @@ fn moving_and_staying_phases(
 
     is_staffed = not entry.proposal.reservations.is_empty()
     if not later.has(id) or not is_staffed or entry.standing is :lost | :dropped { continue }
-    if access.may_staff(user, entry) {
+    if access.may_staff(user, entry.proposal, () => entry.standing) {
       moving[id] = entry.proposal
     } else if not access.may_edit(user, entry.proposal) {
       staying[id] = entry.proposal

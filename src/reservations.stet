@@ -48,8 +48,7 @@ fn staffing_in(
     lines: lines_of(saved),
     candidates: candidates.sorted_by(candidate => candidate.profile.name),
     this_week,
-    may_change: access.may_edit(user, saved)
-      and access.staffing_refusal(db, user, proposal_id, saved) is none,
+    may_change: access.may_staff(user, saved, () => db.standing(proposal_id, saved)),
   }
 }
 

@@ -9,7 +9,7 @@ import ./capacity
 import ./outcomes
 import ./person { Contract, Person }
 import ./pipeline
-import ./pipeline { Pipeline }
+import ./pipeline { Pipeline, Standing }
 import ./proposal { Brief, Proposal, max_open_per_lead }
 import ./roles
 import ./roles { Role }
@@ -54,6 +54,15 @@ pub fn State.pipeline(self) -> Pipeline {
 
   proof links_read_the_same(self)
   Pipeline(@proposals.all().to_list())
+}
+
+// Where one proposal stands. Only one that's undecided needs the whole pipeline worked out.
+pub fn State.standing(self, id: Str, saved: Proposal) -> Standing {
+  match saved.status {
+    :open => if @pipeline().standing(id) == :dropped { :dropped } else { :open }
+    :signed => :signed
+    :lost => :lost
+  }
 }
 
 pub fn State.count_open(self, lead_id: Str) -> Int {
