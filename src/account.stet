@@ -1,6 +1,7 @@
 // Joining, signing in, and a user's own account.
 import calls
-import server/backend { Password, Session, User }
+import server/backend { Password, Session, Tx, User }
+import server/members { Members }
 import ../share/joining { anyone_may_join }
 import ./access
 import ./account_mail
@@ -52,4 +53,16 @@ export mutation change_password(
   new_password: Password,
 ) {
   backend.change_password(edit session, user, old_password, new_password, database, (_, _) => {})
+}
+
+// A freelancer has no account, so is never disabled.
+pub fn is_disabled(accounts: Members, person_id: Str) -> Bool {
+  accounts.get(person_id)?.disabled == true
+}
+
+// ## What the claims mean
+
+// The person's account is disabled, as this change sees it.
+pub spec fn is_disabled_in(tx: Tx, person_id: Str) -> Bool {
+  tx.members.get(person_id)?.disabled == true
 }

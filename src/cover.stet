@@ -1,14 +1,14 @@
 // Passing some of a reservation's hours on to someone else.
 import calls { CallError, Seen }
 import server/backend { Now, Tx, User }
-import server/members { Members }
 import ../share/staleness { out_of_date }
 import ../share/weeks { Span, Week, horizon, week_at }
 import ./access
+import ./account
 import ./calendar
 import ./capacity
+import ./eligibility { exclusion_from_cover }
 import ./outcomes { hours_of, hours_once_won }
-import ./person { Person }
 import ./proposal { Hours, Proposal, Reservation, max_reservations }
 import ./reservations { Line, find_to_pass_on }
 import ./state { State }
@@ -35,7 +35,7 @@ export mutation pass(
     is_reserved(db, proposal_id, passed) and passed.person_id != seen.value.reservation.person_id
   }
 
-  claim if succeeds { (old tx).members.get(passed.person_id)?.disabled != true }
+  claim if succeeds { not account.is_disabled_in(old tx, passed.person_id) }
 
   hand_on(user, edit db, edit tx, week_at(now), proposal_id, seen.value, passed)
   if db.is_signed(proposal_id) { capacity.check(db) }
@@ -62,7 +62,7 @@ pub fn arrange(
     is_arranged(db, absent_id, absence, cover) and keeps_others(old db, db, absent_id)
   }
 
-  claim if succeeds { (old tx).members.get(cover.person_id)?.disabled != true }
+  claim if succeeds { not account.is_disabled_in(old tx, cover.person_id) }
   claim identical(db.people, (old db).people) and identical(tx.members, (old tx).members)
   claim if succeeds and (old db).reserves_only_the_team() { db.reserves_only_the_team() }
 
@@ -110,16 +110,15 @@ fn hand_on(
   }
 
   claim if succeeds { keeps_others(old db, db, seen.reservation.person_id) }
-  claim if succeeds { (old tx).members.get(passed.person_id)?.disabled != true }
+  claim if succeeds { not account.is_disabled_in(old tx, passed.person_id) }
   claim identical(tx.members, (old tx).members)
 
   var saved = access.proposal_to_staff(db, user, proposal_id)
   source = as_seen(saved, seen)
   check_is_part(source, passed.span, passed.hours, this_week)
   taker = access.person(db, user, passed.person_id)
-  if exclusion(tx.members, source, passed.person_id, taker, passed.span) is some(reason) {
-    fail calls.invalid("{taker.profile.name} {reason}. Choose someone else.")
-  }
+  exclusion = exclusion_from_cover(tx.members, source, passed.person_id, taker, passed.span)
+  if exclusion is some(reason) { fail reason.refusal(taker) }
 
   split(edit saved, edit tx, seen.id, passed, this_week)
   db.proposals.put(proposal_id, saved)
@@ -143,23 +142,6 @@ pub fn check_is_part(source: Reservation, span: Span, hours: Hours, this_week: W
   if hours > source.hours {
     fail calls.invalid("The reservation only has {source.hours} h a week to pass on.")
   }
-}
-
-// Returns why someone can't be chosen for these weeks, or none if they can.
-pub fn exclusion(
-  accounts: Members,
-  source: Reservation,
-  id: Str,
-  person: Person,
-  span: Span,
-) -> Str? {
-  if id == source.person_id { return "already has these hours" }
-  if reservations.is_disabled(accounts, id) { return "has been disabled" }
-  if every week in span.first..=span.last() { person.hours_in(week) == 0 } {
-    return "has no hours in those weeks"
-  }
-
-  none
 }
 
 // The first piece that's left keeps the reservation's id, so that a screen that's behind is told

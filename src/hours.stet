@@ -1,8 +1,9 @@
 // One person's name, weekly hours and time off, which only a director changes.
 import calls { Edit, Seen }
 import server/backend { Now, Staff, Tx, User }
-import ../share/weeks { Span, Week, week_at }
+import ../share/weeks { Week, week_at }
 import ./access
+import ./account
 import ./calendar
 import ./capacity
 import ./cover
@@ -102,7 +103,7 @@ export mutation add_time_off(
   }
 
   claim every chosen in covers {
-    if succeeds { (old tx).members.get(chosen.person_id)?.disabled != true }
+    if succeeds { not account.is_disabled_in(old tx, chosen.person_id) }
   }
 
   claim if succeeds {
@@ -115,7 +116,7 @@ export mutation add_time_off(
   for at, chosen in covers {
     invariant every done in covers[..at] { cover.is_arranged(db, id, off.span, done) }
     invariant cover.only_restaffs(old db, db, off.span) and cover.keeps_unsigned(old db, db)
-    invariant every done in covers[..at] { tx.members.get(done.person_id)?.disabled != true }
+    invariant every done in covers[..at] { not account.is_disabled_in(tx, done.person_id) }
     invariant identical(db.people, (old db).people) and identical(tx.members, (old tx).members)
     invariant if (old db).reserves_only_the_team() { db.reserves_only_the_team() }
 

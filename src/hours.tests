@@ -14,7 +14,7 @@ pub fn set_hours(director: TestClient, id: Str, from: Week, hours: WeeklyHours) 
 pub fn take_off(
   director: TestClient,
   id: Str,
-  weeks: Span,
+  weeks: weeks.Span,
   works: WeeklyHours = 0,
   covers: List<Cover> = [],
 ) {

@@ -39,7 +39,7 @@ export query of(user: User, db: State, id: Text) -> Links {
 }
 
 // The proposals that another could be linked to.
-export query candidates(user: User, db: State) -> List<Relative> {
+export query linkable(user: User, db: State) -> List<Relative> {
   alive = relatives(db, user, access.pipeline(db, user), entry => entry.standing is :open | :signed)
   alive.sorted_by(it => (it.client[..], it.title[..]))
 }

@@ -19,7 +19,7 @@ pub fn pitch_linked(lead: TestClient, title: Title, kind: LinkKind, other_id: St
 // The call that gives a proposal this link, from what's shown to this planner now.
 pub fn relinking(planner: TestClient, id: Str, link: Link) -> calls.ExportCall<Link> {
   shown = planner.send(Server.links.of(id))
-  known = shown.family + planner.send(Server.links.candidates())
+  known = shown.family + planner.send(Server.links.linkable())
   after: Text? = match link.kind {
     :alone => none
     :alternative => known.first_where(it => it.id == link.other_id)?.follows

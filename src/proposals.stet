@@ -3,11 +3,11 @@ import calls { Edit, Seen }
 import server/backend { Now, Staff, Tx, User }
 import ../share/weeks { week_at }
 import ./access
+import ./eligibility { can_lead }
 import ./links { Link }
 import ./pipeline { Entry, Pipeline, Standing }
 import ./proposal { Brief, Client, Notes, Proposal, Title }
 import ./reservations { Line, lines_of }
-import ./roles
 import ./shift
 import ./state { database, State }
 
@@ -199,7 +199,7 @@ pub data Lead { key id: Text, name: Text }
 export query leads(_: Staff) -> List<Lead> {
   database.members()
     .list().items
-    .filter(member => roles.is_planner(member.role) and not member.disabled)
+    .filter(can_lead)
     .map(member => Lead { id: member.id, name: database.state().name_of(member.id) })
     .sorted_by(lead => lead.name)
 }
@@ -213,9 +213,7 @@ export mutation hand_over(
 ) -> Text {
   saved = access.proposal(db, User.of_staff(director), id)
   lead_id = change.over(saved.lead_id)
-  is_lead = tx.members.get(lead_id) is some(member)
-    and roles.is_planner(member.role)
-    and not member.disabled
+  is_lead = tx.members.get(lead_id) is some(member) and can_lead(member)
   if not is_lead { fail calls.invalid("Choose an account lead or a director.") }
   db.proposals.put(id, Proposal { ..saved, lead_id })
   lead_id

@@ -5,20 +5,22 @@ import server/members { Members }
 import ../share/staleness { out_of_date }
 import ../share/weeks { Week, week_at }
 import ./access
+import ./account
 import ./calendar
 import ./capacity
+import ./eligibility { exclusion_from_reserving }
 import ./person { Profile }
 import ./proposal { Proposal, Reservation, max_reservations }
 import ./state { database, State }
 
 pub data Line { key id: Text, reservation: Reservation }
-pub data Candidate { key id: Text, profile: Profile, is_disabled: Bool }
+pub data Teammate { key id: Text, profile: Profile, is_disabled: Bool }
 
-// `lines` are in the order that they start, and `candidates` are everyone on the team.
+// `lines` are in the order that they start, and `team` is everyone, even those who can't be chosen.
 pub data Staffing {
   proposal_id: Text,
   lines: List<Line>,
-  candidates: List<Candidate>,
+  team: List<Teammate>,
   this_week: Week,
   may_change: Bool,
 }
@@ -37,16 +39,16 @@ fn staffing_in(
   proposal_id: Str,
 ) -> Staffing {
   saved = access.proposal(db, user, proposal_id)
-  candidates = access.people(db, user).map(((id, person)) => Candidate {
+  team = access.people(db, user).map(((id, person)) => Teammate {
     id,
     profile: person.profile,
-    is_disabled: is_disabled(accounts, id),
+    is_disabled: account.is_disabled(accounts, id),
   })
 
   Staffing {
     proposal_id,
     lines: lines_of(saved),
-    candidates: candidates.sorted_by(candidate => candidate.profile.name),
+    team: team.sorted_by(it => it.profile.name),
     this_week,
     may_change: access.may_staff(user, saved, () => db.standing(proposal_id, saved)),
   }
@@ -116,15 +118,10 @@ export mutation release(user: User, edit db: State, proposal_id: Text, seen: See
   save(edit db, proposal_id, saved)
 }
 
-// A freelancer has no account, so is never disabled.
-pub fn is_disabled(accounts: Members, person_id: Str) -> Bool {
-  accounts.get(person_id)?.disabled == true
-}
-
 fn check_can_choose(db: State, accounts: Members, user: User, person_id: Str) {
-  name = access.person(db, user, person_id).profile.name
-  if is_disabled(accounts, person_id) {
-    fail calls.invalid("{name} has been disabled. Choose someone else.")
+  person = access.person(db, user, person_id)
+  if exclusion_from_reserving(accounts, person_id) is some(exclusion) {
+    fail exclusion.refusal(person)
   }
 }
 
@@ -152,7 +149,7 @@ spec fn chooses_nobody_disabled(before: State, after: State, tx: Tx) -> Bool {
   every proposal_id: Text {
     if after.proposals.row(proposal_id) is some(proposal) {
       every id, it in proposal.reservations {
-        if tx.members.get(it.person_id)?.disabled == true {
+        if account.is_disabled_in(tx, it.person_id) {
           before.proposals.row(proposal_id)?.reservations.get(id)?.person_id == it.person_id
         }
       }

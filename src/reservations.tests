@@ -24,7 +24,7 @@ pub fn staffing(planner: TestClient, proposal_id: Str) -> List<Text> {
   shown = planner.send(Server.reservations.of(proposal_id))
   shown.lines.map(line => {
     Reservation { person_id, span: weeks, hours } = line.reservation
-    name = shown.candidates.first_where(it => it.id == person_id)?.profile.name else never
+    name = shown.team.first_where(it => it.id == person_id)?.profile.name else never
     "{name} {hours} h {weeks.first - week(0)}-{weeks.last() - week(0)}"
   })
 }

@@ -6,6 +6,7 @@ import server/members { Members }
 import ../share/weeks { Span, Week, week_at }
 import ./access
 import ./cover
+import ./eligibility { exclusion_from_cover }
 import ./forecast { Forecast }
 import ./impact
 import ./outcomes { are_sound, could_happen, could_sign, hours_of, hours_once_won }
@@ -69,7 +70,7 @@ fn list_in(
   forecast = impact.once_signed(access.pipeline(db, user), need.proposal_id)
     else panic("only an open or signed proposal can be staffed")
   others = access.people(db, user)
-    .filter(((id, person)) => cover.exclusion(accounts, source, id, person, need.span) is none)
+    .filter(((id, person)) => exclusion_from_cover(accounts, source, id, person, need.span) is none)
   job = access.person(db, user, source.person_id).profile.job
   in_order(others.map(((id, person)) => Substitute(forecast, id, person, need)), job)
 }

@@ -52,7 +52,7 @@ pub view CoverDialog(staffing: Staffing, start: CoverStart, on.close) {
   }
 
   Reservation { person_id, span, hours: reserved } = @line.reservation
-  name = staffing.candidates.first_where(it => it.id == person_id)?.profile.name else ""
+  name = staffing.team.first_where(it => it.id == person_id)?.profile.name else ""
 
   <dialog.Dialog aria-label="Cover" class="roomy" on.close={on.close()}>
     <hgroup>

@@ -88,7 +88,7 @@ view DisabledPeople(staffing: Staffing) {
   live coming =
     staffing.lines.map(it => it.reservation).filter(it => it.span.last() >= staffing.this_week)
 
-  for person in staffing.candidates
+  for person in staffing.team
       if person.is_disabled and @coming.any(it => it.person_id == person.id) {
     <p class="alert warning">
       "{person.profile.name} is disabled, but still has hours reserved here."

@@ -2,7 +2,7 @@
 import calls
 import ../../src/impact { Impact }
 import ../../src/proposal { Reservation }
-import ../../src/reservations { Candidate }
+import ../../src/reservations { Teammate }
 import ../../src/what_if { WhatIf }
 import ../../src/workload { PersonLoad }
 import ./load_bar { LoadBar, excess, in_words, scale_of }
@@ -34,7 +34,7 @@ pub view ImpactSection(id: Text, impact: Impact, is_signed: Bool) {
   </section>
 }
 
-pub view DraftImpact(proposal_id: Text, line_id: Text?, wanted: Reservation, chosen: Candidate) {
+pub view DraftImpact(proposal_id: Text, line_id: Text?, wanted: Reservation, chosen: Teammate) {
   live fresh = Server.impact.of_draft(proposal_id, line_id, wanted)
   live latest = calls.keep_previous(@fresh)
 

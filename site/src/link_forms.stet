@@ -13,9 +13,9 @@ table kind_title(kind: LinkKind) -> Str {
 
 // `own_id` is the proposal that's being linked, and `saved` is the one that it's linked to now.
 pub view LinkFields(edit link: Draft<Link>, own_id: Text = "", saved: Relative? = none) {
-  live candidates = Server.links.candidates()
+  live linkable = Server.links.linkable()
   live kind = @link.kind.value() else :alone
-  live offered = (@candidates else []).filter(it => {
+  live offered = (@linkable else []).filter(it => {
     it.id != own_id and it.id != saved?.id and (it.standing is :open or @kind is :later_phase)
   })
 
@@ -26,7 +26,7 @@ pub view LinkFields(edit link: Draft<Link>, own_id: Text = "", saved: Relative? 
         for choice in LinkKind.all { <option value={choice}>{kind_title(choice)}</option> }
       </select>
     </label>
-    if @kind is not :alone and @candidates is not none {
+    if @kind is not :alone and @linkable is not none {
       <div>
         <label>
           "Which one"
@@ -47,8 +47,8 @@ view ProposalOption(other: Relative) {
 
 pub view LinkDialog(links: Links, on.close) {
   var draft = Draft.of(links.link)
-  live candidates = Server.links.candidates()
-  live known = links.family + (@candidates else [])
+  live linkable = Server.links.linkable()
+  live known = links.family + (@linkable else [])
   live following = following_of(links.id, @draft.value() else links.link, @known)
   live decision = calls.deciding_on(@following)
 

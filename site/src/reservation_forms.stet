@@ -26,7 +26,7 @@ pub view ReservationDialog(staffing: Staffing, line: Line?, on.close) {
   var suggested = suggestion(staffing)
   var draft = Draft.of(line?.reservation else @suggested)
   live title = if line is none { "Reserve hours" } else { "Change hours" }
-  live chosen = staffing.candidates.first_where(it => it.id == @draft.person_id.text())
+  live chosen = staffing.team.first_where(it => it.id == @draft.person_id.text())
 
   <dialog.Dialog aria-label="Reservation" class="roomy" on.close={on.close()}>
     <h2>{@title}</h2>
@@ -66,7 +66,7 @@ pub view ReservationDialog(staffing: Staffing, line: Line?, on.close) {
 view ReservationFields(edit draft: Draft<Reservation>, staffing: Staffing, saved: Reservation?) {
   // Someone who is disabled stays in the list only if the hours are theirs, or they're already
   // chosen.
-  live offered = staffing.candidates.filter(it => {
+  live offered = staffing.team.filter(it => {
     not it.is_disabled or it.id == saved?.person_id or it.id == @draft.person_id.text()
   })
 
@@ -76,9 +76,9 @@ view ReservationFields(edit draft: Draft<Reservation>, staffing: Staffing, saved
         "Who"
         <select value={edit @draft.person_id} required>
           <option value="">"Choose someone"</option>
-          for candidate in @offered {
-            profile = candidate.profile
-            <option value={candidate.id}>
+          for teammate in @offered {
+            profile = teammate.profile
+            <option value={teammate.id}>
               if profile.job.is_blank() { {profile.name} } else { "{profile.name}, {profile.job}" }
             </option>
           }

@@ -19,7 +19,7 @@ StaffingRow is fields.Fields
 
 fn StaffingRow.new(staffing: Staffing, line: Line) -> StaffingRow {
   Line { id, reservation } = line
-  profile = staffing.candidates.first_where(it => it.id == reservation.person_id)?.profile
+  profile = staffing.team.first_where(it => it.id == reservation.person_id)?.profile
   StaffingRow {
     id,
     name: profile?.name else "",
