@@ -2,7 +2,7 @@ import calls { Edit, Seen }
 import server/access_test { Customer }
 import server/scenarios { anonymous }
 import server/two_worlds
-import ./account { joined, signed_in }
+import ./account { signed_in }
 import ./cover
 import ./decisions { lose_deal }
 import ./links { pitch_linked, relink }
@@ -20,7 +20,7 @@ import ./workload
 // their role. It finds each export by itself.
 test "each route keeps users apart" with scenarios {
   set_time_limit(5m)
-  access_test.run(play, set_up_users, [:shared("/_calls/account/join"), :shared("/_calls/reset/*")])
+  access_test.run(play, set_up_users, [:shared("/_calls/reset/*")])
 }
 
 // This plays a scene twice, changing only a secret, and fails if any route then sends an outsider
@@ -98,7 +98,7 @@ const only_for_directors = """
 
 // This is called for each of two team members, on one server.
 fn set_up_users(name: Str) -> Customer {
-  (member, signed_out, director) = (joined(name), joined("old-{name}"), signed_in("admin"))
+  (member, signed_out, director) = (invited(name).0, invited("old-{name}").0, signed_in("admin"))
   expect signed_out.post("/_calls/sign_out", "").status() == 204
   ((lead, _), (leaver, leaver_id)) = (invited("lead-{name}", :lead), invited("left-{name}", :lead))
   reserve(lead, pitch(lead, "{name} site"), member.send(Server.account.me()).id, span(1, 2), 30)

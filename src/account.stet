@@ -1,11 +1,8 @@
-// Joining, signing in, and a user's own account.
-import calls
+// Signing in, a user's own account, and whose is disabled. An account is only made by an
+// invitation, or for the first director, and people.stet has both.
 import server/backend { Password, Session, Tx, User }
 import server/members { Members }
-import ../share/joining { anyone_may_join }
 import ./access
-import ./account_mail
-import ./person { Name, Person, Profile }
 import ./roles
 import ./roles { Role }
 import ./state { database, State }
@@ -18,26 +15,6 @@ export query me(user: User, db: State) -> Me {
     name: access.person(db, user, user.id).profile.name,
     role: roles.with_rank(user.role),
   }
-}
-
-// The page calls this twice: the first call mails a code, and the second brings it. Without that, a
-// stranger could take someone's address, and be given their records by staff who go by it. The
-// function that's passed last runs in the transaction that adds the user. It can refuse them or
-// save rows.
-export mutation join(
-  edit session: Session,
-  name: Name,
-  email: Text,
-  password: Password,
-  code: Text?,
-) by anyone {
-  safe to repeat
-
-  if not anyone_may_join { fail calls.forbidden("You need an invitation to join.") }
-  account_mail.check_can_send()
-  backend.sign_up_with_code(edit session, email, password, code, database, (draft, user) => {
-    draft.state.people.insert(user.id, Person { profile: Profile { name } })
-  })
 }
 
 export mutation sign_in(edit session: Session, email: Text, password: Password) by anyone {

@@ -1,5 +1,6 @@
 import test_tabs { css }
 import server/scenarios { TestClient, wait }
+import ../share/weeks { Span }
 import ./account { signed_in }
 import ./main { play, span, week }
 import ./people { invited }
@@ -14,7 +15,7 @@ pub fn set_hours(director: TestClient, id: Str, from: Week, hours: WeeklyHours) 
 pub fn take_off(
   director: TestClient,
   id: Str,
-  weeks: weeks.Span,
+  weeks: Span,
   works: WeeklyHours = 0,
   covers: List<Cover> = [],
 ) {

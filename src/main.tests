@@ -2,7 +2,8 @@
 import test_tabs { BrowserTab }
 import server/scenarios { day, move_clock, wait }
 import ../share/weeks { Length, Span, Week }
-import ./account { joined }  // so that stet eval has it
+import ./account { signed_in }  // so that stet eval has it
+import ./people { invited }     // and this
 
 // Starts the server and runs a scene. Put any settings that the server needs here, as in "LIMIT=5".
 pub fn play(scene: fn()) {

@@ -18,7 +18,7 @@ import ./substitutes
 import ./what_if
 import ./workload
 
-// To keep one user from filling the server, add `calls_per_tenant` (`stet doc OVERLOAD`).
+// To keep one user from filling the server, add `calls_per_tenant`.
 pub fn config() -> http.Config {
   http.Config {
     logged_params: ["id"],  // The log shows each mutation's id, so it mustn't be a secret.
@@ -42,7 +42,6 @@ pub fn add(edit router: backend.Router) {
   what_if.add_routes(edit router)
   workload.add_routes(edit router)
   backend.add_sign_out(edit router, database)
-  router.background(() => account_mail.send_codes(database))
   router.background(() => account_mail.send_links(database))
 }
 

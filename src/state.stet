@@ -101,11 +101,8 @@ pub State is saved_state.Stored {
     State { people, proposals, briefs } = after
     is_director = roles.is_director(tx.role)
 
-    is_just_joining = people.all_changes(before.people, (id, old_person, new_person) => {
-      id == tx.user_id and old_person is none and new_person?.contract == Contract {}
-    })
-
-    kept_hours = tx.keeps_rule("only a director sets weekly hours", is_director or is_just_joining)
+    has_same_people = people.all_changes(before.people, (_, _, _) => false)
+    kept_hours = tx.keeps_rule("only a director sets weekly hours", is_director or has_same_people)
     proved require kept_hours
 
     only_own_rows = proposals.all_changes(
