@@ -4,24 +4,15 @@ import icons { Icon }
 import locale
 import widgets/dialog
 import ../../src/decisions { Casualty, Obstacle, Outlook }
-import ../../src/pipeline { Standing }
 import ../../src/reservations { Staffing }
 import ./cover_dialog { CoverStart, clashes_of }
+import ./standing_badge { StandingBadge }
 import ./week_parts { full_date }
-
-pub view StandingBadge(standing: Standing) {
-  match standing {
-    :open => <span class="badge open">"Open"</span>
-    :signed => <span class="badge success">"Signed"</span>
-    :lost => <span class="badge">"Lost"</span>
-    :dropped => <span class="badge">"Dropped"</span>
-  }
-}
 
 pub view DecisionPanel(outlook: Outlook, staffing: Staffing, on.cover: CoverStart) {
   <div id="decision" class="card decision">
     <div class="stack">
-      <p><StandingBadge standing={outlook.deal.standing}/>" " {verdict(outlook)}</p>
+      <p><StandingBadge standing={outlook.deal.standing}/>" " {explain_standing(outlook)}</p>
       if outlook.is_late {
         <small class="late">
           "It was to start in a week that has passed, so its dates may need moving."
@@ -36,7 +27,7 @@ pub view DecisionPanel(outlook: Outlook, staffing: Staffing, on.cover: CoverStar
   </div>
 }
 
-fn verdict(outlook: Outlook) -> Text {
+fn explain_standing(outlook: Outlook) -> Text {
   if outlook.decided is some(decided) {
     return "Recorded by {decided.by} on {locale.moment_date(decided.at)}."
   }

@@ -42,7 +42,7 @@ pub view DraftImpact(proposal_id: Text, line_id: Text?, wanted: Reservation, cho
     some(none) => return  // It can no longer be signed.
     _ if chosen.is_disabled =>
       ("warning", "{chosen.profile.name} is disabled, so may not be there to work these hours.")
-    some(some(person)) => verdict(person)
+    some(some(person)) => verdict_on_fit(person)
     none if @fresh.failure is none => ("muted", "Checking whether this fits…")
     none => ("warning", "Couldn't check whether this fits.")
   }
@@ -75,7 +75,7 @@ view Bars(person: PersonLoad, is_stale: Bool) {
 }
 
 // A class for the alert, and its words.
-fn verdict(person: PersonLoad) -> (Literal, Text) {
+fn verdict_on_fit(person: PersonLoad) -> (Literal, Text) {
   surely = person.weeks.count(week => week.certain > week.available)
   possibly = person.weeks.count(week => excess(week) > 0)
   if surely > 0 {

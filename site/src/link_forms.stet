@@ -11,11 +11,16 @@ table kind_title(kind: LinkKind) -> Str {
   :later_phase => "Is a later phase of"
 }
 
-// `own_id` is the proposal that's being linked, and `saved` is the one that it's linked to now.
-pub view LinkFields(edit link: Draft<Link>, own_id: Text = "", saved: Relative? = none) {
-  live linkable = Server.links.linkable()
+// `linkable` is none until it has loaded. `own_id` is the proposal that's being linked, and `saved`
+// is the one that it's linked to now.
+pub view LinkFields(
+  edit link: Draft<Link>,
+  linkable: List<Relative>?,
+  own_id: Text = "",
+  saved: Relative? = none,
+) {
   live kind = @link.kind.value() else :alone
-  live offered = (@linkable else []).filter(it => {
+  live offered = (linkable else []).filter(it => {
     it.id != own_id and it.id != saved?.id and (it.standing is :open or @kind is :later_phase)
   })
 
@@ -26,7 +31,7 @@ pub view LinkFields(edit link: Draft<Link>, own_id: Text = "", saved: Relative? 
         for choice in LinkKind.all { <option value={choice}>{kind_title(choice)}</option> }
       </select>
     </label>
-    if @kind is not :alone and @linkable is not none {
+    if @kind is not :alone and linkable is not none {
       <div>
         <label>
           "Which one"
@@ -64,6 +69,7 @@ pub view LinkDialog(links: Links, on.close) {
     >
       <LinkFields
         link={edit @draft}
+        linkable={@linkable}
         own_id={links.id}
         saved={links.family.first_where(it => it.id == links.link.other_id)}
       />

@@ -1,8 +1,8 @@
 // A proposal's alternatives and phases, drawn with time running across and alternatives stacked.
 import icons { Icon }
 import ../../src/links { Links, Relative }
-import ./decision_panel { StandingBadge }
 import ./link_forms { LinkDialog }
+import ./standing_badge { StandingBadge }
 
 pub view LinksSection(links: Links, children: view()) {
   live start = start_of(links)

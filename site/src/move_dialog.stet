@@ -6,6 +6,7 @@ import ../../share/weeks { Week, horizon }
 import ../../src/moves { PastHours, Phase, Stamp }
 import ../../src/reservations { Staffing }
 import ./layout { FormButtons }
+import ./table_parts { all_rows }
 import ./week_parts { WeekOptions, full_date }
 
 pub view MoveDialog(staffing: Staffing, on.close) {
@@ -101,7 +102,7 @@ view MovingPhases(phases: List<Phase>, weeks: Int) {
     data_table.column("start", "Starts now", sortable: false),
     data_table.column("new_start", "Would start", sortable: false, numeric: true, has_data: false),
   ]
-  var query = data_table.Query { page_size: data_table.max_server_page_size }
+  var query = all_rows
   live table = data_table.table(phases, it => it.id, @columns, @query, on.query: @query = value)
 
   <data_table.Table

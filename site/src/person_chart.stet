@@ -3,7 +3,7 @@ import fields
 import extra/data_table
 import ../../src/workload { Breakdown, Engagement, Share }
 import ./load_bar { Legend, LoadBar, in_words, scale_of }
-import ./team_chart { week_columns }
+import ./table_parts { all_rows, week_columns }
 
 // The first row has the bars, and no id.
 data WorkRow { id: Text = "", title: Text }
@@ -16,7 +16,7 @@ pub view PersonChart(breakdown: Breakdown) {
   live columns = [data_table.column("title", "Work", sortable: false)]
     + week_columns(breakdown.span.first, breakdown.span.weeks)
   live scale = scale_of([copy breakdown.load])
-  var query = data_table.Query { page_size: data_table.max_server_page_size }
+  var query = all_rows
   live table = data_table.table(@rows, row => row.id, @columns, @query, on.query: @query = value)
 
   <div class="row chart-tools"><Legend/></div>

@@ -9,6 +9,7 @@ import ./link_forms { LinkFields }
 
 // A new proposal can begin from `source`, to which it's then linked by `kind`.
 pub view NewProposalDialog(source: Details? = none, kind: LinkKind = :alone, on.close) {
+  live linkable = Server.links.linkable()
   var draft = Draft<NewProposal>.blank().preset((edit new) => if source is some(it) {
     if kind is :alone { new.brief.set(it.brief) } else { new.brief.client.set(it.brief.client) }
     new.link.set(Link { kind, other_id: it.id })
@@ -26,7 +27,7 @@ pub view NewProposalDialog(source: Details? = none, kind: LinkKind = :alone, on.
       }
     >
       <BriefFields brief={edit @draft.brief}/>
-      <LinkFields link={edit @draft.link}/>
+      <LinkFields link={edit @draft.link} linkable={@linkable}/>
       if source is some(it) and not it.lines.is_empty() {
         <label>
           <input type="checkbox" checked={edit @draft.copies}/>

@@ -6,9 +6,9 @@ import extra/data_table { DataTable, Query }
 import ../../share/weeks { monday_of }
 import ../../src/pipeline { Standing }
 import ../../src/proposals { Summary }
-import ./decision_panel { StandingBadge }
 import ./layout { Shell }
 import ./proposal_forms { NewProposalDialog }
+import ./standing_badge { StandingBadge }
 import ./week_parts { date_range }
 
 data ProposalRow {

@@ -11,6 +11,7 @@ import ./cover_dialog { CoverStart, whole_of }
 import ./layout { Who }
 import ./move_dialog { MoveDialog }
 import ./reservation_forms { ReservationDialog }
+import ./table_parts { all_rows }
 import ./week_parts { span_dates }
 
 data StaffingRow { id: Text, name: Text, job: Text, first: time.Date, hours: Int, total: Int }
@@ -41,7 +42,7 @@ pub view StaffingSection(staffing: Staffing, on.cover: CoverStart) {
     data_table.column("total", "In all"),
     data_table.actions_column("Change", width: 200),
   ]
-  var query = data_table.Query { page_size: data_table.max_server_page_size }
+  var query = all_rows
   live table = data_table.table(@rows, row => row.id, @columns, @query, on.query: @query = value)
   var open: OpenDialog? = none
 

@@ -2,6 +2,7 @@
 import calls
 import extra/data_table
 import ../../src/substitutes { Mark, Need, Substitute }
+import ./table_parts { all_rows }
 
 // The name is kept so that the choice can still be shown once they're no longer listed.
 pub data Chosen { id: Text, name: Text }
@@ -42,7 +43,7 @@ view SubstituteTable(label: Str, listed: List<Substitute>, is_stale: Bool, edit 
     data_table.column("spare_at_worst", "Spare at worst", sortable: false),
     data_table.column("mark", "Room", sortable: false),
   ]
-  var query = data_table.Query { page_size: data_table.max_server_page_size }
+  var query = all_rows
   live table = data_table.table(listed, it => it.id, @columns, @query, on.query: @query = value)
 
   <data_table.Table

@@ -1,19 +1,10 @@
 // A row of bars for each person, with a column for each week.
 import fields
 import extra/data_table
-import extra/data_table { Column }
 import ../../src/workload { PersonLoad }
 import ./layout { Who }
 import ./load_bar { Legend, LoadBar, excess, in_words, scale_of }
-import ./week_parts { short_date }
-
-// A week's column has the week's number for its field.
-pub fn week_columns(first: Int, weeks: Int) -> List<Column> {
-  List.filled_by(weeks, offset => {
-    week = first + offset
-    data_table.column("{week}", short_date(week), cell_class: "week", has_data: false)
-  })
-}
+import ./table_parts { all_rows, week_columns }
 
 data ChartRow { id: Text, name: Text, job: Text, weeks_over: Int }
 
@@ -32,7 +23,7 @@ pub view TeamChart(
   has_search: Bool = false,
   on.pick: (Text, Int),
 ) {
-  var query = data_table.Query { page_size: data_table.max_server_page_size }
+  var query = all_rows
   live scale = scale_of(people)
   live columns = [data_table.column("name", "Person", also_shows: ["job"])]
     + week_columns(first, weeks)

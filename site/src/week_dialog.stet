@@ -20,7 +20,7 @@ pub view WeekDialog(person_id: Text, week: Int, what_if: WhatIf, on.close) {
           "Week of {full_date(week)}" if what_if != WhatIf {} { ", as supposed" }
         </p>
       </hgroup>
-      <p class="alert" class.danger={load.worst > load.available}>{verdict(load)}</p>
+      <p class="alert" class.danger={load.worst > load.available}>{sum_up_week(load)}</p>
       for weight in Weight.all {
         <Shares breakdown={breakdown} week={week} weight={weight}/>
       }
@@ -29,7 +29,7 @@ pub view WeekDialog(person_id: Text, week: Int, what_if: WhatIf, on.close) {
   </dialog.Dialog>
 }
 
-fn verdict(load: WeekLoad) -> Text {
+fn sum_up_week(load: WeekLoad) -> Text {
   spare = load.available - load.worst
   ending = if spare < 0 {
     "That's {-spare} h over their {load.available}."
