@@ -1,5 +1,5 @@
 // Shifting all of a proposal's reservations by the same number of weeks, for a move or for a copy.
-import ../share/weeks { Week }
+import ../share/weeks { Span, Week }
 import ./calendar
 import ./proposal { Proposal, Reservation }
 
@@ -9,6 +9,10 @@ pub fn starting_in(saved: Proposal, start: Int, this_week: Week) -> Map<Text, Re
     are_shifted(saved.reservations, result, start - (saved.first_week() else start), this_week)
   }
 
+  claim if succeeds and not saved.reservations.is_empty() {
+    any _, it in result { it.span.first == start }
+  }
+
   weeks = start - (saved.first_week() else start)
   for _, it in saved.reservations { calendar.check_can_start(it.span.first + weeks, this_week) }
   by_weeks(saved.reservations, weeks)
@@ -16,6 +20,15 @@ pub fn starting_in(saved: Proposal, start: Int, this_week: Week) -> Map<Text, Re
 
 // This refuses nothing, so first check that each can start in its new week.
 pub fn by_weeks(reservations: Map<Text, Reservation>, weeks: Int) -> Map<Text, Reservation> {
+  claim every id: Text {
+    match (reservations.get(id), result.get(id)) {
+      (some(was), some(now)) => now.span.first == was.span.first + weeks
+        and identical(now, Reservation { ..was, span: Span { ..was.span, first: now.span.first } })
+      (none, none) => true
+      else => false
+    }
+  }
+
   var shifted = copy reservations
   for _, edit reservation in shifted { reservation.span.first += weeks }
   shifted

@@ -101,8 +101,12 @@ pub State is saved_state.Stored {
     State { people, proposals, briefs } = after
     is_director = roles.is_director(tx.role)
 
-    has_same_people = people.all_changes(before.people, (_, _, _) => false)
-    kept_hours = tx.keeps_rule("only a director sets weekly hours", is_director or has_same_people)
+    // The first director adds themselves, with no hours, in a change whose role a proof can't see.
+    only_adds_self = people.all_changes(before.people, (id, old_person, new_person) => {
+      id == tx.user_id and old_person is none and new_person?.contract == Contract {}
+    })
+
+    kept_hours = tx.keeps_rule("only a director sets weekly hours", is_director or only_adds_self)
     proved require kept_hours
 
     only_own_rows = proposals.all_changes(

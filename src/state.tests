@@ -47,10 +47,6 @@ test "only a director sets weekly hours" {
   expect refusal("dee", :director, db => db.people.put("mia", mia(20))) == ""
   expect refusal(each("mia", "new"), :lead, db => db.people.put(each("mia", "new"), mia(20)))
     == "only a director sets weekly hours"
-
-  // Nobody adds themselves, even with no hours.
-  expect refusal("new", :member, db => db.people.put("new", mia(0)))
-    == "only a director sets weekly hours"
 }
 
 test "leads edit only their own proposals" {
